@@ -1,0 +1,94 @@
+// A member's machines and choices, and how those lay out a field with a given drill.
+import ./lanes { LaneSpacing, Route, Stride }
+import ./machines { Drill, Kind, Machine, Margin }
+import ./sowing { Side, Sowing }
+
+pub type Name = Text where it.size <= 160
+
+// How far apart the lanes are. The last two round the sprayer's width to whole drill passes, which
+// takes fewer shut-offs, at the price of spraying some ground twice or not at all.
+pub table Spacing | label: Str {
+  sprayer         | "the sprayer's width"
+  spreader        | "the spreader's width"
+  passes_under    | "whole passes, rounded down"
+  passes_over     | "whole passes, rounded up"
+}
+
+pub type Opening = automatic | full | half
+
+pub data Farm {
+  name: Name,
+  sprayer: Machine,
+  spreader: Machine,
+  // The spreader's sizes are kept while it's switched off, in case it's switched on again.
+  has_spreader: Bool = true,
+  margin: Margin = 20,
+  spacing: Spacing = :sprayer,
+  opening: Opening = :automatic,
+  edge: Side = :left,
+}
+
+// One farm's field under one drill. The machines' use of the lanes repeats every `cycle` lanes.
+pub type Layout {
+  pub readonly sowing: Sowing,
+  pub readonly spacing: LaneSpacing,
+  pub readonly cycle: Stride,
+  pub readonly routes: List<Route>,
+}
+  claim every route in @routes {
+    route.spacing == @spacing and (route.stride == 1 or route.stride == @cycle)
+  }
+
+pub fn Farm.layout(self, drill: Drill) -> Layout {
+  // No machine is left out, so no wheel is.
+  claim result.routes.size == if @has_spreader { 2 } else { 1 }
+  claim result.routes[0].machine == @sprayer
+  claim if @has_spreader { result.routes[1].machine == @spreader }
+  claim every route in result.routes { route.margin == @margin }
+  claim result.sowing.drill == drill and result.sowing.edge == @edge
+
+  spacing = @lane_spacing(drill)
+  sowing = Sowing { drill, has_half_pass: @opens_with_half_pass(drill), edge: @edge }
+  sprayer = @route(:sprayer, spacing)
+  if not @has_spreader {
+    return Layout { sowing, spacing, cycle: 1, routes: [sprayer] }
+  }
+
+  spreader = @route(:spreader, spacing)
+  cycle = max(sprayer.stride, spreader.stride)
+  Layout { sowing, spacing, cycle, routes: [sprayer, spreader] }
+}
+
+pub fn Farm.lane_spacing(self, drill: Drill) -> LaneSpacing {
+  match @spacing {
+    :sprayer | :spreader => @machine(@leader()).width
+    :passes_under => max(1, @sprayer.width / drill.width) * drill.width
+    :passes_over => @sprayer.width.ceil_div(drill.width) * drill.width
+  }
+}
+
+// Left to itself, a farm opens with a half pass if a lane would otherwise be centered on the join
+// of two passes, where any slip in steering would spoil the gap between its tramlines.
+pub fn Farm.opens_with_half_pass(self, drill: Drill) -> Bool {
+  if @opening != :automatic { return @opening == :half }
+  spacing = @lane_spacing(drill)
+  spacing / spacing.gcd(drill.width) % 2 == 0
+}
+
+fn Farm.machine(self, kind: Kind) -> Machine {
+  if kind == :sprayer { @sprayer } else { @spreader }
+}
+
+// The machine that the lanes are laid out for.
+fn Farm.leader(self) -> Kind {
+  if @has_spreader and @spacing == :spreader { :spreader } else { :sprayer }
+}
+
+// The leader takes every lane. The other skips as many as bring it nearest to its own width, and in
+// a tie it overlaps rather than misses.
+fn Farm.route(self, kind: Kind, spacing: LaneSpacing) -> Route {
+  machine = @machine(kind)
+  nearest = (2 * machine.width + spacing - 1) / (2 * spacing)
+  stride = if kind == @leader() { 1 } else { max(1, nearest) }
+  Route { kind, machine, margin: @margin, spacing, stride }
+}
