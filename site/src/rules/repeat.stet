@@ -1,0 +1,87 @@
+// When the passes and the lanes fall back into step. Everything after that is a copy of what came
+// before, which is why one repeat can speak for a field of any width.
+import ./farm { Layout }
+import ./lanes { Route, ever_hits }
+import ./machines { Drill }
+
+pub data Repeat { passes: Int, lanes: Int }
+
+// It takes an even number of passes, since the drill has to be facing the same way again.
+pub fn repeat_of(layout: Layout) -> Repeat {
+  claim result.passes >= 2 and result.passes % 2 == 0
+  claim result.lanes >= 1 and result.lanes % layout.cycle == 0
+  claim result.passes * layout.sowing.drill.width == result.lanes * layout.spacing
+
+  there_and_back = 2 * layout.sowing.drill.width
+  cycle_width = layout.cycle * layout.spacing
+  shared = cycle_width.gcd(there_and_back)
+  Repeat { passes: 2 * (cycle_width / shared), lanes: layout.cycle * (there_and_back / shared) }
+}
+
+// Whether what this row sows on this pass would be hit by any wheel of any of the farm's machines.
+pub spec fn is_under_a_wheel(layout: Layout, pass: Int, row: Int) -> Bool {
+  pass >= layout.sowing.first_pass()
+    and 1 <= row <= layout.sowing.drill.rows
+    and layout.sowing.line_of(pass, row) is some(line)
+    and any route in layout.routes { ever_hits(layout.sowing.drill, route, line) }
+}
+
+pub fn must_close(layout: Layout, pass: Int, row: Int) -> Bool {
+  require pass >= layout.sowing.first_pass() and 1 <= row <= layout.sowing.drill.rows
+  claim result == is_under_a_wheel(layout, pass, row)
+
+  line = layout.sowing.line_of(pass, row) else return false
+  layout.routes.any(route => route.hits(layout.sowing.drill, line))
+}
+
+// The pass of the first repeat that a later pass is a copy of.
+pub fn Repeat.place_of(self, pass: Int) -> Int {
+  if pass == 0 { 0 } else { (pass - 1) % @passes + 1 }
+}
+
+pub proof fn every_pass_is_a_copy(layout: Layout, pass: Int, row: Int) {
+  require pass >= layout.sowing.first_pass() and 1 <= row <= layout.sowing.drill.rows
+  claim must_close(layout, pass, row) == must_close(layout, repeat_of(layout).place_of(pass), row)
+
+  if pass == 0 { return }
+  (drill, repeat) = (layout.sowing.drill, repeat_of(layout))
+  place = repeat.place_of(pass)
+  repeats = (pass - 1) / repeat.passes
+  prove pass - place == repeats * repeat.passes
+  multiple_of_multiple(repeats, repeat.passes, 2)
+  multiple_of_multiple(repeats, repeat.lanes, layout.cycle)
+
+  line = layout.sowing.line_of(place, row) else return
+  later = layout.sowing.line_of(pass, row) else return
+  prove later - line == repeats * repeat.passes * drill.rows
+  prove (later - line) * drill.width == repeats * repeat.lanes * layout.spacing * drill.rows
+  prove every route in layout.routes { route.hits(drill, line) == route.hits(drill, later) } by {
+    hits_again(drill, route, line, later, repeats * repeat.lanes)
+  }
+}
+
+// Two lines that are a whole number of a machine's strides apart are both hit, or neither is.
+proof fn hits_again(drill: Drill, route: Route, line: Int, later: Int, lanes_apart: Int) {
+  require line >= 0 and later >= 0 and lanes_apart >= 0 and lanes_apart % route.stride == 0
+  require (later - line) * drill.width == lanes_apart * route.spacing * drill.rows
+  claim route.hits(drill, line) == route.hits(drill, later)
+
+  spacing = 2 * route.spacing * drill.rows
+  line_at = (2 * line + 1) * drill.width
+  prove (2 * later + 1) * drill.width == line_at + lanes_apart * spacing
+  adding_a_multiple(line_at, lanes_apart, spacing)
+  adding_a_multiple(line_at / spacing, lanes_apart / route.stride, route.stride)
+}
+
+proof fn adding_a_multiple(start: Int, count: Int, divisor: Int) {
+  require start >= 0 and count >= 0 and divisor > 0
+  claim (start + count * divisor) / divisor == start / divisor + count
+  claim (start + count * divisor) % divisor == start % divisor
+}
+
+proof fn multiple_of_multiple(count: Int, multiple: Int, divisor: Int) {
+  require count >= 0 and multiple >= 0 and divisor > 0 and multiple % divisor == 0
+  claim count * multiple % divisor == 0
+
+  adding_a_multiple(0, count * (multiple / divisor), divisor)
+}
