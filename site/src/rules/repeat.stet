@@ -1,7 +1,7 @@
 // When the passes and the lanes fall back into step. Everything after that is a copy of what came
 // before, which is why one repeat can speak for a field of any width.
 import ./farm { Layout }
-import ./lanes { Route, ever_hits }
+import ./lanes { Route, axle_hits, ever_hits }
 import ./machines { Drill }
 
 pub data Repeat { passes: Int, lanes: Int }
@@ -41,7 +41,8 @@ pub fn Repeat.place_of(self, pass: Int) -> Int {
 
 pub proof fn every_pass_is_a_copy(layout: Layout, pass: Int, row: Int) {
   require pass >= layout.sowing.first_pass() and 1 <= row <= layout.sowing.drill.rows
-  claim must_close(layout, pass, row) == must_close(layout, repeat_of(layout).place_of(pass), row)
+  claim is_under_a_wheel(layout, pass, row)
+    == is_under_a_wheel(layout, repeat_of(layout).place_of(pass), row)
 
   if pass == 0 { return }
   (drill, repeat) = (layout.sowing.drill, repeat_of(layout))
@@ -55,22 +56,36 @@ pub proof fn every_pass_is_a_copy(layout: Layout, pass: Int, row: Int) {
   later = layout.sowing.line_of(pass, row) else return
   prove later - line == repeats * repeat.passes * drill.rows
   prove (later - line) * drill.width == repeats * repeat.lanes * layout.spacing * drill.rows
-  prove every route in layout.routes { route.hits(drill, line) == route.hits(drill, later) } by {
+  prove every route in layout.routes {
+    ever_hits(drill, route, line) == ever_hits(drill, route, later)
+  } by {
     hits_again(drill, route, line, later, repeats * repeat.lanes)
   }
 }
 
 // Two lines that are a whole number of a machine's strides apart are both hit, or neither is.
 proof fn hits_again(drill: Drill, route: Route, line: Int, later: Int, lanes_apart: Int) {
-  require line >= 0 and later >= 0 and lanes_apart >= 0 and lanes_apart % route.stride == 0
+  require 0 <= line <= later <= Int.max_value()
+  require lanes_apart >= 0 and lanes_apart % route.stride == 0
   require (later - line) * drill.width == lanes_apart * route.spacing * drill.rows
-  claim route.hits(drill, line) == route.hits(drill, later)
+  claim ever_hits(drill, route, line) == ever_hits(drill, route, later)
 
   spacing = 2 * route.spacing * drill.rows
   line_at = (2 * line + 1) * drill.width
   prove (2 * later + 1) * drill.width == line_at + lanes_apart * spacing
   adding_a_multiple(line_at, lanes_apart, spacing)
   adding_a_multiple(line_at / spacing, lanes_apart / route.stride, route.stride)
+  lane = line_at / spacing
+  prove axle_hits(drill, route, lane, line) == axle_hits(drill, route, lane + lanes_apart, later)
+  only_the_nearest_lane_hits(drill, route, line, lane)
+  only_the_nearest_lane_hits(drill, route, later, lane + lanes_apart)
+}
+
+proof fn only_the_nearest_lane_hits(drill: Drill, route: Route, line: Int, nearest: Int) {
+  require 0 <= line <= Int.max_value()
+  require nearest == (2 * line + 1) * drill.width / (2 * route.spacing * drill.rows)
+  claim ever_hits(drill, route, line)
+    == (route.takes(nearest) and axle_hits(drill, route, nearest, line))
 }
 
 proof fn adding_a_multiple(start: Int, count: Int, divisor: Int) {
