@@ -25,6 +25,8 @@ pub fn Drill.spaced(width: DrillWidth, spacing: RowSpacing) -> Drill {
   Drill { width, rows: (2 * width + spacing) / (2 * spacing) }
 }
 
+pub fn Drill.row_numbers(self) -> List<Int> { List.filled_by(@rows, i => i + 1) }
+
 pub table Kind | label: Str {
   sprayer      | "Sprayer"
   spreader     | "Spreader"

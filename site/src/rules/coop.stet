@@ -1,0 +1,50 @@
+// All that the members have chosen, and what follows from it for each farm.
+import ./farm { Farm, Layout }
+import ./machines { Drill, DrillWidth, RowSpacing }
+import ./pattern { Pattern, pattern_of }
+import ./shut_offs { best_fit, needed_by }
+
+// The search for the best shut-offs can take twice as long with each farm.
+pub const max_farms = 16
+
+pub type ShutOffCount = Int where 0 <= it <= 120
+
+// Either the page places them, or the members have picked the rows by hand.
+pub type ShutOffs = up_to(ShutOffCount) | on_rows(List<Int>)
+
+pub data Coop {
+  drill_width: DrillWidth,
+  row_spacing: RowSpacing,
+  shut_offs: ShutOffs,
+  farms: List<Farm>,
+} where 1 <= farms.size <= max_farms
+
+pub fn Coop.drill(self) -> Drill { Drill.spaced(@drill_width, @row_spacing) }
+
+// The rows that have a shut-off. Any that were picked on a wider drill wait until it's wide again.
+pub fn Coop.fitted_rows(self) -> List<Int> {
+  drill = @drill()
+  match @shut_offs {
+    :up_to(limit) => best_fit(@farms.map(farm => needed_by(farm.layout(drill))), limit)
+    :on_rows(rows) => drill.row_numbers().filter(row => rows.has(row))
+  }
+}
+
+// One farm paired with the drill. `missing` has the rows that it needs and that have no shut-off.
+pub data Plan {
+  farm: Farm,
+  layout: Layout,
+  pattern: Pattern,
+  needed: List<Int>,
+  missing: List<Int>,
+}
+
+pub fn plan_for(farm: Farm, drill: Drill, fitted: [Int]) -> Plan {
+  claim result.farm == farm and result.layout == farm.layout(drill)
+  claim result.pattern == pattern_of(farm.layout(drill), fitted)
+
+  layout = farm.layout(drill)
+  needed = needed_by(layout)
+  missing = needed.filter(row => not fitted.has(row))
+  Plan { farm, pattern: pattern_of(layout, fitted), layout, needed, missing }
+}
