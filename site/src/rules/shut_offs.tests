@@ -1,5 +1,4 @@
 import ./helpers { drill_3m, drill_4m, farm_of }
-import ./machines { Drill }
 
 test "a farm needs every row that it ever closes" {
   expect needed_by(farm_of(24_000).layout(drill_3m)) == [4, 5, 6, 19, 20, 21]

@@ -1,0 +1,76 @@
+// A stretch of the field from above. Its units are decimeters from the left of that stretch, and
+// the starting edge is always toward the left.
+import ../rules/coop { Plan }
+import ../words
+import ./crop { Growth, Line }
+
+pub data Band { x: F64, width: F64 }
+
+pub fn Band.middle(self) -> F64 { @x + @width / 2.0 }
+
+// `place` is the pass's number in the pattern.
+pub data Strip { key pass: Int, place: Int, band: Band, heads_up: Bool }
+pub data Lane { key number: Int, x: F64, is_clear: Bool }
+
+// The part of the field that's drawn, in millimeters from the starting edge.
+pub data Stretch { from: Int, to: Int }
+
+// The field is shown a few lanes at a time, and this is the stretch that has `lane` among them.
+pub fn Stretch.showing(plan: Plan, lane: Int, width: Int) -> Stretch {
+  lanes_at_a_time = max(1, width / plan.layout.spacing)
+  from = (lane - lane % lanes_at_a_time) * plan.layout.spacing
+  Stretch { from, to: from + width }
+}
+
+pub fn units(millimeters: Int) -> F64 { F64(millimeters) / 100.0 }
+
+pub fn Stretch.x(self, from_edge: Int) -> F64 { units(from_edge - @from) }
+
+pub data FieldMap {
+  strips: List<Strip>,
+  unsown: List<Band>,
+  run_over: List<Band>,
+  lanes: List<Lane>,
+}
+
+pub fn FieldMap.new(plan: Plan, stretch: Stretch) -> FieldMap {
+  lines = crop.lines_between(plan, stretch.from, stretch.to)
+  (first, last) = (lines[0].pass, lines[lines.size - 1].pass)
+  FieldMap {
+    strips: List.filled_by(last - first + 1, i => strip(plan, stretch, first + i)),
+    unsown: bands_of(plan, stretch, lines, :closed),
+    run_over: bands_of(plan, stretch, lines, :run_over),
+    lanes: lanes_in(plan, stretch),
+  }
+}
+
+fn band_of_lines(plan: Plan, stretch: Stretch, first: Int, end: Int) -> Band {
+  gap = crop.line_gap(plan) / 100.0
+  Band { x: F64(first) * gap - units(stretch.from), width: F64(end - first) * gap }
+}
+
+fn strip(plan: Plan, stretch: Stretch, pass: Int) -> Strip {
+  sowing = plan.layout.sowing
+  Strip {
+    pass,
+    place: plan.pattern.repeat.place_of(pass),
+    band: band_of_lines(plan, stretch, sowing.first_line(pass), sowing.first_line(pass + 1)),
+    heads_up: sowing.edge_on(pass) == :left,
+  }
+}
+
+fn bands_of(plan: Plan, stretch: Stretch, lines: [Line], growth: Growth) -> List<Band> {
+  numbers = lines.filter(line => line.growth == growth).map(line => line.number)
+  words.runs(numbers).map(((first, last)) => band_of_lines(plan, stretch, first, last + 1))
+}
+
+fn lanes_in(plan: Plan, stretch: Stretch) -> List<Lane> {
+  var lanes = List<Lane>(), number = stretch.from / plan.layout.spacing
+  while crop.lane_middle(plan, number) < stretch.to {
+    x = stretch.x(crop.lane_middle(plan, number))
+    lanes.push(Lane { number, x, is_clear: crop.is_lane_clear(plan, number) })
+    number += 1
+  }
+
+  lanes
+}

@@ -1,0 +1,15 @@
+import test_tabs { BrowserTab, css }
+
+// A number that's in an attribute of the nth element to match, among elements with one parent.
+pub fn number_of(tab: BrowserTab, selector: Str, nth: Int, name: Str) -> F64 {
+  text = tab.attribute(css(":nth-child({nth} of {selector})"), name) else panic("no {name}")
+  text.to_float() else panic("{name} isn't a number")
+}
+
+// Where each band of the field begins and ends, in meters from the left of the picture.
+pub fn bands(tab: BrowserTab, selector: Str) -> List<Text> {
+  List.filled_by(tab.count(css(selector)), i => {
+    (x, width) = (number_of(tab, selector, i + 1, "x"), number_of(tab, selector, i + 1, "width"))
+    "{(x / 10.0).to_fixed(3)} to {((x + width) / 10.0).to_fixed(3)}"
+  })
+}
