@@ -10,3 +10,42 @@
   --bare: #f6e8c6;
   --run-over: #e0261c;
 }
+
+:root { --serif: "Iowan Old Style", "Palatino Linotype", Georgia, serif }
+
+body { background: light-dark(#f5f1e6, #161512) }
+h1, h2 { font-family: var(--serif); letter-spacing: 0 }
+h2 { font-size: 1.25rem }
+
+.masthead {
+  display: flex;
+  flex-wrap: wrap;
+  align-items: center;
+  justify-content: space-between;
+  gap: 8px 24px;
+  padding: 10px 20px 10px 64px;
+  color: #f6f1e1;
+  /* A pair of tramlines. */
+  background:
+    linear-gradient(90deg, #0000 22px, var(--bare) 0 27px, #0000 0 41px, var(--bare) 0 46px, #0000 0),
+    #2b4a22;
+}
+
+.masthead hgroup { display: flex; flex-flow: row wrap; align-items: baseline; gap: 0 16px }
+.masthead h1 { color: inherit; font-size: 1.75rem }
+.masthead p { margin: 0; color: #d8e5c6 }
+
+.workbench {
+  display: grid;
+  grid-template-columns: 19rem minmax(0, 1fr);
+  align-items: start;
+  gap: 20px;
+  max-width: 104rem;
+  margin-inline: auto;
+  padding: 0 20px;
+}
+
+.controls, .results { display: grid; grid-template-columns: minmax(0, 1fr); gap: 14px; padding-block: 16px }
+
+/* The controls scroll by themselves, so that the field stays in view while a slider moves. */
+.controls { position: sticky; top: 0; max-height: 100dvh; overflow-y: auto; scrollbar-width: thin }

@@ -1,17 +1,25 @@
 import site
 import ./drawing/field_map { Stretch }
-import ./rules/coop { plan_for }
-import ./rules/example { example_coop }
+import ./session
 import ./views/field { Field }
+import ./views/settings { DrillSettings, FarmSettings }
 
 const config = site.Config { base: "./" }
 
 view Page() {
-  example = example_coop()
-  plan = plan_for(example.farms[0], example.drill(), example.fitted_rows())
-
-  <main class="flow">
-    <h1>"Tramlines"</h1>
-    <Field plan={plan} stretch={Stretch.showing(plan, 0, 100_000)}/>
+  <header class="masthead">
+    <hgroup>
+      <h1>"Tramlines"</h1>
+      <p>"Find one seed drill that leaves unsown lanes for every member's wheels."</p>
+    </hgroup>
+  </header>
+  <main class="workbench">
+    <div class="controls">
+      <DrillSettings/>
+      <FarmSettings key={session.farm_index} member={session.plan.farm}/>
+    </div>
+    <div class="results">
+      <Field plan={session.plan} stretch={Stretch.showing(session.plan, 0, 100_000)}/>
+    </div>
   </main>
 }

@@ -59,6 +59,15 @@ pub fn Farm.layout(self, drill: Drill) -> Layout {
   Layout { sowing, spacing, cycle, routes: [sprayer, spreader] }
 }
 
+// The spacings that this farm can choose from.
+pub fn Farm.spacings(self) -> List<Spacing> {
+  Spacing.all.filter(spacing => @has_spreader or spacing != :spreader)
+}
+
+pub fn Farm.spacing_in_use(self) -> Spacing {
+  if @spacing == :spreader and not @has_spreader { :sprayer } else { @spacing }
+}
+
 pub fn Farm.lane_spacing(self, drill: Drill) -> LaneSpacing {
   match @spacing {
     :sprayer | :spreader => @machine(@leader()).width
@@ -81,7 +90,7 @@ fn Farm.machine(self, kind: Kind) -> Machine {
 
 // The machine that the lanes are laid out for.
 fn Farm.leader(self) -> Kind {
-  if @has_spreader and @spacing == :spreader { :spreader } else { :sprayer }
+  if @spacing_in_use() == :spreader { :spreader } else { :sprayer }
 }
 
 // The leader takes every lane. The other skips as many as bring it nearest to its own width, and in

@@ -13,3 +13,8 @@ pub fn bands(tab: BrowserTab, selector: Str) -> List<Text> {
     "{(x / 10.0).to_fixed(3)} to {((x + width) / 10.0).to_fixed(3)}"
   })
 }
+
+pub fn enter(tab: BrowserTab, label: Str, text: Str) {
+  tab.type(label, text)
+  tab.press("enter")
+}

@@ -1,0 +1,136 @@
+// The controls for the shared drill, and for the farm that's selected.
+import ../rules/farm { Farm, Opening, Spacing }
+import ../rules/machines { Drill, Kind, Machine }
+import ../rules/sowing { Side }
+import ../session
+import ../words
+import ./measure_field { MeasureField }
+
+pub view DrillSettings() {
+  drill = session.drill
+
+  <section class="settings drill-settings">
+    <h2>"The shared drill"</h2>
+    <MeasureField
+      measure={:drill_width}
+      owner="Drill"
+      label="Working width"
+      amount={drill.width}
+      on.set={session.change(it => it.drill_width = value)}
+    />
+    <MeasureField
+      measure={:row_spacing}
+      label="Row spacing"
+      amount={session.choices.row_spacing}
+      hint="That makes {drill.rows} rows, {words.decimal(drill.width, 10 * drill.rows)} cm apart."
+      on.set={session.change(it => it.row_spacing = value)}
+    />
+    if session.choices.shut_offs is :up_to(limit) {
+      <MeasureField
+        measure={:shut_offs}
+        label="Shut-offs, at most"
+        amount={limit}
+        hint="Only a row with a shut-off can close."
+        on.set={session.change(it => it.shut_offs = :up_to(value))}
+      />
+    }
+  </section>
+}
+
+pub view FarmSettings(member: Farm) {
+  <section class="settings farm-settings">
+    <h2>{member.name}</h2>
+    <h3>"Sprayer"</h3>
+    <MachineSettings
+      kind={:sprayer}
+      machine={member.sprayer}
+      on.set={session.change_farm(it => it.sprayer = value)}
+    />
+    <h3>
+      "Spreader"
+      <input
+        type="checkbox"
+        role="switch"
+        aria-label="Has a spreader"
+        checked={member.has_spreader}
+        on.change={session.change_farm(it => it.has_spreader = checked)}
+      />
+    </h3>
+    if member.has_spreader {
+      <MachineSettings
+        kind={:spreader}
+        machine={member.spreader}
+        on.set={session.change_farm(it => it.spreader = value)}
+      />
+    }
+    <h3>"In the field"</h3>
+    <FieldSettings member={member} drill={session.drill}/>
+  </section>
+}
+
+view MachineSettings(kind: Kind, machine: Machine, on.set: Machine) {
+  <MeasureField
+    measure={:working_width}
+    owner={kind.label}
+    label="Working width"
+    amount={machine.width}
+    on.set={on.set(Machine { ..machine, width: value })}
+  />
+  <MeasureField
+    measure={:wheel_spacing}
+    owner={kind.label}
+    label="Wheel spacing"
+    amount={machine.wheel_spacing}
+    hint={if kind == :sprayer { "Between the middles of the tires." } else { "" }}
+    on.set={on.set(Machine { ..machine, wheel_spacing: value })}
+  />
+  <MeasureField
+    measure={:tire}
+    owner={kind.label}
+    label="Tire width"
+    amount={machine.tire}
+    hint={if kind == :sprayer { "A 300/95 R46 is 300 mm wide." } else { "" }}
+    on.set={on.set(Machine { ..machine, tire: value })}
+  />
+}
+
+view FieldSettings(member: Farm, drill: Drill) {
+  <label>
+    "Distance between lanes"
+    <select
+      value={member.spacing_in_use()}
+      on.change={session.change_farm(it => it.spacing = value)}
+    >
+      for spacing in member.spacings() {
+        apart = Farm { ..member, spacing }.lane_spacing(drill)
+        <option value={spacing.name}>"{words.meters(apart)}, {spacing.label}"</option>
+      }
+    </select>
+  </label>
+  <label>
+    "First pass"
+    <select value={member.opening} on.change={session.change_farm(it => it.opening = value)}>
+      would_be_half = Farm { ..member, opening: :automatic }.opens_with_half_pass(drill)
+      <option value={Opening.automatic.name}>
+        "Automatic: {if would_be_half { "half" } else { "full" }} width"
+      </option>
+      <option value={Opening.full.name}>"Always full width"</option>
+      <option value={Opening.half.name}>"Always half width"</option>
+    </select>
+  </label>
+  <label>
+    "Start with the field's edge"
+    <select value={member.edge} on.change={session.change_farm(it => it.edge = value)}>
+      for side in Side.all {
+        <option value={side.name}>"On the driver's {side.name}"</option>
+      }
+    </select>
+  </label>
+  <MeasureField
+    measure={:margin}
+    label="Steering margin"
+    amount={member.margin}
+    hint="Bare ground to keep beside each tire."
+    on.set={session.change_farm(it => it.margin = value)}
+  />
+}
