@@ -49,3 +49,7 @@ h2 { font-size: 1.25rem }
 
 /* The controls scroll by themselves, so that the field stays in view while a slider moves. */
 .controls { position: sticky; top: 0; max-height: 100dvh; overflow-y: auto; scrollbar-width: thin }
+
+.farm-panel, .sheet { display: grid; grid-template-columns: minmax(0, 1fr); gap: 14px; padding: 0 }
+.sheet { gap: 12px; padding: 16px; border: 1px solid var(--border); border-radius: 12px; background: var(--card) }
+.section-head { display: flex; flex-wrap: wrap; align-items: center; justify-content: space-between; gap: 8px 16px }

@@ -1,8 +1,11 @@
 import site
+import widgets/tabs
 import ./drawing/field_map { Stretch }
 import ./session
+import ./views/farm_tabs { FarmTabs }
 import ./views/field { Field }
 import ./views/settings { DrillSettings, FarmSettings }
+import ./views/verdict { Verdict }
 
 const config = site.Config { base: "./" }
 
@@ -19,7 +22,13 @@ view Page() {
       <FarmSettings key={session.farm_index} member={session.plan.farm}/>
     </div>
     <div class="results">
-      <Field plan={session.plan} stretch={Stretch.showing(session.plan, 0, 100_000)}/>
+      <FarmTabs/>
+      <tabs.Panel id="farms" class="farm-panel">
+        <section class="sheet">
+          <Verdict plan={session.plan}/>
+          <Field plan={session.plan} stretch={Stretch.showing(session.plan, 0, 100_000)}/>
+        </section>
+      </tabs.Panel>
     </div>
   </main>
 }

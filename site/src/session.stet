@@ -1,6 +1,6 @@
 // The page's state: the cooperative, and the farm that's being looked at.
-import ./rules/coop { Coop, plan_for }
-import ./rules/example { example_coop }
+import ./rules/coop { Coop, max_farms, plan_for }
+import ./rules/example { example_coop, new_farm }
 import ./rules/farm { Farm }
 
 pub var choices = example_coop()
@@ -24,4 +24,18 @@ pub fn change(make_change: fn(edit Coop)) {
 pub fn change_farm(make_change: fn(edit Farm)) {
   index = @farm_index
   change(it => make_change(edit it.farms[index]))
+}
+
+pub fn add_farm() {
+  count = @choices.farms.size
+  if count >= max_farms { return }
+  change(it => it.farms.push(new_farm()))
+  select_farm(count)
+}
+
+pub fn remove_farm() {
+  index = @farm_index
+  if @choices.farms.size <= 1 { return }
+  change(it => { _ = it.farms.remove(index) })
+  select_farm(index)
 }

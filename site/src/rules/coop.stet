@@ -21,6 +21,11 @@ pub data Coop {
 
 pub fn Coop.drill(self) -> Drill { Drill.spaced(@drill_width, @row_spacing) }
 
+pub fn Coop.name_of(self, index: Int) -> Text {
+  if @farms.get(index) is some(farm) and not farm.name.is_blank() { return farm.name.trim() }
+  "Farm {index + 1}"
+}
+
 // The rows that have a shut-off. Any that were picked on a wider drill wait until it's wide again.
 pub fn Coop.fitted_rows(self) -> List<Int> {
   drill = @drill()

@@ -7,6 +7,10 @@ fn machine(width: WorkingWidth, wheel_spacing: WheelSpacing, tire: TireWidth) ->
   Machine { width, wheel_spacing, tire }
 }
 
+pub fn new_farm() -> Farm {
+  Farm { name: "", sprayer: machine(24_000, 1800, 300), spreader: machine(24_000, 1800, 300) }
+}
+
 pub fn example_coop() -> Coop {
   Coop {
     drill_width: 4000,

@@ -18,3 +18,11 @@ pub fn enter(tab: BrowserTab, label: Str, text: Str) {
   tab.type(label, text)
   tab.press("enter")
 }
+
+pub fn choose_farm(tab: BrowserTab, name: Str) { tab.click(css("[role=tab] strong", text: name)) }
+
+pub fn farm_names(tab: BrowserTab) -> List<Text> { tab.texts(css("[role=tab] strong")) }
+
+pub fn verdicts(tab: BrowserTab) -> List<Bool> {
+  tab.texts(css("[role=tab] .status")).map(text => text == "Compatible")
+}

@@ -9,7 +9,8 @@
   background: var(--card);
 }
 
-h2 { overflow-wrap: anywhere }
+.farm-name { display: grid; grid-template-columns: minmax(0, 1fr) auto; gap: 4px }
+.farm-name input { font: 600 1.25rem var(--serif) }
 
 h3 {
   display: flex;

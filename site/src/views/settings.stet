@@ -1,4 +1,5 @@
 // The controls for the shared drill, and for the farm that's selected.
+import icons { Icon }
 import ../rules/farm { Farm, Opening, Spacing }
 import ../rules/machines { Drill, Kind, Machine }
 import ../rules/sowing { Side }
@@ -39,7 +40,7 @@ pub view DrillSettings() {
 
 pub view FarmSettings(member: Farm) {
   <section class="settings farm-settings">
-    <h2>{member.name}</h2>
+    <FarmName name={member.name}/>
     <h3>"Sprayer"</h3>
     <MachineSettings
       kind={:sprayer}
@@ -66,6 +67,29 @@ pub view FarmSettings(member: Farm) {
     <h3>"In the field"</h3>
     <FieldSettings member={member} drill={session.drill}/>
   </section>
+}
+
+view FarmName(name: Str) {
+  <div class="farm-name">
+    <input
+      id="farm-name"
+      aria-label="Farm's name"
+      autocomplete="off"
+      maxlength="40"
+      placeholder="Farm {session.farm_index + 1}"
+      value={name}
+      on.input={session.change_farm(it => it.name = value.first_bytes(160))}
+    />
+    <button
+      class="ghost icon"
+      aria-label="Remove this farm"
+      title="Remove this farm"
+      disabled={session.plans.size <= 1}
+      on.click={session.remove_farm()}
+    >
+      <Icon name={icons.trash}/>
+    </button>
+  </div>
 }
 
 view MachineSettings(kind: Kind, machine: Machine, on.set: Machine) {

@@ -1,0 +1,49 @@
+// One tab for each farm, with its verdict.
+import icons { Icon }
+import widgets/tabs
+import ../rules/coop { max_farms }
+import ../session
+import ../words
+
+pub view FarmTabs() {
+  live indexes = List.filled_by(session.plans.size, i => Int(i))
+  live suited = session.plans.count(plan => plan.pattern.is_compatible())
+  live is_full = session.plans.size >= max_farms
+
+  fn add_farm() {
+    session.add_farm()
+    Window.focus("farm-name")
+  }
+
+  <header class="section-head">
+    <h2 class="tally">
+      "A {words.meters(session.drill.width)} drill with {session.fitted.size.with_noun("shut-off", "shut-offs")}"
+      " suits {@suited} of {session.plans.size.with_noun("farm", "farms")}"
+    </h2>
+    <button class="small" disabled={@is_full} on.click={add_farm()}>
+      if @is_full { "{max_farms} farms is the most" } else { <Icon name={icons.plus}/>"Add a farm" }
+    </button>
+  </header>
+  <tabs.Tabs
+    id="farms"
+    class="farm-tabs"
+    aria-label="Farms"
+    items={@indexes}
+    selected={session.farm_index}
+    on.select={session.select_farm(value)}
+  >
+    view label(index) { <FarmLabel index={index}/> }
+  </tabs.Tabs>
+}
+
+view FarmLabel(index: Int) {
+  plan = session.plans.get(index) else return
+
+  <strong>{session.choices.name_of(index)}</strong>
+  <small>{plan.layout.routes.map(route => words.meters(route.machine.width)).join(" and ")}</small>
+  if plan.pattern.is_compatible() {
+    <span class="status success">"Compatible"</span>
+  } else {
+    <span class="status danger">"Not compatible"</span>
+  }
+}

@@ -1,0 +1,51 @@
+import test_tabs { css, open_tab }
+import ./helpers { choose_farm, enter, farm_names, verdicts }
+
+with test_tabs
+
+test "every farm gets a verdict, and the heading counts them" {
+  tab = open_tab("/")
+  expect verdicts(tab) == [true, true, false, true, true]
+  expect tab.texts(css(".tally")) == ["A 4 m drill with 10 shut-offs suits 4 of 5 farms"]
+  enter(tab, "Shut-offs, at most", "7")
+  expect verdicts(tab) == [true, false, false, true, false]
+  expect tab.texts(css(".tally")) == ["A 4 m drill with 6 shut-offs suits 2 of 5 farms"]
+}
+
+test "the verdict gives the repeat, or the rows that are in the way" {
+  tab = open_tab("/")
+  expect tab.texts(css(".verdict p"))
+    == ["Compatible. Every wheel runs in an unsown lane, through the full repeat of 14 passes."]
+  enter(tab, "Shut-offs, at most", "6")
+  choose_farm(tab, "Bois Joli")
+  expect tab.texts(css(".verdict p")) == [
+    "Not compatible. There's crop in the wheels' way, since the drill has no shut-off on rows 11, 22.",
+  ]
+}
+
+test "an entry that's left unfinished goes to its own farm, and not the next one chosen" {
+  tab = open_tab("/")
+  tab.type("Sprayer working width", "20")
+  choose_farm(tab, "Bois Joli")
+  expect tab.value("Sprayer working width") == "24"
+  expect tab.texts(css("[role=tab] small"))[..2] == ["20 m and 28 m", "24 m and 24 m"]
+}
+
+test "a new farm is selected, ready to be named" {
+  tab = open_tab("/")
+  tab.click("Add a farm")
+  expect tab.is_focused("Farm's name") and farm_names(tab).last() == "Farm 6"
+  tab.type("Farm's name", "L'Étang")
+  expect farm_names(tab)[4..] == ["Grand Champ", "L'Étang"]
+}
+
+test "farms can be added up to the limit, and removed down to one" {
+  tab = open_tab("/")
+  for _ in 0..11 { tab.click("Add a farm") }
+  expect tab.is_disabled("16 farms is the most")
+  choose_farm(tab, "Bois Joli")
+  tab.click("Remove this farm")
+  expect farm_names(tab)[..2] == ["Les Tilleuls", "La Chênaie"]
+  for _ in 0..14 { tab.click("Remove this farm") }
+  expect farm_names(tab) == ["Les Tilleuls"] and tab.is_disabled("Remove this farm")
+}
