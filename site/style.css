@@ -9,11 +9,27 @@
   --headland: #d9c39a;
   --bare: #f6e8c6;
   --run-over: #e0261c;
+  --miss: #ffd43b;
+  --overlap: #5f35b8;
+  --sprayer: #1c6fc4;
+  --spreader: #e07b18;
 }
 
-:root { --serif: "Iowan Old Style", "Palatino Linotype", Georgia, serif }
+:root {
+  --serif: "Iowan Old Style", "Palatino Linotype", Georgia, serif;
+  --desk: #f5f1e6;
+  --good: #2f6b1f;
+  --good-wash: #e9f3e1;
+  --bad: #b3261e;
+  --bad-wash: #fcebe8;
+}
 
-body { background: light-dark(#f5f1e6, #161512) }
+@media screen and (prefers-color-scheme: dark) {
+  :root { --desk: #100f0d; --good: #9bd27f; --good-wash: #222e1b; --bad: #ff9c92; --bad-wash: #38201d }
+}
+
+body { background: var(--desk) }
+h1, h2, h3, p { margin: 0 }
 h1, h2 { font-family: var(--serif); letter-spacing: 0 }
 h2 { font-size: 1.25rem }
 

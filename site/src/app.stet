@@ -2,6 +2,7 @@ import site
 import widgets/tabs
 import ./drawing/field_map { Stretch }
 import ./session
+import ./views/coverage_notes { CoverageNotes, Key }
 import ./views/farm_tabs { FarmTabs }
 import ./views/field { Field }
 import ./views/settings { DrillSettings, FarmSettings }
@@ -27,6 +28,8 @@ view Page() {
         <section class="sheet">
           <Verdict plan={session.plan}/>
           <Field plan={session.plan} stretch={Stretch.showing(session.plan, 0, 100_000)}/>
+          <Key/>
+          <CoverageNotes routes={session.plan.layout.routes}/>
         </section>
       </tabs.Panel>
     </div>

@@ -1,6 +1,6 @@
 .farm-tabs {
   display: grid;
-  grid-template-columns: repeat(auto-fill, minmax(9.75rem, 1fr));
+  grid-template-columns: repeat(auto-fit, minmax(9.75rem, 1fr));
   gap: 8px;
   overflow: visible;
   border: 0;
@@ -10,6 +10,7 @@
 .farm-tabs :global([role="tab"]) {
   display: grid;
   grid-template-columns: minmax(0, 1fr);
+  align-content: start;
   justify-items: start;
   gap: 1px;
   height: auto;
@@ -25,4 +26,5 @@
 
 strong { max-width: 100%; overflow: hidden; text-overflow: ellipsis; white-space: nowrap }
 small { color: var(--muted-foreground); font-weight: 400 }
-.status { font-size: 0.8125rem }
+.status { color: var(--good); font-size: 0.8125rem; font-weight: 600; text-align: start; white-space: normal }
+.status.danger { color: var(--bad) }

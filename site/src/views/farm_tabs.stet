@@ -2,6 +2,8 @@
 import icons { Icon }
 import widgets/tabs
 import ../rules/coop { max_farms }
+import ../rules/coverage
+import ../rules/lanes { Route }
 import ../session
 import ../words
 
@@ -42,8 +44,14 @@ view FarmLabel(index: Int) {
   <strong>{session.choices.name_of(index)}</strong>
   <small>{plan.layout.routes.map(route => words.meters(route.machine.width)).join(" and ")}</small>
   if plan.pattern.is_compatible() {
-    <span class="status success">"Compatible"</span>
+    <span class="status success">"Compatible{caveat(plan.layout.routes)}"</span>
   } else {
     <span class="status danger">"Not compatible"</span>
   }
+}
+
+// The verdict is only about wheels, so this keeps it from hiding a fault in the coverage.
+fn caveat(routes: [Route]) -> Text {
+  if routes.any(coverage.misses) { return ", misses" }
+  if routes.any(route => coverage.overlap(route) > 0) { ", overlaps" } else { "" }
 }

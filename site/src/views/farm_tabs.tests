@@ -49,3 +49,10 @@ test "farms can be added up to the limit, and removed down to one" {
   for _ in 0..14 { tab.click("Remove this farm") }
   expect farm_names(tab) == ["Les Tilleuls"] and tab.is_disabled("Remove this farm")
 }
+
+test "a compatible farm's tab still says if it has misses or overlaps" {
+  tab = open_tab("/")
+  enter(tab, "Spreader working width", "30")
+  expect tab.texts(css("[role=tab] .status"))
+    == ["Compatible, overlaps", "Compatible", "Not compatible", "Compatible", "Compatible, misses"]
+}

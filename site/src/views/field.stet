@@ -3,8 +3,10 @@ import ../drawing/crop
 import ../drawing/field_map { Band, FieldMap, Stretch, Strip, units }
 import ../rules/coop { Plan }
 import ../words
+import ./field_work { Hatching, Work }
 
 const crop_top = 46.0
+const work_top = 82.0
 const crop_bottom = 316.0
 
 pub view Field(plan: Plan, stretch: Stretch) {
@@ -29,6 +31,16 @@ pub view Field(plan: Plan, stretch: Stretch) {
     for i, band in @map.run_over key i { <Stripe band={band} class="run-over"/> }
     for strip in @map.strips { <PassLabel strip={strip}/> }
     if stretch.from == 0 { <Hedge/> }
+    <Hatching/>
+    share = (crop_bottom - work_top) / F64(plan.layout.routes.size)
+    for i, route in plan.layout.routes key i {
+      <Work
+        route={route}
+        stretch={stretch}
+        top={work_top + F64(i) * share + 50.0}
+        depth={share - 58.0}
+      />
+    }
     <Ruler stretch={stretch}/>
   </svg>
 }

@@ -1,5 +1,5 @@
 import test_tabs { css, open_tab }
-import ./helpers { bands }
+import ./helpers { bands, choose_farm }
 
 with test_tabs
 
@@ -11,4 +11,33 @@ test "the first farm's tramlines are 90 cm to each side of 14 m, 42 m and so on"
   ]
   expect bands(tab, ".strip.up")[..2] == ["0.000 to 4.000", "8.000 to 12.000"]
   expect tab.texts(css(".pass-number"))[12..16] == ["13", "14", "1", "2"]
+}
+
+test "a 32 m spreader in 36 m lanes misses 4 m between trips, and 2 m at the edge" {
+  tab = open_tab("/")
+  expect tab.count(css(".seam-miss, .seam-overlap")) == 0
+  choose_farm(tab, "Grand Champ")
+  expect bands(tab, ".work-spreader .seam-miss")
+    == ["0.000 to 2.000", "34.000 to 38.000", "70.000 to 74.000"]
+  expect tab.texts(css(".coverage dd")) == [
+    "Each trip meets the next, with no miss or overlap.",
+    "Misses 4 m in every 36 m, or 11.1% of the ground. Its first trip leaves 2 m along the edge.",
+  ]
+}
+
+test "a 21 m sprayer in 20 m lanes overlaps" {
+  tab = open_tab("/")
+  choose_farm(tab, "La Chênaie")
+  tab.type("Distance between lanes", "20 m, whole passes, rounded down")
+  expect bands(tab, ".work-sprayer .seam-overlap")[..2] == ["19.500 to 20.500", "39.500 to 40.500"]
+  expect tab.texts(css(".coverage dd"))[0]
+    == "Overlaps 1 m in every 20 m, or 5.0% of the ground. Its first trip reaches 0.5 m past the edge."
+}
+
+test "a spreader of twice the sprayer's width takes every other lane" {
+  tab = open_tab("/")
+  choose_farm(tab, "Le Moulin")
+  expect tab.texts(css(".coverage dt"))
+    == ["12 m sprayer, in every lane", "24 m spreader, in 1 lane of every 2"]
+  expect bands(tab, ".work-spreader .treated")[..2] == ["-6.000 to 18.000", "18.000 to 42.000"]
 }

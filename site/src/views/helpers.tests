@@ -24,5 +24,5 @@ pub fn choose_farm(tab: BrowserTab, name: Str) { tab.click(css("[role=tab] stron
 pub fn farm_names(tab: BrowserTab) -> List<Text> { tab.texts(css("[role=tab] strong")) }
 
 pub fn verdicts(tab: BrowserTab) -> List<Bool> {
-  tab.texts(css("[role=tab] .status")).map(text => text == "Compatible")
+  tab.texts(css("[role=tab] .status")).map(text => text.starts_with("Compatible"))
 }

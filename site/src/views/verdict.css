@@ -1,5 +1,5 @@
 .verdict {
-  --tone: light-dark(#2f6b1f, #9bd27f);
+  --tone: var(--good);
 
   display: grid;
   grid-template-columns: auto minmax(0, 1fr);
@@ -7,8 +7,8 @@
   gap: 8px 10px;
   padding: 10px 14px;
   border-radius: 8px;
-  background: color-mix(in srgb, var(--tone) 11%, transparent);
+  background: var(--good-wash);
 }
 
-.verdict.bad { --tone: light-dark(#b3261e, #ff9c92) }
+.verdict.bad { --tone: var(--bad); background: var(--bad-wash) }
 .verdict > :global(svg), strong { color: var(--tone) }

@@ -1,0 +1,46 @@
+// Where a machine that keeps to its lanes misses ground, or treats it twice.
+import ./lanes { Route }
+
+pub type Fault = miss | overlap
+
+// A strip of ground, in millimeters from the starting edge.
+pub data Seam { fault: Fault, from: Int, to: Int }
+
+pub fn between_trips(route: Route) -> Int { route.stride * route.spacing }
+
+// Where the machine drives on each trip up or down the field, counting from 0.
+pub fn trip_middle(route: Route, trip: Int) -> Int {
+  (2 * route.first_lane() + 1) * route.spacing / 2 + trip * between_trips(route)
+}
+
+// How much one trip overlaps the next. It's negative for a miss.
+pub fn overlap(route: Route) -> Int { route.machine.width - between_trips(route) }
+
+// How far the first trip reaches past the field's edge. It's negative if it falls short.
+pub fn overhang(route: Route) -> Int { route.machine.width / 2 - trip_middle(route, 0) }
+
+pub fn misses(route: Route) -> Bool { overlap(route) < 0 or overhang(route) < 0 }
+
+// The trips whose work, or whose seam with the next trip, may show between two distances.
+pub fn trips_near(route: Route, from: Int, to: Int) -> List<Int> {
+  first = max(0, from / between_trips(route) - 1)
+  List.filled_by(to / between_trips(route) + 2 - first, i => first + i)
+}
+
+// The misses and overlaps between two distances from the edge, cut off at those.
+pub fn seams(route: Route, from: Int, to: Int) -> List<Seam> {
+  at_edge = Seam { fault: :miss, from: 0, to: -overhang(route) }
+  found = [at_edge] + trips_near(route, from, to).map(trip => seam_after(route, trip))
+  cut = found.map(seam => Seam { ..seam, from: max(seam.from, from), to: min(seam.to, to) })
+  cut.filter(seam => seam.from < seam.to)
+}
+
+fn seam_after(route: Route, trip: Int) -> Seam {
+  end = trip_middle(route, trip) + route.machine.width / 2
+  next_start = end - overlap(route)
+  if next_start < end {
+    Seam { fault: :overlap, from: next_start, to: end }
+  } else {
+    Seam { fault: :miss, from: end, to: next_start }
+  }
+}
