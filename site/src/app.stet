@@ -5,6 +5,7 @@ import ./session
 import ./views/coverage_notes { CoverageNotes, Key }
 import ./views/farm_tabs { FarmTabs }
 import ./views/field { Field }
+import ./views/pattern_sheet { PatternSheet }
 import ./views/settings { DrillSettings, FarmSettings }
 import ./views/verdict { Verdict }
 
@@ -31,6 +32,7 @@ view Page() {
           <Key/>
           <CoverageNotes routes={session.plan.layout.routes}/>
         </section>
+        <PatternSheet plan={session.plan} name={session.farm_name}/>
       </tabs.Panel>
     </div>
   </main>

@@ -1,0 +1,84 @@
+// The repeating pattern, pass by pass.
+import extra/data_table
+import ../rules/coop { Plan }
+import ../rules/instructions { Instruction, instructions_for, short_count }
+import ../words
+
+pub view PatternSheet(plan: Plan, name: Str) {
+  live columns = [
+    data_table.column("first", "Pass", sortable: false, width: 90),
+    data_table.column("edge", "Starting edge", sortable: false),
+    data_table.column("closed", "Rows to close", sortable: false, cell_class: "wrap"),
+    data_table.column("picture", "The drill from behind", cell_class: "picture", has_data: false),
+  ]
+  live steps = instructions_for(plan.layout.sowing, plan.pattern)
+  live table = data_table.table(@steps, step => "{step.first}", @columns, is_paged: false)
+
+  <section class="sheet pattern-sheet">
+    <header class="section-head"><h2>"Rows to close at {name}"</h2></header>
+    <p class="muted lead">{how_to_follow(plan)}</p>
+    <data_table.Table
+      table={@table}
+      label="Rows to close on each pass"
+      class="pattern"
+      cards={false}
+    >
+      view cell(step, field) {
+        match field {
+          "first" => <span class="passes">
+            if step.first == 0 { "½" } else { {words.range(step.first, step.last)} }
+          </span>
+          "edge" => <span class="edge">
+            if step.first == step.last { "on your {step.edge.name}" } else { "alternates" }
+          </span>
+          "closed" => <RowsToClose step={step}/>
+          else => <DrillPicture step={step} rows={plan.layout.sowing.drill.rows}/>
+        }
+      }
+    </data_table.Table>
+    <p class="afterward">{afterward(plan)}</p>
+  </section>
+}
+
+fn how_to_follow(plan: Plan) -> Text {
+  sowing = plan.layout.sowing
+  start = "Rows are numbered 1 to {sowing.drill.rows} from the driver's left. "
+    + "Start with the field's edge on your {sowing.edge.name}, and turn around at each end."
+  if not sowing.has_half_pass { return start }
+  "{start} Sow the ½ pass once, with the drill's half-width shutter closed on the field's side. "
+    + "Pass 1 comes back right beside what it sowed."
+}
+
+fn afterward(plan: Plan) -> Text {
+  last = plan.pattern.repeat.passes
+  again = "After pass {last}, start again at pass 1."
+  half = short_count(plan.pattern) else return again
+  "{again} Both halves of the repeat close the same rows, so a control box can just count to {half}."
+}
+
+view RowsToClose(step: Instruction) {
+  off = step.rows_off()
+
+  <span class="to-close" class.plain-pass={off.is_empty()}>
+    if off.is_empty() { "none" } else { {words.ranges(off)} }
+  </span>
+  if not step.run_over.is_empty() {
+    <small class="lacking">"No shut-off on {words.rows(step.run_over)}"</small>
+  }
+}
+
+view DrillPicture(step: Instruction, rows: Int) {
+  <svg class="drill-picture" viewBox="0 0 {rows} 10" preserveAspectRatio="none" aria-hidden="true">
+    <path class="sowing" d="M 0.15 5 H {rows}"/>
+    <Blocks rows={step.rows_off()} class="off"/>
+    <Blocks rows={step.run_over} class="stuck"/>
+  </svg>
+}
+
+view Blocks(rows: [Int], ...g) {
+  <g ...>
+    for (first, last) in words.runs(rows) key first {
+      <rect x={first - 1} width={last - first + 1} height="10"/>
+    }
+  </g>
+}

@@ -1,0 +1,48 @@
+import test_tabs { BrowserTab, css, open_tab }
+import ./helpers { choose_farm, enter, number_of }
+
+with test_tabs
+
+fn listed(tab: BrowserTab) -> List<Text> {
+  (passes, rows) = (tab.texts(css(".pattern .passes")), tab.texts(css(".pattern .to-close")))
+  List.filled_by(passes.size, i => "{passes[i]}: {rows[i]}")
+}
+
+test "a lane in the middle of a pass closes the same rows both ways" {
+  tab = open_tab("/")
+  expect listed(tab)
+    == ["1–3: none", "4: 8–10, 23–25", "5–10: none", "11: 8–10, 23–25", "12–14: none"]
+  expect tab.texts(css(".pattern .edge"))[1..4] == ["on your right", "alternates", "on your left"]
+  expect tab.has_text(css(".afterward"), "can just count to 7.")
+}
+
+test "the half pass lists the idle half, on whichever side the field is" {
+  tab = open_tab("/")
+  choose_farm(tab, "Bois Joli")
+  expect listed(tab) == ["½: 17–32", "1–2: none", "3: 8–11, 22–25", "4–6: none"]
+  expect tab.texts(css(".afterward")) == ["After pass 6, start again at pass 1."]
+  tab.type("Start with the field's edge", "On the driver's right")
+  expect listed(tab)[0] == "½: 1–16"
+  expect tab.has_text(css(".pattern-sheet .lead"), "edge on your right")
+}
+
+// The lanes at 9 m and 45 m are both 1 m into a pass, but the drill is going opposite ways.
+test "a lane that's off center swaps sides when the drill has turned around" {
+  tab = open_tab("/")
+  enter(tab, "Shut-offs, at most", "32")
+  tab.click("Has a spreader")
+  enter(tab, "Sprayer working width", "18")
+  expect listed(tab) == [
+    "1: none", "2: 1", "3: 1–2, 15–17", "4–6: none", "7: 16–18, 31–32", "8: 32", "9–10: none",
+    "11: 32", "12: 16–18, 31–32", "13–15: none", "16: 1–2, 15–17", "17: 1", "18: none",
+  ]
+}
+
+test "a row with no shut-off is flagged, and never listed as closed" {
+  tab = open_tab("/")
+  enter(tab, "Shut-offs, at most", "6")
+  choose_farm(tab, "Bois Joli")
+  expect listed(tab)[2] == "3: 8–10, 23–25"
+  expect tab.texts(css(".lacking")) == ["No shut-off on rows 11, 22"]
+  expect [1, 2].map(nth => number_of(tab, ".stuck rect", nth, "x")) == [10.0, 21.0]
+}
