@@ -69,3 +69,4 @@ h2 { font-size: 1.25rem }
 .farm-panel, .sheet { display: grid; grid-template-columns: minmax(0, 1fr); gap: 14px; padding: 0 }
 .sheet { gap: 12px; padding: 16px; border: 1px solid var(--border); border-radius: 12px; background: var(--card) }
 .section-head { display: flex; flex-wrap: wrap; align-items: center; justify-content: space-between; gap: 8px 16px }
+.picture-frame { overflow: hidden; border-radius: 8px }

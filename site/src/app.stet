@@ -2,9 +2,9 @@ import site
 import widgets/tabs
 import ./drawing/field_map { Stretch }
 import ./session
-import ./views/coverage_notes { CoverageNotes, Key }
 import ./views/farm_tabs { FarmTabs }
 import ./views/field { Field }
+import ./views/field_sheets { FieldSheets }
 import ./views/pattern_sheet { PatternSheet }
 import ./views/settings { DrillSettings, FarmSettings }
 import ./views/verdict { Verdict }
@@ -26,12 +26,7 @@ view Page() {
     <div class="results">
       <FarmTabs/>
       <tabs.Panel id="farms" class="farm-panel">
-        <section class="sheet">
-          <Verdict plan={session.plan}/>
-          <Field plan={session.plan} stretch={Stretch.showing(session.plan, 0, 100_000)}/>
-          <Key/>
-          <CoverageNotes routes={session.plan.layout.routes}/>
-        </section>
+        <FieldSheets key={session.farm_index} plan={session.plan}/>
         <PatternSheet plan={session.plan} name={session.farm_name}/>
       </tabs.Panel>
     </div>

@@ -10,6 +10,10 @@ pub fn decimal(value: Int, unit: Int) -> Text {
 
 pub fn meters(millimeters: Int) -> Text { "{decimal(millimeters, 1000)} m" }
 
+pub fn pass_name(pass: Int) -> Text {
+  if pass == 0 { "½" } else { "{pass}" }
+}
+
 // The first and last number of each unbroken run in a rising list.
 pub fn runs(numbers: [Int]) -> List<(Int, Int)> {
   var found = List<(Int, Int)>()

@@ -48,3 +48,11 @@ pub fn lines_around(plan: Plan, lane: Int) -> List<Line> {
 pub fn is_lane_clear(plan: Plan, lane: Int) -> Bool {
   lines_around(plan, lane).all(line => line.growth != :run_over)
 }
+
+pub fn first_blocked_lane(plan: Plan) -> Int? {
+  for lane in 0..plan.pattern.repeat.lanes {
+    if not is_lane_clear(plan, lane) { return lane }
+  }
+
+  none
+}

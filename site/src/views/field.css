@@ -13,6 +13,13 @@
 .pass-number { fill: white; font-weight: 600; text-anchor: middle }
 .heading { fill: none; stroke: white; stroke-width: 1.5; stroke-linecap: round }
 
+.pin { --tone: #2b5a1d; --paper: white; --ink: var(--tone); cursor: pointer }
+.pin.blocked { --tone: #b3261e }
+.pin.chosen, .pin:hover { --paper: var(--tone); --ink: white }
+.pin .plate { fill: var(--paper); stroke: var(--tone) }
+.pin .mark { fill: none; stroke: var(--ink); stroke-width: 1.8; stroke-linecap: round }
+.pin text { fill: var(--ink); font-weight: 700; text-anchor: middle }
+
 .ruler { fill: #3d3324 }
 .tick { stroke: #b7a584 }
 .distance { fill: #f1e6cf }

@@ -1,6 +1,6 @@
 // The field from above: the drill's passes, the tramlines, and the machines at work in them.
 import ../drawing/crop
-import ../drawing/field_map { Band, FieldMap, Stretch, Strip, units }
+import ../drawing/field_map { Band, FieldMap, Lane, Stretch, Strip, units }
 import ../rules/coop { Plan }
 import ../words
 import ./field_work { Hatching, Work }
@@ -9,7 +9,7 @@ const crop_top = 46.0
 const work_top = 82.0
 const crop_bottom = 316.0
 
-pub view Field(plan: Plan, stretch: Stretch) {
+pub view Field(plan: Plan, stretch: Stretch, chosen_lane: Int, on.choose: Int) {
   live map = FieldMap(plan, stretch)
   live width = stretch.x(stretch.to)
 
@@ -40,6 +40,9 @@ pub view Field(plan: Plan, stretch: Stretch) {
         top={work_top + F64(i) * share + 50.0}
         depth={share - 58.0}
       />
+    }
+    for lane in @map.lanes {
+      <Pin lane={lane} class.chosen={lane.number == chosen_lane} on.click={on.choose(lane.number)}/>
     }
     <Ruler stretch={stretch}/>
   </svg>
@@ -74,14 +77,26 @@ view Turn(strip: Strip, drill_width: F64) {
 view PassLabel(strip: Strip) {
   <g transform="translate({strip.band.middle()} {crop_top + 17.0})">
     <rect class="pass-plate" x="-8" y="-12" width="16" height="27" rx="5"/>
-    <text class="pass-number">
-      if strip.place == 0 { "½" } else { "{strip.place}" }
-    </text>
+    <text class="pass-number">{words.pass_name(strip.place)}</text>
     <path
       class="heading"
       d="M -3.5 2 L 0 -2 L 3.5 2"
       transform="translate(0 8) rotate({if strip.heads_up { 0 } else { 180 }})"
     />
+  </g>
+}
+
+view Pin(lane: Lane, ...g) {
+  <g class="pin" class.blocked={not lane.is_clear} transform="translate({lane.x} 0)" ...>
+    <path
+      class="plate"
+      d="M -31 5 h 62 q 6 0 6 6 v 10 q 0 6 -6 6 H 6 L 0 37 L -6 27 H -31 q -6 0 -6 -6 v -10 q 0 -6 6 -6"
+    />
+    <path
+      class="mark"
+      d={if lane.is_clear { "M -31 16 l 3 3 l 5 -7" } else { "M -31 12.5 l 7 7 m 0 -7 l -7 7" }}
+    />
+    <text x="7" y="20">"Lane {lane.number + 1}"</text>
   </g>
 }
 

@@ -1,0 +1,52 @@
+// The two pictures of a farm's field, which share the choice of a lane.
+import extra/data_table/pagination { Pagination }
+import extra/zoomable { Zoomable }
+import ../drawing/crop
+import ../drawing/field_map { Stretch }
+import ../rules/coop { Plan }
+import ../words
+import ./close_up { CloseUp }
+import ./coverage_notes { CoverageNotes, Key }
+import ./field { Field }
+import ./verdict { Verdict }
+
+const stretch_width = 100_000
+
+pub view FieldSheets(plan: Plan) {
+  var chosen_lane: Int? = none
+  live lane = @chosen_lane else (crop.first_blocked_lane(plan) else 0)
+
+  // Every lane of the repeat can be chosen, and so can any other that the field shows.
+  live lanes_in_view = (stretch_width - plan.layout.spacing / 2).ceil_div(plan.layout.spacing)
+  live lane_count = max(max(plan.pattern.repeat.lanes, @lanes_in_view), @lane + 1)
+
+  <section class="sheet">
+    <Verdict plan={plan}/>
+    <Zoomable label="Field" class="picture-frame">
+      <Field
+        plan={plan}
+        stretch={Stretch.showing(plan, @lane, stretch_width)}
+        chosen_lane={@lane}
+        on.choose={@chosen_lane = value}
+      />
+    </Zoomable>
+    <Key/>
+    <CoverageNotes routes={plan.layout.routes}/>
+  </section>
+  <section class="sheet lane-sheet">
+    <header class="section-head">
+      <h2>
+        "Lane {@lane + 1} up close, {words.meters(crop.lane_middle(plan, @lane))} from the edge"
+      </h2>
+      <Pagination
+        label="Lanes"
+        page={@lane + 1}
+        page_count={@lane_count}
+        on.change={@chosen_lane = value - 1}
+      />
+    </header>
+    <Zoomable label="Lane up close" class="picture-frame">
+      <CloseUp plan={plan} lane={@lane}/>
+    </Zoomable>
+  </section>
+}
