@@ -7,6 +7,7 @@ import ./views/field { Field }
 import ./views/field_sheets { FieldSheets }
 import ./views/pattern_sheet { PatternSheet }
 import ./views/settings { DrillSettings, FarmSettings }
+import ./views/shut_off_map { ShutOffMap }
 import ./views/verdict { Verdict }
 
 const config = site.Config { base: "./" }
@@ -29,6 +30,7 @@ view Page() {
         <FieldSheets key={session.farm_index} plan={session.plan}/>
         <PatternSheet plan={session.plan} name={session.farm_name}/>
       </tabs.Panel>
+      <ShutOffMap/>
     </div>
   </main>
 }

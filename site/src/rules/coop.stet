@@ -35,6 +35,17 @@ pub fn Coop.fitted_rows(self) -> List<Int> {
   }
 }
 
+// How many shut-offs the members are prepared to buy.
+pub fn Coop.shut_off_limit(self) -> ShutOffCount {
+  if @shut_offs is :up_to(limit) { limit } else { @fitted_rows().size }
+}
+
+pub fn Coop.toggle_shut_off(edit self, row: Int) {
+  var rows = @fitted_rows()
+  if rows.has(row) { rows.retain(other => other != row) } else { rows.push(row) }
+  @shut_offs = :on_rows(rows)
+}
+
 // One farm paired with the drill. `missing` has the rows that it needs and that have no shut-off.
 pub data Plan {
   farm: Farm,

@@ -34,6 +34,14 @@ pub view DrillSettings() {
         hint="Only a row with a shut-off can close."
         on.set={session.change(it => it.shut_offs = :up_to(value))}
       />
+    } else {
+      <p>"{session.fitted.size.with_noun("shut-off", "shut-offs")}, placed by hand"</p>
+      <button
+        class="small"
+        on.click={session.change(it => it.shut_offs = :up_to(it.shut_off_limit()))}
+      >
+        "Place them for me"
+      </button>
     }
   </section>
 }

@@ -1,0 +1,36 @@
+.scroller { display: grid; overflow-x: auto; padding-block: 4px }
+.lineup { display: flex; min-width: min-content }
+.needs { border-bottom: 1px solid var(--border) }
+
+.who {
+  position: sticky;
+  left: 0;
+  flex: none;
+  width: 7.5rem;
+  overflow: hidden;
+  background: var(--card);
+  line-height: 1.75rem;
+  text-overflow: ellipsis;
+  white-space: nowrap;
+}
+
+.outlet, .need { display: grid; flex: 1 0 0; place-items: center; min-width: 1.25rem; margin-inline: 1px }
+
+.outlet {
+  height: 2.25rem;
+  padding: 0;
+  border: 1px solid var(--border);
+  border-radius: 4px 4px 12px 12px;
+  background: var(--muted);
+  font-size: 0.75rem;
+}
+
+.outlet:hover { border-color: var(--primary) }
+.outlet[aria-pressed="true"] { color: var(--primary-foreground); background: var(--primary); font-weight: 700 }
+
+.is-needed::before { color: var(--good); font-size: 1.125rem; line-height: 1; content: "●" }
+.is-missing::before { color: var(--bad); font-weight: 700; content: "×" }
+
+@media (pointer: coarse) {
+  .outlet, .need { min-width: 2rem }
+}

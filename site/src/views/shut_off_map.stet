@@ -1,0 +1,50 @@
+// The drill's rows as buttons, with the rows that each farm needs lined up beneath them.
+import ../session
+import ../words
+
+pub view ShutOffMap() {
+  <section class="sheet shut-off-sheet">
+    <h2>
+      "Shut-offs to order: {if session.fitted.is_empty() { "none" } else { words.rows(session.fitted) }}"
+    </h2>
+    <p class="muted">
+      "Press a row to fit or remove its shut-off. Beneath it, a green dot is a farm that uses it, "
+      "and a red cross is a farm that needs it and has none."
+    </p>
+    <div class="scroller">
+      <div class="lineup" role="group" aria-label="Rows with a shut-off">
+        <span class="who">"Row"</span>
+        for row in 1..=session.drill.rows {
+          <button
+            class="plain outlet"
+            aria-label="Row {row}"
+            aria-pressed={session.fitted.has(row)}
+            on.click={session.change(it => it.toggle_shut_off(row))}
+          >
+            "{row}"
+          </button>
+        }
+      </div>
+      for i, plan in session.plans key i {
+        <Needs name={session.choices.name_of(i)} needed={plan.needed} missing={plan.missing}/>
+      }
+    </div>
+  </section>
+}
+
+view Needs(name: Str, needed: [Int], missing: [Int]) {
+  <div
+    class="lineup needs"
+    role="img"
+    aria-label="{name} needs {if needed.is_empty() { "none" } else { words.rows(needed) }}"
+  >
+    <span class="who">{name}</span>
+    for row in 1..=session.drill.rows {
+      <span
+        class="need"
+        class.is-needed={needed.has(row)}
+        class.is-missing={missing.has(row)}
+      ></span>
+    }
+  </div>
+}

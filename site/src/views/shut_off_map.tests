@@ -1,0 +1,37 @@
+import test_tabs { css, open_tab }
+import ./helpers { enter, verdicts }
+
+with test_tabs
+
+test "each farm's needs line up under the drill's rows" {
+  tab = open_tab("/")
+  expect tab.texts(css(".shut-off-sheet h2")) == ["Shut-offs to order: rows 7–11, 22–26"]
+  expect tab.texts(css(".outlet[aria-pressed=true]")).join(" ") == "7 8 9 10 11 22 23 24 25 26"
+  expect tab.attribute(css(".needs:last-child"), "aria-label")
+    == "Grand Champ needs rows 7–10, 23–26"
+  marked = List
+    .filled_by(32, i => i + 1)
+    .filter(row => tab.count(css(".needs:last-child .is-needed:nth-child({row + 1})")) == 1)
+  expect marked == [7, 8, 9, 10, 23, 24, 25, 26]
+  expect tab.count(css(".is-missing")) == 14
+}
+
+test "removing a shut-off fails just the farms that use it, and pressing again restores it" {
+  tab = open_tab("/")
+  tab.click("Row 11")
+  expect verdicts(tab) == [true, false, false, true, true]
+  expect tab.is_visible("9 shut-offs, placed by hand")
+  tab.click("Row 11")
+  expect verdicts(tab) == [true, true, false, true, true]
+}
+
+test "rows picked by hand outlast a narrower drill, until they're handed back to the page" {
+  tab = open_tab("/")
+  tab.click("Row 32")
+  enter(tab, "Drill working width", "3")
+  expect tab.texts(css(".shut-off-sheet h2")) == ["Shut-offs to order: rows 7–11, 22–24"]
+  enter(tab, "Drill working width", "4")
+  expect tab.texts(css(".shut-off-sheet h2")) == ["Shut-offs to order: rows 7–11, 22–26, 32"]
+  tab.click("Place them for me")
+  expect tab.value("Shut-offs, at most") == "11"
+}
