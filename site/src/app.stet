@@ -1,14 +1,11 @@
 import site
 import widgets/tabs
-import ./drawing/field_map { Stretch }
 import ./session
 import ./views/farm_tabs { FarmTabs }
-import ./views/field { Field }
 import ./views/field_sheets { FieldSheets }
 import ./views/pattern_sheet { PatternSheet }
 import ./views/settings { DrillSettings, FarmSettings }
 import ./views/shut_off_map { ShutOffMap }
-import ./views/verdict { Verdict }
 
 const config = site.Config { base: "./" }
 

@@ -1,12 +1,18 @@
-// Whether the selected farm is compatible, and if it isn't, why.
+// Whether the selected farm is compatible, and if it isn't, why and what would mend it.
 import icons { Icon }
 import ../rules/coop { Plan }
+import ../rules/coverage
+import ../rules/farm { Farm, Layout }
+import ../rules/lanes { Route }
+import ../rules/remedies { remedies }
+import ../rules/shut_offs { union }
+import ../session
 import ../words
 
 pub view Verdict(plan: Plan) {
   live is_compatible = plan.pattern.is_compatible()
 
-  <div class="verdict" class.bad={not @is_compatible}>
+  <div class="verdict" class.bad={not @is_compatible} tabindex="-1">
     <Icon name={if @is_compatible { icons.circle_check } else { icons.octagon_x }}/>
     <p role="status">
       if @is_compatible {
@@ -17,5 +23,51 @@ pub view Verdict(plan: Plan) {
         "There's crop in the wheels' way, since the drill has no shut-off on {words.rows(plan.missing)}."
       }
     </p>
+    if not @is_compatible { <Remedies plan={plan}/> }
   </div>
+}
+
+view Remedies(plan: Plan) {
+  live enough = union(session.fitted, plan.missing)
+
+  <div class="remedies" role="group" aria-label="Ways to make it fit">
+    <span>"To make it fit:"</span>
+    <button class="plain remedy" on.click={session.change(it => it.shut_offs = :on_rows(@enough))}>
+      <b>"Fit {plan.missing.size.with_noun("more shut-off", "more shut-offs")}"</b>
+      <small>"{@enough.size} in all"</small>
+    </button>
+    for i, changed in remedies(plan.farm, session.drill, session.fitted) key i {
+      layout = changed.layout(session.drill)
+      <button class="plain remedy" on.click={session.change_farm(it => it = copy changed)}>
+        <b>{what_changes(plan.layout, layout)}</b>
+        <small>{what_it_costs(layout.routes)}</small>
+      </button>
+    }
+  </div>
+}
+
+// New lanes bring a whole new pattern, so there the first pass goes without saying.
+fn what_changes(before: Layout, after: Layout) -> Text {
+  from_edge = if after.sowing.edge == before.sowing.edge {
+    ""
+  } else {
+    ", with the edge on the {after.sowing.edge.name}"
+  }
+
+  if after.spacing != before.spacing {
+    return "Lanes every {words.meters(after.spacing)}{from_edge}"
+  }
+
+  "Open with a {if after.sowing.has_half_pass { "half" } else { "full" }} pass{from_edge}"
+}
+
+fn what_it_costs(routes: [Route]) -> Text {
+  faults = routes.filter_map(fault_of)
+  if faults.is_empty() { "no miss or overlap" } else { faults.join(", ") }
+}
+
+fn fault_of(route: Route) -> Text? {
+  overlap = coverage.overlap(route)
+  if overlap == 0 { return none }
+  "{route.kind.name} {if overlap > 0 { "overlaps" } else { "misses" }} {words.meters(overlap.abs())}"
 }
