@@ -1,6 +1,7 @@
 import site
 import widgets/tabs
 import ./session
+import ./views/comparison { Comparison }
 import ./views/farm_tabs { FarmTabs }
 import ./views/field_sheets { FieldSheets }
 import ./views/pattern_sheet { PatternSheet }
@@ -28,6 +29,7 @@ view Page() {
         <PatternSheet plan={session.plan} name={session.farm_name}/>
       </tabs.Panel>
       <ShutOffMap/>
+      <Comparison/>
     </div>
   </main>
 }

@@ -1,3 +1,5 @@
+.tally { scroll-margin-top: 10rem }
+
 .farm-tabs {
   display: grid;
   grid-template-columns: repeat(auto-fit, minmax(9.75rem, 1fr));

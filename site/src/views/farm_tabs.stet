@@ -18,7 +18,7 @@ pub view FarmTabs() {
   }
 
   <header class="section-head">
-    <h2 class="tally">
+    <h2 id="tally" class="tally">
       "A {words.meters(session.drill.width)} drill with {session.fitted.size.with_noun("shut-off", "shut-offs")}"
       " suits {@suited} of {session.plans.size.with_noun("farm", "farms")}"
     </h2>

@@ -1,0 +1,75 @@
+// The drills that the cooperative might buy, best first.
+import extra/data_table
+import ../rules/candidates { Candidate, candidates }
+import ../session
+import ../words
+
+pub view Comparison() {
+  live columns = [
+    data_table.column("width", "Drill"),
+    data_table.column("rows", "Rows"),
+    data_table.column("suited", "Farms it suits"),
+    data_table.column("to_suit_all", "Shut-offs to suit all"),
+    data_table.column("longest_repeat", "Longest repeat"),
+    data_table.actions_column("Choose", width: 96),
+  ]
+  live drills = candidates(session.choices)
+  live table = data_table.table(
+    @drills,
+    drill => "{drill.width}",
+    @columns,
+    default_sort: "-suited,to_suit_all",
+  )
+
+  <section class="sheet comparison">
+    <h2>"Which drill suits the most farms?"</h2>
+    <p class="muted">
+      "Each has rows about {words.decimal(session.choices.row_spacing, 10)} cm apart, and up to "
+      "{session.choices.shut_off_limit().with_noun("shut-off", "shut-offs")} in the best places. "
+      "Every farm keeps its own settings."
+    </p>
+    <data_table.Table table={@table} label="Drills compared">
+      view cell(drill, field) {
+        match field {
+          "width" => <strong>{words.meters(drill.width)}</strong>
+          "suited" => <Suited drill={drill}/>
+          "longest_repeat" => "{drill.longest_repeat} passes"
+          "actions" => <Choose drill={drill}/>
+          else => "{@table.cell_text(drill, field)}"
+        }
+      }
+    </data_table.Table>
+  </section>
+}
+
+view Suited(drill: Candidate) {
+  <span class="suited">
+    for i, suits in drill.suits key i {
+      <span class="pip" class.lit={suits} title={session.choices.name_of(i)}></span>
+    }
+    <span class="count">"{drill.suited} of {drill.suits.size}"</span>
+  </span>
+}
+
+view Choose(drill: Candidate) {
+  fn choose() {
+    session.change(it => {
+      it.shut_offs = :up_to(it.shut_off_limit())
+      it.drill_width = drill.width
+    })
+
+    Window.scroll_to("tally")
+  }
+
+  if drill.width == session.drill.width and session.choices.shut_offs is :up_to(_) {
+    <span class="badge success">"Chosen"</span>
+  } else {
+    <button
+      class="small"
+      aria-label="Try the {words.meters(drill.width)} drill"
+      on.click={choose()}
+    >
+      "Try"
+    </button>
+  }
+}

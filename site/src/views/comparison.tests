@@ -1,0 +1,31 @@
+import test_tabs { css, open_tab }
+import ./helpers { enter, verdicts }
+
+with test_tabs
+
+// With 3 m, only the 28 m sprayer isn't a whole number of passes. The rest need rows 3–7 and 18–22.
+test "the table counts farms, shut-offs and passes for each drill" {
+  tab = open_tab("/")
+  expect tab.texts(css(".comparison td"))[..12] == [
+    "3 m", "24", "4 of 5", "14", "28 passes", "Try",
+    "4 m", "32", "4 of 5", "24", "42 passes", "Chosen",
+  ]
+}
+
+test "trying any drill gives the count that the table promised" {
+  tab = open_tab("/")
+  tab.click("Row 1")
+  (widths, counts) = (tab.texts(css(".comparison strong")), tab.texts(css(".comparison .count")))
+  expect widths.size == 8
+  for i, width in widths {
+    tab.click("Try the {width} drill")
+    expect tab.has_text(css(".tally"), "A {width} drill")
+    expect "{verdicts(tab).count(it => it)} of 5" == counts[i]
+  }
+}
+
+test "an unusual width joins the table" {
+  tab = open_tab("/")
+  enter(tab, "Drill working width", "4,8")
+  expect tab.texts(css(".comparison tr:has(.badge) strong")) == ["4.8 m"]
+}
