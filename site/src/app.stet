@@ -1,9 +1,11 @@
 import site
 import widgets/tabs
+import widgets/toasts
 import ./session
 import ./views/comparison { Comparison }
 import ./views/farm_tabs { FarmTabs }
 import ./views/field_sheets { FieldSheets }
+import ./views/masthead { Masthead }
 import ./views/pattern_sheet { PatternSheet }
 import ./views/settings { DrillSettings, FarmSettings }
 import ./views/shut_off_map { ShutOffMap }
@@ -11,12 +13,7 @@ import ./views/shut_off_map { ShutOffMap }
 const config = site.Config { base: "./" }
 
 view Page() {
-  <header class="masthead">
-    <hgroup>
-      <h1>"Tramlines"</h1>
-      <p>"Find one seed drill that leaves unsown lanes for every member's wheels."</p>
-    </hgroup>
-  </header>
+  <Masthead/>
   <main class="workbench">
     <div class="controls">
       <DrillSettings/>
@@ -32,4 +29,5 @@ view Page() {
       <Comparison/>
     </div>
   </main>
+  <toasts.ToastList/>
 }

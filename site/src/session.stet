@@ -1,11 +1,22 @@
-// The page's state: the cooperative, and the farm that's being looked at.
+// The page's state: the members' choices, which the browser keeps, and the farm that's in view.
+import storage
+import extra/undo { History }
 import ./rules/coop { Coop, max_farms, plan_for }
 import ./rules/example { example_coop, new_farm }
 import ./rules/farm { Farm }
 
-pub var choices = example_coop()
 var wanted_farm = 0
+var history = History<Coop>.new()
 
+// A gesture is a drag of a slider, or the typing of a name. It's under way once it changes
+// something.
+type Gesture = idle | begun | under_way
+var gesture = Gesture.idle
+
+// Undo mustn't take back what was done in another tab.
+live saved = storage.slot("tramlines", example_coop(), on.outside_change: forget_history())
+
+pub live choices = @saved.value
 pub live drill = @choices.drill()
 pub live fitted = @choices.fitted_rows()
 pub live plans = @choices.farms.map(member => plan_for(member, @drill, @fitted))
@@ -13,18 +24,40 @@ pub live plans = @choices.farms.map(member => plan_for(member, @drill, @fitted))
 pub live farm_index = min(@wanted_farm, @choices.farms.size - 1)
 pub live plan = @plans[@farm_index]
 pub live farm_name = @choices.name_of(@farm_index)
+pub live can_undo = @history.can_undo()
 
 pub fn select_farm(index: Int) { @wanted_farm = index }
 
 pub fn change(make_change: fn(edit Coop)) {
-  var next = @choices
+  var next = copy @choices
   make_change(edit next)
-  @choices = next
+  if next == @choices { return }
+  if @gesture != :under_way { @history.record(copy @choices) }
+  if @gesture == :begun { @gesture = :under_way }
+  @saved.set(next)
 }
 
 pub fn change_farm(make_change: fn(edit Farm)) {
   index = @farm_index
   change(it => make_change(edit it.farms[index]))
+}
+
+// All the changes from here to `end_gesture` are one step to undo.
+pub fn continue_gesture() {
+  if @gesture == :idle { @gesture = :begun }
+}
+
+pub fn end_gesture() { @gesture = :idle }
+
+pub fn undo_change() {
+  end_gesture()
+  var earlier = copy @choices
+  if @history.undo(edit earlier) { @saved.set(earlier) }
+}
+
+fn forget_history() {
+  end_gesture()
+  @history.clear()
 }
 
 pub fn add_farm() {

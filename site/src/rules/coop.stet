@@ -1,4 +1,5 @@
 // All that the members have chosen, and what follows from it for each farm.
+import json { Json }
 import ./farm { Farm, Layout }
 import ./machines { Drill, DrillWidth, RowSpacing }
 import ./pattern { Pattern, pattern_of }
@@ -18,6 +19,9 @@ pub data Coop {
   shut_offs: ShutOffs,
   farms: List<Farm>,
 } where 1 <= farms.size <= max_farms
+
+Coop is Json
+ShutOffs is Json
 
 pub fn Coop.drill(self) -> Drill { Drill.spaced(@drill_width, @row_spacing) }
 

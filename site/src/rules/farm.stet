@@ -1,9 +1,11 @@
 // A member's machines and choices, and how those lay out a field with a given drill.
+import json { Json }
 import ./lanes { LaneSpacing, Route, Stride }
 import ./machines { Drill, Kind, Machine, Margin }
 import ./sowing { Side, Sowing }
 
-pub type Name = Text where it.size <= 160
+pub const max_name_bytes = 160
+pub type Name = Text where it.size <= max_name_bytes
 
 // How far apart the lanes are. The last two round the sprayer's width to whole drill passes, which
 // takes fewer shut-offs, at the price of spraying some ground twice or not at all.
@@ -27,6 +29,8 @@ pub data Farm {
   opening: Opening = :automatic,
   edge: Side = :left,
 }
+
+Farm is Json
 
 // One farm's field under one drill. The machines' use of the lanes repeats every `cycle` lanes.
 pub type Layout {

@@ -1,4 +1,5 @@
 // The machines and their limits. Every length in the rules is a whole number of millimeters.
+import json { Json }
 
 // Working widths go in steps of 10 cm, which keeps the longest repeat short enough to list.
 pub type DrillWidth = Int where 2000 <= it <= 12_000 and it % 100 == 0
@@ -34,6 +35,7 @@ pub table Kind | label: Str {
 
 // A sprayer or a spreader, on the wheels that carry it.
 pub data Machine { width: WorkingWidth, wheel_spacing: WheelSpacing, tire: TireWidth }
+Machine is Json
 
 expect Drill.spaced(3000, 125).rows == 24
 expect Drill.spaced(3000, 167).rows == 18

@@ -1,4 +1,5 @@
 import ../measures { Measure }
+import ../session
 
 // A number to type or to slide. What can't be read is turned down, with a line that says why.
 pub view MeasureField(
@@ -19,6 +20,11 @@ pub view MeasureField(
     } else {
       @refused = text
     }
+  }
+
+  fn slide_to(slid: Int) {
+    session.continue_gesture()
+    on.set(slid)
   }
 
   task forget_refusal {
@@ -48,7 +54,10 @@ pub view MeasureField(
       max={measure.high}
       step={measure.slider_step}
       value={amount}
-      on.input={on.set(value)}
+      on.input={slide_to(value)}
+      on.change={session.end_gesture()}
+      on.pointerup={session.end_gesture()}
+      on.pointercancel={session.end_gesture()}
     />
     if @refused is some(text) {
       <small class="danger" role="alert">

@@ -1,6 +1,7 @@
 // The controls for the shared drill, and for the farm that's selected.
 import icons { Icon }
-import ../rules/farm { Farm, Opening, Spacing }
+import widgets/toasts
+import ../rules/farm { Farm, Opening, Spacing, max_name_bytes }
 import ../rules/machines { Drill, Kind, Machine }
 import ../rules/sowing { Side }
 import ../session
@@ -78,6 +79,16 @@ pub view FarmSettings(member: Farm) {
 }
 
 view FarmName(name: Str) {
+  fn rename(typed: Str) {
+    session.continue_gesture()
+    session.change_farm(it => it.name = typed.first_bytes(max_name_bytes))
+  }
+
+  fn remove() {
+    toasts.show("{session.farm_name} is removed. Undo brings it back.")
+    session.remove_farm()
+  }
+
   <div class="farm-name">
     <input
       id="farm-name"
@@ -86,14 +97,15 @@ view FarmName(name: Str) {
       maxlength="40"
       placeholder="Farm {session.farm_index + 1}"
       value={name}
-      on.input={session.change_farm(it => it.name = value.first_bytes(160))}
+      on.input={rename(value)}
+      on.blur={session.end_gesture()}
     />
     <button
       class="ghost icon"
       aria-label="Remove this farm"
       title="Remove this farm"
       disabled={session.plans.size <= 1}
-      on.click={session.remove_farm()}
+      on.click={remove()}
     >
       <Icon name={icons.trash}/>
     </button>

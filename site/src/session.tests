@@ -1,0 +1,66 @@
+import test_tabs { open_tab }
+import ./views/helpers { choose_farm, enter, farm_names }
+
+with test_tabs
+
+test "choices outlast a reload" {
+  tab = open_tab("/")
+  enter(tab, "Drill working width", "6")
+  tab.type("Farm's name", "Les Saules")
+  tab.reload()
+  expect tab.value("Drill working width") == "6" and farm_names(tab)[0] == "Les Saules"
+}
+
+test "saved text that breaks a limit gives way to the example" {
+  tab = open_tab("/")
+  enter(tab, "Drill working width", "6")
+  text = tab.stored(:local, "tramlines") else panic("nothing was saved")
+  tab.store(:local, "tramlines", text.replace(`"drill_width":6000`, `"drill_width":0`))
+  tab.reload()
+  expect tab.value("Drill working width") == "4"
+}
+
+test "Undo brings back a removed farm, and what Reset replaced" {
+  tab = open_tab("/")
+  choose_farm(tab, "Grand Champ")
+  tab.click("Remove this farm")
+  tab.click("Reset")
+  expect farm_names(tab).size == 5
+  tab.click("Undo")
+  expect farm_names(tab).size == 4
+  tab.click("Undo")
+  expect farm_names(tab).last() == "Grand Champ" and tab.is_disabled("Undo")
+}
+
+fn drag_drill_slider(tab: test_tabs.BrowserTab, stops: [F64]) {
+  tab.point_at("Drill working width slider", 58.0, 8.0)
+  tab.pointer_down()
+  for x in stops { tab.point_at("Drill working width slider", x, 8.0) }
+  tab.pointer_up()
+}
+
+test "a whole drag of a slider is one step to undo" {
+  tab = open_tab("/")
+  drag_drill_slider(tab, [110.0, 160.0, 210.0])
+  expect tab.value("Drill working width") != "4"
+  tab.click("Undo")
+  expect tab.value("Drill working width") == "4" and tab.is_disabled("Undo")
+}
+
+test "a drag that ends where it began doesn't swallow the next change" {
+  tab = open_tab("/")
+  drag_drill_slider(tab, [160.0, 58.0])
+  tab.click("Row 1")
+  tab.click("Row 2")
+  tab.click("Undo")
+  expect tab.is_visible("11 shut-offs, placed by hand")
+}
+
+test "two tabs share their changes, and neither can undo the other's" {
+  (first, second) = (open_tab("/"), open_tab("/"))
+  enter(first, "Drill working width", "6")
+  choose_farm(first, "Grand Champ")
+  second.click("Remove this farm")
+  expect second.value("Drill working width") == "6"
+  expect farm_names(first).size == 4 and first.is_disabled("Undo")
+}

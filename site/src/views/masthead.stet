@@ -1,0 +1,27 @@
+import icons { Icon }
+import widgets/toasts
+import ../rules/example { example_coop }
+import ../session
+
+pub view Masthead() {
+  fn reset() {
+    session.change(it => it = example_coop())
+    session.select_farm(0)
+    toasts.show("This is the example again. Undo brings back your own farms.")
+  }
+
+  <header class="masthead">
+    <hgroup>
+      <h1>"Tramlines"</h1>
+      <p>"Find one seed drill that leaves unsown lanes for every member's wheels."</p>
+    </hgroup>
+    <div class="row">
+      <button class="ghost small" disabled={not session.can_undo} on.click={session.undo_change()}>
+        <Icon name={icons.undo_2}/>"Undo"
+      </button>
+      <button class="ghost small" disabled={session.choices == example_coop()} on.click={reset()}>
+        <Icon name={icons.rotate_ccw}/>"Reset"
+      </button>
+    </div>
+  </header>
+}
