@@ -1,4 +1,5 @@
 import site
+import widgets/dialog
 import widgets/tabs
 import widgets/toasts
 import ./session
@@ -29,5 +30,6 @@ view Page() {
       <Comparison/>
     </div>
   </main>
+  <dialog.ConfirmDialog/>
   <toasts.ToastList/>
 }

@@ -2,6 +2,7 @@ import icons { Icon }
 import widgets/toasts
 import ../rules/example { example_coop }
 import ../session
+import ../sharing
 
 pub view Masthead() {
   fn reset() {
@@ -22,6 +23,7 @@ pub view Masthead() {
       <button class="ghost small" disabled={session.choices == example_coop()} on.click={reset()}>
         <Icon name={icons.rotate_ccw}/>"Reset"
       </button>
+      <button class="ghost small" on.click={sharing.copy_link()}><Icon name={icons.link}/>"Copy link"</button>
     </div>
   </header>
 }

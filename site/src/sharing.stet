@@ -1,0 +1,47 @@
+// A link that carries all of the members' choices. They go after its #, which no server is sent.
+import browser
+import json
+import router
+import widgets/dialog
+import widgets/toasts
+import ./rules/coop { Coop }
+import ./rules/example { example_coop }
+import ./session
+
+pub action copy_link() {
+  skip if running
+
+  fragment: Href = "#plan={json.encode(session.choices)}"
+  if await Clipboard.write("{window.origin}{router.url.cut('#').0}{fragment}") {
+    toasts.show("The link is copied. It opens this drill and these farms.", kind: :success)
+  } else {
+    router.replace(fragment)
+    toasts.show("This browser wouldn't copy the link, so it's in the address bar.", kind: :warning)
+  }
+}
+
+task open_link {
+  restart on router.url
+
+  if router.arrival == :replaced { return }
+  fragment = router.fragment()
+  text = fragment.strip_prefix("plan=") else return
+  if json.try_decode<Coop>(text) is some(shared) {
+    if await may_replace_with(shared) { session.change(it => it = copy shared) }
+  } else {
+    toasts.show("That link is damaged or cut short, so nothing was opened.", kind: :error)
+  }
+
+  // Otherwise a reload would offer the link again, over whatever has been changed since.
+  router.replace("#")
+}
+
+fn may_replace_with(shared: Coop) -> Bool {
+  if session.choices == shared or session.choices == example_coop() { return true }
+  await dialog.confirm(
+    "Open the shared plan?",
+    detail: "It replaces the drill and the farms that are saved in this browser.",
+    accept: "Open it",
+    decline: "Keep mine",
+  )
+}
