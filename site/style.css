@@ -52,3 +52,12 @@ h2 { font-size: 1.25rem }
 .sheet { gap: 12px; padding: 16px; border: 1px solid var(--border); border-radius: 12px; background: var(--card) }
 .section-head { display: flex; flex-wrap: wrap; align-items: center; justify-content: space-between; gap: 8px 16px }
 .picture-frame { overflow: hidden; border-radius: 8px }
+
+/* On paper, the page is one farm's sheet for the cab. */
+@media print {
+  :root { --desk: white; print-color-adjust: exact }
+  .masthead, .controls, .results > :not(.farm-panel), .lane-sheet, .remedies, .sheet button { display: none !important }
+  .workbench, .results, .farm-panel, .pattern-sheet { display: block; padding: 0 }
+  .sheet { padding: 0 0 16px; border: 0 }
+  .pattern-sheet > * { margin-bottom: 8px }
+}

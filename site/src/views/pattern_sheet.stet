@@ -1,7 +1,12 @@
 // The repeating pattern, pass by pass.
+import browser
+import icons { Icon }
 import extra/data_table
 import ../rules/coop { Plan }
 import ../rules/instructions { Instruction, instructions_for, short_count }
+import ../rules/lanes { Route }
+import ../session
+import ../spreadsheet { patterns_csv }
 import ../words
 
 pub view PatternSheet(plan: Plan, name: Str) {
@@ -15,7 +20,18 @@ pub view PatternSheet(plan: Plan, name: Str) {
   live table = data_table.table(@steps, step => "{step.first}", @columns, is_paged: false)
 
   <section class="sheet pattern-sheet">
-    <header class="section-head"><h2>"Rows to close at {name}"</h2></header>
+    <header class="section-head">
+      <h2>"Rows to close at {name}"</h2>
+      <div class="row">
+        <button class="small" on.click={Window.print()}>
+          <Icon name={icons.printer}/>"Print for the cab"
+        </button>
+        <button class="small" on.click={download_patterns()}>
+          <Icon name={icons.download}/>"All farms as CSV"
+        </button>
+      </div>
+    </header>
+    <p class="sizes">{sizes(plan)}</p>
     <p class="muted lead">{how_to_follow(plan)}</p>
     <data_table.Table
       table={@table}
@@ -38,6 +54,23 @@ pub view PatternSheet(plan: Plan, name: Str) {
     </data_table.Table>
     <p class="afterward">{afterward(plan)}</p>
   </section>
+}
+
+fn download_patterns() {
+  Files.download(File([patterns_csv(session.choices)], "tramlines.csv"))
+}
+
+// On paper there are no controls, so the sheet has to say which machines it's for.
+fn sizes(plan: Plan) -> Text {
+  drill = plan.layout.sowing.drill
+  "For a {words.meters(drill.width)} drill of {drill.rows} rows, and lanes every "
+    + "{words.meters(plan.layout.spacing)}. {plan.layout.routes.map(machine_sizes).join(" ")}"
+}
+
+fn machine_sizes(route: Route) -> Text {
+  machine = route.machine
+  "{route.kind.label}: {words.meters(machine.width)}, "
+    + "with {machine.tire} mm tires {words.meters(machine.wheel_spacing)} apart."
 }
 
 fn how_to_follow(plan: Plan) -> Text {

@@ -46,3 +46,26 @@ test "a row with no shut-off is flagged, and never listed as closed" {
   expect tab.texts(css(".lacking")) == ["No shut-off on rows 11, 22"]
   expect [1, 2].map(nth => number_of(tab, ".stuck rect", nth, "x")) == [10.0, 21.0]
 }
+
+test "the CSV has every pass of every farm" {
+  tab = open_tab("/")
+  tab.click("All farms as CSV")
+  lines = tab.downloads()[0].text().replace("\"", "").lines().map(line => "{line}")
+  expect lines.size == 1 + 14 + 7 + 42 + 6 + 18
+  expect lines[4] == "Les Tilleuls;yes;4;right;8, 9, 10, 23, 24, 25;"
+  expect lines[15].starts_with("Bois Joli;yes;½;left;17, 18, ")
+  expect lines[29] == "La Chênaie;no;8;right;11;12, 13"
+}
+
+test "the printout has the verdict, the sizes and the whole of a long pattern" {
+  tab = open_tab("/")
+  enter(tab, "Sprayer working width", "28.1")
+  tab.set_printing(true)
+  expect tab.is_visible(css(".verdict")) and not tab.is_visible("Sprayer working width")
+  expect tab.texts(css(".sizes")) == [
+    "For a 4 m drill of 32 rows, and lanes every 28.1 m. "
+      + "Sprayer: 28.1 m, with 300 mm tires 1.8 m apart. "
+      + "Spreader: 28 m, with 380 mm tires 1.8 m apart.",
+  ]
+  expect tab.texts(css(".pattern .passes")).last() == "560–562"
+}
