@@ -28,7 +28,7 @@
   :root { --desk: #100f0d; --good: #9bd27f; --good-wash: #222e1b; --bad: #ff9c92; --bad-wash: #38201d }
 }
 
-body { background: var(--desk) }
+html, body { background: var(--desk) }
 h1, h2, h3, p { margin: 0 }
 h1, h2 { font-family: var(--serif); letter-spacing: 0 }
 h2 { font-size: 1.25rem }
@@ -50,13 +50,27 @@ h2 { font-size: 1.25rem }
 
 .farm-panel, .sheet { display: grid; grid-template-columns: minmax(0, 1fr); gap: 14px; padding: 0 }
 .sheet { gap: 12px; padding: 16px; border: 1px solid var(--border); border-radius: 12px; background: var(--card) }
+.sheet :is(tr, th) { --row-background: var(--card); --background: var(--card) }
 .section-head { display: flex; flex-wrap: wrap; align-items: center; justify-content: space-between; gap: 8px 16px }
-.picture-frame { overflow: hidden; border-radius: 8px }
+
+/* The zoom buttons go beneath each picture, where they can't cover its labels. */
+.picture-frame { overflow: visible }
+.picture-frame .zoomable-frame { border-radius: 8px }
+.picture-frame .zoomable-buttons { inset: calc(100% + 8px) 0 auto auto }
+.picture-frame + * { min-height: 1.5rem; margin-right: 7.5rem }
+
+/* In one column, the controls come just after the field that they change. */
+@media screen and (max-width: 62rem) {
+  .workbench { grid-template-columns: minmax(0, 1fr); gap: 12px; padding: 12px }
+  .controls, .results, .farm-panel { display: contents }
+  .results > .section-head, .farm-tabs, .field-sheet { order: -1 }
+  .sheet { padding: 12px }
+}
 
 /* On paper, the page is one farm's sheet for the cab. */
 @media print {
   :root { --desk: white; print-color-adjust: exact }
-  .masthead, .controls, .results > :not(.farm-panel), .lane-sheet, .remedies, .sheet button { display: none !important }
+  .masthead, .controls, .results > :not(.farm-panel), .lane-sheet, .remedies, .scroll-hint, .sheet button { display: none !important }
   .workbench, .results, .farm-panel, .pattern-sheet { display: block; padding: 0 }
   .sheet { padding: 0 0 16px; border: 0 }
   .pattern-sheet > * { margin-bottom: 8px }

@@ -24,6 +24,7 @@ pub live plans = @choices.farms.map(member => plan_for(member, @drill, @fitted))
 pub live farm_index = min(@wanted_farm, @choices.farms.size - 1)
 pub live plan = @plans[@farm_index]
 pub live farm_name = @choices.name_of(@farm_index)
+pub live is_example = @choices == example_coop()
 pub live can_undo = @history.can_undo()
 
 pub fn select_farm(index: Int) { @wanted_farm = index }

@@ -5,7 +5,6 @@ import router
 import widgets/dialog
 import widgets/toasts
 import ./rules/coop { Coop }
-import ./rules/example { example_coop }
 import ./session
 
 pub action copy_link() {
@@ -37,7 +36,7 @@ task open_link {
 }
 
 fn may_replace_with(shared: Coop) -> Bool {
-  if session.choices == shared or session.choices == example_coop() { return true }
+  if session.choices == shared or session.is_example { return true }
   await dialog.confirm(
     "Open the shared plan?",
     detail: "It replaces the drill and the farms that are saved in this browser.",

@@ -4,7 +4,14 @@ import ./rules/coop { Coop, plan_for }
 import ./rules/instructions { Instruction }
 import ./words
 
-const headings: List<Text> = ["Farm", "Compatible", "Pass", "Starting edge", "Rows to close", "Rows that lack a shut-off"]
+const headings: List<Text> = [
+  "Farm",
+  "Compatible",
+  "Pass",
+  "Starting edge",
+  "Rows to close",
+  "Rows that lack a shut-off",
+]
 
 // It has semicolons and a byte-order mark, which is what a French Excel expects.
 pub fn patterns_csv(choices: Coop) -> Text {
@@ -16,7 +23,14 @@ pub fn patterns_csv(choices: Coop) -> Text {
     verdict = if plan.pattern.is_compatible() { "yes" } else { "no" }
     for pass in plan.pattern.passes {
       step = Instruction(plan.layout.sowing, pass)
-      sheet.write_row([choices.name_of(index), verdict, words.pass_name(pass.number), step.edge.name, spelled_out(step.rows_off()), spelled_out(step.run_over)])
+      sheet.write_row([
+        choices.name_of(index),
+        verdict,
+        words.pass_name(pass.number),
+        step.edge.name,
+        spelled_out(step.rows_off()),
+        spelled_out(step.run_over),
+      ])
     }
   }
 

@@ -9,13 +9,21 @@ fn units(millimeters: Int) -> F64 { F64(millimeters) / 5.0 }
 
 fn x_of(line: Line, lane_middle: Int) -> F64 { line.at / 5.0 - units(lane_middle) }
 
-pub view CloseUp(plan: Plan, lane: Int) {
+// A cropped picture ends a little beyond the tires.
+pub view CloseUp(plan: Plan, lane: Int, is_cropped: Bool) {
+  live axle_widths = plan.layout.routes.map(it => it.machine.wheel_spacing + it.machine.tire)
+  live width = if is_cropped and @axle_widths.max() is some(widest) {
+    units(widest + 340)
+  } else {
+    920.0
+  }
+
   live lines = crop.lines_around(plan, lane)
   live middle = crop.lane_middle(plan, lane)
 
   <svg
     class="close-up"
-    viewBox="-460 -172 920 240"
+    viewBox="{-@width / 2.0} -172 {@width} 240"
     role="img"
     aria-label="The tires in lane {lane + 1}, from ground level"
   >

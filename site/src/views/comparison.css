@@ -1,4 +1,4 @@
-.suited { display: inline-flex; flex-wrap: wrap; align-items: center; gap: 3px }
+.suited { display: inline-flex; flex-wrap: wrap; align-items: center; gap: 3px; vertical-align: middle }
 .count { margin-left: 6px }
 .pip { width: 9px; height: 16px; border: 1px solid var(--input); border-radius: 3px }
 .pip.lit { border-color: var(--good); background: var(--good) }

@@ -5,7 +5,7 @@
 dt { color: var(--foreground); font-weight: 600 }
 dd { margin: 0; color: var(--muted-foreground) }
 
-.key { display: flex; flex-wrap: wrap; gap: 4px 18px; margin: 0; padding: 0; font-size: 0.8125rem; list-style: none }
+.key { display: flex; flex-wrap: wrap; gap: 4px 18px; margin-block: 0; padding: 0; font-size: 0.8125rem; list-style: none }
 .key li { display: flex; align-items: center; gap: 6px; margin: 0 }
 .key li::before { width: 20px; height: 13px; border: 1px solid #0003; border-radius: 3px; background: var(--swatch); content: "" }
 

@@ -30,3 +30,4 @@ strong { max-width: 100%; overflow: hidden; text-overflow: ellipsis; white-space
 small { color: var(--muted-foreground); font-weight: 400 }
 .status { color: var(--good); font-size: 0.8125rem; font-weight: 600; text-align: start; white-space: normal }
 .status.danger { color: var(--bad) }
+.example-note { margin-left: auto }

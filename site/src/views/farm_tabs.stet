@@ -22,6 +22,9 @@ pub view FarmTabs() {
       "A {words.meters(session.drill.width)} drill with {session.fitted.size.with_noun("shut-off", "shut-offs")}"
       " suits {@suited} of {session.plans.size.with_noun("farm", "farms")}"
     </h2>
+    if session.is_example {
+      <small class="example-note wide-only">"These are examples. Change them to your own."</small>
+    }
     <button class="small" disabled={@is_full} on.click={add_farm()}>
       if @is_full { "{max_farms} farms is the most" } else { <Icon name={icons.plus}/>"Add a farm" }
     </button>

@@ -16,6 +16,7 @@
 .pin { --tone: #2b5a1d; --paper: white; --ink: var(--tone); cursor: pointer }
 .pin.blocked { --tone: #b3261e }
 .pin.chosen, .pin:hover { --paper: var(--tone); --ink: white }
+.pin .point { fill: var(--tone) }
 .pin .plate { fill: var(--paper); stroke: var(--tone) }
 .pin .mark { fill: none; stroke: var(--ink); stroke-width: 1.8; stroke-linecap: round }
 .pin text { fill: var(--ink); font-weight: 700; text-anchor: middle }

@@ -42,7 +42,12 @@ pub view Field(plan: Plan, stretch: Stretch, chosen_lane: Int, on.choose: Int) {
       />
     }
     for lane in @map.lanes {
-      <Pin lane={lane} class.chosen={lane.number == chosen_lane} on.click={on.choose(lane.number)}/>
+      <Pin
+        lane={lane}
+        picture_width={@width}
+        class.chosen={lane.number == chosen_lane}
+        on.click={on.choose(lane.number)}
+      />
     }
     <Ruler stretch={stretch}/>
   </svg>
@@ -86,17 +91,18 @@ view PassLabel(strip: Strip) {
   </g>
 }
 
-view Pin(lane: Lane, ...g) {
-  <g class="pin" class.blocked={not lane.is_clear} transform="translate({lane.x} 0)" ...>
-    <path
-      class="plate"
-      d="M -31 5 h 62 q 6 0 6 6 v 10 q 0 6 -6 6 H 6 L 0 37 L -6 27 H -31 q -6 0 -6 -6 v -10 q 0 -6 6 -6"
-    />
-    <path
-      class="mark"
-      d={if lane.is_clear { "M -31 16 l 3 3 l 5 -7" } else { "M -31 12.5 l 7 7 m 0 -7 l -7 7" }}
-    />
-    <text x="7" y="20">"Lane {lane.number + 1}"</text>
+// A pin is a shortcut for the pointer. The keyboard chooses a lane with the close-up's buttons.
+view Pin(lane: Lane, picture_width: F64, ...g) {
+  <g class="pin" role="presentation" class.blocked={not lane.is_clear} ...>
+    <path class="point" d="M {lane.x - 6.0} 26 h 12 l -6 11 Z"/>
+    <g transform="translate({min(lane.x, picture_width - 40.0)} 16)">
+      <rect class="plate" x="-37" y="-11" width="74" height="22" rx="6"/>
+      <path
+        class="mark"
+        d={if lane.is_clear { "M -31 0 l 3 3 l 5 -7" } else { "M -31 -3.5 l 7 7 m 0 -7 l -7 7" }}
+      />
+      <text x="7" y="4">"Lane {lane.number + 1}"</text>
+    </g>
   </g>
 }
 

@@ -10,27 +10,38 @@ import ./coverage_notes { CoverageNotes, Key }
 import ./field { Field }
 import ./verdict { Verdict }
 
-const stretch_width = 100_000
+var window_width = Window.size().0
+
+// A phone shows less of the field at a time, so that its labels can still be read.
+live is_phone = @window_width < 700
+live stretch_width = if @is_phone { 45_000 } else { 100_000 }
+
+task follow_window {
+  loop {
+    await Window.wait_for(["resize"])
+    @window_width = Window.size().0
+  }
+}
 
 pub view FieldSheets(plan: Plan) {
   var chosen_lane: Int? = none
   live lane = @chosen_lane else (crop.first_blocked_lane(plan) else 0)
 
   // Every lane of the repeat can be chosen, and so can any other that the field shows.
-  live lanes_in_view = (stretch_width - plan.layout.spacing / 2).ceil_div(plan.layout.spacing)
+  live lanes_in_view = (@stretch_width - plan.layout.spacing / 2).ceil_div(plan.layout.spacing)
   live lane_count = max(max(plan.pattern.repeat.lanes, @lanes_in_view), @lane + 1)
 
-  <section class="sheet">
-    <Verdict plan={plan}/>
+  <section class="sheet field-sheet">
     <Zoomable label="Field" class="picture-frame">
       <Field
         plan={plan}
-        stretch={Stretch.showing(plan, @lane, stretch_width)}
+        stretch={Stretch.showing(plan, @lane, @stretch_width)}
         chosen_lane={@lane}
         on.choose={@chosen_lane = value}
       />
     </Zoomable>
     <Key/>
+    <Verdict plan={plan}/>
     <CoverageNotes routes={plan.layout.routes}/>
   </section>
   <section class="sheet lane-sheet">
@@ -46,7 +57,10 @@ pub view FieldSheets(plan: Plan) {
       />
     </header>
     <Zoomable label="Lane up close" class="picture-frame">
-      <CloseUp plan={plan} lane={@lane}/>
+      <CloseUp plan={plan} lane={@lane} is_cropped={@is_phone}/>
     </Zoomable>
+    <p class="muted">
+      "Rows with a pale tag are closed. Red ones are under a tire, or inside its steering margin."
+    </p>
   </section>
 }

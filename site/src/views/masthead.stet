@@ -20,10 +20,12 @@ pub view Masthead() {
       <button class="ghost small" disabled={not session.can_undo} on.click={session.undo_change()}>
         <Icon name={icons.undo_2}/>"Undo"
       </button>
-      <button class="ghost small" disabled={session.choices == example_coop()} on.click={reset()}>
+      <button class="ghost small" disabled={session.is_example} on.click={reset()}>
         <Icon name={icons.rotate_ccw}/>"Reset"
       </button>
-      <button class="ghost small" on.click={sharing.copy_link()}><Icon name={icons.link}/>"Copy link"</button>
+      <button class="ghost small" on.click={sharing.copy_link()}>
+        <Icon name={icons.link}/>"Copy link"
+      </button>
     </div>
   </header>
 }

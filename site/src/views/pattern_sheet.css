@@ -1,13 +1,13 @@
 @media screen {
-  .pattern { max-height: 34rem }
+  .pattern.long { max-height: 34rem }
 }
 
-.pattern :global(:is(th, td)) { text-align: start }
-.pattern :global(.picture) { width: 45% }
+.pattern :global(:is(th, td)) { height: auto; padding-block: 7px; text-align: start }
 
 .passes, .to-close { font-weight: 700 }
 .edge, .plain-pass { color: var(--muted-foreground); font-weight: 400 }
-.lacking { display: block; color: var(--bad) }
+small { display: block }
+.lacking { color: var(--bad) }
 
 .drill-picture { display: block; width: 100%; height: 16px }
 .sowing { stroke: var(--crop-light); stroke-width: 6; stroke-dasharray: 0.7 0.3 }
@@ -15,5 +15,7 @@
 .stuck { fill: var(--run-over) }
 
 @media (max-width: 36rem) {
-  .pattern :global(:is(th, td):last-child) { display: none }
+  .pattern :global(table) { min-width: 0 !important; table-layout: auto }
+  .pattern :global(:is(th, td, col)) { width: auto !important; min-width: 0 !important }
+  .pattern :global(:is(th, td, col):last-child) { display: none }
 }

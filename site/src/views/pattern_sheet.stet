@@ -11,12 +11,13 @@ import ../words
 
 pub view PatternSheet(plan: Plan, name: Str) {
   live columns = [
-    data_table.column("first", "Pass", sortable: false, width: 90),
-    data_table.column("edge", "Starting edge", sortable: false),
+    data_table.column("first", "Pass", sortable: false),
+    data_table.column("edge", "Starting edge", sortable: false, cell_class: "wrap"),
     data_table.column("closed", "Rows to close", sortable: false, cell_class: "wrap"),
-    data_table.column("picture", "The drill from behind", cell_class: "picture", has_data: false),
+    data_table.column("picture", "The drill from behind", has_data: false),
   ]
   live steps = instructions_for(plan.layout.sowing, plan.pattern)
+  live is_long = @steps.size > 24
   live table = data_table.table(@steps, step => "{step.first}", @columns, is_paged: false)
 
   <section class="sheet pattern-sheet">
@@ -37,6 +38,7 @@ pub view PatternSheet(plan: Plan, name: Str) {
       table={@table}
       label="Rows to close on each pass"
       class="pattern"
+      class.long={@is_long}
       cards={false}
     >
       view cell(step, field) {
@@ -52,6 +54,9 @@ pub view PatternSheet(plan: Plan, name: Str) {
         }
       }
     </data_table.Table>
+    if @is_long {
+      <p class="muted scroll-hint">"This is a long pattern, so the list scrolls."</p>
+    }
     <p class="afterward">{afterward(plan)}</p>
   </section>
 }
@@ -78,7 +83,7 @@ fn how_to_follow(plan: Plan) -> Text {
   start = "Rows are numbered 1 to {sowing.drill.rows} from the driver's left. "
     + "Start with the field's edge on your {sowing.edge.name}, and turn around at each end."
   if not sowing.has_half_pass { return start }
-  "{start} Sow the ½ pass once, with the drill's half-width shutter closed on the field's side. "
+  "{start} Sow the ½ pass once, with only the half of the drill that's beside the edge. "
     + "Pass 1 comes back right beside what it sowed."
 }
 
@@ -95,6 +100,9 @@ view RowsToClose(step: Instruction) {
   <span class="to-close" class.plain-pass={off.is_empty()}>
     if off.is_empty() { "none" } else { {words.ranges(off)} }
   </span>
+  if not step.idle.is_empty() {
+    <small class="shutter muted">"Use the half-width shutter for {words.rows(step.idle)}"</small>
+  }
   if not step.run_over.is_empty() {
     <small class="lacking">"No shut-off on {words.rows(step.run_over)}"</small>
   }

@@ -10,6 +10,7 @@ pub view ShutOffMap() {
     <p class="muted">
       "Press a row to fit or remove its shut-off. Beneath it, a green dot is a farm that uses it, "
       "and a red cross is a farm that needs it and has none."
+      <span class="narrow-only">" Scroll sideways for all {session.drill.rows} rows."</span>
     </p>
     <div class="scroller">
       <div class="lineup" role="group" aria-label="Rows with a shut-off">

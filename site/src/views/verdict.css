@@ -17,6 +17,7 @@
 
 .remedy {
   display: grid;
+  gap: 0;
   width: auto;
   padding: 5px 12px;
   border: 1px solid var(--input);

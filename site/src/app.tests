@@ -1,0 +1,18 @@
+import test_tabs { css, open_tab }
+import ./views/helpers { choose_farm }
+
+with test_tabs
+
+test "the page fits a phone, which shows less of the field" {
+  tab = open_tab("/")
+  tab.resize(360, 740)
+  choose_farm(tab, "La Chênaie")
+  expect not tab.overflows_horizontally(css("html"))
+  expect not tab.overflows_horizontally(css(".pattern"))
+  expect tab.texts(css(".pin")) == ["Lane 1", "Lane 2"]
+}
+
+test "random use never breaks the page" {
+  set_time_limit(120s)
+  open_tab("/").run_random_steps(80)
+}
