@@ -19,8 +19,6 @@ pub fn overlap(route: Route) -> Int { route.machine.width - between_trips(route)
 // How far the first trip reaches past the field's edge. It's negative if it falls short.
 pub fn overhang(route: Route) -> Int { route.machine.width / 2 - trip_middle(route, 0) }
 
-pub fn misses(route: Route) -> Bool { overlap(route) < 0 or overhang(route) < 0 }
-
 // The trips whose work, or whose seam with the next trip, may show between two distances.
 pub fn trips_near(route: Route, from: Int, to: Int) -> List<Int> {
   first = max(0, from / between_trips(route) - 1)

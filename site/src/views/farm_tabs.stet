@@ -55,6 +55,6 @@ view FarmLabel(index: Int) {
 
 // The verdict is only about wheels, so this keeps it from hiding a fault in the coverage.
 fn caveat(routes: [Route]) -> Text {
-  if routes.any(coverage.misses) { return ", misses" }
+  if routes.any(route => coverage.overlap(route) < 0) { return ", misses" }
   if routes.any(route => coverage.overlap(route) > 0) { ", overlaps" } else { "" }
 }
