@@ -48,13 +48,12 @@ pub proof fn every_pass_is_a_copy(layout: Layout, pass: Int, row: Int) {
   (drill, repeat) = (layout.sowing.drill, repeat_of(layout))
   place = repeat.place_of(pass)
   repeats = (pass - 1) / repeat.passes
-  prove pass - place == repeats * repeat.passes
-  multiple_of_multiple(repeats, repeat.passes, 2)
-  multiple_of_multiple(repeats, repeat.lanes, layout.cycle)
 
   line = layout.sowing.line_of(place, row) else return
   later = layout.sowing.line_of(pass, row) else return
   prove later - line == repeats * repeat.passes * drill.rows
+
+  // So the two lines are a whole number of lanes apart.
   prove (later - line) * drill.width == repeats * repeat.lanes * layout.spacing * drill.rows
   prove every route in layout.routes {
     ever_hits(drill, route, line) == ever_hits(drill, route, later)
@@ -72,11 +71,11 @@ proof fn hits_again(drill: Drill, route: Route, line: Int, later: Int, lanes_apa
 
   spacing = 2 * route.spacing * drill.rows
   line_at = (2 * line + 1) * drill.width
-  prove (2 * later + 1) * drill.width == line_at + lanes_apart * spacing
-  adding_a_multiple(line_at, lanes_apart, spacing)
   adding_a_multiple(line_at / spacing, lanes_apart / route.stride, route.stride)
   lane = line_at / spacing
   prove axle_hits(drill, route, lane, line) == axle_hits(drill, route, lane + lanes_apart, later)
+
+  // Each line stands the same way to its own nearest lane, and no other lane matters.
   only_the_nearest_lane_hits(drill, route, line, lane)
   only_the_nearest_lane_hits(drill, route, later, lane + lanes_apart)
 }
@@ -92,11 +91,4 @@ proof fn adding_a_multiple(start: Int, count: Int, divisor: Int) {
   require start >= 0 and count >= 0 and divisor > 0
   claim (start + count * divisor) / divisor == start / divisor + count
   claim (start + count * divisor) % divisor == start % divisor
-}
-
-proof fn multiple_of_multiple(count: Int, multiple: Int, divisor: Int) {
-  require count >= 0 and multiple >= 0 and divisor > 0 and multiple % divisor == 0
-  claim count * multiple % divisor == 0
-
-  adding_a_multiple(0, count * (multiple / divisor), divisor)
 }
