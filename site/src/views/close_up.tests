@@ -49,6 +49,7 @@ test "the field moves along to the last lane of a long repeat" {
   tab.click(css(".lane-sheet nav button", text: "8"))
   expect tab.texts(css(".lane-sheet h2")) == ["Lane 8 up close, 157.5 m from the edge"]
   expect tab.texts(css(".distance"))[0] == "90 m"
+  expect tab.attribute(css(":nth-child(1 of .tick)"), "d") == "M 60 342 v 18"
 
   // The picture now begins at 84 m, and lane 5's wheels are at 93.6 m and 95.4 m.
   expect bands(tab, ".unsown")[..2] == ["9.375 to 9.750", "11.250 to 11.625"]

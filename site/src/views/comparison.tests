@@ -21,6 +21,8 @@ test "trying any drill gives the count that the table promised" {
     tab.click("Try the {width} drill")
     expect tab.has_text(css(".tally"), "A {width} drill")
     expect "{verdicts(tab).count(it => it)} of 5" == counts[i]
+    pips = [1, 2, 3, 4, 5].map(nth => tab.count(css("tr:has(.badge) .lit:nth-child({nth})")) == 1)
+    expect pips == verdicts(tab)
   }
 }
 

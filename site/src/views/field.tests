@@ -41,3 +41,18 @@ test "a spreader of twice the sprayer's width takes every other lane" {
     == ["12 m sprayer, in every lane", "24 m spreader, in 1 lane of every 2"]
   expect bands(tab, ".work-spreader .treated")[..2] == ["-6.000 to 18.000", "18.000 to 42.000"]
 }
+
+test "the stripes follow the drill's direction, from a half pass at either side" {
+  tab = open_tab("/")
+  choose_farm(tab, "Bois Joli")
+  expect bands(tab, ".strip.up")[..2] == ["0.000 to 2.000", "6.000 to 10.000"]
+  tab.type("Start with the field's edge", "On the driver's right")
+  expect bands(tab, ".strip.up")[..2] == ["2.000 to 6.000", "10.000 to 14.000"]
+}
+
+test "the first sprayer stands at 14 m, on 30 cm tires that are 1.8 m apart" {
+  tab = open_tab("/")
+  expect tab.attribute(css(".work-sprayer > g:first-of-type"), "transform") == "translate(140 0)"
+  wheels = bands(tab, ".work-sprayer > g:first-of-type > .wheel")
+  expect wheels[0] == "-1.050 to -0.750" and wheels[2] == "0.750 to 1.050"
+}

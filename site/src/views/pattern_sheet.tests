@@ -20,6 +20,8 @@ test "the half pass lists the idle half, on whichever side the field is" {
   tab = open_tab("/")
   choose_farm(tab, "Bois Joli")
   expect listed(tab) == ["½: 17–32", "1–2: none", "3: 8–11, 22–25", "4–6: none"]
+  expect ["x", "width"].map(name => number_of(tab, "tr:has(.shutter) .off rect", 1, name))
+    == [16.0, 16.0]
   expect tab.texts(css(".afterward")) == ["After pass 6, start again at pass 1."]
   tab.type("Start with the field's edge", "On the driver's right")
   expect listed(tab)[0] == "½: 1–16"
@@ -68,4 +70,11 @@ test "the printout has the verdict, the sizes and the whole of a long pattern" {
       + "Spreader: 28 m, with 380 mm tires 1.8 m apart.",
   ]
   expect tab.texts(css(".pattern .passes")).last() == "560–562"
+}
+
+test "a pass that can close none of the rows it should still gets a line of its own" {
+  tab = open_tab("/")
+  choose_farm(tab, "La Chênaie")
+  expect listed(tab)[..4] == ["1–2: none", "3: none", "4–7: none", "8: 11"]
+  expect tab.texts(css(".lacking"))[0] == "No shut-off on rows 12–14, 27–29"
 }
