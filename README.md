@@ -80,6 +80,6 @@ None of it has been tried against a real drill, so measure the first lane before
 Under site/src, rules/ has the rules and their proofs, drawing/ turns a pattern into geometry,
 session.stet has the state, and views/ has what's on the screen.
 
-It uses Stet's look, data_table and its pagination, zoomable, tabs, dialog, toasts, undo and icons.
-The map of shut-offs isn't a data_table, since it's a diagram of the drill: up to 120 toggle
-buttons, each narrower than that part's narrowest column, with nothing to sort or filter.
+It uses Stet's look, data_table and its pagination, zoomable, tabs, dialog, toasts, tooltips, undo
+and icons. The map of shut-offs isn't a data_table, since it's a diagram of the drill: up to 120
+toggle buttons, each narrower than that part's narrowest column, with nothing to sort or filter.

@@ -2,6 +2,7 @@ import site
 import widgets/dialog
 import widgets/tabs
 import widgets/toasts
+import widgets/tooltips
 import ./session
 import ./views/comparison { Comparison }
 import ./views/farm_tabs { FarmTabs }
@@ -32,4 +33,5 @@ view Page() {
   </main>
   <dialog.ConfirmDialog/>
   <toasts.ToastList/>
+  <tooltips.Tooltips/>
 }

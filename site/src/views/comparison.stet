@@ -45,7 +45,7 @@ pub view Comparison() {
 view Suited(drill: Candidate) {
   <span class="suited">
     for i, suits in drill.suits key i {
-      <span class="pip" class.lit={suits} title={session.choices.name_of(i)}></span>
+      <span class="pip" class.lit={suits} data-tip={session.choices.name_of(i)}></span>
     }
     <span class="count">"{drill.suited} of {drill.suits.size}"</span>
   </span>

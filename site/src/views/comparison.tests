@@ -1,4 +1,4 @@
-import test_tabs { css, open_tab }
+import test_tabs { css, open_tab, wait }
 import ./helpers { enter, verdicts }
 
 with test_tabs
@@ -30,4 +30,11 @@ test "an unusual width joins the table" {
   tab = open_tab("/")
   enter(tab, "Drill working width", "4,8")
   expect tab.texts(css(".comparison tr:has(.badge) strong")) == ["4.8 m"]
+}
+
+test "a mark in the table names its farm" {
+  tab = open_tab("/")
+  tab.hover(css("tr:has(.badge) .pip:not(.lit)"))
+  wait(1s)
+  expect tab.texts(css(".floating-panel")) == ["La Chênaie"]
 }

@@ -103,7 +103,7 @@ view FarmName(name: Str) {
     <button
       class="ghost icon"
       aria-label="Remove this farm"
-      title="Remove this farm"
+      data-tip="Remove this farm"
       disabled={session.plans.size <= 1}
       on.click={remove()}
     >
