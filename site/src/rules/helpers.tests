@@ -1,5 +1,6 @@
-import ./farm { Farm }
-import ./machines { Drill, Machine, WorkingWidth }
+import ./farm { Farm, Opening, Spacing }
+import ./machines { Drill, Machine, Margin, RowSpacing, TireWidth, WheelSpacing, WorkingWidth }
+import ./sowing { Side }
 
 pub const drill_3m = Drill { width: 3000, rows: 24 }
 pub const drill_4m = Drill { width: 4000, rows: 32 }
@@ -14,5 +15,42 @@ pub fn farm_of(sprayer: WorkingWidth, spreader: WorkingWidth? = none) -> Farm {
     sprayer: machine_of(sprayer),
     spreader: machine_of(spreader else sprayer),
     has_spreader: spreader is not none,
+  }
+}
+
+// A test takes these as parameters, to get any drill or farm that the page accepts.
+type DrillTenths = Int where 20 <= it <= 120
+type MachineTenths = Int where 90 <= it <= 540
+
+pub type DrawnDrill { tenths: DrillTenths, row_spacing: RowSpacing }
+
+pub fn DrawnDrill.drill(self) -> Drill { Drill.spaced(@tenths * 100, @row_spacing) }
+
+type DrawnMachine { tenths: MachineTenths, wheel_spacing: WheelSpacing, tire: TireWidth }
+
+fn DrawnMachine.machine(self) -> Machine {
+  Machine { width: @tenths * 100, wheel_spacing: @wheel_spacing, tire: @tire }
+}
+
+pub type DrawnFarm {
+  sprayer: DrawnMachine,
+  spreader: DrawnMachine,
+  has_spreader: Bool,
+  margin: Margin,
+  spacing: Spacing,
+  opening: Opening,
+  edge: Side,
+}
+
+pub fn DrawnFarm.farm(self) -> Farm {
+  Farm {
+    name: "",
+    sprayer: @sprayer.machine(),
+    spreader: @spreader.machine(),
+    has_spreader: @has_spreader,
+    margin: @margin,
+    spacing: @spacing,
+    opening: @opening,
+    edge: @edge,
   }
 }

@@ -1,7 +1,7 @@
 import ./farm { Farm, Opening, Spacing }
-import ./helpers { drill_3m, drill_4m, farm_of }
-import ./machines { Drill, Machine, Margin, RowSpacing, TireWidth, WheelSpacing }
-import ./sowing { Side }
+import ./helpers { DrawnDrill, DrawnFarm, drill_3m, drill_4m, farm_of }
+import ./machines { Drill, Machine }
+import ./model
 
 const every_row: List<Int> = List.filled_by(120, i => i + 1)
 
@@ -58,80 +58,31 @@ test "narrow tires that run between wide rows need no shut-off" {
   expect pattern_of(farm.layout(Drill { width: 3000, rows: 6 }), []).is_compatible()
 }
 
-type DrillTenths = Int where 20 <= it <= 120
-type MachineTenths = Int where 90 <= it <= 540
-data Sizes { tenths: MachineTenths, wheel_spacing: WheelSpacing, tire: TireWidth }
-
-fn Sizes.machine(self) -> Machine {
-  Machine { width: @tenths * 100, wheel_spacing: @wheel_spacing, tire: @tire }
+test "following the pattern twice over matches driving the field" (
+  drawn_drill: DrawnDrill,
+  drawn_farm: DrawnFarm,
+) {
+  expect_to_match_the_model(drawn_farm.farm(), drawn_drill.drill())
 }
 
-// The ground that each wheel needs, found by driving each machine across the field.
-fn wheel_marks(layout: Layout, field_width: F64) -> List<(F64, F64)> {
-  var marks = List<(F64, F64)>()
-  for route in layout.routes {
-    // The extra is far less than any true gap, and only settles ties against rounding.
-    reach = F64(route.machine.tire) / 2.0 + F64(route.margin) + 0.0001
-    var middle = (F64(route.first_lane()) + 0.5) * F64(layout.spacing)
-    while middle < field_width + 5000.0 {
-      for sign in [-1.0, 1.0] {
-        wheel = middle + sign * F64(route.machine.wheel_spacing) / 2.0
-        marks.push((wheel - reach, wheel + reach))
+// Drawn sizes seldom tie, or divide one another, as real machines do.
+test "so does every choice of lanes and of first pass, with the usual widths" {
+  for drill in [drill_3m, drill_4m, Drill { width: 6000, rows: 25 }] {
+    for (sprayer, spreader) in [(12, 18), (12, 30), (12, 48), (24, 36), (36, 12), (21, 28)] {
+      farm = farm_of(sprayer * 1000, spreader: spreader * 1000)
+      wide_tires = Machine { ..farm.spreader, tire: 650 }
+      for spacing in Spacing.all {
+        for opening in Opening.all {
+          expect_to_match_the_model(Farm { ..farm, spreader: wide_tires, spacing, opening }, drill)
+        }
       }
-
-      middle += F64(route.stride * layout.spacing)
     }
   }
-
-  marks
 }
 
-// A slow model: drive the drill up and down, and see which rows are over a wheel's mark.
-fn rows_over_marks(layout: Layout, pass_count: Int) -> List<List<Int>> {
-  (width, rows) = (F64(layout.sowing.drill.width), layout.sowing.drill.rows)
-  gap = width / F64(rows)
-  marks = wheel_marks(layout, width * F64(pass_count))
-  var passes = List<List<Int>>(), sown_to = 0.0, is_edge_left = layout.sowing.edge == :left
-  for trip in 0..pass_count {
-    sows = if trip == 0 and layout.sowing.has_half_pass { F64(rows / 2) * gap } else { width }
-    nearby = marks.filter(((from, to)) => to > sown_to and from < sown_to + sows)
-    passes.push(every_row[..rows].filter(row => {
-      from_left = (F64(row) - 0.5) * gap
-      at = sown_to + if is_edge_left { from_left } else { width - from_left }
-      at < sown_to + sows and nearby.any(((from, to)) => from <= at <= to)
-    }))
-
-    sown_to += sows
-    is_edge_left = not is_edge_left
-  }
-
-  passes
-}
-
-test "following the pattern twice over matches driving the field" (
-  tenths: DrillTenths,
-  row_spacing: RowSpacing,
-  sprayer: Sizes,
-  spreader: Sizes,
-  has_spreader: Bool,
-  margin: Margin,
-  spacing: Spacing,
-  opening: Opening,
-  edge: Side,
-) {
-  farm = Farm {
-    name: "",
-    sprayer: sprayer.machine(),
-    spreader: spreader.machine(),
-    has_spreader,
-    margin,
-    spacing,
-    opening,
-    edge,
-  }
-
-  layout = farm.layout(Drill.spaced(tenths * 100, row_spacing))
-  passes = pattern_of(layout, every_row).passes
+fn expect_to_match_the_model(farm: Farm, drill: Drill) {
+  passes = pattern_of(farm.layout(drill), every_row).passes
+  expect passes.size == model.drive_a_repeat(farm, drill).size
   followed = (passes + passes.filter(pass => pass.number > 0)).map(pass => pass.closed)
-  expect followed == rows_over_marks(layout, followed.size)
+  expect followed == model.drive(farm, drill, followed.size).map(trip => trip.rows_hit())
 }

@@ -1,0 +1,112 @@
+// A slow model that drives the field, written from README.md's rules. It reads only what a member
+// has entered, and calls nothing in the rules, so that it can't share their mistakes.
+import ./farm { Farm }
+import ./machines { Drill, Machine }
+
+pub fn lane_spacing(farm: Farm, drill: Drill) -> Int {
+  var passes = 1
+  match farm.spacing {
+    :spreader if farm.has_spreader => return farm.spreader.width
+    :sprayer | :spreader => return farm.sprayer.width
+    :passes_under => while (passes + 1) * drill.width <= farm.sprayer.width { passes += 1 }
+    :passes_over => while passes * drill.width < farm.sprayer.width { passes += 1 }
+  }
+
+  passes * drill.width
+}
+
+// A drill is at most 120 steps of 10 cm wide, so 120 lanes show every place that one can fall.
+pub fn has_half_pass(farm: Farm, drill: Drill) -> Bool {
+  if farm.opening != :automatic { return farm.opening == :half }
+  spacing = lane_spacing(farm, drill)
+  List.filled_by(120, lane => spacing / 2 + lane * spacing).any(at => at % drill.width == 0)
+}
+
+// Each machine, and how many lanes it moves over between one trip and the next.
+fn strides(farm: Farm, spacing: Int) -> List<(Machine, Int)> {
+  if not farm.has_spreader { return [(farm.sprayer, 1)] }
+  (leader, other) =
+    if farm.spacing == :spreader { (farm.spreader, farm.sprayer) } else { (farm.sprayer, farm.spreader) }
+
+  var stride = 1
+  while ((stride + 1) * spacing - other.width).abs() < (stride * spacing - other.width).abs() {
+    stride += 1
+  }
+
+  [(leader, 1), (other, stride)]
+}
+
+// The ground that a wheel needs, in millimeters from the edge.
+data Mark { lane: Int, from: F64, to: F64 }
+
+fn wheel_marks(farm: Farm, drill: Drill, field_width: Int) -> List<Mark> {
+  spacing = lane_spacing(farm, drill)
+  var marks = List<Mark>()
+  for (machine, stride) in strides(farm, spacing) {
+    // The extra is far less than any true gap, and only settles ties against rounding.
+    reach = F64(machine.tire) / 2.0 + F64(farm.margin) + 0.0001
+
+    // It starts in the last lane from which its share of the field still reaches the edge.
+    var lane = 0
+    while spacing / 2 + (lane + 1) * spacing <= stride * spacing / 2 { lane += 1 }
+
+    while lane * spacing < field_width {
+      for sign in [-1.0, 1.0] {
+        wheel = (F64(lane) + 0.5) * F64(spacing) + sign * F64(machine.wheel_spacing) / 2.0
+        marks.push(Mark { lane, from: wheel - reach, to: wheel + reach })
+      }
+
+      lane += stride
+    }
+  }
+
+  marks
+}
+
+pub data Hit { row: Int, lane: Int }
+
+// One trip of the drill. `hits` has the rows that run over a wheel's mark, from the driver's left.
+pub data Trip { is_edge_left: Bool, idle: List<Int> = [], hits: List<Hit> = [] }
+
+pub fn Trip.rows_hit(self) -> List<Int> { @hits.map(hit => hit.row) }
+
+pub fn drive(farm: Farm, drill: Drill, trip_count: Int) -> List<Trip> {
+  width = F64(drill.width)
+  gap = width / F64(drill.rows)
+  marks = wheel_marks(farm, drill, drill.width * trip_count)
+  var trips = List<Trip>(), sown_to = 0.0, is_edge_left = farm.edge == :left
+  for count in 0..trip_count {
+    sows = if count == 0 and has_half_pass(farm, drill) { F64(drill.rows / 2) * gap } else { width }
+    nearby = marks.filter(mark => mark.to > sown_to and mark.from < sown_to + sows)
+    var trip = Trip { is_edge_left }
+    for row in 1..=drill.rows {
+      from_left = (F64(row) - 0.5) * gap
+      at = sown_to + if is_edge_left { from_left } else { width - from_left }
+      if at > sown_to + sows {
+        trip.idle.push(row)
+      } else if nearby.first_where(it => it.from <= at <= it.to) is some(mark) {
+        trip.hits.push(Hit { row, lane: mark.lane })
+      }
+    }
+
+    trips.push(trip)
+    sown_to += sows
+    is_edge_left = not is_edge_left
+  }
+
+  trips
+}
+
+// The fewest full passes that bring round the drill's direction and every machine's trips.
+pub fn repeat_passes(farm: Farm, drill: Drill) -> Int {
+  spacing = lane_spacing(farm, drill)
+  trip_widths = strides(farm, spacing).map(((_, stride)) => stride * spacing)
+  var passes = 2
+  while trip_widths.any(width => passes * drill.width % width != 0) { passes += 2 }
+  passes
+}
+
+// The half pass if there is one, and then one repeat.
+pub fn drive_a_repeat(farm: Farm, drill: Drill) -> List<Trip> {
+  drive(farm, drill, Int(has_half_pass(farm, drill)) + repeat_passes(farm, drill))
+}
