@@ -43,6 +43,15 @@ pub type Layout {
     route.spacing == @spacing and (route.stride == 1 or route.stride == @cycle)
   }
 
+// No other stride brings a machine's trips nearer to its width apart, and no shorter one as near.
+spec fn has_nearest_stride(route: Route) -> Bool {
+  error = (route.stride * route.spacing - route.machine.width).abs()
+  every other: Int {
+    other_error = (other * route.spacing - route.machine.width).abs()
+    if other >= route.stride { error <= other_error } else if other >= 1 { error < other_error }
+  }
+}
+
 pub fn Farm.layout(self, drill: Drill) -> Layout {
   // No machine is left out, so no wheel is.
   claim result.routes.size == if @has_spreader { 2 } else { 1 }
@@ -50,6 +59,14 @@ pub fn Farm.layout(self, drill: Drill) -> Layout {
   claim if @has_spreader { result.routes[1].machine == @spreader }
   claim every route in result.routes { route.margin == @margin }
   claim result.sowing.drill == drill and result.sowing.edge == @edge
+  claim result.spacing == @lane_spacing(drill)
+  claim result.sowing.has_half_pass == @opens_with_half_pass(drill)
+
+  // The machine that the lanes are spaced for takes them all, so no lane is left bare for nothing.
+  spec leader = if @has_spreader and @spacing == :spreader { 1 } else { 0 }
+  claim every i, route in result.routes {
+    if i == leader { route.stride == 1 } else { has_nearest_stride(route) }
+  }
 
   spacing = @lane_spacing(drill)
   sowing = Sowing { drill, has_half_pass: @opens_with_half_pass(drill), edge: @edge }
@@ -73,6 +90,15 @@ pub fn Farm.spacing_in_use(self) -> Spacing {
 }
 
 pub fn Farm.lane_spacing(self, drill: Drill) -> LaneSpacing {
+  spec is_whole_passes = result % drill.width == 0
+  claim match @spacing {
+    :sprayer => result == @sprayer.width
+    :spreader => result == if @has_spreader { @spreader.width } else { @sprayer.width }
+    :passes_under if @sprayer.width < drill.width => result == drill.width
+    :passes_under => is_whole_passes and result <= @sprayer.width < result + drill.width
+    :passes_over => is_whole_passes and result - drill.width < @sprayer.width <= result
+  }
+
   match @spacing {
     :sprayer | :spreader => @machine(@leader()).width
     :passes_under => max(1, @sprayer.width / drill.width) * drill.width
@@ -83,9 +109,54 @@ pub fn Farm.lane_spacing(self, drill: Drill) -> LaneSpacing {
 // Left to itself, a farm opens with a half pass if a lane would otherwise be centered on the join
 // of two passes, where any slip in steering would spoil the gap between its tramlines.
 pub fn Farm.opens_with_half_pass(self, drill: Drill) -> Bool {
+  claim result == match @opening {
+    :full => false
+    :half => true
+    :automatic => any lane: Size { is_on_a_join(lane, @lane_spacing(drill), drill) }
+  }
+
   if @opening != :automatic { return @opening == :half }
   spacing = @lane_spacing(drill)
-  spacing / spacing.gcd(drill.width) % 2 == 0
+  step = spacing.gcd(drill.width)
+  proof even_steps_meet_a_join(spacing, drill)
+  prove every lane: Size {
+    if is_on_a_join(lane, spacing, drill) { spacing / step % 2 == 0 }
+  } by {
+    a_join_needs_even_steps(lane, spacing, drill, step)
+  }
+
+  spacing / step % 2 == 0
+}
+
+// Whether the middle of a lane is a whole number of full passes from the edge.
+spec fn is_on_a_join(lane: Int, spacing: Int, drill: Drill) -> Bool {
+  (2 * lane + 1) * spacing % (2 * drill.width) == 0
+}
+
+proof fn even_steps_meet_a_join(spacing: LaneSpacing, drill: Drill) {
+  spec step = spacing.gcd(drill.width)
+  claim if spacing / step % 2 == 0 { is_on_a_join(drill.width / step / 2, spacing, drill) }
+
+  (lane_steps, pass_steps) = (spacing / step, drill.width / step)
+  if lane_steps % 2 != 0 { return }
+  index_splits(lane_steps / 2, 0, 2 * step)
+  index_splits(pass_steps / 2, 0, 2 * step)
+  prove spacing % (2 * step) == 0
+  prove step % (2 * step) != 0
+  prove drill.width % (2 * step) != 0
+  prove pass_steps % 2 == 1
+  prove pass_steps * spacing == lane_steps / 2 * (2 * drill.width)
+  index_splits(lane_steps / 2, 0, 2 * drill.width)
+}
+
+proof fn a_join_needs_even_steps(lane: Size, spacing: LaneSpacing, drill: Drill, step: Int) {
+  require step > 0 and spacing % step == 0 and drill.width % step == 0
+  require is_on_a_join(lane, spacing, drill)
+  claim spacing / step % 2 == 0
+
+  passes = (2 * lane + 1) * spacing / (2 * drill.width)
+  prove (2 * lane + 1) * (spacing / step) * step == 2 * passes * (drill.width / step) * step
+  prove (2 * lane + 1) * (spacing / step) == 2 * passes * (drill.width / step)
 }
 
 fn Farm.machine(self, kind: Kind) -> Machine {

@@ -18,9 +18,18 @@ pub data Route {
 }
 
 // Of each group of lanes it takes the middle one, or the one just before the middle.
-pub fn Route.first_lane(self) -> Int { (@stride - 1) / 2 }
+pub fn Route.first_lane(self) -> Int {
+  spec lanes_after = @stride - 1 - result
+  claim result >= 0 and (lanes_after == result or lanes_after == result + 1)
 
-pub fn Route.takes(self, lane: Int) -> Bool { lane >= 0 and lane % @stride == @first_lane() }
+  (@stride - 1) / 2
+}
+
+pub fn Route.takes(self, lane: Int) -> Bool {
+  claim result == (lane >= @first_lane() and (lane - @first_lane()) % @stride == 0)
+
+  lane >= 0 and lane % @stride == @first_lane()
+}
 
 // The definition that every claim about wheels rests on. A wheel hits a line if the line is no
 // further from the middle of the tire than half the tire's width plus the margin.

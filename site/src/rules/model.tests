@@ -25,8 +25,11 @@ pub fn has_half_pass(farm: Farm, drill: Drill) -> Bool {
 // Each machine, and how many lanes it moves over between one trip and the next.
 fn strides(farm: Farm, spacing: Int) -> List<(Machine, Int)> {
   if not farm.has_spreader { return [(farm.sprayer, 1)] }
-  (leader, other) =
-    if farm.spacing == :spreader { (farm.spreader, farm.sprayer) } else { (farm.sprayer, farm.spreader) }
+  (leader, other) = if farm.spacing == :spreader {
+    (farm.spreader, farm.sprayer)
+  } else {
+    (farm.sprayer, farm.spreader)
+  }
 
   var stride = 1
   while ((stride + 1) * spacing - other.width).abs() < (stride * spacing - other.width).abs() {

@@ -21,6 +21,8 @@ pub fn Sowing.first_pass(self) -> Int {
 
 // The drill turns around at each end, so the starting edge changes sides on every pass.
 pub fn Sowing.edge_on(self, pass: Int) -> Side {
+  claim if pass == @first_pass() { result == @edge }
+
   if (pass - @first_pass()) % 2 == 0 { @edge } else { @edge.opposite() }
 }
 
@@ -66,4 +68,31 @@ pub proof fn turning_mirrors_the_rows(sowing: Sowing, pass: Size, row: Int) {
   claim sowing.line_of(pass, row) is some(going)
     and sowing.line_of(pass + 1, row) is some(returning)
     and returning - join == join - 1 - going
+}
+
+pub proof fn every_turn_changes_sides(sowing: Sowing, pass: Size) {
+  require pass >= sowing.first_pass()
+  claim sowing.edge_on(pass + 1) != sowing.edge_on(pass)
+}
+
+// Rows count from the driver's left, so row 1 is beside the edge when that's on the left. On a half
+// pass, a row sows if all of its ground is in that half of the drill.
+pub proof fn the_first_pass_starts_at_the_edge(sowing: Sowing, row: Int) {
+  require 1 <= row <= sowing.drill.rows
+
+  spec nearer_rows = if sowing.edge == :left { row - 1 } else { sowing.drill.rows - row }
+  claim sowing.first_pass() == if sowing.has_half_pass { 0 } else { 1 }
+  claim if sowing.has_half_pass and 2 * (nearer_rows + 1) > sowing.drill.rows {
+    sowing.line_of(0, row) is none
+  } else {
+    sowing.line_of(sowing.first_pass(), row) == nearer_rows
+  }
+}
+
+// After a half pass, the row that was furthest from the edge comes back beside the last line sown.
+pub proof fn the_drill_turns_after_a_half_pass(sowing: Sowing, row: Int) {
+  require sowing.has_half_pass and 1 <= row <= sowing.drill.rows
+
+  spec nearer_rows = if sowing.edge == :left { sowing.drill.rows - row } else { row - 1 }
+  claim sowing.line_of(1, row) == sowing.drill.rows / 2 + nearer_rows
 }
