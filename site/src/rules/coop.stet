@@ -3,7 +3,8 @@ import json { Json }
 import ./farm { Farm, Layout }
 import ./machines { Drill, DrillWidth, RowSpacing }
 import ./pattern { Pattern, pattern_of }
-import ./shut_offs { best_fit, needed_by }
+import ./rows { is_rising }
+import ./shut_offs { best_fit, is_needed, needed_by, needs_decide_the_verdict }
 
 // The search for the best shut-offs can take twice as long with each farm.
 pub const max_farms = 16
@@ -62,9 +63,16 @@ pub data Plan {
 pub fn plan_for(farm: Farm, drill: Drill, fitted: [Int]) -> Plan {
   claim result.farm == farm and result.layout == farm.layout(drill)
   claim result.pattern == pattern_of(farm.layout(drill), fitted)
+  claim result.needed == needed_by(result.layout) and is_rising(result.missing)
+  claim every row: Int {
+    result.missing.has(row) == (is_needed(result.layout, row) and not fitted.has(row))
+  }
+
+  claim result.missing.is_empty() == result.pattern.is_compatible()
 
   layout = farm.layout(drill)
   needed = needed_by(layout)
   missing = needed.filter(row => not fitted.has(row))
+  proof needs_decide_the_verdict(layout, fitted)
   Plan { farm, pattern: pattern_of(layout, fitted), layout, needed, missing }
 }

@@ -1,5 +1,6 @@
 // The machines and their limits. Every length in the rules is a whole number of millimeters.
 import json { Json }
+import ./rows { is_rising }
 
 // Working widths go in steps of 10 cm, which keeps the longest repeat short enough to list.
 pub type DrillWidth = Int where 2000 <= it <= 12_000 and it % 100 == 0
@@ -26,7 +27,14 @@ pub fn Drill.spaced(width: DrillWidth, spacing: RowSpacing) -> Drill {
   Drill { width, rows: (2 * width + spacing) / (2 * spacing) }
 }
 
-pub fn Drill.row_numbers(self) -> List<Int> { List.filled_by(@rows, i => i + 1) }
+pub fn Drill.row_numbers(self) -> List<Int> {
+  claim is_rising(result)
+  claim every row: Int { result.has(row) == (1 <= row <= @rows) }
+
+  numbers = List.filled_by(@rows, i => i + 1)
+  prove every row in 1..=@rows { numbers[row - 1] == row }
+  numbers
+}
 
 pub table Kind | label: Str {
   sprayer      | "Sprayer"

@@ -113,3 +113,8 @@ pub fn repeat_passes(farm: Farm, drill: Drill) -> Int {
 pub fn drive_a_repeat(farm: Farm, drill: Drill) -> List<Trip> {
   drive(farm, drill, Int(has_half_pass(farm, drill)) + repeat_passes(farm, drill))
 }
+
+pub fn needs(farm: Farm, drill: Drill) -> List<Int> {
+  hit = Set.of(drive_a_repeat(farm, drill).flat_map(trip => trip.rows_hit()))
+  List.filled_by(drill.rows, i => i + 1).filter(row => hit.has(row))
+}

@@ -1,10 +1,30 @@
 // Which of the drill's rows should have a shut-off. They cost money, and every farm has to make do
 // with the same ones, so this is where the members' machines compete.
 import ./farm { Layout }
-import ./repeat { is_under_a_wheel, must_close, repeat_of }
+import ./pattern { compatible_spares_the_crop, incompatible_has_a_cause, pattern_of }
+import ./repeat { every_pass_is_a_copy, is_under_a_wheel, must_close, repeat_of }
+import ./rows { has_all, is_rising }
+
+// Whether a wheel would hit what this row sows on some pass, however far across the field.
+pub spec fn is_needed(layout: Layout, row: Int) -> Bool {
+  any pass: Int { is_under_a_wheel(layout, pass, row) }
+}
 
 // The rows that a farm has to close on at least one pass, in order.
 pub fn needed_by(layout: Layout) -> List<Int> {
+  claim is_rising(result)
+  claim every row: Int { result.has(row) == is_needed(layout, row) }
+
+  prove every pass: Int {
+    every row: Int {
+      if is_under_a_wheel(layout, pass, row) {
+        is_under_a_wheel(layout, repeat_of(layout).place_of(pass), row)
+      }
+    }
+  } by {
+    every_pass_is_a_copy(layout, pass, row)
+  }
+
   last_pass = repeat_of(layout).passes
   layout.sowing.drill.row_numbers().filter(row => ever_closes(layout, row, last_pass))
 }
@@ -19,6 +39,23 @@ fn ever_closes(layout: Layout, row: Int, last_pass: Int) -> Bool {
   }
 
   false
+}
+
+// The drill is chosen by its farms' needs, and a farm's verdict by its pattern. The two agree.
+pub proof fn needs_decide_the_verdict(layout: Layout, shut_offs: [Int]) {
+  claim pattern_of(layout, shut_offs).is_compatible() == has_all(shut_offs, needed_by(layout))
+
+  if pattern_of(layout, shut_offs).is_compatible() {
+    prove every pass: Int {
+      every row: Int {
+        if is_under_a_wheel(layout, pass, row) { shut_offs.has(row) }
+      }
+    } by {
+      compatible_spares_the_crop(layout, shut_offs, pass, row)
+    }
+  } else {
+    incompatible_has_a_cause(layout, shut_offs)
+  }
 }
 
 // The rows that are in either list, in order.

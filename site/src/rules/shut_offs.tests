@@ -1,8 +1,17 @@
-import ./helpers { drill_3m, drill_4m, farm_of }
+import ./helpers { DrawnDrill, DrawnFarm, drill_3m, drill_4m, farm_of }
+import ./model
 
 test "a farm needs every row that it ever closes" {
   expect needed_by(farm_of(24_000).layout(drill_3m)) == [4, 5, 6, 19, 20, 21]
   expect needed_by(farm_of(18_000).layout(drill_4m)) == [1, 2, 15, 16, 17, 18, 31, 32]
+}
+
+test "a farm needs the rows that run over a wheel's mark when the field is driven" (
+  drawn_drill: DrawnDrill,
+  drawn_farm: DrawnFarm,
+) {
+  (farm, drill) = (drawn_farm.farm(), drawn_drill.drill())
+  expect needed_by(farm.layout(drill)) == model.needs(farm, drill)
 }
 
 test "two farms that share rows beat one that's cheaper alone" {
