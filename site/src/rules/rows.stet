@@ -9,3 +9,19 @@ pub spec fn is_rising(rows: [Int]) -> Bool {
 pub spec fn has_all(rows: [Int], wanted: [Int]) -> Bool {
   every row in wanted { rows.has(row) }
 }
+
+// The rows that are in either list, in order.
+pub fn union(rows: [Int], more: [Int]) -> List<Int> {
+  claim every row: Int { result.has(row) == (rows.has(row) or more.has(row)) }
+  claim if is_rising(rows) and is_rising(more) { is_rising(result) }
+  claim (result.size == rows.size) == has_all(rows, more)
+
+  (rows + more.filter(row => not rows.has(row))).sorted()
+}
+
+pub proof fn a_part_is_no_larger(part: [Int], whole: [Int]) {
+  require is_rising(part) and has_all(whole, part)
+  claim part.size <= whole.size
+
+  pigeonhole(part, row => row, whole)
+}

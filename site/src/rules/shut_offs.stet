@@ -3,7 +3,7 @@
 import ./farm { Layout }
 import ./pattern { compatible_spares_the_crop, incompatible_has_a_cause, pattern_of }
 import ./repeat { every_pass_is_a_copy, is_under_a_wheel, must_close, repeat_of }
-import ./rows { has_all, is_rising }
+import ./rows { a_part_is_no_larger, has_all, is_rising, union }
 
 // Whether a wheel would hit what this row sows on some pass, however far across the field.
 pub spec fn is_needed(layout: Layout, row: Int) -> Bool {
@@ -58,15 +58,39 @@ pub proof fn needs_decide_the_verdict(layout: Layout, shut_offs: [Int]) {
   }
 }
 
-// The rows that are in either list, in order.
-pub fn union(rows: [Int], more: [Int]) -> List<Int> {
-  (rows + more.filter(row => not rows.has(row))).sorted()
+pub spec fn farms_suited(needs: [List<Int>], rows: [Int]) -> Int {
+  needs.count(need => has_all(rows, need))
+}
+
+// Whether `rows` suits the first farm on which the two placings differ.
+pub spec fn suits_an_earlier_farm(needs: [List<Int>], rows: [Int], other: [Int]) -> Bool {
+  need = needs.first() else return false
+  if has_all(rows, need) != has_all(other, need) { return has_all(rows, need) }
+  suits_an_earlier_farm(needs[1..], rows, other)
+}
+
+pub spec fn is_better(needs: [List<Int>], rows: [Int], other: [Int]) -> Bool {
+  (farms, other_farms) = (farms_suited(needs, rows), farms_suited(needs, other))
+  if farms != other_farms { return farms > other_farms }
+  if rows.size != other.size { return rows.size < other.size }
+  suits_an_earlier_farm(needs, rows, other)
+}
+
+pub spec fn is_used(needs: [List<Int>], rows: [Int], row: Int) -> Bool {
+  any need in needs { need.has(row) and has_all(rows, need) }
 }
 
 // Places up to `limit` shut-offs so as to meet the whole of as many farms' needs as possible. In a
 // tie it takes the fewest shut-offs, and then the farms that are listed first.
 pub fn best_fit(needs: [List<Int>], limit: Size) -> List<Int> {
-  claim result.size <= limit
+  proved require every need in needs { is_rising(need) }
+  claim result.size <= limit and is_rising(result)
+  claim every other: List<Int> {
+    if other.size <= limit { not is_better(needs, other, result) }
+  }
+
+  // Nobody pays for a shut-off that no suited farm uses.
+  claim every row in result { is_used(needs, result, row) }
 
   var best = Fit {}
   search(needs, limit, Fit {}, edit best)
@@ -75,10 +99,44 @@ pub fn best_fit(needs: [List<Int>], limit: Size) -> List<Int> {
 
 data Fit { rows: List<Int> = [], farms: Int = 0 }
 
+spec fn Fit.loses_to(self, farms: Int, rows: [Int]) -> Bool {
+  farms > @farms or (farms == @farms and rows.size < @rows.size)
+}
+
 // Tries with and without the first of the farms that are still to be decided.
 fn search(undecided: [List<Int>], limit: Size, fit: Fit, edit best: Fit) {
   require fit.rows.size <= limit and best.rows.size <= limit
+  proved require is_rising(fit.rows) and every need in undecided { is_rising(need) }
   claim best.rows.size <= limit
+
+  // A new best is `fit`, with the needs of some of these farms added.
+  claim if best != old best {
+    (old best).loses_to(best.farms, best.rows)
+      and is_rising(best.rows)
+      and has_all(best.rows, fit.rows)
+      and best.farms <= fit.farms + farms_suited(undecided, best.rows)
+      and every row in best.rows { fit.rows.has(row) or is_used(undecided, best.rows, row) }
+  }
+
+  // No other way to go on from `fit` does better, or would win a tie with a new best.
+  claim every other: List<Int> {
+    farms = fit.farms + farms_suited(undecided, other)
+    if other.size <= limit and has_all(other, fit.rows) { not best.loses_to(farms, other) }
+  }
+
+  claim every other: List<Int> {
+    is_tie =
+      fit.farms + farms_suited(undecided, other) == best.farms and other.size == best.rows.size
+    if best != old best and is_tie and has_all(other, fit.rows) {
+      not suits_an_earlier_farm(undecided, other, best.rows)
+    }
+  }
+
+  prove every other: List<Int> {
+    if has_all(other, fit.rows) { fit.rows.size <= other.size }
+  } by {
+    a_part_is_no_larger(fit.rows, other)
+  }
 
   most_farms = fit.farms + undecided.size
   could_win =
@@ -91,6 +149,21 @@ fn search(undecided: [List<Int>], limit: Size, fit: Fit, edit best: Fit) {
   }
 
   rows = union(fit.rows, need)
+  prove every other: List<Int> {
+    farms_suited(undecided, other)
+      == Int(has_all(other, need)) + farms_suited(undecided[1..], other)
+  }
+
+  prove every other: List<Int> {
+    has_all(other, rows) == (has_all(other, fit.rows) and has_all(other, need))
+  }
+
+  prove every other: List<Int> {
+    if has_all(other, rows) { rows.size <= other.size }
+  } by {
+    a_part_is_no_larger(rows, other)
+  }
+
   is_free = rows.size == fit.rows.size
   if rows.size <= limit {
     search(undecided[1..], limit, Fit { rows, farms: fit.farms + 1 }, edit best)

@@ -5,7 +5,7 @@ import ../rules/coverage
 import ../rules/farm { Farm, Layout }
 import ../rules/lanes { Route }
 import ../rules/remedies { remedies }
-import ../rules/shut_offs { union }
+import ../rules/rows { union }
 import ../session
 import ../words
 
