@@ -34,6 +34,10 @@ test "an unusual width joins the table" {
 
 test "a mark in the table names its farm" {
   tab = open_tab("/")
+
+  // The first hover scrolls to the table. That has to be over, or it can dismiss the tooltip.
+  tab.hover(css("tr:has(.badge) .count"))
+  wait(1s)
   tab.hover(css("tr:has(.badge) .pip:not(.lit)"))
   wait(1s)
   expect tab.texts(css(".floating-panel")) == ["La Chênaie"]
