@@ -3,8 +3,8 @@ import json { Json }
 import ./farm { Farm, Layout }
 import ./machines { Drill, DrillWidth, RowSpacing }
 import ./pattern { Pattern, pattern_of }
-import ./rows { is_rising }
-import ./shut_offs { best_fit, is_needed, needed_by, needs_decide_the_verdict }
+import ./rows { has_all, is_rising }
+import ./shut_offs { best_fit, is_needed, needed_by, needs_decide_the_verdict, spares_the_crop }
 
 // The search for the best shut-offs can take twice as long with each farm.
 pub const max_farms = 16
@@ -31,13 +31,36 @@ pub fn Coop.name_of(self, index: Int) -> Text {
   "Farm {index + 1}"
 }
 
+// The rows that each farm needs a shut-off on.
+pub fn Coop.needs(self) -> List<List<Int>> {
+  claim result.size == @farms.size
+  claim every i, need in result {
+    every row: Int { need.has(row) == is_needed(@farms[i].layout(@drill()), row) }
+  }
+
+  claim every need in result { is_rising(need) and has_all(@drill().row_numbers(), need) }
+
+  drill = @drill()
+  @farms.map(farm => needed_by(farm.layout(drill)))
+}
+
 // The rows that have a shut-off. Any that were picked on a wider drill wait until it's wide again.
 pub fn Coop.fitted_rows(self) -> List<Int> {
-  drill = @drill()
-  match @shut_offs {
-    :up_to(limit) => best_fit(@farms.map(farm => needed_by(farm.layout(drill))), limit)
-    :on_rows(rows) => drill.row_numbers().filter(row => rows.has(row))
+  claim is_rising(result) and every row in result { 1 <= row <= @drill().rows }
+  claim match @shut_offs {
+    :up_to(limit) => result == best_fit(@needs(), limit)
+    :on_rows(rows) => every row in 1..=@drill().rows { result.has(row) == rows.has(row) }
   }
+
+  match @shut_offs {
+    :up_to(limit) => best_fit(@needs(), limit)
+    :on_rows(rows) => @drill().row_numbers().filter(row => rows.has(row))
+  }
+}
+
+// The verdict that a farm gets, with this drill and its shut-offs.
+pub spec fn Coop.suits(self, farm: Farm) -> Bool {
+  spares_the_crop(farm.layout(@drill()), @fitted_rows())
 }
 
 // How many shut-offs the members are prepared to buy.
@@ -45,7 +68,22 @@ pub fn Coop.shut_off_limit(self) -> ShutOffCount {
   if @shut_offs is :up_to(limit) { limit } else { @fitted_rows().size }
 }
 
+// The same farms with another drill, and as many shut-offs, which the page places.
+pub fn Coop.trying(self, drill_width: DrillWidth) -> Coop {
+  claim result.drill_width == drill_width and result.row_spacing == @row_spacing
+  claim result.farms == @farms
+  claim result.shut_offs
+    == if @shut_offs is :up_to(_) { @shut_offs } else { :up_to(@fitted_rows().size) }
+
+  Coop { ..copy self, drill_width, shut_offs: :up_to(@shut_off_limit()) }
+}
+
 pub fn Coop.toggle_shut_off(edit self, row: Int) {
+  claim identical(self, Coop { ..old self, shut_offs: @shut_offs })
+  claim every other in 1..=@drill().rows {
+    @fitted_rows().has(other) == ((old self).fitted_rows().has(other) != (other == row))
+  }
+
   var rows = @fitted_rows()
   if rows.has(row) { rows.retain(other => other != row) } else { rows.push(row) }
   @shut_offs = :on_rows(rows)
@@ -69,6 +107,7 @@ pub fn plan_for(farm: Farm, drill: Drill, fitted: [Int]) -> Plan {
   }
 
   claim result.missing.is_empty() == result.pattern.is_compatible()
+  claim result.pattern.is_compatible() == spares_the_crop(result.layout, fitted)
 
   layout = farm.layout(drill)
   needed = needed_by(layout)

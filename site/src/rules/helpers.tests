@@ -1,3 +1,4 @@
+import ./coop { Coop }
 import ./farm { Farm, Opening, Spacing }
 import ./machines { Drill, Machine, Margin, RowSpacing, TireWidth, WheelSpacing, WorkingWidth }
 import ./sowing { Side }
@@ -52,5 +53,50 @@ pub fn DrawnFarm.farm(self) -> Farm {
     spacing: @spacing,
     opening: @opening,
     edge: @edge,
+  }
+}
+
+// Farms of just any size each need most of the rows. These come from a few usual sizes, so that
+// their needs overlap and tie, and the limit on shut-offs decides between them.
+type OneOfSix = Int where 0 <= it < 6
+type FewShutOffs = Int where 0 <= it <= 24
+
+const usual_widths: List<WorkingWidth> = [21_000, 24_000, 18_000, 28_000, 12_000, 36_000]
+
+type UsualFarm {
+  width: OneOfSix,
+  spreader: OneOfSix?,
+  wheels: OneOfSix,
+  spacing: Spacing,
+  opening: Opening,
+  edge: Side,
+}
+
+fn UsualFarm.farm(self) -> Farm {
+  (width, spreader) = (usual_widths[@width], @spreader.map(it => usual_widths[it]))
+  (wheel_spacing, tire) = ([1800, 2000, 2250][@wheels / 2], [300, 480][@wheels % 2])
+  sprayer = Machine { width, wheel_spacing, tire }
+  Farm {
+    ..farm_of(width, spreader: spreader),
+    sprayer,
+    spacing: @spacing,
+    opening: @opening,
+    edge: @edge,
+  }
+}
+
+pub type DrawnCoop {
+  width: OneOfSix,
+  limit: FewShutOffs,
+  farms: [UsualFarm; 6],
+  left_out: OneOfSix,
+}
+
+pub fn DrawnCoop.coop(self) -> Coop {
+  Coop {
+    drill_width: [3000, 4000, 3500, 4500, 4800, 6000][@width],
+    row_spacing: 167,
+    shut_offs: :up_to(@limit),
+    farms: @farms[@left_out..].map(usual => usual.farm()),
   }
 }

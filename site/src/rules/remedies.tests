@@ -1,5 +1,8 @@
 import ./coop { Coop, plan_for }
 import ./example { example_coop }
+import ./farm { Spacing }
+import ./helpers { DrawnCoop }
+import ./sowing { Side }
 
 type HalfMeters = Int where 4 <= it <= 18
 type FewShutOffs = Int where 4 <= it <= 24
@@ -14,14 +17,48 @@ test "a remedy mends its own farm and costs no other" (
   half_meters: HalfMeters,
   limit: FewShutOffs,
 ) {
-  coop = Coop { ..example_coop(), drill_width: half_meters * 500, shut_offs: :up_to(limit) }
+  take_each_remedy(Coop {
+    ..example_coop(),
+    drill_width: half_meters * 500,
+    shut_offs: :up_to(limit),
+  })
+}
+
+test "so does one in any other cooperative, whoever places its shut-offs" (drawn: DrawnCoop) {
+  coop = drawn.coop()
+  take_each_remedy(coop)
+  take_each_remedy(Coop { ..copy coop, shut_offs: :on_rows(coop.fitted_rows()) })
+}
+
+fn take_each_remedy(coop: Coop) {
   before = verdicts(coop)
-  index = before.find(false) else return
-  var expected = before
-  expected[index] = true
-  for changed in remedies(coop.farms[index], coop.drill(), coop.fitted_rows()) {
-    var mended = copy coop
-    mended.farms[index] = changed
-    expect verdicts(mended) == expected
+  for index, farm in coop.farms {
+    if before[index] { continue }
+    var expected = copy before
+    expected[index] = true
+    for changed in remedies(farm, coop.drill(), coop.fitted_rows()) {
+      var mended = copy coop
+      mended.farms[index] = changed
+      expect verdicts(mended) == expected
+    }
+  }
+}
+
+// Offering nothing would keep every claim.
+test "each distance between lanes that can work is offered, just once" (drawn: DrawnCoop) {
+  coop = drawn.coop()
+  (drill, fitted) = (coop.drill(), coop.fitted_rows())
+  for farm in coop.farms {
+    offered = remedies(farm, drill, fitted).map(changed => changed.lane_spacing(drill))
+    for spacing in Spacing.all {
+      for opening in Opening.all {
+        for edge in Side.all {
+          tried = Farm { ..copy farm, spacing, opening, edge }.layout(drill)
+          if pattern_of(tried, fitted).is_compatible() {
+            expect offered.count(it => it == tried.spacing) == 1
+          }
+        }
+      }
+    }
   }
 }

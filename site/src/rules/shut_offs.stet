@@ -10,6 +10,12 @@ pub spec fn is_needed(layout: Layout, row: Int) -> Bool {
   any pass: Int { is_under_a_wheel(layout, pass, row) }
 }
 
+pub spec fn spares_the_crop(layout: Layout, shut_offs: [Int]) -> Bool {
+  every row: Int {
+    if is_needed(layout, row) { shut_offs.has(row) }
+  }
+}
+
 // The rows that a farm has to close on at least one pass, in order.
 pub fn needed_by(layout: Layout) -> List<Int> {
   claim is_rising(result)
@@ -43,7 +49,7 @@ fn ever_closes(layout: Layout, row: Int, last_pass: Int) -> Bool {
 
 // The drill is chosen by its farms' needs, and a farm's verdict by its pattern. The two agree.
 pub proof fn needs_decide_the_verdict(layout: Layout, shut_offs: [Int]) {
-  claim pattern_of(layout, shut_offs).is_compatible() == has_all(shut_offs, needed_by(layout))
+  claim pattern_of(layout, shut_offs).is_compatible() == spares_the_crop(layout, shut_offs)
 
   if pattern_of(layout, shut_offs).is_compatible() {
     prove every pass: Int {
@@ -170,4 +176,52 @@ fn search(undecided: [List<Int>], limit: Size, fit: Fit, edit best: Fit) {
   }
 
   if not is_free { search(undecided[1..], limit, fit, edit best) }
+}
+
+// If a farm that was left out comes to need only rows that are fitted, placing the shut-offs afresh
+// suits just the farms that the old placing now does.
+pub proof fn a_farm_that_joins_displaces_none(
+  before: [List<Int>],
+  after: [List<Int>],
+  joiner: Int,
+  limit: Size,
+) {
+  require 0 <= joiner < before.size and after.size == before.size
+  require every i, need in before { is_rising(need) and (i == joiner or after[i] == need) }
+  require every need in after { is_rising(need) }
+  require not has_all(best_fit(before, limit), before[joiner])
+  require has_all(best_fit(before, limit), after[joiner])
+  claim every need in after {
+    has_all(best_fit(after, limit), need) == has_all(best_fit(before, limit), need)
+  }
+
+  (was, now) = (best_fit(before, limit), best_fit(after, limit))
+  one_farm_changes(before, after, joiner, was)
+  one_farm_changes(before, after, joiner, now)
+
+  // Each placing is the best for its own farms, so they tie, and the order of the farms decides.
+  neither_is_earlier(before, after, was, now)
+}
+
+proof fn one_farm_changes(before: [List<Int>], after: [List<Int>], changed: Int, rows: [Int]) {
+  require 0 <= changed < before.size and after.size == before.size
+  require every i, need in before { i == changed or after[i] == need }
+  claim farms_suited(after, rows) - Int(has_all(rows, after[changed]))
+    == farms_suited(before, rows) - Int(has_all(rows, before[changed]))
+
+  prove after == before.with_item_at(changed, after[changed])
+}
+
+proof fn neither_is_earlier(before: [List<Int>], after: [List<Int>], was: [Int], now: [Int]) {
+  require after.size == before.size
+  require every i, need in before {
+    after[i] == need
+      or (has_all(was, need) == has_all(now, need)
+        and has_all(was, after[i]) == has_all(now, after[i]))
+  }
+
+  require not suits_an_earlier_farm(before, now, was) and not suits_an_earlier_farm(after, was, now)
+  claim every need in after { has_all(was, need) == has_all(now, need) }
+
+  if before.size > 0 { neither_is_earlier(before[1..], after[1..], was, now) }
 }

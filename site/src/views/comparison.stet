@@ -53,11 +53,7 @@ view Suited(drill: Candidate) {
 
 view Choose(drill: Candidate) {
   fn choose() {
-    session.change(it => {
-      it.shut_offs = :up_to(it.shut_off_limit())
-      it.drill_width = drill.width
-    })
-
+    session.change(it => it = it.trying(drill.width))
     Window.scroll_to("tally")
   }
 

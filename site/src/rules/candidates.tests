@@ -1,0 +1,21 @@
+import ./example { example_coop }
+import ./helpers { DrawnCoop }
+import ./model
+
+test "each usual width is compared once, with the members' own in its place" {
+  widths = candidates(Coop { ..example_coop(), drill_width: 4800 }).map(it => Int(it.width))
+  expect widths == [3000, 3500, 4000, 4500, 4800, 5000, 6000, 8000, 9000]
+  expect candidates(example_coop()).size == 8
+}
+
+test "every figure in the comparison matches driving the fields" (drawn: DrawnCoop) {
+  coop = drawn.coop()
+  for found in candidates(coop) {
+    tried = Coop { ..copy coop, drill_width: found.width }
+    (drill, fitted) = (tried.drill(), tried.fitted_rows())
+    needs = coop.farms.map(farm => model.needs(farm, drill))
+    expect found.suits == needs.map(need => need.all(row => fitted.has(row)))
+    expect found.to_suit_all == Set.of(needs.flat_map(need => need)).size
+    expect found.longest_repeat == coop.farms.map(farm => model.repeat_passes(farm, drill)).max()
+  }
+}
