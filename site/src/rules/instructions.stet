@@ -1,6 +1,9 @@
 // A pattern as the driver reads it.
 import fields
-import ./pattern { Pass, Pattern }
+import ./farm { Layout }
+import ./pattern { Pass, Pattern, pattern_of }
+import ./repeat { every_pass_is_a_copy, is_under_a_wheel }
+import ./rows { is_rising, union }
 import ./sowing { Side, Sowing }
 
 // One pass that has something to say, or a run of passes on which every row sows. `idle` has the
@@ -16,7 +19,24 @@ pub data Instruction {
 
 pub Instruction is fields.Fields
 
+pub spec fn is_idle(sowing: Sowing, pass: Int, row: Int) -> Bool {
+  pass >= sowing.first_pass()
+    and 1 <= row <= sowing.drill.rows
+    and sowing.line_of(pass, row) is none
+}
+
+pub spec fn Instruction.is_true_of(self, sowing: Sowing, pass: Pass) -> Bool {
+  @closed == pass.closed
+    and @run_over == pass.run_over
+    and is_rising(@idle)
+    and every row: Int { @idle.has(row) == is_idle(sowing, pass.number, row) }
+}
+
 pub fn Instruction.new(sowing: Sowing, pass: Pass) -> Instruction {
+  require pass.number >= sowing.first_pass()
+  claim result.first == pass.number and result.last == pass.number
+  claim result.edge == sowing.edge_on(pass.number) and result.is_true_of(sowing, pass)
+
   Instruction {
     first: pass.number,
     last: pass.number,
@@ -32,11 +52,40 @@ pub fn Instruction.is_plain(self) -> Bool {
 }
 
 // Every row that doesn't sow, for whichever reason.
-pub fn Instruction.rows_off(self) -> List<Int> { (@closed + @idle).sorted() }
+pub fn Instruction.rows_off(self) -> List<Int> {
+  claim if is_rising(@closed) and is_rising(@idle) { is_rising(result) }
+  claim every row: Int { result.has(row) == (@closed.has(row) or @idle.has(row)) }
+
+  union(@closed, @idle)
+}
 
 pub fn instructions_for(sowing: Sowing, pattern: Pattern) -> List<Instruction> {
+  require pattern.first_pass() == sowing.first_pass()
+
+  // Each pass is on just one line, in order.
+  claim result.first()?.first == sowing.first_pass()
+    and result.last()?.last == pattern.repeat.passes
+  claim every i in 1..result.size { result[i].first == result[i - 1].last + 1 }
+  claim every step in result {
+    step.first == step.last or (step.first < step.last and step.is_plain())
+  }
+
+  // A line is true of every pass that it stands for.
+  claim every step in result { step.edge == sowing.edge_on(step.first) }
+  claim every step in result {
+    every pass in pattern.passes {
+      if step.first <= pass.number <= step.last { step.is_true_of(sowing, pass) }
+    }
+  }
+
   var found = List<Instruction>()
-  for pass in pattern.passes {
+  for at, pass in pattern.passes {
+    invariant found.is_empty() == (at == 0)
+    invariant if at > 0 {
+      found[0].first == sowing.first_pass()
+        and found[found.size - 1].last == sowing.first_pass() + at - 1
+    }
+
     next = Instruction(sowing, pass)
     if next.is_plain() and found.last() is some(previous) and previous.is_plain() {
       found[found.size - 1].last = pass.number
@@ -50,7 +99,70 @@ pub fn instructions_for(sowing: Sowing, pattern: Pattern) -> List<Instruction> {
 
 // If the two halves of the repeat close the same rows, a control box only has to count to half.
 pub fn short_count(pattern: Pattern) -> Int? {
+  spec count = pattern.repeat.passes / 2
+  spec are_alike = every number in 1..=count {
+    pattern.pass(number).closed == pattern.pass(number + count).closed
+  }
+
+  claim if are_alike { result == count } else { result is none }
+
   half = pattern.repeat.passes / 2
-  full = pattern.passes.filter(pass => pass.number > 0).map(pass => pass.closed)
-  if full[..half] == full[half..] { half } else { none }
+  for number in 1..=half {
+    if pattern.pass(number).closed != pattern.pass(number + half).closed { return none }
+  }
+
+  half
+}
+
+// The harm that must never happen: a driver goes round the sheet again and again, and leaves a row
+// bare that no wheel needs, or sows one in a wheel's way without a warning.
+pub proof fn the_sheet_is_right_on_every_pass(
+  layout: Layout,
+  shut_offs: [Int],
+  step: Instruction,
+  pass: Int,
+  row: Int,
+) {
+  spec pattern = pattern_of(layout, shut_offs)
+
+  require pass >= layout.sowing.first_pass() and 1 <= row <= layout.sowing.drill.rows
+  require instructions_for(layout.sowing, pattern).has(step)
+  require step.first <= pattern.repeat.place_of(pass) <= step.last
+
+  spec is_hit = is_under_a_wheel(layout, pass, row)
+  claim step.rows_off().has(row)
+    == (is_idle(layout.sowing, pass, row) or (is_hit and shut_offs.has(row)))
+  claim step.run_over.has(row) == (is_hit and not shut_offs.has(row))
+  claim if step.first == step.last { step.edge == layout.sowing.edge_on(pass) }
+
+  every_pass_is_a_copy(layout, pass, row)
+  prove step.is_true_of(layout.sowing, pattern.pass(pattern.repeat.place_of(pass)))
+}
+
+// Nor does a control box go wrong by starting again at the short count.
+pub proof fn the_short_count_is_right_on_every_pass(
+  layout: Layout,
+  shut_offs: [Int],
+  pass: Int,
+  row: Int,
+) {
+  require pass >= 1 and 1 <= row <= layout.sowing.drill.rows
+
+  spec pattern = pattern_of(layout, shut_offs)
+  claim if short_count(pattern) is some(count) {
+    pattern.pass((pass - 1) % count + 1).closed.has(row)
+      == (is_under_a_wheel(layout, pass, row) and shut_offs.has(row))
+  }
+
+  count = short_count(pattern) else return
+  (counted, place) = ((pass - 1) % count + 1, pattern.repeat.place_of(pass))
+  counting_to_half(pass - 1, count)
+  prove place == counted or place == counted + count
+  prove pattern.pass(counted).closed == pattern.pass(place).closed
+  every_pass_is_a_copy(layout, pass, row)
+}
+
+proof fn counting_to_half(number: Int, half: Int) {
+  require number >= 0 and half > 0
+  claim number % (2 * half) == number % half or number % (2 * half) == number % half + half
 }

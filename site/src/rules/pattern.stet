@@ -3,12 +3,30 @@
 // A row can only be closed if it has a shut-off, so `shut_offs` lists the rows that do.
 import ./farm { Layout }
 import ./repeat { Repeat, every_pass_is_a_copy, is_under_a_wheel, must_close, repeat_of }
+import ./rows { is_rising }
 
 // `run_over` has the rows that ought to close too, but have no shut-off.
-pub data Pass { key number: Int, closed: List<Int>, run_over: List<Int> }
+pub type Pass {
+  pub readonly number: Int,
+  pub readonly closed: List<Int>,
+  pub readonly run_over: List<Int>,
+}
+  claim is_rising(@closed) and is_rising(@run_over)
 
 // `passes` has the half pass if there is one, and then one full repeat.
-pub data Pattern { repeat: Repeat, passes: List<Pass> }
+pub type Pattern { pub readonly repeat: Repeat, pub readonly passes: List<Pass> }
+  claim @repeat.passes >= 2 and @repeat.passes % 2 == 0
+  claim @repeat.passes <= @passes.size <= @repeat.passes + 1
+  claim every i, pass in @passes { pass.number == @repeat.passes + 1 - @passes.size + i }
+
+pub fn Pattern.first_pass(self) -> Int { @repeat.passes + 1 - @passes.size }
+
+pub fn Pattern.pass(self, number: Int) -> read Pass {
+  require @first_pass() <= number <= @repeat.passes
+  claim result.number == number
+
+  @passes[number - @first_pass()]
+}
 
 pub spec fn is_exact(pass: Pass, layout: Layout, shut_offs: [Int]) -> Bool {
   every row: Int {
@@ -29,6 +47,7 @@ pub fn pass_of(layout: Layout, shut_offs: [Int], number: Int) -> Pass {
 
 pub fn rows_to_close(layout: Layout, pass: Int) -> List<Int> {
   require pass >= layout.sowing.first_pass()
+  claim is_rising(result)
   claim every row: Int { result.has(row) == is_under_a_wheel(layout, pass, row) }
 
   var rows = List<Int>()
