@@ -1,7 +1,9 @@
 // Every farm's pattern as CSV, with a line for each pass.
 import csv
 import ./rules/coop { Coop, plan_for }
-import ./rules/instructions { Instruction }
+import ./rules/instructions { Instruction, is_idle }
+import ./rules/pattern { Pass }
+import ./rules/sowing { Sowing }
 import ./words
 
 const headings: List<Text> = [
@@ -15,27 +17,65 @@ const headings: List<Text> = [
 
 // It has semicolons and a byte-order mark, which is what a French Excel expects.
 pub fn patterns_csv(choices: Coop) -> Text {
+  claim result.strip_prefix("\u{feff}") is some(text)
+    and csv.is_written_table(text, all_lines(choices), ';', true)
+
+  "\u{feff}{written(all_lines(choices))}"
+}
+
+fn written(lines: [List<Text>]) -> Text {
+  proved require every line in lines { line.size == headings.size }
+  claim csv.is_written_table(result, lines, ';', true)
+
+  // A farm's name can come from anyone's link.
+  claim csv.is_formula_free(result)
+
   var sheet = csv.Writer.for_people(';', [:words])
-  sheet.write_row(headings)
+  for at, line in lines {
+    invariant csv.is_written_table(sheet.pending_text(), lines[..at], ';', true)
+
+    spec before = sheet.pending_text()
+    sheet.write_row(line)
+    proof csv.written_table_grows(sheet.pending_text(), before, lines, at, sheet)
+  }
+
+  sheet.take_text()
+}
+
+pub fn all_lines(choices: Coop) -> List<List<Text>> {
+  claim every line in result { line.size == headings.size }
+
   fitted = choices.fitted_rows()
+  var lines: List<List<Text>> = [headings]
   for index, farm in choices.farms {
     plan = plan_for(farm, choices.drill(), fitted)
-    verdict = if plan.pattern.is_compatible() { "yes" } else { "no" }
+    is_compatible = plan.pattern.is_compatible()
     for pass in plan.pattern.passes {
-      step = Instruction(plan.layout.sowing, pass)
-      sheet.write_row([
-        choices.name_of(index),
-        verdict,
-        words.pass_name(pass.number),
-        step.edge.name,
-        spelled_out(step.rows_off()),
-        spelled_out(step.run_over),
-      ])
+      lines.push(line_for(choices.name_of(index), is_compatible, plan.layout.sowing, pass))
     }
   }
 
-  "\u{feff}{sheet.take_text()}"
+  lines
 }
 
-// A spreadsheet would take a range such as 8-10 for a date.
-fn spelled_out(rows: [Int]) -> Text { rows.map(row => "{row}").join(", ") }
+fn line_for(name: Str, is_compatible: Bool, sowing: Sowing, pass: Pass) -> List<Text> {
+  require pass.number >= sowing.first_pass()
+  claim result.size == headings.size and result[0] == name and (result[1] == "yes") == is_compatible
+  claim if pass.number == 0 { result[2] == "½" } else { result[2].to_int() == pass.number }
+  claim result[3] == sowing.edge_on(pass.number).name
+  claim every row: Int {
+    words.as_read(result[4]).has(row) == (pass.closed.has(row) or is_idle(sowing, pass.number, row))
+  }
+
+  claim words.as_read(result[5]) == pass.run_over
+
+  step = Instruction(sowing, pass)
+  [
+    name,
+    if is_compatible { "yes" } else { "no" },
+    words.pass_name(pass.number),
+    step.edge.name,
+    words.spelled_out(step.rows_off()),
+    words.spelled_out(step.run_over),
+  ]
+}

@@ -78,6 +78,7 @@ fn UsualFarm.farm(self) -> Farm {
   sprayer = Machine { width, wheel_spacing, tire }
   Farm {
     ..farm_of(width, spreader: spreader),
+    name: "",
     sprayer,
     spacing: @spacing,
     opening: @opening,
