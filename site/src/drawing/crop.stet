@@ -49,8 +49,17 @@ pub fn is_lane_clear(plan: Plan, lane: Int) -> Bool {
   lines_around(plan, lane).all(line => line.growth != :run_over)
 }
 
+// How many lanes show all that the pattern does. A half pass that reaches into the first lane makes
+// that one unlike its later copies, so one of those is needed too.
+pub fn distinct_lanes(plan: Plan) -> Int {
+  sowing = plan.layout.sowing
+  is_first_unlike =
+    sowing.has_half_pass and sowing.drill.width + 2 * lane_reach > plan.layout.spacing
+  plan.pattern.repeat.lanes + Int(is_first_unlike)
+}
+
 pub fn first_blocked_lane(plan: Plan) -> Int? {
-  for lane in 0..plan.pattern.repeat.lanes {
+  for lane in 0..distinct_lanes(plan) {
     if not is_lane_clear(plan, lane) { return lane }
   }
 

@@ -54,3 +54,17 @@ test "the field moves along to the last lane of a long repeat" {
   // The picture now begins at 84 m, and lane 5's wheels are at 93.6 m and 95.4 m.
   expect bands(tab, ".unsown")[..2] == ["9.375 to 9.750", "11.250 to 11.625"]
 }
+
+// Only the tenth lane needs row 70, though the repeat has nine. A phone shows just four at a time.
+test "the close-up reaches the lane that a half pass keeps out of the first repeat" {
+  tab = open_tab("/")
+  tab.resize(360, 740)
+  enter(tab, "Drill working width", "9")
+  enter(tab, "Shut-offs, at most", "72")
+  tab.click("Has a spreader")
+  enter(tab, "Sprayer working width", "10")
+  expect tab.is_visible(css(".lane-sheet nav button", text: "10"))
+  tab.click("Row 70")
+  expect tab.texts(css(".lane-sheet h2")) == ["Lane 10 up close, 95 m from the edge"]
+  expect tab.texts(css(".line-run_over text")) == ["70"]
+}

@@ -29,7 +29,7 @@ pub view FieldSheets(plan: Plan) {
 
   // Every lane of the repeat can be chosen, and so can any other that the field shows.
   live lanes_in_view = (@stretch_width - plan.layout.spacing / 2).ceil_div(plan.layout.spacing)
-  live lane_count = max(max(plan.pattern.repeat.lanes, @lanes_in_view), @lane + 1)
+  live lane_count = max(max(crop.distinct_lanes(plan), @lanes_in_view), @lane + 1)
 
   <section class="sheet field-sheet">
     <Zoomable label="Field" class="picture-frame">

@@ -1,0 +1,45 @@
+import ../rules/coop { plan_for }
+import ../rules/farm { Farm }
+import ../rules/helpers { DrawnDrill, DrawnFarm, farm_of }
+import ../rules/machines { Drill, Machine }
+import ../rules/model
+
+// Just one shut-off is left off, so that a single line of crop decides a lane's mark.
+fn expect_marks_to_match_the_model(farm: Farm, drill: Drill, lacking: Int) {
+  hits = model.drive_a_repeat(farm, drill).flat_map(trip => trip.hits)
+  blocked = hits.filter(hit => hit.row == lacking).map(hit => hit.lane)
+  plan = plan_for(farm, drill, drill.row_numbers().filter(row => row != lacking))
+  expect first_blocked_lane(plan) == blocked.min()
+  for lane in 0..plan.pattern.repeat.lanes { expect is_lane_clear(plan, lane) != blocked.has(lane) }
+}
+
+test "a lane is crossed just where driving the field finds crop in the way" (
+  drawn_drill: DrawnDrill,
+  drawn_farm: DrawnFarm,
+  pick: u8,
+) {
+  drill = drawn_drill.drill()
+  expect_marks_to_match_the_model(drawn_farm.farm(), drill, Int(pick) % drill.rows + 1)
+}
+
+// The first lane is at 10.6 m. Row 15 sows a line at 8.375 m, on the very edge of the margin.
+test "the furthest line that the widest wheels can reach counts" {
+  sprayer = Machine { width: 21_200, wheel_spacing: 3200, tire: 1050 }
+  farm = Farm { ..farm_of(21_200), sprayer, margin: 100, opening: :full }
+  drill = Drill { width: 6000, rows: 24 }
+  fitted = drill.row_numbers().filter(row => row != 15)
+  expect not is_lane_clear(plan_for(farm, drill, fitted), 0)
+  expect is_lane_clear(plan_for(Farm { ..farm, margin: 99 }, drill, fitted), 0)
+}
+
+// The half pass sows under the first lane's near wheel, and a full pass does so a repeat later.
+test "the lane that follows the repeat can be the first with crop in the way" {
+  drill = Drill { width: 9000, rows: 72 }
+  plan = plan_for(farm_of(10_000), drill, drill.row_numbers().filter(row => row != 70))
+  expect plan.pattern.repeat.lanes == 9 and first_blocked_lane(plan) == 9
+
+  sprayer = Machine { width: 9000, wheel_spacing: 1200, tire: 180 }
+  spreader = Machine { ..sprayer, width: 12_800 }
+  farm = Farm { name: "", sprayer, spreader, margin: 0, spacing: :spreader, edge: :right }
+  expect_marks_to_match_the_model(farm, Drill { width: 12_000, rows: 120 }, each(1..=120))
+}
