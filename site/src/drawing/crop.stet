@@ -1,6 +1,12 @@
 // What comes up in a field that's sown by a plan's pattern. Both pictures are drawn from this, so
 // they show what the listed pattern does, and not a second opinion of it.
 import ../rules/coop { Plan }
+import ../rules/farm { Layout }
+import ../rules/lanes { axle_hits, ever_hits }
+import ../rules/machines { max_margin, max_tire, max_wheel_spacing }
+import ../rules/repeat { every_pass_is_a_copy, is_under_a_wheel, only_the_nearest_lane_hits }
+
+part proofs/crop
 
 pub type Growth = sown | closed | run_over
 
@@ -13,16 +19,33 @@ pub fn line_gap(plan: Plan) -> F64 {
 
 // The lines whose share of the ground reaches between two distances from the edge.
 pub fn lines_between(plan: Plan, from: Int, to: Int) -> List<Line> {
+  claim every line in result { line.is_true_to(plan) }
+
   drill = plan.layout.sowing.drill
   first = max(from, 0) * drill.rows / drill.width
   end = (to * drill.rows).ceil_div(drill.width)
   List.filled_by(end - first, i => line_at(plan, first + i))
 }
 
+pub spec fn is_hit(layout: Layout, line: Int) -> Bool {
+  any route in layout.routes { ever_hits(layout.sowing.drill, route, line) }
+}
+
+pub spec fn Line.is_true_to(self, plan: Plan) -> Bool {
+  @row == plan.layout.sowing.row_on(@number)
+    and (@growth == :closed) == (is_hit(plan.layout, @number) and plan.fitted.has(@row))
+    and (@growth == :run_over) == (is_hit(plan.layout, @number) and not plan.fitted.has(@row))
+    and not (@growth == :run_over and plan.pattern.is_compatible())
+}
+
 fn line_at(plan: Plan, number: Int) -> Line {
+  require number >= 0
+  claim result.number == number and result.is_true_to(plan)
+
   sowing = plan.layout.sowing
   (pass, row) = sowing.sower_of(number)
-  listed = plan.pattern.passes[plan.pattern.repeat.place_of(pass) - sowing.first_pass()]
+  proof every_pass_is_a_copy(plan.layout, pass, row)
+  listed = plan.pattern.pass(plan.pattern.repeat.place_of(pass))
   growth: Growth = if listed.closed.has(row) {
     :closed
   } else if listed.run_over.has(row) {
@@ -34,18 +57,68 @@ fn line_at(plan: Plan, number: Int) -> Line {
   Line { number, at: (F64(number) + 0.5) * line_gap(plan), pass, row, growth }
 }
 
-// Half of the widest axle, with its tire and margin, is a little less than this.
-pub const lane_reach = 2250
+// Half of the widest axle, with its tire and margin, and a little to spare.
+pub const lane_reach = ((max_wheel_spacing + max_tire).ceil_div(2) + max_margin).round_up(50)
 
 pub fn lane_middle(plan: Plan, lane: Int) -> Int { (2 * lane + 1) * plan.layout.spacing / 2 }
 
+// Distances are multiplied by 2 × rows here, as they are in `wheel_hits`.
 pub fn lines_around(plan: Plan, lane: Int) -> List<Line> {
-  middle = lane_middle(plan, lane)
-  lines = lines_between(plan, middle - lane_reach, middle + lane_reach)
-  lines.filter(line => (line.at - F64(middle)).abs() <= F64(lane_reach))
+  require lane >= 0
+  claim every line in result {
+    line.is_true_to(plan) and is_near(plan.layout, lane, line.number)
+  }
+
+  claim every number: Int {
+    if is_near(plan.layout, lane, number) {
+      any line in result { line.number == number }
+    }
+  }
+
+  drill = plan.layout.sowing.drill
+  (middle, reach) = ((2 * lane + 1) * plan.layout.spacing * drill.rows, 2 * lane_reach * drill.rows)
+  first = (middle - reach + drill.width - 1) / (2 * drill.width)
+  end = (middle + reach + drill.width) / (2 * drill.width)
+  prove every number: Int {
+    is_near(plan.layout, lane, number) == (first <= number < end)
+  }
+
+  lines = List.filled_by(end - first, i => line_at(plan, first + i))
+  prove every number in first..end { lines[number - first].number == number }
+  lines
+}
+
+pub spec fn is_near(layout: Layout, lane: Int, line: Int) -> Bool {
+  drill = layout.sowing.drill
+  ((2 * line + 1) * drill.width - (2 * lane + 1) * layout.spacing * drill.rows).abs()
+    <= 2 * lane_reach * drill.rows
+}
+
+pub spec fn is_hit_from(layout: Layout, lane: Int, line: Int) -> Bool {
+  any route in layout.routes {
+    route.takes(lane) and axle_hits(layout.sowing.drill, route, lane, line)
+  }
+}
+
+// Whether a wheel in this lane would hit a line that's sown by a row with no shut-off.
+pub spec fn is_blocked(plan: Plan, lane: Int) -> Bool {
+  any line: Int {
+    is_hit_from(plan.layout, lane, line) and not plan.fitted.has(plan.layout.sowing.row_on(line))
+  }
 }
 
 pub fn is_lane_clear(plan: Plan, lane: Int) -> Bool {
+  require lane >= 0
+  claim result == not is_blocked(plan, lane)
+  claim if plan.pattern.is_compatible() { result }
+
+  prove every line: Int {
+    is_hit_from(plan.layout, lane, line)
+      == (is_near(plan.layout, lane, line) and is_hit(plan.layout, line))
+  } by {
+    the_reach_is_right(plan.layout, lane, line)
+  }
+
   lines_around(plan, lane).all(line => line.growth != :run_over)
 }
 
@@ -59,6 +132,14 @@ pub fn distinct_lanes(plan: Plan) -> Int {
 }
 
 pub fn first_blocked_lane(plan: Plan) -> Int? {
+  claim if result is some(lane) {
+    is_blocked(plan, lane) and every earlier in 0..lane { not is_blocked(plan, earlier) }
+  }
+
+  // The picture never contradicts the verdict.
+  claim (result is none) == plan.pattern.is_compatible()
+
+  proof an_incompatible_farm_has_a_blocked_lane(plan)
   for lane in 0..distinct_lanes(plan) {
     if not is_lane_clear(plan, lane) { return lane }
   }

@@ -65,6 +65,8 @@ fn bands_of(plan: Plan, stretch: Stretch, lines: [Line], growth: Growth) -> List
 }
 
 fn lanes_in(plan: Plan, stretch: Stretch) -> List<Lane> {
+  claim every lane in result { lane.is_clear == not crop.is_blocked(plan, lane.number) }
+
   var lanes = List<Lane>(), number = stretch.from / plan.layout.spacing
   while crop.lane_middle(plan, number) < stretch.to {
     x = stretch.x(crop.lane_middle(plan, number))

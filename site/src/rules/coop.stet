@@ -2,7 +2,8 @@
 import json { Json }
 import ./farm { Farm, Layout }
 import ./machines { Drill, DrillWidth, RowSpacing }
-import ./pattern { Pattern, pattern_of }
+import ./pattern { Pattern, is_exact, pattern_of }
+import ./repeat { repeat_of }
 import ./rows { has_all, is_rising }
 import ./shut_offs { best_fit, is_needed, needed_by, needs_decide_the_verdict, spares_the_crop }
 
@@ -90,16 +91,20 @@ pub fn Coop.toggle_shut_off(edit self, row: Int) {
 }
 
 // One farm paired with the drill. `missing` has the rows that it needs and that have no shut-off.
-pub data Plan {
-  farm: Farm,
-  layout: Layout,
-  pattern: Pattern,
-  needed: List<Int>,
-  missing: List<Int>,
+pub type Plan {
+  pub readonly farm: Farm,
+  pub readonly layout: Layout,
+  pub readonly fitted: ProofOnly<List<Int>>,
+  pub readonly pattern: Pattern,
+  pub readonly needed: List<Int>,
+  pub readonly missing: List<Int>,
 }
+  claim @pattern.repeat == repeat_of(@layout)
+  claim @pattern.passes.size == @pattern.repeat.passes + 1 - @layout.sowing.first_pass()
+  claim every pass in @pattern.passes { is_exact(pass, @layout, @fitted) }
 
 pub fn plan_for(farm: Farm, drill: Drill, fitted: [Int]) -> Plan {
-  claim result.farm == farm and result.layout == farm.layout(drill)
+  claim result.farm == farm and result.layout == farm.layout(drill) and result.fitted == fitted
   claim result.pattern == pattern_of(farm.layout(drill), fitted)
   claim result.needed == needed_by(result.layout) and is_rising(result.missing)
   claim every row: Int {
@@ -113,5 +118,12 @@ pub fn plan_for(farm: Farm, drill: Drill, fitted: [Int]) -> Plan {
   needed = needed_by(layout)
   missing = needed.filter(row => not fitted.has(row))
   proof needs_decide_the_verdict(layout, fitted)
-  Plan { farm, pattern: pattern_of(layout, fitted), layout, needed, missing }
+  Plan {
+    farm,
+    fitted: proof_only(fitted),
+    pattern: pattern_of(layout, fitted),
+    layout,
+    needed,
+    missing,
+  }
 }

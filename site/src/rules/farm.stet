@@ -39,6 +39,7 @@ pub type Layout {
   pub readonly cycle: Stride,
   pub readonly routes: List<Route>,
 }
+  claim @sowing.drill.width <= 2 * @spacing
   claim every route in @routes {
     route.spacing == @spacing and (route.stride == 1 or route.stride == @cycle)
   }

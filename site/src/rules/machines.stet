@@ -9,12 +9,16 @@ pub type WorkingWidth = Int where 9000 <= it <= 54_000 and it % 100 == 0
 pub type RowSpacing = Int where 100 <= it <= 500
 pub type RowCount = Int where 4 <= it <= 120
 
+pub const max_wheel_spacing = 3200
+pub const max_tire = 1050
+pub const max_margin = 100
+
 // From the middle of the left tire to the middle of the right one.
-pub type WheelSpacing = Int where 1200 <= it <= 3200
-pub type TireWidth = Int where 180 <= it <= 1050
+pub type WheelSpacing = Int where 1200 <= it <= max_wheel_spacing
+pub type TireWidth = Int where 180 <= it <= max_tire
 
 // The bare ground to keep on each side of a tire.
-pub type Margin = Int where 0 <= it <= 100
+pub type Margin = Int where 0 <= it <= max_margin
 
 // Its rows are evenly spaced, and numbered from 1 at the driver's left.
 pub data Drill { width: DrillWidth, rows: RowCount }

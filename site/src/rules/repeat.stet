@@ -80,7 +80,7 @@ proof fn hits_again(drill: Drill, route: Route, line: Int, later: Int, lanes_apa
   only_the_nearest_lane_hits(drill, route, later, lane + lanes_apart)
 }
 
-proof fn only_the_nearest_lane_hits(drill: Drill, route: Route, line: Int, nearest: Int) {
+pub proof fn only_the_nearest_lane_hits(drill: Drill, route: Route, line: Int, nearest: Int) {
   require 0 <= line <= Int.max_value()
   require nearest == (2 * line + 1) * drill.width / (2 * route.spacing * drill.rows)
   claim ever_hits(drill, route, line)

@@ -37,7 +37,7 @@ pub fn Sowing.first_line(self, pass: Int) -> Int {
 pub fn Sowing.line_of(self, pass: Int, row: Int) -> Int? {
   require pass >= @first_pass() and 1 <= row <= @drill.rows
   claim if pass >= 1 { result is not none }
-  claim if result is some(line) { line >= 0 }
+  claim if result is some(line) { line >= 0 and @row_on(line) == row }
 
   from_edge = if @edge_on(pass) == :left { row - 1 } else { @drill.rows - row }
   if pass == 0 and from_edge >= @first_line(1) { return none }
@@ -53,6 +53,14 @@ pub fn Sowing.sower_of(self, line: Int) -> (Int, Int) {
   pass = if line < @first_line(1) { 0 } else { (line - @first_line(1)) / @drill.rows + 1 }
   from_edge = line - @first_line(pass)
   (pass, if @edge_on(pass) == :left { from_edge + 1 } else { @drill.rows - from_edge })
+}
+
+// The row that sows a line, for claims about any line at all, since this can't overflow.
+pub spec fn Sowing.row_on(self, line: Int) -> Int {
+  past_opening = line - if @has_half_pass { @drill.rows / 2 } else { 0 }
+  turns = if past_opening < 0 { 0 } else { past_opening / @drill.rows + Int(@has_half_pass) }
+  from_edge = if past_opening < 0 { line } else { past_opening % @drill.rows }
+  if (turns % 2 == 0) == (@edge == :left) { from_edge + 1 } else { @drill.rows - from_edge }
 }
 
 pub proof fn no_line_is_sown_twice(sowing: Sowing, pass: Int, row: Int) {

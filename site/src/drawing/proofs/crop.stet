@@ -1,0 +1,52 @@
+part of crop
+
+// `lane_reach` takes in all that a lane's own wheels hit, and nothing that another lane's do.
+proof fn the_reach_is_right(layout: Layout, lane: Int, line: Int) {
+  require 0 <= lane <= Int.max_value()
+  claim is_hit_from(layout, lane, line) == (is_near(layout, lane, line) and is_hit(layout, line))
+
+  prove every route in layout.routes {
+    every other: Int {
+      if is_near(layout, lane, line) and axle_hits(layout.sowing.drill, route, other, line) {
+        other == lane
+      }
+    }
+  }
+}
+
+proof fn an_incompatible_farm_has_a_blocked_lane(plan: Plan) {
+  claim plan.pattern.is_compatible()
+    or any lane in 0..distinct_lanes(plan) { is_blocked(plan, lane) }
+
+  if plan.pattern.passes.first_where(it => not it.run_over.is_empty()) is some(listed) {
+    crop_in_the_way_blocks_a_lane(plan, listed.number, listed.run_over[0])
+  }
+}
+
+proof fn crop_in_the_way_blocks_a_lane(plan: Plan, pass: Int, row: Int) {
+  require 0 <= pass <= plan.pattern.repeat.passes
+  require is_under_a_wheel(plan.layout, pass, row) and not plan.fitted.has(row)
+  claim any lane in 0..distinct_lanes(plan) { is_blocked(plan, lane) }
+
+  (sowing, spacing, repeat) = (plan.layout.sowing, plan.layout.spacing, plan.pattern.repeat)
+  (width, rows) = (sowing.drill.width, sowing.drill.rows)
+  line = sowing.line_of(pass, row) else return
+  lane = (2 * line + 1) * width / (2 * spacing * rows)
+  prove every route in plan.layout.routes {
+    ever_hits(sowing.drill, route, line)
+      == (route.takes(lane) and axle_hits(sowing.drill, route, lane, line))
+  } by {
+    only_the_nearest_lane_hits(sowing.drill, route, line, lane)
+  }
+
+  prove is_hit_from(plan.layout, lane, line)
+  prove is_blocked(plan, lane)
+  the_reach_is_right(plan.layout, lane, line)
+
+  half_passes = 2 * repeat.passes + Int(sowing.has_half_pass)
+  prove 2 * line + 1 < half_passes * rows
+  prove (2 * line + 1) * width < half_passes * width * rows
+  prove ((2 * lane + 1) * spacing - 2 * lane_reach) * rows < half_passes * width * rows
+  prove (2 * lane + 1) * spacing - 2 * lane_reach < half_passes * width
+  prove 0 <= lane < distinct_lanes(plan)
+}
