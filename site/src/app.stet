@@ -4,6 +4,7 @@ import widgets/tabs
 import widgets/toasts
 import widgets/tooltips
 import ./session
+import ./sharing { BrowserCopier, Copier }
 import ./views/comparison { Comparison }
 import ./views/farm_tabs { FarmTabs }
 import ./views/field_sheets { FieldSheets }
@@ -11,6 +12,8 @@ import ./views/masthead { Masthead }
 import ./views/pattern_sheet { PatternSheet }
 import ./views/settings { DrillSettings, FarmSettings }
 import ./views/shut_off_map { ShutOffMap }
+
+with Copier = BrowserCopier {}
 
 const config = site.Config { base: "./" }
 

@@ -7,11 +7,24 @@ import widgets/toasts
 import ./rules/coop { Coop }
 import ./session
 
+// The clipboard is behind a port so that a test can refuse, which its browser never does.
+pub port Copier {
+  write(text: Str) within forever -> copied | refused
+}
+
+pub data BrowserCopier {}
+
+pub BrowserCopier is Copier {
+  fn write(self, text: Str) -> Copier.write {
+    if await Clipboard.write(text) { :copied } else { :refused }
+  }
+}
+
 pub action copy_link() {
   skip if running
 
   fragment: Href = "#plan={json.encode(session.choices)}"
-  if await Clipboard.write("{window.origin}{router.url.cut('#').0}{fragment}") {
+  if await Copier.write("{window.origin}{router.url.cut('#').0}{fragment}") is :copied {
     toasts.show("The link is copied. It opens this drill and these farms.", kind: :success)
   } else {
     router.replace(fragment)

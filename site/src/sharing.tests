@@ -1,15 +1,18 @@
 import test_tabs { open_tab }
+import ./rules/example { example_coop }
 import ./views/helpers { enter, farm_names }
 
 with test_tabs
 
 const odd_name = "Pré #1 & 100% \"bio\""
+const copied_notice = "The link is copied. It opens this drill and these farms."
 
 fn shared_address() -> Text {
   tab = open_tab("/", browser: "sender")
   enter(tab, "Drill working width", "6")
   tab.type("Farm's name", odd_name)
   tab.click("Copy link")
+  expect tab.is_visible(copied_notice) and tab.address() == "/"
   link = tab.copied() else panic("nothing was copied")
   "/#{link.cut('#').1 else ""}"
 }
@@ -40,4 +43,49 @@ test "a link that's cut short changes nothing" {
   tab = open_tab(address.first_bytes(200))
   expect tab.is_visible("That link is damaged or cut short, so nothing was opened.")
   expect tab.value("Drill working width") == "4"
+}
+
+type RefusingCopier {}
+
+RefusingCopier is Copier {
+  fn write(self, _text: Str) -> Copier.write { :refused }
+}
+
+test "a link that can't be copied goes in the address bar, and works from there"
+    with Copier = RefusingCopier {} {
+  tab = open_tab("/", browser: "sender")
+  enter(tab, "Drill working width", "6")
+  tab.type("Farm's name", odd_name)
+  tab.click("Copy link")
+  expect tab.is_visible("This browser wouldn't copy the link, so it's in the address bar.")
+  expect tab.copied() is none and not tab.is_visible(copied_notice)
+
+  other = open_tab(tab.address())
+  expect other.value("Drill working width") == "6" and farm_names(other)[0] == odd_name
+}
+
+test "a link that's left in the address bar doesn't undo later changes"
+    with Copier = RefusingCopier {} {
+  tab = open_tab("/")
+  tab.click("Copy link")
+  enter(tab, "Drill working width", "3")
+  expect not tab.is_visible("Open the shared plan?")
+  tab.reload()
+  tab.click("Keep mine")
+  expect tab.value("Drill working width") == "3"
+
+  tab.click("Copy link")
+  expect open_tab(tab.address(), browser: "other").value("Drill working width") == "3"
+}
+
+test "a link whose sizes are past the limits changes nothing" {
+  (good, bad) = each((`"drill_width":4000`, `"drill_width":4050`), (`"tire":300`, `"tire":1051`))
+  text = json.encode(Coop { ..example_coop(), row_spacing: 150 })
+  intact: Href = "/#plan={text}"
+  expect open_tab("{intact}", browser: "other").value("Row spacing") == "15"
+
+  changed: Href = "/#plan={text.replace(good, bad)}"
+  tab = open_tab("{changed}")
+  expect tab.is_visible("That link is damaged or cut short, so nothing was opened.")
+  expect tab.value("Row spacing") == "12.5"
 }
