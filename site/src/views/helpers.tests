@@ -1,4 +1,11 @@
-import test_tabs { BrowserTab, css }
+import json
+import test_tabs { BrowserTab, css, open_tab }
+import ../rules/coop { Coop }
+
+pub fn open_with(choices: Coop) -> BrowserTab {
+  link: Href = "/#plan={json.encode(choices)}"
+  open_tab("{link}")
+}
 
 // A number that's in an attribute of the nth element to match, among elements with one parent.
 pub fn number_of(tab: BrowserTab, selector: Str, nth: Int, name: Str) -> F64 {

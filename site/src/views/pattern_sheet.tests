@@ -1,5 +1,9 @@
 import test_tabs { BrowserTab, css, open_tab }
-import ./helpers { choose_farm, enter, number_of }
+import ../rules/coop { Coop }
+import ../rules/farm { Farm }
+import ../rules/helpers as rule_helpers { farm_of }
+import ../rules/model
+import ./helpers { choose_farm, enter, number_of, open_with }
 
 with test_tabs
 
@@ -77,4 +81,50 @@ test "a pass that can close none of the rows it should still gets a line of its 
   choose_farm(tab, "La Chênaie")
   expect listed(tab)[..4] == ["1–2: none", "3: none", "4–7: none", "8: 11"]
   expect tab.texts(css(".lacking"))[0] == "No shut-off on rows 12–14, 27–29"
+}
+
+// Reads a cell as a driver would.
+fn numbers_in(cell: Str) -> List<Int> {
+  var numbers = List<Int>()
+  if cell == "none" { return numbers }
+  for part in cell.replace("½", "0").split_text(", ") {
+    (first, last) = part.cut_text("–")
+    (some(from), some(to)) = (first.to_int(), (last else first).to_int()) else panic("not a range")
+    for number in from..=to { numbers.push(number) }
+  }
+
+  numbers
+}
+
+test "the sheet on the screen matches driving the field, with an odd drill that starts on the right" {
+  farm = Farm { ..farm_of(15_000, spreader: 28_000), opening: each(:full, :half), edge: :right }
+  fitted = List.filled_by(20, i => i + 1)
+  choices = Coop { drill_width: 4500, row_spacing: 167, shut_offs: :on_rows(fitted), farms: [farm] }
+  tab = open_with(choices)
+  (edges, rows) = (tab.texts(css(".pattern .edge")), tab.texts(css(".pattern .to-close")))
+  trips = model.drive_a_repeat(farm, choices.drill())
+  var driven = 0
+  for i, passes in tab.texts(css(".pattern .passes")).map(cell => numbers_in(cell)) {
+    side = if trips[driven].is_edge_left { "left" } else { "right" }
+    expect edges[i] == if passes.size == 1 { "on your {side}" } else { "alternates" }
+    for number in passes {
+      expect number == if farm.opening == :half { driven } else { driven + 1 }
+      closed = trips[driven].rows_hit().filter(row => row <= 20)
+      expect numbers_in(rows[i]) == (trips[driven].idle + closed).sorted()
+      driven += 1
+    }
+  }
+
+  expect driven == trips.size
+  warned = tab.texts(css(".lacking"))
+    .map(text => numbers_in(text.replace("rows", "row").replace("No shut-off on row ", "")))
+  lacking =
+    trips.map(trip => trip.rows_hit().filter(row => row > 20)).filter(it => not it.is_empty())
+  expect warned == lacking and not warned.is_empty()
+  expect tab.texts(css(".shutter")).join("")
+    == if farm.opening == :half { "Use the half-width shutter for rows 1–14" } else { "" }
+  expect tab.has_text(css(".pattern-sheet .lead"), "Sow the ½ pass once") == (farm.opening == :half)
+  expect tab.texts(css(".afterward")) == [
+    "After pass 20, start again at pass 1. Both halves of the repeat close the same rows, so a control box can just count to 10.",
+  ]
 }

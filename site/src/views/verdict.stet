@@ -2,7 +2,7 @@
 import icons { Icon }
 import ../rules/coop { Plan }
 import ../rules/coverage
-import ../rules/farm { Farm, Layout }
+import ../rules/farm { Farm, Layout, Spacing }
 import ../rules/lanes { Route }
 import ../rules/remedies { remedies }
 import ../rules/rows { union }
@@ -39,7 +39,7 @@ view Remedies(plan: Plan) {
     for i, changed in remedies(plan.farm, session.drill, session.fitted) key i {
       layout = changed.layout(session.drill)
       <button class="plain remedy" on.click={session.change_farm(it => it = copy changed)}>
-        <b>{what_changes(plan.layout, layout)}</b>
+        <b>{what_changes(plan.layout, layout, changed.spacing)}</b>
         <small>{what_it_costs(layout.routes)}</small>
       </button>
     }
@@ -47,7 +47,7 @@ view Remedies(plan: Plan) {
 }
 
 // New lanes bring a whole new pattern, so there the first pass goes without saying.
-fn what_changes(before: Layout, after: Layout) -> Text {
+fn what_changes(before: Layout, after: Layout, spacing: Spacing) -> Text {
   from_edge = if after.sowing.edge == before.sowing.edge {
     ""
   } else {
@@ -56,6 +56,11 @@ fn what_changes(before: Layout, after: Layout) -> Text {
 
   if after.spacing != before.spacing {
     return "Lanes every {words.meters(after.spacing)}{from_edge}"
+  }
+
+  // The lanes stay where they are, but a machine starts or stops skipping some.
+  if after.cycle != before.cycle {
+    return "Lanes every {words.meters(after.spacing)}, {spacing.label}{from_edge}"
   }
 
   "Open with a {if after.sowing.has_half_pass { "half" } else { "full" }} pass{from_edge}"

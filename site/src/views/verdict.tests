@@ -1,5 +1,8 @@
 import test_tabs { css, open_tab }
-import ./helpers { choose_farm, verdicts }
+import ../rules/coop { Coop }
+import ../rules/helpers as rule_helpers { farm_of }
+import ../rules/machines { Machine }
+import ./helpers { choose_farm, open_with, verdicts }
 
 with test_tabs
 
@@ -25,4 +28,43 @@ test "a farm that has chosen the wrong first pass is offered the right one" {
   tab.click("Row 26")
   tab.type("First pass", "Always half width")
   expect tab.texts(css(".remedy b"))[1] == "Open with a full pass"
+}
+
+// A lane on a join uses one end of the drill, and starting from the other side uses the other.
+test "a farm is offered the side of the field that suits the shut-offs" {
+  farms: List<Farm> = [Farm { ..farm_of(24_000), opening: :full }]
+  tab = open_with(Coop {
+    drill_width: 3000,
+    row_spacing: 125,
+    shut_offs: :on_rows([16, 17, 18]),
+    farms,
+  })
+
+  expect tab.texts(css(".remedy b"))
+    == ["Fit 3 more shut-offs", "Open with a full pass, with the edge on the right"]
+  tab.click(css(".remedy:nth-of-type(2)"))
+  expect verdicts(tab) == [true] and tab.value("Start with the field's edge") == "right"
+}
+
+// Both choices put the lanes 12 m apart, but with the spreader's, the sprayer takes every other
+// one.
+test "a remedy that only changes which lanes a machine takes says so" {
+  sprayer = Machine { width: 21_000, wheel_spacing: 2250, tire: 300 }
+  farm = Farm {
+    ..farm_of(21_000, spreader: 12_000),
+    sprayer,
+    spacing: :passes_under,
+    opening: :half,
+  }
+
+  tab = open_with(Coop {
+    drill_width: 12_000,
+    row_spacing: 250,
+    shut_offs: :on_rows([4, 20, 21, 44, 45]),
+    farms: [farm],
+  })
+
+  expect tab.texts(css(".remedy b"))[1] == "Lanes every 12 m, the spreader's width"
+  tab.click(css(".remedy:nth-of-type(2)"))
+  expect verdicts(tab) == [true] and tab.value("First pass") == "half"
 }
