@@ -32,8 +32,6 @@ fn written(lines: [List<Text>]) -> Text {
 
   var sheet = csv.Writer.for_people(';', [:words])
   for at, line in lines {
-    invariant csv.is_written_table(sheet.pending_text(), lines[..at], ';', true)
-
     spec before = sheet.pending_text()
     sheet.write_row(line)
     proof csv.written_table_grows(sheet.pending_text(), before, lines, at, sheet)

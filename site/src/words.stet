@@ -36,8 +36,7 @@ pub fn runs(numbers: [Int]) -> List<(Int, Int)> {
   claim every run in result { run.0 <= run.1 }
 
   var found = List<(Int, Int)>()
-  for at, number in numbers {
-    invariant numbers_in(found) == numbers[..at]
+  for number in numbers {
     invariant every run in found { run.0 <= run.1 }
 
     proof the_last_span_comes_last(found)
@@ -46,8 +45,6 @@ pub fn runs(numbers: [Int]) -> List<(Int, Int)> {
     } else {
       found.push((number, number))
     }
-
-    proof the_last_span_comes_last(found)
   }
 
   found
@@ -63,11 +60,8 @@ pub fn range(first: Int, last: Int) -> Text {
   claim range_as_read(result) == range_list(first, last + 1)
   claim not result.has(',') and not result.has(' ')
 
-  proof int_reads_back(first, 0)
-  proof int_reads_back(last, 0)
   prove "{first}".text_parts("–") == [signed_decimal(first)]
   prove "{last}".text_parts("–") == [signed_decimal(last)]
-  proof text_parts_join("{first}", "–", "{last}")
   if first == last { "{first}" } else { "{first}–{last}" }
 }
 
@@ -98,7 +92,6 @@ fn joined(spans: [(Int, Int)]) -> Text {
 
     next = range(span.0, span.1)
     prove next.text_parts(", ") == [next.bytes]
-    proof text_parts_join(text, ", ", next)
     if at > 0 { text.add(", ") }
     text.add(next)
   }

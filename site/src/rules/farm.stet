@@ -4,6 +4,8 @@ import ./lanes { LaneSpacing, Route, Stride }
 import ./machines { Drill, Kind, Machine, Margin }
 import ./sowing { Side, Sowing }
 
+part proofs/farm
+
 pub const max_name_bytes = 160
 pub type Name = Text where it.size <= max_name_bytes
 
@@ -132,32 +134,6 @@ pub fn Farm.opens_with_half_pass(self, drill: Drill) -> Bool {
 // Whether the middle of a lane is a whole number of full passes from the edge.
 spec fn is_on_a_join(lane: Int, spacing: Int, drill: Drill) -> Bool {
   (2 * lane + 1) * spacing % (2 * drill.width) == 0
-}
-
-proof fn even_steps_meet_a_join(spacing: LaneSpacing, drill: Drill) {
-  spec step = spacing.gcd(drill.width)
-  claim if spacing / step % 2 == 0 { is_on_a_join(drill.width / step / 2, spacing, drill) }
-
-  (lane_steps, pass_steps) = (spacing / step, drill.width / step)
-  if lane_steps % 2 != 0 { return }
-  index_splits(lane_steps / 2, 0, 2 * step)
-  index_splits(pass_steps / 2, 0, 2 * step)
-  prove spacing % (2 * step) == 0
-  prove step % (2 * step) != 0
-  prove drill.width % (2 * step) != 0
-  prove pass_steps % 2 == 1
-  prove pass_steps * spacing == lane_steps / 2 * (2 * drill.width)
-  index_splits(lane_steps / 2, 0, 2 * drill.width)
-}
-
-proof fn a_join_needs_even_steps(lane: Size, spacing: LaneSpacing, drill: Drill, step: Int) {
-  require step > 0 and spacing % step == 0 and drill.width % step == 0
-  require is_on_a_join(lane, spacing, drill)
-  claim spacing / step % 2 == 0
-
-  passes = (2 * lane + 1) * spacing / (2 * drill.width)
-  prove (2 * lane + 1) * (spacing / step) * step == 2 * passes * (drill.width / step) * step
-  prove (2 * lane + 1) * (spacing / step) == 2 * passes * (drill.width / step)
 }
 
 fn Farm.machine(self, kind: Kind) -> Machine {

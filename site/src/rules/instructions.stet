@@ -155,10 +155,7 @@ pub proof fn the_short_count_is_right_on_every_pass(
   }
 
   count = short_count(pattern) else return
-  (counted, place) = ((pass - 1) % count + 1, pattern.repeat.place_of(pass))
   counting_to_half(pass - 1, count)
-  prove place == counted or place == counted + count
-  prove pattern.pass(counted).closed == pattern.pass(place).closed
   every_pass_is_a_copy(layout, pass, row)
 }
 

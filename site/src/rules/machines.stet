@@ -35,9 +35,7 @@ pub fn Drill.row_numbers(self) -> List<Int> {
   claim is_rising(result)
   claim every row: Int { result.has(row) == (1 <= row <= @rows) }
 
-  numbers = List.filled_by(@rows, i => i + 1)
-  prove every row in 1..=@rows { numbers[row - 1] == row }
-  numbers
+  List.filled_by(@rows, i => i + 1)
 }
 
 pub table Kind | label: Str {

@@ -56,7 +56,6 @@ pub proof fn a_remedy_costs_no_other_farm(before: Coop, after: Coop, mended: Int
 
   (was, now) = (before.fitted_rows(), after.fitted_rows())
   prove after.drill() == before.drill()
-  prove not has_all(was, before.needs()[mended])
   prove has_all(was, after.needs()[mended])
   prove every i, need in before.needs() {
     if i != mended { after.needs()[i] == need }
@@ -70,7 +69,6 @@ pub proof fn a_remedy_costs_no_other_farm(before: Coop, after: Coop, mended: Int
     prove every row: Int { now.has(row) == was.has(row) }
   }
 
-  prove has_all(now, after.needs()[index]) == has_all(was, after.needs()[index])
   prove after.suits(after.farms[index]) == has_all(now, after.needs()[index])
   prove before.suits(before.farms[index]) == has_all(was, before.needs()[index])
 }

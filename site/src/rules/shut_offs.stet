@@ -5,6 +5,8 @@ import ./pattern { compatible_spares_the_crop, incompatible_has_a_cause, pattern
 import ./repeat { every_pass_is_a_copy, is_under_a_wheel, must_close, repeat_of }
 import ./rows { a_part_is_no_larger, has_all, is_rising, union }
 
+part proofs/shut_offs
+
 // Whether a wheel would hit what this row sows on some pass, however far across the field.
 pub spec fn is_needed(layout: Layout, row: Int) -> Bool {
   any pass: Int { is_under_a_wheel(layout, pass, row) }
@@ -59,8 +61,6 @@ pub proof fn needs_decide_the_verdict(layout: Layout, shut_offs: [Int]) {
     } by {
       compatible_spares_the_crop(layout, shut_offs, pass, row)
     }
-  } else {
-    incompatible_has_a_cause(layout, shut_offs)
   }
 }
 
@@ -155,6 +155,8 @@ fn search(undecided: [List<Int>], limit: Size, fit: Fit, edit best: Fit) {
   }
 
   rows = union(fit.rows, need)
+
+  // Any placing either suits this farm or doesn't, so one of the two searches below covers it.
   prove every other: List<Int> {
     farms_suited(undecided, other)
       == Int(has_all(other, need)) + farms_suited(undecided[1..], other)
@@ -201,27 +203,4 @@ pub proof fn a_farm_that_joins_displaces_none(
 
   // Each placing is the best for its own farms, so they tie, and the order of the farms decides.
   neither_is_earlier(before, after, was, now)
-}
-
-proof fn one_farm_changes(before: [List<Int>], after: [List<Int>], changed: Int, rows: [Int]) {
-  require 0 <= changed < before.size and after.size == before.size
-  require every i, need in before { i == changed or after[i] == need }
-  claim farms_suited(after, rows) - Int(has_all(rows, after[changed]))
-    == farms_suited(before, rows) - Int(has_all(rows, before[changed]))
-
-  prove after == before.with_item_at(changed, after[changed])
-}
-
-proof fn neither_is_earlier(before: [List<Int>], after: [List<Int>], was: [Int], now: [Int]) {
-  require after.size == before.size
-  require every i, need in before {
-    after[i] == need
-      or (has_all(was, need) == has_all(now, need)
-        and has_all(was, after[i]) == has_all(now, after[i]))
-  }
-
-  require not suits_an_earlier_farm(before, now, was) and not suits_an_earlier_farm(after, was, now)
-  claim every need in after { has_all(was, need) == has_all(now, need) }
-
-  if before.size > 0 { neither_is_earlier(before[1..], after[1..], was, now) }
 }
