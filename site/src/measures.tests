@@ -1,3 +1,6 @@
+import ./rules/coop { ShutOffCount }
+import ./rules/machines { DrillWidth, Margin, RowSpacing, TireWidth, WheelSpacing, WorkingWidth }
+
 test "a point and a comma both read" {
   expect Measure.drill_width.parse(each("4.5", "4,5", " 4,50 ")) == 4500
   expect Measure.row_spacing.parse("16,7") == 167
@@ -14,6 +17,27 @@ test "whatever is shown reads back the same" {
     for steps in 0..=(measure.high - measure.low) / measure.step {
       amount = measure.low + steps * measure.step
       expect measure.parse(measure.show(amount)) == amount
+    }
+  }
+}
+
+fn the_rules_take(measure: Measure, amount: Int) -> Bool {
+  match measure {
+    :drill_width => DrillWidth.of(amount) is not none
+    :row_spacing => RowSpacing.of(amount) is not none
+    :shut_offs => ShutOffCount.of(amount) is not none
+    :working_width => WorkingWidth.of(amount) is not none
+    :wheel_spacing => WheelSpacing.of(amount) is not none
+    :tire => TireWidth.of(amount) is not none
+    :margin => Margin.of(amount) is not none
+  }
+}
+
+test "each field's limits are those of the rules" {
+  for measure in Measure.all {
+    for steps in -1..=(measure.high - measure.low) / measure.step + 1 {
+      amount = measure.low + steps * measure.step
+      expect the_rules_take(measure, amount) == (measure.low <= amount <= measure.high)
     }
   }
 }

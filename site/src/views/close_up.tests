@@ -30,6 +30,13 @@ test "a lane that the spreader skips has only the sprayer's tires" {
   expect tab.count(css(".close-up .tire")) == 2
 }
 
+// Lane 3 is in the field's 18th pass, and the repeat has 14.
+test "a lane beyond the first repeat names the pass as the sheet does" {
+  tab = open_tab("/")
+  tab.click(css(".pin", text: "Lane 3"))
+  expect tab.texts(css(".bracket-name")) == ["Rows of pass 4"]
+}
+
 // The spreader's wider tires only run in the middle lane of three.
 test "the close-up starts at the first lane that has crop in the way" {
   tab = open_tab("/")
@@ -38,6 +45,8 @@ test "the close-up starts at the first lane that has crop in the way" {
   enter(tab, "Spreader working width", "36")
   enter(tab, "Spreader tire width", "420")
   expect tab.texts(css(".pin.blocked")) == ["Lane 2", "Lane 5", "Lane 8"]
+  crossed = tab.texts(css(".pin:has(.mark[d$='l 7 7 m 0 -7 l -7 7'])"))
+  expect crossed == ["Lane 2", "Lane 5", "Lane 8"]
   expect tab.texts(css(".lane-sheet h2")) == ["Lane 2 up close, 18 m from the edge"]
   expect tab.texts(css(".line-run_over text")) == ["11", "22"]
 }

@@ -26,6 +26,17 @@ test "trying any drill gives the count that the table promised" {
   }
 }
 
+test "the drill that suits most farms is first, and then the one that needs fewest shut-offs" {
+  tab = open_tab("/")
+  enter(tab, "Shut-offs, at most", each("10", "120"))
+  (suited, needed) =
+    (tab.texts(css(".comparison .count")), tab.texts(css(".comparison td:nth-child(4)")))
+  ranks = List.filled_by(8, i => (-leading_number(suited[i]), leading_number(needed[i])))
+  expect ranks == ranks.sorted()
+}
+
+fn leading_number(text: Str) -> Int { text.cut(' ').0.to_int() else panic("not a number") }
+
 test "an unusual width joins the table" {
   tab = open_tab("/")
   enter(tab, "Drill working width", "4,8")

@@ -32,6 +32,18 @@ test "the half pass lists the idle half, on whichever side the field is" {
   expect tab.has_text(css(".pattern-sheet .lead"), "edge on your right")
 }
 
+test "the sheet says whose it is, how the rows are numbered and how to start" {
+  tab = open_tab("/")
+  choose_farm(tab, "Bois Joli")
+  expect tab.texts(css(".pattern-sheet h2")) == ["Rows to close at Bois Joli"]
+  expect tab.texts(css(".pattern-sheet .lead")) == [
+    "Rows are numbered 1 to 32 from the driver's left. "
+      + "Start with the field's edge on your left, and turn around at each end. "
+      + "Sow the ½ pass once, with only the half of the drill that's beside the edge. "
+      + "Pass 1 comes back right beside what it sowed.",
+  ]
+}
+
 // The lanes at 9 m and 45 m are both 1 m into a pass, but the drill is going opposite ways.
 test "a lane that's off center swaps sides when the drill has turned around" {
   tab = open_tab("/")

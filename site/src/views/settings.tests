@@ -54,6 +54,13 @@ test "lanes go back to the sprayer's width while the spreader is off" {
   expect tab.value("Spreader working width") == "36"
 }
 
+test "the automatic first pass says which width it comes to" {
+  tab = open_tab("/")
+  expect tab.texts(css("option[value=automatic]")) == ["Automatic: full width"]
+  enter(tab, "Sprayer working width", "24")
+  expect tab.texts(css("option[value=automatic]")) == ["Automatic: half width"]
+}
+
 const fields: List<(Text, Measure)> = [
   ("Drill working width", :drill_width),
   ("Row spacing", :row_spacing),

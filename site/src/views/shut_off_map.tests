@@ -14,6 +14,10 @@ test "each farm's needs line up under the drill's rows" {
     .filter(row => tab.count(css(".needs:last-child .is-needed:nth-child({row + 1})")) == 1)
   expect marked == [7, 8, 9, 10, 23, 24, 25, 26]
   expect tab.count(css(".is-missing")) == 14
+  crossed = List
+    .filled_by(32, i => i + 1)
+    .filter(row => tab.count(css(".is-missing:nth-child({row + 1})")) == 1)
+  expect crossed == [3, 4, 5, 6, 12, 13, 14, 19, 20, 21, 27, 28, 29, 30]
 }
 
 test "removing a shut-off fails just the farms that use it, and pressing again restores it" {
