@@ -25,7 +25,12 @@ pub data Coop {
 Coop is Json
 ShutOffs is Json
 
-pub fn Coop.drill(self) -> Drill { Drill.spaced(@drill_width, @row_spacing) }
+pub fn Coop.drill(self) -> Drill {
+  claim result.width == @drill_width
+  claim 2 * (result.rows * @row_spacing - @drill_width).abs() <= @row_spacing
+
+  Drill.spaced(@drill_width, @row_spacing)
+}
 
 pub fn Coop.name_of(self, index: Int) -> Text {
   if @farms.get(index) is some(farm) and not farm.name.is_blank() { return farm.name.trim() }

@@ -39,6 +39,12 @@ pub fn Repeat.place_of(self, pass: Int) -> Int {
   if pass == 0 { 0 } else { (pass - 1) % @passes + 1 }
 }
 
+pub proof fn a_place_is_whole_repeats_back(repeat: Repeat, pass: Int) {
+  require pass >= 1 and repeat.passes >= 1
+  claim 1 <= repeat.place_of(pass) <= repeat.passes
+  claim (pass - repeat.place_of(pass)) % repeat.passes == 0
+}
+
 pub proof fn every_pass_is_a_copy(layout: Layout, pass: Int, row: Int) {
   require pass >= layout.sowing.first_pass() and 1 <= row <= layout.sowing.drill.rows
   claim is_under_a_wheel(layout, pass, row)
