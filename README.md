@@ -49,36 +49,79 @@ The brief left these open, and this is how they're decided.
 ## What's proved
 
 These hold for all sizes that the page accepts, and any set of shut-offs. What it means for a wheel
-to hit a row is defined once, by `wheel_hits` in site/src/rules/lanes.stet.
+to hit a row is defined once, by `wheel_hits` in site/src/rules/lanes.stet. They're about the
+answers that the code gives: it isn't proved never to panic.
 
-- Each line of crop belongs to exactly one row of one pass, and each turn between full passes
-  mirrors the rows.
+**The field**
+
+- Each line of crop belongs to exactly one row of one pass. The first pass starts at the edge, on
+  the side that the farm chose, and every turn swaps sides, the one after a half pass included. A
+  half pass sows just the rows that are wholly in the half beside the edge.
+- The lanes are as far apart as the farm chose. One machine takes them all. The other skips as many
+  as bring it nearest to its width, and takes the middle one of each group, or the one before it.
+- "Automatic" opens with a half pass just when a lane would otherwise be centered on the join of
+  two passes.
+
+**The pattern and the verdict**
+
 - The pattern has every pass of the repeat. On each, a row is listed as closed exactly when it has a
   shut-off and a wheel would hit it. Both of a farm's machines are counted.
 - Every later pass needs the same rows closed as its counterpart in the first repeat.
 - If a farm is compatible, then following its pattern over and over closes every row that a wheel
   would hit, however wide the field. If it isn't, a wheel does hit a row that has no shut-off.
-- Automatic placing never goes over the limit on shut-offs.
 
-A suggested change of lanes or of first pass is checked for compatibility each time it's offered.
+**What the driver follows**
+
+- Each pass is on just one line of the sheet. However often the driver goes round, that line has
+  exactly the rows to close and the rows that lack a shut-off. A line for a single pass also has the
+  right side for the starting edge.
+- A control box that starts again at the short count closes the right rows on every full pass. That
+  count is given whenever the two halves of the repeat close the same rows.
+- Written rows, such as "8–10, 23", read back as just the rows that were meant.
+- A pass's line in the CSV has its number, its side and its rows. No farm's name can shift a column
+  or start a formula. That the file has each farm's passes, name and verdict is only tested.
+
+**Buying the drill**
+
+- A farm needs just the rows that a wheel would ever hit. It's missing those that have no shut-off,
+  and is compatible exactly when it's missing none.
+- Automatic placing never goes over the limit, and orders no shut-off that no suited farm uses. No
+  other placing within the limit suits more farms, or as many with fewer shut-offs, or ties on both
+  and favors a farm that's listed earlier. Pressing a row changes only that one of the drill's rows.
+- The farms that the comparison says a drill suits are those that are compatible once it's tried.
+  "Shut-offs to suit all" counts the rows that any farm needs.
+- A suggested change of lanes or of first pass keeps the farm's machines, makes it compatible and
+  changes no other farm's verdict, even when the shut-offs are then placed afresh. It's compatible
+  because each one is checked before it's offered.
+
+**The pictures**
+
+- Each line of crop that a picture gets is rightly marked as sown, closed or in a wheel's way.
+- A lane is marked as blocked exactly when one of its own wheels would hit a row with no shut-off.
+  An incompatible farm always has such a lane, and the first is found. A compatible farm has none.
 
 ## What's only tested
 
-- Which lanes each machine takes, how far apart they are, when a half pass is chosen, how wide it
-  is and which way the first pass faces. The proofs take those as given. Patterns are also compared
-  with ones worked out by hand, and with a slow model that drives the field.
-- That the shut-offs suit the most farms possible, against a search of every placing on a small
-  drill. That a suggested change costs no other farm its fit, on the example's farms.
-- Misses and overlaps, the lists of needed and missing shut-offs, and the comparison of drills.
-- All that's shown, from the pattern to the screen: the pictures, tables, printout and CSV. Also
-  the fields, saving, Undo and links. No test covers a browser that refuses to copy a link.
+- That `wheel_hits` says the right thing, and that the repeat is no longer than it takes to come
+  round. Patterns are compared with ones worked out by hand. Patterns, sheets, the CSV, needs,
+  lanes' marks and the comparison are also compared, on generated farms, with a slow model that
+  drives the field and calls none of the rules (site/src/rules/model.tests).
+- That every distance between lanes that could work is suggested, and that "Fit more shut-offs"
+  works. Which drills are compared, their order, and "Longest repeat".
+- Misses and overlaps.
+- The last step to the screen: that each view is given the right farm and shows what it's given,
+  and where things fall in the pictures. Also the printout, the fields, saving, Undo and links,
+  including a browser that refuses to copy one, which is faked.
+
+The limits on sizes are checked at run time, as a number is typed or a link or saved plan is read.
 
 None of it has been tried against a real drill, so measure the first lane before sowing the rest.
 
 ## The code
 
 Under site/src, rules/ has the rules and their proofs, drawing/ turns a pattern into geometry,
-session.stet has the state, and views/ has what's on the screen.
+session.stet has the state, and views/ has what's on the screen. A proofs/ folder beside a module has
+its lemmas. The one at the project's top is where `stet prove` saves the results of long searches.
 
 It uses Stet's look, data_table and its pagination, zoomable, tabs, dialog, toasts, tooltips, undo
 and icons. The map of shut-offs isn't a data_table, since it's a diagram of the drill: up to 120
