@@ -1,5 +1,5 @@
 import test_tabs { css, open_tab }
-import ./helpers { enter, verdicts }
+import ./helpers { choose_farm, enter, verdicts }
 
 with test_tabs
 
@@ -38,4 +38,19 @@ test "rows picked by hand outlast a narrower drill, until they're handed back to
   expect tab.texts(css(".shut-off-sheet h2")) == ["Shut-offs to order: rows 7–11, 22–26, 32"]
   tab.click("Place them for me")
   expect tab.value("Shut-offs, at most") == "11"
+}
+
+test "rows picked on a wider drill outlast changes to a narrower one's shut-offs" {
+  (pressed, rows) = each(
+    (css(".outlet", text: "1"), "1, 7–11, 22–26, 32"),
+    (css(".remedy:first-of-type"), "4–11, 19–26, 32"),
+  )
+
+  tab = open_tab("/")
+  choose_farm(tab, "La Chênaie")
+  tab.click("Row 32")
+  enter(tab, "Drill working width", "3")
+  tab.click(pressed)
+  enter(tab, "Drill working width", "4")
+  expect tab.texts(css(".shut-off-sheet h2")) == ["Shut-offs to order: rows {rows}"]
 }
