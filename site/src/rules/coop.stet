@@ -4,7 +4,7 @@ import ./farm { Farm, Layout }
 import ./machines { Drill, DrillWidth, RowSpacing }
 import ./pattern { Pattern, is_exact, pattern_of }
 import ./repeat { repeat_of }
-import ./rows { has_all, is_rising }
+import ./rows { has_all, is_rising, union }
 import ./shut_offs { best_fit, is_needed, needed_by, needs_decide_the_verdict, spares_the_crop }
 
 // The search for the best shut-offs can take twice as long with each farm.
@@ -84,8 +84,17 @@ pub fn Coop.trying(self, drill_width: DrillWidth) -> Coop {
   Coop { ..copy self, drill_width, shut_offs: :up_to(@shut_off_limit()) }
 }
 
+// Whether a row has a shut-off, or was picked for one that waits for a wider drill.
+spec fn Coop.has_picked(self, row: Int) -> Bool {
+  if @shut_offs is :on_rows(rows) { rows.has(row) } else { @fitted_rows().has(row) }
+}
+
 pub fn Coop.toggle_shut_off(edit self, row: Int) {
   claim identical(self, Coop { ..old self, shut_offs: @shut_offs })
+  claim every other: Int {
+    @has_picked(other) == ((old self).has_picked(other) != (other == row))
+  }
+
   claim every other in 1..=@drill().rows {
     @fitted_rows().has(other) == ((old self).fitted_rows().has(other) != (other == row))
   }
@@ -93,6 +102,15 @@ pub fn Coop.toggle_shut_off(edit self, row: Int) {
   var rows = @fitted_rows()
   if rows.has(row) { rows.retain(other => other != row) } else { rows.push(row) }
   @shut_offs = :on_rows(rows)
+}
+
+pub fn Coop.add_shut_offs(edit self, rows: [Int]) {
+  claim identical(self, Coop { ..old self, shut_offs: @shut_offs })
+  claim every row: Int {
+    @has_picked(row) == ((old self).has_picked(row) or rows.has(row))
+  }
+
+  @shut_offs = :on_rows(union(@fitted_rows(), rows))
 }
 
 // One farm paired with the drill. `missing` has the rows that it needs and that have no shut-off.

@@ -5,7 +5,6 @@ import ../rules/coverage
 import ../rules/farm { Farm, Layout, Spacing }
 import ../rules/lanes { Route }
 import ../rules/remedies { remedies }
-import ../rules/rows { union }
 import ../session
 import ../words
 
@@ -28,13 +27,11 @@ pub view Verdict(plan: Plan) {
 }
 
 view Remedies(plan: Plan) {
-  live enough = union(session.fitted, plan.missing)
-
   <div class="remedies" role="group" aria-label="Ways to make it fit">
     <span>"To make it fit:"</span>
-    <button class="plain remedy" on.click={session.change(it => it.shut_offs = :on_rows(@enough))}>
+    <button class="plain remedy" on.click={session.change(it => it.add_shut_offs(plan.missing))}>
       <b>"Fit {plan.missing.size.with_noun("more shut-off", "more shut-offs")}"</b>
-      <small>"{@enough.size} in all"</small>
+      <small>"{session.fitted.size + plan.missing.size} in all"</small>
     </button>
     for i, changed in remedies(plan.farm, session.drill, session.fitted) key i {
       layout = changed.layout(session.drill)
