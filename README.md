@@ -87,7 +87,9 @@ answers that the code gives: it isn't proved never to panic.
   and is compatible exactly when it's missing none.
 - Automatic placing never goes over the limit, and orders no shut-off that no suited farm uses. No
   other placing within the limit suits more farms, or as many with fewer shut-offs, or ties on both
-  and favors a farm that's listed earlier. Pressing a row changes only that one of the drill's rows.
+  and favors a farm that's listed earlier.
+- Pressing a row changes only that row, and "Fit more shut-offs" removes none. That includes rows
+  that were picked by hand on a wider drill, which wait until it's wide again.
 - The farms that the comparison says a drill suits are those that are compatible once it's tried.
   "Shut-offs to suit all" counts the rows that any farm needs.
 - A suggested change of lanes or of first pass keeps the farm's machines, makes it compatible and

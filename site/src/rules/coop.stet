@@ -89,6 +89,10 @@ spec fn Coop.has_picked(self, row: Int) -> Bool {
   if @shut_offs is :on_rows(rows) { rows.has(row) } else { @fitted_rows().has(row) }
 }
 
+fn Coop.picked_rows(self) -> List<Int> {
+  if @shut_offs is :on_rows(rows) { rows } else { @fitted_rows() }
+}
+
 pub fn Coop.toggle_shut_off(edit self, row: Int) {
   claim identical(self, Coop { ..old self, shut_offs: @shut_offs })
   claim every other: Int {
@@ -99,7 +103,7 @@ pub fn Coop.toggle_shut_off(edit self, row: Int) {
     @fitted_rows().has(other) == ((old self).fitted_rows().has(other) != (other == row))
   }
 
-  var rows = @fitted_rows()
+  var rows = @picked_rows()
   if rows.has(row) { rows.retain(other => other != row) } else { rows.push(row) }
   @shut_offs = :on_rows(rows)
 }
@@ -110,7 +114,7 @@ pub fn Coop.add_shut_offs(edit self, rows: [Int]) {
     @has_picked(row) == ((old self).has_picked(row) or rows.has(row))
   }
 
-  @shut_offs = :on_rows(union(@fitted_rows(), rows))
+  @shut_offs = :on_rows(union(@picked_rows(), rows))
 }
 
 // One farm paired with the drill. `missing` has the rows that it needs and that have no shut-off.
