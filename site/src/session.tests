@@ -1,4 +1,5 @@
-import test_tabs { open_tab }
+import json
+import test_tabs { BrowserTab, open_tab }
 import ./views/helpers { choose_farm, enter, farm_names }
 
 with test_tabs
@@ -32,7 +33,7 @@ test "Undo brings back a removed farm, and what Reset replaced" {
   expect farm_names(tab).last() == "Grand Champ" and tab.is_disabled("Undo")
 }
 
-fn drag_drill_slider(tab: test_tabs.BrowserTab, stops: [F64]) {
+fn drag_drill_slider(tab: BrowserTab, stops: [F64]) {
   tab.point_at("Drill working width slider", 58.0, 8.0)
   tab.pointer_down()
   for x in stops { tab.point_at("Drill working width slider", x, 8.0) }
@@ -63,4 +64,19 @@ test "two tabs share their changes, and neither can undo the other's" {
   second.click("Remove this farm")
   expect second.value("Drill working width") == "6"
   expect farm_names(first).size == 4 and first.is_disabled("Undo")
+}
+
+// A tab that's frozen, or in the back/forward cache, doesn't hear what another one saves.
+fn save_unheard(tab: BrowserTab, newer: Coop) {
+  tab.store(:local, "tramlines", json.encode(newer), is_heard: false)
+}
+
+test "a tab that slept while another added a farm doesn't erase it" {
+  tab = open_tab("/")
+  var newer = example_coop()
+  newer.farms.push(Farm { ..new_farm(), name: "L'Étang" })
+  save_unheard(tab, newer)
+  enter(tab, "Drill working width", "6")
+  tab.reload()
+  expect farm_names(tab).last() == "L'Étang"
 }
