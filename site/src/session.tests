@@ -1,6 +1,6 @@
 import json
 import test_tabs { BrowserTab, open_tab }
-import ./views/helpers { choose_farm, enter, farm_names }
+import ./views/helpers { choose_farm, enter, farm_names, notices, save_unheard }
 
 with test_tabs
 
@@ -66,11 +66,6 @@ test "two tabs share their changes, and neither can undo the other's" {
   expect farm_names(first).size == 4 and first.is_disabled("Undo")
 }
 
-// A tab that's frozen, or in the back/forward cache, doesn't hear what another one saves.
-fn save_unheard(tab: BrowserTab, newer: Coop) {
-  tab.store(:local, "tramlines", json.encode(newer), is_heard: false)
-}
-
 test "a tab that slept while another added a farm doesn't erase it" {
   tab = open_tab("/")
   var newer = example_coop()
@@ -79,4 +74,27 @@ test "a tab that slept while another added a farm doesn't erase it" {
   enter(tab, "Drill working width", "6")
   tab.reload()
   expect farm_names(tab).last() == "L'Étang"
+}
+
+test "whatever a sleeping tab does next, it shows the newer plan and saves nothing over it" {
+  set_time_limit(120s)
+  tab = open_tab("/")
+  enter(tab, "Shut-offs, at most", "0")
+  newer = Coop { ..example_coop(), farms: [Farm { ..new_farm(), name: "L'Étang" }] }
+  save_unheard(tab, newer)
+  tab.click(each("Undo", "Reset", "Add a farm", "Remove this farm", "Has a spreader", "Row 1"))
+  expect tab.stored(:local, "tramlines") == json.encode(newer)
+  expect farm_names(tab) == ["L'Étang"] and tab.is_disabled("Undo")
+  expect notices(tab) == ["That wasn't done, since another tab had changed the plan. Try it again."]
+}
+
+test "changes that can't be saved still build on each other, and can be undone" {
+  tab = open_tab("/")
+  enter(tab, "Shut-offs, at most", "20")
+  tab.set_storage_full(true)
+  enter(tab, "Drill working width", "6")
+  enter(tab, "Row spacing", "15")
+  expect tab.is_visible("That makes 40 rows, 15 cm apart.")
+  tab.press_in("Undo", "enter")
+  expect tab.is_visible("That makes 48 rows, 12.5 cm apart.")
 }

@@ -1,6 +1,6 @@
 import test_tabs { open_tab }
 import ./rules/example { example_coop }
-import ./views/helpers { enter, farm_names }
+import ./views/helpers { enter, farm_names, save_unheard }
 
 with test_tabs
 
@@ -88,4 +88,13 @@ test "a link whose sizes are past the limits changes nothing" {
   tab = open_tab("{changed}")
   expect tab.is_visible("That link is damaged or cut short, so nothing was opened.")
   expect tab.value("Row spacing") == "12.5"
+}
+
+test "a link asks before it replaces work that this tab hadn't heard of" {
+  address = shared_address()
+  tab = open_tab("/")
+  save_unheard(tab, Coop { ..example_coop(), drill_width: 3000 })
+  tab.visit(address)
+  tab.click("Keep mine")
+  expect tab.value("Drill working width") == "3"
 }

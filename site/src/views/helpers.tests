@@ -7,6 +7,11 @@ pub fn open_with(choices: Coop) -> BrowserTab {
   open_tab("{link}")
 }
 
+// A tab that's frozen, or in the back/forward cache, doesn't hear what another one saves.
+pub fn save_unheard(tab: BrowserTab, newer: Coop) {
+  tab.store(:local, "tramlines", json.encode(newer), is_heard: false)
+}
+
 // A number that's in an attribute of the nth element to match, among elements with one parent.
 pub fn number_of(tab: BrowserTab, selector: Str, nth: Int, name: Str) -> F64 {
   text = tab.attribute(css(":nth-child({nth} of {selector})"), name) else panic("no {name}")
@@ -29,6 +34,11 @@ pub fn enter(tab: BrowserTab, label: Str, text: Str) {
 pub fn choose_farm(tab: BrowserTab, name: Str) { tab.click(css("[role=tab] strong", text: name)) }
 
 pub fn farm_names(tab: BrowserTab) -> List<Text> { tab.texts(css("[role=tab] strong")) }
+
+// The toasts' texts, without their buttons.
+pub fn notices(tab: BrowserTab) -> List<Text> {
+  tab.texts(css("[data-kind]")).map(text => text.replace(" ×", ""))
+}
 
 pub fn verdicts(tab: BrowserTab) -> List<Bool> {
   tab.texts(css("[role=tab] .status")).map(text => text.starts_with("Compatible"))
