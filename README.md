@@ -21,7 +21,8 @@ Chromium.
 5. Print a farm's sheet for the cab, download every pattern as CSV, or copy a link for the others.
 
 Your choices are kept in the browser. Undo takes back changes made since the page was loaded, or
-since another tab last changed them.
+since another tab last changed them. A tab that has slept through another's changes turns down its
+own next one, says so, and shows the newer plan.
 
 ## The rules that it keeps
 

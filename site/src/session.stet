@@ -1,6 +1,7 @@
 // The page's state: the members' choices, which the browser keeps, and the farm that's in view.
 import storage
 import extra/undo { History }
+import widgets/toasts
 import ./rules/coop { Coop, max_farms, plan_for }
 import ./rules/example { example_coop, new_farm }
 import ./rules/farm { Farm }
@@ -29,13 +30,31 @@ pub live can_undo = @history.can_undo()
 
 pub fn select_farm(index: Int) { @wanted_farm = index }
 
-pub fn change(make_change: fn(edit Coop)) {
+// A tab that was frozen, or in the back/forward cache, hasn't heard what the others have saved.
+pub fn catch_up() { @saved.read_again() }
+
+// A change that was meant for an older plan could fall on the wrong farm, so it's turned down.
+fn may_change() -> Bool {
+  shown = copy @choices
+  catch_up()
+  if @choices == shown { return true }
+  toasts.show(
+    "That wasn't done, since another tab had changed the plan. Try it again.",
+    kind: :warning,
+  )
+  false
+}
+
+// Returns false if the change was turned down.
+pub fn change(make_change: fn(edit Coop)) -> ignorable Bool {
+  if not may_change() { return false }
   var next = copy @choices
   make_change(edit next)
-  if next == @choices { return }
+  if next == @choices { return true }
   if @gesture != :under_way { @history.record(copy @choices) }
   if @gesture == :begun { @gesture = :under_way }
   @saved.set(next)
+  true
 }
 
 pub fn change_farm(make_change: fn(edit Farm)) {
@@ -51,6 +70,7 @@ pub fn continue_gesture() {
 pub fn end_gesture() { @gesture = :idle }
 
 pub fn undo_change() {
+  if not may_change() { return }
   end_gesture()
   var earlier = copy @choices
   if @history.undo(edit earlier) { @saved.set(earlier) }
@@ -64,13 +84,13 @@ fn forget_history() {
 pub fn add_farm() {
   count = @choices.farms.size
   if count >= max_farms { return }
-  change(it => it.farms.push(new_farm()))
-  select_farm(count)
+  if change(it => it.farms.push(new_farm())) { select_farm(count) }
 }
 
-pub fn remove_farm() {
+// Returns whether the farm was removed.
+pub fn remove_farm() -> Bool {
   index = @farm_index
-  if @choices.farms.size <= 1 { return }
-  change(it => { _ = it.farms.remove(index) })
+  if @choices.farms.size <= 1 { return false }
   select_farm(index)
+  change(it => { _ = it.farms.remove(index) })
 }

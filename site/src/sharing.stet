@@ -49,6 +49,7 @@ task open_link {
 }
 
 fn may_replace_with(shared: Coop) -> Bool {
+  session.catch_up()
   if session.choices == shared or session.is_example { return true }
   await dialog.confirm(
     "Open the shared plan?",

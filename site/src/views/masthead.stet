@@ -6,7 +6,7 @@ import ../sharing
 
 pub view Masthead() {
   fn reset() {
-    session.change(it => it = example_coop())
+    if not session.change(it => it = example_coop()) { return }
     session.select_farm(0)
     toasts.show("This is the example again. Undo brings back your own farms.")
   }

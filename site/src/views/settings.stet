@@ -85,8 +85,8 @@ view FarmName(name: Str) {
   }
 
   fn remove() {
-    toasts.show("{session.farm_name} is removed. Undo brings it back.")
-    session.remove_farm()
+    notice = "{session.farm_name} is removed. Undo brings it back."
+    if session.remove_farm() { toasts.show(notice) }
   }
 
   <div class="farm-name">
