@@ -1,5 +1,5 @@
 import json
-import test_tabs { BrowserTab, open_tab }
+import test_tabs { BrowserTab, open_blank_tab, open_tab }
 import ./views/helpers { choose_farm, enter, farm_names, notices, save_unheard }
 
 with test_tabs
@@ -97,4 +97,21 @@ test "changes that can't be saved still build on each other, and can be undone" 
   expect tab.is_visible("That makes 40 rows, 15 cm apart.")
   tab.press_in("Undo", "enter")
   expect tab.is_visible("That makes 48 rows, 12.5 cm apart.")
+}
+
+fn open_phone() -> BrowserTab {
+  tab = open_blank_tab()
+  tab.add_touch_screen()
+  tab.visit("/")
+  tab
+}
+
+// A finger moves a slider without taking the focus from the name.
+test "undoing a tap on a slider keeps the name that was typed just before" {
+  tab = open_phone()
+  tab.type("Farm's name", "L'Étang")
+  tab.tap("Sprayer working width slider")
+  expect tab.value("Sprayer working width") != "28"
+  tab.tap("Undo")
+  expect tab.value("Sprayer working width") == "28" and farm_names(tab)[0] == "L'Étang"
 }
