@@ -115,3 +115,29 @@ test "undoing a tap on a slider keeps the name that was typed just before" {
   tab.tap("Undo")
   expect tab.value("Sprayer working width") == "28" and farm_names(tab)[0] == "L'Étang"
 }
+
+fn saved_plan(tab: BrowserTab) -> Text { tab.stored(:local, "tramlines") else panic("none saved") }
+
+// A fired click is like one on a phone whose buttons don't take the focus.
+test "any change that interrupts typing or a drag is a step of its own" {
+  set_time_limit(120s)
+  is_typing = each(true, false)
+  tab = open_phone()
+  for target in ["Drill working width slider", "Row 1", "Reset", "Add a farm", "Remove this farm"] {
+    if is_typing {
+      tab.type("Farm's name", "Pré")
+    } else {
+      tab.point_at("Row spacing slider", 100.0, 8.0)
+      tab.pointer_down()
+    }
+
+    before = saved_plan(tab)
+    if target.ends_with("slider") { tab.tap(target) } else { tab.fire_event(target, "click") }
+    expect saved_plan(tab) != before
+    if not is_typing { tab.pointer_up() }
+    tab.press_in("Undo", "enter")
+    expect saved_plan(tab) == before
+    tab.press_in("Undo", "enter")
+    expect saved_plan(tab) == json.encode(example_coop()) and tab.is_disabled("Undo")
+  }
+}
