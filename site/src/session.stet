@@ -9,10 +9,10 @@ import ./rules/farm { Farm }
 var wanted_farm = 0
 var history = History<Coop>.new()
 
-// A gesture is a drag of a slider, or the typing of a name. It's under way once it changes
-// something.
-type Gesture = idle | begun | under_way
-var gesture = Gesture.idle
+// A gesture is a drag of a slider, or the typing of a name, and goes by the name of its control.
+// These are the ones that the latest change and the next one are part of.
+var latest_gesture: Text? = none
+var next_gesture: Text? = none
 
 // Undo mustn't take back what was done in another tab.
 live saved = storage.slot("tramlines", example_coop(), on.outside_change: forget_history())
@@ -47,12 +47,13 @@ fn may_change() -> Bool {
 
 // Returns false if the change was turned down.
 pub fn change(make_change: fn(edit Coop)) -> ignorable Bool {
+  gesture = @next_gesture.take()
   if not may_change() { return false }
   var next = copy @choices
   make_change(edit next)
   if next == @choices { return true }
-  if @gesture != :under_way { @history.record(copy @choices) }
-  if @gesture == :begun { @gesture = :under_way }
+  if gesture is none or gesture != @latest_gesture { @history.record(copy @choices) }
+  @latest_gesture = gesture
   @saved.set(next)
   true
 }
@@ -62,12 +63,11 @@ pub fn change_farm(make_change: fn(edit Farm)) {
   change(it => make_change(edit it.farms[index]))
 }
 
-// All the changes from here to `end_gesture` are one step to undo.
-pub fn continue_gesture() {
-  if @gesture == :idle { @gesture = :begun }
-}
+// Call this before each of a gesture's changes. They're one step to undo, until `end_gesture` or
+// any other change.
+pub fn continue_gesture(control: Str) { @next_gesture = control }
 
-pub fn end_gesture() { @gesture = :idle }
+pub fn end_gesture() { @latest_gesture = none }
 
 pub fn undo_change() {
   if not may_change() { return }

@@ -23,7 +23,7 @@ pub view MeasureField(
   }
 
   fn slide_to(slid: Int) {
-    session.continue_gesture()
+    session.continue_gesture(@name)
     on.set(slid)
   }
 

@@ -80,7 +80,7 @@ pub view FarmSettings(member: Farm) {
 
 view FarmName(name: Str) {
   fn rename(typed: Str) {
-    session.continue_gesture()
+    session.continue_gesture("Farm {session.farm_index}'s name")
     session.change_farm(it => it.name = typed.first_bytes(max_name_bytes))
   }
 
