@@ -1,6 +1,6 @@
 import test_tabs { css, open_tab }
 import ../measures { Measure }
-import ./helpers { bands, enter }
+import ./helpers { bands, choose_farm, enter, notices }
 
 with test_tabs
 
@@ -81,4 +81,12 @@ test "the rules take both ends of every field's range" {
       expect tab.value(label) == text
     }
   }
+}
+
+test "a bad entry is still reported if the member goes straight to another farm" {
+  tab = open_tab("/")
+  tab.type("Sprayer wheel spacing", "2,125")
+  choose_farm(tab, "Bois Joli")
+  expect notices(tab)
+    == ["Sprayer wheel spacing: “2,125” wasn't used. Enter 1.2 to 3.2 m, in steps of 0.01."]
 }
