@@ -90,3 +90,17 @@ test "a bad entry is still reported if the member goes straight to another farm"
   expect notices(tab)
     == ["Sprayer wheel spacing: “2,125” wasn't used. Enter 1.2 to 3.2 m, in steps of 0.01."]
 }
+
+test "a bad entry is reported whatever takes its field away" {
+  (label, next) = each(
+    ("Steering margin", "Add a farm"),
+    ("Spreader tire width", "Has a spreader"),
+    ("Shut-offs, at most", "Row 1"),
+  )
+
+  tab = open_tab("/")
+  tab.type(label, "9999")
+  tab.click(next)
+  expect tab.count(css(".measure .danger")) == 0
+  expect notices(tab).map(text => "{text.cut('.').0}") == ["{label}: “9999” wasn't used"]
+}
