@@ -1,3 +1,4 @@
+import widgets/toasts
 import ../measures { Measure }
 import ../session
 
@@ -10,15 +11,19 @@ pub view MeasureField(
   owner: Str = "",
   hint: Str = "",
 ) {
-  var refused: Text? = none
+  var refusal: Text? = none
   live name = if owner.is_empty() { "{label}" } else { "{owner} {label.lower_ascii()}" }
 
   fn enter(text: Str) {
     if measure.parse(text) is some(entered) {
-      @refused = none
+      @refusal = none
       on.set(entered)
     } else {
-      @refused = text
+      reason = refusal_of(measure, text)
+      @refusal = reason
+
+      // The click that ended the entry may take the field away, along with the line beneath it.
+      toasts.show("{@name}: {reason}", kind: :warning, duration: 10s)
     }
   }
 
@@ -30,7 +35,7 @@ pub view MeasureField(
   task forget_refusal {
     restart on amount
 
-    @refused = none
+    @refusal = none
   }
 
   <div class="measure">
@@ -40,7 +45,7 @@ pub view MeasureField(
         inputmode="decimal"
         autocomplete="off"
         aria-label={@name}
-        aria-invalid={if @refused is not none { "true" }}
+        aria-invalid={if @refusal is not none { "true" }}
         value={measure.show(amount)}
         on.change={enter(value)}
       />
@@ -59,13 +64,14 @@ pub view MeasureField(
       on.pointerup={session.end_gesture()}
       on.pointercancel={session.end_gesture()}
     />
-    if @refused is some(text) {
-      <small class="danger" role="alert">
-        if not text.is_blank() { "“{text}” wasn't used. " }
-        {measure.advice()}
-      </small>
+    if @refusal is some(reason) {
+      <small class="danger">{reason}</small>
     } else if not hint.is_empty() {
       <small class="muted">{hint}</small>
     }
   </div>
+}
+
+fn refusal_of(measure: Measure, text: Str) -> Text {
+  if text.is_blank() { measure.advice() } else { "“{text}” wasn't used. {measure.advice()}" }
 }
