@@ -2,7 +2,7 @@ import test_tabs { css, open_tab }
 import ../rules/coop { Coop }
 import ../rules/helpers as rule_helpers { farm_of }
 import ../rules/machines { Machine }
-import ./helpers { choose_farm, open_with, verdicts }
+import ./helpers { choose_farm, enter, open_with, verdicts }
 
 with test_tabs
 
@@ -67,4 +67,14 @@ test "a remedy that only changes which lanes a machine takes says so" {
   expect tab.texts(css(".remedy b"))[1] == "Lanes every 12 m, the spreader's width"
   tab.click(css(".remedy:nth-of-type(2)"))
   expect verdicts(tab) == [true] and tab.value("First pass") == "half"
+}
+
+test "new lanes that need a half pass say so, to a farm that has ruled one out" {
+  tab = open_tab("/")
+  enter(tab, "Drill working width", "3")
+  tab.type("First pass", "Always full width")
+  offered = tab.texts(css(".remedy:last-of-type b"))
+  tab.click(css(".remedy:last-of-type"))
+  expect tab.texts(css(".shutter")) == ["Use the half-width shutter for rows 13–24"]
+  expect offered == ["Lanes every 30 m, opening with a half pass"]
 }
