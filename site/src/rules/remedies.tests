@@ -2,6 +2,7 @@ import ./coop { Coop, plan_for }
 import ./example { example_coop }
 import ./farm { Spacing }
 import ./helpers { DrawnCoop }
+import ./model
 import ./sowing { Side }
 
 type HalfMeters = Int where 4 <= it <= 18
@@ -59,6 +60,21 @@ test "each distance between lanes that can work is offered, just once" (drawn: D
           }
         }
       }
+    }
+  }
+}
+
+// A half pass takes a shutter that the drill may lack, and starting from the other side is free.
+test "a farm's choice of first pass is overruled only if it works from neither side" (
+  drawn: DrawnCoop,
+) {
+  coop = drawn.coop()
+  drill = coop.drill()
+  for farm in coop.farms {
+    turned = Farm { ..copy farm, edge: farm.edge.opposite() }
+    for opening in Opening.all {
+      fitted = model.needs(turned, drill) + model.needs(Farm { ..copy farm, opening }, drill)
+      expect remedies(farm, drill, fitted)[0].opening == farm.opening
     }
   }
 }

@@ -1,6 +1,6 @@
 import test_tabs { css, open_tab }
 import ../rules/coop { Coop }
-import ../rules/helpers as rule_helpers { farm_of }
+import ../rules/helpers as rule_helpers { DrawnCoop, farm_of }
 import ../rules/machines { Machine }
 import ./helpers { choose_farm, enter, open_with, verdicts }
 
@@ -77,4 +77,24 @@ test "new lanes that need a half pass say so, to a farm that has ruled one out" 
   tab.click(css(".remedy:last-of-type"))
   expect tab.texts(css(".shutter")) == ["Use the half-width shutter for rows 13–24"]
   expect offered == ["Lanes every 30 m, opening with a half pass"]
+}
+
+test "a remedy's label names all that the driver would do differently" (drawn: DrawnCoop) {
+  coop = drawn.coop()
+  (drill, fitted) = (coop.drill(), coop.fitted_rows())
+  for farm in coop.farms {
+    for changed in remedies(farm, drill, fitted) {
+      (before, after) = (farm.layout(drill), changed.layout(drill))
+      label = what_changes(before, after, changed.spacing)
+      if (after.spacing, after.cycle) != (before.spacing, before.cycle) {
+        expect label.contains("Lanes every {words.meters(after.spacing)}")
+      }
+
+      if after.sowing.has_half_pass != before.sowing.has_half_pass {
+        expect label.contains(if after.sowing.has_half_pass { "half pass" } else { "full pass" })
+      }
+
+      if changed.edge != farm.edge { expect label.contains("edge on the {changed.edge.name}") }
+    }
+  }
 }
