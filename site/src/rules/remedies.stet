@@ -27,14 +27,15 @@ pub fn remedies(farm: Farm, drill: Drill, fitted: [Int]) -> List<Farm> {
   found
 }
 
-// Every way to work the field with the same machines. The farm's present choices come first.
+// Every way to work the field with the same machines. The farm's present choices come first, and
+// the other side comes before another first pass, which may take a shutter that the drill lacks.
 fn variations(farm: Farm) -> List<Farm> {
   claim every changed in result { has_the_same_machines(changed, farm) }
 
   var found = List<Farm>()
   for spacing in farm.spacings().sorted_by(it => it != farm.spacing_in_use()) {
-    for edge in [farm.edge, farm.edge.opposite()] {
-      for opening in Opening.all.sorted_by(it => it != farm.opening) {
+    for opening in Opening.all.sorted_by(it => it != farm.opening) {
+      for edge in [farm.edge, farm.edge.opposite()] {
         found.push(Farm { ..copy farm, spacing, opening, edge })
       }
     }

@@ -43,8 +43,14 @@ view Remedies(plan: Plan) {
   </div>
 }
 
-// New lanes bring a whole new pattern, so there the first pass goes without saying.
 fn what_changes(before: Layout, after: Layout, spacing: Spacing) -> Text {
+  pass = if after.sowing.has_half_pass { "a half pass" } else { "a full pass" }
+  opening = if after.sowing.has_half_pass == before.sowing.has_half_pass {
+    ""
+  } else {
+    ", opening with {pass}"
+  }
+
   from_edge = if after.sowing.edge == before.sowing.edge {
     ""
   } else {
@@ -52,15 +58,15 @@ fn what_changes(before: Layout, after: Layout, spacing: Spacing) -> Text {
   }
 
   if after.spacing != before.spacing {
-    return "Lanes every {words.meters(after.spacing)}{from_edge}"
+    return "Lanes every {words.meters(after.spacing)}{opening}{from_edge}"
   }
 
   // The lanes stay where they are, but a machine starts or stops skipping some.
   if after.cycle != before.cycle {
-    return "Lanes every {words.meters(after.spacing)}, {spacing.label}{from_edge}"
+    return "Lanes every {words.meters(after.spacing)}, {spacing.label}{opening}{from_edge}"
   }
 
-  "Open with a {if after.sowing.has_half_pass { "half" } else { "full" }} pass{from_edge}"
+  "Open with {pass}{from_edge}"
 }
 
 fn what_it_costs(routes: [Route]) -> Text {

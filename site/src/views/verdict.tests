@@ -10,7 +10,7 @@ test "each remedy says what it costs, and works" {
   tab = open_tab("/")
   choose_farm(tab, "La Chênaie")
   expect tab.texts(css(".remedy b"))
-    == ["Fit 14 more shut-offs", "Lanes every 20 m", "Lanes every 24 m"]
+    == ["Fit 14 more shut-offs", "Lanes every 20 m", "Lanes every 24 m, opening with a half pass"]
   expect tab.texts(css(".remedy small")) == [
     "24 in all",
     "sprayer overlaps 1 m, spreader overlaps 1 m",
