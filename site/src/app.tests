@@ -16,3 +16,10 @@ test "random use never breaks the page" {
   set_time_limit(120s)
   open_tab("/").run_random_steps(80)
 }
+
+test "a long name with no spaces doesn't widen the page on a phone" {
+  tab = open_tab("/")
+  tab.resize(360, 740)
+  tab.type("Farm's name", "EARL_DES_GRANDS_CHAMPS_DE_MONTMARTIN")
+  expect not tab.overflows_horizontally(css("html"))
+}
