@@ -19,6 +19,7 @@
   display: grid;
   gap: 0;
   width: auto;
+  max-width: 100%;
   padding: 5px 12px;
   border: 1px solid var(--input);
   border-radius: 8px;
