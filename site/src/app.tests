@@ -1,5 +1,5 @@
 import test_tabs { css, open_tab }
-import ./views/helpers { choose_farm }
+import ./views/helpers { choose_farm, enter }
 
 with test_tabs
 
@@ -22,4 +22,14 @@ test "a long name with no spaces doesn't widen the page on a phone" {
   tab.resize(360, 740)
   tab.type("Farm's name", "EARL_DES_GRANDS_CHAMPS_DE_MONTMARTIN")
   expect not tab.overflows_horizontally(css("html"))
+}
+
+test "the widest text that a member can type fits wherever it's shown" {
+  tab = open_tab("/")
+  tab.resize(each(360, 1000), 740)
+  tab.type("Farm's name", "W".repeat(40))
+  enter(tab, "Row spacing", "W".repeat(40))
+  expect not tab.overflows_horizontally(css("html, .sheet, .settings, [data-kind]"))
+  tab.set_printing(true)
+  expect not tab.overflows_horizontally(css(".pattern-sheet header"))
 }
