@@ -33,6 +33,9 @@ h1, h2, h3, p { margin: 0 }
 h1, h2 { font-family: var(--serif); letter-spacing: 0 }
 h2 { font-size: 1.25rem }
 
+/* Headings and toasts show what members type, which may have no spaces. */
+h2, [data-kind] { overflow-wrap: anywhere }
+
 .workbench {
   display: grid;
   grid-template-columns: 19rem minmax(0, 1fr);
