@@ -56,3 +56,11 @@ test "a compatible farm's tab still says if it has misses or overlaps" {
   expect tab.texts(css("[role=tab] .status"))
     == ["Compatible, overlaps", "Compatible", "Not compatible", "Compatible", "Compatible, misses"]
 }
+
+test "one machine's overlaps don't hide the other's misses" {
+  tab = open_tab("/")
+  enter(tab, "Sprayer working width", "30")
+  enter(tab, "Spreader working width", "24")
+  tab.type("Distance between lanes", "28 m, whole passes, rounded down")
+  expect tab.texts(css("[role=tab] .status"))[0] == "Compatible, misses"
+}

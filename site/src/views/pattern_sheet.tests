@@ -140,3 +140,10 @@ test "the sheet on the screen matches driving the field, with an odd drill that 
     "After pass 20, start again at pass 1. Both halves of the repeat close the same rows, so a control box can just count to 10.",
   ]
 }
+
+test "the sheet gives the distance between lanes, where that's neither machine's width" {
+  tab = open_tab("/")
+  choose_farm(tab, "La Chênaie")
+  tab.type("Distance between lanes", "20 m, whole passes, rounded down")
+  expect tab.has_text(css(".sizes"), "and lanes every 20 m. Sprayer: 21 m,")
+}
