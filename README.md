@@ -11,6 +11,30 @@ Chromium.
     stet prove
     stet release        # writes the site to site/dist
 
+## Questions for the owner
+
+The first four can change which drill is bought.
+
+1. **Does each shut-off switch by itself?** "Compatible" takes it that it does. The example's four
+   compatible farms close four different sets of rows, which a kit with one or two fixed groups
+   can't do. The alternative is to enter the kit's groups.
+2. **With an odd number of rows, may a half pass move the lanes by half a row?** They're measured
+   from the field's edge, which leaves them off the drill's center. So a 3 m drill of 25 rows needs
+   8 shut-offs for 18, 21 and 24 m sprayers on 300 mm tires 1.8 m apart. Moved by 6 cm, they'd need 4.
+3. **Should the comparison try other first passes?** Each farm keeps its own setting. A 3 m drill
+   suits 4 of the example's 5 farms that way, and all 5 if they choose "Always full width".
+4. **Is a wheel that fits between two rows in a lane?** It's taken to be. With rows 50 cm apart,
+   Grand Champ is compatible with no row closed, and has no tramline to steer by. The alternative is
+   to close at least one row for each wheel.
+5. **Is spreading past the edge acceptable?** Le Moulin's spreader takes lanes 1, 3, 5 and so on,
+   and reaches 6 m past the edge. That's said beneath the field, but not on the farm's tab or a
+   remedy. It can't start in lane 2 instead, since that's only wide enough for the sprayer's tires.
+   The alternative is to let a farm choose.
+6. **Should work be harder to lose?** Reset and removing a farm don't ask, and are final after a
+   reload. So is "Try", for shut-offs that were placed by hand. There's no Redo, a saved plan that
+   can't be read gives way to the example with no notice, and a browser that's killed may lose the
+   last minute. A copied link is the only backup.
+
 ## Using it
 
 1. Set the drill's width, its row spacing, and how many row shut-offs you'd pay for.
@@ -109,8 +133,9 @@ answers that the code gives: it isn't proved never to panic.
   round. Patterns are compared with ones worked out by hand. Patterns, sheets, the CSV, needs,
   lanes' marks and the comparison are also compared, on generated farms, with a slow model that
   drives the field and calls none of the rules (site/src/rules/model.tests).
-- That every distance between lanes that could work is suggested, and that "Fit more shut-offs"
-  works. Which drills are compared, their order, and "Longest repeat".
+- That every distance between lanes that could work is suggested, that a suggestion names all that
+  it changes, and that "Fit more shut-offs" makes the farm compatible. Which drills are compared,
+  their order, and "Longest repeat".
 - Misses and overlaps.
 - The last step to the screen: that each view is given the right farm and shows what it's given,
   and where things fall in the pictures. Also the printout, the fields, saving, Undo and links,
