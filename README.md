@@ -11,30 +11,6 @@ Chromium.
     stet prove
     stet release        # writes the site to site/dist
 
-## Questions for the owner
-
-The first four can change which drill is bought.
-
-1. **Does each shut-off switch by itself?** "Compatible" takes it that it does. The example's four
-   compatible farms close four different sets of rows, which a kit with one or two fixed groups
-   can't do. The alternative is to enter the kit's groups.
-2. **With an odd number of rows, may a half pass move the lanes by half a row?** They're measured
-   from the field's edge, which leaves them off the drill's center. So a 3 m drill of 25 rows needs
-   8 shut-offs for 18, 21 and 24 m sprayers on 300 mm tires 1.8 m apart. Moved by 6 cm, they'd need 4.
-3. **Should the comparison try other first passes?** Each farm keeps its own setting. A 3 m drill
-   suits 4 of the example's 5 farms that way, and all 5 if they choose "Always full width".
-4. **Is a wheel that fits between two rows in a lane?** It's taken to be. With rows 50 cm apart,
-   Grand Champ is compatible with no row closed, and has no tramline to steer by. The alternative is
-   to close at least one row for each wheel.
-5. **Is spreading past the edge acceptable?** Le Moulin's spreader takes lanes 1, 3, 5 and so on,
-   and reaches 6 m past the edge. That's said beneath the field, but not on the farm's tab or a
-   remedy. It can't start in lane 2 instead, since that's only wide enough for the sprayer's tires.
-   The alternative is to let a farm choose.
-6. **Should work be harder to lose?** Reset and removing a farm don't ask, and are final after a
-   reload. So is "Try", for shut-offs that were placed by hand. There's no Redo, a saved plan that
-   can't be read gives way to the example with no notice, and a browser that's killed may lose the
-   last minute. A copied link is the only backup.
-
 ## Using it
 
 1. Set the drill's width, its row spacing, and how many row shut-offs you'd pay for.
@@ -48,24 +24,45 @@ Your choices are kept in the browser. Undo takes back changes made since the pag
 since another tab last changed them. A tab that has slept through another's changes turns down its
 own next one, says so, and shows the newer plan.
 
+Reset asks first, and so does either button of the comparison while the shut-offs are placed by
+hand. Declining changes nothing. Nor does agreeing, if another tab has changed the plan meanwhile.
+Removing a farm doesn't ask, and there's no Redo. A saved plan that can't be read gives way to the
+example, with a notice. A browser that's killed may lose the last minute, and a copied link is the
+only backup.
+
 ## The rules that it keeps
 
 - **The pattern lists exactly which rows close on each pass, allowing for the drill turning around
   at each end.** Rows are numbered from the driver's left. A row closes if it has a shut-off and is
-  under a tire or inside the steering margin beside it, the very edge included. Nothing is rounded.
+  under a tire or inside the steering margin beside it, the very edge included. Only distances
+  that are shown get rounded, to the nearest millimeter.
 - **A farm is called compatible only when every wheel runs in an unsown lane throughout the full
   repeat.** That ends when the lanes, both machines and the drill's direction have all come round.
 
 The brief left these open, and this is how they're decided.
 
-- Every farm uses the same shut-offs, and each one is taken to switch by itself. Check that with
+- Every farm uses the same shut-offs, and for now each one switches by itself. Check that with
   the dealer, since many kits switch their rows in groups. The page places them to suit the most
   farms. A tie goes to the fewest shut-offs, and then to the farms listed first.
 - A farm may open with one half-width pass, which isn't part of the repeat. That takes a half-width
   shutter, which isn't counted as a shut-off. Without one, choose "Always full width".
+- The first lane is half a lane spacing from the starting edge. After a half pass on a drill with an
+  odd number of rows, every lane lies exactly half a row spacing nearer that edge, even where that
+  takes more shut-offs. "Automatic" chooses the first pass by where the lanes lie before that move.
 - A farm's two machines share its lanes. Those are spaced for one of them, or to whole drill
   passes, and the other skips as many as bring it nearest to its own width.
-- "Compatible" is only about wheels. Misses and overlaps are reported beside it.
+- "Compatible" is only about wheels. A compatible farm's tab adds "misses" or else "overlaps", and
+  each of these two warnings that applies:
+  - "unmarked lanes", if there's a lane for which no row closes, since both wheels fit between rows.
+    The driver has nothing to steer by there, which the verdict explains, on paper too.
+  - "past the edge", if either machine's first trip reaches more than 0.5 m past the edge.
+- A remedy is offered however much it misses, since it gives the cost. One that leaves a machine more
+  than 0.5 m past the edge names the machine and the distance, "Fit more shut-offs" included.
+- Where a drill would suit more farms, within the same limit on shut-offs, if every farm on
+  "Automatic" changed to "Always full width", its line in the comparison also gives that count. Its
+  button does what "Try" does and makes that change, as one step to undo. A farm on "Always half
+  width" stays so. The comparison warns that lanes may then lie on the join of two passes.
+- Each count in the comparison is what pressing its button gives.
 - The field is flat, with one straight edge, and the headlands aren't planned. A machine has one
   tire width and wheel spacing, so enter the widest tire. Coverage ends sharply at its working width.
 - The drill gets the whole number of rows nearest to the spacing asked for. Drills are 2 to 12 m and
