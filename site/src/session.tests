@@ -1,5 +1,5 @@
 import json
-import test_tabs { BrowserTab, open_blank_tab, open_tab }
+import test_tabs { BrowserTab, css, open_blank_tab, open_tab }
 import ./views/helpers { choose_farm, enter, farm_names, notices, save_unheard }
 
 with test_tabs
@@ -140,4 +140,23 @@ test "any change that interrupts typing or a drag is a step of its own" {
     tab.press_in("Undo", "enter")
     expect saved_plan(tab) == json.encode(example_coop()) and tab.is_disabled("Undo")
   }
+}
+
+// Leaves behind both things that belong to the farm in view and aren't saved.
+fn choose_lane_and_be_refused(tab: BrowserTab, lane: Int) {
+  tab.click(css(".lane-sheet nav button", text: "{lane}"))
+  enter(tab, "Sprayer wheel spacing", "2,125")
+  expect lane_and_refusals(tab) == ("Lane {lane}", 1)
+}
+
+fn lane_and_refusals(tab: BrowserTab) -> (Text, Int) {
+  (tab.texts(css(".lane-sheet h2"))[0].cut_text(" up close").0, tab.count(css(".measure .danger")))
+}
+
+test "a removed farm's lane and refusal don't pass to the next" {
+  tab = open_tab("/")
+  choose_farm(tab, "La Chênaie")
+  choose_lane_and_be_refused(tab, 8)
+  tab.click("Remove this farm")
+  expect tab.value("Farm's name") == "Le Moulin" and lane_and_refusals(tab) == ("Lane 1", 0)
 }
