@@ -1,6 +1,6 @@
 import json
 import test_tabs { BrowserTab, css, open_blank_tab, open_tab }
-import ./views/helpers { choose_farm, enter, farm_names, notices, save_unheard }
+import ./views/helpers { choose_farm, enter, farm_names, notices, open_with, save_unheard }
 
 with test_tabs
 
@@ -159,4 +159,45 @@ test "a removed farm's lane and refusal don't pass to the next" {
   choose_lane_and_be_refused(tab, 8)
   tab.click("Remove this farm")
   expect tab.value("Farm's name") == "Le Moulin" and lane_and_refusals(tab) == ("Lane 1", 0)
+}
+
+test "a farm starts clean however it takes the place of the one in view" {
+  set_time_limit(120s)
+  (tab, other) = (open_tab("/"), open_tab("/"))
+  reversed = Coop { ..example_coop(), farms: example_coop().farms.reversed() }
+  link: Href = "/#plan={json.encode(reversed)}"
+  for way in ["Remove this farm", "Undo", "link", "Undo", "other tab", "Reset", "Undo", "asleep"] {
+    choose_lane_and_be_refused(tab, 2)
+    before = tab.value("Farm's name")
+    match way {
+      "link" => tab.visit("{link}")
+      "other tab" => other.click("Remove this farm")
+      "asleep" => {
+        save_unheard(tab, reversed)
+        tab.press_in("Row 1", "enter")
+      }
+      else => tab.press_in(way, "enter")
+    }
+
+    expect tab.value("Farm's name") != before and lane_and_refusals(tab) == ("Lane 1", 0)
+  }
+}
+
+test "so does one that's just like the farm that was removed" {
+  tab = open_with(Coop { ..example_coop(), farms: [new_farm(), new_farm(), new_farm()] })
+  choose_lane_and_be_refused(tab, 2)
+  tab.press_in("Remove this farm", "enter")
+  expect lane_and_refusals(tab) == ("Lane 1", 0) and tab.is_focused("Remove this farm")
+}
+
+test "a farm that stays in view keeps its lane and its refusal" {
+  (tab, other) = (open_tab("/"), open_tab("/"))
+  choose_lane_and_be_refused(tab, 2)
+  tab.type("Farm's name", "Pré")
+  tab.click("Undo")
+  enter(tab, "Sprayer tire width", "320")
+  enter(other, "Sprayer tire width", "310")
+  other.type("Farm's name", "Pré")
+  other.click("Add a farm")
+  expect farm_names(tab).size == 6 and lane_and_refusals(tab) == ("Lane 2", 1)
 }
