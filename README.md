@@ -24,6 +24,8 @@ Your choices are kept in the browser. Undo takes back changes made since the pag
 since another tab last changed them. A tab that has slept through another's changes turns down its
 own next one, says so, and shows the newer plan.
 
+A farm that takes the place of the one in view starts clean, without its chosen lane or refusals.
+
 Reset asks first, and so does either button of the comparison while the shut-offs are placed by
 hand. Declining changes nothing. Nor does agreeing, if another tab has changed the plan meanwhile.
 Removing a farm doesn't ask, and there's no Redo. A saved plan that can't be read gives way to the

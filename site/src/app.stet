@@ -22,12 +22,12 @@ view Page() {
   <main class="workbench">
     <div class="controls">
       <DrillSettings/>
-      <FarmSettings key={session.farm_index} member={session.plan.farm}/>
+      <FarmSettings key={session.farm_key} member={session.plan.farm}/>
     </div>
     <div class="results">
       <FarmTabs/>
       <tabs.Panel id="farms" class="farm-panel">
-        <FieldSheets key={session.farm_index} plan={session.plan}/>
+        <FieldSheets key={session.farm_key} plan={session.plan}/>
         <PatternSheet plan={session.plan} name={session.farm_name}/>
       </tabs.Panel>
       <ShutOffMap/>

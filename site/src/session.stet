@@ -14,8 +14,7 @@ var history = History<Coop>.new()
 var latest_gesture: Text? = none
 var next_gesture: Text? = none
 
-// Undo mustn't take back what was done in another tab.
-live saved = storage.slot("tramlines", example_coop(), on.outside_change: forget_history())
+live saved = storage.slot("tramlines", example_coop(), on.outside_change: follow_other_tab())
 
 pub live choices = @saved.value
 pub live drill = @choices.drill()
@@ -27,6 +26,13 @@ pub live plan = @plans[@farm_index]
 pub live farm_name = @choices.name_of(@farm_index)
 pub live is_example = @choices == example_coop()
 pub live can_undo = @history.can_undo()
+
+// The plan as of the last change, and how often a change has put another farm in view.
+var last_choices = copy @choices
+var newcomers = 0
+
+// A view that keeps something about the farm in view has this key, so that the next starts clean.
+pub live farm_key = "{@farm_index} {@newcomers}"
 
 pub fn select_farm(index: Int) { @wanted_farm = index }
 
@@ -54,7 +60,7 @@ pub fn change(make_change: fn(edit Coop)) -> ignorable Bool {
   if next == @choices { return true }
   if gesture is none or gesture != @latest_gesture { @history.record(copy @choices) }
   @latest_gesture = gesture
-  @saved.set(next)
+  save(next)
   true
 }
 
@@ -73,12 +79,25 @@ pub fn undo_change() {
   if not may_change() { return }
   end_gesture()
   var earlier = copy @choices
-  if @history.undo(edit earlier) { @saved.set(earlier) }
+  if @history.undo(edit earlier) { save(earlier) }
 }
 
-fn forget_history() {
+fn save(next: Coop) {
+  @saved.set(next)
+  note_change()
+}
+
+fn note_change() {
+  if not @choices.has_same_farm_at(@farm_index, @last_choices) { @newcomers += 1 }
+  @last_choices = copy @choices
+}
+
+fn follow_other_tab() {
+  // Undo mustn't take back what was done there.
   end_gesture()
   @history.clear()
+
+  note_change()
 }
 
 pub fn add_farm() {

@@ -1,5 +1,5 @@
 import json
-import test_tabs { BrowserTab, css, open_blank_tab, open_tab }
+import test_tabs { BrowserTab, css, open_blank_tab, open_tab, role }
 import ./views/helpers { choose_farm, enter, farm_names, notices, open_with, save_unheard }
 
 with test_tabs
@@ -144,7 +144,7 @@ test "any change that interrupts typing or a drag is a step of its own" {
 
 // Leaves behind both things that belong to the farm in view and aren't saved.
 fn choose_lane_and_be_refused(tab: BrowserTab, lane: Int) {
-  tab.click(css(".lane-sheet nav button", text: "{lane}"))
+  tab.press_in(css(".lane-sheet nav button", text: "{lane}"), "enter")
   enter(tab, "Sprayer wheel spacing", "2,125")
   expect lane_and_refusals(tab) == ("Lane {lane}", 1)
 }
@@ -187,7 +187,8 @@ test "so does one that's just like the farm that was removed" {
   tab = open_with(Coop { ..example_coop(), farms: [new_farm(), new_farm(), new_farm()] })
   choose_lane_and_be_refused(tab, 2)
   tab.press_in("Remove this farm", "enter")
-  expect lane_and_refusals(tab) == ("Lane 1", 0) and tab.is_focused("Remove this farm")
+  expect lane_and_refusals(tab) == ("Lane 1", 0)
+  expect tab.is_focused(role(:button, "Remove this farm"))
 }
 
 test "a farm that stays in view keeps its lane and its refusal" {

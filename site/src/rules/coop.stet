@@ -37,6 +37,20 @@ pub fn Coop.name_of(self, index: Int) -> Text {
   "Farm {index + 1}"
 }
 
+// Whether a position holds the same farm as it did in an earlier plan. Farms have no ids, and Undo,
+// a link or another tab hands over a whole plan, so this goes by what has changed.
+pub fn Coop.has_same_farm_at(self, index: Int, earlier: Coop) -> Bool {
+  (some(was), some(now)) = (earlier.farms.get(index), @farms.get(index)) else return false
+  if @farms.size != earlier.farms.size {
+    // Counting tells a farm from a twin that has moved into its place.
+    return now == was and @farms.count(it => it == was) == earlier.farms.count(it => it == was)
+  }
+
+  var renamed = copy earlier
+  renamed.farms[index].name = now.name
+  now.name == was.name or self == renamed
+}
+
 // The rows that each farm needs a shut-off on.
 pub fn Coop.needs(self) -> List<List<Int>> {
   claim result.size == @farms.size

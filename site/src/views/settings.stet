@@ -86,7 +86,9 @@ view FarmName(name: Str) {
 
   fn remove() {
     notice = "{session.farm_name} is removed. Undo brings it back."
-    if session.remove_farm() { toasts.show(notice) }
+    if not session.remove_farm() { return }
+    toasts.show(notice)
+    Window.focus("remove-farm")
   }
 
   <div class="farm-name">
@@ -101,6 +103,7 @@ view FarmName(name: Str) {
       on.blur={session.end_gesture()}
     />
     <button
+      id="remove-farm"
       class="ghost icon"
       aria-label="Remove this farm"
       data-tip="Remove this farm"
