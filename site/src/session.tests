@@ -202,3 +202,15 @@ test "a farm that stays in view keeps its lane and its refusal" {
   other.click("Add a farm")
   expect farm_names(tab).size == 6 and lane_and_refusals(tab) == ("Lane 2", 1)
 }
+
+fn farm_notice(name: Str) -> Text {
+  "Another tab changed the number of farms. {name} is now in view. OK"
+}
+
+test "a notice names the farm that comes into view when another tab removes an earlier one" {
+  (tab, other) = (open_tab("/"), open_tab("/"))
+  choose_farm(tab, "La Chênaie")
+  other.click("Remove this farm")
+  expect tab.value("Farm's name") == "Le Moulin" and notices(tab) == [farm_notice("Le Moulin")]
+  expect notices(other) == ["Les Tilleuls is removed. Undo brings it back."]
+}
