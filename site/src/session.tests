@@ -1,5 +1,5 @@
 import json
-import test_tabs { BrowserTab, css, open_blank_tab, open_tab, role }
+import test_tabs { BrowserTab, css, open_blank_tab, open_tab, role, wait }
 import ./views/helpers { choose_farm, enter, farm_names, notices, open_with, save_unheard }
 
 with test_tabs
@@ -213,4 +213,40 @@ test "a notice names the farm that comes into view when another tab removes an e
   other.click("Remove this farm")
   expect tab.value("Farm's name") == "Le Moulin" and notices(tab) == [farm_notice("Le Moulin")]
   expect notices(other) == ["Les Tilleuls is removed. Undo brings it back."]
+}
+
+// The member is in the other tab meanwhile, for any length of time and any number of changes.
+test "one notice of the farm in view waits for the member, just when the number has changed" {
+  set_time_limit(120s)
+  is_heard = each(true, false)
+  tab = open_tab("/")
+  choose_farm(tab, "Le Moulin")
+  absences: List<List<Int>> = [[5], [4], [4], [3, 2], [1], [5], [4, 4]]
+  for counts in absences {
+    has_changed = counts.last() != farm_names(tab).size
+    tab.hide()
+    for i, count in counts {
+      farms = List.filled_by(count, at => Farm { ..new_farm(), name: "Pré {count}.{i}.{at}" })
+      newer = Coop { ..example_coop(), farms }
+      tab.store(:local, "tramlines", json.encode(newer), is_heard: is_heard)
+    }
+
+    wait(1m)
+    tab.show()
+    if not is_heard { tab.press_in("Row 1", "enter") }
+    told = notices(tab).filter(text => text.contains("in view"))
+    expect told == if has_changed { [farm_notice(tab.value("Farm's name"))] } else { [] }
+    if has_changed { tab.press_in("OK", "enter") }
+  }
+}
+
+test "that notice goes once the member chooses a farm or changes the plan" {
+  (tab, other) = (open_tab("/"), open_tab("/"))
+  for target in [css("[role=tab] strong", text: "Bois Joli"), "Has a spreader"] {
+    other.click("Add a farm")
+    expect notices(tab) == [farm_notice(tab.value("Farm's name"))]
+    tab.click(target)
+    wait(1s)
+    expect notices(tab) == []
+  }
 }
