@@ -25,6 +25,8 @@ since another tab last changed them. A tab that has slept through another's chan
 own next one, says so, and shows the newer plan.
 
 A farm that takes the place of the one in view starts clean, without its chosen lane or refusals.
+Whenever another tab has changed the number of farms, a notice names the farm now in view. It stays
+until you dismiss it, choose a farm or change the plan.
 
 Reset asks first, and so does either button of the comparison while the shut-offs are placed by
 hand. Declining changes nothing. Nor does agreeing, if another tab has changed the plan meanwhile.

@@ -34,7 +34,23 @@ var newcomers = 0
 // A view that keeps something about the farm in view has this key, so that the next starts clean.
 pub live farm_key = "{@farm_index} {@newcomers}"
 
-pub fn select_farm(index: Int) { @wanted_farm = index }
+// Whether another tab has changed the number of farms since the member last did something here.
+var has_count_changed = false
+
+// They're probably in that other tab, so the notice waits for them, and is kept up to date.
+task name_farm_in_view {
+  run while @has_count_changed
+  restart on @farm_name
+
+  notice = "Another tab changed the number of farms. {@farm_name} is now in view."
+  _ = await toasts.show_with_button(notice, "OK", kind: :warning, duration: 0s)
+  @has_count_changed = false
+}
+
+pub fn select_farm(index: Int) {
+  @wanted_farm = index
+  @has_count_changed = false
+}
 
 // A tab that was frozen, or in the back/forward cache, hasn't heard what the others have saved.
 pub fn catch_up() { @saved.read_again() }
@@ -84,6 +100,7 @@ pub fn undo_change() {
 
 fn save(next: Coop) {
   @saved.set(next)
+  @has_count_changed = false
   note_change()
 }
 
@@ -97,6 +114,7 @@ fn follow_other_tab() {
   end_gesture()
   @history.clear()
 
+  if @choices.farms.size != @last_choices.farms.size { @has_count_changed = true }
   note_change()
 }
 

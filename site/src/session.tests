@@ -85,7 +85,10 @@ test "whatever a sleeping tab does next, it shows the newer plan and saves nothi
   tab.click(each("Undo", "Reset", "Add a farm", "Remove this farm", "Has a spreader", "Row 1"))
   expect tab.stored(:local, "tramlines") == json.encode(newer)
   expect farm_names(tab) == ["L'Étang"] and tab.is_disabled("Undo")
-  expect notices(tab) == ["That wasn't done, since another tab had changed the plan. Try it again."]
+  expect notices(tab) == [
+    farm_notice("L'Étang"),
+    "That wasn't done, since another tab had changed the plan. Try it again.",
+  ]
 }
 
 test "changes that can't be saved still build on each other, and can be undone" {

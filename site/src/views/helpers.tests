@@ -35,9 +35,9 @@ pub fn choose_farm(tab: BrowserTab, name: Str) { tab.click(css("[role=tab] stron
 
 pub fn farm_names(tab: BrowserTab) -> List<Text> { tab.texts(css("[role=tab] strong")) }
 
-// The toasts' texts, without their buttons.
+// The toasts' texts, newest first, without the × or the hint for a keyboard.
 pub fn notices(tab: BrowserTab) -> List<Text> {
-  tab.texts(css("[data-kind]")).map(text => text.replace(" ×", ""))
+  tab.texts(css("[data-kind]")).map(text => text.replace(" ×", "").replace(" F8", ""))
 }
 
 pub fn verdicts(tab: BrowserTab) -> List<Bool> {
