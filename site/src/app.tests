@@ -33,3 +33,11 @@ test "the widest text that a member can type fits wherever it's shown" {
   tab.set_printing(true)
   expect not tab.overflows_horizontally(css(".pattern-sheet header"))
 }
+
+test "names that begin alike aren't cut to the same text" {
+  tab = open_tab("/")
+  tab.type("Farm's name", "GAEC de la Grande Vallée")
+  choose_farm(tab, "Bois Joli")
+  tab.type("Farm's name", "GAEC de la Grande Borne")
+  expect not tab.overflows_horizontally(css(each("[role=tab] strong", ".who")))
+}
