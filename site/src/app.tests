@@ -1,5 +1,7 @@
 import test_tabs { css, open_tab }
-import ./views/helpers { choose_farm, enter }
+import ./rules/example { example_coop }
+import ./rules/farm { max_name_bytes }
+import ./views/helpers { choose_farm, enter, open_with }
 
 with test_tabs
 
@@ -40,4 +42,24 @@ test "names that begin alike aren't cut to the same text" {
   choose_farm(tab, "Bois Joli")
   tab.type("Farm's name", "GAEC de la Grande Borne")
   expect not tab.overflows_horizontally(css(each("[role=tab] strong", ".who")))
+}
+
+test "every name shows whole, inside its own tab and its own line of the map" {
+  var choices = example_coop()
+  choices.farms[0].name = "W".repeat(max_name_bytes)
+  choices.farms[1].name = "Pré du Bas".repeat(14)
+  tab = open_with(choices)
+  for width in [360, 1000, 1600] {
+    tab.resize(width, 740)
+    for (holder, name) in [("[role=tab]", "strong"), (".needs", ".who")] {
+      names = css("{holder} {name}")
+      expect tab.texts(names) == choices.farms.map(farm => "{farm.name}")
+      expect not tab.overflows_horizontally(names)
+      outer = tab.bounding_boxes(css(holder))
+      for i, box in tab.bounding_boxes(names) {
+        expect box.x + box.width <= outer[i].x + outer[i].width
+        expect box.y + box.height <= outer[i].y + outer[i].height
+      }
+    }
+  }
 }
