@@ -26,7 +26,7 @@
 
 .farm-tabs :global([aria-selected="true"]) { border-color: var(--primary); box-shadow: 0 0 0 2px var(--primary) }
 
-strong { max-width: 100%; overflow: hidden; text-overflow: ellipsis; white-space: nowrap }
+strong { max-width: 100%; overflow-wrap: anywhere; text-align: start; white-space: normal }
 small { color: var(--muted-foreground); font-weight: 400 }
 .status { color: var(--good); font-size: 0.8125rem; font-weight: 600; text-align: start; white-space: normal }
 .status.danger { color: var(--bad) }

@@ -7,11 +7,10 @@
   left: 0;
   flex: none;
   width: 7.5rem;
-  overflow: hidden;
+  padding: 0.3125rem 6px 0.3125rem 0;
   background: var(--card);
-  line-height: 1.75rem;
-  text-overflow: ellipsis;
-  white-space: nowrap;
+  line-height: 1.125rem;
+  overflow-wrap: anywhere;
 }
 
 .outlet, .need { display: grid; flex: 1 0 0; place-items: center; min-width: 1.25rem; margin-inline: 1px }
