@@ -8,7 +8,10 @@ pub fn decimal(value: Int, unit: Int) -> Text {
   if part % 10 == 0 { "{whole}.{part / 10}" } else { "{whole}.{part.zero_pad(2)}" }
 }
 
-pub fn meters(millimeters: Int) -> Text { "{decimal(millimeters, 1000)} m" }
+pub fn meters(millimeters: Int) -> Text {
+  if millimeters % 10 == 0 { return "{decimal(millimeters, 1000)} m" }
+  "{millimeters / 1000}.{(millimeters % 1000).zero_pad(3)} m"
+}
 
 pub fn pass_name(pass: Int) -> Text {
   if pass == 0 { "½" } else { "{pass}" }
@@ -106,6 +109,7 @@ pub fn rows(numbers: [Int]) -> Text {
 }
 
 expect [meters(24_000), meters(4500), meters(1050), meters(0)] == ["24 m", "4.5 m", "1.05 m", "0 m"]
+expect [meters(11_939), meters(61), meters(6005)] == ["11.939 m", "0.061 m", "6.005 m"]
 expect decimal(3000, 180) == "16.67"
 expect rows([1, 2, 3, 7, 9, 10]) == "rows 1–3, 7, 9–10" and rows([4]) == "row 4"
 expect spelled_out([8, 9, 10]) == "8, 9, 10" and spelled_out([]) == ""

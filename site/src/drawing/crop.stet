@@ -2,7 +2,7 @@
 // they show what the listed pattern does, and not a second opinion of it.
 import ../rules/coop { Plan }
 import ../rules/farm { Layout }
-import ../rules/lanes { axle_hits, ever_hits }
+import ../rules/lanes { axle_hits, ever_hits, lane_at, lane_shift }
 import ../rules/machines { max_margin, max_tire, max_wheel_spacing }
 import ../rules/repeat { every_pass_is_a_copy, is_under_a_wheel, only_the_nearest_lane_hits }
 
@@ -28,7 +28,7 @@ pub fn lines_between(plan: Plan, from: Int, to: Int) -> List<Line> {
 }
 
 pub spec fn is_hit(layout: Layout, line: Int) -> Bool {
-  any route in layout.routes { ever_hits(layout.sowing.drill, route, line) }
+  any route in layout.routes { ever_hits(layout.sowing, route, line) }
 }
 
 pub spec fn Line.is_true_to(self, plan: Plan) -> Bool {
@@ -60,7 +60,9 @@ fn line_at(plan: Plan, number: Int) -> Line {
 // Half of the widest axle, with its tire and margin, and a little to spare.
 pub const lane_reach = ((max_wheel_spacing + max_tire).ceil_div(2) + max_margin).round_up(50)
 
-pub fn lane_middle(plan: Plan, lane: Int) -> Int { (2 * lane + 1) * plan.layout.spacing / 2 }
+pub fn lane_middle(plan: Plan, lane: Int) -> Int {
+  lanes.lane_middle(plan.layout.sowing, plan.layout.spacing, lane)
+}
 
 // Distances are multiplied by 2 × rows here, as they are in `wheel_hits`.
 pub fn lines_around(plan: Plan, lane: Int) -> List<Line> {
@@ -76,7 +78,8 @@ pub fn lines_around(plan: Plan, lane: Int) -> List<Line> {
   }
 
   drill = plan.layout.sowing.drill
-  (middle, reach) = ((2 * lane + 1) * plan.layout.spacing * drill.rows, 2 * lane_reach * drill.rows)
+  middle = lanes.exact_middle(plan.layout.sowing, plan.layout.spacing, lane)
+  reach = 2 * lane_reach * drill.rows
   first = (middle - reach + drill.width - 1) / (2 * drill.width)
   end = (middle + reach + drill.width) / (2 * drill.width)
   prove every number: Int {
@@ -90,13 +93,13 @@ pub fn lines_around(plan: Plan, lane: Int) -> List<Line> {
 
 pub spec fn is_near(layout: Layout, lane: Int, line: Int) -> Bool {
   drill = layout.sowing.drill
-  ((2 * line + 1) * drill.width - (2 * lane + 1) * layout.spacing * drill.rows).abs()
+  ((2 * line + 1) * drill.width - lane_at(layout.sowing, layout.spacing, lane)).abs()
     <= 2 * lane_reach * drill.rows
 }
 
 pub spec fn is_hit_from(layout: Layout, lane: Int, line: Int) -> Bool {
   any route in layout.routes {
-    route.takes(lane) and axle_hits(layout.sowing.drill, route, lane, line)
+    route.takes(lane) and axle_hits(layout.sowing, route, lane, line)
   }
 }
 

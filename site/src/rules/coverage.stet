@@ -1,5 +1,7 @@
-// Where a machine that keeps to its lanes misses ground, or treats it twice.
-import ./lanes { Route }
+// Where a machine that keeps to its lanes misses ground, or treats it twice. Distances are
+// for showing, so they're to the nearest millimeter.
+import ./lanes { Route, lane_middle }
+import ./sowing { Sowing }
 
 pub type Fault = miss | overlap
 
@@ -9,15 +11,17 @@ pub data Seam { fault: Fault, from: Int, to: Int }
 pub fn between_trips(route: Route) -> Int { route.stride * route.spacing }
 
 // Where the machine drives on each trip up or down the field, counting from 0.
-pub fn trip_middle(route: Route, trip: Int) -> Int {
-  (2 * route.first_lane() + 1) * route.spacing / 2 + trip * between_trips(route)
+pub fn trip_middle(sowing: Sowing, route: Route, trip: Int) -> Int {
+  lane_middle(sowing, route.spacing, route.first_lane() + trip * route.stride)
 }
 
 // How much one trip overlaps the next. It's negative for a miss.
 pub fn overlap(route: Route) -> Int { route.machine.width - between_trips(route) }
 
 // How far the first trip reaches past the field's edge. It's negative if it falls short.
-pub fn overhang(route: Route) -> Int { route.machine.width / 2 - trip_middle(route, 0) }
+pub fn overhang(sowing: Sowing, route: Route) -> Int {
+  route.machine.width / 2 - trip_middle(sowing, route, 0)
+}
 
 // The trips whose work, or whose seam with the next trip, may show between two distances.
 pub fn trips_near(route: Route, from: Int, to: Int) -> List<Int> {
@@ -26,15 +30,15 @@ pub fn trips_near(route: Route, from: Int, to: Int) -> List<Int> {
 }
 
 // The misses and overlaps between two distances from the edge, cut off at those.
-pub fn seams(route: Route, from: Int, to: Int) -> List<Seam> {
-  at_edge = Seam { fault: :miss, from: 0, to: -overhang(route) }
-  found = [at_edge] + trips_near(route, from, to).map(trip => seam_after(route, trip))
+pub fn seams(sowing: Sowing, route: Route, from: Int, to: Int) -> List<Seam> {
+  at_edge = Seam { fault: :miss, from: 0, to: -overhang(sowing, route) }
+  found = [at_edge] + trips_near(route, from, to).map(trip => seam_after(sowing, route, trip))
   cut = found.map(seam => Seam { ..seam, from: max(seam.from, from), to: min(seam.to, to) })
   cut.filter(seam => seam.from < seam.to)
 }
 
-fn seam_after(route: Route, trip: Int) -> Seam {
-  end = trip_middle(route, trip) + route.machine.width / 2
+fn seam_after(sowing: Sowing, route: Route, trip: Int) -> Seam {
+  end = trip_middle(sowing, route, trip) + route.machine.width / 2
   next_start = end - overlap(route)
   if next_start < end {
     Seam { fault: :overlap, from: next_start, to: end }

@@ -1,6 +1,8 @@
 import ./coop { Coop }
 import ./farm { Farm, Opening, Spacing }
-import ./machines { Drill, Machine, Margin, RowSpacing, TireWidth, WheelSpacing, WorkingWidth }
+import ./machines {
+  Drill, DrillWidth, Machine, Margin, RowSpacing, TireWidth, WheelSpacing, WorkingWidth,
+}
 import ./sowing { Side }
 
 pub const drill_3m = Drill { width: 3000, rows: 24 }
@@ -17,6 +19,10 @@ pub fn farm_of(sprayer: WorkingWidth, spreader: WorkingWidth? = none) -> Farm {
     spreader: machine_of(spreader else sprayer),
     has_spreader: spreader is not none,
   }
+}
+
+pub fn coop_of(drill_width: DrillWidth, row_spacing: RowSpacing, farms: [Farm]) -> Coop {
+  Coop { drill_width, row_spacing, shut_offs: :up_to(12), farms }
 }
 
 // A test takes these as parameters, to get any drill or farm that the page accepts.

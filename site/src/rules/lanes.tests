@@ -1,9 +1,11 @@
-const drill = Drill { width: 3000, rows: 24 }
+import ./helpers { drill_3m }
+
+const full_start = Sowing { drill: drill_3m, has_half_pass: false, edge: :left }
 const machine = Machine { width: 21_000, wheel_spacing: 1800, tire: 300 }
 const route = Route { kind: :sprayer, machine, margin: 0, spacing: 21_000, stride: 1 }
 
 fn lines_hit(by_route: Route, count: Size) -> List<Int> {
-  List.filled_by(count, line => Int(line)).filter(line => by_route.hits(drill, line))
+  List.filled_by(count, line => Int(line)).filter(line => by_route.hits(full_start, line))
 }
 
 // The wheels are at 9.6 m and 11.4 m. Line 75 is 16.25 cm from the first, and 92 from the second.

@@ -22,6 +22,13 @@ pub fn has_half_pass(farm: Farm, drill: Drill) -> Bool {
   List.filled_by(120, lane => spacing / 2 + lane * spacing).any(at => at % drill.width == 0)
 }
 
+// In millimeters from the edge.
+pub fn lane_middle(farm: Farm, drill: Drill, lane: Int) -> F64 {
+  is_moved = drill.rows % 2 == 1 and has_half_pass(farm, drill)
+  nearer_by = if is_moved { F64(drill.width) / F64(drill.rows) / 2.0 } else { 0.0 }
+  (F64(lane) + 0.5) * F64(lane_spacing(farm, drill)) - nearer_by
+}
+
 // Each machine, and how many lanes it moves over between one trip and the next.
 fn strides(farm: Farm, spacing: Int) -> List<(Machine, Int)> {
   if not farm.has_spreader { return [(farm.sprayer, 1)] }
@@ -43,7 +50,7 @@ fn strides(farm: Farm, spacing: Int) -> List<(Machine, Int)> {
 data Mark { lane: Int, from: F64, to: F64 }
 
 fn wheel_marks(farm: Farm, drill: Drill, field_width: Int) -> List<Mark> {
-  spacing = lane_spacing(farm, drill)
+  (spacing, first_middle) = (lane_spacing(farm, drill), lane_middle(farm, drill, 0))
   var marks = List<Mark>()
   for (machine, stride) in strides(farm, spacing) {
     // The extra is far less than any true gap, and only settles ties against rounding.
@@ -55,7 +62,7 @@ fn wheel_marks(farm: Farm, drill: Drill, field_width: Int) -> List<Mark> {
 
     while lane * spacing < field_width {
       for sign in [-1.0, 1.0] {
-        wheel = (F64(lane) + 0.5) * F64(spacing) + sign * F64(machine.wheel_spacing) / 2.0
+        wheel = first_middle + F64(lane * spacing) + sign * F64(machine.wheel_spacing) / 2.0
         marks.push(Mark { lane, from: wheel - reach, to: wheel + reach })
       }
 

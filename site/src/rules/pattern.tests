@@ -19,6 +19,14 @@ test "a half pass brings the lane to the middle of pass 4" {
   expect closures(drill_3m, farm_of(24_000)) == ["4: 4 5 6 19 20 21"]
 }
 
+test "so it does with an odd number of rows, by moving the lanes half a row" {
+  drill = Drill { width: 3000, rows: 25 }
+  expect closures(drill, farm_of(18_000)) == ["3: 5 6 20 21"]
+  expect closures(drill, farm_of(24_000)) == ["4: 5 6 20 21"]
+  expect closures(drill, farm_of(21_000)) == ["4: 5 6 20 21", "11: 5 6 20 21"]
+  expect closures(Drill { width: 4000, rows: 33 }, farm_of(24_000)) == ["3: 9 10 24 25"]
+}
+
 // The wheels are 90 cm to each side of the join, and the same end of the drill is there twice.
 test "a lane on a join is made by the same rows, going and coming back" {
   farm = Farm { ..farm_of(24_000), opening: :full }

@@ -1,8 +1,8 @@
 // When the passes and the lanes fall back into step. Everything after that is a copy of what came
 // before, which is why one repeat can speak for a field of any width.
 import ./farm { Layout }
-import ./lanes { Route, axle_hits, ever_hits }
-import ./machines { Drill }
+import ./lanes { Route, axle_hits, ever_hits, lane_shift }
+import ./sowing { Sowing }
 
 pub data Repeat { passes: Int, lanes: Int }
 
@@ -23,7 +23,7 @@ pub spec fn is_under_a_wheel(layout: Layout, pass: Int, row: Int) -> Bool {
   pass >= layout.sowing.first_pass()
     and 1 <= row <= layout.sowing.drill.rows
     and layout.sowing.line_of(pass, row) is some(line)
-    and any route in layout.routes { ever_hits(layout.sowing.drill, route, line) }
+    and any route in layout.routes { ever_hits(layout.sowing, route, line) }
 }
 
 pub fn must_close(layout: Layout, pass: Int, row: Int) -> Bool {
@@ -31,7 +31,7 @@ pub fn must_close(layout: Layout, pass: Int, row: Int) -> Bool {
   claim result == is_under_a_wheel(layout, pass, row)
 
   line = layout.sowing.line_of(pass, row) else return false
-  layout.routes.any(route => route.hits(layout.sowing.drill, line))
+  layout.routes.any(route => route.hits(layout.sowing, line))
 }
 
 // The pass of the first repeat that a later pass is a copy of.
@@ -51,46 +51,48 @@ pub proof fn every_pass_is_a_copy(layout: Layout, pass: Int, row: Int) {
     == is_under_a_wheel(layout, repeat_of(layout).place_of(pass), row)
 
   if pass == 0 { return }
-  (drill, repeat) = (layout.sowing.drill, repeat_of(layout))
+  (sowing, drill, repeat) = (layout.sowing, layout.sowing.drill, repeat_of(layout))
   place = repeat.place_of(pass)
   repeats = (pass - 1) / repeat.passes
 
-  line = layout.sowing.line_of(place, row) else return
-  later = layout.sowing.line_of(pass, row) else return
+  line = sowing.line_of(place, row) else return
+  later = sowing.line_of(pass, row) else return
   prove later - line == repeats * repeat.passes * drill.rows
 
   // So the two lines are a whole number of lanes apart.
   prove (later - line) * drill.width == repeats * repeat.lanes * layout.spacing * drill.rows
   prove every route in layout.routes {
-    ever_hits(drill, route, line) == ever_hits(drill, route, later)
+    ever_hits(sowing, route, line) == ever_hits(sowing, route, later)
   } by {
-    hits_again(drill, route, line, later, repeats * repeat.lanes)
+    hits_again(sowing, route, line, later, repeats * repeat.lanes)
   }
 }
 
 // Two lines that are a whole number of a machine's strides apart are both hit, or neither is.
-proof fn hits_again(drill: Drill, route: Route, line: Int, later: Int, lanes_apart: Int) {
+proof fn hits_again(sowing: Sowing, route: Route, line: Int, later: Int, lanes_apart: Int) {
   require 0 <= line <= later <= Int.max_value()
   require lanes_apart >= 0 and lanes_apart % route.stride == 0
-  require (later - line) * drill.width == lanes_apart * route.spacing * drill.rows
-  claim ever_hits(drill, route, line) == ever_hits(drill, route, later)
+  require (later - line) * sowing.drill.width == lanes_apart * route.spacing * sowing.drill.rows
+  claim ever_hits(sowing, route, line) == ever_hits(sowing, route, later)
 
-  spacing = 2 * route.spacing * drill.rows
-  line_at = (2 * line + 1) * drill.width
+  spacing = 2 * route.spacing * sowing.drill.rows
+  line_at = (2 * line + 1) * sowing.drill.width + lane_shift(sowing)
   adding_a_multiple(line_at / spacing, lanes_apart / route.stride, route.stride)
   lane = line_at / spacing
-  prove axle_hits(drill, route, lane, line) == axle_hits(drill, route, lane + lanes_apart, later)
+  prove axle_hits(sowing, route, lane, line) == axle_hits(sowing, route, lane + lanes_apart, later)
 
   // Each line stands the same way to its own nearest lane, and no other lane matters.
-  only_the_nearest_lane_hits(drill, route, line, lane)
-  only_the_nearest_lane_hits(drill, route, later, lane + lanes_apart)
+  only_the_nearest_lane_hits(sowing, route, line, lane)
+  only_the_nearest_lane_hits(sowing, route, later, lane + lanes_apart)
 }
 
-pub proof fn only_the_nearest_lane_hits(drill: Drill, route: Route, line: Int, nearest: Int) {
+pub proof fn only_the_nearest_lane_hits(sowing: Sowing, route: Route, line: Int, nearest: Int) {
   require 0 <= line <= Int.max_value()
-  require nearest == (2 * line + 1) * drill.width / (2 * route.spacing * drill.rows)
-  claim ever_hits(drill, route, line)
-    == (route.takes(nearest) and axle_hits(drill, route, nearest, line))
+  require nearest
+    == ((2 * line + 1) * sowing.drill.width + lane_shift(sowing))
+      / (2 * route.spacing * sowing.drill.rows)
+  claim ever_hits(sowing, route, line)
+    == (route.takes(nearest) and axle_hits(sowing, route, nearest, line))
 }
 
 proof fn adding_a_multiple(start: Int, count: Int, divisor: Int) {

@@ -1,13 +1,13 @@
 // One lane from ground level, with the tires among the lines of crop. Widths are to scale.
 import ../drawing/crop { Line }
 import ../rules/coop { Plan }
-import ../rules/lanes { Route }
+import ../rules/lanes { Route, exact_middle }
 import ../words
 
 // The picture's origin is on the ground in the middle of the lane, and a unit is 5 mm.
 fn units(millimeters: Int) -> F64 { F64(millimeters) / 5.0 }
 
-fn x_of(line: Line, lane_middle: Int) -> F64 { line.at / 5.0 - units(lane_middle) }
+fn x_of(line: Line, lane_middle: F64) -> F64 { (line.at - lane_middle) / 5.0 }
 
 // A cropped picture ends a little beyond the tires.
 pub view CloseUp(plan: Plan, lane: Int, is_cropped: Bool) {
@@ -19,7 +19,8 @@ pub view CloseUp(plan: Plan, lane: Int, is_cropped: Bool) {
   }
 
   live lines = crop.lines_around(plan, lane)
-  live middle = crop.lane_middle(plan, lane)
+  live sowing = plan.layout.sowing
+  live middle = F64(exact_middle(@sowing, plan.layout.spacing, lane)) / F64(2 * @sowing.drill.rows)
 
   <svg
     class="close-up"

@@ -1,14 +1,15 @@
 // The misses and overlaps in figures, and a key to the field's colors.
 import ../rules/coverage
+import ../rules/farm { Layout }
 import ../rules/lanes { Route }
 import ../words { meters }
 
-pub view CoverageNotes(routes: [Route]) {
+pub view CoverageNotes(layout: Layout) {
   <dl class="coverage">
-    for route in routes key route.kind.name {
+    for route in layout.routes key route.kind.name {
       <div class="notes-{route.kind.name}">
         <dt>"{meters(route.machine.width)} {route.kind.name}, in {lanes_taken(route)}"</dt>
-        <dd>"{between_trips(route)}{at_the_edge(route)}"</dd>
+        <dd>"{between_trips(route)}{at_the_edge(coverage.overhang(layout.sowing, route))}"</dd>
       </div>
     }
   </dl>
@@ -36,8 +37,7 @@ fn between_trips(route: Route) -> Text {
   "{verb} {meters(overlap.abs())} in every {meters(apart)}, or {percent.to_fixed(1)}% of the ground."
 }
 
-fn at_the_edge(route: Route) -> Text {
-  overhang = coverage.overhang(route)
+fn at_the_edge(overhang: Int) -> Text {
   if overhang > 0 {
     return " Its first trip reaches {meters(overhang)} past the edge."
   }

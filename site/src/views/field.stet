@@ -35,6 +35,7 @@ pub view Field(plan: Plan, stretch: Stretch, chosen_lane: Int, on.choose: Int) {
     share = (crop_bottom - work_top) / F64(plan.layout.routes.size)
     for i, route in plan.layout.routes key i {
       <Work
+        sowing={plan.layout.sowing}
         route={route}
         stretch={stretch}
         top={work_top + F64(i) * share + 50.0}

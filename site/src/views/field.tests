@@ -1,5 +1,6 @@
 import test_tabs { css, open_tab }
-import ./helpers { bands, choose_farm }
+import ../rules/helpers as rule_helpers { coop_of, farm_of }
+import ./helpers { bands, choose_farm, enter, open_with }
 
 with test_tabs
 
@@ -55,4 +56,29 @@ test "the first sprayer stands at 14 m, on 30 cm tires that are 1.8 m apart" {
   expect tab.attribute(css(".work-sprayer > g:first-of-type"), "transform") == "translate(140 0)"
   wheels = bands(tab, ".work-sprayer > g:first-of-type > .wheel")
   expect wheels[0] == "-1.050 to -0.750" and wheels[2] == "0.750 to 1.050"
+}
+
+test "four shut-offs on 25 rows suit three sprayers, since a half pass moves the lanes" {
+  tab = open_with(coop_of(3000, 120, [farm_of(18_000), farm_of(21_000), farm_of(24_000)]))
+  enter(tab, "Shut-offs, at most", "4")
+  expect tab.texts(css(".tally")) == ["A 3 m drill with 4 shut-offs suits 3 of 3 farms"]
+  expect tab.texts(css(".shut-off-sheet h2")) == ["Shut-offs to order: rows 5–6, 20–21"]
+  expect tab.texts(css("[role=tab] .status")) == ["Compatible", "Compatible", "Compatible"]
+  expect tab.texts(css(".lane-sheet h2")) == ["Lane 1 up close, 8.94 m from the edge"]
+  expect tab.has_text(css(".coverage dd"), "Its first trip reaches 0.06 m past the edge.")
+  tab.click(css("[role=tab] small", text: "21 m"))
+  expect tab.texts(css(".lane-sheet h2")) == ["Lane 1 up close, 10.5 m from the edge"]
+}
+
+// Half a row is 60.606 mm here.
+test "both pictures follow lanes that have moved, whose distance is given to the millimeter" {
+  tab = open_with(coop_of(4000, 120, [farm_of(24_000, spreader: 22_000)]))
+  expect tab.texts(css(".lane-sheet h2")) == ["Lane 1 up close, 11.939 m from the edge"]
+  expect bands(tab, ".unsown")[..2] == ["10.909 to 11.152", "12.727 to 12.970"]
+  expect bands(tab, ".work-sprayer .treated")[..2] == ["-0.061 to 23.939", "23.939 to 47.939"]
+  expect bands(tab, ".work-spreader .seam-miss")[..2] == ["0.000 to 0.939", "22.939 to 24.939"]
+  expect tab.has_text(css(".notes-spreader"), "Its first trip leaves 0.939 m along the edge.")
+  expect tab.attribute(css(".pin.chosen g"), "transform") == "translate(119.39 16)"
+  expect tab.texts(css(".line-closed text")) == ["25", "24", "10", "9"]
+  expect tab.attribute(css(".line-sown", text: "17"), "transform") == "translate(0 0)"
 }

@@ -28,7 +28,7 @@ pub view FieldSheets(plan: Plan) {
   live lane = @chosen_lane else (crop.first_blocked_lane(plan) else 0)
 
   // Every lane of the repeat can be chosen, and so can any other that the field shows.
-  live lanes_in_view = (@stretch_width - plan.layout.spacing / 2).ceil_div(plan.layout.spacing)
+  live lanes_in_view = (@stretch_width - crop.lane_middle(plan, 0)).ceil_div(plan.layout.spacing)
   live lane_count = max(max(crop.distinct_lanes(plan), @lanes_in_view), @lane + 1)
 
   <section class="sheet field-sheet">
@@ -42,7 +42,7 @@ pub view FieldSheets(plan: Plan) {
     </Zoomable>
     <Key/>
     <Verdict plan={plan}/>
-    <CoverageNotes routes={plan.layout.routes}/>
+    <CoverageNotes layout={plan.layout}/>
   </section>
   <section class="sheet lane-sheet">
     <header class="section-head">

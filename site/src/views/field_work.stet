@@ -4,16 +4,17 @@ import ../drawing/field_map { Stretch, units }
 import ../rules/coverage
 import ../rules/lanes { Route }
 import ../rules/machines { Machine }
+import ../rules/sowing { Sowing }
 
-pub view Work(route: Route, stretch: Stretch, top: F64, depth: F64) {
+pub view Work(sowing: Sowing, route: Route, stretch: Stretch, top: F64, depth: F64) {
   <g class="work work-{route.kind.name}" transform="translate(0 {top})">
     trips = coverage.trips_near(route, stretch.from, stretch.to)
     reach = units(route.machine.width) / 2.0
     for trip in trips {
-      middle = stretch.x(coverage.trip_middle(route, trip))
+      middle = stretch.x(coverage.trip_middle(sowing, route, trip))
       <rect class="treated" x={middle - reach} width={2.0 * reach} height={depth}/>
     }
-    for i, seam in coverage.seams(route, stretch.from, stretch.to) key i {
+    for i, seam in coverage.seams(sowing, route, stretch.from, stretch.to) key i {
       <rect
         class="seam-{seam.fault.name}"
         x={stretch.x(seam.from)}
@@ -22,7 +23,7 @@ pub view Work(route: Route, stretch: Stretch, top: F64, depth: F64) {
       />
     }
     for trip in trips {
-      <g transform="translate({stretch.x(coverage.trip_middle(route, trip))} 0)">
+      <g transform="translate({stretch.x(coverage.trip_middle(sowing, route, trip))} 0)">
         match route.kind {
           :sprayer => <Boom reach={reach}/>
           :spreader => <Fan reach={reach}/>

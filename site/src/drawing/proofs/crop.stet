@@ -7,7 +7,7 @@ proof fn the_reach_is_right(layout: Layout, lane: Int, line: Int) {
 
   prove every route in layout.routes {
     every other: Int {
-      if is_near(layout, lane, line) and axle_hits(layout.sowing.drill, route, other, line) {
+      if is_near(layout, lane, line) and axle_hits(layout.sowing, route, other, line) {
         other == lane
       }
     }
@@ -31,12 +31,12 @@ proof fn crop_in_the_way_blocks_a_lane(plan: Plan, pass: Int, row: Int) {
   (sowing, spacing, repeat) = (plan.layout.sowing, plan.layout.spacing, plan.pattern.repeat)
   (width, rows) = (sowing.drill.width, sowing.drill.rows)
   line = sowing.line_of(pass, row) else return
-  lane = (2 * line + 1) * width / (2 * spacing * rows)
+  line_at = (2 * line + 1) * width + lane_shift(sowing)
+  lane = line_at / (2 * spacing * rows)
   prove every route in plan.layout.routes {
-    ever_hits(sowing.drill, route, line)
-      == (route.takes(lane) and axle_hits(sowing.drill, route, lane, line))
+    ever_hits(sowing, route, line) == (route.takes(lane) and axle_hits(sowing, route, lane, line))
   } by {
-    only_the_nearest_lane_hits(sowing.drill, route, line, lane)
+    only_the_nearest_lane_hits(sowing, route, line, lane)
   }
 
   prove is_hit_from(plan.layout, lane, line)
@@ -45,7 +45,7 @@ proof fn crop_in_the_way_blocks_a_lane(plan: Plan, pass: Int, row: Int) {
 
   half_passes = 2 * repeat.passes + Int(sowing.has_half_pass)
   prove 2 * line + 1 < half_passes * rows
-  prove (2 * line + 1) * width < half_passes * width * rows
+  prove line_at < half_passes * width * rows
   prove ((2 * lane + 1) * spacing - 2 * lane_reach) * rows < half_passes * width * rows
   prove (2 * lane + 1) * spacing - 2 * lane_reach < half_passes * width
   prove 0 <= lane < distinct_lanes(plan)
