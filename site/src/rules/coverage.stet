@@ -1,7 +1,10 @@
 // Where a machine that keeps to its lanes misses ground, or treats it twice. Distances are
 // for showing, so they're to the nearest millimeter.
-import ./lanes { Route, lane_middle }
+import ./lanes { Route, exact_middle, lane_at, lane_middle }
 import ./sowing { Sowing }
+
+// How far past the edge a machine may reach without a warning.
+const allowed_overhang = 500
 
 pub type Fault = miss | overlap
 
@@ -21,6 +24,19 @@ pub fn overlap(route: Route) -> Int { route.machine.width - between_trips(route)
 // How far the first trip reaches past the field's edge. It's negative if it falls short.
 pub fn overhang(sowing: Sowing, route: Route) -> Int {
   route.machine.width / 2 - trip_middle(sowing, route, 0)
+}
+
+// This goes by the exact distance, which may be over the limit by less than `overhang` shows.
+pub fn is_past_the_edge(sowing: Sowing, route: Route) -> Bool {
+  // The harm: from any lane at all, something lands over 0.5 m into next door, with no warning.
+  claim result == any lane: Int {
+    route.takes(lane)
+      and lane_at(sowing, route.spacing, lane) < (route.machine.width - 2 * 500) * sowing.drill.rows
+  }
+
+  reach = route.machine.width * sowing.drill.rows
+  reach - exact_middle(sowing, route.spacing, route.first_lane())
+    > 2 * allowed_overhang * sowing.drill.rows
 }
 
 // The trips whose work, or whose seam with the next trip, may show between two distances.

@@ -1,5 +1,6 @@
 import ./farm { Farm }
 import ./helpers { DrawnDrill, DrawnFarm, drill_4m, farm_of }
+import ./machines { Drill }
 import ./model
 
 test "a 21 m sprayer overlaps by 1 m on 20 m lanes, and misses 3 m on 24 m lanes" {
@@ -11,6 +12,15 @@ test "a 21 m sprayer overlaps by 1 m on 20 m lanes, and misses 3 m on 24 m lanes
   far = Farm { ..farm_of(21_000), spacing: :passes_over }.layout(drill_4m)
   expect seams(far.sowing, far.routes[0], 0, 30_000)
     == [Seam { fault: :miss, from: 0, to: 1500 }, Seam { fault: :miss, from: 22_500, to: 25_500 }]
+}
+
+// The spreader reaches 450 mm past the edge, and a half pass adds half a row, which is 50.42 mm.
+test "the least bit over 0.5 m is past the edge, though it's shown as 0.5 m" {
+  farm = Farm { ..farm_of(24_000, spreader: 24_900), opening: each(:full, :half) }
+  layout = farm.layout(Drill { width: 12_000, rows: 119 })
+  is_moved = farm.opening == :half
+  expect overhang(layout.sowing, layout.routes[1]) == if is_moved { 500 } else { 450 }
+  expect is_past_the_edge(layout.sowing, layout.routes[1]) == is_moved
 }
 
 fn times_treated(route: Route, first_middle: F64, at: Int) -> Int {

@@ -1,9 +1,8 @@
 // One tab for each farm, with its verdict.
 import icons { Icon }
 import widgets/tabs
-import ../rules/coop { max_farms }
+import ../rules/coop { Plan, max_farms }
 import ../rules/coverage
-import ../rules/lanes { Route }
 import ../session
 import ../words
 
@@ -47,14 +46,22 @@ view FarmLabel(index: Int) {
   <strong>{session.choices.name_of(index)}</strong>
   <small>{plan.layout.routes.map(route => words.meters(route.machine.width)).join(" and ")}</small>
   if plan.pattern.is_compatible() {
-    <span class="status success">"Compatible{caveat(plan.layout.routes)}"</span>
+    <span class="status success">"Compatible{caveats(plan)}"</span>
   } else {
     <span class="status danger">"Not compatible"</span>
   }
 }
 
-// The verdict is only about wheels, so this keeps it from hiding a fault in the coverage.
-fn caveat(routes: [Route]) -> Text {
-  if routes.any(route => coverage.overlap(route) < 0) { return ", misses" }
-  if routes.any(route => coverage.overlap(route) > 0) { ", overlaps" } else { "" }
+// The verdict is only about wheels, so these keep it from hiding any other fault.
+fn caveats(plan: Plan) -> Text {
+  (sowing, routes) = (plan.layout.sowing, plan.layout.routes)
+  var text = ""
+  if routes.any(route => coverage.overlap(route) < 0) {
+    text.add(", misses")
+  } else if routes.any(route => coverage.overlap(route) > 0) {
+    text.add(", overlaps")
+  }
+
+  if routes.any(route => coverage.is_past_the_edge(sowing, route)) { text.add(", past the edge") }
+  text
 }

@@ -1,5 +1,7 @@
 import test_tabs { css, open_tab }
-import ./helpers { choose_farm, enter, farm_names, verdicts }
+import ../rules/farm { Farm }
+import ../rules/helpers as rule_helpers { coop_of, farm_of }
+import ./helpers { choose_farm, enter, farm_names, open_with, verdicts }
 
 with test_tabs
 
@@ -53,8 +55,13 @@ test "farms can be added up to the limit, and removed down to one" {
 test "a compatible farm's tab still says if it has misses or overlaps" {
   tab = open_tab("/")
   enter(tab, "Spreader working width", "30")
-  expect tab.texts(css("[role=tab] .status"))
-    == ["Compatible, overlaps", "Compatible", "Not compatible", "Compatible", "Compatible, misses"]
+  expect tab.texts(css("[role=tab] .status")) == [
+    "Compatible, overlaps, past the edge",
+    "Compatible",
+    "Not compatible",
+    "Compatible, past the edge",
+    "Compatible, misses",
+  ]
 }
 
 test "one machine's overlaps don't hide the other's misses" {
@@ -62,5 +69,21 @@ test "one machine's overlaps don't hide the other's misses" {
   enter(tab, "Sprayer working width", "30")
   enter(tab, "Spreader working width", "24")
   tab.type("Distance between lanes", "28 m, whole passes, rounded down")
-  expect tab.texts(css("[role=tab] .status"))[0] == "Compatible, misses"
+  expect tab.texts(css("[role=tab] .status"))[0] == "Compatible, misses, past the edge"
+}
+
+test "a compatible farm's tab warns if either machine reaches more than 0.5 m past the edge" {
+  tab = open_with(coop_of(4000, 125, [
+    Farm { ..farm_of(13_000), spacing: :passes_under },
+    Farm { ..farm_of(13_100), spacing: :passes_under },
+    farm_of(12_000, spreader: 22_000),
+    farm_of(13_000, spreader: 24_000),
+  ]))
+
+  expect tab.texts(css("[role=tab] .status")) == [
+    "Compatible, overlaps",
+    "Compatible, overlaps, past the edge",
+    "Compatible, misses, past the edge",
+    "Not compatible",
+  ]
 }

@@ -31,13 +31,13 @@ view Remedies(plan: Plan) {
     <span>"To make it fit:"</span>
     <button class="plain remedy" on.click={session.change(it => it.add_shut_offs(plan.missing))}>
       <b>"Fit {plan.missing.size.with_noun("more shut-off", "more shut-offs")}"</b>
-      <small>"{session.fitted.size + plan.missing.size} in all"</small>
+      <small>"{session.fitted.size + plan.missing.size} in all{past_the_edge(plan.layout)}"</small>
     </button>
     for i, changed in remedies(plan.farm, session.drill, session.fitted) key i {
       layout = changed.layout(session.drill)
       <button class="plain remedy" on.click={session.change_farm(it => it = copy changed)}>
         <b>{what_changes(plan.layout, layout, changed.spacing)}</b>
-        <small>{what_it_costs(layout.routes)}</small>
+        <small>"{what_it_costs(layout.routes)}{past_the_edge(layout)}"</small>
       </button>
     }
   </div>
@@ -78,4 +78,15 @@ fn fault_of(route: Route) -> Text? {
   overlap = coverage.overlap(route)
   if overlap == 0 { return none }
   "{route.kind.name} {if overlap > 0 { "overlaps" } else { "misses" }} {words.meters(overlap.abs())}"
+}
+
+fn past_the_edge(layout: Layout) -> Text {
+  var text = ""
+  for route in layout.routes {
+    if not coverage.is_past_the_edge(layout.sowing, route) { continue }
+    overhang = coverage.overhang(layout.sowing, route)
+    text.add(", {route.kind.name} reaches {words.meters(overhang)} past the edge")
+  }
+
+  text
 }

@@ -1,6 +1,6 @@
 import test_tabs { css, open_tab }
 import ../rules/coop { Coop }
-import ../rules/helpers as rule_helpers { DrawnCoop, farm_of }
+import ../rules/helpers as rule_helpers { DrawnCoop, coop_of, farm_of }
 import ../rules/machines { Machine }
 import ./helpers { choose_farm, enter, open_with, verdicts }
 
@@ -97,4 +97,23 @@ test "a remedy's label names all that the driver would do differently" (drawn: D
       if changed.edge != farm.edge { expect label.contains("edge on the {changed.edge.name}") }
     }
   }
+}
+
+// 13 m lanes need rows 3–6, 11–14, 19–22 and 27–30.
+test "a remedy names each machine that it leaves more than 0.5 m past the edge" {
+  choices = coop_of(4000, 125, [farm_of(13_000, spreader: 24_000)])
+  tab = open_with(Coop { ..choices, shut_offs: :on_rows([8, 9, 10, 23, 24, 25]) })
+  costs = [
+    ("more shut-offs", "22 in all, spreader reaches 5.5 m past the edge"),
+    ("Lanes every 12 m", "sprayer overlaps 1 m, spreader reaches 6 m past the edge"),
+    ("Lanes every 24 m", "sprayer misses 11 m"),
+  ]
+  for (label, cost) in costs {
+    expect tab.texts(css(".remedy", showing: label))[0].ends_with(cost)
+  }
+
+  enter(tab, "Sprayer working width", "14")
+  expect tab.texts(css(".remedy small")).has(
+    "sprayer overlaps 2 m, sprayer reaches 1 m past the edge, spreader reaches 6 m past the edge"
+  )
 }
