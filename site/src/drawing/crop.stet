@@ -149,3 +149,44 @@ pub fn first_blocked_lane(plan: Plan) -> Int? {
 
   none
 }
+
+// Whether any row closes for this lane, which gives the driver something to steer by.
+pub spec fn is_marked(plan: Plan, lane: Int) -> Bool {
+  any line: Int {
+    is_hit_from(plan.layout, lane, line) and plan.fitted.has(plan.layout.sowing.row_on(line))
+  }
+}
+
+fn is_lane_marked(plan: Plan, lane: Int) -> Bool {
+  require lane >= 0
+  claim result == is_marked(plan, lane)
+
+  prove every line: Int {
+    is_hit_from(plan.layout, lane, line)
+      == (is_near(plan.layout, lane, line) and is_hit(plan.layout, line))
+  } by {
+    the_reach_is_right(plan.layout, lane, line)
+  }
+
+  lines_around(plan, lane).any(line => line.growth == :closed)
+}
+
+pub fn first_unmarked_lane(plan: Plan) -> Int? {
+  require plan.pattern.is_compatible()
+  claim if result is some(lane) {
+    lane >= 0
+      and not is_marked(plan, lane)
+      and every earlier in 0..lane { is_marked(plan, earlier) }
+  }
+
+  // The harm: a driver with no warning meets an unmarked lane, however far across the field.
+  claim if result is none {
+    every lane: Size { is_marked(plan, lane) }
+  }
+
+  for lane in 0..plan.pattern.repeat.lanes {
+    if not is_lane_marked(plan, lane) { return lane }
+  }
+
+  none
+}

@@ -43,3 +43,24 @@ test "the lane that follows the repeat can be the first with crop in the way" {
   farm = Farm { name: "", sprayer, spreader, margin: 0, spacing: :spreader, edge: :right }
   expect_marks_to_match_the_model(farm, Drill { width: 12_000, rows: 120 }, each(1..=120))
 }
+
+// Rows and tires are drawn so that a wheel often fits between two rows, in some lanes or in all.
+type WideRows = Int where 250 <= it <= 500
+type NarrowTire = Int where 180 <= it <= 480
+
+test "the first unmarked lane is the first for which driving the field closes no row" (
+  drawn_drill: DrawnDrill,
+  drawn_farm: DrawnFarm,
+  row_spacing: WideRows,
+  tires: (NarrowTire, NarrowTire),
+) {
+  drill = Drill.spaced(drawn_drill.drill().width, row_spacing)
+  var farm = Farm { ..drawn_farm.farm(), margin: 0 }
+  (farm.sprayer.tire, farm.spreader.tire) = (tires.0, tires.1)
+  passes = model.repeat_passes(farm, drill)
+  hits = model.drive(farm, drill, 2 * passes + 1).flat_map(trip => trip.hits)
+  marked = Set.of(hits.map(hit => hit.lane))
+  driven = List.filled_by(2 * passes * drill.width / model.lane_spacing(farm, drill), i => Int(i))
+  expect first_unmarked_lane(plan_for(farm, drill, drill.row_numbers()))
+    == driven.first_where(lane => not marked.has(lane))
+}

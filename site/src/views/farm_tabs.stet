@@ -1,6 +1,7 @@
 // One tab for each farm, with its verdict.
 import icons { Icon }
 import widgets/tabs
+import ../drawing/crop
 import ../rules/coop { Plan, max_farms }
 import ../rules/coverage
 import ../session
@@ -62,6 +63,7 @@ fn caveats(plan: Plan) -> Text {
     text.add(", overlaps")
   }
 
+  if crop.first_unmarked_lane(plan) is not none { text.add(", unmarked lanes") }
   if routes.any(route => coverage.is_past_the_edge(sowing, route)) { text.add(", past the edge") }
   text
 }

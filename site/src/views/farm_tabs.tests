@@ -87,3 +87,48 @@ test "a compatible farm's tab warns if either machine reaches more than 0.5 m pa
     "Not compatible",
   ]
 }
+
+test "with rows 50 cm apart, only Grand Champ has unmarked lanes" {
+  tab = open_tab("/")
+  expect tab.texts(css("[role=tab] .status")) == [
+    "Compatible",
+    "Compatible",
+    "Not compatible",
+    "Compatible, past the edge",
+    "Compatible, misses",
+  ]
+  enter(tab, "Row spacing", "50")
+  expect tab.texts(css("[role=tab] .status")) == [
+    "Compatible",
+    "Compatible",
+    "Compatible",
+    "Compatible, past the edge",
+    "Compatible, misses, unmarked lanes",
+  ]
+  expect not tab.has_text(css(".verdict"), "unmarked lanes")
+  choose_farm(tab, "Grand Champ")
+  expect tab.has_text(css(".verdict"), "unmarked lanes, starting with lane 1.")
+}
+
+test "one unmarked lane among marked ones is explained, on paper too" {
+  tab = open_with(coop_of(4500, 450, [farm_of(24_000)]))
+  expect tab.texts(css("[role=tab] .status")) == ["Compatible, unmarked lanes"]
+  for lane in 1..=3 {
+    tab.click(css(".pin", text: "Lane {lane}"))
+    expect (tab.count(css(".line-closed")) == 0) == (lane == 2)
+  }
+
+  tab.set_printing(true)
+  expect tab.texts(css(".verdict p")) == [
+    "Compatible. Every wheel runs in an unsown lane, through the full repeat of 16 passes. "
+      + "But there are unmarked lanes, starting with lane 2. The wheels fit between the rows "
+      + "there, so no row closes, and the driver has nothing to steer by.",
+  ]
+}
+
+test "a farm that stops being compatible loses that warning" {
+  tab = open_with(coop_of(4500, 450, [farm_of(24_000)]))
+  enter(tab, "Shut-offs, at most", "0")
+  expect tab.texts(css("[role=tab] .status")) == ["Not compatible"]
+  expect not tab.has_text(css(".verdict"), "unmarked lanes")
+}

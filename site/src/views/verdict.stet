@@ -1,5 +1,6 @@
 // Whether the selected farm is compatible, and if it isn't, why and what would mend it.
 import icons { Icon }
+import ../drawing/crop
 import ../rules/coop { Plan }
 import ../rules/coverage
 import ../rules/farm { Farm, Layout, Spacing }
@@ -17,6 +18,10 @@ pub view Verdict(plan: Plan) {
       if @is_compatible {
         <strong>"Compatible. "</strong>
         "Every wheel runs in an unsown lane, through the full repeat of {plan.pattern.repeat.passes} passes."
+        if crop.first_unmarked_lane(plan) is some(lane) {
+          <b>" But there are unmarked lanes, starting with lane {lane + 1}. "</b>
+          "The wheels fit between the rows there, so no row closes, and the driver has nothing to steer by."
+        }
       } else {
         <strong>"Not compatible. "</strong>
         "There's crop in the wheels' way, since the drill has no shut-off on {words.rows(plan.missing)}."
