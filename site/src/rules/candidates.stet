@@ -8,11 +8,13 @@ import ./shut_offs { best_fit }
 const usual_widths: List<DrillWidth> = [3000, 3500, 4000, 4500, 5000, 6000, 8000, 9000]
 
 // `suits` has an answer for each farm, and `to_suit_all` is a number of shut-offs.
+// `suited_full_width` is the count after `opening_full_width`, if that's more than `suited`.
 pub data Candidate {
   width: DrillWidth,
   rows: Int,
   suits: List<Bool>,
   suited: Int,
+  suited_full_width: Int?,
   to_suit_all: Int,
   longest_repeat: Int,
 }
@@ -37,16 +39,35 @@ pub fn candidate(coop: Coop) -> Candidate {
   claim result.to_suit_all
     == coop.drill().row_numbers().count(row => coop.needs().any(need => need.has(row)))
 
+  spec widened = coop.opening_full_width()
+  spec count = widened.farms.count(farm => widened.suits(farm))
+  claim if count > result.suited {
+    result.suited_full_width == count
+  } else {
+    result.suited_full_width is none
+  }
+
   (drill, needs) = (coop.drill(), coop.needs())
-  fitted = best_fit(needs, coop.shut_off_limit())
-  suits = needs.map(need => need.all(row => fitted.has(row)))
+  suits = verdicts(coop, needs)
+  suited = suits.count(it => it)
+  full_width = coop.opening_full_width()
+  suited_then = verdicts(full_width, full_width.needs()).count(it => it)
   Candidate {
     width: drill.width,
     rows: drill.rows,
-    suited: suits.count(it => it),
+    suited,
+    suited_full_width: if suited_then > suited { suited_then } else { none },
     suits,
     to_suit_all: drill.row_numbers().count(row => needs.any(need => need.has(row))),
     longest_repeat: coop.farms.map(farm => repeat_of(farm.layout(drill)).passes).max()
       else panic("there's always a farm"),
   }
+}
+
+fn verdicts(coop: Coop, needs: [List<Int>]) -> List<Bool> {
+  proved require coop.shut_offs is :up_to(_) and needs == coop.needs()
+  claim result == coop.farms.map(farm => coop.suits(farm))
+
+  fitted = best_fit(needs, coop.shut_off_limit())
+  needs.map(need => need.all(row => fitted.has(row)))
 }

@@ -1,4 +1,5 @@
 import ./example { example_coop }
+import ./farm { Farm }
 import ./helpers { DrawnCoop }
 import ./model
 
@@ -17,5 +18,24 @@ test "every figure in the comparison matches driving the fields" (drawn: DrawnCo
     expect found.suits == needs.map(need => need.all(row => fitted.has(row)))
     expect found.to_suit_all == Set.of(needs.flat_map(need => need)).size
     expect found.longest_repeat == coop.farms.map(farm => model.repeat_passes(farm, drill)).max()
+  }
+}
+
+test "full-width first passes are offered just where driving the fields suits more farms" (
+  drawn: DrawnCoop,
+  is_by_hand: Bool,
+) {
+  var coop = drawn.coop()
+  if is_by_hand { coop.toggle_shut_off(1) }
+  farms = coop.farms.map(it => if it.opening == :half { it } else { Farm { ..it, opening: :full } })
+  for found in candidates(coop) {
+    tried = Coop { ..coop.trying(found.width), farms }
+    fitted = tried.fitted_rows()
+    count = farms.count(farm => model.needs(farm, tried.drill()).all(row => fitted.has(row)))
+    if count > found.suited {
+      expect found.suited_full_width == count
+    } else {
+      expect found.suited_full_width is none
+    }
   }
 }

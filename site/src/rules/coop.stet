@@ -98,6 +98,17 @@ pub fn Coop.trying(self, drill_width: DrillWidth) -> Coop {
   Coop { ..copy self, drill_width, shut_offs: :up_to(@shut_off_limit()) }
 }
 
+// Every farm on "Automatic" changes to "Always full width".
+pub fn Coop.opening_full_width(self) -> Coop {
+  claim result == Coop { ..self, farms: result.farms } and result.farms.size == @farms.size
+  claim every i, farm in @farms {
+    result.farms[i] == Farm { ..farm, opening: if farm.opening == :half { :half } else { :full } }
+  }
+
+  farms = @farms.map(it => if it.opening == :automatic { Farm { ..it, opening: :full } } else { it })
+  Coop { ..copy self, farms }
+}
+
 // Whether a row has a shut-off, or was picked for one that waits for a wider drill.
 spec fn Coop.has_picked(self, row: Int) -> Bool {
   if @shut_offs is :on_rows(rows) { rows.has(row) } else { @fitted_rows().has(row) }

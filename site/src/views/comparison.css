@@ -2,3 +2,13 @@
 .count { margin-left: 6px }
 .pip { width: 9px; height: 16px; border: 1px solid var(--input); border-radius: 3px }
 .pip.lit { border-color: var(--good); background: var(--good) }
+
+/* The line keeps an offer's count apart from the plain "Try", which gives a different one. */
+.offer {
+  display: inline-flex;
+  flex-wrap: wrap;
+  align-items: center;
+  gap: 2px 10px;
+  padding-left: 12px;
+  border-left: 2px solid var(--border);
+}

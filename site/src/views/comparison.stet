@@ -1,10 +1,13 @@
 // The drills that the cooperative might buy, best first.
 import extra/data_table
 import ../rules/candidates { Candidate, candidates }
+import ../rules/coop { Coop }
 import ../session
 import ../words
 
 pub view Comparison() {
+  live drills = candidates(session.choices)
+  live has_offers = @drills.any(drill => drill.suited_full_width is not none)
   live columns = [
     data_table.column("width", "Drill"),
     data_table.column("rows", "Rows"),
@@ -12,8 +15,13 @@ pub view Comparison() {
     data_table.column("to_suit_all", "Shut-offs to suit all"),
     data_table.column("longest_repeat", "Longest repeat"),
     data_table.actions_column("Choose", width: 96),
+    data_table.column(
+      "full_width",
+      "Full-width first passes",
+      hidden: not @has_offers,
+      has_data: false,
+    ),
   ]
-  live drills = candidates(session.choices)
   live table = data_table.table(
     @drills,
     drill => "{drill.width}",
@@ -28,13 +36,21 @@ pub view Comparison() {
       "{session.choices.shut_off_limit().with_noun("shut-off", "shut-offs")} in the best places. "
       "Every farm keeps its own settings."
     </p>
-    <data_table.Table table={@table} label="Drills compared">
+    if @has_offers {
+      <p class="join-warning">
+        "Some drills suit more farms with full-width first passes. “Try full width” also changes "
+        "every farm on “Automatic” to “Always full width”. "
+        <b>"Lanes may then lie on the join of two passes, which takes careful steering."</b>
+      </p>
+    }
+    <data_table.Table table={@table} label="Drills compared" class="in-pane">
       view cell(drill, field) {
         match field {
           "width" => <strong>{words.meters(drill.width)}</strong>
           "suited" => <Suited drill={drill}/>
           "longest_repeat" => "{drill.longest_repeat} passes"
           "actions" => <Choose drill={drill}/>
+          "full_width" => <FullWidthOffer drill={drill}/>
           else => "{@table.cell_text(drill, field)}"
         }
       }
@@ -51,21 +67,36 @@ view Suited(drill: Candidate) {
   </span>
 }
 
-view Choose(drill: Candidate) {
-  fn choose() {
-    session.change(it => it = it.trying(drill.width))
-    Window.scroll_to("tally")
-  }
+fn choose(tried: Coop) {
+  session.change(it => it = copy tried)
+  Window.scroll_to("tally")
+}
 
+view Choose(drill: Candidate) {
   if drill.width == session.drill.width and session.choices.shut_offs is :up_to(_) {
     <span class="badge success">"Chosen"</span>
   } else {
     <button
       class="small"
       aria-label="Try the {words.meters(drill.width)} drill"
-      on.click={choose()}
+      on.click={choose(session.choices.trying(drill.width))}
     >
       "Try"
     </button>
+  }
+}
+
+view FullWidthOffer(drill: Candidate) {
+  if drill.suited_full_width is some(count) {
+    <span class="offer">
+      <span class="offered">"{count} of {drill.suits.size}"</span>
+      <button
+        class="small"
+        aria-label="Try full width with the {words.meters(drill.width)} drill"
+        on.click={choose(session.choices.trying(drill.width).opening_full_width())}
+      >
+        "Try full width"
+      </button>
+    </span>
   }
 }

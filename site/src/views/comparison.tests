@@ -1,14 +1,14 @@
-import test_tabs { css, open_tab, wait }
-import ./helpers { enter, verdicts }
+import test_tabs { BrowserTab, css, open_tab, wait }
+import ./helpers { choose_farm, enter, verdicts }
 
 with test_tabs
 
 // With 3 m, only the 28 m sprayer isn't a whole number of passes. The rest need rows 3–7 and 18–22.
 test "the table counts farms, shut-offs and passes for each drill" {
   tab = open_tab("/")
-  expect tab.texts(css(".comparison td"))[..12] == [
-    "3 m", "24", "4 of 5", "14", "28 passes", "Try",
-    "4 m", "32", "4 of 5", "24", "42 passes", "Chosen",
+  expect tab.texts(css(".comparison td"))[..14] == [
+    "3 m", "24", "4 of 5", "14", "28 passes", "Try", "5 of 5 Try full width",
+    "4 m", "32", "4 of 5", "24", "42 passes", "Chosen", "",
   ]
 }
 
@@ -52,4 +52,53 @@ test "a mark in the table names its farm" {
   tab.hover(css("tr:has(.badge) .pip:not(.lit)"))
   wait(1s)
   expect tab.texts(css(".floating-panel")) == ["La Chênaie"]
+}
+
+// Each line that has an offer of full-width first passes, and the count that it gives.
+fn offers(tab: BrowserTab) -> List<(Text, Text)> {
+  (widths, counts) = (tab.texts(css("tr:has(.offer) strong")), tab.texts(css(".offered")))
+  List.filled_by(widths.size, i => (copy widths[i], copy counts[i]))
+}
+
+test "full-width first passes let the 3 m drill suit all five, as one step to undo" {
+  tab = open_tab("/")
+  expect offers(tab).sorted() == [
+    ("3 m", "5 of 5"), ("4.5 m", "2 of 5"), ("5 m", "3 of 5"), ("6 m", "4 of 5"), ("9 m", "2 of 5"),
+  ]
+  expect tab.has_text(
+    css(".join-warning"),
+    "on the join of two passes, which takes careful steering",
+  )
+  tab.click("Try full width with the 3 m drill")
+  expect tab.texts(css(".tally")) == ["A 3 m drill with 12 shut-offs suits 5 of 5 farms"]
+  expect tab.texts(css(".shut-off-sheet h2")) == ["Shut-offs to order: rows 4–10, 19–21, 23–24"]
+  expect offers(tab) == [] and tab.count(css(".join-warning")) == 0
+  tab.click("Undo")
+  expect tab.is_disabled("Reset") and tab.is_disabled("Undo") and offers(tab).size == 5
+}
+
+test "the chosen drill has the offer too, which leaves a farm on “Always half width”" {
+  tab = open_tab("/")
+  choose_farm(tab, "La Chênaie")
+  tab.type("First pass", "Always half width")
+  tab.click("Try the 6 m drill")
+  expect tab.texts(css("tr:has(.badge) .offered")) == ["4 of 5"]
+  tab.click("Try full width with the 6 m drill")
+  expect tab.value("First pass") == "half" and verdicts(tab).count(it => it) == 4
+  choose_farm(tab, "Bois Joli")
+  expect tab.value("First pass") == "full"
+}
+
+test "taking any offer gives the count that it promised" {
+  set_time_limit(120s)
+  tab = open_tab("/")
+  tab.click("Row 1")
+  expect not offers(tab).is_empty()
+  for (width, count) in offers(tab) {
+    tab.click("Try full width with the {width} drill")
+    expect tab.has_text(css(".tally"), "A {width} drill")
+    expect "{verdicts(tab).count(it => it)} of 5" == count
+      and tab.value("Shut-offs, at most") == "11"
+    tab.click("Undo")
+  }
 }
