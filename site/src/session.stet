@@ -1,6 +1,7 @@
 // The page's state: the members' choices, which the browser keeps, and the farm that's in view.
 import storage
 import extra/undo { History }
+import widgets/dialog
 import widgets/toasts
 import ./rules/coop { Coop, max_farms, plan_for }
 import ./rules/example { example_coop, new_farm }
@@ -56,8 +57,7 @@ pub fn select_farm(index: Int) {
 pub fn catch_up() { @saved.read_again() }
 
 // A change that was meant for an older plan could fall on the wrong farm, so it's turned down.
-fn may_change() -> Bool {
-  shown = copy @choices
+fn may_change(take shown: Coop) -> Bool {
   catch_up()
   if @choices == shown { return true }
   toasts.show(
@@ -67,10 +67,24 @@ fn may_change() -> Bool {
   false
 }
 
+// Asks before work is replaced. A yes holds only for the plan that the member was asked about.
+pub fn is_agreed(question: Str, detail: Str, accept: Str) -> Bool {
+  shown = copy @choices
+  may_change(shown)
+    and await dialog.confirm(
+      question,
+      detail: detail,
+      accept: accept,
+      decline: "Keep mine",
+      is_destructive: true,
+    )
+    and may_change(shown)
+}
+
 // Returns false if the change was turned down.
 pub fn change(make_change: fn(edit Coop)) -> ignorable Bool {
   gesture = @next_gesture.take()
-  if not may_change() { return false }
+  if not may_change(copy @choices) { return false }
   var next = copy @choices
   make_change(edit next)
   if next == @choices { return true }
@@ -92,7 +106,7 @@ pub fn continue_gesture(control: Str) { @next_gesture = control }
 pub fn end_gesture() { @latest_gesture = none }
 
 pub fn undo_change() {
-  if not may_change() { return }
+  if not may_change(copy @choices) { return }
   end_gesture()
   var earlier = copy @choices
   if @history.undo(edit earlier) { save(earlier) }

@@ -26,6 +26,7 @@ test "Undo brings back a removed farm, and what Reset replaced" {
   choose_farm(tab, "Grand Champ")
   tab.click("Remove this farm")
   tab.click("Reset")
+  tab.click("Reset it")
   expect farm_names(tab).size == 5
   tab.click("Undo")
   expect farm_names(tab).size == 4
@@ -136,6 +137,7 @@ test "any change that interrupts typing or a drag is a step of its own" {
 
     before = saved_plan(tab)
     if target.ends_with("slider") { tab.tap(target) } else { tab.fire_event(target, "click") }
+    if target == "Reset" { tab.fire_event("Reset it", "click") }
     expect saved_plan(tab) != before
     if not is_typing { tab.pointer_up() }
     tab.press_in("Undo", "enter")
@@ -174,6 +176,7 @@ test "a farm starts clean however it takes the place of the one in view" {
     before = tab.value("Farm's name")
     match way {
       "link" => tab.visit("{link}")
+      "Reset" => for button in ["Reset", "Reset it"] { tab.press_in(button, "enter") }
       "other tab" => other.click("Remove this farm")
       "asleep" => {
         save_unheard(tab, reversed)
@@ -252,4 +255,32 @@ test "that notice goes once the member chooses a farm or changes the plan" {
     wait(1s)
     expect notices(tab) == []
   }
+}
+
+test "Reset asks first, and declining changes nothing" {
+  tab = open_tab("/")
+  tab.click("Row 1")
+  choose_farm(tab, "Le Moulin")
+  before = saved_plan(tab)
+  tab.click("Reset")
+  tab.click("Keep mine")
+  expect saved_plan(tab) == before and tab.value("Farm's name") == "Le Moulin"
+  tab.click("Reset")
+  tab.click("Reset it")
+  expect saved_plan(tab) == json.encode(example_coop())
+  tab.click("Undo")
+  expect tab.is_visible("11 shut-offs, placed by hand")
+}
+
+test "a yes doesn't replace what another tab saved while the question was open" {
+  set_time_limit(120s)
+  (button, yes) = each(("Reset", "Reset it"), ("Try the 3 m drill", "Replace them"))
+  tab = open_tab("/")
+  tab.click("Row 1")
+  tab.click(button)
+  newer = json.encode(Coop { ..example_coop(), row_spacing: 150 })
+  tab.store(:local, "tramlines", newer, is_heard: each(true, false))
+  tab.click(yes)
+  expect saved_plan(tab) == newer and tab.value("Row spacing") == "15"
+  expect notices(tab) == ["That wasn't done, since another tab had changed the plan. Try it again."]
 }

@@ -67,7 +67,15 @@ view Suited(drill: Candidate) {
   </span>
 }
 
-fn choose(tried: Coop) {
+action choose(tried: Coop) {
+  skip if running
+
+  if session.choices.shut_offs is :on_rows(_) {
+    question = "Replace the shut-offs that you placed by hand?"
+    detail = "The page will place them afresh on the {words.meters(tried.drill_width)} drill."
+    if not await session.is_agreed(question, detail, "Replace them") { return }
+  }
+
   session.change(it => it = copy tried)
   Window.scroll_to("tally")
 }

@@ -19,6 +19,7 @@ test "trying any drill gives the count that the table promised" {
   expect widths.size == 8
   for i, width in widths {
     tab.click("Try the {width} drill")
+    if i == 0 { tab.click("Replace them") }
     expect tab.has_text(css(".tally"), "A {width} drill")
     expect "{verdicts(tab).count(it => it)} of 5" == counts[i]
     pips = [1, 2, 3, 4, 5].map(nth => tab.count(css("tr:has(.badge) .lit:nth-child({nth})")) == 1)
@@ -96,9 +97,26 @@ test "taking any offer gives the count that it promised" {
   expect not offers(tab).is_empty()
   for (width, count) in offers(tab) {
     tab.click("Try full width with the {width} drill")
+    tab.click("Replace them")
     expect tab.has_text(css(".tally"), "A {width} drill")
     expect "{verdicts(tab).count(it => it)} of 5" == count
       and tab.value("Shut-offs, at most") == "11"
     tab.click("Undo")
   }
+}
+
+test "either button asks before it replaces shut-offs that were placed by hand" {
+  button = each("Try the 3 m drill", "Try the 4 m drill", "Try full width with the 5 m drill")
+  tab = open_tab("/")
+  tab.click("Row 1")
+  before = tab.stored(:local, "tramlines")
+  tab.click(button)
+  expect tab.is_visible("Replace the shut-offs that you placed by hand?")
+  tab.click("Keep mine")
+  expect tab.stored(:local, "tramlines") == before
+  expect tab.value("Drill working width") == "4" and tab.is_visible("11 shut-offs, placed by hand")
+  tab.click(button)
+  tab.click("Replace them")
+  wait(1s)
+  expect tab.value("Shut-offs, at most") == "11" and tab.bounding_box(css(".tally")).y >= 0.0
 }

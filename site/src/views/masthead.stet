@@ -5,7 +5,11 @@ import ../session
 import ../sharing
 
 pub view Masthead() {
-  fn reset() {
+  action reset() {
+    skip if running
+
+    detail = "It replaces the drill and the farms that are saved in this browser."
+    if not await session.is_agreed("Go back to the example?", detail, "Reset it") { return }
     if not session.change(it => it = example_coop()) { return }
     session.select_farm(0)
     toasts.show("This is the example again. Undo brings back your own farms.")
