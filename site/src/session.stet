@@ -48,6 +48,16 @@ task name_farm_in_view {
   @has_count_changed = false
 }
 
+// This is only for when the page opens, since a tab that's already open keeps the plan that it has.
+task report_unreadable_plan {
+  if not @saved.is_unreadable { return }
+  toasts.show(
+    "The saved plan couldn't be read, so the example took its place.",
+    kind: :error,
+    duration: 0s,
+  )
+}
+
 pub fn select_farm(index: Int) {
   @wanted_farm = index
   @has_count_changed = false

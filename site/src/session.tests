@@ -12,13 +12,30 @@ test "choices outlast a reload" {
   expect tab.value("Drill working width") == "6" and farm_names(tab)[0] == "Les Saules"
 }
 
-test "saved text that breaks a limit gives way to the example" {
+const unreadable_notice = "The saved plan couldn't be read, so the example took its place."
+
+test "saved text that breaks a limit gives way to the example, with a notice" {
   tab = open_tab("/")
   enter(tab, "Drill working width", "6")
   text = tab.stored(:local, "tramlines") else panic("nothing was saved")
   tab.store(:local, "tramlines", text.replace(`"drill_width":6000`, `"drill_width":0`))
   tab.reload()
+  expect tab.value("Drill working width") == "4" and notices(tab) == [unreadable_notice]
+}
+
+test "that notice is for any unreadable text, and not for a first visit or a good plan" {
+  tab = open_tab("/")
+  expect notices(tab) == []
+  enter(tab, "Drill working width", "6")
+  tab.store(:local, "tramlines", each("", "null", saved_plan(tab).first_bytes(100)))
+  expect tab.value("Drill working width") == "6" and notices(tab) == []
+  tab.reload()
   expect tab.value("Drill working width") == "4"
+  enter(tab, "Drill working width", "3")
+  wait(1m)
+  expect notices(tab) == [unreadable_notice]
+  tab.reload()
+  expect tab.value("Drill working width") == "3" and notices(tab) == []
 }
 
 test "Undo brings back a removed farm, and what Reset replaced" {
