@@ -3,7 +3,7 @@ import fields
 import ./coop { Coop }
 import ./machines { DrillWidth }
 import ./repeat { repeat_of }
-import ./shut_offs { best_fit }
+import ./shut_offs { best_fit, needed_by }
 
 const usual_widths: List<DrillWidth> = [3000, 3500, 4000, 4500, 5000, 6000, 8000, 9000]
 
@@ -50,8 +50,7 @@ pub fn candidate(coop: Coop) -> Candidate {
   (drill, needs) = (coop.drill(), coop.needs())
   suits = verdicts(coop, needs)
   suited = suits.count(it => it)
-  full_width = coop.opening_full_width()
-  suited_then = verdicts(full_width, full_width.needs()).count(it => it)
+  suited_then = if suited < suits.size { suited_at_full_width(coop, needs) } else { suited }
   Candidate {
     width: drill.width,
     rows: drill.rows,
@@ -70,4 +69,20 @@ fn verdicts(coop: Coop, needs: [List<Int>]) -> List<Bool> {
 
   fitted = best_fit(needs, coop.shut_off_limit())
   needs.map(need => need.all(row => fitted.has(row)))
+}
+
+// Finding a farm's needs is the slow part, so it's only done again if its first pass changes.
+fn suited_at_full_width(coop: Coop, needs: [List<Int>]) -> Int {
+  proved require coop.shut_offs is :up_to(_) and needs == coop.needs()
+
+  spec after = coop.opening_full_width()
+  claim result == after.farms.count(farm => after.suits(farm))
+
+  (drill, widened) = (coop.drill(), coop.opening_full_width())
+  new_needs = List.filled_by(needs.size, i => {
+    layout = widened.farms[i].layout(drill)
+    if layout == coop.farms[i].layout(drill) { copy needs[i] } else { needed_by(layout) }
+  })
+
+  verdicts(widened, new_needs).count(it => it)
 }

@@ -105,7 +105,8 @@ pub fn Coop.opening_full_width(self) -> Coop {
     result.farms[i] == Farm { ..farm, opening: if farm.opening == :half { :half } else { :full } }
   }
 
-  farms = @farms.map(it => if it.opening == :automatic { Farm { ..it, opening: :full } } else { it })
+  farms =
+    @farms.map(it => if it.opening == :automatic { Farm { ..it, opening: :full } } else { it })
   Coop { ..copy self, farms }
 }
 
