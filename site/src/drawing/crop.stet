@@ -181,12 +181,13 @@ pub fn first_unmarked_lane(plan: Plan) -> Int? {
 
   // The harm: a driver with no warning meets an unmarked lane, however far across the field.
   claim if result is none {
-    every lane: Size { is_marked(plan, lane) }
+    every lane: u32 { is_marked(plan, lane) }
   }
 
   for lane in 0..plan.pattern.repeat.lanes {
     if not is_lane_marked(plan, lane) { return lane }
   }
 
+  prove every lane: u32 { is_marked(plan, lane) } by { a_marked_lane_repeats(plan, lane) }
   none
 }

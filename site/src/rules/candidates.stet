@@ -1,6 +1,7 @@
 // How drills of the usual widths would suit the same farms.
 import fields
 import ./coop { Coop }
+import ./farm { Farm }
 import ./machines { DrillWidth }
 import ./repeat { repeat_of }
 import ./shut_offs { best_fit, needed_by }
@@ -65,7 +66,8 @@ pub fn candidate(coop: Coop) -> Candidate {
 
 fn verdicts(coop: Coop, needs: [List<Int>]) -> List<Bool> {
   proved require coop.shut_offs is :up_to(_) and needs == coop.needs()
-  claim result == coop.farms.map(farm => coop.suits(farm))
+  claim result.size == coop.farms.size
+  claim every i, farm in coop.farms { result[i] == coop.suits(farm) }
 
   fitted = best_fit(needs, coop.shut_off_limit())
   needs.map(need => need.all(row => fitted.has(row)))
@@ -84,5 +86,15 @@ fn suited_at_full_width(coop: Coop, needs: [List<Int>]) -> Int {
     if layout == coop.farms[i].layout(drill) { copy needs[i] } else { needed_by(layout) }
   })
 
-  verdicts(widened, new_needs).count(it => it)
+  suits = verdicts(widened, new_needs)
+  prove every i, farm in after.farms { suits[i] == after.suits(farm) }
+  proof counting_verdicts(after, after.farms, suits)
+  suits.count(it => it)
+}
+
+proof fn counting_verdicts(coop: Coop, farms: [Farm], suits: [Bool]) {
+  require suits.size == farms.size and every i, farm in farms { suits[i] == coop.suits(farm) }
+  claim suits.count(it => it) == farms.count(farm => coop.suits(farm))
+
+  if farms.size > 0 { counting_verdicts(coop, farms[1..], suits[1..]) }
 }

@@ -50,3 +50,34 @@ proof fn crop_in_the_way_blocks_a_lane(plan: Plan, pass: Int, row: Int) {
   prove (2 * lane + 1) * spacing - 2 * lane_reach < half_passes * width
   prove 0 <= lane < distinct_lanes(plan)
 }
+
+proof fn a_marked_lane_repeats(plan: Plan, lane: u32) {
+  spec first = Int(lane) % plan.pattern.repeat.lanes
+
+  require plan.pattern.is_compatible() and is_marked(plan, first)
+
+  claim is_marked(plan, lane)
+
+  (layout, drill, repeat) = (plan.layout, plan.layout.sowing.drill, plan.pattern.repeat)
+  repeats = Int(lane) / repeat.lanes
+  lines_apart = repeats * repeat.passes * drill.rows
+  prove lines_apart * drill.width == (Int(lane) - first) * layout.spacing * drill.rows
+  prove every line: Int {
+    if is_hit_from(layout, first, line) { is_hit_from(layout, lane, line + lines_apart) }
+  }
+
+  prove every line: Int {
+    if is_hit_from(layout, lane, line) { plan.fitted.has(layout.sowing.row_on(line)) }
+  } by {
+    a_compatible_farm_closes_what_is_hit(plan, line)
+  }
+}
+
+proof fn a_compatible_farm_closes_what_is_hit(plan: Plan, line: Size) {
+  require plan.pattern.is_compatible() and is_hit(plan.layout, line)
+  claim plan.fitted.has(plan.layout.sowing.row_on(line))
+
+  (pass, row) = plan.layout.sowing.sower_of(line)
+  every_pass_is_a_copy(plan.layout, pass, row)
+  prove not plan.pattern.pass(plan.pattern.repeat.place_of(pass)).run_over.has(row)
+}
