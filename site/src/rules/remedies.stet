@@ -66,8 +66,6 @@ pub proof fn a_remedy_costs_no_other_farm(before: Coop, after: Coop, mended: Int
 
   if before.shut_offs is :up_to(limit) {
     a_farm_that_joins_displaces_none(before.needs(), after.needs(), mended, limit)
-  } else {
-    prove every row: Int { now.has(row) == was.has(row) }
   }
 
   prove after.suits(after.farms[index]) == has_all(now, after.needs()[index])

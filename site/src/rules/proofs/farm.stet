@@ -8,7 +8,6 @@ proof fn even_steps_meet_a_join(spacing: LaneSpacing, drill: Drill) {
 
   (lane_steps, pass_steps) = (spacing / step, drill.width / step)
   if lane_steps % 2 != 0 { return }
-  index_splits(pass_steps / 2, 0, 2 * step)
   prove spacing % (2 * step) == 0
   prove pass_steps % 2 == 1
 }
