@@ -25,6 +25,7 @@ since another tab last changed them. A tab that has slept through another's chan
 own next one, says so, and shows the newer plan.
 
 A farm that takes the place of the one in view starts clean, without its chosen lane or refusals.
+If the number of farms is unchanged, one with the same name in the same place counts as the same farm.
 Whenever another tab has changed the number of farms, a notice names the farm now in view. It stays
 until you dismiss it, choose a farm or change the plan.
 
@@ -87,6 +88,9 @@ answers that the code gives: it isn't proved never to panic.
   as bring it nearest to its width, and takes the middle one of each group, or the one before it.
 - "Automatic" opens with a half pass just when a lane would otherwise be centered on the join of
   two passes.
+- The lanes move toward the edge by just what a half pass falls short of half the drill's width.
+  That's nothing with an even number of rows, or a full first pass. The distance that's worked out
+  for showing a lane is the nearest millimeter to where its wheels are taken to run.
 
 **The pattern and the verdict**
 
@@ -95,6 +99,10 @@ answers that the code gives: it isn't proved never to panic.
 - Every later pass needs the same rows closed as its counterpart in the first repeat.
 - If a farm is compatible, then following its pattern over and over closes every row that a wheel
   would hit, however wide the field. If it isn't, a wheel does hit a row that has no shut-off.
+- A compatible farm's first unmarked lane is found. If none is, a row closes for every lane, up to
+  the four billionth.
+- A machine counts as past the edge exactly when it reaches more than 0.5 m beyond it from some
+  lane that it takes, with nothing rounded.
 
 **What the driver follows**
 
@@ -118,6 +126,8 @@ answers that the code gives: it isn't proved never to panic.
   that were picked by hand on a wider drill, which wait until it's wide again.
 - The farms that the comparison says a drill suits are those that are compatible once it's tried.
   "Shut-offs to suit all" counts the rows that any farm needs.
+- Full-width first passes are offered exactly when they'd suit more farms, and the count is of those
+  that are then compatible. Only farms on "Automatic" are changed, and only in their first pass.
 - A suggested change of lanes or of first pass keeps the farm's machines, makes it compatible and
   changes no other farm's verdict, even when the shut-offs are then placed afresh. It's compatible
   because each one is checked before it's offered.
@@ -137,10 +147,12 @@ answers that the code gives: it isn't proved never to panic.
 - That every distance between lanes that could work is suggested, that a suggestion names all that
   it changes, and that "Fit more shut-offs" makes the farm compatible. Which drills are compared,
   their order, and "Longest repeat".
-- Misses and overlaps.
+- Misses and overlaps, and the distance that's given for the edge.
 - The last step to the screen: that each view is given the right farm and shows what it's given,
   and where things fall in the pictures. Also the printout, the fields, saving, Undo and links,
   including a browser that refuses to copy one, which is faked.
+- That tabs, verdicts and remedies show their warnings, and that each button of the comparison makes
+  the change that was counted. The questions, the notices, whole names, and starting a farm clean.
 
 The limits on sizes are checked at run time, as a number is typed or a link or saved plan is read.
 
