@@ -25,7 +25,8 @@ since another tab last changed them. A tab that has slept through another's chan
 own next one, says so, and shows the newer plan.
 
 A farm that takes the place of the one in view starts clean, without its chosen lane or refusals.
-If the number of farms is unchanged, one with the same name in the same place counts as the same farm.
+If the number of farms is unchanged, one with the same name in the same place counts as the same
+farm.
 Whenever another tab has changed the number of farms, a notice names the farm now in view. It stays
 until you dismiss it, choose a farm or change the plan.
 
@@ -61,8 +62,8 @@ The brief left these open, and this is how they're decided.
   - "unmarked lanes", if there's a lane for which no row closes, since both wheels fit between rows.
     The driver has nothing to steer by there, which the verdict explains, on paper too.
   - "past the edge", if either machine's first trip reaches more than 0.5 m past the edge.
-- A remedy is offered however much it misses, since it gives the cost. One that leaves a machine more
-  than 0.5 m past the edge names the machine and the distance, "Fit more shut-offs" included.
+- A remedy is offered however much it misses, since it gives the cost. One that leaves a machine
+  more than 0.5 m past the edge names the machine and the distance, "Fit more shut-offs" included.
 - Where a drill would suit more farms, within the same limit on shut-offs, if every farm on
   "Automatic" changed to "Always full width", its line in the comparison also gives that count. Its
   button does what "Try" does and makes that change, as one step to undo. A farm on "Always half

@@ -7,6 +7,7 @@
 import ./machines { Kind, Machine, Margin }
 import ./sowing { Sowing }
 
+// Rounding the narrowest sprayer down to whole passes always leaves more than half of it.
 pub type LaneSpacing = Int where 4500 < it <= 66_000
 pub type Stride = Int where 1 <= it <= 12
 pub type Wheel = near | far
