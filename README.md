@@ -13,11 +13,13 @@ Chromium.
 
 ## Using it
 
-1. Set the drill's width, its row spacing, and how many row shut-offs you'd pay for.
+1. Set the drill's width, its row spacing, how many row shut-offs you'd pay for, and how many
+   circuits switch them.
 2. Change the example farms to your own: working widths, wheel spacings and tire widths.
 3. Look at the field. Red is crop in a wheel's way, yellow is a miss and purple is an overlap. Any
    lane can be seen up close, and a farm that isn't compatible is offered ways to make it fit.
-4. Compare drills at the foot of the page, or press rows to place the shut-offs yourself.
+4. Compare drills at the foot of the page, or press rows to place the shut-offs yourself. The letter
+   beneath a shut-off moves it to another circuit.
 5. Print a farm's sheet for the cab, download every pattern as CSV, or copy a link for the others.
 
 Your choices are kept in the browser. Undo takes back changes made since the page was loaded, or
@@ -40,16 +42,19 @@ only backup.
 
 - **The pattern lists exactly which rows close on each pass, allowing for the drill turning around
   at each end.** Rows are numbered from the driver's left. A row closes if it has a shut-off and is
-  under a tire or inside the steering margin beside it, the very edge included. Only distances
-  that are shown get rounded, to the nearest millimeter.
+  under a tire or inside the steering margin beside it, the very edge included, or if it's on a
+  circuit with such a row. Only distances that are shown get rounded, to the nearest millimeter.
 - **A farm is called compatible only when every wheel runs in an unsown lane throughout the full
   repeat.** That ends when the lanes, both machines and the drill's direction have all come round.
+- **No pattern ever closes part of a circuit, or a circuit that no wheel needs on that pass.**
+- **The number of circuits and their wiring never change which rows have shut-offs, or which farms
+  are compatible.**
+- **Each loss that's shown with a button is what pressing it gives.**
 
 The brief left these open, and this is how they're decided.
 
-- Every farm uses the same shut-offs, and for now each one switches by itself. Check that with
-  the dealer, since many kits switch their rows in groups. The page places them to suit the most
-  farms. A tie goes to the fewest shut-offs, and then to the farms listed first.
+- Every farm uses the same shut-offs. The page places them to suit the most farms. A tie goes to the
+  fewest shut-offs, and then to the farms listed first.
 - A farm may open with one half-width pass, which isn't part of the repeat. That takes a half-width
   shutter, which isn't counted as a shut-off. Without one, choose "Always full width".
 - The first lane is half a lane spacing from the starting edge. After a half pass on a drill with an
@@ -58,10 +63,11 @@ The brief left these open, and this is how they're decided.
 - A farm's two machines share its lanes. Those are spaced for one of them, or to whole drill
   passes, and the other skips as many as bring it nearest to its own width.
 - "Compatible" is only about wheels. A compatible farm's tab adds "misses" or else "overlaps", and
-  each of these two warnings that applies:
+  each of these three warnings that applies:
   - "unmarked lanes", if there's a lane for which no row closes, since both wheels fit between rows.
     The driver has nothing to steer by there, which the verdict explains, on paper too.
   - "past the edge", if either machine's first trip reaches more than 0.5 m past the edge.
+  - "extra rows", if the circuits give it a loss. The verdict gives the loss, on paper too.
 - A remedy is offered however much it misses, since it gives the cost. One that leaves a machine
   more than 0.5 m past the edge names the machine and the distance, "Fit more shut-offs" included.
 - Where a drill would suit more farms, within the same limit on shut-offs, if every farm on
@@ -73,6 +79,40 @@ The brief left these open, and this is how they're decided.
   tire width and wheel spacing, so enter the widest tire. Coverage ends sharply at its working width.
 - The drill gets the whole number of rows nearest to the spacing asked for. Drills are 2 to 12 m and
   other machines 9 to 54 m, in steps of 10 cm, for up to 16 farms.
+
+### Circuits
+
+- The drill switches "Each row by itself", or has at most 1, 2, 3 or 4 circuits, lettered A to D.
+  The example has the first, and so do plans and links from before there were circuits.
+- Each shut-off is on exactly one circuit, the same for every farm, compatible or not. On a pass, a
+  circuit closes exactly when a wheel would hit one of its rows. All of its rows then close, and
+  those that no wheel would hit are *extra*. A row behind the half-width shutter neither closes a
+  circuit nor counts as extra. Extra rows are unsown in both pictures, but don't mark a lane.
+- A farm's *loss* is the share of its repeat's rows that are extra, in whole m² per hectare, rounded
+  up. The half pass doesn't count.
+- Shut-offs that wheels need on just the same full passes, at every compatible farm, make a *group*.
+  Those that no such pass needs make one too. It takes a circuit for each group to lose the
+  compatible farms nothing, and the page gives that number, even past 4.
+- The page keeps each group on one circuit, and letters the circuits in order of their lowest rows.
+  It chooses the wiring with the least total of the compatible farms' losses, each rounded as it's
+  shown. A tie goes to the earlier letter, on the lowest row where two wirings differ.
+- Past 12 groups, on two or more circuits, it uses a simple rule, and says that the wiring may not
+  be the best. The groups are taken in order of their lowest rows, and cut into one run for each
+  circuit, as evenly as can be: counting both from 0, group g of n goes on circuit
+  g × circuits ÷ n, rounded down.
+- Keeping the present wiring, or moving a shut-off to another circuit, makes both the shut-offs and
+  the wiring count as placed by hand. Nothing is then rewired or relettered when the farms or the
+  drill change, and a circuit may be empty. Pressing a row doesn't by itself keep the wiring.
+- In a kept wiring, a shut-off that's added joins A, even one that was on another circuit before it
+  was removed. So do those whose circuit goes when the number is lowered. A shut-off that waits for
+  a wider drill keeps its circuit, and is on A if it was already waiting when the wiring was kept.
+- "Place them for me", "Each row by itself" and the comparison's buttons drop a kept wiring. "Each
+  row by itself" leaves the shut-offs where they are, and the others keep the number of circuits.
+- With circuits, each line of the comparison, each full-width offer and each remedy gives the worst
+  loss of any farm that's compatible after pressing its button, if there's such a farm. Losses
+  don't change the comparison's order.
+- With circuits, the cab sheet gives the wiring, and each pass's circuits and extra rows. The CSV
+  gains "Circuits" and "Extra rows". "Rows to close" and the short count go by all that closes.
 
 ## What's proved
 
