@@ -1,9 +1,9 @@
 // Every farm's pattern as CSV, with a line for each pass.
 import csv
 import ./rules/coop { Coop, plan_for }
-import ./rules/instructions { Instruction, is_idle }
+import ./rules/instructions { Instruction }
 import ./rules/pattern { Pass }
-import ./rules/sowing { Sowing }
+import ./rules/sowing { Sowing, is_idle }
 import ./words
 
 const headings: List<Text> = [

@@ -1,5 +1,6 @@
 // All that the members have chosen, and what follows from it for each farm.
 import json { Json }
+import ./circuits { Wiring }
 import ./farm { Farm, Layout }
 import ./machines { Drill, DrillWidth, RowSpacing }
 import ./pattern { Pattern, is_exact, pattern_of }
@@ -148,17 +149,21 @@ pub type Plan {
   pub readonly farm: Farm,
   pub readonly layout: Layout,
   pub readonly fitted: ProofOnly<List<Int>>,
+  pub readonly wiring: Wiring?,
   pub readonly pattern: Pattern,
   pub readonly needed: List<Int>,
   pub readonly missing: List<Int>,
 }
   claim @pattern.repeat == repeat_of(@layout)
   claim @pattern.passes.size == @pattern.repeat.passes + 1 - @layout.sowing.first_pass()
-  claim every pass in @pattern.passes { is_exact(pass, @layout, @fitted) }
+  claim every pass in @pattern.passes { is_exact(pass, @layout, @fitted, @wiring) }
 
-pub fn plan_for(farm: Farm, drill: Drill, fitted: [Int]) -> Plan {
+pub fn Plan.loss(self) -> Int { @pattern.loss(@layout.sowing.drill.rows) }
+
+pub fn plan_for(farm: Farm, drill: Drill, fitted: [Int], wiring: Wiring? = none) -> Plan {
   claim result.farm == farm and result.layout == farm.layout(drill) and result.fitted == fitted
-  claim result.pattern == pattern_of(farm.layout(drill), fitted)
+  claim result.wiring == wiring
+  claim result.pattern == pattern_of(farm.layout(drill), fitted, wiring: wiring)
   claim result.needed == needed_by(result.layout) and is_rising(result.missing)
   claim every row: Int {
     result.missing.has(row) == (is_needed(result.layout, row) and not fitted.has(row))
@@ -170,11 +175,12 @@ pub fn plan_for(farm: Farm, drill: Drill, fitted: [Int]) -> Plan {
   layout = farm.layout(drill)
   needed = needed_by(layout)
   missing = needed.filter(row => not fitted.has(row))
-  proof needs_decide_the_verdict(layout, fitted)
+  proof needs_decide_the_verdict(layout, fitted, wiring)
   Plan {
     farm,
     fitted: proof_only(fitted),
-    pattern: pattern_of(layout, fitted),
+    wiring,
+    pattern: pattern_of(layout, fitted, wiring: wiring),
     layout,
     needed,
     missing,

@@ -1,8 +1,10 @@
+import ./circuits { Circuit, Wiring }
 import ./coop { Coop }
 import ./farm { Farm, Opening, Spacing }
 import ./machines {
   Drill, DrillWidth, Machine, Margin, RowSpacing, TireWidth, WheelSpacing, WorkingWidth,
 }
+import ./model { Wire }
 import ./sowing { Side }
 
 pub const drill_3m = Drill { width: 3000, rows: 24 }
@@ -60,6 +62,17 @@ pub fn DrawnFarm.farm(self) -> Farm {
     opening: @opening,
     edge: @edge,
   }
+}
+
+// Any shut-offs on any circuits. They go round again every 16 rows.
+pub type DrawnWires { circuits: [Circuit?; 16] }
+
+pub fn DrawnWires.wires(self, drill: Drill) -> List<Wire> {
+  drill.row_numbers().filter_map(row => @circuits[row % 16].map(circuit => Wire { row, circuit }))
+}
+
+pub fn wiring_of(wires: [Wire]) -> Wiring {
+  Wiring { circuits: Map.of(wires, wire => (wire.row, wire.circuit)) }
 }
 
 // Farms of just any size each need most of the rows. These come from a few usual sizes, so that

@@ -1,10 +1,11 @@
 // A pattern as the driver reads it.
 import fields
+import ./circuits { Circuit, Wiring }
 import ./farm { Layout }
-import ./pattern { Pass, Pattern, pattern_of }
+import ./pattern { Pass, Pattern, closes, is_circuit_hit, pattern_of }
 import ./repeat { every_pass_is_a_copy, is_under_a_wheel }
 import ./rows { is_rising, union }
-import ./sowing { Side, Sowing }
+import ./sowing { Side, Sowing, is_idle }
 
 // One pass that has something to say, or a run of passes on which every row sows. `idle` has the
 // rows that are off for the half pass, and `edge` is for the first pass of the run.
@@ -12,21 +13,19 @@ pub data Instruction {
   first: Int,
   last: Int,
   edge: Side,
+  circuits: List<Circuit>,
   closed: List<Int>,
+  extra: List<Int>,
   idle: List<Int>,
   run_over: List<Int>,
 }
 
 pub Instruction is fields.Fields
 
-pub spec fn is_idle(sowing: Sowing, pass: Int, row: Int) -> Bool {
-  pass >= sowing.first_pass()
-    and 1 <= row <= sowing.drill.rows
-    and sowing.line_of(pass, row) is none
-}
-
 pub spec fn Instruction.is_true_of(self, sowing: Sowing, pass: Pass) -> Bool {
-  @closed == pass.closed
+  @circuits == pass.circuits
+    and @closed == pass.closed
+    and @extra == pass.extra
     and @run_over == pass.run_over
     and is_rising(@idle)
     and every row: Int { @idle.has(row) == is_idle(sowing, pass.number, row) }
@@ -41,7 +40,9 @@ pub fn Instruction.new(sowing: Sowing, pass: Pass) -> Instruction {
     first: pass.number,
     last: pass.number,
     edge: sowing.edge_on(pass.number),
+    circuits: pass.circuits,
     closed: pass.closed,
+    extra: pass.extra,
     idle: sowing.drill.row_numbers().filter(row => sowing.line_of(pass.number, row) is none),
     run_over: pass.run_over,
   }
@@ -115,23 +116,29 @@ pub fn short_count(pattern: Pattern) -> Int? {
 }
 
 // The harm that must never happen: a driver goes round the sheet again and again, and leaves a row
-// bare that no wheel needs, or sows one in a wheel's way without a warning.
+// bare on a circuit that no wheel needs, or sows one in a wheel's way without a warning.
 pub proof fn the_sheet_is_right_on_every_pass(
   layout: Layout,
   shut_offs: [Int],
+  wiring: Wiring?,
   step: Instruction,
   pass: Int,
   row: Int,
 ) {
-  spec pattern = pattern_of(layout, shut_offs)
+  spec pattern = pattern_of(layout, shut_offs, wiring: wiring)
 
   require pass >= layout.sowing.first_pass() and 1 <= row <= layout.sowing.drill.rows
   require instructions_for(layout.sowing, pattern).has(step)
   require step.first <= pattern.repeat.place_of(pass) <= step.last
 
   spec is_hit = is_under_a_wheel(layout, pass, row)
-  claim step.rows_off().has(row)
-    == (is_idle(layout.sowing, pass, row) or (is_hit and shut_offs.has(row)))
+  spec is_closed = closes(layout, shut_offs, wiring, pass, row)
+  claim step.rows_off().has(row) == (is_idle(layout.sowing, pass, row) or is_closed)
+  claim step.extra.has(row) == (is_closed and not is_hit)
+  claim every circuit: Circuit {
+    step.circuits.has(circuit) == is_circuit_hit(layout, shut_offs, wiring, pass, circuit)
+  }
+
   claim step.run_over.has(row) == (is_hit and not shut_offs.has(row))
   claim if step.first == step.last { step.edge == layout.sowing.edge_on(pass) }
 
@@ -143,15 +150,16 @@ pub proof fn the_sheet_is_right_on_every_pass(
 pub proof fn the_short_count_is_right_on_every_pass(
   layout: Layout,
   shut_offs: [Int],
+  wiring: Wiring?,
   pass: Int,
   row: Int,
 ) {
   require pass >= 1 and 1 <= row <= layout.sowing.drill.rows
 
-  spec pattern = pattern_of(layout, shut_offs)
+  spec pattern = pattern_of(layout, shut_offs, wiring: wiring)
   claim if short_count(pattern) is some(count) {
     pattern.pass((pass - 1) % count + 1).closed.has(row)
-      == (is_under_a_wheel(layout, pass, row) and shut_offs.has(row))
+      == closes(layout, shut_offs, wiring, pass, row)
   }
 
   count = short_count(pattern) else return

@@ -1,5 +1,6 @@
 // A slow model that drives the field, written from README.md's rules. It reads only what a member
 // has entered, and calls nothing in the rules, so that it can't share their mistakes.
+import ./circuits { Circuit }
 import ./farm { Farm }
 import ./machines { Drill, Machine }
 
@@ -124,4 +125,35 @@ pub fn drive_a_repeat(farm: Farm, drill: Drill) -> List<Trip> {
 pub fn needs(farm: Farm, drill: Drill) -> List<Int> {
   hit = Set.of(drive_a_repeat(farm, drill).flat_map(trip => trip.rows_hit()))
   List.filled_by(drill.rows, i => i + 1).filter(row => hit.has(row))
+}
+
+// A shut-off and the circuit that it's on.
+pub data Wire { row: Int, circuit: Circuit }
+
+pub data Closing { circuits: List<Circuit> = [], closed: List<Int> = [], extra: List<Int> = [] }
+
+// What happens on a trip when the driver throws the switch of each circuit that a wheel needs.
+pub fn Trip.closing(self, wires: [Wire]) -> Closing {
+  hit = @rows_hit()
+  var found = Closing {}
+  for circuit in Circuit.all {
+    rows = wires.filter(it => it.circuit == circuit and not @idle.has(it.row)).map(it => it.row)
+    if not rows.any(row => hit.has(row)) { continue }
+    found.circuits.push(circuit)
+    found.closed = (found.closed + rows).sorted()
+  }
+
+  found.extra = found.closed.filter(row => not hit.has(row))
+  found
+}
+
+pub fn full_trips(farm: Farm, drill: Drill) -> List<Trip> {
+  drive_a_repeat(farm, drill).filter(trip => trip.idle.is_empty())
+}
+
+// In square meters per hectare, over one repeat's full trips.
+pub fn loss(trips: [Trip], drill: Drill, wires: [Wire]) -> Int {
+  bare = 10_000 * trips.sum(trip => trip.closing(wires).extra.size)
+  rows = trips.size * drill.rows
+  bare / rows + Int(bare % rows != 0)
 }

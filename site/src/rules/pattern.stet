@@ -1,17 +1,24 @@
 // Which rows close on each pass, and whether that leaves every wheel an unsown lane.
 //
-// A row can only be closed if it has a shut-off, so `shut_offs` lists the rows that do.
+// A row can only be closed if it has a shut-off, so `shut_offs` lists the rows that do. Where
+// there's no `wiring`, each of them switches by itself.
+import ./circuits { Circuit, Wiring, per_hectare }
 import ./farm { Layout }
+import ./machines { RowCount }
 import ./repeat { Repeat, every_pass_is_a_copy, is_under_a_wheel, must_close, repeat_of }
 import ./rows { is_rising }
+import ./sowing { is_idle }
 
-// `run_over` has the rows that ought to close too, but have no shut-off.
+// `extra` has those of the closed rows that no wheel would hit. `run_over` has the rows that ought
+// to close too, but have no shut-off.
 pub type Pass {
   pub readonly number: Int,
+  pub readonly circuits: List<Circuit>,
   pub readonly closed: List<Int>,
+  pub readonly extra: List<Int>,
   pub readonly run_over: List<Int>,
 }
-  claim is_rising(@closed) and is_rising(@run_over)
+  claim is_rising(@closed) and is_rising(@extra) and is_rising(@run_over)
 
 // `passes` has the half pass if there is one, and then one full repeat.
 pub type Pattern { pub readonly repeat: Repeat, pub readonly passes: List<Pass> }
@@ -28,21 +35,66 @@ pub fn Pattern.pass(self, number: Int) -> read Pass {
   @passes[number - @first_pass()]
 }
 
-pub spec fn is_exact(pass: Pass, layout: Layout, shut_offs: [Int]) -> Bool {
-  every row: Int {
+// Whether a wheel would hit one of a circuit's rows on this pass.
+pub spec fn is_circuit_hit(
+  layout: Layout,
+  shut_offs: [Int],
+  wiring: Wiring?,
+  pass: Int,
+  circuit: Circuit,
+) -> Bool {
+  wiring is some(wired) and any row in shut_offs {
+    wired.circuit_of(row) == circuit and is_under_a_wheel(layout, pass, row)
+  }
+}
+
+// Whether a row's shut-off is to stop it from sowing on this pass.
+pub spec fn closes(layout: Layout, shut_offs: [Int], wiring: Wiring?, pass: Int, row: Int) -> Bool {
+  wired = wiring else return shut_offs.has(row) and is_under_a_wheel(layout, pass, row)
+  shut_offs.has(row)
+    and 1 <= row <= layout.sowing.drill.rows
+    and not is_idle(layout.sowing, pass, row)
+    and is_circuit_hit(layout, shut_offs, wiring, pass, wired.circuit_of(row))
+}
+
+pub spec fn is_exact(pass: Pass, layout: Layout, shut_offs: [Int], wiring: Wiring?) -> Bool {
+  are_circuits_right = every circuit: Circuit {
+    pass.circuits.has(circuit) == is_circuit_hit(layout, shut_offs, wiring, pass.number, circuit)
+  }
+
+  are_circuits_right and every row: Int {
     is_hit = is_under_a_wheel(layout, pass.number, row)
-    pass.closed.has(row) == (is_hit and shut_offs.has(row))
+    pass.closed.has(row) == closes(layout, shut_offs, wiring, pass.number, row)
+      and pass.extra.has(row) == (pass.closed.has(row) and not is_hit)
       and pass.run_over.has(row) == (is_hit and not shut_offs.has(row))
   }
 }
 
-pub fn pass_of(layout: Layout, shut_offs: [Int], number: Int) -> Pass {
+pub fn pass_of(layout: Layout, shut_offs: [Int], wiring: Wiring?, number: Int) -> Pass {
   require number >= layout.sowing.first_pass()
-  claim result.number == number and is_exact(result, layout, shut_offs)
+  claim result.number == number and is_exact(result, layout, shut_offs, wiring)
 
-  rows = rows_to_close(layout, number)
-  closed = rows.filter(row => shut_offs.has(row))
-  Pass { number, closed, run_over: rows.filter(row => not shut_offs.has(row)) }
+  hit = rows_to_close(layout, number)
+  needed = hit.filter(row => shut_offs.has(row))
+  run_over = hit.filter(row => not shut_offs.has(row))
+  if wiring is some(wired) and not needed.is_empty() {
+    circuits = wired.circuits_of(needed)
+    closed = layout.sowing.drill.row_numbers().filter(row => {
+      circuits.has(wired.circuit_of(row))
+        and shut_offs.has(row)
+        and layout.sowing.line_of(number, row) is not none
+    })
+
+    return Pass {
+      number,
+      circuits,
+      extra: closed.filter(row => not hit.has(row)),
+      closed,
+      run_over,
+    }
+  }
+
+  Pass { number, circuits: [], closed: needed, extra: [], run_over }
 }
 
 pub fn rows_to_close(layout: Layout, pass: Int) -> List<Int> {
@@ -62,17 +114,17 @@ pub fn rows_to_close(layout: Layout, pass: Int) -> List<Int> {
   rows
 }
 
-pub fn pattern_of(layout: Layout, shut_offs: [Int]) -> Pattern {
+pub fn pattern_of(layout: Layout, shut_offs: [Int], wiring: Wiring? = none) -> Pattern {
   spec first = layout.sowing.first_pass()
   claim result.repeat == repeat_of(layout)
   claim result.passes.size == result.repeat.passes + 1 - first
   claim every i, pass in result.passes { pass.number == first + i }
-  claim every pass in result.passes { is_exact(pass, layout, shut_offs) }
+  claim every pass in result.passes { is_exact(pass, layout, shut_offs, wiring) }
 
   repeat = repeat_of(layout)
   var passes = List<Pass>()
   for number in layout.sowing.first_pass()..=repeat.passes {
-    passes.push(pass_of(layout, shut_offs, number))
+    passes.push(pass_of(layout, shut_offs, wiring, number))
   }
 
   Pattern { repeat, passes }
@@ -80,13 +132,25 @@ pub fn pattern_of(layout: Layout, shut_offs: [Int]) -> Pattern {
 
 pub fn Pattern.is_compatible(self) -> Bool { @passes.all(pass => pass.run_over.is_empty()) }
 
+// The share of the repeat's rows that are extra. The half pass isn't part of the repeat.
+pub fn Pattern.loss(self, rows: RowCount) -> Int {
+  extra = @passes[1 - @first_pass()..].sum(pass => pass.extra.size)
+  per_hectare(extra, @repeat.passes * rows)
+}
+
 // The harm that must never happen: a farmer is told "compatible", follows the pattern over and
 // over across a field of any width, and then drives on the crop.
-pub proof fn compatible_spares_the_crop(layout: Layout, shut_offs: [Int], pass: Int, row: Int) {
-  require pattern_of(layout, shut_offs).is_compatible()
+pub proof fn compatible_spares_the_crop(
+  layout: Layout,
+  shut_offs: [Int],
+  wiring: Wiring?,
+  pass: Int,
+  row: Int,
+) {
+  require pattern_of(layout, shut_offs, wiring: wiring).is_compatible()
   require is_under_a_wheel(layout, pass, row)
 
-  spec pattern = pattern_of(layout, shut_offs)
+  spec pattern = pattern_of(layout, shut_offs, wiring: wiring)
   claim any listed in pattern.passes {
     listed.number == pattern.repeat.place_of(pass) and listed.closed.has(row)
   }
@@ -98,9 +162,9 @@ pub proof fn compatible_spares_the_crop(layout: Layout, shut_offs: [Int], pass: 
 }
 
 // Nor is a farm ever turned away unless a wheel really would hit a row that can't be closed.
-pub proof fn incompatible_has_a_cause(layout: Layout, shut_offs: [Int]) {
-  require not pattern_of(layout, shut_offs).is_compatible()
-  claim any pass in pattern_of(layout, shut_offs).passes {
+pub proof fn incompatible_has_a_cause(layout: Layout, shut_offs: [Int], wiring: Wiring?) {
+  require not pattern_of(layout, shut_offs, wiring: wiring).is_compatible()
+  claim any pass in pattern_of(layout, shut_offs, wiring: wiring).passes {
     pass.run_over.first() is some(row)
       and is_under_a_wheel(layout, pass.number, row)
       and not shut_offs.has(row)

@@ -1,5 +1,5 @@
 import ./farm { Farm, Opening, Spacing }
-import ./helpers { DrawnDrill, DrawnFarm, drill_3m, drill_4m, farm_of }
+import ./helpers { DrawnDrill, DrawnFarm, DrawnWires, drill_3m, drill_4m, farm_of, wiring_of }
 import ./machines { Drill, Machine }
 import ./model
 
@@ -93,4 +93,34 @@ fn expect_to_match_the_model(farm: Farm, drill: Drill) {
   expect passes.size == model.drive_a_repeat(farm, drill).size
   followed = (passes + passes.filter(pass => pass.number > 0)).map(pass => pass.closed)
   expect followed == model.drive(farm, drill, followed.size).map(trip => trip.rows_hit())
+}
+
+test "whole circuits close, and lose what driving the field does" (
+  drawn_drill: DrawnDrill,
+  drawn_farm: DrawnFarm,
+  drawn_wires: DrawnWires,
+) {
+  (farm, drill) = (drawn_farm.farm(), drawn_drill.drill())
+  wires = drawn_wires.wires(drill)
+  (layout, fitted) = (farm.layout(drill), wires.map(wire => wire.row))
+  pattern = pattern_of(layout, fitted, wiring: wiring_of(wires))
+  expect pattern.passes.map(it => model.Closing {
+    circuits: it.circuits,
+    closed: it.closed,
+    extra: it.extra,
+  }) == model.drive_a_repeat(farm, drill).map(trip => trip.closing(wires))
+
+  expect pattern.loss(drill.rows) == model.loss(model.full_trips(farm, drill), drill, wires)
+
+  unwired = pattern_of(layout, fitted)
+  expect pattern.passes.map(it => it.run_over) == unwired.passes.map(it => it.run_over)
+  expect unwired.loss(drill.rows) == 0
+}
+
+test "a row behind the shutter isn't extra, and the half pass isn't part of the loss" {
+  layout = Farm { ..farm_of(12_000), opening: :half }.layout(Drill { width: 12_000, rows: 48 })
+  pattern = pattern_of(layout, [4, 21, 45], wiring: Wiring {})
+  expect pattern.passes.map(pass => pass.closed) == [[4, 21], [4, 21, 45], [4, 21, 45]]
+  expect pattern.passes.map(pass => pass.extra) == [[4], [21], [21]]
+  expect pattern.loss(48) == 209
 }

@@ -20,7 +20,7 @@ pub fn remedies(farm: Farm, drill: Drill, fitted: [Int]) -> List<Farm> {
   var found = List<Farm>()
   for changed in variations(farm) {
     if found.any(other => other.lane_spacing(drill) == changed.lane_spacing(drill)) { continue }
-    proof needs_decide_the_verdict(changed.layout(drill), fitted)
+    proof needs_decide_the_verdict(changed.layout(drill), fitted, none)
     if pattern_of(changed.layout(drill), fitted).is_compatible() { found.push(changed) }
   }
 

@@ -1,5 +1,6 @@
 // Which of the drill's rows should have a shut-off. They cost money, and every farm has to make do
 // with the same ones, so this is where the members' machines compete.
+import ./circuits { Wiring }
 import ./farm { Layout }
 import ./pattern { compatible_spares_the_crop, incompatible_has_a_cause, pattern_of }
 import ./repeat { every_pass_is_a_copy, is_under_a_wheel, must_close, repeat_of }
@@ -49,17 +50,19 @@ fn ever_closes(layout: Layout, row: Int, last_pass: Int) -> Bool {
   false
 }
 
-// The drill is chosen by its farms' needs, and a farm's verdict by its pattern. The two agree.
-pub proof fn needs_decide_the_verdict(layout: Layout, shut_offs: [Int]) {
-  claim pattern_of(layout, shut_offs).is_compatible() == spares_the_crop(layout, shut_offs)
+// The drill is chosen by its farms' needs, and a farm's verdict by its pattern. The two agree,
+// whatever the wiring.
+pub proof fn needs_decide_the_verdict(layout: Layout, shut_offs: [Int], wiring: Wiring?) {
+  claim pattern_of(layout, shut_offs, wiring: wiring).is_compatible()
+    == spares_the_crop(layout, shut_offs)
 
-  if pattern_of(layout, shut_offs).is_compatible() {
+  if pattern_of(layout, shut_offs, wiring: wiring).is_compatible() {
     prove every pass: Int {
       every row: Int {
         if is_under_a_wheel(layout, pass, row) { shut_offs.has(row) }
       }
     } by {
-      compatible_spares_the_crop(layout, shut_offs, pass, row)
+      compatible_spares_the_crop(layout, shut_offs, wiring, pass, row)
     }
   }
 }

@@ -44,6 +44,13 @@ pub fn Sowing.line_of(self, pass: Int, row: Int) -> Int? {
   @first_line(pass) + from_edge
 }
 
+// Whether a row is behind the half-width shutter.
+pub spec fn is_idle(sowing: Sowing, pass: Int, row: Int) -> Bool {
+  pass >= sowing.first_pass()
+    and 1 <= row <= sowing.drill.rows
+    and sowing.line_of(pass, row) is none
+}
+
 // The pass and the row that sow a line. Every line has them, so the passes leave no gap.
 pub fn Sowing.sower_of(self, line: Int) -> (Int, Int) {
   require line >= 0

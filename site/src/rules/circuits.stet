@@ -1,0 +1,36 @@
+// Many kits don't switch each shut-off by itself. They have a few *circuits*, each of which closes
+// all of its rows together.
+import json { Json }
+
+pub table Circuit | letter: Str {
+  a               | "A"
+  b               | "B"
+  c               | "C"
+  d               | "D"
+}
+
+pub const max_circuits = 4
+pub type CircuitCount = Int where 1 <= it <= max_circuits
+
+// The circuit that each row's shut-off is on. Any that isn't listed is on A.
+pub data Wiring { circuits: Map<Int, Circuit> = Map() }
+Wiring is Json
+
+pub fn Wiring.circuit_of(self, row: Int) -> Circuit { @circuits.get(row) else :a }
+
+// The circuits that any of these rows is on, in order.
+pub fn Wiring.circuits_of(self, rows: [Int]) -> List<Circuit> {
+  claim every circuit: Circuit {
+    result.has(circuit) == any row in rows { @circuit_of(row) == circuit }
+  }
+
+  Circuit.all.filter(circuit => rows.any(row => @circuit_of(row) == circuit))
+}
+
+// A share of the ground in whole square meters per hectare, rounded up.
+pub fn per_hectare(part: Int, whole: Int) -> Int {
+  require whole > 0
+  claim (result - 1) * whole < 10_000 * part <= result * whole
+
+  (10_000 * part).ceil_div(whole)
+}
