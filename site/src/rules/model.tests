@@ -157,3 +157,46 @@ pub fn loss(trips: [Trip], drill: Drill, wires: [Wire]) -> Int {
   rows = trips.size * drill.rows
   bare / rows + Int(bare % rows != 0)
 }
+
+// For each shut-off, the number of its group. `fields` has each compatible farm's full trips.
+pub fn group_numbers(fitted: [Int], fields: [List<Trip>]) -> List<Int> {
+  trips = fields.flat_map(field => field).map(trip => trip.rows_hit())
+  var numbers = Map<List<Bool>, Int>(), found = List<Int>()
+  for row in fitted {
+    (needed_on, next) = (trips.map(hit => hit.has(row)), numbers.size)
+    found.push(numbers.get_or_insert(needed_on, next))
+  }
+
+  found
+}
+
+// Counts through every way to put the groups on the circuits.
+pub fn wiring(fitted: [Int], fields: [List<Trip>], drill: Drill, count: Int) -> List<Wire> {
+  numbers = group_numbers(fitted, fields)
+  groups = Set.of(numbers).size
+  if groups > 12 { return wires_on(fitted, numbers.map(number => number * count / groups)) }
+
+  var tried = List<(Int, List<Int>)>()
+  for way in 0..count.pow(groups) {
+    letters = numbers.map(number => way / count.pow(number) % count)
+    if not is_lettered_in_order(letters) { continue }
+    wires = wires_on(fitted, letters)
+    tried.push((fields.sum(trips => loss(trips, drill, wires)), letters))
+  }
+
+  wires_on(fitted, tried.sorted()[0].1)
+}
+
+fn is_lettered_in_order(letters: [Int]) -> Bool {
+  var next = 0
+  for letter in letters {
+    if letter > next { return false }
+    if letter == next { next += 1 }
+  }
+
+  true
+}
+
+fn wires_on(fitted: [Int], letters: [Int]) -> List<Wire> {
+  List.filled_by(fitted.size, i => Wire { row: fitted[i], circuit: Circuit.all[letters[i]] })
+}

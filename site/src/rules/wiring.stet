@@ -1,0 +1,135 @@
+// Which circuit each shut-off should be on, so that the compatible farms lose the least crop.
+import ./circuits { Circuit, CircuitCount, Wiring, max_circuits, per_hectare }
+import ./farm { Layout }
+import ./pattern { rows_to_close }
+import ./repeat { is_under_a_wheel, repeat_of }
+import ./rows { is_rising }
+
+// The search for the best wiring can take four times as long with each group.
+pub const max_searched_groups = 12
+
+// The rows that a farm's wheels would hit, on each full pass of its repeat.
+pub type Demand { pub readonly layout: Layout, pub readonly hits: List<List<Int>> }
+  claim @hits.size == repeat_of(@layout).passes
+  claim every i, hit in @hits {
+    is_rising(hit) and every row: Int { hit.has(row) == is_under_a_wheel(@layout, i + 1, row) }
+  }
+
+pub fn demand_of(layout: Layout) -> Demand {
+  claim result.layout == layout
+
+  hits = List.filled_by(repeat_of(layout).passes, i => rows_to_close(layout, i + 1))
+  Demand { layout, hits }
+}
+
+fn Demand.loss_of(self, extra_rows: Int) -> Int {
+  per_hectare(extra_rows, @hits.size * @layout.sowing.drill.rows)
+}
+
+// Whether wheels need two rows on just the same full passes, at every one of the farms.
+pub fn are_alike(demands: [Demand], row: Int, other: Int) -> Bool {
+  demands.all(demand => demand.hits.all(hit => hit.has(row) == hit.has(other)))
+}
+
+// Shut-offs that are alike, and so lose nothing by sharing a circuit.
+pub data Group { rows: List<Int> } where rows.size >= 1
+
+// The groups come in order of their lowest rows.
+pub fn groups_of(fitted: [Int], demands: [Demand]) -> List<Group> {
+  var groups = List<Group>()
+  for row in fitted {
+    if groups.find_where(group => are_alike(demands, group.rows[0], row)) is some(at) {
+      groups[at].rows.push(row)
+    } else {
+      groups.push(Group { rows: [row] })
+    }
+  }
+
+  groups
+}
+
+// Whether the wiring comes from the simple rule, and so may not be the best.
+pub fn is_past_searching(group_count: Int, count: CircuitCount) -> Bool {
+  group_count > max_searched_groups and count >= 2
+}
+
+pub fn wiring_for(groups: [Group], demands: [Demand], count: CircuitCount) -> Wiring {
+  places = if count == 1 or is_past_searching(groups.size, count) {
+    List.filled_by(groups.size, i => i * count / groups.size)
+  } else {
+    best_places(groups, demands, count)
+  }
+
+  var wiring = Wiring {}
+  for i, group in groups {
+    for row in group.rows { wiring.circuits[row] = Circuit.all[places[i]] }
+  }
+
+  wiring
+}
+
+// A *set* of groups is a number that has a bit for each. `sets` has the one on each circuit.
+data Choice { sets: [Int; max_circuits] = [0; max_circuits], loss: Int = 0 }
+
+// For each group, the number of its circuit, where A is 0.
+fn best_places(groups: [Group], demands: [Demand], count: CircuitCount) -> List<Int> {
+  var sizes: List<Int> = [0]
+  for group in groups { sizes.append(sizes.map(size => size + group.rows.size)) }
+  extras = demands.map(demand => extra_rows_by_set(demand, groups, sizes))
+
+  var best = Choice { loss: Int.max_value() }, trial = Choice {}
+  search(Problem { group_count: groups.size, count, demands, extras }, 0, edit trial, edit best)
+  List.filled_by(groups.size, i => {
+    best.sets.find_where(set => (set >> i) % 2 == 1) else panic("every group is placed")
+  })
+}
+
+// For each set, how many extra rows a circuit with just those groups would close in a repeat.
+// `sizes` has the number of rows in each set.
+fn extra_rows_by_set(demand: Demand, groups: [Group], sizes: [Int]) -> List<Int> {
+  var passes_needing = Map<Int, Int>()
+  for hit in demand.hits {
+    var needed = 0
+    for i, group in groups {
+      if hit.has(group.rows[0]) { needed |= 1 << i }
+    }
+
+    passes_needing.get_or_insert(needed, 0) += 1
+  }
+
+  var extras = List.filled(sizes.size, 0)
+  for needed, passes in passes_needing {
+    for set in 0..sizes.size {
+      if (set & needed) != 0 { extras[set] += passes * sizes[set & ~needed] }
+    }
+  }
+
+  extras
+}
+
+type Problem { group_count: Int, count: CircuitCount, demands: [Demand], extras: [List<Int>] }
+
+// Tries the next group on each circuit, earliest letter first, so that the first to be found wins a
+// tie. Adding a group never lessens a loss, so it gives up once the loss is as large as the best.
+fn search(problem: Problem, group: Int, edit trial: Choice, edit best: Choice) {
+  trial.loss = 0
+  for i, extras in problem.extras {
+    trial.loss += problem.demands[i].loss_of(trial.sets.sum(set => extras[set]))
+  }
+
+  if trial.loss >= best.loss { return }
+  if group == problem.group_count {
+    best = copy trial
+    return
+  }
+
+  for circuit in 0..problem.count {
+    before = trial.sets[circuit]
+    trial.sets[circuit] = before | (1 << group)
+    search(problem, group + 1, edit trial, edit best)
+    trial.sets[circuit] = before
+
+    // Letters go in order of their lowest rows, so only the first empty circuit is tried.
+    if before == 0 { return }
+  }
+}
