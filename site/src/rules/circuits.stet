@@ -12,11 +12,37 @@ pub table Circuit | letter: Str {
 pub const max_circuits = 4
 pub type CircuitCount = Int where 1 <= it <= max_circuits
 
+pub fn Circuit.is_within(self, count: CircuitCount) -> Bool { Int(self) < count }
+
+pub fn allowed_circuits(count: CircuitCount) -> List<Circuit> {
+  Circuit.all.filter(circuit => circuit.is_within(count))
+}
+
 // The circuit that each row's shut-off is on. Any that isn't listed is on A.
 pub data Wiring { circuits: Map<Int, Circuit> = Map() }
 Wiring is Json
 
 pub fn Wiring.circuit_of(self, row: Int) -> Circuit { @circuits.get(row) else :a }
+
+pub fn Wiring.rows_on(self, circuit: Circuit, fitted: [Int]) -> List<Int> {
+  fitted.filter(row => @circuit_of(row) == circuit)
+}
+
+pub fn Wiring.moving(take self, row: Int, circuit: Circuit) -> Wiring {
+  @circuits[row] = circuit
+  self
+}
+
+pub fn Wiring.without(take self, row: Int) -> Wiring {
+  @circuits.retain((other, _) => other != row)
+  self
+}
+
+// The shut-offs of the circuits that go join A.
+pub fn Wiring.within(take self, count: CircuitCount) -> Wiring {
+  @circuits.retain((_, circuit) => circuit.is_within(count))
+  self
+}
 
 // The circuits that any of these rows is on, in order.
 pub fn Wiring.circuits_of(self, rows: [Int]) -> List<Circuit> {

@@ -1,12 +1,13 @@
 // All that the members have chosen, and what follows from it for each farm.
 import json { Json }
-import ./circuits { Wiring }
+import ./circuits { Circuit, CircuitCount, Wiring }
 import ./farm { Farm, Layout }
 import ./machines { Drill, DrillWidth, RowSpacing }
 import ./pattern { Pattern, is_exact, pattern_of }
 import ./repeat { repeat_of }
 import ./rows { has_all, is_rising, union }
 import ./shut_offs { best_fit, is_needed, needed_by, needs_decide_the_verdict, spares_the_crop }
+import ./wiring { Demand, demand_of, groups_of, wiring_for }
 
 // The search for the best shut-offs can take twice as long with each farm.
 pub const max_farms = 16
@@ -21,7 +22,18 @@ pub data Coop {
   row_spacing: RowSpacing,
   shut_offs: ShutOffs,
   farms: List<Farm>,
-} where 1 <= farms.size <= max_farms
+  // The most circuits that there may be, or none if each row switches by itself.
+  circuits: CircuitCount? = none,
+  // The page chooses the wiring, unless the members have kept one.
+  kept_wiring: Wiring? = none,
+} where 1 <= farms.size <= max_farms and can_keep(kept_wiring, shut_offs, circuits)
+
+// A kept wiring joins shut-offs that were picked by hand to circuits that are allowed.
+fn can_keep(kept: Wiring?, shut_offs: ShutOffs, circuits: CircuitCount?) -> Bool {
+  wired = kept else return true
+  (:on_rows(rows), some(count)) = (shut_offs, circuits) else return false
+  wired.circuits.all((row, circuit) => rows.has(row) and circuit.is_within(count))
+}
 
 Coop is Json
 ShutOffs is Json
@@ -84,19 +96,41 @@ pub spec fn Coop.suits(self, farm: Farm) -> Bool {
   spares_the_crop(farm.layout(@drill()), @fitted_rows())
 }
 
+// What each compatible farm's wheels ask of the shut-offs.
+pub fn Coop.demands(self) -> List<Demand> {
+  (drill, fitted, needs) = (@drill(), @fitted_rows(), @needs())
+  var found = List<Demand>()
+  for i, farm in @farms {
+    if needs[i].all(row => fitted.has(row)) { found.push(demand_of(farm.layout(drill))) }
+  }
+
+  found
+}
+
+// How many circuits would lose the compatible farms nothing.
+pub fn Coop.group_count(self) -> Int { groups_of(@fitted_rows(), @demands()).size }
+
+// This is none if each row switches by itself.
+pub fn Coop.wiring(self) -> Wiring? {
+  count = try @circuits
+  if @kept_wiring is some(kept) { return kept }
+  demands = @demands()
+  wiring_for(groups_of(@fitted_rows(), demands), demands, count)
+}
+
 // How many shut-offs the members are prepared to buy.
 pub fn Coop.shut_off_limit(self) -> ShutOffCount {
   if @shut_offs is :up_to(limit) { limit } else { @fitted_rows().size }
 }
 
-// The same farms with another drill, and as many shut-offs, which the page places.
+// The same farms with another drill, and as many shut-offs, which the page places and wires.
 pub fn Coop.trying(self, drill_width: DrillWidth) -> Coop {
   claim result.drill_width == drill_width and result.row_spacing == @row_spacing
-  claim result.farms == @farms
+  claim result.farms == @farms and result.circuits == @circuits and result.kept_wiring is none
   claim result.shut_offs
     == if @shut_offs is :up_to(_) { @shut_offs } else { :up_to(@fitted_rows().size) }
 
-  Coop { ..copy self, drill_width, shut_offs: :up_to(@shut_off_limit()) }
+  Coop { ..copy self, drill_width, shut_offs: :up_to(@shut_off_limit()), kept_wiring: none }
 }
 
 // Every farm on "Automatic" changes to "Always full width".
@@ -121,7 +155,7 @@ fn Coop.picked_rows(self) -> List<Int> {
 }
 
 pub fn Coop.toggle_shut_off(edit self, row: Int) {
-  claim identical(self, Coop { ..old self, shut_offs: @shut_offs })
+  claim identical(self, Coop { ..old self, shut_offs: @shut_offs, kept_wiring: @kept_wiring })
   claim every other: Int {
     @has_picked(other) == ((old self).has_picked(other) != (other == row))
   }
@@ -132,7 +166,8 @@ pub fn Coop.toggle_shut_off(edit self, row: Int) {
 
   var rows = @picked_rows()
   if rows.has(row) { rows.retain(other => other != row) } else { rows.push(row) }
-  @shut_offs = :on_rows(rows)
+  kept_wiring = @kept_wiring.map(kept => kept.without(row))
+  self = Coop { ..self, shut_offs: :on_rows(rows), kept_wiring }
 }
 
 pub fn Coop.add_shut_offs(edit self, rows: [Int]) {
@@ -142,6 +177,29 @@ pub fn Coop.add_shut_offs(edit self, rows: [Int]) {
   }
 
   @shut_offs = :on_rows(union(@picked_rows(), rows))
+}
+
+pub fn Coop.set_circuits(edit self, circuits: CircuitCount?) {
+  kept_wiring = if circuits is some(count) {
+    @kept_wiring.map(kept => kept.within(count))
+  } else {
+    none
+  }
+
+  self = Coop { ..self, circuits, kept_wiring }
+}
+
+pub fn Coop.keep_wiring(edit self) {
+  require @circuits is not none
+
+  self = Coop { ..self, shut_offs: :on_rows(@picked_rows()), kept_wiring: @wiring() }
+}
+
+pub fn Coop.move_shut_off(edit self, row: Int, circuit: Circuit) {
+  require @circuits is some(count) and circuit.is_within(count) and @fitted_rows().has(row)
+
+  @keep_wiring()
+  @kept_wiring = @kept_wiring.map(kept => kept.moving(row, circuit))
 }
 
 // One farm paired with the drill. `missing` has the rows that it needs and that have no shut-off.

@@ -1,5 +1,6 @@
-import ./circuits { Circuit, Wiring }
-import ./coop { Coop }
+import ./circuits { Circuit, CircuitCount, Wiring }
+import ./coop { Coop, plan_for }
+import ./example { example_coop }
 import ./farm { Farm, Opening, Spacing }
 import ./machines {
   Drill, DrillWidth, Machine, Margin, RowSpacing, TireWidth, WheelSpacing, WorkingWidth,
@@ -25,6 +26,15 @@ pub fn farm_of(sprayer: WorkingWidth, spreader: WorkingWidth? = none) -> Farm {
 
 pub fn coop_of(drill_width: DrillWidth, row_spacing: RowSpacing, farms: [Farm]) -> Coop {
   Coop { drill_width, row_spacing, shut_offs: :up_to(12), farms }
+}
+
+pub fn wired_example(circuits: CircuitCount) -> Coop { Coop { ..example_coop(), circuits } }
+
+// Those of the compatible farms.
+pub fn losses(coop: Coop) -> List<Int> {
+  (fitted, wiring) = (coop.fitted_rows(), coop.wiring())
+  plans = coop.farms.map(farm => plan_for(farm, coop.drill(), fitted, wiring: wiring))
+  plans.filter(plan => plan.pattern.is_compatible()).map(plan => plan.loss())
 }
 
 // A test takes these as parameters, to get any drill or farm that the page accepts.
