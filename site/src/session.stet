@@ -20,7 +20,10 @@ live saved = storage.slot("tramlines", example_coop(), on.outside_change: follow
 pub live choices = @saved.value
 pub live drill = @choices.drill()
 pub live fitted = @choices.fitted_rows()
-pub live plans = @choices.farms.map(member => plan_for(member, @drill, @fitted))
+pub live wiring = @choices.wiring()
+pub live group_count = @choices.group_count()
+pub live plans = @choices.farms.map(member => plan_for(member, @drill, @fitted, wiring: @wiring))
+pub live suited = @plans.count(it => it.pattern.is_compatible())
 
 pub live farm_index = min(@wanted_farm, @choices.farms.size - 1)
 pub live plan = @plans[@farm_index]

@@ -72,7 +72,8 @@ action choose(tried: Coop) {
 
   if session.choices.shut_offs is :on_rows(_) {
     question = "Replace the shut-offs that you placed by hand?"
-    detail = "The page will place them afresh on the {words.meters(tried.drill_width)} drill."
+    verb = if tried.circuits is none { "place" } else { "place and wire" }
+    detail = "The page will {verb} them afresh on the {words.meters(tried.drill_width)} drill."
     if not await session.is_agreed(question, detail, "Replace them") { return }
   }
 

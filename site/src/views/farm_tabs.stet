@@ -9,7 +9,6 @@ import ../words
 
 pub view FarmTabs() {
   live indexes = List.filled_by(session.plans.size, i => Int(i))
-  live suited = session.plans.count(plan => plan.pattern.is_compatible())
   live is_full = session.plans.size >= max_farms
 
   fn add_farm() {
@@ -20,7 +19,7 @@ pub view FarmTabs() {
   <header class="section-head">
     <h2 id="tally" class="tally">
       "A {words.meters(session.drill.width)} drill with {session.fitted.size.with_noun("shut-off", "shut-offs")}"
-      " suits {@suited} of {session.plans.size.with_noun("farm", "farms")}"
+      " suits {session.suited} of {session.plans.size.with_noun("farm", "farms")}"
     </h2>
     if session.is_example {
       <small class="example-note wide-only">"These are examples. Change them to your own."</small>

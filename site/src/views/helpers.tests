@@ -43,3 +43,18 @@ pub fn notices(tab: BrowserTab) -> List<Text> {
 pub fn verdicts(tab: BrowserTab) -> List<Bool> {
   tab.texts(css("[role=tab] .status")).map(text => text.starts_with("Compatible"))
 }
+
+pub fn open_with_circuits(count: Int) -> BrowserTab {
+  tab = open_tab("/")
+  choose_circuits(tab, count)
+  tab
+}
+
+pub fn choose_circuits(tab: BrowserTab, count: Int) {
+  tab.type("Circuits", "At most {count.with_noun("circuit", "circuits")}")
+}
+
+// The rows of each circuit, as they're listed for the dealer.
+pub fn wiring_listed(tab: BrowserTab) -> List<Text> {
+  tab.texts(css(".shut-off-sheet .circuits li")).map(text => text.replace("Circuit ", ""))
+}

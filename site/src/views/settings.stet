@@ -1,6 +1,7 @@
 // The controls for the shared drill, and for the farm that's selected.
 import icons { Icon }
 import widgets/toasts
+import ../rules/circuits { CircuitCount, max_circuits }
 import ../rules/farm { Farm, Opening, Spacing, max_name_bytes }
 import ../rules/machines { Drill, Kind, Machine }
 import ../rules/sowing { Side }
@@ -39,11 +40,23 @@ pub view DrillSettings() {
       <p>"{session.fitted.size.with_noun("shut-off", "shut-offs")}, placed by hand"</p>
       <button
         class="small"
-        on.click={session.change(it => it.shut_offs = :up_to(it.shut_off_limit()))}
+        on.click={session.change(it => it = it.trying(it.drill_width))}
       >
         "Place them for me"
       </button>
     }
+    <label>
+      "Circuits"
+      <select
+        value={Int(session.choices.circuits else 0)}
+        on.change={session.change(it => it.set_circuits(CircuitCount.of(value)))}
+      >
+        <option value="0">"Each row by itself"</option>
+        for count in 1..=max_circuits {
+          <option value="{count}">"At most {count.with_noun("circuit", "circuits")}"</option>
+        }
+      </select>
+    </label>
   </section>
 }
 

@@ -13,7 +13,7 @@
   overflow-wrap: anywhere;
 }
 
-.outlet, .need { display: grid; flex: 1 0 0; place-items: center; min-width: 1.25rem; margin-inline: 1px }
+.outlet, .socket, .need { display: grid; flex: 1 0 0; place-items: center; min-width: 1.25rem; margin-inline: 1px }
 
 .outlet {
   height: 2.25rem;
@@ -27,9 +27,24 @@
 .outlet:hover { border-color: var(--primary) }
 .outlet[aria-pressed="true"] { color: var(--primary-foreground); background: var(--primary); font-weight: 700 }
 
+/* It's only as wide as its row, so there's no room for the arrow. */
+.socket select {
+  width: 100%;
+  min-width: 0;
+  height: 2rem;
+  min-height: 0;
+  margin-top: 4px;
+  padding: 0;
+  border-radius: 4px;
+  background-image: none;
+  font-weight: 700;
+  text-align: center;
+  appearance: none;
+}
+
 .is-needed::before { color: var(--good); font-size: 1.125rem; line-height: 1; content: "●" }
 .is-missing::before { color: var(--bad); font-weight: 700; content: "×" }
 
 @media (pointer: coarse) {
-  .outlet, .need { min-width: 2rem }
+  .outlet, .socket, .need { min-width: 2rem }
 }

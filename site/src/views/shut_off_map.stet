@@ -1,15 +1,20 @@
 // The drill's rows as buttons, with the rows that each farm needs lined up beneath them.
+import ../rules/circuits { allowed_circuits }
 import ../session
 import ../words
+import ./wiring { CircuitList, WiringNotes }
 
 pub view ShutOffMap() {
   <section class="sheet shut-off-sheet">
     <h2>
       "Shut-offs to order: {if session.fitted.is_empty() { "none" } else { words.rows(session.fitted) }}"
     </h2>
+    <CircuitList/>
+    <WiringNotes/>
     <p class="muted">
       "Press a row to fit or remove its shut-off. Beneath it, a green dot is a farm that uses it, "
       "and a red cross is a farm that needs it and has none."
+      if session.wiring is not none { " Change a shut-off's letter to move it to another circuit." }
       <span class="narrow-only">" Scroll sideways for all {session.drill.rows} rows."</span>
     </p>
     <div class="scroller">
@@ -26,11 +31,35 @@ pub view ShutOffMap() {
           </button>
         }
       </div>
+      <Letters/>
       for i, plan in session.plans key i {
         <Needs name={session.choices.name_of(i)} needed={plan.needed} missing={plan.missing}/>
       }
     </div>
   </section>
+}
+
+view Letters() {
+  (some(count), some(wired)) = (session.choices.circuits, session.wiring) else return
+
+  <div class="lineup" role="group" aria-label="Each shut-off's circuit">
+    <span class="who">"Circuit"</span>
+    for row in 1..=session.drill.rows {
+      <span class="socket">
+        if session.fitted.has(row) {
+          <select
+            aria-label="Circuit of row {row}"
+            value={wired.circuit_of(row)}
+            on.change={session.change(it => it.move_shut_off(row, value))}
+          >
+            for circuit in allowed_circuits(count) key circuit.name {
+              <option value={circuit.name}>{circuit.letter}</option>
+            }
+          </select>
+        }
+      </span>
+    }
+  </div>
 }
 
 view Needs(name: Str, needed: [Int], missing: [Int]) {
