@@ -8,6 +8,7 @@
   --crop-dark: #5e9639;
   --headland: #d9c39a;
   --bare: #f6e8c6;
+  --extra: #33190a;
   --run-over: #e0261c;
   --miss: #ffd43b;
   --overlap: #5f35b8;

@@ -1,5 +1,6 @@
 // Every farm's pattern as CSV, with a line for each pass.
 import csv
+import ./rules/circuits { letters }
 import ./rules/coop { Coop, plan_for }
 import ./rules/instructions { Instruction }
 import ./rules/pattern { Pass }
@@ -15,6 +16,12 @@ const headings: List<Text> = [
   "Rows that lack a shut-off",
 ]
 
+const circuit_headings: List<Text> = ["Circuits", "Extra rows"]
+
+fn column_count(has_circuits: Bool) -> Int {
+  headings.size + if has_circuits { circuit_headings.size } else { 0 }
+}
+
 // It has semicolons and a byte-order mark, which is what a French Excel expects.
 pub fn patterns_csv(choices: Coop) -> Text {
   claim result.strip_prefix("\u{feff}") is some(text)
@@ -24,7 +31,7 @@ pub fn patterns_csv(choices: Coop) -> Text {
 }
 
 fn written(lines: [List<Text>]) -> Text {
-  proved require every line in lines { line.size == headings.size }
+  proved require every line in lines { line.size == lines[0].size >= headings.size }
   claim csv.is_written_table(result, lines, ';', true)
 
   // A farm's name can come from anyone's link.
@@ -41,15 +48,17 @@ fn written(lines: [List<Text>]) -> Text {
 }
 
 pub fn all_lines(choices: Coop) -> List<List<Text>> {
-  claim every line in result { line.size == headings.size }
+  claim every line in result { line.size == column_count(choices.circuits is not none) }
 
-  fitted = choices.fitted_rows()
-  var lines: List<List<Text>> = [headings]
+  (fitted, wiring, has_circuits) =
+    (choices.fitted_rows(), choices.wiring(), choices.circuits is not none)
+  var lines: List<List<Text>> = [if has_circuits { headings + circuit_headings } else { headings }]
   for index, farm in choices.farms {
-    plan = plan_for(farm, choices.drill(), fitted)
+    plan = plan_for(farm, choices.drill(), fitted, wiring: wiring)
     is_compatible = plan.pattern.is_compatible()
     for pass in plan.pattern.passes {
-      lines.push(line_for(choices.name_of(index), is_compatible, plan.layout.sowing, pass))
+      line = line_for(choices.name_of(index), is_compatible, plan.layout.sowing, pass)
+      lines.push(if has_circuits { line + circuit_cells(pass) } else { line })
     }
   }
 
@@ -76,4 +85,10 @@ fn line_for(name: Str, is_compatible: Bool, sowing: Sowing, pass: Pass) -> List<
     words.spelled_out(step.rows_off()),
     words.spelled_out(step.run_over),
   ]
+}
+
+fn circuit_cells(pass: Pass) -> List<Text> {
+  claim result.size == circuit_headings.size and words.as_read(result[1]) == pass.extra
+
+  [letters(pass.circuits), words.spelled_out(pass.extra)]
 }

@@ -18,6 +18,8 @@ pub fn allowed_circuits(count: CircuitCount) -> List<Circuit> {
   Circuit.all.filter(circuit => circuit.is_within(count))
 }
 
+pub fn letters(circuits: [Circuit]) -> Text { circuits.map(circuit => circuit.letter).join(", ") }
+
 // The circuit that each row's shut-off is on. Any that isn't listed is on A.
 pub data Wiring { circuits: Map<Int, Circuit> = Map() }
 Wiring is Json

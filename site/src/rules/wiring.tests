@@ -16,7 +16,7 @@ fn wire(farms: [Farm], drill: Drill, fitted: [Int], count: CircuitCount) -> Wiri
   wiring_for(groups_of(fitted, demands), demands, count)
 }
 
-fn letters(wiring: Wiring, rows: [Int]) -> Text {
+fn letters_of(wiring: Wiring, rows: [Int]) -> Text {
   rows.map(row => wiring.circuit_of(row).letter).join("")
 }
 
@@ -37,10 +37,10 @@ test "of three wirings that tie, the one with the earlier letters is taken" {
   fitted = rows_needed(farms, drill_4m)
   expect fitted == [6, 7, 8, 9, 10, 11, 22, 23, 24, 25, 26, 27]
   wiring = wire(farms, drill_4m, fitted, 2)
-  expect letters(wiring, fitted) == "AAAABBBBAAAA"
+  expect letters_of(wiring, fitted) == "AAAABBBBAAAA"
   expect farms.map(farm => pattern_of(farm.layout(drill_4m), fitted, wiring: wiring).loss(32))
     == [0, 179, 179]
-  expect letters(wire(farms, drill_4m, fitted, 4), fitted) == "AABBCCCCBBAA"
+  expect letters_of(wire(farms, drill_4m, fitted, 4), fitted) == "AABBCCCCBBAA"
 }
 
 // A drill of few rows has few groups, so that the model can try every wiring.
@@ -62,19 +62,19 @@ test "twelve groups are searched, and thirteen are cut into even runs" {
   (twelve, thirteen) = (Drill { width: 3000, rows: 12 }, Drill { width: 3000, rows: 13 })
   expect groups_of(twelve.row_numbers(), farms.map(it => demand_of(it.layout(twelve)))).size == 12
   expect_to_match_the_model(farms, twelve, twelve.row_numbers(), 2)
-  expect letters(wire(farms, twelve, twelve.row_numbers(), 2), twelve.row_numbers())
+  expect letters_of(wire(farms, twelve, twelve.row_numbers(), 2), twelve.row_numbers())
     != "AAAAAABBBBBB"
 
   (count, expected) =
     each((1, "AAAAAAAAAAAAA"), (2, "AAAAAAABBBBBB"), (3, "AAAAABBBBCCCC"), (4, "AAAABBBCCCDDD"))
   rows = thirteen.row_numbers()
-  expect letters(wire(farms, thirteen, rows, count), rows) == expected
+  expect letters_of(wire(farms, thirteen, rows, count), rows) == expected
 }
 
 test "shut-offs that no farm needs make one group, even if there are no farms" {
   demands = [demand_of(farm_of(28_000).layout(drill_4m))]
   expect groups_of([1, 8, 9, 10, 12, 23, 24, 25], demands).map(group => group.rows)
     == [[1, 12], [8, 9, 10, 23, 24, 25]]
-  expect letters(wire([], drill_4m, [1, 8, 9], 4), [1, 8, 9]) == "AAA"
+  expect letters_of(wire([], drill_4m, [1, 8, 9], 4), [1, 8, 9]) == "AAA"
   expect wire([], drill_4m, [], 4) == Wiring {}
 }

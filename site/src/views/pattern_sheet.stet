@@ -2,12 +2,14 @@
 import browser
 import icons { Icon }
 import extra/data_table
+import ../rules/circuits { letters }
 import ../rules/coop { Plan }
 import ../rules/instructions { Instruction, instructions_for, short_count }
 import ../rules/lanes { Route }
 import ../session
 import ../spreadsheet { patterns_csv }
 import ../words
+import ./wiring { CircuitList }
 
 pub view PatternSheet(plan: Plan, name: Str) {
   live columns = [
@@ -34,6 +36,7 @@ pub view PatternSheet(plan: Plan, name: Str) {
     </header>
     <p class="sizes">{sizes(plan)}</p>
     <p class="muted lead">{how_to_follow(plan)}</p>
+    <CircuitList/>
     <data_table.Table
       table={@table}
       label="Rows to close on each pass"
@@ -97,9 +100,17 @@ fn afterward(plan: Plan) -> Text {
 view RowsToClose(step: Instruction) {
   off = step.rows_off()
 
+  if not step.circuits.is_empty() {
+    <span class="switches">
+      "{if step.circuits.size == 1 { "Circuit" } else { "Circuits" }} {letters(step.circuits)}"
+    </span>
+  }
   <span class="to-close" class.plain-pass={off.is_empty()}>
     if off.is_empty() { "none" } else { {words.ranges(off)} }
   </span>
+  if not step.extra.is_empty() {
+    <small class="extra-rows muted">"Extra: {words.rows(step.extra)}"</small>
+  }
   if not step.idle.is_empty() {
     <small class="shutter muted">"Use the half-width shutter for {words.rows(step.idle)}"</small>
   }
@@ -112,6 +123,7 @@ view DrillPicture(step: Instruction, rows: Int) {
   <svg class="drill-picture" viewBox="0 0 {rows} 10" preserveAspectRatio="none" aria-hidden="true">
     <path class="sowing" d="M 0.15 5 H {rows}"/>
     <Blocks rows={step.rows_off()} class="off"/>
+    <Blocks rows={step.extra} class="extra"/>
     <Blocks rows={step.run_over} class="stuck"/>
   </svg>
 }

@@ -1,9 +1,9 @@
 import test_tabs { BrowserTab, css, open_tab }
 import ../rules/coop { Coop }
 import ../rules/farm { Farm }
-import ../rules/helpers as rule_helpers { farm_of }
+import ../rules/helpers as rule_helpers { coop_of, farm_of }
 import ../rules/model
-import ./helpers { choose_farm, enter, number_of, open_with }
+import ./helpers { choose_farm, enter, number_of, open_with, open_with_circuits }
 
 with test_tabs
 
@@ -146,4 +146,41 @@ test "the sheet gives the distance between lanes, where that's neither machine's
   choose_farm(tab, "La Chênaie")
   tab.type("Distance between lanes", "20 m, whole passes, rounded down")
   expect tab.has_text(css(".sizes"), "and lanes every 20 m. Sprayer: 21 m,")
+}
+
+test "with circuits, the sheet gives the wiring, and each pass's circuits and extra rows" {
+  tab = open_with_circuits(2)
+  choose_farm(tab, "Bois Joli")
+  tab.resize(360, 740)
+  expect not tab.overflows_horizontally(css("html, .pattern"))
+  tab.set_printing(each(false, true))
+  expect tab.texts(css(".pattern-sheet .circuits li"))
+    == ["Circuit A: rows 7, 11, 22, 26", "Circuit B: rows 8–10, 23–25"]
+  expect listed(tab) == ["½: 17–32", "1–2: none", "3: 7–11, 22–26", "4–6: none"]
+  expect tab.texts(css(".switches")) == ["Circuits A, B"]
+  expect tab.texts(css(".extra-rows")) == ["Extra: rows 7, 26"]
+  expect [1, 2].map(nth => number_of(tab, ".drill-picture .extra rect", nth, "x")) == [6.0, 25.0]
+}
+
+test "one circuit shortens a count, and closes for a farm that isn't compatible too" {
+  tab = open_tab("/")
+  choose_farm(tab, "Le Moulin")
+  expect tab.count(css(".switches")) == 0 and not tab.has_text(css(".afterward"), "count to")
+  tab.type("Circuits", "At most 1 circuit")
+  expect listed(tab) == ["1: none", "2: 7–11, 22–26", "3–4: none", "5: 7–11, 22–26", "6: none"]
+  expect tab.has_text(css(".afterward"), "can just count to 3.")
+  choose_farm(tab, "La Chênaie")
+  expect listed(tab)[..4] == ["1–2: none", "3: none", "4–7: none", "8: 7–11, 22–26"]
+  expect tab.texts(css(".switches"))[0] == "Circuit A"
+  expect tab.count(css("tr:has(.plain-pass) .switches")) == 0
+  expect tab.texts(css(".extra-rows"))[0] == "Extra: rows 7–10, 22–26"
+}
+
+test "a row behind the shutter isn't listed as extra" {
+  choices = coop_of(12_000, 250, [Farm { ..farm_of(12_000), opening: :half }])
+  tab = open_with(Coop { ..choices, circuits: 1 })
+  expect tab.texts(css(".pattern-sheet .circuits li")) == ["Circuit A: rows 4, 21, 45"]
+  expect listed(tab) == ["½: 4, 21, 25–48", "1: 4, 21, 45", "2: 4, 21, 45"]
+  expect tab.texts(css(".switches")) == ["Circuit A", "Circuit A", "Circuit A"]
+  expect tab.texts(css(".extra-rows")) == ["Extra: row 4", "Extra: row 21", "Extra: row 21"]
 }
