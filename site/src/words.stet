@@ -13,6 +13,8 @@ pub fn meters(millimeters: Int) -> Text {
   "{millimeters / 1000}.{(millimeters % 1000).zero_pad(3)} m"
 }
 
+pub fn loss(per_hectare: Int) -> Text { "{per_hectare.with_commas()} m² per hectare" }
+
 pub fn pass_name(pass: Int) -> Text {
   if pass == 0 { "½" } else { "{pass}" }
 }

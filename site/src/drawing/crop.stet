@@ -4,11 +4,13 @@ import ../rules/coop { Plan }
 import ../rules/farm { Layout }
 import ../rules/lanes { axle_hits, ever_hits, lane_at, lane_shift }
 import ../rules/machines { max_margin, max_tire, max_wheel_spacing }
+import ../rules/pattern { closes }
 import ../rules/repeat { every_pass_is_a_copy, is_under_a_wheel, only_the_nearest_lane_hits }
 
 part proofs/crop
 
-pub type Growth = sown | closed | run_over
+// A line is `closed` for a wheel, and `extra` if it only closes along with its circuit.
+pub type Growth = sown | closed | extra | run_over
 
 // `at` is in millimeters from the starting edge.
 pub data Line { key number: Int, at: F64, pass: Int, row: Int, growth: Growth }
@@ -34,6 +36,8 @@ pub spec fn is_hit(layout: Layout, line: Int) -> Bool {
 pub spec fn Line.is_true_to(self, plan: Plan) -> Bool {
   @row == plan.layout.sowing.row_on(@number)
     and (@growth == :closed) == (is_hit(plan.layout, @number) and plan.fitted.has(@row))
+    and plan.layout.sowing.sower_of(@number) == (@pass, @row)
+    and (@growth is :closed | :extra) == closes(plan.layout, plan.fitted, plan.wiring, @pass, @row)
     and (@growth == :run_over) == (is_hit(plan.layout, @number) and not plan.fitted.has(@row))
     and not (@growth == :run_over and plan.pattern.is_compatible())
 }
@@ -46,7 +50,9 @@ fn line_at(plan: Plan, number: Int) -> Line {
   (pass, row) = sowing.sower_of(number)
   proof every_pass_is_a_copy(plan.layout, pass, row)
   listed = plan.pattern.pass(plan.pattern.repeat.place_of(pass))
-  growth: Growth = if listed.closed.has(row) {
+  growth: Growth = if listed.extra.has(row) {
+    :extra
+  } else if listed.closed.has(row) {
     :closed
   } else if listed.run_over.has(row) {
     :run_over
@@ -150,7 +156,8 @@ pub fn first_blocked_lane(plan: Plan) -> Int? {
   none
 }
 
-// Whether any row closes for this lane, which gives the driver something to steer by.
+// Whether any row closes for this lane, which gives the driver something to steer by. An extra row
+// doesn't, since it's not where a wheel should go.
 pub spec fn is_marked(plan: Plan, lane: Int) -> Bool {
   any line: Int {
     is_hit_from(plan.layout, lane, line) and plan.fitted.has(plan.layout.sowing.row_on(line))

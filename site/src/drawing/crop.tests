@@ -1,6 +1,7 @@
+import ../rules/circuits { Wiring }
 import ../rules/coop { plan_for }
 import ../rules/farm { Farm }
-import ../rules/helpers { DrawnDrill, DrawnFarm, farm_of }
+import ../rules/helpers { DrawnDrill, DrawnFarm, DrawnWires, farm_of, wiring_of }
 import ../rules/machines { Drill, Machine }
 import ../rules/model
 
@@ -63,4 +64,32 @@ test "the first unmarked lane is the first for which driving the field closes no
   driven = List.filled_by(2 * passes * drill.width / model.lane_spacing(farm, drill), i => Int(i))
   expect first_unmarked_lane(plan_for(farm, drill, drill.row_numbers()))
     == driven.first_where(lane => not marked.has(lane))
+}
+
+test "a line is extra just where driving the field closes it for no wheel" (
+  drawn_drill: DrawnDrill,
+  drawn_farm: DrawnFarm,
+  drawn_wires: DrawnWires,
+) {
+  (farm, drill) = (drawn_farm.farm(), drawn_drill.drill())
+  wires = drawn_wires.wires(drill)
+  plan = plan_for(farm, drill, wires.map(wire => wire.row), wiring: wiring_of(wires))
+  closings = model.drive(farm, drill, 32).map(trip => trip.closing(wires))
+  for line in lines_between(plan, 0, 30 * drill.width) {
+    closing = closings[line.pass - plan.pattern.first_pass()]
+    expect (line.growth == :extra) == closing.extra.has(line.row)
+    expect (line.growth is :closed | :extra) == closing.closed.has(line.row)
+  }
+}
+
+// The sprayer has the second lane to itself, and its tires fit between the rows. The spreader's
+// wide ones, in the lanes to each side, close the circuit on the passes that sow it.
+test "extra rows don't mark a lane" {
+  sprayer = Machine { width: 9000, wheel_spacing: 2000, tire: 180 }
+  spreader = Machine { width: 18_000, wheel_spacing: 2000, tire: 650 }
+  farm = Farm { name: "", sprayer, spreader, opening: :full }
+  drill = Drill { width: 12_000, rows: 24 }
+  plan = plan_for(farm, drill, drill.row_numbers(), wiring: Wiring {})
+  expect lines_around(plan, 1).any(line => line.growth == :extra)
+  expect first_unmarked_lane(plan) == 1
 }

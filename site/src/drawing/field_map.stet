@@ -29,6 +29,7 @@ pub fn Stretch.x(self, from_edge: Int) -> F64 { units(from_edge - @from) }
 pub data FieldMap {
   strips: List<Strip>,
   unsown: List<Band>,
+  extra: List<Band>,
   run_over: List<Band>,
   lanes: List<Lane>,
 }
@@ -39,6 +40,7 @@ pub fn FieldMap.new(plan: Plan, stretch: Stretch) -> FieldMap {
   FieldMap {
     strips: List.filled_by(last - first + 1, i => strip(plan, stretch, first + i)),
     unsown: bands_of(plan, stretch, lines, :closed),
+    extra: bands_of(plan, stretch, lines, :extra),
     run_over: bands_of(plan, stretch, lines, :run_over),
     lanes: lanes_in(plan, stretch),
   }

@@ -174,7 +174,9 @@ pub fn group_numbers(fitted: [Int], fields: [List<Trip>]) -> List<Int> {
 pub fn wiring(fitted: [Int], fields: [List<Trip>], drill: Drill, count: Int) -> List<Wire> {
   numbers = group_numbers(fitted, fields)
   groups = Set.of(numbers).size
-  if groups > 12 { return wires_on(fitted, numbers.map(number => number * count / groups)) }
+  if groups > 12 {
+    return wires_on(fitted, numbers.map(number => number * count / groups))
+  }
 
   var tried = List<(Int, List<Int>)>()
   for way in 0..count.pow(groups) {

@@ -20,6 +20,8 @@
 .line-sown text, .bracket-name { fill: #eadcc0 }
 .line-closed .tag { fill: var(--bare) }
 .line-closed text { fill: #2c2113; font-weight: 700 }
+.line-extra .tag { fill: var(--extra); stroke: var(--bare); stroke-dasharray: 3 2 }
+.line-extra text { fill: white; font-weight: 700 }
 .line-run_over .tag { fill: var(--run-over) }
 .line-run_over text { fill: white; font-weight: 700 }
 .bracket { fill: none; stroke: #b7a584 }

@@ -71,7 +71,7 @@ view Axle(route: Route) {
 
 view Plant(line: Line, x: F64) {
   <g class="line-{line.growth.name}" transform="translate({x} 0)">
-    if line.growth != :closed {
+    if line.growth is :sown | :run_over {
       // No two neighbors lean quite the same way.
       <g class="plant" transform="rotate({line.number * 5 % 7 - 3})">
         <path d="M 0 0 V -46 M 0 -4 Q -2 -24 -10 -32 M 0 -10 Q 2 -28 10 -38"/>

@@ -15,10 +15,11 @@ pub view CoverageNotes(layout: Layout) {
   </dl>
 }
 
-pub view Key() {
+pub view Key(has_circuits: Bool) {
   <ul class="key" aria-label="Key">
     <li class="key-sown">"Drill passes"</li>
     <li class="key-unsown">"Unsown tramline"</li>
+    if has_circuits { <li class="key-extra">"Unsown extra row"</li> }
     <li class="key-run-over">"Crop in a wheel's way"</li>
     <li class="key-miss">"Miss"</li>
     <li class="key-overlap">"Overlap"</li>

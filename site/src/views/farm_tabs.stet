@@ -64,5 +64,6 @@ fn caveats(plan: Plan) -> Text {
 
   if crop.first_unmarked_lane(plan) is not none { text.add(", unmarked lanes") }
   if routes.any(route => coverage.is_past_the_edge(sowing, route)) { text.add(", past the edge") }
+  if plan.loss() > 0 { text.add(", extra rows") }
   text
 }

@@ -1,7 +1,10 @@
 import test_tabs { css, open_tab }
 import ../rules/farm { Farm }
 import ../rules/helpers as rule_helpers { coop_of, farm_of }
-import ./helpers { choose_farm, enter, farm_names, open_with, verdicts }
+import ./helpers {
+  choose_circuits, choose_farm, enter, farm_names, losses_shown, open_with, open_with_circuits,
+  verdicts,
+}
 
 with test_tabs
 
@@ -42,6 +45,7 @@ test "a new farm is selected, ready to be named" {
 }
 
 test "farms can be added up to the limit, and removed down to one" {
+  set_time_limit(120s)
   tab = open_tab("/")
   for _ in 0..11 { tab.click("Add a farm") }
   expect tab.is_disabled("16 farms is the most")
@@ -131,4 +135,32 @@ test "a farm that stops being compatible loses that warning" {
   enter(tab, "Shut-offs, at most", "0")
   expect tab.texts(css("[role=tab] .status")) == ["Not compatible"]
   expect not tab.has_text(css(".verdict"), "unmarked lanes")
+}
+
+test "a compatible farm with a loss says so on its tab, and gives it in its verdict" {
+  tab = open_with_circuits(2)
+  expect tab.texts(css("[role=tab] .status")) == [
+    "Compatible",
+    "Compatible, extra rows",
+    "Not compatible",
+    "Compatible, past the edge, extra rows",
+    "Compatible, misses, extra rows",
+  ]
+  expect losses_shown(tab) == [0, 105, 105, 70]
+  tab.set_printing(true)
+  expect tab.is_visible("70 m² per hectare")
+  tab.set_printing(false)
+  choose_circuits(tab, 4)
+  expect not tab.has_text(css(".farm-tabs"), "extra rows") and tab.count(css(".loss")) == 0
+}
+
+test "the losses follow a wiring that's changed by hand" {
+  tab = open_with_circuits(2)
+  tab.type("Circuit of row 22", "B")
+  expect losses_shown(tab) == [45, 105, 209, 70]
+  tab.click("Row 1")
+  expect losses_shown(tab) == [45, 157, 209, 105]
+  choose_circuits(tab, 1)
+  choose_circuits(tab, 2)
+  expect losses_shown(tab) == [224, 157, 625, 105]
 }

@@ -5,6 +5,7 @@
 .strip.down { fill: var(--crop-dark) }
 .furrow { fill: #1d3311; opacity: 0.16 }
 .unsown { fill: var(--bare) }
+.extra { fill: var(--extra) }
 .run-over { fill: var(--run-over) }
 .hedge { fill: #2f4f25 }
 .turn { fill: none; stroke: #8a6c42; stroke-width: 1.5; stroke-dasharray: 3 2.5 }

@@ -28,6 +28,7 @@ pub view Field(plan: Plan, stretch: Stretch, chosen_lane: Int, on.choose: Int) {
     }
     <RowTexture gap={crop.line_gap(plan) / 100.0} offset={units(stretch.from)} width={@width}/>
     for i, band in @map.unsown key i { <Stripe band={band} class="unsown"/> }
+    for i, band in @map.extra key i { <Stripe band={band} class="extra"/> }
     for i, band in @map.run_over key i { <Stripe band={band} class="run-over"/> }
     for strip in @map.strips { <PassLabel strip={strip}/> }
     if stretch.from == 0 { <Hedge/> }

@@ -1,6 +1,6 @@
 import test_tabs { css, open_tab }
 import ../rules/helpers as rule_helpers { coop_of, farm_of }
-import ./helpers { bands, choose_farm, enter, open_with }
+import ./helpers { bands, choose_farm, enter, open_with, open_with_circuits }
 
 with test_tabs
 
@@ -81,4 +81,18 @@ test "both pictures follow lanes that have moved, whose distance is given to the
   expect tab.attribute(css(".pin.chosen g"), "transform") == "translate(119.39 16)"
   expect tab.texts(css(".line-closed text")) == ["25", "24", "10", "9"]
   expect tab.attribute(css(".line-sown", text: "17"), "transform") == "translate(0 0)"
+}
+
+test "both pictures show extra rows apart from the tramlines, and have a key to them" {
+  tab = open_with_circuits(2)
+  choose_farm(tab, "Bois Joli")
+  expect bands(tab, ".unsown")[..2] == ["10.875 to 11.375", "12.625 to 13.125"]
+  expect bands(tab, ".field .extra")[..2] == ["10.750 to 10.875", "13.125 to 13.250"]
+  expect tab.texts(css(".line-extra text")) == ["26", "7"] and tab.count(css(".line-closed")) == 8
+  expect tab.count(css(".line-extra .plant")) == 0
+  expect tab.is_visible("Unsown extra row") and tab.has_text(css(".lane-sheet"), "are extra")
+  tab.type("Circuits", "Each row by itself")
+  expect tab.count(css(".field .extra, .line-extra")) == 0
+  expect not tab.is_visible("Unsown extra row")
+    and not tab.has_text(css(".lane-sheet"), "are extra")
 }

@@ -40,7 +40,7 @@ pub view FieldSheets(plan: Plan) {
         on.choose={@chosen_lane = value}
       />
     </Zoomable>
-    <Key/>
+    <Key has_circuits={plan.wiring is not none}/>
     <Verdict plan={plan}/>
     <CoverageNotes layout={plan.layout}/>
   </section>
@@ -61,6 +61,9 @@ pub view FieldSheets(plan: Plan) {
     </Zoomable>
     <p class="muted">
       "Rows with a pale tag are closed. Red ones are under a tire, or inside its steering margin."
+      if plan.wiring is not none {
+        " Those with a dark, dashed tag are extra: they close with their circuit, and aren't a tramline."
+      }
     </p>
   </section>
 }

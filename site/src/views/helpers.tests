@@ -58,3 +58,21 @@ pub fn choose_circuits(tab: BrowserTab, count: Int) {
 pub fn wiring_listed(tab: BrowserTab) -> List<Text> {
   tab.texts(css(".shut-off-sheet .circuits li")).map(text => text.replace("Circuit ", ""))
 }
+
+// The loss in each compatible farm's verdict, which leaves out one of 0.
+pub fn losses_shown(tab: BrowserTab) -> List<Int> {
+  var found = List<Int>()
+  for i, is_compatible in verdicts(tab) {
+    if not is_compatible { continue }
+    tab.click(css("[role=tab]:nth-child({i + 1})"))
+    found.push(tab.texts(css(".verdict .loss")).sum(text => loss_in(text)))
+  }
+
+  found
+}
+
+// Reads the figure from a text that ends as "1,980 m² per hectare" does.
+pub fn loss_in(text: Str) -> Int {
+  start = text.strip_suffix(" m² per hectare") else panic("not a loss")
+  (" " + start).cut_last(' ').1?.replace(",", "").to_int() else panic("not a number")
+}

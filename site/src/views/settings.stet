@@ -38,10 +38,7 @@ pub view DrillSettings() {
       />
     } else {
       <p>"{session.fitted.size.with_noun("shut-off", "shut-offs")}, placed by hand"</p>
-      <button
-        class="small"
-        on.click={session.change(it => it = it.trying(it.drill_width))}
-      >
+      <button class="small" on.click={session.change(it => it = it.trying(it.drill_width))}>
         "Place them for me"
       </button>
     }

@@ -22,6 +22,11 @@ pub view Verdict(plan: Plan) {
           <b>" But there are unmarked lanes, starting with lane {lane + 1}. "</b>
           "The wheels fit between the rows there, so no row closes, and the driver has nothing to steer by."
         }
+        if plan.loss() > 0 {
+          " The circuits also close extra rows, for a loss of "
+          <b class="loss">{words.loss(plan.loss())}</b>
+          "."
+        }
       } else {
         <strong>"Not compatible. "</strong>
         "There's crop in the wheels' way, since the drill has no shut-off on {words.rows(plan.missing)}."
