@@ -9,13 +9,16 @@ import ./shut_offs { best_fit, needed_by }
 const usual_widths: List<DrillWidth> = [3000, 3500, 4000, 4500, 5000, 6000, 8000, 9000]
 
 // `suits` has an answer for each farm, and `to_suit_all` is a number of shut-offs.
-// `suited_full_width` is the count after `opening_full_width`, if that's more than `suited`.
+// `suited_full_width` is the count after `opening_full_width`, if that's more than `suited`, and
+// `worst_loss_full_width` goes with it.
 pub data Candidate {
   width: DrillWidth,
   rows: Int,
   suits: List<Bool>,
   suited: Int,
   suited_full_width: Int?,
+  worst_loss: Int?,
+  worst_loss_full_width: Int?,
   to_suit_all: Int,
   longest_repeat: Int,
 }
@@ -40,10 +43,12 @@ pub fn candidate(coop: Coop) -> Candidate {
   claim result.to_suit_all
     == coop.drill().row_numbers().count(row => coop.needs().any(need => need.has(row)))
 
+  claim result.worst_loss == coop.worst_loss()
+
   spec widened = coop.opening_full_width()
   spec count = widened.farms.count(farm => widened.suits(farm))
   claim if count > result.suited {
-    result.suited_full_width == count
+    result.suited_full_width == count and result.worst_loss_full_width == widened.worst_loss()
   } else {
     result.suited_full_width is none
   }
@@ -57,6 +62,12 @@ pub fn candidate(coop: Coop) -> Candidate {
     rows: drill.rows,
     suited,
     suited_full_width: if suited_then > suited { suited_then } else { none },
+    worst_loss: coop.worst_loss(),
+    worst_loss_full_width: if suited_then > suited {
+      coop.opening_full_width().worst_loss()
+    } else {
+      none
+    },
     suits,
     to_suit_all: drill.row_numbers().count(row => needs.any(need => need.has(row))),
     longest_repeat: coop.farms.map(farm => repeat_of(farm.layout(drill)).passes).max()

@@ -1,6 +1,7 @@
+import ./circuits { CircuitCount }
 import ./example { example_coop }
 import ./farm { Farm }
-import ./helpers { DrawnCoop }
+import ./helpers { DrawnCoop, losses }
 import ./model
 
 test "each usual width is compared once, with the members' own in its place" {
@@ -36,6 +37,27 @@ test "full-width first passes are offered just where driving the fields suits mo
       expect found.suited_full_width == count
     } else {
       expect found.suited_full_width is none
+    }
+  }
+}
+
+test "each worst loss is that of the patterns after trying it, and circuits change nothing else" (
+  drawn: DrawnCoop,
+  circuits: CircuitCount,
+  is_kept: Bool,
+) {
+  var coop = Coop { ..drawn.coop(), circuits }
+  if is_kept { coop.keep_wiring() }
+  var unwired = copy coop
+  unwired.set_circuits(none)
+  found = candidates(coop)
+  expect found.map(it => Candidate { ..it, worst_loss: none, worst_loss_full_width: none })
+    == candidates(unwired)
+  for drill in found {
+    tried = coop.trying(drill.width)
+    expect drill.worst_loss == losses(tried).max()
+    if drill.suited_full_width is not none {
+      expect drill.worst_loss_full_width == losses(tried.opening_full_width()).max()
     }
   }
 }

@@ -118,6 +118,12 @@ pub fn Coop.wiring(self) -> Wiring? {
   wiring_for(groups_of(@fitted_rows(), demands), demands, count)
 }
 
+// The most that any compatible farm loses. It's none if there's no such farm, or no circuits.
+pub fn Coop.worst_loss(self) -> Int? {
+  (wired, fitted) = (try @wiring(), @fitted_rows())
+  @demands().map(demand => demand.loss(fitted, wired)).max()
+}
+
 // How many shut-offs the members are prepared to buy.
 pub fn Coop.shut_off_limit(self) -> ShutOffCount {
   if @shut_offs is :up_to(limit) { limit } else { @fitted_rows().size }

@@ -91,6 +91,7 @@ test "a kept wiring changes only as it's told to" (drawn: DrawnCoop, steps: [Ste
     shown = wires.filter(it => it.row <= coop.drill().rows).sorted_by(it => it.row)
     expect circuits_of(coop)
       == Circuit.all[..count].map(on => shown.filter(it => it.circuit == on).map(it => it.row))
+    expect coop.worst_loss() == losses(coop).max()
     expect json.decode<Coop>(json.encode(coop)) == coop
   }
 }

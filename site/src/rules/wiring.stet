@@ -26,6 +26,12 @@ fn Demand.loss_of(self, extra_rows: Int) -> Int {
   per_hectare(extra_rows, @hits.size * @layout.sowing.drill.rows)
 }
 
+// A compatible farm's loss, found without listing its pattern.
+pub fn Demand.loss(self, fitted: [Int], wiring: Wiring) -> Int {
+  sizes = Circuit.all.map(circuit => wiring.rows_on(circuit, fitted).size)
+  @loss_of(@hits.sum(hit => wiring.circuits_of(hit).sum(circuit => sizes[Int(circuit)]) - hit.size))
+}
+
 // Whether wheels need two rows on just the same full passes, at every one of the farms.
 pub fn are_alike(demands: [Demand], row: Int, other: Int) -> Bool {
   demands.all(demand => demand.hits.all(hit => hit.has(row) == hit.has(other)))

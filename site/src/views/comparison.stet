@@ -14,6 +14,12 @@ pub view Comparison() {
     data_table.column("suited", "Farms it suits"),
     data_table.column("to_suit_all", "Shut-offs to suit all"),
     data_table.column("longest_repeat", "Longest repeat"),
+    data_table.column(
+      "worst_loss",
+      "Worst loss",
+      sortable: false,
+      hidden: session.choices.circuits is none,
+    ),
     data_table.actions_column("Choose", width: 96),
     data_table.column(
       "full_width",
@@ -35,6 +41,10 @@ pub view Comparison() {
       "Each has rows about {words.decimal(session.choices.row_spacing, 10)} cm apart, and up to "
       "{session.choices.shut_off_limit().with_noun("shut-off", "shut-offs")} in the best places. "
       "Every farm keeps its own settings."
+      if session.choices.circuits is some(count) {
+        " Each is wired afresh, on at most {count.with_noun("circuit", "circuits")}, and its worst "
+        "loss is among the farms that it suits."
+      }
     </p>
     if @has_offers {
       <p class="join-warning">
@@ -49,6 +59,9 @@ pub view Comparison() {
           "width" => <strong>{words.meters(drill.width)}</strong>
           "suited" => <Suited drill={drill}/>
           "longest_repeat" => "{drill.longest_repeat} passes"
+          "worst_loss" => if drill.worst_loss is some(loss) {
+            <span class="worst">{words.loss(loss)}</span>
+          }
           "actions" => <Choose drill={drill}/>
           "full_width" => <FullWidthOffer drill={drill}/>
           else => "{@table.cell_text(drill, field)}"
@@ -106,6 +119,9 @@ view FullWidthOffer(drill: Candidate) {
       >
         "Try full width"
       </button>
+      if drill.worst_loss_full_width is some(loss) {
+        <small class="offered-loss muted">"Worst loss {words.loss(loss)}"</small>
+      }
     </span>
   }
 }

@@ -1,5 +1,7 @@
 import test_tabs { BrowserTab, css, open_tab, wait }
-import ./helpers { choose_farm, enter, verdicts }
+import ./helpers {
+  choose_farm, enter, loss_in, losses_shown, open_with_circuits, verdicts, wiring_listed,
+}
 
 with test_tabs
 
@@ -119,4 +121,29 @@ test "either button asks before it replaces shut-offs that were placed by hand" 
   tab.click("Replace them")
   wait(1s)
   expect tab.value("Shut-offs, at most") == "11" and tab.bounding_box(css(".tally")).y >= 0.0
+}
+
+// The loss that a selector finds on each line that has one, narrowest drill first.
+fn losses_by_width(tab: BrowserTab, selector: Str) -> List<Text> {
+  (widths, found) = (tab.texts(css("tr:has({selector}) strong")), tab.texts(css("tr {selector}")))
+  List.filled_by(widths.size, i => "{widths[i]}: {loss_in(found[i])}").sorted()
+}
+
+test "with circuits, each line and each offer gives its worst loss, in the same order" {
+  tab = open_with_circuits(2)
+  expect losses_by_width(tab, ".worst")
+    == ["3 m: 105", "3.5 m: 0", "4 m: 105", "4.5 m: 0", "6 m: 105", "8 m: 105", "9 m: 0"]
+  expect losses_by_width(tab, ".offered-loss")
+    == ["3 m: 521", "4.5 m: 174", "5 m: 438", "6 m: 417", "9 m: 174"]
+  order = tab.texts(css(".comparison strong"))
+  tab.type("Circuits", "Each row by itself")
+  expect tab.texts(css(".comparison strong")) == order
+    and tab.count(css(".worst, .offered-loss")) == 0
+}
+
+test "an offer keeps the number of circuits, and gives the loss that it promised" {
+  tab = open_with_circuits(2)
+  tab.click("Try full width with the 3 m drill")
+  expect wiring_listed(tab) == ["A: rows 4–5, 19–21, 23–24", "B: rows 6–10"]
+  expect losses_shown(tab) == [447, 105, 358, 521, 70]
 }

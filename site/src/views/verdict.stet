@@ -1,7 +1,7 @@
 // Whether the selected farm is compatible, and if it isn't, why and what would mend it.
 import icons { Icon }
 import ../drawing/crop
-import ../rules/coop { Plan }
+import ../rules/coop { Coop, Plan }
 import ../rules/coverage
 import ../rules/farm { Farm, Layout, Spacing }
 import ../rules/lanes { Route }
@@ -42,15 +42,34 @@ view Remedies(plan: Plan) {
     <button class="plain remedy" on.click={session.change(it => it.add_shut_offs(plan.missing))}>
       <b>"Fit {plan.missing.size.with_noun("more shut-off", "more shut-offs")}"</b>
       <small>"{session.fitted.size + plan.missing.size} in all{past_the_edge(plan.layout)}"</small>
+      <WorstLoss after={with_shut_offs(session.choices, plan.missing)}/>
     </button>
     for i, changed in remedies(plan.farm, session.drill, session.fitted) key i {
       layout = changed.layout(session.drill)
       <button class="plain remedy" on.click={session.change_farm(it => it = copy changed)}>
         <b>{what_changes(plan.layout, layout, changed.spacing)}</b>
         <small>"{what_it_costs(layout.routes)}{past_the_edge(layout)}"</small>
+        <WorstLoss after={with_farm(session.choices, session.farm_index, changed)}/>
       </button>
     }
   </div>
+}
+
+fn with_shut_offs(take choices: Coop, rows: [Int]) -> Coop {
+  choices.add_shut_offs(rows)
+  choices
+}
+
+fn with_farm(take choices: Coop, index: Int, take farm: Farm) -> Coop {
+  choices.farms[index] = farm
+  choices
+}
+
+// `after` is the plan as a remedy would leave it, which may be wired afresh.
+view WorstLoss(after: Coop) {
+  if after.worst_loss() is some(loss) {
+    <small class="worst">"Worst loss at any farm: {words.loss(loss)}"</small>
+  }
 }
 
 fn what_changes(before: Layout, after: Layout, spacing: Spacing) -> Text {

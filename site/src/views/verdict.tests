@@ -2,7 +2,9 @@ import test_tabs { css, open_tab }
 import ../rules/coop { Coop }
 import ../rules/helpers as rule_helpers { DrawnCoop, coop_of, farm_of }
 import ../rules/machines { Machine }
-import ./helpers { choose_farm, enter, open_with, verdicts }
+import ./helpers {
+  choose_farm, enter, loss_in, losses_shown, open_with, open_with_circuits, verdicts,
+}
 
 with test_tabs
 
@@ -116,4 +118,31 @@ test "a remedy names each machine that it leaves more than 0.5 m past the edge" 
   expect tab.texts(css(".remedy small")).has(
     "sprayer overlaps 2 m, sprayer reaches 1 m past the edge, spreader reaches 6 m past the edge"
   )
+}
+
+test "with circuits, each remedy gives the worst loss of any farm" {
+  tab = open_with_circuits(1)
+  choose_farm(tab, "La Chênaie")
+  expect tab.texts(css(".remedy b"))[..2] == ["Fit 14 more shut-offs", "Lanes every 20 m"]
+  expect tab.texts(css(".remedy .worst"))[..2] == [
+    "Worst loss at any farm: 1,980 m² per hectare",
+    "Worst loss at any farm: 521 m² per hectare",
+  ]
+  (nth, worst) = each((1, 1980), (2, 521))
+  tab.click(css(".remedy:nth-of-type({nth})"))
+  shown = losses_shown(tab)
+  expect shown[3] == worst and shown.max() == worst
+}
+
+test "pressing any remedy gives its loss, whoever has wired the drill" {
+  set_time_limit(120s)
+  tab = open_with_circuits(2)
+  if each(false, true) { tab.type("Circuit of row 9", "A") }
+  for nth in 1..=3 {
+    choose_farm(tab, "La Chênaie")
+    promised = loss_in(tab.texts(css(".remedy .worst"))[nth - 1])
+    tab.click(css(".remedy:nth-of-type({nth})"))
+    expect losses_shown(tab).max() == promised
+    tab.click("Undo")
+  }
 }
