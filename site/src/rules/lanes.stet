@@ -91,18 +91,26 @@ pub spec fn ever_hits(sowing: Sowing, route: Route, line: Int) -> Bool {
 }
 
 // No axle is as wide as the spacing of the lanes, so only the nearest lane has to be looked at.
-pub fn Route.hits(self, sowing: Sowing, line: Int) -> Bool {
+//
+// This is 0 if the line is hit. Otherwise no line that's fewer than this many away is, on either
+// side.
+pub fn Route.clearance(self, sowing: Sowing, line: Int) -> Int {
   require line >= 0
-  claim result == ever_hits(sowing, self, line)
+  claim result >= 0 and (result == 0) == ever_hits(sowing, self, line)
+  claim every other: Int {
+    if (other - line).abs() < result { not ever_hits(sowing, self, other) }
+  }
 
   // Moving the line away from the edge comes to the same as moving the lanes toward it.
   drill = sowing.drill
   line_at = (2 * line + 1) * drill.width + lane_shift(sowing)
   half_spacing = @spacing * drill.rows
-  lane = line_at / (2 * half_spacing)
   from_lane = (line_at % (2 * half_spacing) - half_spacing).abs()
   from_wheel = (from_lane - @machine.wheel_spacing * drill.rows).abs()
-  is_in_reach = from_wheel <= (@machine.tire + 2 * @margin) * drill.rows
-  prove is_in_reach == axle_hits(sowing, self, lane, line)
-  is_in_reach and @takes(lane)
+  gap = from_wheel - (@machine.tire + 2 * @margin) * drill.rows
+  if gap > 0 {
+    gap.ceil_div(2 * drill.width)
+  } else {
+    Int(not @takes(line_at / (2 * half_spacing)))
+  }
 }

@@ -5,7 +5,7 @@ const machine = Machine { width: 21_000, wheel_spacing: 1800, tire: 300 }
 const route = Route { kind: :sprayer, machine, margin: 0, spacing: 21_000, stride: 1 }
 
 fn lines_hit(by_route: Route, count: Size) -> List<Int> {
-  List.filled_by(count, line => Int(line)).filter(line => by_route.hits(full_start, line))
+  List.filled_by(count, line => Int(line)).filter(line => by_route.clearance(full_start, line) == 0)
 }
 
 // The wheels are at 9.6 m and 11.4 m. Line 75 is 16.25 cm from the first, and 92 from the second.

@@ -5,7 +5,7 @@
 import ./circuits { Circuit, Wiring, per_hectare }
 import ./farm { Layout }
 import ./machines { RowCount }
-import ./repeat { Repeat, every_pass_is_a_copy, is_under_a_wheel, must_close, repeat_of }
+import ./repeat { Repeat, every_pass_is_a_copy, is_under_a_wheel, repeat_of, rows_clear_from }
 import ./rows { is_rising }
 import ./sowing { is_idle }
 
@@ -102,13 +102,17 @@ pub fn rows_to_close(layout: Layout, pass: Int) -> List<Int> {
   claim is_rising(result)
   claim every row: Int { result.has(row) == is_under_a_wheel(layout, pass, row) }
 
-  var rows = List<Int>()
-  for row in 1..=layout.sowing.drill.rows {
+  // Most rows are far from any wheel, so those are skipped many at a time.
+  var rows = List<Int>(), row = 1
+  while row <= layout.sowing.drill.rows {
+    invariant row >= 1
     invariant every seen: Int {
       rows.has(seen) == (seen < row and is_under_a_wheel(layout, pass, seen))
     }
 
-    if must_close(layout, pass, row) { rows.push(row) }
+    clear = rows_clear_from(layout, pass, row)
+    if clear == 0 { rows.push(row) }
+    row += max(clear, 1)
   }
 
   rows

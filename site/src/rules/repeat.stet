@@ -26,12 +26,16 @@ pub spec fn is_under_a_wheel(layout: Layout, pass: Int, row: Int) -> Bool {
     and any route in layout.routes { ever_hits(layout.sowing, route, line) }
 }
 
-pub fn must_close(layout: Layout, pass: Int, row: Int) -> Bool {
+// It's 0 if this row must close. Otherwise that many rows can sow, starting with this one.
+pub fn rows_clear_from(layout: Layout, pass: Int, row: Int) -> Int {
   require pass >= layout.sowing.first_pass() and 1 <= row <= layout.sowing.drill.rows
-  claim result == is_under_a_wheel(layout, pass, row)
+  claim result >= 0 and (result == 0) == is_under_a_wheel(layout, pass, row)
+  claim every other in row..row + result { not is_under_a_wheel(layout, pass, other) }
 
-  line = layout.sowing.line_of(pass, row) else return false
-  layout.routes.any(route => route.hits(layout.sowing, line))
+  line = layout.sowing.line_of(pass, row) else return 1
+  var clear: Int = layout.sowing.drill.rows
+  for route in layout.routes { clear = min(clear, route.clearance(layout.sowing, line)) }
+  clear
 }
 
 // The pass of the first repeat that a later pass is a copy of.

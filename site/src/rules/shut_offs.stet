@@ -2,8 +2,8 @@
 // with the same ones, so this is where the members' machines compete.
 import ./circuits { Wiring }
 import ./farm { Layout }
-import ./pattern { compatible_spares_the_crop, incompatible_has_a_cause, pattern_of }
-import ./repeat { every_pass_is_a_copy, is_under_a_wheel, must_close, repeat_of }
+import ./pattern { compatible_spares_the_crop, incompatible_has_a_cause, pattern_of, rows_to_close }
+import ./repeat { every_pass_is_a_copy, is_under_a_wheel, repeat_of }
 import ./rows { a_part_is_no_larger, has_all, is_rising, union }
 
 part proofs/shut_offs
@@ -34,20 +34,13 @@ pub fn needed_by(layout: Layout) -> List<Int> {
     every_pass_is_a_copy(layout, pass, row)
   }
 
-  last_pass = repeat_of(layout).passes
-  layout.sowing.drill.row_numbers().filter(row => ever_closes(layout, row, last_pass))
-}
-
-fn ever_closes(layout: Layout, row: Int, last_pass: Int) -> Bool {
-  require 1 <= row <= layout.sowing.drill.rows
-  claim result
-    == any pass in layout.sowing.first_pass()..=last_pass { is_under_a_wheel(layout, pass, row) }
-
-  for pass in layout.sowing.first_pass()..=last_pass {
-    if must_close(layout, pass, row) { return true }
+  var is_hit = List.filled(layout.sowing.drill.rows, false)
+  for pass in layout.sowing.first_pass()..=repeat_of(layout).passes {
+    for row in rows_to_close(layout, pass) { is_hit[row - 1] = true }
+    if not is_hit.has(false) { break }
   }
 
-  false
+  layout.sowing.drill.row_numbers().filter(row => is_hit[row - 1])
 }
 
 // The drill is chosen by its farms' needs, and a farm's verdict by its pattern. The two agree,
