@@ -20,8 +20,9 @@ live saved = storage.slot("tramlines", example_coop(), on.outside_change: follow
 pub live choices = @saved.value
 pub live drill = @choices.drill()
 pub live fitted = @choices.fitted_rows()
-pub live wiring = @choices.wiring()
-pub live group_count = @choices.group_count()
+live switching = @choices.switching()
+pub live wiring = @switching.wiring
+pub live group_count = @switching.groups
 pub live plans = @choices.farms.map(member => plan_for(member, @drill, @fitted, wiring: @wiring))
 pub live suited = @plans.count(it => it.pattern.is_compatible())
 

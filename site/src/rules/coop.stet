@@ -97,8 +97,10 @@ pub spec fn Coop.suits(self, farm: Farm) -> Bool {
 }
 
 // What each compatible farm's wheels ask of the shut-offs.
-pub fn Coop.demands(self) -> List<Demand> {
-  (drill, fitted, needs) = (@drill(), @fitted_rows(), @needs())
+fn Coop.demands(self, needs: [List<Int>], fitted: [Int]) -> List<Demand> {
+  proved require needs == @needs() and fitted == @fitted_rows()
+
+  drill = @drill()
   var found = List<Demand>()
   for i, farm in @farms {
     if needs[i].all(row => fitted.has(row)) { found.push(demand_of(farm.layout(drill))) }
@@ -107,21 +109,29 @@ pub fn Coop.demands(self) -> List<Demand> {
   found
 }
 
-// How many circuits would lose the compatible farms nothing.
-pub fn Coop.group_count(self) -> Int { groups_of(@fitted_rows(), @demands()).size }
+// How the shut-offs are switched. `groups` is how many circuits would lose the compatible farms
+// nothing, and `worst_loss` is the most that one of them loses, if there are circuits and such
+// farms.
+pub data Switching { groups: Int, wiring: Wiring? = none, worst_loss: Int? = none }
+
+pub fn Coop.switching(self) -> Switching {
+  needs = @needs()
+  fitted = if @shut_offs is :up_to(limit) { best_fit(needs, limit) } else { @fitted_rows() }
+  demands = @demands(needs, fitted)
+  groups = groups_of(fitted, demands)
+  count = @circuits else return Switching { groups: groups.size }
+  wired = @kept_wiring else wiring_for(groups, demands, count)
+  worst_loss = demands.map(demand => demand.loss(fitted, wired)).max()
+  Switching { groups: groups.size, wiring: wired, worst_loss }
+}
 
 // This is none if each row switches by itself.
 pub fn Coop.wiring(self) -> Wiring? {
-  count = try @circuits
-  if @kept_wiring is some(kept) { return kept }
-  demands = @demands()
-  wiring_for(groups_of(@fitted_rows(), demands), demands, count)
+  if @circuits is none { none } else { @switching().wiring }
 }
 
-// The most that any compatible farm loses. It's none if there's no such farm, or no circuits.
 pub fn Coop.worst_loss(self) -> Int? {
-  (wired, fitted) = (try @wiring(), @fitted_rows())
-  @demands().map(demand => demand.loss(fitted, wired)).max()
+  if @circuits is none { none } else { @switching().worst_loss }
 }
 
 // How many shut-offs the members are prepared to buy.

@@ -33,7 +33,7 @@ fn circuits_of(coop: Coop) -> List<List<Int>> {
 }
 
 test "the example is wired for its compatible farms" {
-  expect example_coop().wiring() is none and example_coop().group_count() == 4
+  expect example_coop().wiring() is none and example_coop().switching().groups == 4
   expect circuits_of(wired_example(4)) == [[7, 26], [8, 25], [9, 10, 23, 24], [11, 22]]
   expect circuits_of(wired_example(2)) == [[7, 11, 22, 26], [8, 9, 10, 23, 24, 25]]
   expect losses(wired_example(4)) == [0, 0, 0, 0]

@@ -22,9 +22,9 @@ pub fn demand_of(layout: Layout) -> Demand {
   Demand { layout, hits }
 }
 
-fn Demand.loss_of(self, extra_rows: Int) -> Int {
-  per_hectare(extra_rows, @hits.size * @layout.sowing.drill.rows)
-}
+fn Demand.rows_sown(self) -> Int { @hits.size * @layout.sowing.drill.rows }
+
+fn Demand.loss_of(self, extra_rows: Int) -> Int { per_hectare(extra_rows, @rows_sown()) }
 
 // A compatible farm's loss, found without listing its pattern.
 pub fn Demand.loss(self, fitted: [Int], wiring: Wiring) -> Int {
@@ -74,30 +74,51 @@ pub fn wiring_for(groups: [Group], demands: [Demand], count: CircuitCount) -> Wi
   wiring
 }
 
-// A *set* of groups is a number that has a bit for each. `sets` has the one on each circuit.
-data Choice { sets: [Int; max_circuits] = [0; max_circuits], loss: Int = 0 }
+// Some of the groups, with a bit for each.
+type GroupSet = u16
+
+// `sets` has the groups on each circuit, and `loss` is the farms' total.
+data Choice { sets: [GroupSet; max_circuits], loss: Int }
+
+// For any set of groups on one circuit, `extras` has each farm's extra rows in a repeat. `floors`
+// has the total loss that those come to at the least, in `parts` of a square meter.
+type Problem {
+  group_count: Int,
+  count: CircuitCount,
+  demands: [Demand],
+  extras: List<List<Int>>,
+  floors: List<Int>,
+}
+
+const parts = 1024
 
 // For each group, the number of its circuit, where A is 0.
 fn best_places(groups: [Group], demands: [Demand], count: CircuitCount) -> List<Int> {
   var sizes: List<Int> = [0]
   for group in groups { sizes.append(sizes.map(size => size + group.rows.size)) }
   extras = demands.map(demand => extra_rows_by_set(demand, groups, sizes))
+  var floors = List.filled(sizes.size, 0)
+  for i, demand in demands {
+    sown = demand.rows_sown()
+    for set, extra in extras[i] { floors[set] += parts * 10_000 * extra / sown }
+  }
 
-  var best = Choice { loss: Int.max_value() }, trial = Choice {}
-  search(Problem { group_count: groups.size, count, demands, extras }, 0, edit trial, edit best)
+  problem = Problem { group_count: groups.size, count, demands, extras, floors }
+  var sets = [GroupSet(0); max_circuits], best = Choice { sets, loss: 10_000 * demands.size + 1 }
+  search(problem, 0, 0, edit sets, edit best)
   List.filled_by(groups.size, i => {
     best.sets.find_where(set => (set >> i) % 2 == 1) else panic("every group is placed")
   })
 }
 
-// For each set, how many extra rows a circuit with just those groups would close in a repeat.
 // `sizes` has the number of rows in each set.
 fn extra_rows_by_set(demand: Demand, groups: [Group], sizes: [Int]) -> List<Int> {
-  var passes_needing = Map<Int, Int>()
+  var passes_needing = Map<GroupSet, Int>()
   for hit in demand.hits {
-    var needed = 0
+    if hit.is_empty() { continue }
+    var needed: GroupSet = 0
     for i, group in groups {
-      if hit.has(group.rows[0]) { needed |= 1 << i }
+      if hit.has(group.rows[0]) { needed |= GroupSet(1) << i }
     }
 
     passes_needing.get_or_insert(needed, 0) += 1
@@ -105,7 +126,7 @@ fn extra_rows_by_set(demand: Demand, groups: [Group], sizes: [Int]) -> List<Int>
 
   var extras = List.filled(sizes.size, 0)
   for needed, passes in passes_needing {
-    for set in 0..sizes.size {
+    for set in 0..GroupSet(sizes.size) {
       if (set & needed) != 0 { extras[set] += passes * sizes[set & ~needed] }
     }
   }
@@ -113,27 +134,32 @@ fn extra_rows_by_set(demand: Demand, groups: [Group], sizes: [Int]) -> List<Int>
   extras
 }
 
-type Problem { group_count: Int, count: CircuitCount, demands: [Demand], extras: [List<Int>] }
-
 // Tries the next group on each circuit, earliest letter first, so that the first to be found wins a
-// tie. Adding a group never lessens a loss, so it gives up once the loss is as large as the best.
-fn search(problem: Problem, group: Int, edit trial: Choice, edit best: Choice) {
-  trial.loss = 0
-  for i, extras in problem.extras {
-    trial.loss += problem.demands[i].loss_of(trial.sets.sum(set => extras[set]))
-  }
-
-  if trial.loss >= best.loss { return }
+// tie. `floor` is that of the groups placed so far, and no further group can lessen it.
+fn search(
+  problem: Problem,
+  group: Int,
+  floor: Int,
+  edit sets: [GroupSet; max_circuits],
+  edit best: Choice,
+) {
+  if floor > parts * (best.loss - 1) { return }
   if group == problem.group_count {
-    best = copy trial
+    var loss = 0
+    for i, extras in problem.extras {
+      loss += problem.demands[i].loss_of(sets.sum(set => extras[set]))
+    }
+
+    if loss < best.loss { best = Choice { sets, loss } }
     return
   }
 
   for circuit in 0..problem.count {
-    before = trial.sets[circuit]
-    trial.sets[circuit] = before | (1 << group)
-    search(problem, group + 1, edit trial, edit best)
-    trial.sets[circuit] = before
+    before = sets[circuit]
+    sets[circuit] = before | (GroupSet(1) << group)
+    added = problem.floors[sets[circuit]] - problem.floors[before]
+    search(problem, group + 1, floor + added, edit sets, edit best)
+    sets[circuit] = before
 
     // Letters go in order of their lowest rows, so only the first empty circuit is tried.
     if before == 0 { return }
