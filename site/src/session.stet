@@ -18,9 +18,10 @@ var next_gesture: Text? = none
 live saved = storage.slot("tramlines", example_coop(), on.outside_change: follow_other_tab())
 
 pub live choices = @saved.value
+pub live unnamed = @choices.unnamed()
 pub live drill = @choices.drill()
 pub live fitted = @choices.fitted_rows()
-live switching = @choices.switching()
+live switching = @unnamed.switching()
 pub live wiring = @switching.wiring
 pub live group_count = @switching.groups
 pub live plans = @choices.farms.map(member => plan_for(member, @drill, @fitted, wiring: @wiring))

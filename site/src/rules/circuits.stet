@@ -52,7 +52,8 @@ pub fn Wiring.circuits_of(self, rows: [Int]) -> List<Circuit> {
     result.has(circuit) == any row in rows { @circuit_of(row) == circuit }
   }
 
-  Circuit.all.filter(circuit => rows.any(row => @circuit_of(row) == circuit))
+  used = rows.map(row => @circuit_of(row))
+  Circuit.all.filter(circuit => used.has(circuit))
 }
 
 // A share of the ground in whole square meters per hectare, rounded up.

@@ -50,6 +50,11 @@ pub fn Coop.name_of(self, index: Int) -> Text {
   "Farm {index + 1}"
 }
 
+// No figure depends on a name, so what's worked out from this stays put while one is typed.
+pub fn Coop.unnamed(self) -> Coop {
+  Coop { ..copy self, farms: @farms.map(farm => Farm { ..farm, name: "" }) }
+}
+
 // Whether a position holds the same farm as it did in an earlier plan. Farms have no ids, and Undo,
 // a link or another tab hands over a whole plan, so this goes by what has changed.
 pub fn Coop.has_same_farm_at(self, index: Int, earlier: Coop) -> Bool {

@@ -109,3 +109,7 @@ test "a plan whose kept wiring doesn't go with the rest can't be read" {
 
   expect json.try_decode<Coop>(json.encode(coop).replace(good, bad)) is none
 }
+
+test "names change no wiring or loss" {
+  expect wired_example(2).unnamed().switching() == wired_example(2).switching()
+}

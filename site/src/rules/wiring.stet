@@ -29,7 +29,13 @@ fn Demand.loss_of(self, extra_rows: Int) -> Int { per_hectare(extra_rows, @rows_
 // A compatible farm's loss, found without listing its pattern.
 pub fn Demand.loss(self, fitted: [Int], wiring: Wiring) -> Int {
   sizes = Circuit.all.map(circuit => wiring.rows_on(circuit, fitted).size)
-  @loss_of(@hits.sum(hit => wiring.circuits_of(hit).sum(circuit => sizes[Int(circuit)]) - hit.size))
+  var extra_rows = 0
+  for hit in @hits {
+    if hit.is_empty() { continue }
+    extra_rows += wiring.circuits_of(hit).sum(circuit => sizes[Int(circuit)]) - hit.size
+  }
+
+  @loss_of(extra_rows)
 }
 
 // Whether wheels need two rows on just the same full passes, at every one of the farms.

@@ -6,7 +6,7 @@ import ../session
 import ../words
 
 pub view Comparison() {
-  live drills = candidates(session.choices)
+  live drills = candidates(session.unnamed)
   live has_offers = @drills.any(drill => drill.suited_full_width is not none)
   live columns = [
     data_table.column("width", "Drill"),

@@ -67,7 +67,10 @@ fn with_farm(take choices: Coop, index: Int, take farm: Farm) -> Coop {
 
 // `after` is the plan as a remedy would leave it, which may be wired afresh.
 view WorstLoss(after: Coop) {
-  if after.worst_loss() is some(loss) {
+  live unnamed = after.unnamed()
+  live worst = @unnamed.worst_loss()
+
+  if @worst is some(loss) {
     <small class="worst">"Worst loss at any farm: {words.loss(loss)}"</small>
   }
 }
