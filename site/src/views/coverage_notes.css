@@ -11,7 +11,7 @@ dd { margin: 0; color: var(--muted-foreground) }
 
 .key-sown { --swatch: linear-gradient(90deg, var(--crop-light) 50%, var(--crop-dark) 0) }
 .key-unsown { --swatch: var(--bare) }
-.key-extra { --swatch: var(--extra) }
+.key-extra { --swatch: linear-gradient(90deg, var(--crop-light) 25%, var(--extra) 0 75%, var(--crop-light) 0) }
 .key-run-over { --swatch: var(--run-over) }
 .key-miss { --swatch: repeating-linear-gradient(135deg, var(--miss) 0 4px, #8a6500 0 5px) }
 .key-overlap {

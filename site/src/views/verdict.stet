@@ -71,7 +71,7 @@ view WorstLoss(after: Coop) {
   live worst = @unnamed.worst_loss()
 
   if @worst is some(loss) {
-    <small class="worst">"Worst loss at any farm: {words.loss(loss)}"</small>
+    <small class="worst">"Worst loss at a compatible farm: {words.loss(loss)}"</small>
   }
 }
 

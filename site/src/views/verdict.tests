@@ -125,8 +125,8 @@ test "with circuits, each remedy gives the worst loss of any farm" {
   choose_farm(tab, "La Chênaie")
   expect tab.texts(css(".remedy b"))[..2] == ["Fit 14 more shut-offs", "Lanes every 20 m"]
   expect tab.texts(css(".remedy .worst"))[..2] == [
-    "Worst loss at any farm: 1,980 m² per hectare",
-    "Worst loss at any farm: 521 m² per hectare",
+    "Worst loss at a compatible farm: 1,980 m² per hectare",
+    "Worst loss at a compatible farm: 521 m² per hectare",
   ]
   (nth, worst) = each((1, 1980), (2, 521))
   tab.click(css(".remedy:nth-of-type({nth})"))
