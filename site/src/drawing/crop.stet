@@ -34,10 +34,11 @@ pub spec fn is_hit(layout: Layout, line: Int) -> Bool {
 }
 
 pub spec fn Line.is_true_to(self, plan: Plan) -> Bool {
+  place = plan.pattern.repeat.place_of(@pass)
   @row == plan.layout.sowing.row_on(@number)
     and (@growth == :closed) == (is_hit(plan.layout, @number) and plan.fitted.has(@row))
     and plan.layout.sowing.sower_of(@number) == (@pass, @row)
-    and (@growth is :closed | :extra) == closes(plan.layout, plan.fitted, plan.wiring, @pass, @row)
+    and (@growth is :closed | :extra) == closes(plan.layout, plan.fitted, plan.wiring, place, @row)
     and (@growth == :run_over) == (is_hit(plan.layout, @number) and not plan.fitted.has(@row))
     and not (@growth == :run_over and plan.pattern.is_compatible())
 }

@@ -2,8 +2,8 @@
 import fields
 import ./circuits { Circuit, Wiring }
 import ./farm { Layout }
-import ./pattern { Pass, Pattern, closes, is_circuit_hit, pattern_of }
-import ./repeat { every_pass_is_a_copy, is_under_a_wheel }
+import ./pattern { Pass, Pattern, closes, closing_repeats, is_circuit_hit, is_in_range, pattern_of }
+import ./repeat { is_under_a_wheel }
 import ./rows { is_rising, union }
 import ./sowing { Side, Sowing, is_idle }
 
@@ -49,7 +49,11 @@ pub fn Instruction.new(sowing: Sowing, pass: Pass) -> Instruction {
 }
 
 pub fn Instruction.is_plain(self) -> Bool {
-  @closed.is_empty() and @idle.is_empty() and @run_over.is_empty()
+  @circuits.is_empty()
+    and @closed.is_empty()
+    and @extra.is_empty()
+    and @idle.is_empty()
+    and @run_over.is_empty()
 }
 
 // Every row that doesn't sow, for whichever reason.
@@ -127,7 +131,9 @@ pub proof fn the_sheet_is_right_on_every_pass(
 ) {
   spec pattern = pattern_of(layout, shut_offs, wiring: wiring)
 
-  require pass >= layout.sowing.first_pass() and 1 <= row <= layout.sowing.drill.rows
+  require pass >= layout.sowing.first_pass()
+    and 1 <= row <= layout.sowing.drill.rows
+    and is_in_range(wiring, pass)
   require instructions_for(layout.sowing, pattern).has(step)
   require step.first <= pattern.repeat.place_of(pass) <= step.last
 
@@ -142,7 +148,7 @@ pub proof fn the_sheet_is_right_on_every_pass(
   claim step.run_over.has(row) == (is_hit and not shut_offs.has(row))
   claim if step.first == step.last { step.edge == layout.sowing.edge_on(pass) }
 
-  every_pass_is_a_copy(layout, pass, row)
+  closing_repeats(layout, shut_offs, wiring, pass, row)
   prove step.is_true_of(layout.sowing, pattern.pass(pattern.repeat.place_of(pass)))
 }
 
@@ -154,7 +160,7 @@ pub proof fn the_short_count_is_right_on_every_pass(
   pass: Int,
   row: Int,
 ) {
-  require pass >= 1 and 1 <= row <= layout.sowing.drill.rows
+  require pass >= 1 and 1 <= row <= layout.sowing.drill.rows and is_in_range(wiring, pass)
 
   spec pattern = pattern_of(layout, shut_offs, wiring: wiring)
   claim if short_count(pattern) is some(count) {
@@ -164,7 +170,7 @@ pub proof fn the_short_count_is_right_on_every_pass(
 
   count = short_count(pattern) else return
   counting_to_half(pass - 1, count)
-  every_pass_is_a_copy(layout, pass, row)
+  closing_repeats(layout, shut_offs, wiring, pass, row)
 }
 
 proof fn counting_to_half(number: Int, half: Int) {

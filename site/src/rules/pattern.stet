@@ -174,3 +174,39 @@ pub proof fn incompatible_has_a_cause(layout: Layout, shut_offs: [Int], wiring: 
       and not shut_offs.has(row)
   }
 }
+
+// A circuit depends on a pass's other rows, whose lines' numbers would overflow far enough out.
+pub spec fn is_in_range(wiring: Wiring?, pass: Int) -> Bool {
+  wiring is none or pass <= u32.max_value()
+}
+
+// What closes on a later pass is what closes on its counterpart in the first repeat.
+pub proof fn closing_repeats(
+  layout: Layout,
+  shut_offs: [Int],
+  wiring: Wiring?,
+  pass: Int,
+  row: Int,
+) {
+  require pass >= layout.sowing.first_pass() and 1 <= row <= layout.sowing.drill.rows
+  require is_in_range(wiring, pass)
+
+  spec place = repeat_of(layout).place_of(pass)
+  claim is_under_a_wheel(layout, pass, row) == is_under_a_wheel(layout, place, row)
+  claim is_idle(layout.sowing, pass, row) == is_idle(layout.sowing, place, row)
+  claim every circuit: Circuit {
+    is_circuit_hit(layout, shut_offs, wiring, pass, circuit)
+      == is_circuit_hit(layout, shut_offs, wiring, place, circuit)
+  }
+
+  claim closes(layout, shut_offs, wiring, pass, row)
+    == closes(layout, shut_offs, wiring, place, row)
+
+  every_pass_is_a_copy(layout, pass, row)
+  if wiring is none { return }
+  prove every other: Int {
+    is_under_a_wheel(layout, pass, other) == is_under_a_wheel(layout, place, other)
+  } by {
+    if 1 <= other <= layout.sowing.drill.rows { every_pass_is_a_copy(layout, pass, other) }
+  }
+}

@@ -34,7 +34,18 @@ pub fn rows_clear_from(layout: Layout, pass: Int, row: Int) -> Int {
 
   line = layout.sowing.line_of(pass, row) else return 1
   var clear: Int = layout.sowing.drill.rows
-  for route in layout.routes { clear = min(clear, route.clearance(layout.sowing, line)) }
+  for at, route in layout.routes {
+    invariant every earlier in layout.routes[..at] {
+      clear <= earlier.clearance(layout.sowing, line)
+    }
+
+    clear = min(clear, route.clearance(layout.sowing, line))
+  }
+
+  prove every other in row..=layout.sowing.drill.rows {
+    if layout.sowing.line_of(pass, other) is some(beside) { (beside - line).abs() == other - row }
+  }
+
   clear
 }
 

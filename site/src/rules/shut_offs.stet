@@ -36,7 +36,24 @@ pub fn needed_by(layout: Layout) -> List<Int> {
 
   var is_hit = List.filled(layout.sowing.drill.rows, false)
   for pass in layout.sowing.first_pass()..=repeat_of(layout).passes {
-    for row in rows_to_close(layout, pass) { is_hit[row - 1] = true }
+    invariant is_hit.size == layout.sowing.drill.rows
+    invariant every row in 1..=is_hit.size {
+      is_hit[row - 1] == any earlier in layout.sowing.first_pass()..pass {
+        is_under_a_wheel(layout, earlier, row)
+      }
+    }
+
+    spec before = is_hit
+    hit = rows_to_close(layout, pass)
+    for at, row in hit {
+      invariant is_hit.size == before.size
+      invariant every other in 1..=is_hit.size {
+        is_hit[other - 1] == (before[other - 1] or hit[..at].has(other))
+      }
+
+      is_hit[row - 1] = true
+    }
+
     if not is_hit.has(false) { break }
   }
 
@@ -57,6 +74,8 @@ pub proof fn needs_decide_the_verdict(layout: Layout, shut_offs: [Int], wiring: 
     } by {
       compatible_spares_the_crop(layout, shut_offs, wiring, pass, row)
     }
+  } else {
+    incompatible_has_a_cause(layout, shut_offs, wiring)
   }
 }
 
