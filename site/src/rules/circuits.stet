@@ -52,6 +52,8 @@ pub fn Wiring.circuits_of(self, rows: [Int]) -> List<Circuit> {
     result.has(circuit) == any row in rows { @circuit_of(row) == circuit }
   }
 
+  claim result == Circuit.all.filter(circuit => result.has(circuit))
+
   used = rows.map(row => @circuit_of(row))
   Circuit.all.filter(circuit => used.has(circuit))
 }

@@ -3,9 +3,9 @@ import json { Json }
 import ./circuits { Circuit, CircuitCount, Wiring }
 import ./farm { Farm, Layout }
 import ./machines { Drill, DrillWidth, RowSpacing }
-import ./pattern { Pattern, is_exact, pattern_of }
+import ./pattern { Pattern, counting_extra, is_exact, loss_at, pattern_of }
 import ./repeat { repeat_of }
-import ./rows { has_all, is_rising, union }
+import ./rows { has_all, is_rising, the_same_rows_make_the_same_list, union }
 import ./shut_offs { best_fit, is_needed, needed_by, needs_decide_the_verdict, spares_the_crop }
 import ./wiring { Demand, demand_of, groups_of, wiring_for }
 
@@ -52,6 +52,9 @@ pub fn Coop.name_of(self, index: Int) -> Text {
 
 // No figure depends on a name, so what's worked out from this stays put while one is typed.
 pub fn Coop.unnamed(self) -> Coop {
+  claim result == Coop { ..self, farms: result.farms } and result.farms.size == @farms.size
+  claim every i, farm in @farms { farm == Farm { ..result.farms[i], name: farm.name } }
+
   Coop { ..copy self, farms: @farms.map(farm => Farm { ..farm, name: "" }) }
 }
 
@@ -104,6 +107,19 @@ pub spec fn Coop.suits(self, farm: Farm) -> Bool {
 // What each compatible farm's wheels ask of the shut-offs.
 fn Coop.demands(self, needs: [List<Int>], fitted: [Int]) -> List<Demand> {
   proved require needs == @needs() and fitted == @fitted_rows()
+  claim every demand in result {
+    every hit in demand.hits { has_all(fitted, hit) }
+  }
+
+  claim every demand in result {
+    any farm in @farms { @suits(farm) and demand.layout == farm.layout(@drill()) }
+  }
+
+  claim every farm in @farms {
+    if @suits(farm) {
+      any demand in result { demand.layout == farm.layout(@drill()) }
+    }
+  }
 
   drill = @drill()
   var found = List<Demand>()
@@ -114,12 +130,28 @@ fn Coop.demands(self, needs: [List<Int>], fitted: [Int]) -> List<Demand> {
   found
 }
 
+pub spec fn Coop.loss_of(self, farm: Farm, wired: Wiring?) -> Int {
+  loss_at(farm.layout(@drill()), @fitted_rows(), wired)
+}
+
 // How the shut-offs are switched. `groups` is how many circuits would lose the compatible farms
 // nothing, and `worst_loss` is the most that one of them loses, if there are circuits and such
 // farms.
 pub data Switching { groups: Int, wiring: Wiring? = none, worst_loss: Int? = none }
 
 pub fn Coop.switching(self) -> Switching {
+  claim (result.wiring is none) == (@circuits is none)
+  claim if @kept_wiring is not none { result.wiring == @kept_wiring }
+  claim if (result.wiring, @circuits) is (some(wired), some(count)) {
+    every row: Int { wired.circuit_of(row).is_within(count) }
+  }
+
+  claim (result.worst_loss is none) == (@circuits is none or not @farms.any(farm => @suits(farm)))
+  claim if result.worst_loss is some(worst) {
+    (any farm in @farms { @suits(farm) and @loss_of(farm, result.wiring) == worst })
+      and every farm in @farms { not @suits(farm) or @loss_of(farm, result.wiring) <= worst }
+  }
+
   needs = @needs()
   fitted = if @shut_offs is :up_to(limit) { best_fit(needs, limit) } else { @fitted_rows() }
   demands = @demands(needs, fitted)
@@ -132,6 +164,9 @@ pub fn Coop.switching(self) -> Switching {
 
 // This is none if each row switches by itself.
 pub fn Coop.wiring(self) -> Wiring? {
+  claim (result is none) == (@circuits is none)
+  claim if @kept_wiring is not none { result == @kept_wiring }
+
   if @circuits is none { none } else { @switching().wiring }
 }
 
@@ -171,6 +206,10 @@ spec fn Coop.has_picked(self, row: Int) -> Bool {
   if @shut_offs is :on_rows(rows) { rows.has(row) } else { @fitted_rows().has(row) }
 }
 
+spec fn Coop.kept_circuit(self, row: Int) -> Circuit {
+  if @kept_wiring is some(kept) { kept.circuit_of(row) } else { :a }
+}
+
 fn Coop.picked_rows(self) -> List<Int> {
   if @shut_offs is :on_rows(rows) { rows } else { @fitted_rows() }
 }
@@ -185,6 +224,12 @@ pub fn Coop.toggle_shut_off(edit self, row: Int) {
     @fitted_rows().has(other) == ((old self).fitted_rows().has(other) != (other == row))
   }
 
+  // A shut-off that's added to a kept wiring joins A, and no other moves.
+  claim (@kept_wiring is none) == ((old self).kept_wiring is none)
+  claim every other: Int {
+    @kept_circuit(other) == if other == row { Circuit.a } else { (old self).kept_circuit(other) }
+  }
+
   var rows = @picked_rows()
   if rows.has(row) { rows.retain(other => other != row) } else { rows.push(row) }
   kept_wiring = @kept_wiring.map(kept => kept.without(row))
@@ -197,10 +242,21 @@ pub fn Coop.add_shut_offs(edit self, rows: [Int]) {
     @has_picked(row) == ((old self).has_picked(row) or rows.has(row))
   }
 
+  claim every row in rows { (old self).has_picked(row) or @kept_circuit(row) == :a }
+
   @shut_offs = :on_rows(union(@picked_rows(), rows))
 }
 
 pub fn Coop.set_circuits(edit self, circuits: CircuitCount?) {
+  claim identical(self, Coop { ..old self, circuits, kept_wiring: @kept_wiring })
+  claim @fitted_rows() == (old self).fitted_rows()
+  claim (@kept_wiring is none) == (circuits is none or (old self).kept_wiring is none)
+  claim every row: Int {
+    was = (old self).kept_circuit(row)
+    @kept_circuit(row)
+      == if circuits is some(count) and was.is_within(count) { was } else { Circuit.a }
+  }
+
   kept_wiring = if circuits is some(count) {
     @kept_wiring.map(kept => kept.within(count))
   } else {
@@ -212,12 +268,23 @@ pub fn Coop.set_circuits(edit self, circuits: CircuitCount?) {
 
 pub fn Coop.keep_wiring(edit self) {
   require @circuits is not none
+  claim identical(self, Coop { ..old self, shut_offs: @shut_offs, kept_wiring: @kept_wiring })
+  claim @kept_wiring is not none and @kept_wiring == (old self).wiring()
+  claim every row: Int { @has_picked(row) == (old self).has_picked(row) }
+  claim @fitted_rows() == (old self).fitted_rows()
 
+  spec before = @fitted_rows()
   self = Coop { ..self, shut_offs: :on_rows(@picked_rows()), kept_wiring: @wiring() }
+  proof the_same_rows_make_the_same_list(before, @fitted_rows())
 }
 
 pub fn Coop.move_shut_off(edit self, row: Int, circuit: Circuit) {
   require @circuits is some(count) and circuit.is_within(count) and @fitted_rows().has(row)
+  claim identical(self, Coop { ..old self, shut_offs: @shut_offs, kept_wiring: @kept_wiring })
+  claim @fitted_rows() == (old self).fitted_rows()
+  claim @kept_wiring is some(kept) and (old self).wiring() is some(was) and every other: Int {
+    kept.circuit_of(other) == if other == row { circuit } else { was.circuit_of(other) }
+  }
 
   @keep_wiring()
   @kept_wiring = @kept_wiring.map(kept => kept.moving(row, circuit))
@@ -237,7 +304,12 @@ pub type Plan {
   claim @pattern.passes.size == @pattern.repeat.passes + 1 - @layout.sowing.first_pass()
   claim every pass in @pattern.passes { is_exact(pass, @layout, @fitted, @wiring) }
 
-pub fn Plan.loss(self) -> Int { @pattern.loss(@layout.sowing.drill.rows) }
+pub fn Plan.loss(self) -> Int {
+  claim result == loss_at(@layout, @fitted, @wiring)
+
+  proof counting_extra(@layout, @fitted, @wiring, @pattern.passes[1 - @pattern.first_pass()..])
+  @pattern.loss(@layout.sowing.drill.rows)
+}
 
 pub fn plan_for(farm: Farm, drill: Drill, fitted: [Int], wiring: Wiring? = none) -> Plan {
   claim result.farm == farm and result.layout == farm.layout(drill) and result.fitted == fitted

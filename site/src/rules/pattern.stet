@@ -6,7 +6,7 @@ import ./circuits { Circuit, Wiring, per_hectare }
 import ./farm { Layout }
 import ./machines { RowCount }
 import ./repeat { Repeat, every_pass_is_a_copy, is_under_a_wheel, repeat_of, rows_clear_from }
-import ./rows { is_rising }
+import ./rows { is_rising, the_same_rows_make_the_same_list }
 import ./sowing { is_idle }
 
 // `extra` has those of the closed rows that no wheel would hit. `run_over` has the rows that ought
@@ -136,6 +136,62 @@ pub fn pattern_of(layout: Layout, shut_offs: [Int], wiring: Wiring? = none) -> P
 
 pub fn Pattern.is_compatible(self) -> Bool { @passes.all(pass => pass.run_over.is_empty()) }
 
+pub spec fn is_extra(
+  layout: Layout,
+  shut_offs: [Int],
+  wiring: Wiring?,
+  pass: u32,
+  row: Int,
+) -> Bool {
+  opaque
+  closes(layout, shut_offs, wiring, pass, row) and not is_under_a_wheel(layout, pass, row)
+}
+
+pub spec fn extra_rows(layout: Layout, shut_offs: [Int], wiring: Wiring?, pass: u32) -> [Int] {
+  claim is_rising(result) and every row in result { 1 <= row <= layout.sowing.drill.rows }
+  claim every row: Int {
+    result.has(row)
+      == (1 <= row <= layout.sowing.drill.rows and is_extra(layout, shut_offs, wiring, pass, row))
+  }
+
+  rows = range_list(1, layout.sowing.drill.rows + 1)
+  prove every row in 1..=layout.sowing.drill.rows { rows[row - 1] == row and rows.has(row) }
+  rows.filter(row => is_extra(layout, shut_offs, wiring, pass, row))
+}
+
+pub spec fn extra_up_to(layout: Layout, shut_offs: [Int], wiring: Wiring?, last: Int) -> Int {
+  require last <= u32.max_value()
+
+  if last < 1 { return 0 }
+  extra_up_to(layout, shut_offs, wiring, last - 1)
+    + extra_rows(layout, shut_offs, wiring, u32(last)).size
+}
+
+// What a loss means, in square meters per hectare.
+pub spec fn loss_at(layout: Layout, shut_offs: [Int], wiring: Wiring?) -> Int {
+  passes = repeat_of(layout).passes
+  (10_000 * extra_up_to(layout, shut_offs, wiring, passes)).ceil_div(
+    passes * layout.sowing.drill.rows
+  )
+}
+
+pub proof fn counting_extra(layout: Layout, shut_offs: [Int], wiring: Wiring?, passes: [Pass]) {
+  require passes.size <= u32.max_value()
+  require every i, pass in passes {
+    pass.number == i + 1 and is_exact(pass, layout, shut_offs, wiring)
+  }
+
+  claim passes.sum(pass => pass.extra.size) == extra_up_to(layout, shut_offs, wiring, passes.size)
+
+  last = passes.last() else return
+  counting_extra(layout, shut_offs, wiring, passes[..passes.size - 1])
+  prove is_exact(last, layout, shut_offs, wiring) and last.number == passes.size
+  the_same_rows_make_the_same_list(
+    last.extra,
+    extra_rows(layout, shut_offs, wiring, u32(passes.size)),
+  )
+}
+
 // The share of the repeat's rows that are extra. The half pass isn't part of the repeat.
 pub fn Pattern.loss(self, rows: RowCount) -> Int {
   extra = @passes[1 - @first_pass()..].sum(pass => pass.extra.size)
@@ -173,6 +229,31 @@ pub proof fn incompatible_has_a_cause(layout: Layout, shut_offs: [Int], wiring: 
       and is_under_a_wheel(layout, pass.number, row)
       and not shut_offs.has(row)
   }
+}
+
+// Nor does a pattern ever ask for what the kit can't do, which is to close part of a circuit, or
+// leave crop unsown on a circuit that no wheel needs.
+pub proof fn circuits_close_whole_and_only_for_a_wheel(
+  layout: Layout,
+  shut_offs: [Int],
+  wiring: Wiring,
+  pass: Pass,
+  row: Int,
+) {
+  require pattern_of(layout, shut_offs, wiring: wiring).passes.has(pass) and pass.closed.has(row)
+  claim every other in shut_offs {
+    if 1 <= other <= layout.sowing.drill.rows
+        and wiring.circuit_of(other) == wiring.circuit_of(row) {
+      pass.closed.has(other) != is_idle(layout.sowing, pass.number, other)
+    }
+  }
+
+  claim any other in pass.closed {
+    wiring.circuit_of(other) == wiring.circuit_of(row)
+      and is_under_a_wheel(layout, pass.number, other)
+  }
+
+  prove is_exact(pass, layout, shut_offs, wiring)
 }
 
 // A circuit depends on a pass's other rows, whose lines' numbers would overflow far enough out.

@@ -28,6 +28,11 @@ pub proof fn a_part_is_no_larger(part: [Int], whole: [Int]) {
 
 pub proof fn the_same_rows_make_the_same_list(rows: [Int], other: [Int]) {
   require is_rising(rows) and is_rising(other)
-  require every row: Int { rows.has(row) == other.has(row) }
+  require has_all(rows, other) and has_all(other, rows)
   claim rows == other
+}
+
+pub proof fn filtering_keeps_the_order(rows: [Int], is_kept: fn(Int) -> Bool) {
+  require is_rising(rows)
+  claim is_rising(rows.filter(is_kept))
 }

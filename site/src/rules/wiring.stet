@@ -1,9 +1,12 @@
 // Which circuit each shut-off should be on, so that the compatible farms lose the least crop.
 import ./circuits { Circuit, CircuitCount, Wiring, max_circuits, per_hectare }
 import ./farm { Layout }
-import ./pattern { rows_to_close }
+import ./pattern { closes, extra_rows, extra_up_to, is_circuit_hit, loss_at, rows_to_close }
 import ./repeat { is_under_a_wheel, repeat_of }
-import ./rows { is_rising }
+import ./rows { filtering_keeps_the_order, has_all, is_rising, the_same_rows_make_the_same_list }
+import ./sowing { is_idle }
+
+part proofs/wiring
 
 // The search for the best wiring can take four times as long with each group.
 pub const max_searched_groups = 12
@@ -24,18 +27,25 @@ pub fn demand_of(layout: Layout) -> Demand {
 
 fn Demand.rows_sown(self) -> Int { @hits.size * @layout.sowing.drill.rows }
 
-fn Demand.loss_of(self, extra_rows: Int) -> Int { per_hectare(extra_rows, @rows_sown()) }
+fn Demand.loss_of(self, extra_count: Int) -> Int { per_hectare(extra_count, @rows_sown()) }
 
 // A compatible farm's loss, found without listing its pattern.
 pub fn Demand.loss(self, fitted: [Int], wiring: Wiring) -> Int {
+  proved require is_rising(fitted) and every row in fitted { 1 <= row <= @layout.sowing.drill.rows }
+  proved require every hit in @hits { has_all(fitted, hit) }
+  claim result == loss_at(@layout, fitted, wiring)
+
   sizes = Circuit.all.map(circuit => wiring.rows_on(circuit, fitted).size)
-  var extra_rows = 0
-  for hit in @hits {
+  var extra_count = 0
+  for at, hit in @hits {
+    invariant extra_count == extra_up_to(@layout, fitted, wiring, at)
+
+    proof counting_extra_rows(at + 1, @layout, fitted, wiring, hit, sizes)
     if hit.is_empty() { continue }
-    extra_rows += wiring.circuits_of(hit).sum(circuit => sizes[Int(circuit)]) - hit.size
+    extra_count += wiring.circuits_of(hit).sum(circuit => sizes[Int(circuit)]) - hit.size
   }
 
-  @loss_of(extra_rows)
+  @loss_of(extra_count)
 }
 
 // Whether wheels need two rows on just the same full passes, at every one of the farms.
@@ -48,6 +58,18 @@ pub data Group { rows: List<Int> } where rows.size >= 1
 
 // The groups come in order of their lowest rows.
 pub fn groups_of(fitted: [Int], demands: [Demand]) -> List<Group> {
+  claim every row: Int {
+    fitted.has(row) == any group in result { group.rows.has(row) }
+  }
+
+  claim every group in result {
+    every row in group.rows { are_alike(demands, group.rows[0], row) }
+  }
+
+  claim every later, group in result {
+    every earlier in result[..later] { not are_alike(demands, earlier.rows[0], group.rows[0]) }
+  }
+
   var groups = List<Group>()
   for row in fitted {
     if groups.find_where(group => are_alike(demands, group.rows[0], row)) is some(at) {
@@ -66,6 +88,8 @@ pub fn is_past_searching(group_count: Int, count: CircuitCount) -> Bool {
 }
 
 pub fn wiring_for(groups: [Group], demands: [Demand], count: CircuitCount) -> Wiring {
+  claim every row: Int { result.circuit_of(row).is_within(count) }
+
   places = if count == 1 or is_past_searching(groups.size, count) {
     List.filled_by(groups.size, i => i * count / groups.size)
   } else {
@@ -100,6 +124,8 @@ const parts = 1024
 
 // For each group, the number of its circuit, where A is 0.
 fn best_places(groups: [Group], demands: [Demand], count: CircuitCount) -> List<Int> {
+  claim result.size == groups.size and every place in result { 0 <= place < count }
+
   var sizes: List<Int> = [0]
   for group in groups { sizes.append(sizes.map(size => size + group.rows.size)) }
   extras = demands.map(demand => extra_rows_by_set(demand, groups, sizes))
@@ -113,7 +139,7 @@ fn best_places(groups: [Group], demands: [Demand], count: CircuitCount) -> List<
   var sets = [GroupSet(0); max_circuits], best = Choice { sets, loss: 10_000 * demands.size + 1 }
   search(problem, 0, 0, edit sets, edit best)
   List.filled_by(groups.size, i => {
-    best.sets.find_where(set => (set >> i) % 2 == 1) else panic("every group is placed")
+    best.sets[..count].find_where(set => (set >> i) % 2 == 1) else panic("every group is placed")
   })
 }
 
