@@ -98,3 +98,37 @@ test "a link asks before it replaces work that this tab hadn't heard of" {
   tab.click("Keep mine")
   expect tab.value("Drill working width") == "3"
 }
+
+const example_before_circuits =
+  `{"drill_width":4000,"row_spacing":125,"shut_offs":{"up_to":12},"farms":[`
+    + `{"name":"Les Tilleuls","sprayer":{"width":28000,"wheel_spacing":1800,"tire":300},`
+    + `"spreader":{"width":28000,"wheel_spacing":1800,"tire":380},"has_spreader":true,`
+    + `"margin":20,"spacing":"sprayer","opening":"automatic","edge":"left"},`
+    + `{"name":"Bois Joli","sprayer":{"width":24000,"wheel_spacing":1800,"tire":340},`
+    + `"spreader":{"width":24000,"wheel_spacing":1800,"tire":420},"has_spreader":true,`
+    + `"margin":20,"spacing":"sprayer","opening":"automatic","edge":"left"},`
+    + `{"name":"La Chênaie","sprayer":{"width":21000,"wheel_spacing":1800,"tire":300},`
+    + `"spreader":{"width":21000,"wheel_spacing":1800,"tire":300},"has_spreader":true,`
+    + `"margin":20,"spacing":"sprayer","opening":"automatic","edge":"left"},`
+    + `{"name":"Le Moulin","sprayer":{"width":12000,"wheel_spacing":1800,"tire":270},`
+    + `"spreader":{"width":24000,"wheel_spacing":1800,"tire":380},"has_spreader":true,`
+    + `"margin":20,"spacing":"sprayer","opening":"automatic","edge":"left"},`
+    + `{"name":"Grand Champ","sprayer":{"width":36000,"wheel_spacing":2000,"tire":380},`
+    + `"spreader":{"width":32000,"wheel_spacing":2000,"tire":380},"has_spreader":true,`
+    + `"margin":20,"spacing":"sprayer","opening":"automatic","edge":"left"}]}`
+
+test "a plan from before there were circuits opens with each row by itself" {
+  tab = open_tab("/")
+  tab.type("Circuits", "At most 2 circuits")
+  if each(false, true) {
+    tab.store(:local, "tramlines", example_before_circuits)
+    tab.reload()
+  } else {
+    link: Href = "/#plan={example_before_circuits}"
+    tab.visit("{link}")
+    tab.click("Open it")
+  }
+
+  expect tab.value("Circuits") == "0" and tab.is_disabled("Reset")
+  expect tab.stored(:local, "tramlines") == example_before_circuits
+}

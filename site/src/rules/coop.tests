@@ -113,3 +113,17 @@ test "a plan whose kept wiring doesn't go with the rest can't be read" {
 test "names change no wiring or loss" {
   expect wired_example(2).unnamed().switching() == wired_example(2).switching()
 }
+
+test "it takes just as many circuits as there are groups to lose nothing" (
+  drawn: DrawnCoop,
+  circuits: CircuitCount,
+  is_by_hand: Bool,
+) {
+  var coop = Coop { ..drawn.coop(), circuits }
+  if is_by_hand { coop.toggle_shut_off(1) }
+  (drill, fitted, groups) = (coop.drill(), coop.fitted_rows(), coop.switching().groups)
+  suited = coop.farms.filter(farm => model.needs(farm, drill).all(row => fitted.has(row)))
+  fields = suited.map(farm => model.full_trips(farm, drill))
+  expect groups == Set.of(model.group_numbers(fitted, fields)).size
+  expect losses(coop).all(loss => loss == 0) == (circuits >= groups)
+}

@@ -56,6 +56,17 @@ test "the wiring is the best that driving the fields finds" (
   expect_to_match_the_model(coop.farms, drill, drill.row_numbers(), count)
 }
 
+test "so it is among a few of the rows that wheels need on a drill of the usual kind" (
+  drawn: DrawnCoop,
+  picks: [u8; 6],
+  count: CircuitCount,
+) {
+  coop = drawn.coop()
+  needed = rows_needed(coop.farms, coop.drill())
+  fitted = needed.filter(row => picks.any(pick => needed[Int(pick) % needed.size] == row))
+  expect_to_match_the_model(coop.farms, coop.drill(), fitted, count)
+}
+
 // A 12.1 m sprayer meets the drill in a new place on each trip, so every row is a group.
 test "twelve groups are searched, and thirteen are cut into even runs" {
   farms = [farm_of(12_100), farm_of(12_000)]
