@@ -7,7 +7,7 @@ import ./pattern { Pattern, counting_extra, is_exact, loss_at, pattern_of }
 import ./repeat { repeat_of }
 import ./rows { has_all, is_rising, the_same_rows_make_the_same_list, union }
 import ./shut_offs { best_fit, is_needed, needed_by, needs_decide_the_verdict, spares_the_crop }
-import ./wiring { Demand, demand_of, groups_of, wiring_for }
+import ./wiring { demands_of, groups_of, is_worst_loss, wiring_for, worst_loss_among }
 
 // The search for the best shut-offs can take twice as long with each farm.
 pub const max_farms = 16
@@ -104,34 +104,12 @@ pub spec fn Coop.suits(self, farm: Farm) -> Bool {
   spares_the_crop(farm.layout(@drill()), @fitted_rows())
 }
 
-// What each compatible farm's wheels ask of the shut-offs.
-fn Coop.demands(self, needs: [List<Int>], fitted: [Int]) -> List<Demand> {
-  proved require needs == @needs() and fitted == @fitted_rows()
-  claim every demand in result {
-    every hit in demand.hits { has_all(fitted, hit) }
-  }
-
-  claim every demand in result {
-    any farm in @farms { @suits(farm) and demand.layout == farm.layout(@drill()) }
-  }
-
-  claim every farm in @farms {
-    if @suits(farm) {
-      any demand in result { demand.layout == farm.layout(@drill()) }
-    }
-  }
+pub fn Coop.layouts(self) -> List<Layout> {
+  claim result.size == @farms.size
+    and every i, farm in @farms { result[i] == farm.layout(@drill()) }
 
   drill = @drill()
-  var found = List<Demand>()
-  for i, farm in @farms {
-    if needs[i].all(row => fitted.has(row)) { found.push(demand_of(farm.layout(drill))) }
-  }
-
-  found
-}
-
-pub spec fn Coop.loss_of(self, farm: Farm, wired: Wiring?) -> Int {
-  loss_at(farm.layout(@drill()), @fitted_rows(), wired)
+  @farms.map(farm => farm.layout(drill))
 }
 
 // How the shut-offs are switched. `groups` is how many circuits would lose the compatible farms
@@ -146,20 +124,23 @@ pub fn Coop.switching(self) -> Switching {
     every row: Int { wired.circuit_of(row).is_within(count) }
   }
 
-  claim (result.worst_loss is none) == (@circuits is none or not @farms.any(farm => @suits(farm)))
-  claim if result.worst_loss is some(worst) {
-    (any farm in @farms { @suits(farm) and @loss_of(farm, result.wiring) == worst })
-      and every farm in @farms { not @suits(farm) or @loss_of(farm, result.wiring) <= worst }
+  claim if result.wiring is some(wired) {
+    is_worst_loss(result.worst_loss, @layouts(), @fitted_rows(), wired)
+  } else {
+    result.worst_loss is none
   }
 
-  needs = @needs()
+  (layouts, needs) = (@layouts(), @needs())
   fitted = if @shut_offs is :up_to(limit) { best_fit(needs, limit) } else { @fitted_rows() }
-  demands = @demands(needs, fitted)
+  demands = demands_of(layouts, needs, fitted)
   groups = groups_of(fitted, demands)
   count = @circuits else return Switching { groups: groups.size }
   wired = @kept_wiring else wiring_for(groups, demands, count)
-  worst_loss = demands.map(demand => demand.loss(fitted, wired)).max()
-  Switching { groups: groups.size, wiring: wired, worst_loss }
+  Switching {
+    groups: groups.size,
+    wiring: wired,
+    worst_loss: worst_loss_among(demands, proof_only(layouts), fitted, wired),
+  }
 }
 
 // This is none if each row switches by itself.

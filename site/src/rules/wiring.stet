@@ -4,6 +4,7 @@ import ./farm { Layout }
 import ./pattern { closes, extra_rows, extra_up_to, is_circuit_hit, loss_at, rows_to_close }
 import ./repeat { is_under_a_wheel, repeat_of }
 import ./rows { filtering_keeps_the_order, has_all, is_rising, the_same_rows_make_the_same_list }
+import ./shut_offs { is_needed, spares_the_crop }
 import ./sowing { is_idle }
 
 part proofs/wiring
@@ -25,6 +26,44 @@ pub fn demand_of(layout: Layout) -> Demand {
   Demand { layout, hits }
 }
 
+pub spec fn Demand.is_met_by(self, fitted: [Int]) -> Bool {
+  every hit in @hits { has_all(fitted, hit) }
+}
+
+// Whether these are the demands of just those farms that are compatible.
+pub spec fn are_of_the_suited(demands: [Demand], layouts: [Layout], fitted: [Int]) -> Bool {
+  are_suited = every demand in demands {
+    layouts.has(demand.layout)
+      and spares_the_crop(demand.layout, fitted)
+      and demand.is_met_by(fitted)
+  }
+
+  are_suited and every layout in layouts {
+    if spares_the_crop(layout, fitted) {
+      any demand in demands { demand.layout == layout }
+    }
+  }
+}
+
+pub fn demands_of(layouts: [Layout], needs: [List<Int>], fitted: [Int]) -> List<Demand> {
+  proved require needs.size == layouts.size
+  proved require every i, need in needs {
+    every row: Int { need.has(row) == is_needed(layouts[i], row) }
+  }
+
+  claim are_of_the_suited(result, layouts, fitted)
+
+  var found = List<Demand>()
+  for i, layout in layouts {
+    invariant are_of_the_suited(found, layouts[..i], fitted)
+
+    prove has_all(fitted, needs[i]) == spares_the_crop(layout, fitted)
+    if needs[i].all(row => fitted.has(row)) { found.push(demand_of(layout)) }
+  }
+
+  found
+}
+
 fn Demand.rows_sown(self) -> Int { @hits.size * @layout.sowing.drill.rows }
 
 fn Demand.loss_of(self, extra_count: Int) -> Int { per_hectare(extra_count, @rows_sown()) }
@@ -32,7 +71,7 @@ fn Demand.loss_of(self, extra_count: Int) -> Int { per_hectare(extra_count, @row
 // A compatible farm's loss, found without listing its pattern.
 pub fn Demand.loss(self, fitted: [Int], wiring: Wiring) -> Int {
   proved require is_rising(fitted) and every row in fitted { 1 <= row <= @layout.sowing.drill.rows }
-  proved require every hit in @hits { has_all(fitted, hit) }
+  proved require @is_met_by(fitted)
   claim result == loss_at(@layout, fitted, wiring)
 
   sizes = Circuit.all.map(circuit => wiring.rows_on(circuit, fitted).size)
@@ -46,6 +85,36 @@ pub fn Demand.loss(self, fitted: [Int], wiring: Wiring) -> Int {
   }
 
   @loss_of(extra_count)
+}
+
+// The most that any compatible farm loses, or none if there's no such farm.
+pub spec fn is_worst_loss(worst: Int?, layouts: [Layout], fitted: [Int], wiring: Wiring) -> Bool {
+  most = worst else return every layout in layouts { not spares_the_crop(layout, fitted) }
+  is_reached = any layout in layouts {
+    spares_the_crop(layout, fitted) and loss_at(layout, fitted, wiring) == most
+  }
+
+  is_reached and every layout in layouts {
+    not spares_the_crop(layout, fitted) or loss_at(layout, fitted, wiring) <= most
+  }
+}
+
+pub fn worst_loss_among(
+  demands: [Demand],
+  layouts: ProofOnly<List<Layout>>,
+  fitted: [Int],
+  wiring: Wiring,
+) -> Int? {
+  proved require is_rising(fitted) and are_of_the_suited(demands, layouts, fitted)
+  proved require every layout in layouts {
+    every row in fitted { 1 <= row <= layout.sowing.drill.rows }
+  }
+
+  claim is_worst_loss(result, layouts, fitted, wiring)
+
+  losses = demands.map(demand => demand.loss(fitted, wiring))
+  prove every i, demand in demands { losses[i] == loss_at(demand.layout, fitted, wiring) }
+  losses.max()
 }
 
 // Whether wheels need two rows on just the same full passes, at every one of the farms.
