@@ -105,7 +105,6 @@ pub fn rows_to_close(layout: Layout, pass: Int) -> List<Int> {
   // Most rows are far from any wheel, so those are skipped many at a time.
   var rows = List<Int>(), row = 1
   while row <= layout.sowing.drill.rows {
-    invariant row >= 1
     invariant every seen: Int {
       rows.has(seen) == (seen < row and is_under_a_wheel(layout, pass, seen))
     }
@@ -288,6 +287,7 @@ pub proof fn closing_repeats(
   prove every other: Int {
     is_under_a_wheel(layout, pass, other) == is_under_a_wheel(layout, place, other)
   } by {
+    // A circuit goes by the pass's other rows, and each of those repeats too.
     if 1 <= other <= layout.sowing.drill.rows { every_pass_is_a_copy(layout, pass, other) }
   }
 }

@@ -36,7 +36,6 @@ pub fn needed_by(layout: Layout) -> List<Int> {
 
   var is_hit = List.filled(layout.sowing.drill.rows, false)
   for pass in layout.sowing.first_pass()..=repeat_of(layout).passes {
-    invariant is_hit.size == layout.sowing.drill.rows
     invariant every row in 1..=is_hit.size {
       is_hit[row - 1] == any earlier in layout.sowing.first_pass()..pass {
         is_under_a_wheel(layout, earlier, row)
@@ -46,7 +45,6 @@ pub fn needed_by(layout: Layout) -> List<Int> {
     spec before = is_hit
     hit = rows_to_close(layout, pass)
     for at, row in hit {
-      invariant is_hit.size == before.size
       invariant every other in 1..=is_hit.size {
         is_hit[other - 1] == (before[other - 1] or hit[..at].has(other))
       }

@@ -28,14 +28,11 @@ proof fn counting_extra_rows(
 
   prove every row in fitted { not is_idle(layout.sowing, pass, row) }
   closed = fitted.filter(row => circuits.has(wiring.circuit_of(row)))
-  prove every row: Int { closed.has(row) == closes(layout, fitted, wiring, pass, row) }
   prove every row: Int { extra.has(row) == (closed.has(row) and not hit.has(row)) }
-  filtering_keeps_the_order(fitted, row => circuits.has(wiring.circuit_of(row)))
   filtering_keeps_the_order(closed, row => hit.has(row))
   filtering_keeps_the_order(closed, row => not hit.has(row))
   the_same_rows_make_the_same_list(hit, closed.filter(row => hit.has(row)))
   the_same_rows_make_the_same_list(extra, closed.filter(row => not hit.has(row)))
-  prove closed.size == hit.size + extra.size
   adding_up_circuits(fitted, wiring, circuits, sizes)
 }
 
