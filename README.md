@@ -116,9 +116,9 @@ The brief left these open, and this is how they're decided.
 
 ## What's proved
 
-These hold for all sizes that the page accepts, and any set of shut-offs. What it means for a wheel
-to hit a row is defined once, by `wheel_hits` in site/src/rules/lanes.stet. They're about the
-answers that the code gives: it isn't proved never to panic.
+These hold for all sizes that the page accepts, any set of shut-offs and any wiring. What it means
+for a wheel to hit a row is defined once, by `wheel_hits` in site/src/rules/lanes.stet. They're
+about the answers that the code gives: it isn't proved never to panic.
 
 **The field**
 
@@ -136,7 +136,8 @@ answers that the code gives: it isn't proved never to panic.
 **The pattern and the verdict**
 
 - The pattern has every pass of the repeat. On each, a row is listed as closed exactly when it has a
-  shut-off and a wheel would hit it. Both of a farm's machines are counted.
+  shut-off and a wheel would hit it. With circuits, it's when a wheel would hit any row of its
+  circuit, unless it's behind the shutter. Both of a farm's machines are counted.
 - Every later pass needs the same rows closed as its counterpart in the first repeat.
 - If a farm is compatible, then following its pattern over and over closes every row that a wheel
   would hit, however wide the field. If it isn't, a wheel does hit a row that has no shut-off.
@@ -148,13 +149,15 @@ answers that the code gives: it isn't proved never to panic.
 **What the driver follows**
 
 - Each pass is on just one line of the sheet. However often the driver goes round, that line has
-  exactly the rows to close and the rows that lack a shut-off. A line for a single pass also has the
-  right side for the starting edge.
+  exactly the circuits and rows to close, the extra rows and the rows that lack a shut-off. A line
+  for a single pass also has the right side for the starting edge.
 - A control box that starts again at the short count closes the right rows on every full pass. That
-  count is given whenever the two halves of the repeat close the same rows.
+  count is given whenever the two halves of the repeat close the same rows. With circuits, this and
+  the sheet are proved up to the four billionth pass.
 - Written rows, such as "8–10, 23", read back as just the rows that were meant.
-- A pass's line in the CSV has its number, its side and its rows. No farm's name can shift a column
-  or start a formula. That the file has each farm's passes, name and verdict is only tested.
+- A pass's line in the CSV has its number, its side and its rows, the extra ones too. No farm's name
+  can shift a column or start a formula. That the file has each farm's passes, name, verdict and
+  circuits is only tested.
 
 **Buying the drill**
 
@@ -173,9 +176,26 @@ answers that the code gives: it isn't proved never to panic.
   changes no other farm's verdict, even when the shut-offs are then placed afresh. It's compatible
   because each one is checked before it's offered.
 
+**The circuits**
+
+- No pattern closes part of a circuit, or one that no wheel needs on that pass. Each pass lists
+  exactly its circuits, and which of its closed rows are extra.
+- A farm's verdict is the same with any wiring. Choosing the number of circuits, keeping the wiring
+  and moving a shut-off all leave the shut-offs on the same rows.
+- A farm's loss is the share of its repeat's rows that are extra, rounded up. A plan's worst loss is
+  the largest of its compatible farms', and there's none just if there's no such farm or no circuits.
+- The worst loss on a line of the comparison, or with an offer, is that of the plan once it's tried.
+  That a remedy's is worked out for the plan that its button makes is only tested.
+- Every shut-off is on an allowed circuit, and in a group. Wheels need a group's rows on the same
+  full passes of the compatible farms, and no two groups on the same ones.
+- Keeping the wiring keeps the one that's shown, and it's then used whatever the farms and the drill
+  are. Moving, adding or removing a shut-off moves no other, and one that's added joins A. Lowering
+  the number moves just the shut-offs whose circuit goes, to A.
+
 **The pictures**
 
-- Each line of crop that a picture gets is rightly marked as sown, closed or in a wheel's way.
+- Each line of crop that a picture gets is rightly marked as sown, closed for a wheel, extra or in a
+  wheel's way. Only a row that's closed for one of a lane's own wheels marks it.
 - A lane is marked as blocked exactly when one of its own wheels would hit a row with no shut-off.
   An incompatible farm always has such a lane, and the first is found. A compatible farm has none.
 
@@ -185,6 +205,10 @@ answers that the code gives: it isn't proved never to panic.
   round. Patterns are compared with ones worked out by hand. Patterns, sheets, the CSV, needs,
   lanes' marks and the comparison are also compared, on generated farms, with a slow model that
   drives the field and calls none of the rules (site/src/rules/model.tests).
+- That the page's wiring is the best, keeps each group together, and follows the rules for letters,
+  ties and more than 12 groups. It's compared with the model, which tries every wiring: of up to 7
+  groups on generated farms, and of 12 groups on two circuits. Also that the number of groups is the
+  fewest circuits that lose nothing, and that a farm's name changes no figure.
 - That every distance between lanes that could work is suggested, that a suggestion names all that
   it changes, and that "Fit more shut-offs" makes the farm compatible. Which drills are compared,
   their order, and "Longest repeat".
@@ -196,6 +220,7 @@ answers that the code gives: it isn't proved never to panic.
   the change that was counted. The questions, the notices, whole names, and starting a farm clean.
 
 The limits on sizes are checked at run time, as a number is typed or a link or saved plan is read.
+So is that a kept wiring has only the plan's own shut-offs and circuits.
 
 None of it has been tried against a real drill, so measure the first lane before sowing the rest.
 
@@ -208,3 +233,4 @@ its lemmas. The one at the project's top is where `stet prove` saves the results
 It uses Stet's look, data_table and its pagination, zoomable, tabs, dialog, toasts, tooltips, undo
 and icons. The map of shut-offs isn't a data_table, since it's a diagram of the drill: up to 120
 toggle buttons, each narrower than that part's narrowest column, with nothing to sort or filter.
+Each shut-off's letter there is the browser's own select, since its options need no markup.
