@@ -19,7 +19,7 @@ Chromium.
 3. Look at the field. Red is crop in a wheel's way, yellow is a miss and purple is an overlap. Any
    lane can be seen up close, and a farm that isn't compatible is offered ways to make it fit.
 4. Compare drills at the foot of the page, or press rows to place the shut-offs yourself. The letter
-   beneath a shut-off moves it to another circuit.
+   beneath a shut-off moves it to another circuit, and the lock latches it open for the farm in view.
 5. Print a farm's sheet for the cab, download every pattern as CSV, or copy a link for the others.
 
 Your choices are kept in the browser. Undo takes back changes made since the page was loaded, or
@@ -50,6 +50,9 @@ only backup.
 - **The number of circuits and their wiring never change which rows have shut-offs, or which farms
   are compatible.**
 - **Each loss that's shown with a button is what pressing it gives.**
+- **One farm's latches never change another farm's sheet or loss, the shut-offs to order, or their
+  wiring.**
+- **A farm's sheet, CSV lines, pictures and loss all go by the same latches.**
 
 The brief left these open, and this is how they're decided.
 
@@ -113,6 +116,32 @@ The brief left these open, and this is how they're decided.
   don't change the comparison's order.
 - With circuits, the cab sheet gives the wiring, and each pass's circuits and extra rows. The CSV
   gains "Circuits" and "Extra rows". "Rows to close" and the short count go by all that closes.
+
+### Latches
+
+**A question for the owner:** what should a latch do on a row that the farm's own wheels need? If it
+sowed there, a wheel would run on the crop. The farm would then either be wrongly called compatible,
+or be compatible with "Each row by itself" and not with circuits, and the rules above forbid both.
+So for now such a latch waits, and the page says so.
+
+- With circuits, any shut-off can be latched open or released for the farm in view. At that farm, a
+  latched row is no part of its circuit. It sows on every pass, except behind the half-width shutter,
+  and is never extra.
+- Latches stay on their row numbers when the farm, the drill or the wiring changes. One *waits*,
+  doing nothing, while its row has no shut-off or each row switches by itself. The rest are *in use*,
+  with one exception.
+- A latch also waits while a wheel of its own farm would hit its row on any pass, the half pass
+  included, whether or not the farm is compatible. That row closes as usual, so no latch changes a
+  verdict. The map of shut-offs and the cab sheet both say not to latch it.
+- The farm's sheet, CSV lines, pictures, tab and loss go by its latches in use. So do the worst losses
+  in the comparison and the remedies, by those that would be in use after pressing the button.
+- The page places, groups and wires the shut-offs as if nothing were latched, and says so beside the
+  wiring while any farm has a latch in use. Latching doesn't count as placing by hand.
+- The cab sheet names the rows to latch before sowing, on paper too. Its list of circuits is still the
+  drill's whole wiring. While any farm has a latch in use, the CSV gains a last column, "Latched
+  open", with each farm's rows on all of its lines.
+- New farms, the example, and plans and links from before there were latches have none. Saving, links
+  and Undo cover them, those that wait included.
 
 ## What's proved
 
