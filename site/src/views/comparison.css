@@ -12,3 +12,8 @@
   padding-left: 12px;
   border-left: 2px solid var(--border);
 }
+
+/* With circuits there are eight columns, so the long headings and the losses wrap to make room. */
+.comparison :global(table) { min-width: 0 }
+.comparison :global(th:nth-child(n + 4) button) { height: auto; text-align: end; white-space: normal }
+.offered-loss { white-space: normal }

@@ -20,7 +20,7 @@ pub view Comparison() {
       sortable: false,
       hidden: session.choices.circuits is none,
     ),
-    data_table.actions_column("Choose", width: 96),
+    data_table.actions_column("Choose", width: 68),
     data_table.column(
       "full_width",
       "Full-width first passes",

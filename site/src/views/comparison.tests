@@ -1,6 +1,7 @@
 import test_tabs { BrowserTab, css, open_tab, wait }
+import ../rules/example { example_coop }
 import ./helpers {
-  choose_farm, enter, loss_in, losses_shown, open_with_circuits, verdicts, wiring_listed,
+  choose_farm, enter, loss_in, losses_shown, open_with, open_with_circuits, verdicts, wiring_listed,
 }
 
 with test_tabs
@@ -146,4 +147,23 @@ test "an offer keeps the number of circuits, and gives the loss that it promised
   tab.click("Try full width with the 3 m drill")
   expect wiring_listed(tab) == ["A: rows 4–5, 19–21, 23–24", "B: rows 6–10"]
   expect losses_shown(tab) == [447, 105, 358, 521, 70]
+}
+
+test "with circuits, every button and loss is whole in a window 1,280 pixels wide" {
+  farms = example_coop().farms
+  (circuits, count) = each((2, 5), (1, 5), (1, 16))
+  choices = Coop { ..example_coop(), circuits, farms: List.filled_by(count, i => farms[i % 5]) }
+  tab = open_with(choices)
+
+  // The second is what a scroll bar leaves of it.
+  for width in [1280, 1263] {
+    tab.resize(width, 800)
+    expect not tab.overflows_horizontally(css("html, .comparison .in-pane, .comparison td"))
+    pane = tab.bounding_box(css(".comparison .in-pane"))
+    for selector in [".offer button", ".offered-loss", ".comparison .worst"] {
+      boxes = tab.bounding_boxes(css(selector))
+      expect boxes.size >= 3
+      expect boxes.all(box => box.x >= pane.x and box.x + box.width <= pane.x + pane.width)
+    }
+  }
 }
