@@ -38,8 +38,10 @@ pub spec fn Line.is_true_to(self, plan: Plan) -> Bool {
   @row == plan.layout.sowing.row_on(@number)
     and (@growth == :closed) == (is_hit(plan.layout, @number) and plan.fitted.has(@row))
     and plan.layout.sowing.sower_of(@number) == (@pass, @row)
-    and (@growth is :closed | :extra) == closes(plan.layout, plan.fitted, plan.wiring, place, @row)
+    and (@growth is :closed | :extra)
+      == closes(plan.layout, plan.switched, plan.wiring, place, @row)
     and (@growth == :run_over) == (is_hit(plan.layout, @number) and not plan.fitted.has(@row))
+    and (@growth == :sown or not plan.latched.has(@row))
     and not (@growth == :run_over and plan.pattern.is_compatible())
 }
 

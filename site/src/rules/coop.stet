@@ -2,6 +2,7 @@
 import json { Json }
 import ./circuits { Circuit, CircuitCount, Wiring }
 import ./farm { Farm, Layout }
+import ./latches { is_latched, switched_at, switched_rows }
 import ./machines { Drill, DrillWidth, RowSpacing }
 import ./pattern { Pattern, counting_extra, is_exact, loss_at, pattern_of }
 import ./repeat { repeat_of }
@@ -272,10 +273,13 @@ pub fn Coop.move_shut_off(edit self, row: Int, circuit: Circuit) {
 }
 
 // One farm paired with the drill. `missing` has the rows that it needs and that have no shut-off.
+// `latched` has those whose latch is in use, and `switched` the rest of the shut-offs.
 pub type Plan {
   pub readonly farm: Farm,
   pub readonly layout: Layout,
   pub readonly fitted: ProofOnly<List<Int>>,
+  pub readonly latched: List<Int>,
+  pub readonly switched: ProofOnly<List<Int>>,
   pub readonly wiring: Wiring?,
   pub readonly pattern: Pattern,
   pub readonly needed: List<Int>,
@@ -283,19 +287,27 @@ pub type Plan {
 }
   claim @pattern.repeat == repeat_of(@layout)
   claim @pattern.passes.size == @pattern.repeat.passes + 1 - @layout.sowing.first_pass()
-  claim every pass in @pattern.passes { is_exact(pass, @layout, @fitted, @wiring) }
+  claim every pass in @pattern.passes { is_exact(pass, @layout, @switched, @wiring) }
+  claim every row: Int { @switched.has(row) == (@fitted.has(row) and not @latched.has(row)) }
+  // The harm that must never happen: a farm is told to latch a row open, and then drives on its crop.
+  claim every row in @latched { not is_needed(@layout, row) }
 
 pub fn Plan.loss(self) -> Int {
-  claim result == loss_at(@layout, @fitted, @wiring)
+  claim result == loss_at(@layout, @switched, @wiring)
 
-  proof counting_extra(@layout, @fitted, @wiring, @pattern.passes[1 - @pattern.first_pass()..])
+  proof counting_extra(@layout, @switched, @wiring, @pattern.passes[1 - @pattern.first_pass()..])
   @pattern.loss(@layout.sowing.drill.rows)
 }
 
 pub fn plan_for(farm: Farm, drill: Drill, fitted: [Int], wiring: Wiring? = none) -> Plan {
   claim result.farm == farm and result.layout == farm.layout(drill) and result.fitted == fitted
   claim result.wiring == wiring
-  claim result.pattern == pattern_of(farm.layout(drill), fitted, wiring: wiring)
+  claim every row: Int {
+    result.latched.has(row) == (wiring is not none and is_latched(farm, drill, fitted, row))
+  }
+
+  claim result.switched == if wiring is none { fitted } else { switched_at(farm, drill, fitted) }
+  claim result.pattern == pattern_of(farm.layout(drill), result.switched, wiring: wiring)
   claim result.needed == needed_by(result.layout) and is_rising(result.missing)
   claim every row: Int {
     result.missing.has(row) == (is_needed(result.layout, row) and not fitted.has(row))
@@ -307,12 +319,15 @@ pub fn plan_for(farm: Farm, drill: Drill, fitted: [Int], wiring: Wiring? = none)
   layout = farm.layout(drill)
   needed = needed_by(layout)
   missing = needed.filter(row => not fitted.has(row))
-  proof needs_decide_the_verdict(layout, fitted, wiring)
+  switched: List<Int> = if wiring is none { fitted } else { switched_rows(farm, fitted, needed) }
+  proof needs_decide_the_verdict(layout, switched, wiring)
   Plan {
     farm,
     fitted: proof_only(fitted),
+    latched: fitted.filter(row => not switched.has(row)),
+    switched: proof_only(switched),
     wiring,
-    pattern: pattern_of(layout, fitted, wiring: wiring),
+    pattern: pattern_of(layout, switched, wiring: wiring),
     layout,
     needed,
     missing,

@@ -30,9 +30,23 @@ pub data Farm {
   spacing: Spacing = :sprayer,
   opening: Opening = :automatic,
   edge: Side = :left,
+  // The rows to latch open, including those whose latch waits. With no rows it's none, and isn't
+  // saved.
+  latches: List<Int>? = none,
 }
 
 Farm is Json
+
+pub fn Farm.has_latch(self, row: Int) -> Bool { @latches is some(rows) and rows.has(row) }
+
+pub fn Farm.toggle_latch(edit self, row: Int) {
+  claim identical(self, Farm { ..old self, latches: @latches })
+  claim every other: Int { @has_latch(other) == ((old self).has_latch(other) != (other == row)) }
+
+  var rows: List<Int> = @latches else []
+  if rows.has(row) { rows.retain(other => other != row) } else { rows.push(row) }
+  @latches = if rows.is_empty() { none } else { rows.sorted() }
+}
 
 // One farm's field under one drill. The machines' use of the lanes repeats every `cycle` lanes.
 pub type Layout {

@@ -81,6 +81,20 @@ pub fn DrawnWires.wires(self, drill: Drill) -> List<Wire> {
   drill.row_numbers().filter_map(row => @circuits[row % 16].map(circuit => Wire { row, circuit }))
 }
 
+// Latches on any rows, which also go round again every 16.
+pub fn with_latches(take farm: Farm, bits: u16) -> Farm {
+  for row in 1..=120 {
+    if (bits >> (row % 16)) % 2 == 1 { farm.toggle_latch(row) }
+  }
+
+  farm
+}
+
+pub fn latching(take coop: Coop, index: Int, rows: [Int]) -> Coop {
+  for row in rows { coop.farms[index].toggle_latch(row) }
+  coop
+}
+
 pub fn wiring_of(wires: [Wire]) -> Wiring {
   Wiring { circuits: Map.of(wires, wire => (wire.row, wire.circuit)) }
 }

@@ -130,6 +130,18 @@ pub fn needs(farm: Farm, drill: Drill) -> List<Int> {
 // A shut-off and the circuit that it's on.
 pub data Wire { row: Int, circuit: Circuit }
 
+// The farm's latches that are in use, on a drill with these circuits.
+pub fn latched(farm: Farm, drill: Drill, wires: [Wire]) -> List<Int> {
+  (wanted, under_wheels) = (farm.latches else [], needs(farm, drill))
+  wires.map(it => it.row).filter(row => wanted.has(row) and not under_wheels.has(row))
+}
+
+// A latched row is no part of its circuit.
+pub fn wires_at(farm: Farm, drill: Drill, wires: [Wire]) -> List<Wire> {
+  open = latched(farm, drill, wires)
+  wires.filter(it => not open.has(it.row))
+}
+
 pub data Closing { circuits: List<Circuit> = [], closed: List<Int> = [], extra: List<Int> = [] }
 
 // What happens on a trip when the driver throws the switch of each circuit that a wheel needs.

@@ -1,0 +1,66 @@
+import json
+import ./circuits { Wiring }
+import ./coop { Coop, plan_for }
+import ./example { example_coop }
+import ./helpers {
+  DrawnDrill, DrawnFarm, DrawnWires, farm_of, latching, losses, wired_example, wiring_of,
+  with_latches,
+}
+import ./model
+
+test "latching a neighbor's rows lessens only the farm's own loss" {
+  expect losses(latching(wired_example(1), 0, [7, 26])) == [90, 105, 521, 70]
+  expect losses(latching(wired_example(1), 0, [7, 26, 11, 22])) == [0, 105, 521, 70]
+  expect losses(latching(wired_example(2), 1, [7])) == [0, 53, 105, 70]
+  expect losses(latching(wired_example(1), 3, [7, 11, 22, 26])) == [179, 105, 105, 70]
+}
+
+test "a latched pattern closes and loses what driving the field does" (
+  drawn_drill: DrawnDrill,
+  drawn_farm: DrawnFarm,
+  drawn_wires: DrawnWires,
+  bits: u16,
+  is_whole_passes: Bool,
+) {
+  // On whole passes the wheels need few rows, so that most latches are in use.
+  var farm = with_latches(drawn_farm.farm(), bits)
+  if is_whole_passes { farm.spacing = :passes_over }
+  drill = drawn_drill.drill()
+  wires = drawn_wires.wires(drill)
+  (fitted, left) = (wires.map(wire => wire.row), model.wires_at(farm, drill, wires))
+  plan = plan_for(farm, drill, fitted, wiring: wiring_of(wires))
+  expect plan.latched == model.latched(farm, drill, wires)
+  expect plan.pattern.passes.map(it => model.Closing {
+    circuits: it.circuits,
+    closed: it.closed,
+    extra: it.extra,
+  }) == model.drive_a_repeat(farm, drill).map(trip => trip.closing(left))
+
+  expect plan.loss() == model.loss(model.full_trips(farm, drill), drill, left)
+
+  (unwired, unlatched) = (plan_for(farm, drill, fitted), Farm { ..copy farm, latches: none })
+  expect unwired.latched == [] and unwired.pattern == plan_for(unlatched, drill, fitted).pattern
+  expect plan.pattern.passes.map(it => it.run_over) == unwired.pattern.passes.map(it => it.run_over)
+}
+
+test "a latch waits on a row that only the half pass needs" {
+  farm = Farm { ..farm_of(12_000), opening: :half, latches: [10, 21, 40] }
+  plan = plan_for(farm, Drill { width: 12_000, rows: 48 }, [4, 10, 21, 40, 45], wiring: Wiring {})
+  expect plan.latched == [10, 40] and plan.pattern.is_compatible()
+  expect plan.pattern.passes.map(pass => pass.closed) == [[4, 21], [4, 21, 45], [4, 21, 45]]
+}
+
+test "releasing every latch, in any order, gives back the plan as it was saved" {
+  coop = latching(example_coop(), 0, [26, 7])
+  expect coop == latching(example_coop(), 0, [7, 26])
+  expect json.decode<Coop>(json.encode(coop)) == coop
+  expect json.encode(latching(coop, 0, [26, 7])) == json.encode(example_coop())
+}
+
+test "a link's latches may be out of order, repeated or on rows that the drill lacks" {
+  var farm = Farm { ..example_coop().farms[0], latches: [26, 7, 7, 0, -3, 500] }
+  (drill, fitted) = (example_coop().drill(), example_coop().fitted_rows())
+  expect plan_for(farm, drill, fitted, wiring: Wiring {}).latched == [7, 26]
+  farm.toggle_latch(7)
+  expect plan_for(farm, drill, fitted, wiring: Wiring {}).latched == [26]
+}
