@@ -62,7 +62,8 @@ pub fn Coop.unnamed(self) -> Coop {
 // Whether a position holds the same farm as it did in an earlier plan. Farms have no ids, and Undo,
 // a link or another tab hands over a whole plan, so this goes by what has changed.
 pub fn Coop.has_same_farm_at(self, index: Int, earlier: Coop) -> Bool {
-  (some(was), some(now)) = (earlier.farms.get(index), @farms.get(index)) else return false
+  was = earlier.farms.get(index) else return false
+  now = @farms.get(index) else return false
   if @farms.size != earlier.farms.size {
     // Counting tells a farm from a twin that has moved into its place.
     return now == was and @farms.count(it => it == was) == earlier.farms.count(it => it == was)
@@ -126,11 +127,12 @@ pub fn Coop.switching(self) -> Switching {
   }
 
   claim if result.wiring is some(wired) {
-    is_worst_loss(result.worst_loss, @layouts(), @fitted_rows(), wired)
+    is_worst_loss(result.worst_loss, @farms, @drill(), @fitted_rows(), wired)
   } else {
     result.worst_loss is none
   }
 
+  // A demand knows nothing of latches, so they change only the worst loss.
   (layouts, needs) = (@layouts(), @needs())
   fitted = if @shut_offs is :up_to(limit) { best_fit(needs, limit) } else { @fitted_rows() }
   demands = demands_of(layouts, needs, fitted)
@@ -140,7 +142,7 @@ pub fn Coop.switching(self) -> Switching {
   Switching {
     groups: groups.size,
     wiring: wired,
-    worst_loss: worst_loss_among(demands, proof_only(layouts), fitted, wired),
+    worst_loss: worst_loss_among(demands, @farms, needs, @drill(), fitted, wired),
   }
 }
 
@@ -288,8 +290,11 @@ pub type Plan {
   claim @pattern.repeat == repeat_of(@layout)
   claim @pattern.passes.size == @pattern.repeat.passes + 1 - @layout.sowing.first_pass()
   claim every pass in @pattern.passes { is_exact(pass, @layout, @switched, @wiring) }
-  claim every row: Int { @switched.has(row) == (@fitted.has(row) and not @latched.has(row)) }
-  // The harm that must never happen: a farm is told to latch a row open, and then drives on its crop.
+  claim every row: Int {
+    @switched.has(row) == (@fitted.has(row) and not @latched.has(row))
+  }
+  // The harm that must never happen: a farm is told to latch a row open, and then drives on its
+  // crop.
   claim every row in @latched { not is_needed(@layout, row) }
 
 pub fn Plan.loss(self) -> Int {
@@ -319,7 +324,12 @@ pub fn plan_for(farm: Farm, drill: Drill, fitted: [Int], wiring: Wiring? = none)
   layout = farm.layout(drill)
   needed = needed_by(layout)
   missing = needed.filter(row => not fitted.has(row))
-  switched: List<Int> = if wiring is none { fitted } else { switched_rows(farm, fitted, needed) }
+  switched: List<Int> = if wiring is none {
+    copy fitted
+  } else {
+    switched_rows(farm, fitted, needed)
+  }
+
   proof needs_decide_the_verdict(layout, switched, wiring)
   Plan {
     farm,

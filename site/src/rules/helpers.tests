@@ -90,6 +90,10 @@ pub fn with_latches(take farm: Farm, bits: u16) -> Farm {
   farm
 }
 
+pub fn with_all_latches(coop: Coop, bits: [u16; 6]) -> Coop {
+  Coop { ..copy coop, farms: List.filled_by(coop.farms.size, i => with_latches(coop.farms[i], bits[i])) }
+}
+
 pub fn latching(take coop: Coop, index: Int, rows: [Int]) -> Coop {
   for row in rows { coop.farms[index].toggle_latch(row) }
   coop

@@ -1,12 +1,13 @@
 import json
-import ./circuits { Wiring }
-import ./coop { Coop, plan_for }
+import ./candidates { Candidate, candidates }
+import ./circuits { CircuitCount, Wiring }
+import ./coop { Coop, Switching, plan_for }
 import ./example { example_coop }
 import ./helpers {
-  DrawnDrill, DrawnFarm, DrawnWires, farm_of, latching, losses, wired_example, wiring_of,
-  with_latches,
+  DrawnCoop, with_all_latches, DrawnDrill, DrawnFarm, DrawnWires, farm_of, latching, losses,
+  wired_example, wiring_of, with_latches,
 }
-import ./model
+import ./model { Wire }
 
 test "latching a neighbor's rows lessens only the farm's own loss" {
   expect losses(latching(wired_example(1), 0, [7, 26])) == [90, 105, 521, 70]
@@ -63,4 +64,62 @@ test "a link's latches may be out of order, repeated or on rows that the drill l
   expect plan_for(farm, drill, fitted, wiring: Wiring {}).latched == [7, 26]
   farm.toggle_latch(7)
   expect plan_for(farm, drill, fitted, wiring: Wiring {}).latched == [26]
+}
+
+test "two farms with the same machines each count with their own latches" {
+  farm = example_coop().farms[0]
+  twins = Coop {
+    ..wired_example(1),
+    shut_offs: :on_rows(example_coop().fitted_rows()),
+    farms: [farm, farm],
+  }
+
+  one_latched = latching(twins, each(0, 1), [7, 26])
+  expect one_latched.worst_loss() == 179 and losses(one_latched).sorted() == [90, 179]
+  expect latching(latching(twins, 0, [7, 26]), 1, [7]).worst_loss() == 134
+}
+
+fn worst_loss_driven(coop: Coop) -> Int? {
+  (drill, fitted) = (coop.drill(), coop.fitted_rows())
+  wired = try coop.wiring()
+  wires = fitted.map(row => Wire { row, circuit: wired.circuit_of(row) })
+  suited = coop.farms.filter(farm => model.needs(farm, drill).all(row => fitted.has(row)))
+  suited
+    .map(it => model.loss(model.full_trips(it, drill), drill, model.wires_at(it, drill, wires)))
+    .max()
+}
+
+test "latches change the worst loss as driving the fields does, and not the placing or the wiring" (
+  drawn: DrawnCoop,
+  bits: [u16; 6],
+  circuits: CircuitCount,
+  is_by_hand: Bool,
+) {
+  var plain = Coop { ..drawn.coop(), circuits }
+  if is_by_hand { plain.toggle_shut_off(1) }
+  coop = with_all_latches(plain, bits)
+  expect coop.fitted_rows() == plain.fitted_rows()
+  expect coop.switching() == Switching { ..plain.switching(), worst_loss: worst_loss_driven(coop) }
+}
+
+fn but_for_losses(found: Candidate) -> Candidate {
+  Candidate { ..found, worst_loss: none, worst_loss_full_width: none }
+}
+
+test "in the comparison they change only the losses, which are those of each drill once it's tried" (
+  drawn: DrawnCoop,
+  bits: [u16; 6],
+  circuits: CircuitCount,
+) {
+  plain = Coop { ..drawn.coop(), circuits }
+  coop = with_all_latches(plain, bits)
+  found = candidates(coop)
+  expect found.map(but_for_losses) == candidates(plain).map(but_for_losses)
+  for drill in found {
+    tried = coop.trying(drill.width)
+    expect drill.worst_loss == losses(tried).max()
+    if drill.suited_full_width is not none {
+      expect drill.worst_loss_full_width == losses(tried.opening_full_width()).max()
+    }
+  }
 }

@@ -1,6 +1,8 @@
 // Which circuit each shut-off should be on, so that the compatible farms lose the least crop.
 import ./circuits { Circuit, CircuitCount, Wiring, max_circuits, per_hectare }
-import ./farm { Layout }
+import ./farm { Farm, Layout }
+import ./latches { switched_at, switched_rows }
+import ./machines { Drill }
 import ./pattern { closes, extra_rows, extra_up_to, is_circuit_hit, loss_at, rows_to_close }
 import ./repeat { is_under_a_wheel, repeat_of }
 import ./rows { filtering_keeps_the_order, has_all, is_rising, the_same_rows_make_the_same_list }
@@ -87,34 +89,49 @@ pub fn Demand.loss(self, fitted: [Int], wiring: Wiring) -> Int {
   @loss_of(extra_count)
 }
 
-// The most that any compatible farm loses, or none if there's no such farm.
-pub spec fn is_worst_loss(worst: Int?, layouts: [Layout], fitted: [Int], wiring: Wiring) -> Bool {
-  most = worst else return every layout in layouts { not spares_the_crop(layout, fitted) }
-  is_reached = any layout in layouts {
-    spares_the_crop(layout, fitted) and loss_at(layout, fitted, wiring) == most
-  }
+// A farm's loss with its own latches, or none if it isn't compatible.
+pub spec fn suited_loss(farm: Farm, drill: Drill, fitted: [Int], wiring: Wiring) -> Int? {
+  if not spares_the_crop(farm.layout(drill), fitted) { return none }
+  loss_at(farm.layout(drill), switched_at(farm, drill, fitted), wiring)
+}
 
-  is_reached and every layout in layouts {
-    not spares_the_crop(layout, fitted) or loss_at(layout, fitted, wiring) <= most
+// The most that any compatible farm loses, or none if there's no such farm.
+pub spec fn is_worst_loss(worst: Int?, farms: [Farm], drill: Drill, fitted: [Int], wiring: Wiring) -> Bool {
+  most = worst else return every farm in farms { suited_loss(farm, drill, fitted, wiring) is none }
+  is_reached = any farm in farms { suited_loss(farm, drill, fitted, wiring) == most }
+  is_reached and every farm in farms {
+    if suited_loss(farm, drill, fitted, wiring) is some(loss) { loss <= most }
   }
 }
 
 pub fn worst_loss_among(
   demands: [Demand],
-  layouts: ProofOnly<List<Layout>>,
+  farms: [Farm],
+  needs: [List<Int>],
+  drill: Drill,
   fitted: [Int],
   wiring: Wiring,
 ) -> Int? {
-  proved require is_rising(fitted) and are_of_the_suited(demands, layouts, fitted)
-  proved require every layout in layouts {
-    every row in fitted { 1 <= row <= layout.sowing.drill.rows }
+  proved require is_rising(fitted) and every row in fitted { 1 <= row <= drill.rows }
+  proved require are_of_the_suited(demands, farms.map(farm => farm.layout(drill)), fitted)
+  proved require needs.size == farms.size
+  proved require every i, need in needs {
+    every row: Int { need.has(row) == is_needed(farms[i].layout(drill), row) }
   }
 
-  claim is_worst_loss(result, layouts, fitted, wiring)
+  claim is_worst_loss(result, farms, drill, fitted, wiring)
 
-  losses = demands.map(demand => demand.loss(fitted, wiring))
-  prove every i, demand in demands { losses[i] == loss_at(demand.layout, fitted, wiring) }
-  losses.max()
+  var worst: Int? = none
+  for i, farm in farms {
+    invariant is_worst_loss(worst, farms[..i], drill, fitted, wiring)
+
+    layout = farm.layout(drill)
+    demand = demands.first_where(it => it.layout == layout) else continue
+    loss = demand.loss(switched_rows(farm, fitted, needs[i]), wiring)
+    worst = max(worst else loss, loss)
+  }
+
+  worst
 }
 
 // Whether wheels need two rows on just the same full passes, at every one of the farms.
