@@ -3,6 +3,7 @@ import csv
 import ./rules/circuits { letters }
 import ./rules/coop { Coop, plan_for }
 import ./rules/instructions { Instruction }
+import ./rules/latches { is_latched }
 import ./rules/pattern { Pass }
 import ./rules/sowing { Sowing, is_idle }
 import ./words
@@ -18,8 +19,15 @@ const headings: List<Text> = [
 
 const circuit_headings: List<Text> = ["Circuits", "Extra rows"]
 
-fn column_count(has_circuits: Bool) -> Int {
-  headings.size + if has_circuits { circuit_headings.size } else { 0 }
+spec fn column_count(choices: Coop) -> Int {
+  if choices.circuits is none { return headings.size }
+  has_latches = any farm in choices.farms {
+    any row in choices.fitted_rows() {
+      is_latched(farm, choices.drill(), choices.fitted_rows(), row)
+    }
+  }
+
+  headings.size + circuit_headings.size + Int(has_latches)
 }
 
 // It has semicolons and a byte-order mark, which is what a French Excel expects.
@@ -48,17 +56,21 @@ fn written(lines: [List<Text>]) -> Text {
 }
 
 pub fn all_lines(choices: Coop) -> List<List<Text>> {
-  claim every line in result { line.size == column_count(choices.circuits is not none) }
+  claim every line in result { line.size == column_count(choices) }
 
   (fitted, wiring, has_circuits) =
     (choices.fitted_rows(), choices.wiring(), choices.circuits is not none)
+  plans = choices.farms.map(farm => plan_for(farm, choices.drill(), fitted, wiring: wiring))
+  has_latches = plans.any(plan => not plan.latched.is_empty())
   var lines: List<List<Text>> = [if has_circuits { headings + circuit_headings } else { headings }]
-  for index, farm in choices.farms {
-    plan = plan_for(farm, choices.drill(), fitted, wiring: wiring)
+  if has_latches { lines[0].push("Latched open") }
+  for index, plan in plans {
     is_compatible = plan.pattern.is_compatible()
     for pass in plan.pattern.passes {
-      line = line_for(choices.name_of(index), is_compatible, plan.layout.sowing, pass)
-      lines.push(if has_circuits { line + circuit_cells(pass) } else { line })
+      var line = line_for(choices.name_of(index), is_compatible, plan.layout.sowing, pass)
+      if has_circuits { line += circuit_cells(pass) }
+      if has_latches { line.push(words.spelled_out(plan.latched)) }
+      lines.push(line)
     }
   }
 

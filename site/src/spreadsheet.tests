@@ -1,6 +1,6 @@
 import ./rules/circuits { CircuitCount }
 import ./rules/example { example_coop }
-import ./rules/helpers { DrawnCoop, wired_example }
+import ./rules/helpers { DrawnCoop, latching, wired_example, with_all_latches }
 import ./rules/model { Wire }
 
 fn listed(rows: [Int]) -> Text { rows.sorted().map(row => "{row}").join(", ") }
@@ -76,4 +76,52 @@ test "every farm's circuits close in the file as they do when its field is drive
   }
 
   expect csv.rows(patterns_csv(coop), ';')[1..] == expected
+}
+
+test "a latch in use adds a last column, and changes only its own farm's lines" {
+  coop = latching(wired_example(2), 1, [7])
+  (lines, before) =
+    (csv.rows(patterns_csv(coop), ';'), csv.rows(patterns_csv(wired_example(2)), ';'))
+  expect lines[0][6..] == ["Circuits", "Extra rows", "Latched open"] and lines.size == before.size
+  expect lines[18]
+    == ["Bois Joli", "yes", "3", "right", "8, 9, 10, 11, 22, 23, 24, 25, 26", "", "A, B", "26", "7"]
+  for i in 1..lines.size {
+    expect lines[i][8] == if lines[i][0] == "Bois Joli" { "7" } else { "" }
+    expect i == 18 or lines[i][..8] == before[i]
+  }
+
+  expect lines.any(line => line[0] == "Grand Champ" and line[4].starts_with("7, "))
+  expect patterns_csv(latching(coop, 1, [7])) == patterns_csv(wired_example(2))
+}
+
+// Row 1 has no shut-off, and Bois Joli's wheels need row 8.
+test "latches that wait leave the file as it was" {
+  expect patterns_csv(latching(example_coop(), 1, [7])) == patterns_csv(example_coop())
+  expect patterns_csv(latching(wired_example(2), 1, [1, 8])) == patterns_csv(wired_example(2))
+}
+
+test "each farm's lines go by its own latches, as they do when its field is driven" (
+  drawn: DrawnCoop,
+  bits: [u16; 6],
+  circuits: CircuitCount,
+) {
+  plain = Coop { ..drawn.coop(), circuits }
+  (coop, drill) = (with_all_latches(plain, bits), plain.drill())
+  wired = plain.wiring() else panic("there are circuits")
+  wires = plain.fitted_rows().map(row => Wire { row, circuit: wired.circuit_of(row) })
+  has_latches = coop.farms.any(farm => not model.latched(farm, drill, wires).is_empty())
+  var expected = csv.rows(patterns_csv(plain), ';'), at = 1
+  if has_latches { expected[0].push("Latched open") }
+  for farm in coop.farms {
+    (latched, left) = (model.latched(farm, drill, wires), model.wires_at(farm, drill, wires))
+    for trip in model.drive_a_repeat(farm, drill) {
+      closing = trip.closing(left)
+      expected[at][4] = listed(trip.idle + closing.closed)
+      expected[at][7] = listed(closing.extra)
+      if has_latches { expected[at].push(listed(latched)) }
+      at += 1
+    }
+  }
+
+  expect csv.rows(patterns_csv(coop), ';') == expected
 }
