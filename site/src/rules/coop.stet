@@ -297,6 +297,12 @@ pub type Plan {
   // crop.
   claim every row in @latched { not is_needed(@layout, row) }
 
+// The rows whose latch waits only because the farm's wheels need them.
+pub fn Plan.latches_under_wheels(self) -> List<Int> {
+  if @wiring is none { return [] }
+  @needed.filter(row => @farm.has_latch(row) and not @missing.has(row))
+}
+
 pub fn Plan.loss(self) -> Int {
   claim result == loss_at(@layout, @switched, @wiring)
 

@@ -54,6 +54,16 @@ pub fn choose_circuits(tab: BrowserTab, count: Int) {
   tab.type("Circuits", "At most {count.with_noun("circuit", "circuits")}")
 }
 
+pub fn press_latches(tab: BrowserTab, rows: [Int]) {
+  for row in rows { tab.click("Latch row {row} open") }
+}
+
+// Each line of the cab sheet, as its passes and its rows to close.
+pub fn listed(tab: BrowserTab) -> List<Text> {
+  (passes, rows) = (tab.texts(css(".pattern .passes")), tab.texts(css(".pattern .to-close")))
+  List.filled_by(passes.size, i => "{passes[i]}: {rows[i]}")
+}
+
 // The rows of each circuit, as they're listed for the dealer.
 pub fn wiring_listed(tab: BrowserTab) -> List<Text> {
   tab.texts(css(".shut-off-sheet .circuits li")).map(text => text.replace("Circuit ", ""))

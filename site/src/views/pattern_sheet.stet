@@ -9,6 +9,7 @@ import ../rules/lanes { Route }
 import ../session
 import ../spreadsheet { patterns_csv }
 import ../words
+import ./latches { LatchWarning, RowsToLatch }
 import ./wiring { CircuitList }
 
 pub view PatternSheet(plan: Plan, name: Str) {
@@ -37,6 +38,8 @@ pub view PatternSheet(plan: Plan, name: Str) {
     <p class="sizes">{sizes(plan)}</p>
     <p class="muted lead">{how_to_follow(plan)}</p>
     <CircuitList/>
+    <RowsToLatch plan={plan}/>
+    <LatchWarning plan={plan}/>
     <data_table.Table
       table={@table}
       label="Rows to close on each pass"

@@ -3,14 +3,9 @@ import ../rules/coop { Coop }
 import ../rules/farm { Farm }
 import ../rules/helpers as rule_helpers { coop_of, farm_of }
 import ../rules/model
-import ./helpers { choose_farm, enter, number_of, open_with, open_with_circuits }
+import ./helpers { choose_farm, enter, listed, number_of, open_with, open_with_circuits }
 
 with test_tabs
-
-fn listed(tab: BrowserTab) -> List<Text> {
-  (passes, rows) = (tab.texts(css(".pattern .passes")), tab.texts(css(".pattern .to-close")))
-  List.filled_by(passes.size, i => "{passes[i]}: {rows[i]}")
-}
 
 test "a lane in the middle of a pass closes the same rows both ways" {
   tab = open_tab("/")

@@ -13,7 +13,7 @@
   overflow-wrap: anywhere;
 }
 
-.outlet, .socket, .need { display: grid; flex: 1 0 0; place-items: center; min-width: 1.25rem; margin-inline: 1px }
+.outlet, .socket, .hasp, .need { display: grid; flex: 1 0 0; place-items: center; min-width: 1.25rem; margin-inline: 1px }
 
 .outlet {
   height: 2.25rem;
@@ -42,9 +42,27 @@
   appearance: none;
 }
 
+.latch {
+  display: grid;
+  place-items: center;
+  width: 100%;
+  min-width: 0;
+  height: 2rem;
+  margin-block: 4px;
+  padding: 0;
+  border: 1px solid var(--input);
+  border-radius: 4px;
+  color: var(--muted-foreground);
+}
+
+.latch :global(svg) { width: 0.875rem; height: 0.875rem }
+.latch:hover { border-color: var(--primary) }
+.latch[aria-pressed="true"] { color: var(--card); background: var(--foreground) }
+.latch.waiting { border: 1px dashed var(--bad); color: var(--bad); background: var(--bad-wash) }
+
 .is-needed::before { color: var(--good); font-size: 1.125rem; line-height: 1; content: "●" }
 .is-missing::before { color: var(--bad); font-weight: 700; content: "×" }
 
 @media (pointer: coarse) {
-  .outlet, .socket, .need { min-width: 2rem }
+  .outlet, .socket, .hasp, .need { min-width: 2rem }
 }

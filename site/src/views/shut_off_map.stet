@@ -1,7 +1,10 @@
 // The drill's rows as buttons, with the rows that each farm needs lined up beneath them.
+import browser
+import icons { Icon }
 import ../rules/circuits { allowed_circuits }
 import ../session
 import ../words
+import ./latches { LatchWarning }
 import ./wiring { CircuitList, WiringNotes }
 
 pub view ShutOffMap() {
@@ -14,7 +17,10 @@ pub view ShutOffMap() {
     <p class="muted">
       "Press a row to fit or remove its shut-off. Beneath it, a green dot is a farm that uses it, "
       "and a red cross is a farm that needs it and has none."
-      if session.wiring is not none { " Change a shut-off's letter to move it to another circuit." }
+      if session.wiring is not none {
+        " Change a shut-off's letter to move it to another circuit. "
+        "Press its lock to latch it open or release it, for the farm in view alone."
+      }
       <span class="narrow-only">" Scroll sideways for all {session.drill.rows} rows."</span>
     </p>
     <div class="scroller">
@@ -32,10 +38,14 @@ pub view ShutOffMap() {
         }
       </div>
       <Letters/>
+      <Locks/>
       for i, plan in session.plans key i {
         <Needs name={session.choices.name_of(i)} needed={plan.needed} missing={plan.missing}/>
       }
     </div>
+    if session.wiring is not none {
+      <div role="status"><LatchWarning plan={session.plan}/></div>
+    }
   </section>
 }
 
@@ -56,6 +66,43 @@ view Letters() {
               <option value={circuit.name}>{circuit.letter}</option>
             }
           </select>
+        }
+      </span>
+    }
+  </div>
+}
+
+// A latch adds lines above the map. Were the map to move, the next press could remove a shut-off.
+action toggle_latch(row: Int) {
+  overlap if running
+
+  locks = document.get_element_by_id("locks") else return
+  before = locks.get_bounding_client_rect().top
+  session.change_farm(it => it.toggle_latch(row))
+  await next_draw()
+  window.scroll_by(0.0, locks.get_bounding_client_rect().top - before)
+}
+
+view Locks() {
+  if session.wiring is none { return }
+
+  under_wheels = session.plan.latches_under_wheels()
+
+  <div id="locks" class="lineup" role="group" aria-label="Latched open at {session.farm_name}">
+    <span class="who">"Latched open at " <b>{session.farm_name}</b></span>
+    for row in 1..=session.drill.rows {
+      <span class="hasp">
+        if session.fitted.has(row) {
+          is_set = session.plan.farm.has_latch(row)
+          <button
+            class="plain latch"
+            class.waiting={under_wheels.has(row)}
+            aria-label="Latch row {row} open"
+            aria-pressed={is_set}
+            on.click={toggle_latch(row)}
+          >
+            <Icon name={if is_set { icons.lock } else { icons.lock_open }}/>
+          </button>
         }
       </span>
     }

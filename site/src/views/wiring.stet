@@ -38,6 +38,11 @@ pub view WiringNotes() {
         "Keep the present wiring"
       </button>
     }
+    if session.plans.any(plan => not plan.latched.is_empty()) {
+      <p class="as-if-unlatched">
+        "The page places, groups and wires the shut-offs as if nothing were latched."
+      </p>
+    }
   </div>
 }
 

@@ -1,0 +1,1 @@
+.not-to-latch b { color: var(--bad) }
