@@ -1,7 +1,7 @@
 // Every farm's pattern as CSV, with a line for each pass.
 import csv
 import ./rules/circuits { letters }
-import ./rules/coop { Coop, plan_for }
+import ./rules/coop { Coop, Plan, plan_for }
 import ./rules/instructions { Instruction }
 import ./rules/latches { is_latched }
 import ./rules/pattern { Pass }
@@ -60,10 +60,30 @@ pub fn all_lines(choices: Coop) -> List<List<Text>> {
 
   (fitted, wiring, has_circuits) =
     (choices.fitted_rows(), choices.wiring(), choices.circuits is not none)
-  plans = choices.farms.map(farm => plan_for(farm, choices.drill(), fitted, wiring: wiring))
+  var plans = List<Plan>()
+  for at, farm in choices.farms {
+    invariant plans.size == at and every i, plan in plans {
+      every row: Int {
+        plan.latched.has(row)
+          == (has_circuits and is_latched(choices.farms[i], choices.drill(), fitted, row))
+      }
+    }
+
+    plans.push(plan_for(farm, choices.drill(), fitted, wiring: wiring))
+  }
+
   has_latches = plans.any(plan => not plan.latched.is_empty())
   var lines: List<List<Text>> = [if has_circuits { headings + circuit_headings } else { headings }]
   if has_latches { lines[0].push("Latched open") }
+  prove every i, farm in choices.farms {
+    plans[i].latched.is_empty()
+      == (not has_circuits
+        or every row in fitted { not is_latched(farm, choices.drill(), fitted, row) })
+  } by {
+    if plans[i].latched.first() is some(row) { prove plans[i].latched.has(row) and fitted.has(row) }
+  }
+
+  prove lines[0].size == column_count(choices)
   for index, plan in plans {
     is_compatible = plan.pattern.is_compatible()
     for pass in plan.pattern.passes {

@@ -132,7 +132,13 @@ pub fn Coop.switching(self) -> Switching {
     result.worst_loss is none
   }
 
-  // A demand knows nothing of latches, so they change only the worst loss.
+  // A layout knows nothing of latches, so they change only the worst loss.
+  spec wheels = demands_of(@layouts(), @needs(), @fitted_rows())
+  claim result.groups == groups_of(@fitted_rows(), wheels).size
+  claim if @kept_wiring is none and @circuits is some(count) {
+    result.wiring == wiring_for(groups_of(@fitted_rows(), wheels), wheels, count)
+  }
+
   (layouts, needs) = (@layouts(), @needs())
   fitted = if @shut_offs is :up_to(limit) { best_fit(needs, limit) } else { @fitted_rows() }
   demands = demands_of(layouts, needs, fitted)
@@ -333,9 +339,10 @@ pub fn plan_for(farm: Farm, drill: Drill, fitted: [Int], wiring: Wiring? = none)
   switched: List<Int> = if wiring is none {
     copy fitted
   } else {
-    switched_rows(farm, fitted, needed)
+    switched_rows(farm, proof_only(drill), fitted, needed)
   }
 
+  prove spares_the_crop(layout, switched) == spares_the_crop(layout, fitted)
   proof needs_decide_the_verdict(layout, switched, wiring)
   Plan {
     farm,
@@ -348,4 +355,31 @@ pub fn plan_for(farm: Farm, drill: Drill, fitted: [Int], wiring: Wiring? = none)
     needed,
     missing,
   }
+}
+
+// The harm that must never happen: one member latches a row, and that changes the order, the wiring
+// or what another farm is told to do.
+pub proof fn latches_change_no_other_farm(before: Coop, after: Coop, index: Int) {
+  require identical(after, Coop { ..before, farms: after.farms })
+    and after.farms.size == before.farms.size
+  require every i, farm in before.farms { farm == Farm { ..after.farms[i], latches: farm.latches } }
+  require 0 <= index < before.farms.size
+  claim after.fitted_rows() == before.fitted_rows()
+  claim after.suits(after.farms[index]) == before.suits(before.farms[index])
+  claim if before.switching() returns was and after.switching() returns now {
+    now.groups == was.groups and identical(now.wiring, was.wiring)
+  }
+
+  claim if before.switching() returns was and after.switching() returns now {
+    after.farms[index] != before.farms[index]
+      or plan_for(after.farms[index], after.drill(), after.fitted_rows(), wiring: now.wiring)
+        == plan_for(before.farms[index], before.drill(), before.fitted_rows(), wiring: was.wiring)
+  }
+
+  prove identical(after.layouts(), before.layouts())
+  prove identical(after.needs(), before.needs())
+  prove identical(after.fitted_rows(), before.fitted_rows())
+
+  wheels = demands_of(before.layouts(), before.needs(), before.fitted_rows())
+  prove identical(demands_of(after.layouts(), after.needs(), after.fitted_rows()), wheels)
 }

@@ -41,7 +41,9 @@ pub fn Farm.has_latch(self, row: Int) -> Bool { @latches is some(rows) and rows.
 
 pub fn Farm.toggle_latch(edit self, row: Int) {
   claim identical(self, Farm { ..old self, latches: @latches })
-  claim every other: Int { @has_latch(other) == ((old self).has_latch(other) != (other == row)) }
+  claim every other: Int {
+    @has_latch(other) == ((old self).has_latch(other) != (other == row))
+  }
 
   var rows: List<Int> = @latches else []
   if rows.has(row) { rows.retain(other => other != row) } else { rows.push(row) }

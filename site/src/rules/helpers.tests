@@ -91,7 +91,10 @@ pub fn with_latches(take farm: Farm, bits: u16) -> Farm {
 }
 
 pub fn with_all_latches(coop: Coop, bits: [u16; 6]) -> Coop {
-  Coop { ..copy coop, farms: List.filled_by(coop.farms.size, i => with_latches(coop.farms[i], bits[i])) }
+  Coop {
+    ..copy coop,
+    farms: List.filled_by(coop.farms.size, i => with_latches(coop.farms[i], bits[i])),
+  }
 }
 
 pub fn latching(take coop: Coop, index: Int, rows: [Int]) -> Coop {

@@ -14,6 +14,24 @@ pub spec fn switched_at(farm: Farm, drill: Drill, fitted: [Int]) -> [Int] {
   fitted.filter(row => not is_latched(farm, drill, fitted, row))
 }
 
-pub fn switched_rows(farm: Farm, fitted: [Int], needed: [Int]) -> List<Int> {
-  fitted.filter(row => needed.has(row) or not farm.has_latch(row))
+pub fn switched_rows(
+  farm: Farm,
+  drill: ProofOnly<Drill>,
+  fitted: [Int],
+  needed: [Int],
+) -> List<Int> {
+  proved require every row: Int { needed.has(row) == is_needed(farm.layout(drill), row) }
+  claim result == switched_at(farm, drill, fitted)
+  claim every row: Int {
+    result.has(row) == (fitted.has(row) and not is_latched(farm, drill, fitted, row))
+  }
+
+  var rows = List<Int>()
+  for at, row in fitted {
+    invariant rows == fitted[..at].filter(it => not is_latched(farm, drill, fitted, it))
+
+    if needed.has(row) or not farm.has_latch(row) { rows.push(row) }
+  }
+
+  rows
 }

@@ -96,7 +96,13 @@ pub spec fn suited_loss(farm: Farm, drill: Drill, fitted: [Int], wiring: Wiring)
 }
 
 // The most that any compatible farm loses, or none if there's no such farm.
-pub spec fn is_worst_loss(worst: Int?, farms: [Farm], drill: Drill, fitted: [Int], wiring: Wiring) -> Bool {
+pub spec fn is_worst_loss(
+  worst: Int?,
+  farms: [Farm],
+  drill: Drill,
+  fitted: [Int],
+  wiring: Wiring,
+) -> Bool {
   most = worst else return every farm in farms { suited_loss(farm, drill, fitted, wiring) is none }
   is_reached = any farm in farms { suited_loss(farm, drill, fitted, wiring) == most }
   is_reached and every farm in farms {
@@ -125,13 +131,30 @@ pub fn worst_loss_among(
   for i, farm in farms {
     invariant is_worst_loss(worst, farms[..i], drill, fitted, wiring)
 
-    layout = farm.layout(drill)
-    demand = demands.first_where(it => it.layout == layout) else continue
-    loss = demand.loss(switched_rows(farm, fitted, needs[i]), wiring)
+    loss = loss_if_suited(demands, farm, needs[i], drill, fitted, wiring) else continue
     worst = max(worst else loss, loss)
   }
 
   worst
+}
+
+fn loss_if_suited(
+  demands: [Demand],
+  farm: Farm,
+  needed: [Int],
+  drill: Drill,
+  fitted: [Int],
+  wiring: Wiring,
+) -> Int? {
+  proved require is_rising(fitted) and every row in fitted { 1 <= row <= drill.rows }
+  proved require every row: Int { needed.has(row) == is_needed(farm.layout(drill), row) }
+  proved require spares_the_crop(farm.layout(drill), fitted)
+    == any demand in demands { demand.layout == farm.layout(drill) }
+  claim result == suited_loss(farm, drill, fitted, wiring)
+
+  layout = farm.layout(drill)
+  demand = try demands.first_where(it => it.layout == layout)
+  demand.loss(switched_rows(farm, proof_only(drill), fitted, needed), wiring)
 }
 
 // Whether wheels need two rows on just the same full passes, at every one of the farms.
