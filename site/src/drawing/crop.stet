@@ -131,7 +131,19 @@ pub fn is_lane_clear(plan: Plan, lane: Int) -> Bool {
     the_reach_is_right(plan.layout, lane, line)
   }
 
-  lines_around(plan, lane).all(line => line.growth != :run_over)
+  lines = lines_around(plan, lane)
+
+  // A line that's run over is the one that blocks the lane.
+  prove every line in lines {
+    if line.growth == :run_over {
+      is_hit_from(plan.layout, lane, line.number)
+        and not plan.fitted.has(plan.layout.sowing.row_on(line.number))
+    }
+  } by {
+    the_reach_is_right(plan.layout, lane, line.number)
+  }
+
+  lines.all(line => line.growth != :run_over)
 }
 
 // How many lanes show all that the pattern does. A half pass that reaches into the first lane makes

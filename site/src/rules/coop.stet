@@ -378,7 +378,6 @@ pub proof fn latches_change_no_other_farm(before: Coop, after: Coop, index: Int)
 
   prove identical(after.layouts(), before.layouts())
   prove identical(after.needs(), before.needs())
-  prove identical(after.fitted_rows(), before.fitted_rows())
 
   wheels = demands_of(before.layouts(), before.needs(), before.fitted_rows())
   prove identical(demands_of(after.layouts(), after.needs(), after.fitted_rows()), wheels)

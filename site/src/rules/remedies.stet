@@ -60,8 +60,6 @@ pub proof fn a_remedy_costs_no_other_farm(before: Coop, after: Coop, mended: Int
   prove has_all(was, after.needs()[mended])
   prove every i, need in before.needs() {
     if i != mended { after.needs()[i] == need }
-  } by {
-    the_same_rows_make_the_same_list(after.needs()[i], need)
   }
 
   if before.shut_offs is :up_to(limit) {

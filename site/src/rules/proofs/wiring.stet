@@ -26,7 +26,6 @@ proof fn counting_extra_rows(
     circuits.has(circuit) == is_circuit_hit(layout, fitted, wiring, pass, circuit)
   }
 
-  prove every row in fitted { not is_idle(layout.sowing, pass, row) }
   closed = fitted.filter(row => circuits.has(wiring.circuit_of(row)))
   prove every row: Int { extra.has(row) == (closed.has(row) and not hit.has(row)) }
   filtering_keeps_the_order(closed, row => hit.has(row))
