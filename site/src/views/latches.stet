@@ -6,7 +6,7 @@ pub view RowsToLatch(plan: Plan) {
   if not plan.latched.is_empty() {
     <p class="to-latch">
       <b>"Before sowing, latch open {words.rows(plan.latched)}."</b>
-      " A latched row sows even when its circuit closes."
+      " A latched row sows even when its circuit closes, so release it before the drill moves on."
     </p>
   }
 }
