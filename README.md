@@ -11,6 +11,13 @@ Chromium.
     stet prove
     stet release        # writes the site to site/dist
 
+## An open question
+
+What should a latch do on a row that the farm's own wheels need? If it sowed there, a wheel would run
+on the crop. The farm would then either be wrongly called compatible, or be compatible with "Each row
+by itself" and not with circuits, and the rules below forbid both. So for now such a latch waits, and
+the page says so.
+
 ## Using it
 
 1. Set the drill's width, its row spacing, how many row shut-offs you'd pay for, and how many
@@ -43,10 +50,12 @@ only backup.
 - **The pattern lists exactly which rows close on each pass, allowing for the drill turning around
   at each end.** Rows are numbered from the driver's left. A row closes if it has a shut-off and is
   under a tire or inside the steering margin beside it, the very edge included, or if it's on a
-  circuit with such a row. Only distances that are shown get rounded, to the nearest millimeter.
+  circuit with such a row and isn't latched open. Only distances that are shown get rounded, to the
+  nearest millimeter.
 - **A farm is called compatible only when every wheel runs in an unsown lane throughout the full
   repeat.** That ends when the lanes, both machines and the drill's direction have all come round.
-- **No pattern ever closes part of a circuit, or a circuit that no wheel needs on that pass.**
+- **No pattern ever closes part of a circuit, or a circuit that no wheel needs on that pass.** A
+  row that's latched open is no part of its circuit at that farm.
 - **The number of circuits and their wiring never change which rows have shut-offs, or which farms
   are compatible.**
 - **Each loss that's shown with a button is what pressing it gives.**
@@ -88,9 +97,10 @@ The brief left these open, and this is how they're decided.
 - The drill switches "Each row by itself", or has at most 1, 2, 3 or 4 circuits, lettered A to D.
   The example has the first, and so do plans and links from before there were circuits.
 - Each shut-off is on exactly one circuit, the same for every farm, compatible or not. On a pass, a
-  circuit closes exactly when a wheel would hit one of its rows. All of its rows then close, and
-  those that no wheel would hit are *extra*. A row behind the half-width shutter neither closes a
-  circuit nor counts as extra. Extra rows are unsown in both pictures, but don't mark a lane.
+  circuit closes exactly when a wheel would hit one of its rows. All of its rows then close, unless
+  they're latched open, and those that no wheel would hit are *extra*. A row behind the half-width
+  shutter neither closes a circuit nor counts as extra. Extra rows are unsown in both pictures, but
+  don't mark a lane.
 - A farm's *loss* is the share of its repeat's rows that are extra, in whole m² per hectare, rounded
   up. The half pass doesn't count.
 - Shut-offs that wheels need on just the same full passes, at every compatible farm, make a *group*.
@@ -119,11 +129,6 @@ The brief left these open, and this is how they're decided.
 
 ### Latches
 
-**A question for the owner:** what should a latch do on a row that the farm's own wheels need? If it
-sowed there, a wheel would run on the crop. The farm would then either be wrongly called compatible,
-or be compatible with "Each row by itself" and not with circuits, and the rules above forbid both.
-So for now such a latch waits, and the page says so.
-
 - With circuits, any shut-off can be latched open or released for the farm in view. At that farm, a
   latched row is no part of its circuit. It sows on every pass, except behind the half-width shutter,
   and is never extra.
@@ -145,9 +150,10 @@ So for now such a latch waits, and the page says so.
 
 ## What's proved
 
-These hold for all sizes that the page accepts, any set of shut-offs and any wiring. What it means
-for a wheel to hit a row is defined once, by `wheel_hits` in site/src/rules/lanes.stet. They're
-about the answers that the code gives: it isn't proved never to panic.
+These hold for all sizes that the page accepts, any set of shut-offs, any wiring and any latches.
+What it means for a wheel to hit a row is defined once, by `wheel_hits` in site/src/rules/lanes.stet.
+A circuit's rows at a farm leave out those whose latch is in use. The proofs are about the answers
+that the code gives: it isn't proved never to panic.
 
 **The field**
 
@@ -166,7 +172,7 @@ about the answers that the code gives: it isn't proved never to panic.
 
 - The pattern has every pass of the repeat. On each, a row is listed as closed exactly when it has a
   shut-off and a wheel would hit it. With circuits, it's when a wheel would hit any row of its
-  circuit, unless it's behind the shutter. Both of a farm's machines are counted.
+  circuit, unless it's latched or behind the shutter. Both of a farm's machines are counted.
 - Every later pass needs the same rows closed as its counterpart in the first repeat.
 - If a farm is compatible, then following its pattern over and over closes every row that a wheel
   would hit, however wide the field. If it isn't, a wheel does hit a row that has no shut-off.
@@ -185,8 +191,8 @@ about the answers that the code gives: it isn't proved never to panic.
   the sheet are proved up to the four billionth pass.
 - Written rows, such as "8–10, 23", read back as just the rows that were meant.
 - A pass's line in the CSV has its number, its side and its rows, the extra ones too. No farm's name
-  can shift a column or start a formula. That the file has each farm's passes, name, verdict and
-  circuits is only tested.
+  can shift a column or start a formula. That the file has each farm's passes, name, verdict,
+  circuits and latched rows is only tested.
 
 **Buying the drill**
 
@@ -221,6 +227,16 @@ about the answers that the code gives: it isn't proved never to panic.
   are. Moving, adding or removing a shut-off moves no other, and one that's added joins A. Lowering
   the number moves just the shut-offs whose circuit goes, to A.
 
+**The latches**
+
+- A latch is in use exactly when there are circuits, its row has a shut-off, and no wheel of its farm
+  ever hits that row. That row is never listed as closed or extra, and the pictures get it as sown.
+- A farm's pattern, the pictures' lines, its loss and the plan's worst loss go by the same latches.
+- Latches change no verdict, no shut-off to order, no wiring and no count of groups. Nor do they
+  change the pattern or the loss of any other farm.
+- Latching or releasing a row changes no other latch, and nothing else about the farm.
+- The CSV has one more column exactly when some farm has a latch in use.
+
 **The pictures**
 
 - Each line of crop that a picture gets is rightly marked as sown, closed for a wheel, extra or in a
@@ -241,12 +257,16 @@ about the answers that the code gives: it isn't proved never to panic.
 - That every distance between lanes that could work is suggested, that a suggestion names all that
   it changes, and that "Fit more shut-offs" makes the farm compatible. Which drills are compared,
   their order, and "Longest repeat".
+- That latches stay through a remedy or a change of size, that a press goes to the farm in view, and
+  which rows the sheet says to latch or not to. Latched patterns, losses and CSV lines are also
+  compared with the model.
 - Misses and overlaps, and the distance that's given for the edge.
 - The last step to the screen: that each view is given the right farm and shows what it's given,
   and where things fall in the pictures. Also the printout, the fields, saving, Undo and links,
   including a browser that refuses to copy one, which is faked.
 - That tabs, verdicts and remedies show their warnings, and that each button of the comparison makes
   the change that was counted. The questions, the notices, whole names, and starting a farm clean.
+  That the comparison fits a window 1,280 pixels wide.
 
 The limits on sizes are checked at run time, as a number is typed or a link or saved plan is read.
 So is that a kept wiring has only the plan's own shut-offs and circuits.
@@ -262,4 +282,5 @@ its lemmas. The one at the project's top is where `stet prove` saves the results
 It uses Stet's look, data_table and its pagination, zoomable, tabs, dialog, toasts, tooltips, undo
 and icons. The map of shut-offs isn't a data_table, since it's a diagram of the drill: up to 120
 toggle buttons, each narrower than that part's narrowest column, with nothing to sort or filter.
-Each shut-off's letter there is the browser's own select, since its options need no markup.
+Each shut-off's letter there is the browser's own select, since its options need no markup, and its
+lock is a plain toggle button.
