@@ -151,9 +151,11 @@ The brief left these open, and this is how they're decided.
 ## What's proved
 
 These hold for all sizes that the page accepts, any set of shut-offs, any wiring and any latches.
-What it means for a wheel to hit a row is defined once, by `wheel_hits` in site/src/rules/lanes.stet.
-A circuit's rows at a farm leave out those whose latch is in use. The proofs are about the answers
-that the code gives: it isn't proved never to panic.
+A wheel *hits* a row that's under its tire or inside the steering margin, as defined by `wheel_hits`
+in site/src/rules/lanes.stet. A row whose latch is in use counts as on no circuit at that farm.
+
+The proofs are about the answers that the rules work out. Putting those on the screen is only tested,
+and the code isn't proved never to panic. Some proofs stop at the four billionth pass or lane.
 
 **The field**
 
@@ -164,20 +166,18 @@ that the code gives: it isn't proved never to panic.
   as bring it nearest to its width, and takes the middle one of each group, or the one before it.
 - "Automatic" opens with a half pass just when a lane would otherwise be centered on the join of
   two passes.
-- The lanes move toward the edge by just what a half pass falls short of half the drill's width.
-  That's nothing with an even number of rows, or a full first pass. The distance that's worked out
-  for showing a lane is the nearest millimeter to where its wheels are taken to run.
+- After a half pass with an odd number of rows, the lanes lie half a row spacing nearer the edge.
+  Otherwise they don't move. A lane's distance from the edge is right to the nearest millimeter.
 
 **The pattern and the verdict**
 
 - The pattern has every pass of the repeat. On each, a row is listed as closed exactly when it has a
-  shut-off and a wheel would hit it. With circuits, it's when a wheel would hit any row of its
-  circuit, unless it's latched or behind the shutter. Both of a farm's machines are counted.
+  shut-off and a wheel of either machine would hit it. With circuits, a hit on one row closes all of
+  its circuit's rows, apart from those behind the shutter.
 - Every later pass needs the same rows closed as its counterpart in the first repeat.
 - If a farm is compatible, then following its pattern over and over closes every row that a wheel
   would hit, however wide the field. If it isn't, a wheel does hit a row that has no shut-off.
-- A compatible farm's first unmarked lane is found. If none is, a row closes for every lane, up to
-  the four billionth.
+- A compatible farm's first unmarked lane is found. If none is, a row closes for every lane.
 - A machine counts as past the edge exactly when it reaches more than 0.5 m beyond it from some
   lane that it takes, with nothing rounded.
 
@@ -187,12 +187,11 @@ that the code gives: it isn't proved never to panic.
   exactly the circuits and rows to close, the extra rows and the rows that lack a shut-off. A line
   for a single pass also has the right side for the starting edge.
 - A control box that starts again at the short count closes the right rows on every full pass. That
-  count is given whenever the two halves of the repeat close the same rows. With circuits, this and
-  the sheet are proved up to the four billionth pass.
+  count is given whenever the two halves of the repeat close the same rows.
 - Written rows, such as "8–10, 23", read back as just the rows that were meant.
-- A pass's line in the CSV has its number, its side and its rows, the extra ones too. No farm's name
-  can shift a column or start a formula. That the file has each farm's passes, name, verdict,
-  circuits and latched rows is only tested.
+- A pass is written to the CSV with its number, its side and its rows, the extra ones too. No farm's
+  name can shift a column or start a formula. That the file goes by the wiring on the screen, and has
+  each farm's passes, name, verdict, circuits and latched rows, is only tested.
 
 **Buying the drill**
 
@@ -217,15 +216,15 @@ that the code gives: it isn't proved never to panic.
   exactly its circuits, and which of its closed rows are extra.
 - A farm's verdict is the same with any wiring. Choosing the number of circuits, keeping the wiring
   and moving a shut-off all leave the shut-offs on the same rows.
-- A farm's loss is the share of its repeat's rows that are extra, rounded up. A plan's worst loss is
-  the largest of its compatible farms', and there's none just if there's no such farm or no circuits.
-- The worst loss on a line of the comparison, or with an offer, is that of the plan once it's tried.
-  That a remedy's is worked out for the plan that its button makes is only tested.
-- Every shut-off is on an allowed circuit, and in a group. Wheels need a group's rows on the same
-  full passes of the compatible farms, and no two groups on the same ones.
-- Keeping the wiring keeps the one that's shown, and it's then used whatever the farms and the drill
-  are. Moving, adding or removing a shut-off moves no other, and one that's added joins A. Lowering
-  the number moves just the shut-offs whose circuit goes, to A.
+- A farm's loss is the share of its repeat's rows that are extra, rounded up.
+- With circuits, a plan's worst loss is the largest loss of any compatible farm. That this is the
+  figure given in the comparison and with a remedy, for the plan that the button makes, is only tested.
+- Every shut-off is on an allowed circuit, and in a group. The compatible farms need all of a group's
+  rows on the same full passes, and no two groups on just the same passes.
+- A kept wiring is used whatever the farms and the drill are. Moving, adding or removing one of its
+  shut-offs moves no other, and one that's added joins A. Lowering the number of circuits moves just
+  the shut-offs whose circuit goes, to A. That the wiring you keep, or first move a shut-off in, is
+  the one that was on the screen is only tested.
 
 **The latches**
 
