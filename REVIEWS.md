@@ -1,5 +1,66 @@
 # Reviews
 
+## 2027-01-08, a second look after latches (f5be66d)
+
+**Two bugs were found.** Both were seen on the built page, in Chromium.
+
+### Bugs, worst first
+
+1. **On a phone, scrolling the page changes the machines' sizes, and saves them.**
+   - *Input:* Open the example on a touch screen, 390 by 800. Put a finger on the middle of the
+     slider under the sprayer's "Working width", away from its knob, and swipe straight up to scroll.
+   - *Right answer:* The page scrolls, and the plan stays as it was. The member only meant to read on,
+     and has to pass ten sliders, each the width of the screen, to reach the cab sheet.
+   - *What it did:* The page scrolled, and Les Tilleuls' sprayer went from 28 m to 32 m, with no
+     notice. The farm was still "Compatible", but its sheet now opened with a half pass and left lanes
+     every 32 m, which its real sprayer doesn't fit. The change is saved at once. Undo takes it back
+     only if the member notices before a reload.
+   - *How often:* Scrolling down from the top, in seven swipes of 280 pixels, changed the plan in 14
+     of 20 tries, each with the finger at a different height. One made the drill 9.5 m wide, and
+     others put the rows 39.5 cm apart.
+   - The touches were Chromium's emulated ones, and no real phone was tried. A bare slider on an
+     empty page moves in the same way.
+2. **A distance between lanes that works isn't offered, if it needs shut-offs that the limit allows
+   but that aren't placed yet.**
+   - *Input:* In the example, set the drill's width to 5 m, and look at Les Tilleuls. The limit is
+     still 12 shut-offs, and the page has placed none.
+   - *Right answer:* It also offers lanes every 25 m and every 30 m. README.md says that "every
+     distance between lanes that could work is suggested". Choosing either under "Distance between
+     lanes" makes the farm compatible with 6 shut-offs, and changes no other farm's verdict.
+   - *What it did:* Its only offer was "Fit 20 more shut-offs", which is 8 over the limit. Likewise,
+     with La Chênaie alone on the 4 m drill, it offers only 16, where lanes every 20 m or 24 m take 6.
+   - If "could work" means only with the shut-offs that are placed already, then it's README.md
+     that needs to say so.
+
+### For the owner to decide
+
+The six in the review below still stand, since no code has changed. This one is new.
+
+1. **Placing by hand forgets the limit on shut-offs, and the comparison changes with it.** In the
+   example, set "Shut-offs, at most" to 20. The 3 m drill suits 5 of 5, and the 5 m drill 4. Press
+   row 1 twice, which leaves the same 10 shut-offs, or choose circuits and press "Keep the present
+   wiring". Those drills now suit 4 and 0. The only sign is "up to 10 shut-offs" above the table, and
+   "Place them for me" then sets the limit to 10, not 20. README.md doesn't give this rule.
+
+### What else was tried
+
+None of this showed a bug.
+
+- The pictures and notes, which the last review's model didn't cover. For 345 generated plans, a new
+  script drove the field from the words on the cab sheet, and compared that with both pictures, at the
+  first lane shown and the last, at desktop and phone sizes. It checked each line of crop, the
+  machines' places, misses, overlaps, the distance past the edge, the tab's warnings of those, and the
+  short count. It skipped sheets too long to be drawn at once.
+- The rules' tests as JavaScript, by `stet test --js`.
+- Back, with and without the browser's cache of pages, and after opening a link. Two links in a row.
+  The site in a subfolder, at an address with a query, and opened from a file.
+- A name typed with an input method, an unfinished entry followed by a slider or by another tab's
+  change, and sorting the comparison before "Try".
+- The comparison with circuits at 13 widths from 320 to 1,280 pixels, with a scroll bar, and the map
+  of shut-offs in forced colors.
+
+The issue left out the check of what's called proved.
+
 ## 2027-01-08, after latches (6dc0ea6)
 
 **No bug was found.** Losses below are in m² per hectare.
