@@ -1,6 +1,6 @@
 import json
-import test_tabs { BrowserTab, css, open_blank_tab, open_tab, role, wait }
-import ./views/helpers { choose_farm, enter, farm_names, notices, open_with, save_unheard }
+import test_tabs { BrowserTab, css, open_tab, role, wait }
+import ./views/helpers { choose_farm, enter, farm_names, notices, open_phone, open_with, save_unheard }
 
 with test_tabs
 
@@ -118,13 +118,6 @@ test "changes that can't be saved still build on each other, and can be undone" 
   expect tab.is_visible("That makes 40 rows, 15 cm apart.")
   tab.press_in("Undo", "enter")
   expect tab.is_visible("That makes 48 rows, 12.5 cm apart.")
-}
-
-fn open_phone() -> BrowserTab {
-  tab = open_blank_tab()
-  tab.add_touch_screen()
-  tab.visit("/")
-  tab
 }
 
 // A finger moves a slider without taking the focus from the name.

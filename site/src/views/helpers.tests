@@ -1,10 +1,24 @@
 import json
-import test_tabs { BrowserTab, css, open_tab }
+import test_tabs { BrowserTab, css, open_blank_tab, open_tab }
 import ../rules/coop { Coop }
 
 pub fn open_with(choices: Coop) -> BrowserTab {
   link: Href = "/#plan={json.encode(choices)}"
   open_tab("{link}")
+}
+
+pub fn open_phone() -> BrowserTab {
+  tab = open_blank_tab()
+  tab.add_touch_screen()
+  tab.visit("/")
+  tab
+}
+
+// The points are in pixels from the target's top left corner.
+pub fn drag_by_finger(tab: BrowserTab, target: Str, points: [(F64, F64)]) {
+  tab.finger_down(target, points[0].0, points[0].1)
+  for (x, y) in points[1..] { tab.finger_move(target, x, y) }
+  tab.finger_up()
 }
 
 // A tab that's frozen, or in the back/forward cache, doesn't hear what another one saves.
