@@ -29,6 +29,9 @@ the page says so.
    beneath a shut-off moves it to another circuit, and the lock latches it open for the farm in view.
 5. Print a farm's sheet for the cab, download every pattern as CSV, or copy a link for the others.
 
+On a touch screen, a slider moves only when it's dragged sideways. A swipe up or down just scrolls,
+even from the knob. A tap on the track does nothing, since it may have been meant to stop a scroll.
+
 Your choices are kept in the browser. Undo takes back changes made since the page was loaded, or
 since another tab last changed them. A tab that has slept through another's changes turns down its
 own next one, says so, and shows the newer plan.
@@ -47,6 +50,7 @@ only backup.
 
 ## The rules that it keeps
 
+- **Scrolling never changes the plan.**
 - **The pattern lists exactly which rows close on each pass, allowing for the drill turning around
   at each end.** Rows are numbered from the driver's left. A row closes if it has a shut-off and is
   under a tire or inside the steering margin beside it, the very edge included, or if it's on a
@@ -266,6 +270,7 @@ and the code isn't proved never to panic. Some proofs stop at the four billionth
 - That tabs, verdicts and remedies show their warnings, and that each button of the comparison makes
   the change that was counted. The questions, the notices, whole names, and starting a farm clean.
   That the comparison fits a window 1,280 pixels wide.
+- That scrolling changes nothing. The touches are Chromium's emulated ones, and not a real phone's.
 
 The limits on sizes are checked at run time, as a number is typed or a link or saved plan is read.
 So is that a kept wiring has only the plan's own shut-offs and circuits.

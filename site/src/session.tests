@@ -1,6 +1,8 @@
 import json
 import test_tabs { BrowserTab, css, open_tab, role, wait }
-import ./views/helpers { choose_farm, enter, farm_names, notices, open_phone, open_with, save_unheard }
+import ./views/helpers {
+  choose_farm, drag_by_finger, enter, farm_names, notices, open_phone, open_with, save_unheard,
+}
 
 with test_tabs
 
@@ -120,11 +122,15 @@ test "changes that can't be saved still build on each other, and can be undone" 
   expect tab.is_visible("That makes 48 rows, 12.5 cm apart.")
 }
 
+fn slide_by_finger(tab: BrowserTab, slider: Str) {
+  drag_by_finger(tab, slider, [(100.0, 18.0), (200.0, 18.0)])
+}
+
 // A finger moves a slider without taking the focus from the name.
-test "undoing a tap on a slider keeps the name that was typed just before" {
+test "undoing a finger's drag of a slider keeps the name that was typed just before" {
   tab = open_phone()
   tab.type("Farm's name", "L'Étang")
-  tab.tap("Sprayer working width slider")
+  slide_by_finger(tab, "Sprayer working width slider")
   expect tab.value("Sprayer working width") != "28"
   tab.tap("Undo")
   expect tab.value("Sprayer working width") == "28" and farm_names(tab)[0] == "L'Étang"
@@ -146,7 +152,12 @@ test "any change that interrupts typing or a drag is a step of its own" {
     }
 
     before = saved_plan(tab)
-    if target.ends_with("slider") { tab.tap(target) } else { tab.fire_event(target, "click") }
+    if target.ends_with("slider") {
+      slide_by_finger(tab, target)
+    } else {
+      tab.fire_event(target, "click")
+    }
+
     if target == "Reset" { tab.fire_event("Reset it", "click") }
     expect saved_plan(tab) != before
     if not is_typing { tab.pointer_up() }

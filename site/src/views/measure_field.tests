@@ -74,3 +74,16 @@ test "no way of scrolling changes the plan, from any part of any slider" {
 }
 
 fn number_in(text: Text?) -> F64 { text?.to_float() else panic("not a number") }
+
+test "a tap on the track does nothing, and the keyboard and the mouse still work after a finger" {
+  tab = open_phone()
+  tab.tap(width_slider)
+  expect is_untouched(tab) and tab.value(width_slider) == "28000"
+  tab.press_in(width_slider, "right")
+  expect tab.value("Sprayer working width") == "29"
+
+  tab.finger_down(width_slider, 20.0, 18.0)
+  tab.cancel_touch()
+  tab.click(width_slider)
+  expect tab.value("Sprayer working width") == "32"
+}
