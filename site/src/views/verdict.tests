@@ -1,4 +1,4 @@
-import test_tabs { css, open_tab }
+import test_tabs { BrowserTab, css, open_tab }
 import ../rules/coop { Coop }
 import ../rules/helpers as rule_helpers { DrawnCoop, coop_of, farm_of }
 import ../rules/machines { Machine }
@@ -145,4 +145,60 @@ test "pressing any remedy gives its loss, whoever has wired the drill" {
     expect losses_shown(tab).max() == promised
     tab.click("Undo")
   }
+}
+
+fn offers(tab: BrowserTab) -> List<Text> { tab.texts(css(".remedy b")) }
+
+fn ordered(tab: BrowserTab) -> Text {
+  tab.texts(css(".shut-off-sheet h2"))[0].replace("Shut-offs to order: ", "")
+}
+
+test "a change is offered if the page would place more shut-offs for it, within the limit" {
+  tab = open_with_circuits(1)
+  enter(tab, "Drill working width", "5")
+  expect offers(tab)
+    == ["Fit 20 more shut-offs", "Open with a full pass", "Lanes every 25 m", "Lanes every 30 m"]
+  expect tab.texts(css(".remedy small:not(.worst)")) == [
+    "20 in all",
+    "10 shut-offs in all, no miss or overlap",
+    "6 shut-offs in all, sprayer overlaps 3 m, spreader overlaps 3 m",
+    "6 shut-offs in all, sprayer misses 2 m, spreader misses 2 m",
+  ]
+  expect tab.texts(css(".remedy .worst"))[1..].map(text => loss_in(text)) == [447, 0, 0]
+  for (nth, rows, loss) in [
+    (2, "rows 7–10, 23–26, 39–40", 447),
+    (3, "rows 12–14, 27–29", 0),
+    (4, "rows 12–14, 27–29", 0),
+  ] {
+    tab.click(css(".remedy:nth-of-type({nth})"))
+    expect ordered(tab) == rows and losses_shown(tab) == [loss] and verdicts(tab)[0]
+    expect tab.value("Shut-offs, at most") == "12" and tab.value("Farm's name") == "Les Tilleuls"
+    tab.click("Undo")
+  }
+
+  enter(tab, "Shut-offs, at most", "9")
+  expect offers(tab)[1..] == ["Lanes every 25 m", "Lanes every 30 m"]
+  enter(tab, "Shut-offs, at most", "5")
+  expect offers(tab)[1..] == ["Lanes every 30 m, opening with a full pass"]
+  tab.click(css(".remedy:nth-of-type(2)"))
+  expect ordered(tab) == "rows 32–34"
+}
+
+test "a change isn't offered if the shut-offs would then leave another farm out" {
+  tab = open_tab("/")
+  enter(tab, "Drill working width", "5")
+  tab.click(css(".remedy b", text: "Open with a full pass"))
+  choose_farm(tab, "Bois Joli")
+  expect offers(tab)[1..] == ["Lanes every 20 m, opening with a full pass"]
+  expect tab.texts(css(".remedy small"))[1].starts_with("11 shut-offs in all, ")
+  tab.click(css(".remedy:nth-of-type(2)"))
+  expect ordered(tab) == "rows 6–10, 23–26, 39–40"
+  expect verdicts(tab) == [true, true, false, false, false]
+}
+
+test "no change adds to shut-offs that were placed by hand" {
+  tab = open_tab("/")
+  enter(tab, "Drill working width", "5")
+  tab.click("Row 1")
+  expect offers(tab) == ["Fit 20 more shut-offs"]
 }
