@@ -78,3 +78,54 @@ test "a farm's choice of first pass is overruled only if it works from neither s
     }
   }
 }
+
+fn verdicts_by_driving(coop: Coop) -> List<Bool> {
+  fitted = coop.fitted_rows()
+  coop.farms.map(farm => model.needs(farm, coop.drill()).all(row => fitted.has(row)))
+}
+
+// Each way to set the farm's three choices that would mend it and change no other verdict.
+fn changes_that_work(coop: Coop, index: Int) -> List<Farm> {
+  var found = List<Farm>(), wanted = verdicts_by_driving(coop), after = copy coop
+  wanted[index] = true
+  for spacing in coop.farms[index].spacings() {
+    for opening in Opening.all {
+      for edge in Side.all {
+        after.farms[index] = Farm { ..copy coop.farms[index], spacing, opening, edge }
+        if verdicts_by_driving(after) == wanted { found.push(copy after.farms[index]) }
+      }
+    }
+  }
+
+  found
+}
+
+test "each distance has one offer just if a member could make it work, and it's the preferred one" (
+  drawn: DrawnCoop,
+  is_by_hand: Bool,
+  pick: u8,
+) {
+  var coop = drawn.coop()
+  if is_by_hand { coop.toggle_shut_off(1) }
+  index = Int(pick) % coop.farms.size
+  if verdicts_by_driving(coop)[index] { return }
+  (farm, drill, fitted) = (coop.farms[index], coop.drill(), coop.fitted_rows())
+  preferred = changes_that_work(coop, index).sorted_by(
+    it => (
+      model.needs(it, drill).any(row => not fitted.has(row)),
+      it.spacing != farm.spacing_in_use(),
+      Int(it.spacing),
+      it.opening != farm.opening,
+      Int(it.opening),
+      it.edge != farm.edge,
+    )
+  )
+
+  var expected = List<Farm>()
+  for changed in preferred {
+    apart = model.lane_spacing(changed, drill)
+    if not expected.any(it => model.lane_spacing(it, drill) == apart) { expected.push(changed) }
+  }
+
+  expect remedies(farm, drill, fitted) == expected
+}
