@@ -62,6 +62,8 @@ only backup.
   row that's latched open is no part of its circuit at that farm.
 - **The number of circuits and their wiring never change which rows have shut-offs, or which farms
   are compatible.**
+- **A remedy makes its farm compatible, gives the figures that it showed, and changes no other farm's
+  verdict.** The exception is "Fit more shut-offs", whose new rows may suit another farm as well.
 - **Each loss that's shown with a button is what pressing it gives.**
 - **One farm's latches never change another farm's sheet or loss, the shut-offs to order, or their
   wiring.**
@@ -84,6 +86,12 @@ The brief left these open, and this is how they're decided.
     The driver has nothing to steer by there, which the verdict explains, on paper too.
   - "past the edge", if either machine's first trip reaches more than 0.5 m past the edge.
   - "extra rows", if the circuits give it a loss. The verdict gives the loss, on paper too.
+- A change of lanes, first pass or starting edge is offered whenever making it would leave the farm
+  compatible and every other verdict as it is. If the page would then place more shut-offs, within the
+  limit, the offer says how many there will be in all. It never adds to those placed by hand.
+- There's one offer for each distance between lanes. One that takes no more shut-offs is preferred,
+  and those are listed first. After that it keeps the farm's choice of lanes if it can, then its first
+  pass, and then its edge. Other choices are tried in the order of their menus.
 - A remedy is offered however much it misses, since it gives the cost. One that leaves a machine
   more than 0.5 m past the edge names the machine and the distance, "Fit more shut-offs" included.
 - Where a drill would suit more farms, within the same limit on shut-offs, if every farm on

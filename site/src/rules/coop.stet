@@ -59,6 +59,12 @@ pub fn Coop.unnamed(self) -> Coop {
   Coop { ..copy self, farms: @farms.map(farm => Farm { ..farm, name: "" }) }
 }
 
+pub fn Coop.with_farm(self, index: Int, farm: Farm) -> Coop {
+  var changed = copy self
+  changed.farms[index] = farm
+  changed
+}
+
 // Whether a position holds the same farm as it did in an earlier plan. Farms have no ids, and Undo,
 // a link or another tab hands over a whole plan, so this goes by what has changed.
 pub fn Coop.has_same_farm_at(self, index: Int, earlier: Coop) -> Bool {

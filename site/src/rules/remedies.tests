@@ -33,24 +33,28 @@ test "so does one in any other cooperative, whoever places its shut-offs" (drawn
 
 fn take_each_remedy(coop: Coop) {
   before = verdicts(coop)
-  for index, farm in coop.farms {
+  for index in 0..coop.farms.size {
     if before[index] { continue }
     var expected = copy before
     expected[index] = true
-    for changed in remedies(farm, coop.drill(), coop.fitted_rows()) {
+    for remedy in remedies(coop, index) {
       var mended = copy coop
-      mended.farms[index] = changed
+      mended.farms[index] = remedy.farm
       expect verdicts(mended) == expected
+      expect mended.fitted_rows().size == (remedy.shut_offs else coop.fitted_rows().size)
+      expect mended.fitted_rows().size <= coop.shut_off_limit()
     }
   }
 }
 
 // Offering nothing would keep every claim.
-test "each distance between lanes that can work is offered, just once" (drawn: DrawnCoop) {
+test "each distance between lanes that works with the present shut-offs is found, just once" (
+  drawn: DrawnCoop,
+) {
   coop = drawn.coop()
   (drill, fitted) = (coop.drill(), coop.fitted_rows())
   for farm in coop.farms {
-    offered = remedies(farm, drill, fitted).map(changed => changed.lane_spacing(drill))
+    offered = changes_that_fit(farm, drill, fitted).map(changed => changed.lane_spacing(drill))
     for spacing in Spacing.all {
       for opening in Opening.all {
         for edge in Side.all {
@@ -74,7 +78,7 @@ test "a farm's choice of first pass is overruled only if it works from neither s
     turned = Farm { ..copy farm, edge: farm.edge.opposite() }
     for opening in Opening.all {
       fitted = model.needs(turned, drill) + model.needs(Farm { ..copy farm, opening }, drill)
-      expect remedies(farm, drill, fitted)[0].opening == farm.opening
+      expect changes_that_fit(farm, drill, fitted)[0].opening == farm.opening
     }
   }
 }
@@ -127,5 +131,5 @@ test "each distance has one offer just if a member could make it work, and it's 
     if not expected.any(it => model.lane_spacing(it, drill) == apart) { expected.push(changed) }
   }
 
-  expect remedies(farm, drill, fitted) == expected
+  expect remedies(coop, index).map(it => it.farm) == expected
 }

@@ -5,7 +5,7 @@ import ../rules/coop { Coop, Plan }
 import ../rules/coverage
 import ../rules/farm { Farm, Layout, Spacing }
 import ../rules/lanes { Route }
-import ../rules/remedies { remedies }
+import ../rules/remedies { Remedy, remedies }
 import ../session
 import ../words
 
@@ -37,6 +37,8 @@ pub view Verdict(plan: Plan) {
 }
 
 view Remedies(plan: Plan) {
+  live changes = remedies(session.unnamed, session.farm_index)
+
   <div class="remedies" role="group" aria-label="Ways to make it fit">
     <span>"To make it fit:"</span>
     <button class="plain remedy" on.click={session.change(it => it.add_shut_offs(plan.missing))}>
@@ -44,24 +46,24 @@ view Remedies(plan: Plan) {
       <small>"{session.fitted.size + plan.missing.size} in all{past_the_edge(plan.layout)}"</small>
       <WorstLoss after={with_shut_offs(session.choices, plan.missing)}/>
     </button>
-    for i, changed in remedies(plan.farm, session.drill, session.fitted) key i {
-      layout = changed.layout(session.drill)
-      <button class="plain remedy" on.click={session.change_farm(it => it = copy changed)}>
-        <b>{what_changes(plan.layout, layout, changed.spacing)}</b>
-        <small>"{what_it_costs(layout.routes)}{past_the_edge(layout)}"</small>
-        <WorstLoss after={with_farm(session.choices, session.farm_index, changed)}/>
+    for i, remedy in @changes key i {
+      layout = remedy.farm.layout(session.drill)
+      <button class="plain remedy" on.click={take_remedy(remedy)}>
+        <b>{what_changes(plan.layout, layout, remedy.farm.spacing)}</b>
+        <small>"{in_all(remedy)}{what_it_costs(layout.routes)}{past_the_edge(layout)}"</small>
+        <WorstLoss after={session.unnamed.with_farm(session.farm_index, remedy.farm)}/>
       </button>
     }
   </div>
 }
 
-fn with_shut_offs(take choices: Coop, rows: [Int]) -> Coop {
-  choices.add_shut_offs(rows)
-  choices
+// Remedies are found without the farms' names, so that typing one starts no search.
+fn take_remedy(remedy: Remedy) {
+  session.change_farm(it => it = Farm { ..copy remedy.farm, name: it.name })
 }
 
-fn with_farm(take choices: Coop, index: Int, take farm: Farm) -> Coop {
-  choices.farms[index] = farm
+fn with_shut_offs(take choices: Coop, rows: [Int]) -> Coop {
+  choices.add_shut_offs(rows)
   choices
 }
 
@@ -99,6 +101,11 @@ fn what_changes(before: Layout, after: Layout, spacing: Spacing) -> Text {
   }
 
   "Open with {pass}{from_edge}"
+}
+
+fn in_all(remedy: Remedy) -> Text {
+  count = remedy.shut_offs else return ""
+  "{count.with_noun("shut-off", "shut-offs")} in all, "
 }
 
 fn what_it_costs(routes: [Route]) -> Text {

@@ -83,9 +83,9 @@ test "new lanes that need a half pass say so, to a farm that has ruled one out" 
 
 test "a remedy's label names all that the driver would do differently" (drawn: DrawnCoop) {
   coop = drawn.coop()
-  (drill, fitted) = (coop.drill(), coop.fitted_rows())
-  for farm in coop.farms {
-    for changed in remedies(farm, drill, fitted) {
+  drill = coop.drill()
+  for index, farm in coop.farms {
+    for changed in remedies(coop, index).map(it => it.farm) {
       (before, after) = (farm.layout(drill), changed.layout(drill))
       label = what_changes(before, after, changed.spacing)
       if (after.spacing, after.cycle) != (before.spacing, before.cycle) {
@@ -156,12 +156,14 @@ fn ordered(tab: BrowserTab) -> Text {
 test "a change is offered if the page would place more shut-offs for it, within the limit" {
   tab = open_with_circuits(1)
   enter(tab, "Drill working width", "5")
-  expect offers(tab)
-    == ["Fit 20 more shut-offs", "Open with a full pass", "Lanes every 25 m", "Lanes every 30 m"]
+  lanes: List<Text> = ["Lanes every 25 m, opening with a full pass", "Lanes every 30 m"]
+  expect offers(tab)[..2] == ["Fit 20 more shut-offs", "Open with a full pass"]
+  expect offers(tab)[2..] == lanes
   expect tab.texts(css(".remedy small:not(.worst)")) == [
     "20 in all",
     "10 shut-offs in all, no miss or overlap",
-    "6 shut-offs in all, sprayer overlaps 3 m, spreader overlaps 3 m",
+    "6 shut-offs in all, sprayer overlaps 3 m, spreader overlaps 3 m, "
+      + "sprayer reaches 1.5 m past the edge, spreader reaches 1.5 m past the edge",
     "6 shut-offs in all, sprayer misses 2 m, spreader misses 2 m",
   ]
   expect tab.texts(css(".remedy .worst"))[1..].map(text => loss_in(text)) == [447, 0, 0]
@@ -177,7 +179,7 @@ test "a change is offered if the page would place more shut-offs for it, within 
   }
 
   enter(tab, "Shut-offs, at most", "9")
-  expect offers(tab)[1..] == ["Lanes every 25 m", "Lanes every 30 m"]
+  expect offers(tab)[1..] == lanes
   enter(tab, "Shut-offs, at most", "5")
   expect offers(tab)[1..] == ["Lanes every 30 m, opening with a full pass"]
   tab.click(css(".remedy:nth-of-type(2)"))
