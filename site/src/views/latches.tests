@@ -185,3 +185,27 @@ test "the locks stay where they are as lines appear above them" {
   press_latches(tab, [7])
   expect to_latch(tab) == "row 7" and (tab.bounding_box("Latch row 7 open").y - before).abs() <= 1.0
 }
+
+fn sheet(tab: BrowserTab) -> Text { tab.texts(css(".pattern-sheet"))[0] }
+
+test "a sheet says to release the latches that a neighbor may have left on" {
+  tab = open_with_circuits(1)
+  choose_farm(tab, "Grand Champ")
+  before = sheet(tab)
+  expect tab.is_visible("Release every latch before sowing.")
+  tab.set_printing(true)
+  expect tab.is_visible("Release every latch before sowing.")
+  tab.set_printing(false)
+
+  choose_farm(tab, "Les Tilleuls")
+  press_latches(tab, [7])
+  expect to_latch(tab) == "row 7" and tab.is_visible("Release every other latch before sowing.")
+  choose_farm(tab, "Grand Champ")
+  expect sheet(tab) == before
+
+  tab.type("Circuits", "Each row by itself")
+  for name in ["Grand Champ", "Les Tilleuls"] {
+    choose_farm(tab, name)
+    expect not sheet(tab).lower_ascii().contains("latch")
+  }
+}
