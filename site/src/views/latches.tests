@@ -1,8 +1,11 @@
+import json
 import test_tabs { BrowserTab, css, open_blank_tab, open_tab }
 import ../rules/coop { Coop }
 import ../rules/farm { Farm }
-import ../rules/helpers as rule_helpers { coop_of, farm_of, wired_example }
+import ../rules/helpers as rule_helpers { coop_of, farm_of, wired_example, with_all_latches }
+import ../rules/model { Wire }
 import ../spreadsheet { patterns_csv }
+import ../words
 import ./helpers {
   bands, choose_circuits, choose_farm, enter, listed, loss_in, losses_shown, open_with,
   open_with_circuits, press_latches, verdicts, wiring_listed,
@@ -207,5 +210,31 @@ test "a sheet says to release the latches that a neighbor may have left on" {
   for name in ["Grand Champ", "Les Tilleuls"] {
     choose_farm(tab, name)
     expect not sheet(tab).lower_ascii().contains("latch")
+  }
+}
+
+// Whatever was left on, the driver has to end up with just the latches that the pattern counts on.
+test "every printed sheet settles every latch, and says the same whatever the others latch" {
+  set_time_limit(120s)
+  (circuits, limit) = each((1, 12), (2, 24), (4, 0))
+  plain = Coop { ..wired_example(circuits), shut_offs: :up_to(limit) }
+  latched = with_all_latches(plain, [0x0880, 0, 0xffff, 0x0100, 0x0840, 0])
+  wires = plain.fitted_rows().map(row => Wire { row, circuit: :a })
+  tab = open_tab("/")
+  for i, farm in latched.farms {
+    var sheets = List<Text>()
+    for choices in [copy latched, plain.with_farm(i, farm)] {
+      tab.store(:local, "tramlines", json.encode(choices))
+      choose_farm(tab, farm.name)
+      tab.set_printing(true)
+      sheets.push(tab.texts(css(".farm-panel"))[0])
+      tab.set_printing(false)
+    }
+
+    rows = model.latched(farm, plain.drill(), wires)
+    expect sheets[0] == sheets[1]
+    expect sheets[0].contains("latch open {words.rows(rows)}.") == not rows.is_empty()
+    expect sheets[0].contains("Release every other latch before sowing.") == not rows.is_empty()
+    expect sheets[0].contains("Release every latch before sowing.") == rows.is_empty()
   }
 }
