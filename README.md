@@ -11,13 +11,6 @@ Chromium.
     stet prove
     stet release        # writes the site to site/dist
 
-## An open question
-
-What should a latch do on a row that the farm's own wheels need? If it sowed there, a wheel would run
-on the crop. The farm would then either be wrongly called compatible, or be compatible with "Each row
-by itself" and not with circuits, and the rules below forbid both. So for now such a latch waits, and
-the page says so.
-
 ## Using it
 
 1. Set the drill's width, its row spacing, how many row shut-offs you'd pay for, and how many
@@ -154,9 +147,11 @@ The brief left these open, and this is how they're decided.
   in the comparison and the remedies, by those that would be in use after pressing the button.
 - The page places, groups and wires the shut-offs as if nothing were latched, and says so beside the
   wiring while any farm has a latch in use. Latching doesn't count as placing by hand.
-- The cab sheet names the rows to latch before sowing, on paper too. Its list of circuits is still the
-  drill's whole wiring. While any farm has a latch in use, the CSV gains a last column, "Latched
-  open", with each farm's rows on all of its lines.
+- With circuits, every cab sheet says to release every latch before sowing, except those that it
+  names to latch, on paper too. That doesn't depend on any other farm's latches. Its list of circuits
+  is still the drill's whole wiring.
+- While any farm has a latch in use, the CSV gains a last column, "Latched open", with each farm's
+  rows on all of its lines.
 - New farms, the example, and plans and links from before there were latches have none. Saving, links
   and Undo cover them, those that wait included.
 
@@ -269,8 +264,8 @@ and the code isn't proved never to panic. Some proofs stop at the four billionth
   it changes, and that "Fit more shut-offs" makes the farm compatible. Which drills are compared,
   their order, and "Longest repeat".
 - That latches stay through a remedy or a change of size, that a press goes to the farm in view, and
-  which rows the sheet says to latch or not to. Latched patterns, losses and CSV lines are also
-  compared with the model.
+  what the sheet says to latch, to release or not to latch. Latched patterns, losses and CSV lines
+  are also compared with the model.
 - Misses and overlaps, and the distance that's given for the edge.
 - The last step to the screen: that each view is given the right farm and shows what it's given,
   and where things fall in the pictures. Also the printout, the fields, saving, Undo and links,

@@ -1,14 +1,22 @@
-// What a farm has to latch open, and what it mustn't.
+// What a farm has to latch open or release, and what it mustn't latch.
 import ../rules/coop { Plan }
 import ../words
 
-pub view RowsToLatch(plan: Plan) {
+pub view LatchSteps(plan: Plan) {
+  if plan.wiring is none { return }
+
   if not plan.latched.is_empty() {
     <p class="to-latch">
       <b>"Before sowing, latch open {words.rows(plan.latched)}."</b>
       " A latched row sows even when its circuit closes, so release it before the drill moves on."
     </p>
   }
+  <p>
+    <b>
+      "Release every {if plan.latched.is_empty() { "latch" } else { "other latch" }} before sowing."
+    </b>
+    " One that another farm has left on could put crop in your wheels' way."
+  </p>
 }
 
 pub view LatchWarning(plan: Plan) {

@@ -9,7 +9,7 @@ import ../rules/lanes { Route }
 import ../session
 import ../spreadsheet { patterns_csv }
 import ../words
-import ./latches { LatchWarning, RowsToLatch }
+import ./latches { LatchSteps, LatchWarning }
 import ./wiring { CircuitList }
 
 pub view PatternSheet(plan: Plan, name: Str) {
@@ -38,7 +38,7 @@ pub view PatternSheet(plan: Plan, name: Str) {
     <p class="sizes">{sizes(plan)}</p>
     <p class="muted lead">{how_to_follow(plan)}</p>
     <CircuitList/>
-    <RowsToLatch plan={plan}/>
+    <LatchSteps plan={plan}/>
     <LatchWarning plan={plan}/>
     <data_table.Table
       table={@table}
