@@ -1,7 +1,9 @@
+import json
 import test_tabs { BrowserTab, css, open_tab, wait }
 import ../rules/example { example_coop }
 import ./helpers {
-  choose_farm, enter, loss_in, losses_shown, open_with, open_with_circuits, verdicts, wiring_listed,
+  choose_circuits, choose_farm, enter, loss_in, losses_shown, open_with, open_with_circuits,
+  verdicts, wiring_listed,
 }
 
 with test_tabs
@@ -166,4 +168,58 @@ test "with circuits, every button and loss is whole in a window 1,280 pixels wid
       expect boxes.all(box => box.x >= pane.x and box.x + box.width <= pane.x + pane.width)
     }
   }
+}
+
+fn goes_by(tab: BrowserTab, limit: Int) -> Bool {
+  tab.has_text(css(".comparison"), "up to {limit} shut-offs")
+}
+
+fn suited_by(tab: BrowserTab, width: Str) -> Text {
+  at = tab.texts(css(".comparison strong")).find_where(it => it == width) else panic("not compared")
+  tab.texts(css(".comparison .count"))[at]
+}
+
+test "placing by hand remembers the limit, through a reload and a link" {
+  set_time_limit(120s)
+  tab = open_tab("/")
+  enter(tab, "Shut-offs, at most", "20")
+  if each(true, false) {
+    for _ in 0..2 { tab.click("Row 1") }
+  } else {
+    choose_circuits(tab, 2)
+    tab.click("Keep the present wiring")
+  }
+
+  expect tab.is_visible("10 shut-offs, placed by hand") and goes_by(tab, 20)
+  tab.reload()
+  tab.click("Copy link")
+  link = tab.copied() else panic("nothing was copied")
+  for shown in [tab, open_tab("/#{link.cut('#').1 else ""}", browser: "other")] {
+    expect goes_by(shown, 20)
+    expect suited_by(shown, "3 m") == "5 of 5" and suited_by(shown, "5 m") == "4 of 5"
+    shown.click("Place them for me")
+    expect shown.value("Shut-offs, at most") == "20"
+    shown.click("Undo")
+    expect shown.is_visible("10 shut-offs, placed by hand") and goes_by(shown, 20)
+  }
+}
+
+test "once more are placed than the limit allows, that number counts instead" {
+  tab = open_tab("/")
+  choose_farm(tab, "La Chênaie")
+  tab.click(css(".remedy b", text: "Fit 14 more shut-offs"))
+  expect goes_by(tab, 24) and suited_by(tab, "6 m") == "5 of 5"
+  tab.click("Place them for me")
+  expect tab.value("Shut-offs, at most") == "24"
+}
+
+test "an older plan that was placed by hand goes by the number placed" {
+  older = json.encode(example_coop()).replace(`{"up_to":12}`, `{"on_rows":[8,9,10,23,24,25]}`)
+  link: Href = "/#plan={older}"
+  tab = open_tab("{link}")
+  expect goes_by(tab, 6) and tab.stored(:local, "tramlines") == older
+  tab.click("Row 8")
+  expect goes_by(tab, 5)
+  tab.click("Place them for me")
+  expect tab.value("Shut-offs, at most") == "5"
 }
