@@ -127,3 +127,41 @@ test "it takes just as many circuits as there are groups to lose nothing" (
   expect groups == Set.of(model.group_numbers(fitted, fields)).size
   expect losses(coop).all(loss => loss == 0) == (circuits >= groups)
 }
+
+type Edit = press(Row) | fit_more(u8) | keep | move(u8) | allow(CircuitCount?) | narrow | hand_back
+
+test "only handing the shut-offs back changes the limit, however they're placed by hand" (
+  drawn: DrawnCoop,
+  edits: [Edit; 8],
+) {
+  var coop = Coop { ..drawn.coop(), circuits: 2 }, limit: Int = coop.shut_off_limit()
+  for step in edits {
+    match step {
+      :press(row) => coop.toggle_shut_off(row)
+      :fit_more(pick) => coop.add_shut_offs(coop.needs()[Int(pick) % coop.farms.size])
+      :keep => if coop.circuits is not none { coop.keep_wiring() }
+      :move(pick) => if coop.circuits is not none
+          and coop.fitted_rows().get(pick % 8) is some(row) {
+        coop.move_shut_off(row, :a)
+      }
+      :allow(circuits) => coop.set_circuits(circuits)
+      :narrow => coop.drill_width = 2000
+      :hand_back => {
+        limit = max(limit, coop.fitted_rows().size)
+        coop = coop.trying(4000)
+      }
+    }
+
+    coop = json.decode<Coop>(json.encode(coop))
+    wanted = max(limit, coop.fitted_rows().size)
+    expect coop.trying(3000) == Coop {
+      drill_width: 3000,
+      row_spacing: coop.row_spacing,
+      shut_offs: :up_to(wanted),
+      farms: coop.farms,
+      circuits: coop.circuits,
+    }
+
+    expect coop.shut_off_limit() == wanted
+  }
+}
