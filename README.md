@@ -66,6 +66,10 @@ The brief left these open, and this is how they're decided.
 
 - Every farm uses the same shut-offs. The page places them to suit the most farms. A tie goes to the
   fewest shut-offs, and then to the farms listed first.
+- Every way of placing by hand remembers the limit. Meanwhile the comparison, its buttons and "Place
+  them for me" go by that limit or the number now placed, whichever is greater, and pressing one makes
+  that the limit. Saving, links and Undo cover it. An older plan or link that was placed by hand has
+  no limit, and goes by the number placed.
 - A farm may open with one half-width pass, which isn't part of the repeat. That takes a half-width
   shutter, which isn't counted as a shut-off. Without one, choose "Always full width".
 - The first lane is half a lane spacing from the starting edge. After a half pass on a drill with an

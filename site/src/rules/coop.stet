@@ -27,6 +27,9 @@ pub data Coop {
   circuits: CircuitCount? = none,
   // The page chooses the wiring, unless the members have kept one.
   kept_wiring: Wiring? = none,
+  // While the shut-offs are placed by hand, this is the limit that they had before. Older plans
+  // don't have it.
+  remembered_limit: ShutOffCount? = none,
 } where 1 <= farms.size <= max_farms and can_keep(kept_wiring, shut_offs, circuits)
 
 // A kept wiring joins shut-offs that were picked by hand to circuits that are allowed.
@@ -170,19 +173,28 @@ pub fn Coop.worst_loss(self) -> Int? {
   if @circuits is none { none } else { @switching().worst_loss }
 }
 
-// How many shut-offs the members are prepared to buy.
-pub fn Coop.shut_off_limit(self) -> ShutOffCount {
-  if @shut_offs is :up_to(limit) { limit } else { @fitted_rows().size }
+// What "Shut-offs, at most" says, or last said.
+fn Coop.chosen_limit(self) -> ShutOffCount? {
+  if @shut_offs is :up_to(limit) { limit } else { @remembered_limit }
 }
 
-// The same farms with another drill, and as many shut-offs, which the page places and wires.
+// How many shut-offs the members are prepared to buy.
+pub fn Coop.shut_off_limit(self) -> ShutOffCount {
+  claim result == max(@chosen_limit() else 0, @fitted_rows().size)
+
+  if @shut_offs is :up_to(limit) { return limit }
+  max(@remembered_limit else 0, @fitted_rows().size)
+}
+
+// The same farms with another drill, and the same limit on shut-offs, which the page places and
+// wires.
 pub fn Coop.trying(self, drill_width: DrillWidth) -> Coop {
   claim result.drill_width == drill_width and result.row_spacing == @row_spacing
   claim result.farms == @farms and result.circuits == @circuits and result.kept_wiring is none
-  claim result.shut_offs
-    == if @shut_offs is :up_to(_) { @shut_offs } else { :up_to(@fitted_rows().size) }
+  claim result.shut_offs == :up_to(@shut_off_limit())
 
-  Coop { ..copy self, drill_width, shut_offs: :up_to(@shut_off_limit()), kept_wiring: none }
+  shut_offs: ShutOffs = :up_to(@shut_off_limit())
+  Coop { ..copy self, drill_width, shut_offs, kept_wiring: none, remembered_limit: none }
 }
 
 // Every farm on "Automatic" changes to "Always full width".
@@ -210,8 +222,22 @@ fn Coop.picked_rows(self) -> List<Int> {
   if @shut_offs is :on_rows(rows) { rows } else { @fitted_rows() }
 }
 
+fn Coop.place_by_hand(edit self, take rows: List<Int>, take kept_wiring: Wiring?) {
+  self = Coop { ..self, shut_offs: :on_rows(rows), kept_wiring, remembered_limit: @chosen_limit() }
+}
+
+// Only the shut-offs and their wiring differ, and the limit hasn't been forgotten.
+spec fn Coop.is_only_rearranged(self, before: Coop) -> Bool {
+  @chosen_limit() == before.chosen_limit() and identical(self, Coop {
+    ..before,
+    shut_offs: @shut_offs,
+    kept_wiring: @kept_wiring,
+    remembered_limit: @remembered_limit,
+  })
+}
+
 pub fn Coop.toggle_shut_off(edit self, row: Int) {
-  claim identical(self, Coop { ..old self, shut_offs: @shut_offs, kept_wiring: @kept_wiring })
+  claim @is_only_rearranged(old self)
   claim every other: Int {
     @has_picked(other) == ((old self).has_picked(other) != (other == row))
   }
@@ -228,19 +254,18 @@ pub fn Coop.toggle_shut_off(edit self, row: Int) {
 
   var rows = @picked_rows()
   if rows.has(row) { rows.retain(other => other != row) } else { rows.push(row) }
-  kept_wiring = @kept_wiring.map(kept => kept.without(row))
-  self = Coop { ..self, shut_offs: :on_rows(rows), kept_wiring }
+  @place_by_hand(rows, @kept_wiring.map(kept => kept.without(row)))
 }
 
 pub fn Coop.add_shut_offs(edit self, rows: [Int]) {
-  claim identical(self, Coop { ..old self, shut_offs: @shut_offs })
+  claim @is_only_rearranged(old self) and identical(@kept_wiring, old @kept_wiring)
   claim every row: Int {
     @has_picked(row) == ((old self).has_picked(row) or rows.has(row))
   }
 
   claim every row in rows { (old self).has_picked(row) or @kept_circuit(row) == :a }
 
-  @shut_offs = :on_rows(union(@picked_rows(), rows))
+  @place_by_hand(union(@picked_rows(), rows), copy @kept_wiring)
 }
 
 pub fn Coop.set_circuits(edit self, circuits: CircuitCount?) {
@@ -264,19 +289,19 @@ pub fn Coop.set_circuits(edit self, circuits: CircuitCount?) {
 
 pub fn Coop.keep_wiring(edit self) {
   require @circuits is not none
-  claim identical(self, Coop { ..old self, shut_offs: @shut_offs, kept_wiring: @kept_wiring })
+  claim @is_only_rearranged(old self)
   claim @kept_wiring is not none and @kept_wiring == (old self).wiring()
   claim every row: Int { @has_picked(row) == (old self).has_picked(row) }
   claim @fitted_rows() == (old self).fitted_rows()
 
   spec before = @fitted_rows()
-  self = Coop { ..self, shut_offs: :on_rows(@picked_rows()), kept_wiring: @wiring() }
+  @place_by_hand(@picked_rows(), @wiring())
   proof the_same_rows_make_the_same_list(before, @fitted_rows())
 }
 
 pub fn Coop.move_shut_off(edit self, row: Int, circuit: Circuit) {
   require @circuits is some(count) and circuit.is_within(count) and @fitted_rows().has(row)
-  claim identical(self, Coop { ..old self, shut_offs: @shut_offs, kept_wiring: @kept_wiring })
+  claim @is_only_rearranged(old self)
   claim @fitted_rows() == (old self).fitted_rows()
   claim @kept_wiring is some(kept) and (old self).wiring() is some(was) and every other: Int {
     kept.circuit_of(other) == if other == row { circuit } else { was.circuit_of(other) }

@@ -105,7 +105,7 @@ test "taking any offer gives the count that it promised" {
     tab.click("Replace them")
     expect tab.has_text(css(".tally"), "A {width} drill")
     expect "{verdicts(tab).count(it => it)} of 5" == count
-      and tab.value("Shut-offs, at most") == "11"
+      and tab.value("Shut-offs, at most") == "12"
     tab.click("Undo")
   }
 }
@@ -123,7 +123,7 @@ test "either button asks before it replaces shut-offs that were placed by hand" 
   tab.click(button)
   tab.click("Replace them")
   wait(1s)
-  expect tab.value("Shut-offs, at most") == "11" and tab.bounding_box(css(".tally")).y >= 0.0
+  expect tab.value("Shut-offs, at most") == "12" and tab.bounding_box(css(".tally")).y >= 0.0
 }
 
 // The loss that a selector finds on each line that has one, narrowest drill first.

@@ -37,7 +37,7 @@ test "rows picked by hand outlast a narrower drill, until they're handed back to
   enter(tab, "Drill working width", "4")
   expect tab.texts(css(".shut-off-sheet h2")) == ["Shut-offs to order: rows 7–11, 22–26, 32"]
   tab.click("Place them for me")
-  expect tab.value("Shut-offs, at most") == "11"
+  expect tab.value("Shut-offs, at most") == "12"
 }
 
 test "rows picked on a wider drill outlast changes to a narrower one's shut-offs" {
