@@ -213,13 +213,16 @@ and the code isn't proved never to panic. Some proofs stop at the four billionth
   and favors a farm that's listed earlier.
 - Pressing a row changes only that row, and "Fit more shut-offs" removes none. That includes rows
   that were picked by hand on a wider drill, which wait until it's wide again.
+- Pressing a row, "Fit more shut-offs", keeping the wiring and moving a shut-off all remember the
+  limit. Trying a drill makes the limit that or the number placed, whichever is greater.
 - The farms that the comparison says a drill suits are those that are compatible once it's tried.
   "Shut-offs to suit all" counts the rows that any farm needs.
 - Full-width first passes are offered exactly when they'd suit more farms, and the count is of those
   that are then compatible. Only farms on "Automatic" are changed, and only in their first pass.
-- A suggested change of lanes or of first pass keeps the farm's machines, makes it compatible and
-  changes no other farm's verdict, even when the shut-offs are then placed afresh. It's compatible
-  because each one is checked before it's offered.
+- A suggested change of lanes, first pass or edge keeps the farm's machines, makes it compatible and
+  changes no other farm's verdict, even when the shut-offs are then placed afresh. There are then as
+  many as it said, or as many as before if it gave no number. It's compatible because each one is
+  checked before it's offered, and so are the other verdicts if it takes more shut-offs.
 
 **The circuits**
 
@@ -264,9 +267,10 @@ and the code isn't proved never to panic. Some proofs stop at the four billionth
   ties and more than 12 groups. It's compared with the model, which tries every wiring: of up to 7
   groups on generated farms, and of 12 groups on two circuits. Also that the number of groups is the
   fewest circuits that lose nothing, and that a farm's name changes no figure.
-- That every distance between lanes that could work is suggested, that a suggestion names all that
-  it changes, and that "Fit more shut-offs" makes the farm compatible. Which drills are compared,
-  their order, and "Longest repeat".
+- That every distance between lanes that could work is suggested, with the preferred change, which is
+  compared with making each change in turn. That a suggestion names all that it changes, and that "Fit
+  more shut-offs" makes the farm compatible. Which drills are compared, their order, and "Longest
+  repeat".
 - That latches stay through a remedy or a change of size, that a press goes to the farm in view, and
   what the sheet says to latch, to release or not to latch. Latched patterns, losses and CSV lines
   are also compared with the model.

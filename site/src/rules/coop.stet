@@ -63,6 +63,11 @@ pub fn Coop.unnamed(self) -> Coop {
 }
 
 pub fn Coop.with_farm(self, index: Int, farm: Farm) -> Coop {
+  claim result == Coop { ..self, farms: result.farms } and result.farms.size == @farms.size
+  claim every i, was in @farms {
+    result.farms[i] == if i == index { farm } else { was }
+  }
+
   var changed = copy self
   changed.farms[index] = farm
   changed

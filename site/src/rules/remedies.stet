@@ -9,6 +9,8 @@ import ./shut_offs {
   a_farm_that_joins_displaces_none, best_fit, needed_by, needs_decide_the_verdict, spares_the_crop,
 }
 
+part proofs/remedies
+
 // Only its lanes and its first pass differ.
 pub spec fn has_the_same_machines(changed: Farm, farm: Farm) -> Bool {
   farm == Farm { ..changed, spacing: farm.spacing, opening: farm.opening, edge: farm.edge }
@@ -17,17 +19,56 @@ pub spec fn has_the_same_machines(changed: Farm, farm: Farm) -> Bool {
 // `shut_offs` is how many there will be in all, if the page has to place more.
 pub data Remedy { farm: Farm, shut_offs: Int? = none }
 
+// Once it's taken, the shut-offs are as many as it said, and meet the needs of just one farm more.
+spec fn keeps_its_promise(remedy: Remedy, before: Coop, mended: Int) -> Bool {
+  opaque
+
+  if before.needs() returns needs
+      and before.fitted_rows() returns fitted
+      and before.with_farm(mended, remedy.farm) returns after
+      and after.needs() returns new_needs
+      and after.fitted_rows() returns placed {
+    placed.size == (remedy.shut_offs else fitted.size)
+      and suits_one_more(mended, needs, fitted, new_needs, placed)
+  }
+}
+
+spec fn suits_one_more(
+  mended: Int,
+  needs: [List<Int>],
+  fitted: [Int],
+  new_needs: [List<Int>],
+  placed: [Int],
+) -> Bool {
+  new_needs.size == needs.size and every i, need in new_needs {
+    has_all(placed, need) == (i == mended or has_all(fitted, needs[i]))
+  }
+}
+
 // For each distance between lanes that can be made to work, the smallest change that does it. Those
 // that make do with the present shut-offs come first.
 pub fn remedies(coop: Coop, index: Int) -> List<Remedy> {
   require 0 <= index < coop.farms.size
+  claim every remedy in result { has_the_same_machines(remedy.farm, coop.farms[index]) }
+  claim every remedy in result { keeps_its_promise(remedy, coop, index) }
 
-  (farm, drill, needs) = (coop.farms[index], coop.drill(), coop.needs())
-  fitted = if coop.shut_offs is :up_to(limit) { best_fit(needs, limit) } else { coop.fitted_rows() }
+  (farm, drill) = (coop.farms[index], coop.drill())
+  (needs, fitted) = (coop.needs(), coop.fitted_rows())
   if meets(fitted, needs[index]) { return [] }
-  var found = changes_that_fit(farm, drill, fitted).map(changed => Remedy { farm: changed })
+  var found = List<Remedy>()
+  for changed in changes_that_fit(farm, drill, fitted) {
+    invariant every remedy in found { has_the_same_machines(remedy.farm, farm) }
+    invariant every remedy in found { keeps_its_promise(remedy, coop, index) }
+
+    proof a_change_that_fits_is_a_remedy(coop, index, changed)
+    found.push(Remedy { farm: changed })
+  }
+
   :up_to(limit) = coop.shut_offs else return found
   for changed in variations(farm) {
+    invariant every remedy in found { has_the_same_machines(remedy.farm, farm) }
+    invariant every remedy in found { keeps_its_promise(remedy, coop, index) }
+
     if found.any(it => it.farm.lane_spacing(drill) == changed.lane_spacing(drill)) { continue }
     var new_needs = copy needs
     new_needs[index] = needed_by(changed.layout(drill))
@@ -35,8 +76,8 @@ pub fn remedies(coop: Coop, index: Int) -> List<Remedy> {
     // Each shut-off is there for a compatible farm, so none can be spared. This saves a search.
     if union(fitted, new_needs[index]).size > limit { continue }
     placed = best_fit(new_needs, limit)
-    wanted = List.filled_by(needs.size, i => i == index or meets(fitted, needs[i]))
-    if new_needs.map(need => meets(placed, need)) == wanted {
+    if mends_only(index, needs, fitted, new_needs, placed) {
+      proof a_checked_change_is_a_remedy(coop, index, changed, new_needs, placed)
       found.push(Remedy { farm: changed, shut_offs: placed.size })
     }
   }
@@ -44,7 +85,29 @@ pub fn remedies(coop: Coop, index: Int) -> List<Remedy> {
   found
 }
 
-fn meets(rows: [Int], need: [Int]) -> Bool { need.all(row => rows.has(row)) }
+fn meets(rows: [Int], need: [Int]) -> Bool {
+  claim result == has_all(rows, need)
+
+  need.all(row => rows.has(row))
+}
+
+// Whether `placed` suits one farm more than `fitted` did, and that's the only difference.
+fn mends_only(
+  index: Int,
+  needs: [List<Int>],
+  fitted: [Int],
+  new_needs: [List<Int>],
+  placed: [Int],
+) -> Bool {
+  require new_needs.size == needs.size
+  claim result == suits_one_more(index, needs, fitted, new_needs, placed)
+
+  for i, need in new_needs {
+    if meets(placed, need) != (i == index or meets(fitted, needs[i])) { return false }
+  }
+
+  true
+}
 
 // The first change for each distance that takes no shut-offs but these.
 fn changes_that_fit(farm: Farm, drill: Drill, fitted: [Int]) -> List<Farm> {
@@ -80,27 +143,31 @@ fn variations(farm: Farm) -> List<Farm> {
 }
 
 // The harm that must never happen: one member takes a remedy, the page places the shut-offs afresh,
-// and another member's farm no longer fits.
-pub proof fn a_remedy_costs_no_other_farm(before: Coop, after: Coop, mended: Int, index: Int) {
-  require after == Coop { ..before, farms: after.farms } and after.farms.size == before.farms.size
+// and their farm still doesn't fit, another's no longer does, or there are more to buy than it
+// said.
+pub proof fn a_remedy_costs_no_other_farm(before: Coop, remedy: Remedy, mended: Int, index: Int) {
   require 0 <= mended < before.farms.size and 0 <= index < before.farms.size
-  require every i, farm in before.farms { i == mended or after.farms[i] == farm }
-  require not before.suits(before.farms[mended])
-  require changes_that_fit(before.farms[mended], before.drill(), before.fitted_rows())
-    .has(after.farms[mended])
+  require remedies(before, mended).has(remedy)
+
+  spec after = before.with_farm(mended, remedy.farm)
+
+  require before.needs() returns _ and before.fitted_rows() returns _
+  require after.needs() returns _ and after.fitted_rows() returns _
+
   claim after.suits(after.farms[index]) == (index == mended or before.suits(before.farms[index]))
+  claim after.fitted_rows().size == (remedy.shut_offs else before.fitted_rows().size)
 
-  (was, now) = (before.fitted_rows(), after.fitted_rows())
-  prove after.drill() == before.drill()
-  prove has_all(was, after.needs()[mended])
-  prove every i, need in before.needs() {
-    if i != mended { after.needs()[i] == need }
+  prove keeps_its_promise(remedy, before, mended)
+  prove suits_one_more(
+    mended,
+    before.needs(),
+    before.fitted_rows(),
+    after.needs(),
+    after.fitted_rows(),
+  ) by {
+    unfold keeps_its_promise(remedy, before, mended)
   }
 
-  if before.shut_offs is :up_to(limit) {
-    a_farm_that_joins_displaces_none(before.needs(), after.needs(), mended, limit)
-  }
-
-  prove after.suits(after.farms[index]) == has_all(now, after.needs()[index])
-  prove before.suits(before.farms[index]) == has_all(was, before.needs()[index])
+  prove after.suits(after.farms[index]) == has_all(after.fitted_rows(), after.needs()[index])
+  prove before.suits(before.farms[index]) == has_all(before.fitted_rows(), before.needs()[index])
 }

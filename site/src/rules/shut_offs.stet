@@ -194,7 +194,7 @@ fn search(undecided: [List<Int>], limit: Size, fit: Fit, edit best: Fit) {
 }
 
 // If a farm that was left out comes to need only rows that are fitted, placing the shut-offs afresh
-// suits just the farms that the old placing now does.
+// takes as many, and suits just the farms that the old placing now does.
 pub proof fn a_farm_that_joins_displaces_none(
   before: [List<Int>],
   after: [List<Int>],
@@ -206,6 +206,7 @@ pub proof fn a_farm_that_joins_displaces_none(
   require every need in after { is_rising(need) }
   require not has_all(best_fit(before, limit), before[joiner])
   require has_all(best_fit(before, limit), after[joiner])
+  claim best_fit(after, limit).size == best_fit(before, limit).size
   claim every need in after {
     has_all(best_fit(after, limit), need) == has_all(best_fit(before, limit), need)
   }
