@@ -1,5 +1,5 @@
 import test_tabs { css, open_tab }
-import ./helpers { choose_farm, enter, verdicts }
+import ./helpers { choose_farm, enter, open_with_circuits, verdicts }
 
 with test_tabs
 
@@ -53,4 +53,19 @@ test "rows picked on a wider drill outlast changes to a narrower one's shut-offs
   tab.click(pressed)
   enter(tab, "Drill working width", "4")
   expect tab.texts(css(".shut-off-sheet h2")) == ["Shut-offs to order: rows {rows}"]
+}
+
+test "pressing a row twice without moving the pointer fits it and removes it" {
+  tab = open_with_circuits(2)
+  tab.resize(1280, 900)
+  tab.click("Row 8")
+  tab.scroll_by("Row 8", 0.0, tab.bounding_box("Row 8").y - 450.0)
+  tab.hover("Row 8")
+  for is_fitted in [true, false] {
+    tab.pointer_down()
+    tab.pointer_up()
+    expect tab.attribute("Row 8", "aria-pressed") == "{is_fitted}"
+  }
+
+  expect tab.stored(:local, "tramlines")?.contains("latches") == false
 }
