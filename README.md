@@ -25,6 +25,8 @@ Chromium.
 On a touch screen, a slider moves only when it's dragged sideways. A swipe up or down just scrolls,
 even from the knob. A tap on the track does nothing, since it may have been meant to stop a scroll.
 
+Pressing a row, a letter or a lock leaves the map where it is in the window.
+
 Your choices are kept in the browser. Undo takes back changes made since the page was loaded, or
 since another tab last changed them. A tab that has slept through another's changes turns down its
 own next one, says so, and shows the newer plan.

@@ -74,7 +74,7 @@ h2, [data-kind] { overflow-wrap: anywhere }
 /* On paper, the page is one farm's sheet for the cab. */
 @media print {
   :root { --desk: white; print-color-adjust: exact }
-  .masthead, .controls, .results > :not(.farm-panel), .lane-sheet, .remedies, .scroll-hint, .sheet button { display: none !important }
+  .masthead, .controls, .results > :not(.farm-panel), .lane-sheet, .remedies, .scroll-hint, .sheet button, #room-below { display: none !important }
   .workbench, .results, .farm-panel, .pattern-sheet { display: block; padding: 0 }
   .sheet { padding: 0 0 16px; border: 0 }
   .pattern-sheet > * { margin-bottom: 8px }

@@ -34,6 +34,7 @@ view Page() {
       <Comparison/>
     </div>
   </main>
+  <div id="room-below"></div>
   <dialog.ConfirmDialog/>
   <toasts.ToastList/>
   <tooltips.Tooltips/>

@@ -1,7 +1,7 @@
 // The drill's rows as buttons, with the rows that each farm needs lined up beneath them.
 import browser
 import icons { Icon }
-import ../rules/circuits { allowed_circuits }
+import ../rules/circuits { Circuit, allowed_circuits }
 import ../session
 import ../words
 import ./latches { LatchWarning }
@@ -23,7 +23,7 @@ pub view ShutOffMap() {
       }
       <span class="narrow-only">" Scroll sideways for all {session.drill.rows} rows."</span>
     </p>
-    <div class="scroller">
+    <div id="map" class="scroller">
       <div class="lineup" role="group" aria-label="Rows with a shut-off">
         <span class="who">"Row"</span>
         for row in 1..=session.drill.rows {
@@ -31,7 +31,7 @@ pub view ShutOffMap() {
             class="plain outlet"
             aria-label="Row {row}"
             aria-pressed={session.fitted.has(row)}
-            on.click={session.change(it => it.toggle_shut_off(row))}
+            on.click={toggle_shut_off(row)}
           >
             "{row}"
           </button>
@@ -49,6 +49,40 @@ pub view ShutOffMap() {
   </section>
 }
 
+// Call this before a change. That adds or takes away lines around the map, and were the map to move
+// with them, the next press would land on something else.
+action hold_map_still() {
+  overlap if running
+
+  (map, room) = (document.element("#map"), document.element("div#room-below"))
+  before = top_of(map)
+  await next_draw()
+  (moved, scrolled) = (top_of(map) - before, window.scroll_y)
+
+  // At the foot of a page that has got shorter, there's no further to scroll without more room.
+  lacking = F64(window.inner_height) - (top_of(room) - moved)
+  room.style.set_property("height", "{max(lacking, 0.0)}px")
+  window.scroll_to(window.scroll_x, scrolled + moved)
+}
+
+// In whole pixels, as the page scrolls, so that the errors of many presses don't add up.
+fn top_of(element: Element) -> F64 { element.get_bounding_client_rect().top.round() }
+
+fn toggle_shut_off(row: Int) {
+  hold_map_still()
+  session.change(it => it.toggle_shut_off(row))
+}
+
+fn move_shut_off(row: Int, circuit: Circuit) {
+  hold_map_still()
+  session.change(it => it.move_shut_off(row, circuit))
+}
+
+fn toggle_latch(row: Int) {
+  hold_map_still()
+  session.change_farm(it => it.toggle_latch(row))
+}
+
 view Letters() {
   (some(count), some(wired)) = (session.choices.circuits, session.wiring) else return
 
@@ -60,7 +94,7 @@ view Letters() {
           <select
             aria-label="Circuit of row {row}"
             value={wired.circuit_of(row)}
-            on.change={session.change(it => it.move_shut_off(row, value))}
+            on.change={move_shut_off(row, value)}
           >
             for circuit in allowed_circuits(count) key circuit.name {
               <option value={circuit.name}>{circuit.letter}</option>
@@ -72,23 +106,12 @@ view Letters() {
   </div>
 }
 
-// A latch adds lines above the map. Were the map to move, the next press could remove a shut-off.
-action toggle_latch(row: Int) {
-  overlap if running
-
-  locks = document.get_element_by_id("locks") else return
-  before = locks.get_bounding_client_rect().top
-  session.change_farm(it => it.toggle_latch(row))
-  await next_draw()
-  window.scroll_by(0.0, locks.get_bounding_client_rect().top - before)
-}
-
 view Locks() {
   if session.wiring is none { return }
 
   under_wheels = session.plan.latches_under_wheels()
 
-  <div id="locks" class="lineup" role="group" aria-label="Latched open at {session.farm_name}">
+  <div class="lineup" role="group" aria-label="Latched open at {session.farm_name}">
     <span class="who">"Latched open at " <b>{session.farm_name}</b></span>
     for row in 1..=session.drill.rows {
       <span class="hasp">

@@ -70,7 +70,8 @@ test "pressing a row twice without moving the pointer fits it and removes it" {
   expect tab.stored(:local, "tramlines")?.contains("latches") == false
 }
 
-// Between them, these add and take away lines both above the map and below it.
+// Between them, these add and take away lines both above the map and below it. They all have to be
+// in sight, or the test itself would scroll to them.
 const presses: List<Text> = [
   "Row 8", "Row 8", "Row 11", "Latch row 7 open", "Row 1", "Row 2", "Row 3", "Row 4", "Row 11",
   "Circuit of row 7", "Circuit of row 9", "Latch row 9 open", "Row 9", "Row 7", "Row 4", "Row 3",
@@ -78,7 +79,7 @@ const presses: List<Text> = [
 
 test "nothing that's pressed on the map moves it, wherever it is in the window" {
   set_time_limit(120s)
-  (width, circuits, down) = each((1280, 2, 450.0), (1280, 2, 0.0), (390, 2, 450.0), (1000, 0, 0.0))
+  (width, circuits, down) = each((1280, 2, 450.0), (1280, 2, 0.0), (480, 2, 450.0), (1000, 0, 0.0))
   tab = if circuits == 0 { open_tab("/") } else { open_with_circuits(circuits) }
   tab.resize(width, 1100)
   tab.scroll_by("Row 8", 0.0, 0.0)
