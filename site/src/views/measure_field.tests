@@ -1,5 +1,5 @@
 import test_tabs { BrowserTab, css }
-import ./helpers { drag_by_finger, open_phone }
+import ./helpers { drag_by_finger, notices, open_phone, open_with_circuits }
 
 with test_tabs
 
@@ -86,4 +86,17 @@ test "a tap on the track does nothing, and the keyboard and the mouse still work
   tab.cancel_touch()
   tab.click(width_slider)
   expect tab.value("Sprayer working width") == "32"
+}
+
+test "a click that ends a refused entry still lands, and the refusal is told" {
+  tab = open_with_circuits(2)
+  tab.resize(1280, 900)
+  tab.type("Sprayer wheel spacing", "abc")
+  tab.hover("Has a spreader")
+  tab.pointer_down()
+  tab.pointer_up()
+  expect not tab.is_checked("Has a spreader") and tab.value("Sprayer wheel spacing") == "1.8"
+  refusal = "“abc” wasn't used. Enter 1.2 to 3.2 m, in steps of 0.01."
+  expect tab.texts(css(".measure .danger")) == [refusal]
+  expect notices(tab) == ["Sprayer wheel spacing: {refusal}"]
 }
