@@ -1,5 +1,5 @@
-import test_tabs { BrowserTab, css }
-import ./helpers { drag_by_finger, notices, open_phone, open_with_circuits }
+import test_tabs { BrowserTab, css, open_tab }
+import ./helpers { drag_by_finger, enter, notices, open_phone, open_with_circuits }
 
 with test_tabs
 
@@ -99,4 +99,49 @@ test "a click that ends a refused entry still lands, and the refusal is told" {
   refusal = "“abc” wasn't used. Enter 1.2 to 3.2 m, in steps of 0.01."
   expect tab.texts(css(".measure .danger")) == [refusal]
   expect notices(tab) == ["Sprayer wheel spacing: {refusal}"]
+}
+
+// Each is a field, what's typed in it, and a control that the entry moves or redraws.
+fn entries_and_targets() -> List<(Text, Text, Text)> {
+  [
+    ("Row spacing", "abc", "Has a spreader"),
+    ("Row spacing", "abc", "Remove this farm"),
+    ("Sprayer wheel spacing", "abc", "Spreader tire width"),
+    ("Sprayer tire width", "320", "Has a spreader"),
+    ("Sprayer working width", "21", css("[role=tab]:first-child .status")),
+    ("Sprayer working width", "21", css("[role=tab]:nth-child(2) .status")),
+    ("Sprayer working width", "21", "All farms as CSV"),
+    ("Sprayer working width", "21", css(".lane-sheet nav button", text: "2")),
+    ("Shut-offs, at most", "6", "Row 1"),
+    ("Drill working width", "6", "Row 8"),
+    ("Shut-offs, at most", "20", "Try the 5 m drill"),
+  ]
+}
+
+// A person aims once. They don't follow a control that moves while the button is down.
+fn press_where_it_is(tab: BrowserTab, target: Str, is_finger: Bool) {
+  if is_finger { return tab.tap(target) }
+  tab.hover(target)
+  tab.pointer_down()
+  tab.pointer_up()
+}
+
+test "a click or a tap that ends any entry does just what it would have done after Enter" {
+  set_time_limit(120s)
+  (is_finger, (label, text, target)) = (each(false, true), each(entries_and_targets()))
+  var outcomes = List<List<Text>>()
+  for has_enter in [true, false] {
+    tab = open_tab("/", browser: "{has_enter}")
+    tab.resize(if is_finger { 390 } else { 1280 }, 900)
+    enter(tab, "Sprayer tire width", "1")
+    tab.type(label, text)
+    if has_enter { tab.press("enter") }
+    press_where_it_is(tab, target, is_finger)
+    saved = tab.stored(:local, "tramlines") else "nothing saved"
+    expect notices(tab).any(it => it.contains("“abc” wasn't used")) == (text == "abc")
+    counts = "{tab.downloads().size} downloads, {tab.count(css("input:focus"))} fields in focus"
+    outcomes.push([saved, counts] + tab.texts(css("main")) + notices(tab))
+  }
+
+  expect outcomes[1] == outcomes[0]
 }

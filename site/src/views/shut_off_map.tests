@@ -98,3 +98,15 @@ test "nothing that's pressed on the map moves it, wherever it is in the window" 
     expect (tab.bounding_box("Row 8").y - before).abs() <= 1.0
   }
 }
+
+test "nor does a press that ends an entry move it" {
+  tab = open_with_circuits(2)
+  tab.resize(1280, 900)
+  tab.type("Sprayer working width", "21")
+  tab.hover("Row 8")
+  before = tab.bounding_box("Row 8").y
+  tab.pointer_down()
+  tab.pointer_up()
+  expect tab.attribute("Row 8", "aria-pressed") == "false" and not verdicts(tab)[0]
+  expect (tab.bounding_box("Row 8").y - before).abs() <= 1.0
+}

@@ -3,7 +3,7 @@ import ../rules/coop { Coop }
 import ../rules/helpers as rule_helpers { DrawnCoop, coop_of, farm_of }
 import ../rules/machines { Machine }
 import ./helpers {
-  choose_farm, enter, loss_in, losses_shown, open_with, open_with_circuits, verdicts,
+  choose_farm, enter, loss_in, losses_shown, notices, open_with, open_with_circuits, verdicts,
 }
 
 with test_tabs
@@ -203,4 +203,26 @@ test "no change adds to shut-offs that were placed by hand" {
   enter(tab, "Drill working width", "5")
   tab.click("Row 1")
   expect offers(tab) == ["Fit 20 more shut-offs"]
+}
+
+test "a click that ends an entry takes a remedy only if it still has the figures that it showed" {
+  set_time_limit(120s)
+  (label, text, is_taken) = each(
+    ("Shut-offs, at most", "13", true),
+    ("Sprayer tire width", "310", true),
+    ("Sprayer working width", "22", false),
+    ("Sprayer working width", "27", false),
+    ("Sprayer working width", "28", false),
+  )
+
+  tab = open_tab("/")
+  choose_farm(tab, "La Chênaie")
+  tab.type(label, text)
+  tab.hover(css(".remedy b", text: "Lanes every 20 m"))
+  tab.pointer_down()
+  tab.pointer_up()
+  expect tab.value(label) == text
+  expect tab.value("Distance between lanes") == if is_taken { "passes_under" } else { "sprayer" }
+  expect notices(tab).has("That wasn't done, since your entry changed what you pressed.")
+    != is_taken
 }
