@@ -25,7 +25,10 @@ Chromium.
 On a touch screen, a slider moves only when it's dragged sideways. A swipe up or down just scrolls,
 even from the knob. A tap on the track does nothing, since it may have been meant to stop a scroll.
 
-Pressing a row, a letter or a lock leaves the map where it is in the window.
+Pressing a row, a letter or a lock leaves the map where it is in the window. A click or a tap that
+ends an entry lands on what it was aimed at, just after the entry has been used or refused. If the
+entry takes that control away, or changes a remedy's figures, the click does nothing, and a notice
+says so.
 
 Your choices are kept in the browser. Undo takes back changes made since the page was loaded, or
 since another tab last changed them. A tab that has slept through another's changes turns down its
@@ -283,7 +286,8 @@ and the code isn't proved never to panic. Some proofs stop at the four billionth
 - That tabs, verdicts and remedies show their warnings, and that each button of the comparison makes
   the change that was counted. The questions, the notices, whole names, and starting a farm clean.
   That the comparison fits a window 1,280 pixels wide.
-- That scrolling changes nothing. The touches are Chromium's emulated ones, and not a real phone's.
+- That scrolling changes nothing, that the map stays still, and where a click lands when it ends an
+  entry. The touches are Chromium's emulated ones, and not a real phone's.
 
 The limits on sizes are checked at run time, as a number is typed or a link or saved plan is read.
 So is that a kept wiring has only the plan's own shut-offs and circuits.

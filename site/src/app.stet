@@ -6,6 +6,7 @@ import widgets/tooltips
 import ./session
 import ./sharing { BrowserCopier, Copier }
 import ./views/comparison { Comparison }
+import ./views/entries
 import ./views/farm_tabs { FarmTabs }
 import ./views/field_sheets { FieldSheets }
 import ./views/masthead { Masthead }
@@ -19,7 +20,7 @@ const config = site.Config { base: "./" }
 
 view Page() {
   <Masthead/>
-  <main class="workbench">
+  <main class="workbench" on.mount={entries.end_them_at_the_click()}>
     <div class="controls">
       <DrillSettings/>
       <FarmSettings key={session.farm_key} member={session.plan.farm}/>

@@ -95,7 +95,16 @@ view PassLabel(strip: Strip) {
 
 // A pin is a shortcut for the pointer. The keyboard chooses a lane with the close-up's buttons.
 view Pin(lane: Lane, picture_width: F64, ...g) {
-  <g class="pin" role="presentation" class.blocked={not lane.is_clear} ...>
+  // A press on the picture ends an entry at once, which may move the pin. With these two handlers
+  // it follows the pointer, and still gets the click.
+  <g
+    class="pin"
+    role="presentation"
+    class.blocked={not lane.is_clear}
+    on.pointerdown={}
+    on.pointermove={}
+    ...
+  >
     <path class="point" d="M {lane.x - 6.0} 26 h 12 l -6 11 Z"/>
     <g transform="translate({min(lane.x, picture_width - 40.0)} 16)">
       <rect class="plate" x="-37" y="-11" width="74" height="22" rx="6"/>

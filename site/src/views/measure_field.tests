@@ -112,6 +112,7 @@ fn entries_and_targets() -> List<(Text, Text, Text)> {
     ("Sprayer working width", "21", css("[role=tab]:nth-child(2) .status")),
     ("Sprayer working width", "21", "All farms as CSV"),
     ("Sprayer working width", "21", css(".lane-sheet nav button", text: "2")),
+    ("Sprayer working width", "21", css(".pin", text: "Lane 2")),
     ("Shut-offs, at most", "6", "Row 1"),
     ("Drill working width", "6", "Row 8"),
     ("Shut-offs, at most", "20", "Try the 5 m drill"),

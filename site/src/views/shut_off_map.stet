@@ -54,12 +54,18 @@ pub view ShutOffMap() {
 action hold_map_still() {
   overlap if running
 
-  (map, room) = (document.element("#map"), document.element("div#room-below"))
-  before = top_of(map)
+  before = map_top()
   await next_draw()
-  (moved, scrolled) = (top_of(map) - before, window.scroll_y)
+  scroll_map_to(before)
+}
+
+pub fn map_top() -> F64 { top_of(document.element("#map")) }
+
+pub fn scroll_map_to(top: F64) {
+  (moved, scrolled) = (map_top() - top, window.scroll_y)
 
   // At the foot of a page that has got shorter, there's no further to scroll without more room.
+  room = document.element("div#room-below")
   lacking = F64(window.inner_height) - (top_of(room) - moved)
   room.style.set_property("height", "{max(lacking, 0.0)}px")
   window.scroll_to(window.scroll_x, scrolled + moved)

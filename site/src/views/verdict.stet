@@ -41,18 +41,20 @@ view Remedies(plan: Plan) {
 
   <div class="remedies" role="group" aria-label="Ways to make it fit">
     <span>"To make it fit:"</span>
-    <button class="plain remedy" on.click={session.change(it => it.add_shut_offs(plan.missing))}>
-      <b>"Fit {plan.missing.size.with_noun("more shut-off", "more shut-offs")}"</b>
-      <small>"{session.fitted.size + plan.missing.size} in all{past_the_edge(plan.layout)}"</small>
-      <WorstLoss after={with_shut_offs(session.choices, plan.missing)}/>
-    </button>
-    for i, remedy in @changes key i {
+    <Offer
+      label="Fit {plan.missing.size.with_noun("more shut-off", "more shut-offs")}"
+      costs="{session.fitted.size + plan.missing.size} in all{past_the_edge(plan.layout)}"
+      after={with_shut_offs(session.unnamed, plan.missing)}
+      on.choose={session.change(it => it.add_shut_offs(plan.missing))}
+    />
+    for remedy in @changes key remedy.farm.lane_spacing(session.drill) {
       layout = remedy.farm.layout(session.drill)
-      <button class="plain remedy" on.click={take_remedy(remedy)}>
-        <b>{what_changes(plan.layout, layout, remedy.farm.spacing)}</b>
-        <small>"{in_all(remedy)}{what_it_costs(layout.routes)}{past_the_edge(layout)}"</small>
-        <WorstLoss after={session.unnamed.with_farm(session.farm_index, remedy.farm)}/>
-      </button>
+      <Offer
+        label={what_changes(plan.layout, layout, remedy.farm.spacing)}
+        costs="{in_all(remedy)}{what_it_costs(layout.routes)}{past_the_edge(layout)}"
+        after={session.unnamed.with_farm(session.farm_index, remedy.farm)}
+        on.choose={take_remedy(remedy)}
+      />
     }
   </div>
 }
@@ -68,13 +70,18 @@ fn with_shut_offs(take choices: Coop, rows: [Int]) -> Coop {
 }
 
 // `after` is the plan as a remedy would leave it, which may be wired afresh.
-view WorstLoss(after: Coop) {
+view Offer(label: Str, costs: Str, after: Coop, on.choose) {
   live unnamed = after.unnamed()
-  live worst = @unnamed.worst_loss()
+  live worst = @unnamed.worst_loss().map(loss => words.loss(loss))
 
-  if @worst is some(loss) {
-    <small class="worst">"Worst loss at a compatible farm: {words.loss(loss)}"</small>
-  }
+  // With other figures it's another button, which a click that's under way mustn't press.
+  <button key="{label} {costs} {@worst else ""}" class="plain remedy" on.click={on.choose()}>
+    <b>{label}</b>
+    <small>{costs}</small>
+    if @worst is some(loss) {
+      <small class="worst">"Worst loss at a compatible farm: {loss}"</small>
+    }
+  </button>
 }
 
 fn what_changes(before: Layout, after: Layout, spacing: Spacing) -> Text {
