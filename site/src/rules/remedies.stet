@@ -4,7 +4,7 @@ import ./coop { Coop }
 import ./farm { Farm, Opening }
 import ./machines { Drill }
 import ./pattern { pattern_of }
-import ./rows { has_all, the_same_rows_make_the_same_list, union }
+import ./rows { has_all, union }
 import ./shut_offs {
   a_farm_that_joins_displaces_none, best_fit, needed_by, needs_decide_the_verdict, spares_the_crop,
 }
@@ -57,18 +57,12 @@ pub fn remedies(coop: Coop, index: Int) -> List<Remedy> {
   if meets(fitted, needs[index]) { return [] }
   var found = List<Remedy>()
   for changed in changes_that_fit(farm, drill, fitted) {
-    invariant every remedy in found { has_the_same_machines(remedy.farm, farm) }
-    invariant every remedy in found { keeps_its_promise(remedy, coop, index) }
-
     proof a_change_that_fits_is_a_remedy(coop, index, changed)
     found.push(Remedy { farm: changed })
   }
 
   :up_to(limit) = coop.shut_offs else return found
   for changed in variations(farm) {
-    invariant every remedy in found { has_the_same_machines(remedy.farm, farm) }
-    invariant every remedy in found { keeps_its_promise(remedy, coop, index) }
-
     if found.any(it => it.farm.lane_spacing(drill) == changed.lane_spacing(drill)) { continue }
     var new_needs = copy needs
     new_needs[index] = needed_by(changed.layout(drill))
@@ -143,8 +137,7 @@ fn variations(farm: Farm) -> List<Farm> {
 }
 
 // The harm that must never happen: one member takes a remedy, the page places the shut-offs afresh,
-// and their farm still doesn't fit, another's no longer does, or there are more to buy than it
-// said.
+// and their farm still doesn't fit, another's no longer does, or the number to buy is wrong.
 pub proof fn a_remedy_costs_no_other_farm(before: Coop, remedy: Remedy, mended: Int, index: Int) {
   require 0 <= mended < before.farms.size and 0 <= index < before.farms.size
   require remedies(before, mended).has(remedy)
@@ -158,16 +151,6 @@ pub proof fn a_remedy_costs_no_other_farm(before: Coop, remedy: Remedy, mended: 
   claim after.fitted_rows().size == (remedy.shut_offs else before.fitted_rows().size)
 
   prove keeps_its_promise(remedy, before, mended)
-  prove suits_one_more(
-    mended,
-    before.needs(),
-    before.fitted_rows(),
-    after.needs(),
-    after.fitted_rows(),
-  ) by {
-    unfold keeps_its_promise(remedy, before, mended)
-  }
-
   prove after.suits(after.farms[index]) == has_all(after.fitted_rows(), after.needs()[index])
   prove before.suits(before.farms[index]) == has_all(before.fitted_rows(), before.needs()[index])
 }

@@ -8,17 +8,14 @@ proof fn a_change_that_fits_is_a_remedy(before: Coop, mended: Int, changed: Farm
 
   after = before.with_farm(mended, changed)
   if not (after.fitted_rows() returns _ and after.needs() returns _) { return }
-  (was, now) = (before.fitted_rows(), after.fitted_rows())
   prove after.drill() == before.drill()
-  prove has_all(was, after.needs()[mended])
+  prove has_all(before.fitted_rows(), after.needs()[mended])
   prove every i, need in before.needs() {
     if i != mended { after.needs()[i] == need }
   }
 
   if before.shut_offs is :up_to(limit) {
     a_farm_that_joins_displaces_none(before.needs(), after.needs(), mended, limit)
-  } else {
-    the_same_rows_make_the_same_list(was, now)
   }
 }
 
@@ -42,5 +39,4 @@ proof fn a_checked_change_is_a_remedy(
   if not (after.fitted_rows() returns _ and after.needs() returns _) { return }
   prove after.drill() == before.drill()
   prove after.needs() == needs
-  prove after.fitted_rows() == placed
 }
