@@ -20,9 +20,9 @@ var aim: Aim? = none
 
 // A tap comes as these same events.
 pub fn end_them_at_the_click() {
-  document.on_input(event => @is_unfinished = nearest(event, entry_fields) is not none)
-  document.on_change(_ => @is_unfinished = false)
-  document.on_focusout(_ => @is_unfinished = false)
+  document.on_input(event => note_entry(event, true))
+  document.on_change(event => note_entry(event, false))
+  document.on_focusout(event => note_entry(event, false))
 
   // The page is redrawn between the two of each pair.
   document.on_mousedown(event => press(event), capture: true)
@@ -33,6 +33,11 @@ pub fn end_them_at_the_click() {
 
 fn nearest(event: Event, selector: Str) -> Element? {
   event.target?.as<Element>()?.closest(selector)
+}
+
+// A finger on a slider sends the same events, and leaves the focus in the field.
+fn note_entry(event: Event, is_typing: Bool) {
+  if nearest(event, entry_fields) is not none { @is_unfinished = is_typing }
 }
 
 fn press(event: MouseEvent) {

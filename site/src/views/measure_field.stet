@@ -69,9 +69,10 @@ fn Finger.moved_to(self, x: F64, y: F64) -> Finger {
 }
 
 // The browser's slider jumps to a finger as it lands, even one that goes on to scroll. So what it
-// reports for a finger is ignored, unless that's sliding.
+// reports for a finger is ignored, and its knob is put back, unless that finger is sliding.
 view Slider(measure: Measure, name: Str, amount: Int, on.set: Int) {
   var finger: Finger? = none
+  live is_ignored = @finger is not (none | some(:sliding))
 
   fn land(touch: Touch) { @finger = :landed(touch.client_x, touch.client_y) }
 
@@ -90,15 +91,16 @@ view Slider(measure: Measure, name: Str, amount: Int, on.set: Int) {
   }
 
   // These are touch events because a pointer's events stop as soon as the page scrolls.
-  fn listen_to(slider: Element) {
+  fn listen_to(slider: HTMLInputElement) {
     slider.on_touchstart(event => land(event.changed_touches[0]), passive: true)
     slider.on_touchmove(event => follow(event.changed_touches[0]), passive: true)
     slider.on_touchend(event => lift(event))
     slider.on_touchcancel(event => lift(event))
+    slider.on_input(_ => if @is_ignored { slider.value = "{amount}" })
   }
 
   fn slide_to(slid: Int) {
-    if @finger is not (none | some(:sliding)) { return }
+    if @is_ignored { return }
     session.continue_gesture(name)
     on.set(slid)
   }

@@ -146,3 +146,16 @@ test "a click or a tap that ends any entry does just what it would have done aft
 
   expect outcomes[1] == outcomes[0]
 }
+
+test "a swipe from a slider leaves its knob alone, and an entry for the next tap to end" {
+  tab = open_phone()
+  tab.resize(390, 800)
+  enter(tab, "Sprayer working width", "20")
+  tab.type("Sprayer wheel spacing", "abc")
+  tab.finger_down(width_slider, 20.0, 18.0)
+  expect tab.value(width_slider) == "20000"
+  tab.finger_move(width_slider, 20.0, -22.0)
+  tab.finger_up()
+  tab.tap("Has a spreader")
+  expect not tab.is_checked("Has a spreader") and notices(tab).size == 1
+}
