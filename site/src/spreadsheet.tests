@@ -1,9 +1,9 @@
 import ./rules/circuits { CircuitCount }
 import ./rules/example { example_coop }
-import ./rules/helpers { DrawnCoop, latching, wired_example, with_all_latches }
-import ./rules/model { Wire }
+import ./rules/helpers { DrawnCoop, latching, wired_example, wires_of, with_all_latches }
+import ./rules/model
 
-fn listed(rows: [Int]) -> Text { rows.sorted().map(row => "{row}").join(", ") }
+fn as_cell(rows: [Int]) -> Text { rows.sorted().map(row => "{row}").join(", ") }
 
 test "the file has every pass of every farm, in order, as the fields are driven" (
   drawn: DrawnCoop,
@@ -12,7 +12,7 @@ test "the file has every pass of every farm, in order, as the fields are driven"
   (drill, fitted) = (coop.drill(), coop.fitted_rows())
   var expected = List<List<Text>>()
   for index, farm in coop.farms {
-    fits = model.needs(farm, drill).all(row => fitted.has(row))
+    fits = model.is_suited(farm, drill, fitted)
     for count, trip in model.drive_a_repeat(farm, drill) {
       number = if model.has_half_pass(farm, drill) { count } else { count + 1 }
       expected.push([
@@ -20,8 +20,8 @@ test "the file has every pass of every farm, in order, as the fields are driven"
         if fits { "yes" } else { "no" },
         if number == 0 { "½" } else { "{number}" },
         if trip.is_edge_left { "left" } else { "right" },
-        listed(trip.idle + trip.rows_hit().filter(row => fitted.has(row))),
-        listed(trip.rows_hit().filter(row => not fitted.has(row))),
+        as_cell(trip.idle + trip.rows_hit().filter(row => fitted.has(row))),
+        as_cell(trip.rows_hit().filter(row => not fitted.has(row))),
       ])
     }
   }
@@ -62,16 +62,15 @@ test "every farm's circuits close in the file as they do when its field is drive
   circuits: CircuitCount,
 ) {
   coop = Coop { ..drawn.coop(), circuits }
-  wired = coop.wiring() else panic("there are circuits")
-  wires = coop.fitted_rows().map(row => Wire { row, circuit: wired.circuit_of(row) })
+  wires = wires_of(coop)
   unwired = csv.rows(patterns_csv(drawn.coop()), ';')[1..]
   var expected = List<List<Text>>()
   for i, trip in coop.farms.flat_map(farm => model.drive_a_repeat(farm, coop.drill())) {
     closing = trip.closing(wires)
     var line = copy unwired[i]
-    line[4] = listed(trip.idle + closing.closed)
+    line[4] = as_cell(trip.idle + closing.closed)
     line.push(closing.circuits.map(circuit => circuit.letter).join(", "))
-    line.push(listed(closing.extra))
+    line.push(as_cell(closing.extra))
     expected.push(line)
   }
 
@@ -107,8 +106,7 @@ test "each farm's lines go by its own latches, as they do when its field is driv
 ) {
   plain = Coop { ..drawn.coop(), circuits }
   (coop, drill) = (with_all_latches(plain, bits), plain.drill())
-  wired = plain.wiring() else panic("there are circuits")
-  wires = plain.fitted_rows().map(row => Wire { row, circuit: wired.circuit_of(row) })
+  wires = wires_of(plain)
   has_latches = coop.farms.any(farm => not model.latched(farm, drill, wires).is_empty())
   var expected = csv.rows(patterns_csv(plain), ';'), at = 1
   if has_latches { expected[0].push("Latched open") }
@@ -116,9 +114,9 @@ test "each farm's lines go by its own latches, as they do when its field is driv
     (latched, left) = (model.latched(farm, drill, wires), model.wires_at(farm, drill, wires))
     for trip in model.drive_a_repeat(farm, drill) {
       closing = trip.closing(left)
-      expected[at][4] = listed(trip.idle + closing.closed)
-      expected[at][7] = listed(closing.extra)
-      if has_latches { expected[at].push(listed(latched)) }
+      expected[at][4] = as_cell(trip.idle + closing.closed)
+      expected[at][7] = as_cell(closing.extra)
+      if has_latches { expected[at].push(as_cell(latched)) }
       at += 1
     }
   }

@@ -1,7 +1,7 @@
 import ./circuits { CircuitCount }
 import ./example { example_coop }
 import ./farm { Farm }
-import ./helpers { DrawnCoop, losses }
+import ./helpers { DrawnCoop, losses, verdicts_by_driving }
 import ./model
 
 test "each usual width is compared once, with the members' own in its place" {
@@ -14,10 +14,9 @@ test "every figure in the comparison matches driving the fields" (drawn: DrawnCo
   coop = drawn.coop()
   for found in candidates(coop) {
     tried = Coop { ..copy coop, drill_width: found.width }
-    (drill, fitted) = (tried.drill(), tried.fitted_rows())
-    needs = coop.farms.map(farm => model.needs(farm, drill))
-    expect found.suits == needs.map(need => need.all(row => fitted.has(row)))
-    expect found.to_suit_all == Set.of(needs.flat_map(need => need)).size
+    drill = tried.drill()
+    expect found.suits == verdicts_by_driving(tried)
+    expect found.to_suit_all == Set.of(coop.farms.flat_map(farm => model.needs(farm, drill))).size
     expect found.longest_repeat == coop.farms.map(farm => model.repeat_passes(farm, drill)).max()
   }
 }
@@ -30,9 +29,7 @@ test "full-width first passes are offered just where driving the fields suits mo
   if is_by_hand { coop.toggle_shut_off(1) }
   farms = coop.farms.map(it => if it.opening == :half { it } else { Farm { ..it, opening: :full } })
   for found in candidates(coop) {
-    tried = Coop { ..coop.trying(found.width), farms }
-    fitted = tried.fitted_rows()
-    count = farms.count(farm => model.needs(farm, tried.drill()).all(row => fitted.has(row)))
+    count = verdicts_by_driving(Coop { ..coop.trying(found.width), farms }).count(it => it)
     if count > found.suited {
       expect found.suited_full_width == count
     } else {

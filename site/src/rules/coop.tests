@@ -1,16 +1,12 @@
 import json
 import ./circuits { allowed_circuits }
 import ./example { example_coop }
-import ./helpers { DrawnCoop, losses, wired_example }
+import ./helpers { DrawnCoop, losses, verdicts_by_pattern, wired_example, wires_of }
 import ./model { Wire }
-
-fn verdicts(coop: Coop) -> List<Bool> {
-  coop.farms.map(farm => plan_for(farm, coop.drill(), coop.fitted_rows()).pattern.is_compatible())
-}
 
 test "the example's 4 m drill suits every sprayer but the 21 m one" {
   expect example_coop().fitted_rows() == [7, 8, 9, 10, 11, 22, 23, 24, 25, 26]
-  expect verdicts(example_coop()) == [true, true, false, true, true]
+  expect verdicts_by_pattern(example_coop()) == [true, true, false, true, true]
 }
 
 test "rows picked by hand are put in order, without repeats or rows that the drill lacks" {
@@ -59,8 +55,7 @@ type Step = press(Row) | add(Row) | move(u8, u8) | allow(CircuitCount) | narrow 
 // Rows 13 to 18 are past the end of the narrow drill.
 test "a kept wiring changes only as it's told to" (drawn: DrawnCoop, steps: [Step; 12]) {
   var coop = Coop { ..drawn.coop(), drill_width: 3000, circuits: 4 }, count: CircuitCount = 4
-  first = coop.wiring() else panic("there are circuits")
-  var wires = coop.fitted_rows().map(row => Wire { row, circuit: first.circuit_of(row) })
+  var wires = wires_of(coop)
   coop.keep_wiring()
   for step in steps {
     match step {
@@ -122,7 +117,7 @@ test "it takes just as many circuits as there are groups to lose nothing" (
   var coop = Coop { ..drawn.coop(), circuits }
   if is_by_hand { coop.toggle_shut_off(1) }
   (drill, fitted, groups) = (coop.drill(), coop.fitted_rows(), coop.switching().groups)
-  suited = coop.farms.filter(farm => model.needs(farm, drill).all(row => fitted.has(row)))
+  suited = coop.farms.filter(farm => model.is_suited(farm, drill, fitted))
   fields = suited.map(farm => model.full_trips(farm, drill))
   expect groups == Set.of(model.group_numbers(fitted, fields)).size
   expect losses(coop).all(loss => loss == 0) == (circuits >= groups)

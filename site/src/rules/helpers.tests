@@ -30,6 +30,18 @@ pub fn coop_of(drill_width: DrillWidth, row_spacing: RowSpacing, farms: [Farm]) 
 
 pub fn wired_example(circuits: CircuitCount) -> Coop { Coop { ..example_coop(), circuits } }
 
+// Whether each farm is compatible, by its pattern.
+pub fn verdicts_by_pattern(coop: Coop) -> List<Bool> {
+  fitted = coop.fitted_rows()
+  coop.farms.map(farm => plan_for(farm, coop.drill(), fitted).pattern.is_compatible())
+}
+
+// The same by the model, which is told only where the shut-offs are.
+pub fn verdicts_by_driving(coop: Coop) -> List<Bool> {
+  fitted = coop.fitted_rows()
+  coop.farms.map(farm => model.is_suited(farm, coop.drill(), fitted))
+}
+
 // Those of the compatible farms.
 pub fn losses(coop: Coop) -> List<Int> {
   (fitted, wiring) = (coop.fitted_rows(), coop.wiring())
@@ -106,10 +118,16 @@ pub fn wiring_of(wires: [Wire]) -> Wiring {
   Wiring { circuits: Map.of(wires, wire => (wire.row, wire.circuit)) }
 }
 
+// The page's wiring, in the form that the model takes.
+pub fn wires_of(coop: Coop) -> List<Wire> {
+  wired = coop.wiring() else panic("there are no circuits")
+  coop.fitted_rows().map(row => Wire { row, circuit: wired.circuit_of(row) })
+}
+
 // Farms of just any size each need most of the rows. These come from a few usual sizes, so that
 // their needs overlap and tie, and the limit on shut-offs decides between them.
 type OneOfSix = Int where 0 <= it < 6
-type FewShutOffs = Int where 0 <= it <= 24
+type TightLimit = Int where 0 <= it <= 24
 
 const usual_widths: List<WorkingWidth> = [21_000, 24_000, 18_000, 28_000, 12_000, 36_000]
 
@@ -136,12 +154,7 @@ fn UsualFarm.farm(self) -> Farm {
   }
 }
 
-pub type DrawnCoop {
-  width: OneOfSix,
-  limit: FewShutOffs,
-  farms: [UsualFarm; 6],
-  left_out: OneOfSix,
-}
+pub type DrawnCoop { width: OneOfSix, limit: TightLimit, farms: [UsualFarm; 6], left_out: OneOfSix }
 
 pub fn DrawnCoop.coop(self) -> Coop {
   Coop {

@@ -4,10 +4,10 @@ import ./circuits { CircuitCount, Wiring }
 import ./coop { Coop, Switching, plan_for }
 import ./example { example_coop }
 import ./helpers {
-  DrawnCoop, with_all_latches, DrawnDrill, DrawnFarm, DrawnWires, farm_of, latching, losses,
-  wired_example, wiring_of, with_latches,
+  DrawnCoop, DrawnDrill, DrawnFarm, DrawnWires, farm_of, latching, losses, wired_example, wires_of,
+  wiring_of, with_all_latches, with_latches,
 }
-import ./model { Wire }
+import ./model
 
 test "latching a neighbor's rows lessens only the farm's own loss" {
   expect losses(latching(wired_example(1), 0, [7, 26])) == [90, 105, 521, 70]
@@ -80,10 +80,8 @@ test "two farms with the same machines each count with their own latches" {
 }
 
 fn worst_loss_driven(coop: Coop) -> Int? {
-  (drill, fitted) = (coop.drill(), coop.fitted_rows())
-  wired = try coop.wiring()
-  wires = fitted.map(row => Wire { row, circuit: wired.circuit_of(row) })
-  suited = coop.farms.filter(farm => model.needs(farm, drill).all(row => fitted.has(row)))
+  (drill, fitted, wires) = (coop.drill(), coop.fitted_rows(), wires_of(coop))
+  suited = coop.farms.filter(farm => model.is_suited(farm, drill, fitted))
   suited
     .map(it => model.loss(model.full_trips(it, drill), drill, model.wires_at(it, drill, wires)))
     .max()

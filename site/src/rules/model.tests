@@ -127,6 +127,10 @@ pub fn needs(farm: Farm, drill: Drill) -> List<Int> {
   List.filled_by(drill.rows, i => i + 1).filter(row => hit.has(row))
 }
 
+pub fn is_suited(farm: Farm, drill: Drill, fitted: [Int]) -> Bool {
+  needs(farm, drill).all(row => fitted.has(row))
+}
+
 // A shut-off and the circuit that it's on.
 pub data Wire { row: Int, circuit: Circuit }
 

@@ -1,22 +1,17 @@
 import ./coop { Coop, plan_for }
 import ./example { example_coop }
 import ./farm { Spacing }
-import ./helpers { DrawnCoop }
+import ./helpers { DrawnCoop, verdicts_by_driving, verdicts_by_pattern }
 import ./model
 import ./sowing { Side }
 
 type HalfMeters = Int where 4 <= it <= 18
-type FewShutOffs = Int where 4 <= it <= 24
-
-fn verdicts(coop: Coop) -> List<Bool> {
-  fitted = coop.fitted_rows()
-  coop.farms.map(farm => plan_for(farm, coop.drill(), fitted).pattern.is_compatible())
-}
+type ExampleLimit = Int where 4 <= it <= 24
 
 // Taking a remedy has the page place the shut-offs afresh, which mustn't undo it.
 test "a remedy mends its own farm and costs no other" (
   half_meters: HalfMeters,
-  limit: FewShutOffs,
+  limit: ExampleLimit,
 ) {
   take_each_remedy(Coop {
     ..example_coop(),
@@ -32,7 +27,7 @@ test "so does one in any other cooperative, whoever places its shut-offs" (drawn
 }
 
 fn take_each_remedy(coop: Coop) {
-  before = verdicts(coop)
+  before = verdicts_by_pattern(coop)
   for index in 0..coop.farms.size {
     if before[index] { continue }
     var expected = copy before
@@ -40,7 +35,7 @@ fn take_each_remedy(coop: Coop) {
     for remedy in remedies(coop, index) {
       var mended = copy coop
       mended.farms[index] = remedy.farm
-      expect verdicts(mended) == expected
+      expect verdicts_by_pattern(mended) == expected
       expect mended.fitted_rows().size == (remedy.shut_offs else coop.fitted_rows().size)
       expect mended.fitted_rows().size <= coop.shut_off_limit()
     }
@@ -83,11 +78,6 @@ test "a farm's choice of first pass is overruled only if it works from neither s
   }
 }
 
-fn verdicts_by_driving(coop: Coop) -> List<Bool> {
-  fitted = coop.fitted_rows()
-  coop.farms.map(farm => model.needs(farm, coop.drill()).all(row => fitted.has(row)))
-}
-
 // Each way to set the farm's three choices that would mend it and change no other verdict.
 fn changes_that_work(coop: Coop, index: Int) -> List<Farm> {
   var found = List<Farm>(), wanted = verdicts_by_driving(coop), after = copy coop
@@ -116,7 +106,7 @@ test "each distance has one offer just if a member could make it work, and it's 
   (farm, drill, fitted) = (coop.farms[index], coop.drill(), coop.fitted_rows())
   preferred = changes_that_work(coop, index).sorted_by(
     it => (
-      model.needs(it, drill).any(row => not fitted.has(row)),
+      not model.is_suited(it, drill, fitted),
       it.spacing != farm.spacing_in_use(),
       Int(it.spacing),
       it.opening != farm.opening,

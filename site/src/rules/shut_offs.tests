@@ -24,11 +24,11 @@ test "two farms that share rows beat one that's cheaper alone" {
 
 test "a tie goes to the farm that's listed first" { expect best_fit([[5, 6], [1, 2]], 2) == [5, 6] }
 
-type FewRows = Int where 0 <= it < 8
+type UnderEight = Int where 0 <= it < 8
 
 test "no other placing suits more farms, or as many with fewer shut-offs" (
-  drawn: List<Set<FewRows>>,
-  limit: FewRows,
+  drawn: List<Set<UnderEight>>,
+  limit: UnderEight,
 ) {
   all_rows = List.filled_by(8, row => Int(row))
   needs = drawn.map(rows => all_rows.filter(row => rows.has(row)))

@@ -44,11 +44,11 @@ test "of three wirings that tie, the one with the earlier letters is taken" {
 }
 
 // A drill of few rows has few groups, so that the model can try every wiring.
-type FewRows = Int where 4 <= it <= 7
+type SmallRowCount = Int where 4 <= it <= 7
 
 test "the wiring is the best that driving the fields finds" (
   drawn: DrawnCoop,
-  rows: FewRows,
+  rows: SmallRowCount,
   count: CircuitCount,
 ) {
   coop = drawn.coop()

@@ -2,8 +2,10 @@ import json
 import test_tabs { BrowserTab, css, open_blank_tab, open_tab }
 import ../rules/coop { Coop }
 import ../rules/farm { Farm }
-import ../rules/helpers as rule_helpers { coop_of, farm_of, wired_example, with_all_latches }
-import ../rules/model { Wire }
+import ../rules/helpers as rule_helpers {
+  coop_of, farm_of, wired_example, wires_of, with_all_latches,
+}
+import ../rules/model
 import ../spreadsheet { patterns_csv }
 import ../words
 import ./helpers {
@@ -219,7 +221,7 @@ test "every printed sheet settles every latch, and says the same whatever the ot
   (circuits, limit) = each((1, 12), (2, 24), (4, 0))
   plain = Coop { ..wired_example(circuits), shut_offs: :up_to(limit) }
   latched = with_all_latches(plain, [0x0880, 0, 0xffff, 0x0100, 0x0840, 0])
-  wires = plain.fitted_rows().map(row => Wire { row, circuit: :a })
+  wires = wires_of(plain)
   tab = open_tab("/")
   for i, farm in latched.farms {
     var sheets = List<Text>()
