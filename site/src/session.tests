@@ -1,7 +1,8 @@
 import json
 import test_tabs { BrowserTab, css, open_tab, role, wait }
 import ./views/helpers {
-  choose_farm, drag_by_finger, enter, farm_names, notices, open_phone, open_with, save_unheard,
+  choose_farm, drag_by_finger, enter, farm_names, link_to, notices, open_phone, open_with,
+  save_from_another_tab, save_unheard, saved_plan,
 }
 
 with test_tabs
@@ -19,8 +20,7 @@ const unreadable_notice = "The saved plan couldn't be read, so the example took 
 test "saved text that breaks a limit gives way to the example, with a notice" {
   tab = open_tab("/")
   enter(tab, "Drill working width", "6")
-  text = tab.stored(:local, "tramlines") else panic("nothing was saved")
-  tab.store(:local, "tramlines", text.replace(`"drill_width":6000`, `"drill_width":0`))
+  save_from_another_tab(tab, saved_plan(tab).replace(`"drill_width":6000`, `"drill_width":0`))
   tab.reload()
   expect tab.value("Drill working width") == "4" and notices(tab) == [unreadable_notice]
 }
@@ -29,7 +29,7 @@ test "that notice is for any unreadable text, and not for a first visit or a goo
   tab = open_tab("/")
   expect notices(tab) == []
   enter(tab, "Drill working width", "6")
-  tab.store(:local, "tramlines", each("", "null", saved_plan(tab).first_bytes(100)))
+  save_from_another_tab(tab, each("", "null", saved_plan(tab).first_bytes(100)))
   expect tab.value("Drill working width") == "6" and notices(tab) == []
   tab.reload()
   expect tab.value("Drill working width") == "4"
@@ -103,7 +103,7 @@ test "whatever a sleeping tab does next, it shows the newer plan and saves nothi
   newer = Coop { ..example_coop(), farms: [Farm { ..new_farm(), name: "L'Étang" }] }
   save_unheard(tab, newer)
   tab.click(each("Undo", "Reset", "Add a farm", "Remove this farm", "Has a spreader", "Row 1"))
-  expect tab.stored(:local, "tramlines") == json.encode(newer)
+  expect saved_plan(tab) == json.encode(newer)
   expect farm_names(tab) == ["L'Étang"] and tab.is_disabled("Undo")
   expect notices(tab) == [
     farm_notice("L'Étang"),
@@ -135,8 +135,6 @@ test "undoing a finger's drag of a slider keeps the name that was typed just bef
   tab.tap("Undo")
   expect tab.value("Sprayer working width") == "28" and farm_names(tab)[0] == "L'Étang"
 }
-
-fn saved_plan(tab: BrowserTab) -> Text { tab.stored(:local, "tramlines") else panic("none saved") }
 
 // A fired click is like one on a phone whose buttons don't take the focus.
 test "any change that interrupts typing or a drag is a step of its own" {
@@ -191,12 +189,11 @@ test "a farm starts clean however it takes the place of the one in view" {
   set_time_limit(120s)
   (tab, other) = (open_tab("/"), open_tab("/"))
   reversed = Coop { ..example_coop(), farms: example_coop().farms.reversed() }
-  link: Href = "/#plan={json.encode(reversed)}"
   for way in ["Remove this farm", "Undo", "link", "Undo", "other tab", "Reset", "Undo", "asleep"] {
     choose_lane_and_be_refused(tab, 2)
     before = tab.value("Farm's name")
     match way {
-      "link" => tab.visit("{link}")
+      "link" => tab.visit(link_to(json.encode(reversed)))
       "Reset" => for button in ["Reset", "Reset it"] { tab.press_in(button, "enter") }
       "other tab" => other.click("Remove this farm")
       "asleep" => {
@@ -255,7 +252,7 @@ test "one notice of the farm in view waits for the member, just when the number 
     for i, count in counts {
       farms = List.filled_by(count, at => Farm { ..new_farm(), name: "Pré {count}.{i}.{at}" })
       newer = Coop { ..example_coop(), farms }
-      tab.store(:local, "tramlines", json.encode(newer), is_heard: is_heard)
+      save_from_another_tab(tab, json.encode(newer), is_heard: is_heard)
     }
 
     wait(1m)
@@ -300,7 +297,7 @@ test "a yes doesn't replace what another tab saved while the question was open" 
   tab.click("Row 1")
   tab.click(button)
   newer = json.encode(Coop { ..example_coop(), row_spacing: 150 })
-  tab.store(:local, "tramlines", newer, is_heard: each(true, false))
+  save_from_another_tab(tab, newer, is_heard: each(true, false))
   tab.click(yes)
   expect saved_plan(tab) == newer and tab.value("Row spacing") == "15"
   expect notices(tab) == ["That wasn't done, since another tab had changed the plan. Try it again."]

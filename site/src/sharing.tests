@@ -1,6 +1,8 @@
 import test_tabs { open_tab }
 import ./rules/example { example_coop }
-import ./views/helpers { enter, farm_names, save_unheard }
+import ./views/helpers {
+  copied_link, enter, farm_names, link_to, save_from_another_tab, save_unheard, saved_plan,
+}
 
 with test_tabs
 
@@ -13,8 +15,7 @@ fn shared_address() -> Text {
   tab.type("Farm's name", odd_name)
   tab.click("Copy link")
   expect tab.is_visible(copied_notice) and tab.address() == "/"
-  link = tab.copied() else panic("nothing was copied")
-  "/#{link.cut('#').1 else ""}"
+  copied_link(tab)
 }
 
 test "a link opens the same plan in another browser, just once" {
@@ -81,11 +82,9 @@ test "a link that's left in the address bar doesn't undo later changes"
 test "a link whose sizes are past the limits changes nothing" {
   (good, bad) = each((`"drill_width":4000`, `"drill_width":4050`), (`"tire":300`, `"tire":1051`))
   text = json.encode(Coop { ..example_coop(), row_spacing: 150 })
-  intact: Href = "/#plan={text}"
-  expect open_tab("{intact}", browser: "other").value("Row spacing") == "15"
+  expect open_tab(link_to(text), browser: "other").value("Row spacing") == "15"
 
-  changed: Href = "/#plan={text.replace(good, bad)}"
-  tab = open_tab("{changed}")
+  tab = open_tab(link_to(text.replace(good, bad)))
   expect tab.is_visible("That link is damaged or cut short, so nothing was opened.")
   expect tab.value("Row spacing") == "12.5"
 }
@@ -121,14 +120,13 @@ test "a plan from before there were circuits opens with each row by itself" {
   tab = open_tab("/")
   tab.type("Circuits", "At most 2 circuits")
   if each(false, true) {
-    tab.store(:local, "tramlines", example_before_circuits)
+    save_from_another_tab(tab, example_before_circuits)
     tab.reload()
   } else {
-    link: Href = "/#plan={example_before_circuits}"
-    tab.visit("{link}")
+    tab.visit(link_to(example_before_circuits))
     tab.click("Open it")
   }
 
   expect tab.value("Circuits") == "0" and tab.is_disabled("Reset")
-  expect tab.stored(:local, "tramlines") == example_before_circuits
+  expect saved_plan(tab) == example_before_circuits
 }

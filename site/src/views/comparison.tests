@@ -2,8 +2,8 @@ import json
 import test_tabs { BrowserTab, css, open_tab, wait }
 import ../rules/example { example_coop }
 import ./helpers {
-  choose_circuits, choose_farm, enter, loss_in, losses_shown, open_with, open_with_circuits,
-  verdicts, wiring_listed,
+  choose_circuits, choose_farm, enter, link_to, loss_in, losses_shown, open_with,
+  open_with_circuits, ordered, saved_plan, share, verdicts, wiring_listed,
 }
 
 with test_tabs
@@ -77,7 +77,7 @@ test "full-width first passes let the 3 m drill suit all five, as one step to un
   )
   tab.click("Try full width with the 3 m drill")
   expect tab.texts(css(".tally")) == ["A 3 m drill with 12 shut-offs suits 5 of 5 farms"]
-  expect tab.texts(css(".shut-off-sheet h2")) == ["Shut-offs to order: rows 4–10, 19–21, 23–24"]
+  expect ordered(tab) == "rows 4–10, 19–21, 23–24"
   expect offers(tab) == [] and tab.count(css(".join-warning")) == 0
   tab.click("Undo")
   expect tab.is_disabled("Reset") and tab.is_disabled("Undo") and offers(tab).size == 5
@@ -114,11 +114,11 @@ test "either button asks before it replaces shut-offs that were placed by hand" 
   button = each("Try the 3 m drill", "Try the 4 m drill", "Try full width with the 5 m drill")
   tab = open_tab("/")
   tab.click("Row 1")
-  before = tab.stored(:local, "tramlines")
+  before = saved_plan(tab)
   tab.click(button)
   expect tab.is_visible("Replace the shut-offs that you placed by hand?")
   tab.click("Keep mine")
-  expect tab.stored(:local, "tramlines") == before
+  expect saved_plan(tab) == before
   expect tab.value("Drill working width") == "4" and tab.is_visible("11 shut-offs, placed by hand")
   tab.click(button)
   tab.click("Replace them")
@@ -192,9 +192,7 @@ test "placing by hand remembers the limit, through a reload and a link" {
 
   expect tab.is_visible("10 shut-offs, placed by hand") and goes_by(tab, 20)
   tab.reload()
-  tab.click("Copy link")
-  link = tab.copied() else panic("nothing was copied")
-  for shown in [tab, open_tab("/#{link.cut('#').1 else ""}", browser: "other")] {
+  for shown in [tab, share(tab)] {
     expect goes_by(shown, 20)
     expect suited_by(shown, "3 m") == "5 of 5" and suited_by(shown, "5 m") == "4 of 5"
     shown.click("Place them for me")
@@ -215,9 +213,8 @@ test "once more are placed than the limit allows, that number counts instead" {
 
 test "an older plan that was placed by hand goes by the number placed" {
   older = json.encode(example_coop()).replace(`{"up_to":12}`, `{"on_rows":[8,9,10,23,24,25]}`)
-  link: Href = "/#plan={older}"
-  tab = open_tab("{link}")
-  expect goes_by(tab, 6) and tab.stored(:local, "tramlines") == older
+  tab = open_tab(link_to(older))
+  expect goes_by(tab, 6) and saved_plan(tab) == older
   tab.click("Row 8")
   expect goes_by(tab, 5)
   tab.click("Place them for me")

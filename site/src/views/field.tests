@@ -1,6 +1,6 @@
 import test_tabs { css, open_tab }
 import ../rules/helpers as rule_helpers { coop_of, farm_of }
-import ./helpers { bands, choose_farm, enter, open_with, open_with_circuits }
+import ./helpers { bands, choose_farm, enter, open_with, open_with_circuits, ordered }
 
 with test_tabs
 
@@ -62,7 +62,7 @@ test "four shut-offs on 25 rows suit three sprayers, since a half pass moves the
   tab = open_with(coop_of(3000, 120, [farm_of(18_000), farm_of(21_000), farm_of(24_000)]))
   enter(tab, "Shut-offs, at most", "4")
   expect tab.texts(css(".tally")) == ["A 3 m drill with 4 shut-offs suits 3 of 3 farms"]
-  expect tab.texts(css(".shut-off-sheet h2")) == ["Shut-offs to order: rows 5–6, 20–21"]
+  expect ordered(tab) == "rows 5–6, 20–21"
   expect tab.texts(css("[role=tab] .status")) == ["Compatible", "Compatible", "Compatible"]
   expect tab.texts(css(".lane-sheet h2")) == ["Lane 1 up close, 8.94 m from the edge"]
   expect tab.has_text(css(".coverage dd"), "Its first trip reaches 0.06 m past the edge.")

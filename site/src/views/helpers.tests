@@ -2,9 +2,25 @@ import json
 import test_tabs { BrowserTab, css, open_blank_tab, open_tab }
 import ../rules/coop { Coop }
 
-pub fn open_with(choices: Coop) -> BrowserTab {
-  link: Href = "/#plan={json.encode(choices)}"
-  open_tab("{link}")
+const storage_key = "tramlines"
+
+// It takes the plan as text, so that a test can damage it or give it an older form.
+pub fn link_to(plan_text: Str) -> Text {
+  link: Href = "/#plan={plan_text}"
+  "{link}"
+}
+
+pub fn open_with(choices: Coop) -> BrowserTab { open_tab(link_to(json.encode(choices))) }
+
+// Presses "Copy link", and opens that in another browser.
+pub fn share(tab: BrowserTab) -> BrowserTab {
+  tab.click("Copy link")
+  open_tab(copied_link(tab), browser: "other")
+}
+
+pub fn copied_link(tab: BrowserTab) -> Text {
+  link = tab.copied() else panic("nothing was copied")
+  "/#{link.cut('#').1 else ""}"
 }
 
 pub fn open_phone() -> BrowserTab {
@@ -21,9 +37,31 @@ pub fn drag_by_finger(tab: BrowserTab, target: Str, points: [(F64, F64)]) {
   tab.finger_up()
 }
 
+// A person aims once. They don't follow a control that moves while the button is down.
+pub fn press_where_it_is(tab: BrowserTab, target: Str) {
+  tab.hover(target)
+  press_again(tab)
+}
+
+// The pointer stays put, whatever is under it by now.
+pub fn press_again(tab: BrowserTab) {
+  tab.pointer_down()
+  tab.pointer_up()
+}
+
+pub fn saved_plan(tab: BrowserTab) -> Text {
+  tab.stored(:local, storage_key) else panic("nothing was saved")
+}
+
+pub fn has_saved_plan(tab: BrowserTab) -> Bool { tab.stored(:local, storage_key) is not none }
+
+pub fn save_from_another_tab(tab: BrowserTab, plan_text: Str, is_heard: Bool = true) {
+  tab.store(:local, storage_key, plan_text, is_heard: is_heard)
+}
+
 // A tab that's frozen, or in the back/forward cache, doesn't hear what another one saves.
 pub fn save_unheard(tab: BrowserTab, newer: Coop) {
-  tab.store(:local, "tramlines", json.encode(newer), is_heard: false)
+  save_from_another_tab(tab, json.encode(newer), is_heard: false)
 }
 
 // A number that's in an attribute of the nth element to match, among elements with one parent.
@@ -76,6 +114,12 @@ pub fn press_latches(tab: BrowserTab, rows: [Int]) {
 pub fn listed(tab: BrowserTab) -> List<Text> {
   (passes, rows) = (tab.texts(css(".pattern .passes")), tab.texts(css(".pattern .to-close")))
   List.filled_by(passes.size, i => "{passes[i]}: {rows[i]}")
+}
+
+// The shut-offs to order, such as "rows 7–11, 22–26".
+pub fn ordered(tab: BrowserTab) -> Text {
+  [heading] = tab.texts(css(".shut-off-sheet h2")) else panic("there isn't just one heading")
+  heading.strip_prefix("Shut-offs to order: ") else panic("it's another heading")
 }
 
 // The rows of each circuit, as they're listed for the dealer.

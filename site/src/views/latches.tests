@@ -1,5 +1,5 @@
 import json
-import test_tabs { BrowserTab, css, open_blank_tab, open_tab }
+import test_tabs { BrowserTab, css, open_tab }
 import ../rules/coop { Coop }
 import ../rules/farm { Farm }
 import ../rules/helpers as rule_helpers {
@@ -9,8 +9,9 @@ import ../rules/model
 import ../spreadsheet { patterns_csv }
 import ../words
 import ./helpers {
-  bands, choose_circuits, choose_farm, enter, listed, loss_in, losses_shown, open_with,
-  open_with_circuits, press_latches, verdicts, wiring_listed,
+  bands, choose_circuits, choose_farm, enter, listed, loss_in, losses_shown, open_phone, open_with,
+  open_with_circuits, press_latches, save_from_another_tab, saved_plan, share, verdicts,
+  wiring_listed,
 }
 
 with test_tabs
@@ -68,9 +69,7 @@ test "the sheet, the pictures and the CSV go by a latch, which a reload and a li
   expect listed(tab).any(line => line.contains(": 7–11"))
 
   tab.reload()
-  tab.click("Copy link")
-  link = tab.copied() else panic("nothing was copied")
-  expect losses_shown(open_tab("/#{link.cut('#').1 else ""}", browser: "other")) == [0, 53, 105, 70]
+  expect losses_shown(share(tab)) == [0, 53, 105, 70]
   choose_farm(tab, "Bois Joli")
   expect to_latch(tab) == "row 7"
   press_latches(tab, [7])
@@ -154,7 +153,7 @@ test "latches stay through a remedy, another drill and another wiring, and a new
   press_latches(tab, [7, 26])
   tab.click(css(".remedy b", text: "Lanes every 20 m"))
   tab.click("Try full width with the 3 m drill")
-  expect tab.stored(:local, "tramlines")?.contains(`"latches":[7,26]`) == true
+  expect saved_plan(tab).contains(`"latches":[7,26]`)
   tab.click("Undo")
   tab.type("Circuit of row 7", "B")
   enter(tab, "Drill working width", "3")
@@ -166,9 +165,7 @@ test "latches stay through a remedy, another drill and another wiring, and a new
 }
 
 test "a shut-off can be latched and released by keyboard and by touch, on a phone" {
-  tab = open_blank_tab()
-  tab.add_touch_screen()
-  tab.visit("/")
+  tab = open_phone()
   tab.resize(360, 740)
   choose_circuits(tab, 1)
   tab.type("Farm's name", "W".repeat(40))
@@ -226,7 +223,7 @@ test "every printed sheet settles every latch, and says the same whatever the ot
   for i, farm in latched.farms {
     var sheets = List<Text>()
     for choices in [copy latched, plain.with_farm(i, farm)] {
-      tab.store(:local, "tramlines", json.encode(choices))
+      save_from_another_tab(tab, json.encode(choices))
       choose_farm(tab, farm.name)
       tab.set_printing(true)
       sheets.push(tab.texts(css(".farm-panel"))[0])

@@ -1,5 +1,8 @@
 import test_tabs { BrowserTab, css, open_tab }
-import ./helpers { drag_by_finger, enter, notices, open_phone, open_with_circuits }
+import ./helpers {
+  drag_by_finger, enter, has_saved_plan, notices, open_phone, open_with_circuits, press_where_it_is,
+  saved_plan,
+}
 
 with test_tabs
 
@@ -36,9 +39,7 @@ const swipes: List<List<(F64, F64)>> = [
 ]
 
 // Nothing may be saved even for a moment, since another tab would take it up.
-fn is_untouched(tab: BrowserTab) -> Bool {
-  tab.stored(:local, "tramlines") is none and tab.is_disabled("Undo")
-}
+fn is_untouched(tab: BrowserTab) -> Bool { not has_saved_plan(tab) and tab.is_disabled("Undo") }
 
 test "no way of scrolling changes the plan, from any part of any slider" {
   set_time_limit(120s)
@@ -92,9 +93,7 @@ test "a click that ends a refused entry still lands, and the refusal is told" {
   tab = open_with_circuits(2)
   tab.resize(1280, 900)
   tab.type("Sprayer wheel spacing", "abc")
-  tab.hover("Has a spreader")
-  tab.pointer_down()
-  tab.pointer_up()
+  press_where_it_is(tab, "Has a spreader")
   expect not tab.is_checked("Has a spreader") and tab.value("Sprayer wheel spacing") == "1.8"
   refusal = "“abc” wasn't used. Enter 1.2 to 3.2 m, in steps of 0.01."
   expect tab.texts(css(".measure .danger")) == [refusal]
@@ -119,14 +118,6 @@ fn entries_and_targets() -> List<(Text, Text, Text)> {
   ]
 }
 
-// A person aims once. They don't follow a control that moves while the button is down.
-fn press_where_it_is(tab: BrowserTab, target: Str, is_finger: Bool) {
-  if is_finger { return tab.tap(target) }
-  tab.hover(target)
-  tab.pointer_down()
-  tab.pointer_up()
-}
-
 test "a click or a tap that ends any entry does just what it would have done after Enter" {
   set_time_limit(120s)
   (is_finger, (label, text, target)) = (each(false, true), each(entries_and_targets()))
@@ -137,8 +128,8 @@ test "a click or a tap that ends any entry does just what it would have done aft
     enter(tab, "Sprayer tire width", "1")
     tab.type(label, text)
     if has_enter { tab.press("enter") }
-    press_where_it_is(tab, target, is_finger)
-    saved = tab.stored(:local, "tramlines") else "nothing saved"
+    if is_finger { tab.tap(target) } else { press_where_it_is(tab, target) }
+    saved = if has_saved_plan(tab) { saved_plan(tab) } else { "nothing saved" }
     expect notices(tab).any(it => it.contains("“abc” wasn't used")) == (text == "abc")
     counts = "{tab.downloads().size} downloads, {tab.count(css("input:focus"))} fields in focus"
     outcomes.push([saved, counts] + tab.texts(css("main")) + notices(tab))

@@ -1,11 +1,13 @@
 import test_tabs { css, open_tab }
-import ./helpers { choose_farm, enter, open_with_circuits, verdicts }
+import ./helpers {
+  choose_farm, enter, open_with_circuits, ordered, press_again, saved_plan, verdicts,
+}
 
 with test_tabs
 
 test "each farm's needs line up under the drill's rows" {
   tab = open_tab("/")
-  expect tab.texts(css(".shut-off-sheet h2")) == ["Shut-offs to order: rows 7–11, 22–26"]
+  expect ordered(tab) == "rows 7–11, 22–26"
   expect tab.texts(css(".outlet[aria-pressed=true]")).join(" ") == "7 8 9 10 11 22 23 24 25 26"
   expect tab.attribute(css(".needs:last-child"), "aria-label")
     == "Grand Champ needs rows 7–10, 23–26"
@@ -33,9 +35,9 @@ test "rows picked by hand outlast a narrower drill, until they're handed back to
   tab = open_tab("/")
   tab.click("Row 32")
   enter(tab, "Drill working width", "3")
-  expect tab.texts(css(".shut-off-sheet h2")) == ["Shut-offs to order: rows 7–11, 22–24"]
+  expect ordered(tab) == "rows 7–11, 22–24"
   enter(tab, "Drill working width", "4")
-  expect tab.texts(css(".shut-off-sheet h2")) == ["Shut-offs to order: rows 7–11, 22–26, 32"]
+  expect ordered(tab) == "rows 7–11, 22–26, 32"
   tab.click("Place them for me")
   expect tab.value("Shut-offs, at most") == "12"
 }
@@ -52,7 +54,7 @@ test "rows picked on a wider drill outlast changes to a narrower one's shut-offs
   enter(tab, "Drill working width", "3")
   tab.click(pressed)
   enter(tab, "Drill working width", "4")
-  expect tab.texts(css(".shut-off-sheet h2")) == ["Shut-offs to order: rows {rows}"]
+  expect ordered(tab) == "rows {rows}"
 }
 
 test "pressing a row twice without moving the pointer fits it and removes it" {
@@ -62,12 +64,11 @@ test "pressing a row twice without moving the pointer fits it and removes it" {
   tab.scroll_by("Row 8", 0.0, tab.bounding_box("Row 8").y - 450.0)
   tab.hover("Row 8")
   for is_fitted in [true, false] {
-    tab.pointer_down()
-    tab.pointer_up()
+    press_again(tab)
     expect tab.attribute("Row 8", "aria-pressed") == "{is_fitted}"
   }
 
-  expect tab.stored(:local, "tramlines")?.contains("latches") == false
+  expect not saved_plan(tab).contains("latches")
 }
 
 // Between them, these add and take away lines both above the map and below it. They all have to be
@@ -105,8 +106,7 @@ test "nor does a press that ends an entry move it" {
   tab.type("Sprayer working width", "21")
   tab.hover("Row 8")
   before = tab.bounding_box("Row 8").y
-  tab.pointer_down()
-  tab.pointer_up()
+  press_again(tab)
   expect tab.attribute("Row 8", "aria-pressed") == "false" and not verdicts(tab)[0]
   expect (tab.bounding_box("Row 8").y - before).abs() <= 1.0
 }

@@ -3,7 +3,8 @@ import ../rules/coop { Coop }
 import ../rules/helpers as rule_helpers { DrawnCoop, coop_of, farm_of }
 import ../rules/machines { Machine }
 import ./helpers {
-  choose_farm, enter, loss_in, losses_shown, notices, open_with, open_with_circuits, verdicts,
+  choose_farm, enter, loss_in, losses_shown, notices, open_with, open_with_circuits, ordered,
+  press_where_it_is, verdicts,
 }
 
 with test_tabs
@@ -149,10 +150,6 @@ test "pressing any remedy gives its loss, whoever has wired the drill" {
 
 fn offers(tab: BrowserTab) -> List<Text> { tab.texts(css(".remedy b")) }
 
-fn ordered(tab: BrowserTab) -> Text {
-  tab.texts(css(".shut-off-sheet h2"))[0].replace("Shut-offs to order: ", "")
-}
-
 test "a change is offered if the page would place more shut-offs for it, within the limit" {
   tab = open_with_circuits(1)
   enter(tab, "Drill working width", "5")
@@ -218,9 +215,7 @@ test "a click that ends an entry takes a remedy only if it still has the figures
   tab = open_tab("/")
   choose_farm(tab, "La Chênaie")
   tab.type(label, text)
-  tab.hover(css(".remedy b", text: "Lanes every 20 m"))
-  tab.pointer_down()
-  tab.pointer_up()
+  press_where_it_is(tab, css(".remedy b", text: "Lanes every 20 m"))
   expect tab.value(label) == text
   expect tab.value("Distance between lanes") == if is_taken { "passes_under" } else { "sprayer" }
   expect notices(tab).has("That wasn't done, since your entry changed what you pressed.")

@@ -1,6 +1,6 @@
 import test_tabs { BrowserTab, css, open_tab }
 import ./helpers {
-  choose_circuits, choose_farm, enter, open_with_circuits, verdicts, wiring_listed,
+  choose_circuits, choose_farm, enter, open_with_circuits, share, verdicts, wiring_listed,
 }
 
 with test_tabs
@@ -68,9 +68,7 @@ test "a shut-off can be moved, and A takes those that are added or lose their ci
   expect wiring_listed(tab) == moved
   tab.reload()
   expect wiring_listed(tab) == moved
-  tab.click("Copy link")
-  link = tab.copied() else panic("nothing was copied")
-  expect wiring_listed(open_tab("/#{link.cut('#').1 else ""}", browser: "other")) == moved
+  expect wiring_listed(share(tab)) == moved
 
   choose_circuits(tab, 1)
   choose_circuits(tab, 2)
