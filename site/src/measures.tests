@@ -1,7 +1,7 @@
 import ./rules/coop { ShutOffCount }
 import ./rules/machines { DrillWidth, Margin, RowSpacing, TireWidth, WheelSpacing, WorkingWidth }
 
-test "a point and a comma both read" {
+test "a typed number reads with a decimal point or a comma" {
   expect Measure.drill_width.parse(each("4.5", "4,5", " 4,50 ")) == 4500
   expect Measure.row_spacing.parse("16,7") == 167
 }
@@ -12,7 +12,7 @@ test "what's out of range, too fine or not a number doesn't read" {
   ) is none
 }
 
-test "whatever is shown reads back the same" {
+test "whatever number a field shows reads back the same" {
   for measure in Measure.all {
     for steps in 0..=(measure.high - measure.low) / measure.step {
       amount = measure.low + steps * measure.step

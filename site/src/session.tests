@@ -25,7 +25,7 @@ test "saved text that breaks a limit gives way to the example, with a notice" {
   expect tab.value("Drill working width") == "4" and notices(tab) == [unreadable_notice]
 }
 
-test "that notice is for any unreadable text, and not for a first visit or a good plan" {
+test "any unreadable saved plan gets a notice, and a first visit or a good plan gets none" {
   tab = open_tab("/")
   expect notices(tab) == []
   enter(tab, "Drill working width", "6")
@@ -207,7 +207,7 @@ test "a farm starts clean however it takes the place of the one in view" {
   }
 }
 
-test "so does one that's just like the farm that was removed" {
+test "a farm starts clean even if it's just like the one that was removed" {
   tab = open_with(Coop { ..example_coop(), farms: [new_farm(), new_farm(), new_farm()] })
   choose_lane_and_be_refused(tab, 2)
   tab.press_in("Remove this farm", "enter")
@@ -264,7 +264,7 @@ test "one notice of the farm in view waits for the member, just when the number 
   }
 }
 
-test "that notice goes once the member chooses a farm or changes the plan" {
+test "the notice of the farm in view goes once the member chooses a farm or changes the plan" {
   (tab, other) = (open_tab("/"), open_tab("/"))
   for target in [css("[role=tab] strong", text: "Bois Joli"), "Has a spreader"] {
     other.click("Add a farm")
@@ -290,7 +290,7 @@ test "Reset asks first, and declining changes nothing" {
   expect tab.is_visible("11 shut-offs, placed by hand")
 }
 
-test "a yes doesn't replace what another tab saved while the question was open" {
+test "agreeing to replace the plan spares what another tab saved while the question was open" {
   set_time_limit(120s)
   (button, yes) = each(("Reset", "Reset it"), ("Try the 3 m drill", "Replace them"))
   tab = open_tab("/")

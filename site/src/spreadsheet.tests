@@ -5,9 +5,7 @@ import ./rules/model
 
 fn as_cell(rows: [Int]) -> Text { rows.sorted().map(row => "{row}").join(", ") }
 
-test "the file has every pass of every farm, in order, as the fields are driven" (
-  drawn: DrawnCoop,
-) {
+test "the CSV has every pass of every farm, in order, as the fields are driven" (drawn: DrawnCoop) {
   coop = drawn.coop()
   (drill, fitted) = (coop.drill(), coop.fitted_rows())
   var expected = List<List<Text>>()
@@ -29,7 +27,7 @@ test "the file has every pass of every farm, in order, as the fields are driven"
   expect csv.rows(patterns_csv(coop), ';')[1..] == expected
 }
 
-test "the file begins with a byte-order mark and the headings" {
+test "the CSV begins with a byte-order mark and the headings" {
   expect patterns_csv(example_coop()).cut('\r').0
     == "\u{feff}Farm;Compatible;Pass;Starting edge;Rows to close;Rows that lack a shut-off"
 }
@@ -42,7 +40,7 @@ test "a farm's name can't shift the columns, run as a formula or turn into a dat
     == [shown, "yes", "4", "right", "8, 9, 10, 23, 24, 25", ""]
 }
 
-test "with circuits, two last columns give them and the extra rows" {
+test "with circuits, the CSV's last two columns give them and the extra rows" {
   lines = csv.rows(patterns_csv(wired_example(2)), ';')
   expect lines[0][4..] == ["Rows to close", "Rows that lack a shut-off", "Circuits", "Extra rows"]
   expect lines[18] == [
@@ -57,7 +55,7 @@ test "with circuits, two last columns give them and the extra rows" {
   ]
 }
 
-test "every farm's circuits close in the file as they do when its field is driven" (
+test "every farm's circuits close in the CSV as they do when its field is driven" (
   drawn: DrawnCoop,
   circuits: CircuitCount,
 ) {
@@ -77,7 +75,7 @@ test "every farm's circuits close in the file as they do when its field is drive
   expect csv.rows(patterns_csv(coop), ';')[1..] == expected
 }
 
-test "a latch in use adds a last column, and changes only its own farm's lines" {
+test "a latch in use adds a last column to the CSV, and changes only its own farm's lines" {
   coop = latching(wired_example(2), 1, [7])
   (lines, before) =
     (csv.rows(patterns_csv(coop), ';'), csv.rows(patterns_csv(wired_example(2)), ';'))
@@ -94,12 +92,12 @@ test "a latch in use adds a last column, and changes only its own farm's lines" 
 }
 
 // Row 1 has no shut-off, and Bois Joli's wheels need row 8.
-test "latches that wait leave the file as it was" {
+test "latches that wait leave the CSV as it was" {
   expect patterns_csv(latching(example_coop(), 1, [7])) == patterns_csv(example_coop())
   expect patterns_csv(latching(wired_example(2), 1, [1, 8])) == patterns_csv(wired_example(2))
 }
 
-test "each farm's lines go by its own latches, as they do when its field is driven" (
+test "each farm's CSV lines go by its own latches, as they do when its field is driven" (
   drawn: DrawnCoop,
   bits: [u16; 6],
   circuits: CircuitCount,

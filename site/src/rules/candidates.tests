@@ -38,7 +38,7 @@ test "full-width first passes are offered just where driving the fields suits mo
   }
 }
 
-test "each worst loss is that of the patterns after trying it, and circuits change nothing else" (
+test "a drill's worst loss is that of the patterns after trying it, and circuits change nothing else" (
   drawn: DrawnCoop,
   circuits: CircuitCount,
   is_kept: Bool,

@@ -104,7 +104,7 @@ fn but_for_losses(found: Candidate) -> Candidate {
   Candidate { ..found, worst_loss: none, worst_loss_full_width: none }
 }
 
-test "in the comparison they change only the losses, which are those of each drill once it's tried" (
+test "latches change only the comparison's losses, which are those of each drill once it's tried" (
   drawn: DrawnCoop,
   bits: [u16; 6],
   circuits: CircuitCount,

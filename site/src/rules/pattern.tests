@@ -19,7 +19,7 @@ test "a half pass brings the lane to the middle of pass 4" {
   expect closures(drill_3m, farm_of(24_000)) == ["4: 4 5 6 19 20 21"]
 }
 
-test "so it does with an odd number of rows, by moving the lanes half a row" {
+test "a half pass centers the lane on an odd number of rows too, by moving the lanes half a row" {
   drill = Drill { width: 3000, rows: 25 }
   expect closures(drill, farm_of(18_000)) == ["3: 5 6 20 21"]
   expect closures(drill, farm_of(24_000)) == ["4: 5 6 20 21"]
@@ -50,7 +50,7 @@ test "one missing shut-off, first needed late in the repeat, is enough to be inc
   expect not pattern_of(layout, [1, 2, 15, 16, 17, 31, 32]).is_compatible()
 }
 
-test "the spreader's wheels count too" {
+test "the spreader's wheels count toward the verdict, as the sprayer's do" {
   farm = farm_of(21_000, spreader: 21_000)
   wide_tires = Farm { ..farm, spreader: Machine { ..farm.spreader, tire: 480 } }
   expect pattern_of(farm.layout(drill_3m), [4, 5, 6, 19, 20, 21]).is_compatible()
@@ -74,7 +74,7 @@ test "following the pattern twice over matches driving the field" (
 }
 
 // Drawn sizes seldom tie, or divide one another, as real machines do.
-test "so does every choice of lanes and of first pass, with the usual widths" {
+test "with the usual widths, every choice of lanes and of first pass matches driving the field" {
   for drill in [drill_3m, drill_4m, Drill { width: 6000, rows: 25 }] {
     for (sprayer, spreader) in [(12, 18), (12, 30), (12, 48), (24, 36), (36, 12), (21, 28)] {
       farm = farm_of(sprayer * 1000, spreader: spreader * 1000)

@@ -9,7 +9,7 @@ type HalfMeters = Int where 4 <= it <= 18
 type ExampleLimit = Int where 4 <= it <= 24
 
 // Taking a remedy has the page place the shut-offs afresh, which mustn't undo it.
-test "a remedy mends its own farm and costs no other" (
+test "a remedy in the example mends its own farm and costs no other, with any drill and limit" (
   half_meters: HalfMeters,
   limit: ExampleLimit,
 ) {
@@ -20,7 +20,9 @@ test "a remedy mends its own farm and costs no other" (
   })
 }
 
-test "so does one in any other cooperative, whoever places its shut-offs" (drawn: DrawnCoop) {
+test "a remedy in any plan mends its own farm and costs no other, whoever places the shut-offs" (
+  drawn: DrawnCoop,
+) {
   coop = drawn.coop()
   take_each_remedy(coop)
   take_each_remedy(Coop { ..copy coop, shut_offs: :on_rows(coop.fitted_rows()) })

@@ -22,7 +22,9 @@ test "two farms that share rows beat one that's cheaper alone" {
   expect best_fit([[8, 9], [1, 2, 3], [2, 3, 4]], 4) == [1, 2, 3, 4]
 }
 
-test "a tie goes to the farm that's listed first" { expect best_fit([[5, 6], [1, 2]], 2) == [5, 6] }
+test "a tie between placings goes to the farm that's listed first" {
+  expect best_fit([[5, 6], [1, 2]], 2) == [5, 6]
+}
 
 type UnderEight = Int where 0 <= it < 8
 

@@ -56,7 +56,7 @@ test "the wiring is the best that driving the fields finds" (
   expect_to_match_the_model(coop.farms, drill, drill.row_numbers(), count)
 }
 
-test "so it is among a few of the rows that wheels need on a drill of the usual kind" (
+test "the wiring of a few needed rows on a usual drill is the best that driving the fields finds" (
   drawn: DrawnCoop,
   picks: [u8; 6],
   count: CircuitCount,

@@ -83,7 +83,7 @@ test "full-width first passes let the 3 m drill suit all five, as one step to un
   expect tab.is_disabled("Reset") and tab.is_disabled("Undo") and offers(tab).size == 5
 }
 
-test "the chosen drill has the offer too, which leaves a farm on “Always half width”" {
+test "the chosen drill has a full-width offer too, which leaves a farm on “Always half width”" {
   tab = open_tab("/")
   choose_farm(tab, "La Chênaie")
   tab.type("First pass", "Always half width")
@@ -95,7 +95,7 @@ test "the chosen drill has the offer too, which leaves a farm on “Always half 
   expect tab.value("First pass") == "full"
 }
 
-test "taking any offer gives the count that it promised" {
+test "taking any full-width offer gives the count that it promised" {
   set_time_limit(120s)
   tab = open_tab("/")
   tab.click("Row 1")
@@ -110,7 +110,7 @@ test "taking any offer gives the count that it promised" {
   }
 }
 
-test "either button asks before it replaces shut-offs that were placed by hand" {
+test "trying a drill asks before it replaces shut-offs that were placed by hand" {
   button = each("Try the 3 m drill", "Try the 4 m drill", "Try full width with the 5 m drill")
   tab = open_tab("/")
   tab.click("Row 1")
@@ -144,7 +144,7 @@ test "with circuits, each line and each offer gives its worst loss, in the same 
     and tab.count(css(".worst, .offered-loss")) == 0
 }
 
-test "an offer keeps the number of circuits, and gives the loss that it promised" {
+test "a full-width offer keeps the number of circuits, and gives the loss that it promised" {
   tab = open_with_circuits(2)
   tab.click("Try full width with the 3 m drill")
   expect wiring_listed(tab) == ["A: rows 4–5, 19–21, 23–24", "B: rows 6–10"]
@@ -202,7 +202,7 @@ test "placing by hand remembers the limit, through a reload and a link" {
   }
 }
 
-test "once more are placed than the limit allows, that number counts instead" {
+test "the comparison goes by the number of shut-offs placed, once that's over the limit" {
   tab = open_tab("/")
   choose_farm(tab, "La Chênaie")
   tab.click(css(".remedy b", text: "Fit 14 more shut-offs"))

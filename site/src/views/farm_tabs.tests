@@ -130,7 +130,7 @@ test "one unmarked lane among marked ones is explained, on paper too" {
   ]
 }
 
-test "a farm that stops being compatible loses that warning" {
+test "a farm that stops being compatible loses its warning of unmarked lanes" {
   tab = open_with(coop_of(4500, 450, [farm_of(24_000)]))
   enter(tab, "Shut-offs, at most", "0")
   expect tab.texts(css("[role=tab] .status")) == ["Not compatible"]

@@ -100,7 +100,7 @@ test "nothing that's pressed on the map moves it, wherever it is in the window" 
   }
 }
 
-test "nor does a press that ends an entry move it" {
+test "a press that ends an entry doesn't move the map" {
   tab = open_with_circuits(2)
   tab.resize(1280, 900)
   tab.type("Sprayer working width", "21")

@@ -150,7 +150,7 @@ test "pressing any remedy gives its loss, whoever has wired the drill" {
 
 fn offers(tab: BrowserTab) -> List<Text> { tab.texts(css(".remedy b")) }
 
-test "a change is offered if the page would place more shut-offs for it, within the limit" {
+test "a remedy is offered if the page would place more shut-offs for it, within the limit" {
   tab = open_with_circuits(1)
   enter(tab, "Drill working width", "5")
   lanes: List<Text> = ["Lanes every 25 m, opening with a full pass", "Lanes every 30 m"]
@@ -183,7 +183,7 @@ test "a change is offered if the page would place more shut-offs for it, within 
   expect ordered(tab) == "rows 32–34"
 }
 
-test "a change isn't offered if the shut-offs would then leave another farm out" {
+test "a remedy isn't offered if the shut-offs would then leave another farm out" {
   tab = open_tab("/")
   enter(tab, "Drill working width", "5")
   tab.click(css(".remedy b", text: "Open with a full pass"))
@@ -195,7 +195,7 @@ test "a change isn't offered if the shut-offs would then leave another farm out"
   expect verdicts(tab) == [true, true, false, false, false]
 }
 
-test "no change adds to shut-offs that were placed by hand" {
+test "no change of lanes or first pass adds to shut-offs that were placed by hand" {
   tab = open_tab("/")
   enter(tab, "Drill working width", "5")
   tab.click("Row 1")
