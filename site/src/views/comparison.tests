@@ -2,8 +2,9 @@ import json
 import test_tabs { BrowserTab, css, open_tab, wait }
 import ../rules/example { example_coop }
 import ./helpers {
-  choose_circuits, choose_farm, enter, link_to, loss_in, losses_shown, open_with,
-  open_with_circuits, ordered, saved_plan, share, verdicts, wiring_listed,
+  choose_circuits, choose_farm, enter, has_saved_plan, link_to, loss_in, losses_shown, notices,
+  open_with, open_with_circuits, ordered, saved_plan, share, take_remedy_named, verdicts,
+  wiring_listed,
 }
 
 with test_tabs
@@ -205,7 +206,7 @@ test "placing by hand remembers the limit, through a reload and a link" {
 test "the comparison goes by the number of shut-offs placed, once that's over the limit" {
   tab = open_tab("/")
   choose_farm(tab, "La Chênaie")
-  tab.click(css(".remedy b", text: "Fit 14 more shut-offs"))
+  take_remedy_named(tab, "Fit 14 more shut-offs")
   expect goes_by(tab, 24) and suited_by(tab, "6 m") == "5 of 5"
   tab.click("Place them for me")
   expect tab.value("Shut-offs, at most") == "24"
@@ -219,4 +220,27 @@ test "an older plan that was placed by hand goes by the number placed" {
   expect goes_by(tab, 5)
   tab.click("Place them for me")
   expect tab.value("Shut-offs, at most") == "5"
+}
+
+test "the comparison comes back down to the limit as shut-offs placed by hand fall away" {
+  tab = open_tab("/")
+  choose_farm(tab, "La Chênaie")
+  take_remedy_named(tab, "Fit 14 more shut-offs")
+  enter(tab, "Drill working width", "3")
+  expect goes_by(tab, 18)
+  enter(tab, "Drill working width", "2")
+  for row in [3, 4] { tab.click("Row {row}") }
+  expect tab.is_visible("10 shut-offs, placed by hand") and goes_by(tab, 12)
+}
+
+test "a link's remembered limit is used up to 120, and one that's out of range is refused" {
+  (limit, is_allowed) = each((120, true), (121, false), (-1, false))
+  placed = `{"on_rows":[8]},"remembered_limit":` + "{limit}"
+  tab = open_tab(link_to(json.encode(example_coop()).replace(`{"up_to":12}`, placed)))
+  if is_allowed {
+    expect goes_by(tab, 120) and ordered(tab) == "row 8" and notices(tab) == []
+  } else {
+    expect notices(tab) == ["That link is damaged or cut short, so nothing was opened."]
+    expect goes_by(tab, 12) and not has_saved_plan(tab) and tab.is_disabled("Reset")
+  }
 }

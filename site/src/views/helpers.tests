@@ -106,6 +106,8 @@ pub fn choose_circuits(tab: BrowserTab, count: Int) {
   tab.type("Circuits", "At most {count.with_noun("circuit", "circuits")}")
 }
 
+pub fn take_remedy_named(tab: BrowserTab, label: Str) { tab.click(css(".remedy b", text: label)) }
+
 pub fn press_latches(tab: BrowserTab, rows: [Int]) {
   for row in rows { tab.click("Latch row {row} open") }
 }

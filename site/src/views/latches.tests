@@ -1,3 +1,4 @@
+import csv
 import json
 import test_tabs { BrowserTab, css, open_tab }
 import ../rules/coop { Coop }
@@ -10,8 +11,8 @@ import ../spreadsheet { patterns_csv }
 import ../words
 import ./helpers {
   bands, choose_circuits, choose_farm, enter, listed, loss_in, losses_shown, open_phone, open_with,
-  open_with_circuits, press_latches, save_from_another_tab, saved_plan, share, verdicts,
-  wiring_listed,
+  open_with_circuits, press_latches, save_from_another_tab, saved_plan, share, take_remedy_named,
+  verdicts, wiring_listed,
 }
 
 with test_tabs
@@ -151,7 +152,7 @@ test "latches stay through a remedy, another drill and another wiring, and a new
   tab = open_with_circuits(2)
   choose_farm(tab, "La Chênaie")
   press_latches(tab, [7, 26])
-  tab.click(css(".remedy b", text: "Lanes every 20 m"))
+  take_remedy_named(tab, "Lanes every 20 m")
   tab.click("Try full width with the 3 m drill")
   expect saved_plan(tab).contains(`"latches":[7,26]`)
   tab.click("Undo")
@@ -236,4 +237,21 @@ test "every printed sheet settles every latch, and says the same whatever the ot
     expect sheets[0].contains("Release every other latch before sowing.") == not rows.is_empty()
     expect sheets[0].contains("Release every latch before sowing.") == rows.is_empty()
   }
+}
+
+test "an incompatible farm's sheet and CSV lines go by its latches in use too" {
+  tab = open_with_circuits(1)
+  choose_farm(tab, "La Chênaie")
+  press_latches(tab, [7, 11])
+  expect not verdicts(tab)[2] and to_latch(tab) == "row 7"
+  expect sheet(tab).contains("Release every other latch before sowing.")
+  expect sheet(tab).contains("Don't latch row 11,")
+  lines = csv.rows(download(tab), ';')
+  expect lines[0].last() == "Latched open"
+  expect lines.filter(line => line[0] == "La Chênaie" and line[2] == "8") == [
+    [
+      "La Chênaie", "no", "8", "right", "8, 9, 10, 11, 22, 23, 24, 25, 26", "12, 13", "A",
+      "8, 9, 10, 22, 23, 24, 25, 26", "7",
+    ],
+  ]
 }

@@ -1,7 +1,7 @@
 import test_tabs { BrowserTab, css, open_tab }
 import ./helpers {
-  drag_by_finger, enter, has_saved_plan, notices, open_phone, open_with_circuits, press_where_it_is,
-  saved_plan,
+  drag_by_finger, enter, has_saved_plan, notices, open_phone, open_with_circuits, ordered,
+  press_where_it_is, saved_plan, share,
 }
 
 with test_tabs
@@ -149,4 +149,20 @@ test "a swipe from a slider leaves its knob alone, and an entry for the next tap
   tab.finger_up()
   tab.tap("Has a spreader")
   expect not tab.is_checked("Has a spreader") and notices(tab).size == 1
+}
+
+test "a click on “Try” uses an unfinished entry first, and each is a step to undo" {
+  tab = open_tab("/")
+  tab.type("Sprayer working width", "20")
+  press_where_it_is(tab, "Try the 6 m drill")
+  expect tab.value("Sprayer working width") == "20" and ordered(tab) == "rows 15–19, 30–34"
+  expect tab.texts(css(".tally")) == ["A 6 m drill with 10 shut-offs suits 3 of 5 farms"]
+  tab.click("Undo")
+  expect tab.value("Drill working width") == "4" and tab.value("Sprayer working width") == "20"
+}
+
+test "a click on “Copy link” puts an unfinished entry in the link" {
+  tab = open_tab("/")
+  tab.type("Drill working width", "6")
+  expect share(tab).value("Drill working width") == "6"
 }

@@ -4,7 +4,7 @@ import ../rules/helpers as rule_helpers { DrawnCoop, coop_of, farm_of }
 import ../rules/machines { Machine }
 import ./helpers {
   choose_farm, enter, loss_in, losses_shown, notices, open_with, open_with_circuits, ordered,
-  press_where_it_is, verdicts,
+  press_latches, press_where_it_is, take_remedy_named, verdicts,
 }
 
 with test_tabs
@@ -186,7 +186,7 @@ test "a remedy is offered if the page would place more shut-offs for it, within 
 test "a remedy isn't offered if the shut-offs would then leave another farm out" {
   tab = open_tab("/")
   enter(tab, "Drill working width", "5")
-  tab.click(css(".remedy b", text: "Open with a full pass"))
+  take_remedy_named(tab, "Open with a full pass")
   choose_farm(tab, "Bois Joli")
   expect offers(tab)[1..] == ["Lanes every 20 m, opening with a full pass"]
   expect tab.texts(css(".remedy small"))[1].starts_with("11 shut-offs in all, ")
@@ -220,4 +220,29 @@ test "a click that ends an entry takes a remedy only if it still has the figures
   expect tab.value("Distance between lanes") == if is_taken { "passes_under" } else { "sprayer" }
   expect notices(tab).has("That wasn't done, since your entry changed what you pressed.")
     != is_taken
+}
+
+test "fitting more shut-offs for one farm also suits another with the same machines" {
+  tab = open_tab("/")
+  tab.click("Add a farm")
+  enter(tab, "Sprayer working width", "21")
+  enter(tab, "Spreader working width", "21")
+  expect tab.texts(css(".tally")) == ["A 4 m drill with 10 shut-offs suits 4 of 6 farms"]
+  expect verdicts(tab) == [true, true, false, true, true, false]
+  take_remedy_named(tab, "Fit 14 more shut-offs")
+  expect verdicts(tab) == [true, true, true, true, true, true]
+  expect tab.texts(css(".tally")) == ["A 4 m drill with 24 shut-offs suits 6 of 6 farms"]
+}
+
+test "a remedy's worst loss is what it gives, and a neighbor's latch then leaves that alone" {
+  tab = open_with_circuits(1)
+  enter(tab, "Drill working width", "5")
+  take_remedy_named(tab, "Open with a full pass")
+  choose_farm(tab, "Bois Joli")
+  expect tab.texts(css(".remedy", showing: "Lanes every 20 m")).map(text => loss_in(text)) == [875]
+  take_remedy_named(tab, "Lanes every 20 m, opening with a full pass")
+  expect verdicts(tab) == [true, true, false, false, false] and losses_shown(tab) == [518, 875]
+  choose_farm(tab, "Les Tilleuls")
+  press_latches(tab, [6])
+  expect losses_shown(tab) == [447, 875]
 }

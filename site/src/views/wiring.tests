@@ -1,6 +1,7 @@
 import test_tabs { BrowserTab, css, open_tab }
 import ./helpers {
-  choose_circuits, choose_farm, enter, open_with_circuits, share, verdicts, wiring_listed,
+  choose_circuits, choose_farm, enter, open_with_circuits, share, take_remedy_named, verdicts,
+  wiring_listed,
 }
 
 with test_tabs
@@ -35,7 +36,7 @@ test "the example switches each row by itself, and four circuits would lose noth
 test "the page says when there are too many groups to find the best wiring" {
   tab = open_with_circuits(1)
   choose_farm(tab, "La Chênaie")
-  tab.click(css(".remedy b", text: "Fit 14 more shut-offs"))
+  take_remedy_named(tab, "Fit 14 more shut-offs")
   expect tab.texts(css(".lossless")) == ["13 circuits would lose the compatible farms nothing."]
   expect not is_doubted(tab)
   choose_circuits(tab, 2)
