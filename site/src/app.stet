@@ -23,13 +23,13 @@ view Page() {
   <main class="workbench" on.mount={entries.end_them_at_the_click()}>
     <div class="controls">
       <DrillSettings/>
-      <FarmSettings key={session.farm_key} member={session.plan.farm}/>
+      <FarmSettings key={session.farm_key} member={session.pairing.farm}/>
     </div>
     <div class="results">
       <FarmTabs/>
       <tabs.Panel id="farms" class="farm-panel">
-        <FieldSheets key={session.farm_key} plan={session.plan}/>
-        <PatternSheet plan={session.plan} name={session.farm_name}/>
+        <FieldSheets key={session.farm_key} pairing={session.pairing}/>
+        <PatternSheet pairing={session.pairing} name={session.farm_name}/>
       </tabs.Panel>
       <ShutOffMap/>
       <Comparison/>

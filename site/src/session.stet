@@ -3,9 +3,10 @@ import storage
 import extra/undo { History }
 import widgets/dialog
 import widgets/toasts
-import ./rules/coop { Coop, max_farms, plan_for }
+import ./rules/coop { Coop, max_farms }
 import ./rules/example { example_coop, new_farm }
 import ./rules/farm { Farm }
+import ./rules/pairing { pairing_for }
 
 var wanted_farm = 0
 var history = History<Coop>.new()
@@ -24,11 +25,14 @@ pub live fitted = @choices.fitted_rows()
 live switching = @unnamed.switching()
 pub live wiring = @switching.wiring
 pub live group_count = @switching.groups
-pub live plans = @choices.farms.map(member => plan_for(member, @drill, @fitted, wiring: @wiring))
-pub live suited = @plans.count(it => it.pattern.is_compatible())
+
+pub live pairings =
+  @choices.farms.map(member => pairing_for(member, @drill, @fitted, wiring: @wiring))
+
+pub live suited = @pairings.count(it => it.pattern.is_compatible())
 
 pub live farm_index = min(@wanted_farm, @choices.farms.size - 1)
-pub live plan = @plans[@farm_index]
+pub live pairing = @pairings[@farm_index]
 pub live farm_name = @choices.name_of(@farm_index)
 pub live is_example = @choices == example_coop()
 pub live can_undo = @history.can_undo()
@@ -134,8 +138,23 @@ fn save(next: Coop) {
 }
 
 fn note_change() {
-  if not @choices.has_same_farm_at(@farm_index, @last_choices) { @newcomers += 1 }
+  if not is_same_farm(@farm_index, @last_choices, @choices) { @newcomers += 1 }
   @last_choices = copy @choices
+}
+
+// Whether a position holds the same farm as it did in an earlier plan. Farms have no ids, and Undo,
+// a link or another tab hands over a whole plan, so this is a guess from what has changed.
+fn is_same_farm(index: Int, earlier: Coop, later: Coop) -> Bool {
+  was = earlier.farms.get(index) else return false
+  now = later.farms.get(index) else return false
+  if later.farms.size != earlier.farms.size {
+    // Counting tells a farm from a twin that has moved into its place.
+    return now == was and later.farms.count(it => it == was) == earlier.farms.count(it => it == was)
+  }
+
+  var renamed = copy earlier
+  renamed.farms[index].name = now.name
+  now.name == was.name or later == renamed
 }
 
 fn follow_other_tab() {

@@ -1,9 +1,10 @@
 // Every farm's pattern as CSV, with a line for each pass.
 import csv
 import ./rules/circuits { letters }
-import ./rules/coop { Coop, Plan, plan_for }
+import ./rules/coop { Coop }
 import ./rules/instructions { Instruction }
 import ./rules/latches { is_latched }
+import ./rules/pairing { Pairing, pairing_for }
 import ./rules/pattern { Pass }
 import ./rules/sowing { Sowing, is_idle }
 import ./words
@@ -60,36 +61,38 @@ pub fn all_lines(choices: Coop) -> List<List<Text>> {
 
   (fitted, wiring, has_circuits) =
     (choices.fitted_rows(), choices.wiring(), choices.circuits is not none)
-  var plans = List<Plan>()
+  var pairings = List<Pairing>()
   for at, farm in choices.farms {
-    invariant plans.size == at and every i, plan in plans {
+    invariant pairings.size == at and every i, pairing in pairings {
       every row: Int {
-        plan.latched.has(row)
+        pairing.latched.has(row)
           == (has_circuits and is_latched(choices.farms[i], choices.drill(), fitted, row))
       }
     }
 
-    plans.push(plan_for(farm, choices.drill(), fitted, wiring: wiring))
+    pairings.push(pairing_for(farm, choices.drill(), fitted, wiring: wiring))
   }
 
-  has_latches = plans.any(plan => not plan.latched.is_empty())
+  has_latches = pairings.any(pairing => not pairing.latched.is_empty())
   var lines: List<List<Text>> = [if has_circuits { headings + circuit_headings } else { headings }]
   if has_latches { lines[0].push("Latched open") }
   prove every i, farm in choices.farms {
-    plans[i].latched.is_empty()
+    pairings[i].latched.is_empty()
       == (not has_circuits
         or every row in fitted { not is_latched(farm, choices.drill(), fitted, row) })
   } by {
-    if plans[i].latched.first() is some(row) { prove plans[i].latched.has(row) and fitted.has(row) }
+    if pairings[i].latched.first() is some(row) {
+      prove pairings[i].latched.has(row) and fitted.has(row)
+    }
   }
 
   prove lines[0].size == column_count(choices)
-  for index, plan in plans {
-    is_compatible = plan.pattern.is_compatible()
-    for pass in plan.pattern.passes {
-      var line = line_for(choices.name_of(index), is_compatible, plan.layout.sowing, pass)
+  for index, pairing in pairings {
+    is_compatible = pairing.pattern.is_compatible()
+    for pass in pairing.pattern.passes {
+      var line = line_for(choices.name_of(index), is_compatible, pairing.layout.sowing, pass)
       if has_circuits { line += circuit_cells(pass) }
-      if has_latches { line.push(words.spelled_out(plan.latched)) }
+      if has_latches { line.push(words.spelled_out(pairing.latched)) }
       lines.push(line)
     }
   }

@@ -1,17 +1,19 @@
 import ../rules/circuits { Wiring }
-import ../rules/coop { plan_for }
 import ../rules/farm { Farm }
 import ../rules/helpers { DrawnDrill, DrawnFarm, DrawnWires, farm_of, wiring_of }
 import ../rules/machines { Drill, Machine }
 import ../rules/model
+import ../rules/pairing { pairing_for }
 
 // Just one shut-off is left off, so that a single line of crop decides a lane's mark.
 fn expect_marks_to_match_the_model(farm: Farm, drill: Drill, lacking: Int) {
   hits = model.drive_a_repeat(farm, drill).flat_map(trip => trip.hits)
   blocked = hits.filter(hit => hit.row == lacking).map(hit => hit.lane)
-  plan = plan_for(farm, drill, drill.row_numbers().filter(row => row != lacking))
-  expect first_blocked_lane(plan) == blocked.min()
-  for lane in 0..plan.pattern.repeat.lanes { expect is_lane_clear(plan, lane) != blocked.has(lane) }
+  pairing = pairing_for(farm, drill, drill.row_numbers().filter(row => row != lacking))
+  expect first_blocked_lane(pairing) == blocked.min()
+  for lane in 0..pairing.pattern.repeat.lanes {
+    expect is_lane_clear(pairing, lane) != blocked.has(lane)
+  }
 }
 
 test "a lane is crossed just where driving the field finds crop in the way" (
@@ -29,15 +31,15 @@ test "the furthest line that the widest wheels can reach counts" {
   farm = Farm { ..farm_of(21_200), sprayer, margin: 100, opening: :full }
   drill = Drill { width: 6000, rows: 24 }
   fitted = drill.row_numbers().filter(row => row != 15)
-  expect not is_lane_clear(plan_for(farm, drill, fitted), 0)
-  expect is_lane_clear(plan_for(Farm { ..farm, margin: 99 }, drill, fitted), 0)
+  expect not is_lane_clear(pairing_for(farm, drill, fitted), 0)
+  expect is_lane_clear(pairing_for(Farm { ..farm, margin: 99 }, drill, fitted), 0)
 }
 
 // The half pass sows under the first lane's near wheel, and a full pass does so a repeat later.
 test "the lane that follows the repeat can be the first with crop in the way" {
   drill = Drill { width: 9000, rows: 72 }
-  plan = plan_for(farm_of(10_000), drill, drill.row_numbers().filter(row => row != 70))
-  expect plan.pattern.repeat.lanes == 9 and first_blocked_lane(plan) == 9
+  pairing = pairing_for(farm_of(10_000), drill, drill.row_numbers().filter(row => row != 70))
+  expect pairing.pattern.repeat.lanes == 9 and first_blocked_lane(pairing) == 9
 
   sprayer = Machine { width: 9000, wheel_spacing: 1200, tire: 180 }
   spreader = Machine { ..sprayer, width: 12_800 }
@@ -62,7 +64,7 @@ test "the first unmarked lane is the first for which driving the field closes no
   hits = model.drive(farm, drill, 2 * passes + 1).flat_map(trip => trip.hits)
   marked = Set.of(hits.map(hit => hit.lane))
   driven = List.filled_by(2 * passes * drill.width / model.lane_spacing(farm, drill), i => Int(i))
-  expect first_unmarked_lane(plan_for(farm, drill, drill.row_numbers()))
+  expect first_unmarked_lane(pairing_for(farm, drill, drill.row_numbers()))
     == driven.first_where(lane => not marked.has(lane))
 }
 
@@ -73,10 +75,10 @@ test "a line is extra just where driving the field closes it for no wheel" (
 ) {
   (farm, drill) = (drawn_farm.farm(), drawn_drill.drill())
   wires = drawn_wires.wires(drill)
-  plan = plan_for(farm, drill, wires.map(wire => wire.row), wiring: wiring_of(wires))
+  pairing = pairing_for(farm, drill, wires.map(wire => wire.row), wiring: wiring_of(wires))
   closings = model.drive(farm, drill, 32).map(trip => trip.closing(wires))
-  for line in lines_between(plan, 0, 30 * drill.width) {
-    closing = closings[line.pass - plan.pattern.first_pass()]
+  for line in lines_between(pairing, 0, 30 * drill.width) {
+    closing = closings[line.pass - pairing.pattern.first_pass()]
     expect (line.growth == :extra) == closing.extra.has(line.row)
     expect (line.growth is :closed | :extra) == closing.closed.has(line.row)
   }
@@ -89,7 +91,7 @@ test "extra rows don't mark a lane" {
   spreader = Machine { width: 18_000, wheel_spacing: 2000, tire: 650 }
   farm = Farm { name: "", sprayer, spreader, opening: :full }
   drill = Drill { width: 12_000, rows: 24 }
-  plan = plan_for(farm, drill, drill.row_numbers(), wiring: Wiring {})
-  expect lines_around(plan, 1).any(line => line.growth == :extra)
-  expect first_unmarked_lane(plan) == 1
+  pairing = pairing_for(farm, drill, drill.row_numbers(), wiring: Wiring {})
+  expect lines_around(pairing, 1).any(line => line.growth == :extra)
+  expect first_unmarked_lane(pairing) == 1
 }

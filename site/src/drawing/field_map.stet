@@ -1,6 +1,6 @@
 // A stretch of the field from above. Its units are decimeters from the left of that stretch, and
 // the starting edge is always toward the left.
-import ../rules/coop { Plan }
+import ../rules/pairing { Pairing }
 import ../words
 import ./crop { Growth, Line }
 
@@ -16,9 +16,9 @@ pub data Lane { key number: Int, x: F64, is_clear: Bool }
 pub data Stretch { from: Int, to: Int }
 
 // The field is shown a few lanes at a time, and this is the stretch that has `lane` among them.
-pub fn Stretch.showing(plan: Plan, lane: Int, width: Int) -> Stretch {
-  lanes_at_a_time = max(1, width / plan.layout.spacing)
-  from = (lane - lane % lanes_at_a_time) * plan.layout.spacing
+pub fn Stretch.showing(pairing: Pairing, lane: Int, width: Int) -> Stretch {
+  lanes_at_a_time = max(1, width / pairing.layout.spacing)
+  from = (lane - lane % lanes_at_a_time) * pairing.layout.spacing
   Stretch { from, to: from + width }
 }
 
@@ -34,45 +34,45 @@ pub data FieldMap {
   lanes: List<Lane>,
 }
 
-pub fn FieldMap.new(plan: Plan, stretch: Stretch) -> FieldMap {
-  lines = crop.lines_between(plan, stretch.from, stretch.to)
+pub fn FieldMap.new(pairing: Pairing, stretch: Stretch) -> FieldMap {
+  lines = crop.lines_between(pairing, stretch.from, stretch.to)
   (first, last) = (lines[0].pass, lines[lines.size - 1].pass)
   FieldMap {
-    strips: List.filled_by(last - first + 1, i => strip(plan, stretch, first + i)),
-    unsown: bands_of(plan, stretch, lines, :closed),
-    extra: bands_of(plan, stretch, lines, :extra),
-    run_over: bands_of(plan, stretch, lines, :run_over),
-    lanes: lanes_in(plan, stretch),
+    strips: List.filled_by(last - first + 1, i => strip(pairing, stretch, first + i)),
+    unsown: bands_of(pairing, stretch, lines, :closed),
+    extra: bands_of(pairing, stretch, lines, :extra),
+    run_over: bands_of(pairing, stretch, lines, :run_over),
+    lanes: lanes_in(pairing, stretch),
   }
 }
 
-fn band_of_lines(plan: Plan, stretch: Stretch, first: Int, end: Int) -> Band {
-  gap = crop.line_gap(plan) / 100.0
+fn band_of_lines(pairing: Pairing, stretch: Stretch, first: Int, end: Int) -> Band {
+  gap = crop.line_gap(pairing) / 100.0
   Band { x: F64(first) * gap - units(stretch.from), width: F64(end - first) * gap }
 }
 
-fn strip(plan: Plan, stretch: Stretch, pass: Int) -> Strip {
-  sowing = plan.layout.sowing
+fn strip(pairing: Pairing, stretch: Stretch, pass: Int) -> Strip {
+  sowing = pairing.layout.sowing
   Strip {
     pass,
-    place: plan.pattern.repeat.place_of(pass),
-    band: band_of_lines(plan, stretch, sowing.first_line(pass), sowing.first_line(pass + 1)),
+    place: pairing.pattern.repeat.place_of(pass),
+    band: band_of_lines(pairing, stretch, sowing.first_line(pass), sowing.first_line(pass + 1)),
     heads_up: sowing.edge_on(pass) == :left,
   }
 }
 
-fn bands_of(plan: Plan, stretch: Stretch, lines: [Line], growth: Growth) -> List<Band> {
+fn bands_of(pairing: Pairing, stretch: Stretch, lines: [Line], growth: Growth) -> List<Band> {
   numbers = lines.filter(line => line.growth == growth).map(line => line.number)
-  words.runs(numbers).map(((first, last)) => band_of_lines(plan, stretch, first, last + 1))
+  words.runs(numbers).map(((first, last)) => band_of_lines(pairing, stretch, first, last + 1))
 }
 
-fn lanes_in(plan: Plan, stretch: Stretch) -> List<Lane> {
-  claim every lane in result { lane.is_clear == not crop.is_blocked(plan, lane.number) }
+fn lanes_in(pairing: Pairing, stretch: Stretch) -> List<Lane> {
+  claim every lane in result { lane.is_clear == not crop.is_blocked(pairing, lane.number) }
 
-  var lanes = List<Lane>(), number = stretch.from / plan.layout.spacing
-  while crop.lane_middle(plan, number) < stretch.to {
-    x = stretch.x(crop.lane_middle(plan, number))
-    lanes.push(Lane { number, x, is_clear: crop.is_lane_clear(plan, number) })
+  var lanes = List<Lane>(), number = stretch.from / pairing.layout.spacing
+  while crop.lane_middle(pairing, number) < stretch.to {
+    x = stretch.x(crop.lane_middle(pairing, number))
+    lanes.push(Lane { number, x, is_clear: crop.is_lane_clear(pairing, number) })
     number += 1
   }
 

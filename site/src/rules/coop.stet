@@ -2,12 +2,9 @@
 import json { Json }
 import ./circuits { Circuit, CircuitCount, Wiring }
 import ./farm { Farm, Layout }
-import ./latches { is_latched, switched_at, switched_rows }
 import ./machines { Drill, DrillWidth, RowSpacing }
-import ./pattern { Pattern, counting_extra, is_exact, loss_at, pattern_of }
-import ./repeat { repeat_of }
 import ./rows { has_all, is_rising, the_same_rows_make_the_same_list, union }
-import ./shut_offs { best_fit, is_needed, needed_by, needs_decide_the_verdict, spares_the_crop }
+import ./shut_offs { best_fit, is_needed, needed_by, spares_the_crop }
 import ./wiring { demands_of, groups_of, is_worst_loss, wiring_for, worst_loss_among }
 
 // The search for the best shut-offs can take twice as long with each farm.
@@ -71,21 +68,6 @@ pub fn Coop.with_farm(self, index: Int, farm: Farm) -> Coop {
   var changed = copy self
   changed.farms[index] = farm
   changed
-}
-
-// Whether a position holds the same farm as it did in an earlier plan. Farms have no ids, and Undo,
-// a link or another tab hands over a whole plan, so this goes by what has changed.
-pub fn Coop.has_same_farm_at(self, index: Int, earlier: Coop) -> Bool {
-  was = earlier.farms.get(index) else return false
-  now = @farms.get(index) else return false
-  if @farms.size != earlier.farms.size {
-    // Counting tells a farm from a twin that has moved into its place.
-    return now == was and @farms.count(it => it == was) == earlier.farms.count(it => it == was)
-  }
-
-  var renamed = copy earlier
-  renamed.farms[index].name = now.name
-  now.name == was.name or self == renamed
 }
 
 // The rows that each farm needs a shut-off on.
@@ -314,107 +296,4 @@ pub fn Coop.move_shut_off(edit self, row: Int, circuit: Circuit) {
 
   @keep_wiring()
   @kept_wiring = @kept_wiring.map(kept => kept.moving(row, circuit))
-}
-
-// One farm paired with the drill. `missing` has the rows that it needs and that have no shut-off.
-// `latched` has those whose latch is in use, and `switched` the rest of the shut-offs.
-pub type Plan {
-  pub readonly farm: Farm,
-  pub readonly layout: Layout,
-  pub readonly fitted: ProofOnly<List<Int>>,
-  pub readonly latched: List<Int>,
-  pub readonly switched: ProofOnly<List<Int>>,
-  pub readonly wiring: Wiring?,
-  pub readonly pattern: Pattern,
-  pub readonly needed: List<Int>,
-  pub readonly missing: List<Int>,
-}
-  claim @pattern.repeat == repeat_of(@layout)
-  claim @pattern.passes.size == @pattern.repeat.passes + 1 - @layout.sowing.first_pass()
-  claim every pass in @pattern.passes { is_exact(pass, @layout, @switched, @wiring) }
-  claim every row: Int {
-    @switched.has(row) == (@fitted.has(row) and not @latched.has(row))
-  }
-  // The harm that must never happen: a farm is told to latch a row open, and then drives on its
-  // crop.
-  claim every row in @latched { not is_needed(@layout, row) }
-
-// The rows whose latch waits only because the farm's wheels need them.
-pub fn Plan.latches_under_wheels(self) -> List<Int> {
-  if @wiring is none { return [] }
-  @needed.filter(row => @farm.has_latch(row) and not @missing.has(row))
-}
-
-pub fn Plan.loss(self) -> Int {
-  claim result == loss_at(@layout, @switched, @wiring)
-
-  proof counting_extra(@layout, @switched, @wiring, @pattern.passes[1 - @pattern.first_pass()..])
-  @pattern.loss(@layout.sowing.drill.rows)
-}
-
-pub fn plan_for(farm: Farm, drill: Drill, fitted: [Int], wiring: Wiring? = none) -> Plan {
-  claim result.farm == farm and result.layout == farm.layout(drill) and result.fitted == fitted
-  claim result.wiring == wiring
-  claim every row: Int {
-    result.latched.has(row) == (wiring is not none and is_latched(farm, drill, fitted, row))
-  }
-
-  claim result.switched == if wiring is none { fitted } else { switched_at(farm, drill, fitted) }
-  claim result.pattern == pattern_of(farm.layout(drill), result.switched, wiring: wiring)
-  claim result.needed == needed_by(result.layout) and is_rising(result.missing)
-  claim every row: Int {
-    result.missing.has(row) == (is_needed(result.layout, row) and not fitted.has(row))
-  }
-
-  claim result.missing.is_empty() == result.pattern.is_compatible()
-  claim result.pattern.is_compatible() == spares_the_crop(result.layout, fitted)
-
-  layout = farm.layout(drill)
-  needed = needed_by(layout)
-  missing = needed.filter(row => not fitted.has(row))
-  switched: List<Int> = if wiring is none {
-    copy fitted
-  } else {
-    switched_rows(farm, proof_only(drill), fitted, needed)
-  }
-
-  prove spares_the_crop(layout, switched) == spares_the_crop(layout, fitted)
-  proof needs_decide_the_verdict(layout, switched, wiring)
-  Plan {
-    farm,
-    fitted: proof_only(fitted),
-    latched: fitted.filter(row => not switched.has(row)),
-    switched: proof_only(switched),
-    wiring,
-    pattern: pattern_of(layout, switched, wiring: wiring),
-    layout,
-    needed,
-    missing,
-  }
-}
-
-// The harm that must never happen: one member latches a row, and that changes the order, the wiring
-// or what another farm is told to do.
-pub proof fn latches_change_no_other_farm(before: Coop, after: Coop, index: Int) {
-  require identical(after, Coop { ..before, farms: after.farms })
-    and after.farms.size == before.farms.size
-  require every i, farm in before.farms { farm == Farm { ..after.farms[i], latches: farm.latches } }
-  require 0 <= index < before.farms.size
-  claim after.fitted_rows() == before.fitted_rows()
-  claim after.suits(after.farms[index]) == before.suits(before.farms[index])
-  claim if before.switching() returns was and after.switching() returns now {
-    now.groups == was.groups and identical(now.wiring, was.wiring)
-  }
-
-  claim if before.switching() returns was and after.switching() returns now {
-    after.farms[index] != before.farms[index]
-      or plan_for(after.farms[index], after.drill(), after.fitted_rows(), wiring: now.wiring)
-        == plan_for(before.farms[index], before.drill(), before.fitted_rows(), wiring: was.wiring)
-  }
-
-  prove identical(after.layouts(), before.layouts())
-  prove identical(after.needs(), before.needs())
-
-  wheels = demands_of(before.layouts(), before.needs(), before.fitted_rows())
-  prove identical(demands_of(after.layouts(), after.needs(), after.fitted_rows()), wheels)
 }

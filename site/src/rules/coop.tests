@@ -14,15 +14,6 @@ test "rows picked by hand are put in order, without repeats or rows that the dri
   expect coop.fitted_rows() == [2, 9]
 }
 
-test "a farm is missing shut-offs exactly when it's incompatible" (limit: ShutOffCount) {
-  coop = Coop { ..example_coop(), shut_offs: :up_to(limit) }
-  fitted = coop.fitted_rows()
-  for farm in coop.farms {
-    plan = plan_for(farm, coop.drill(), fitted)
-    expect plan.missing.is_empty() == plan.pattern.is_compatible()
-  }
-}
-
 fn circuits_of(coop: Coop) -> List<List<Int>> {
   (some(count), some(wired)) = (coop.circuits, coop.wiring()) else return []
   allowed_circuits(count).map(circuit => wired.rows_on(circuit, coop.fitted_rows()))

@@ -1,11 +1,12 @@
 import ./circuits { Circuit, CircuitCount, Wiring }
-import ./coop { Coop, plan_for }
+import ./coop { Coop }
 import ./example { example_coop }
 import ./farm { Farm, Opening, Spacing }
 import ./machines {
   Drill, DrillWidth, Machine, Margin, RowSpacing, TireWidth, WheelSpacing, WorkingWidth,
 }
 import ./model { Wire }
+import ./pairing { pairing_for }
 import ./sowing { Side }
 
 pub const drill_3m = Drill { width: 3000, rows: 24 }
@@ -33,7 +34,7 @@ pub fn wired_example(circuits: CircuitCount) -> Coop { Coop { ..example_coop(), 
 // Whether each farm is compatible, by its pattern.
 pub fn verdicts_by_pattern(coop: Coop) -> List<Bool> {
   fitted = coop.fitted_rows()
-  coop.farms.map(farm => plan_for(farm, coop.drill(), fitted).pattern.is_compatible())
+  coop.farms.map(farm => pairing_for(farm, coop.drill(), fitted).pattern.is_compatible())
 }
 
 // The same by the model, which is told only where the shut-offs are.
@@ -45,8 +46,8 @@ pub fn verdicts_by_driving(coop: Coop) -> List<Bool> {
 // Those of the compatible farms.
 pub fn losses(coop: Coop) -> List<Int> {
   (fitted, wiring) = (coop.fitted_rows(), coop.wiring())
-  plans = coop.farms.map(farm => plan_for(farm, coop.drill(), fitted, wiring: wiring))
-  plans.filter(plan => plan.pattern.is_compatible()).map(plan => plan.loss())
+  pairings = coop.farms.map(farm => pairing_for(farm, coop.drill(), fitted, wiring: wiring))
+  pairings.filter(pairing => pairing.pattern.is_compatible()).map(pairing => pairing.loss())
 }
 
 // A test takes these as parameters, to get any drill or farm that the page accepts.

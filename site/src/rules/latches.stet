@@ -1,7 +1,10 @@
 // A farm can latch a shut-off open by hand before sowing, which takes it out of its circuit.
+import ./coop { Coop }
 import ./farm { Farm }
 import ./machines { Drill }
+import ./pairing { pairing_for }
 import ./shut_offs { is_needed }
+import ./wiring { demands_of }
 
 // Whether a latch is in use, given that there are circuits. One on a row that the farm's wheels
 // need waits, since it would leave crop in their way.
@@ -34,4 +37,35 @@ pub fn switched_rows(
   }
 
   rows
+}
+
+// The harm that must never happen: one member latches a row, and that changes the order, the wiring
+// or what another farm is told to do.
+pub proof fn latches_change_no_other_farm(before: Coop, after: Coop, index: Int) {
+  require identical(after, Coop { ..before, farms: after.farms })
+    and after.farms.size == before.farms.size
+  require every i, farm in before.farms { farm == Farm { ..after.farms[i], latches: farm.latches } }
+  require 0 <= index < before.farms.size
+  claim after.fitted_rows() == before.fitted_rows()
+  claim after.suits(after.farms[index]) == before.suits(before.farms[index])
+  claim if before.switching() returns was and after.switching() returns now {
+    now.groups == was.groups and identical(now.wiring, was.wiring)
+  }
+
+  claim if before.switching() returns was and after.switching() returns now {
+    after.farms[index] != before.farms[index]
+      or pairing_for(after.farms[index], after.drill(), after.fitted_rows(), wiring: now.wiring)
+        == pairing_for(
+          before.farms[index],
+          before.drill(),
+          before.fitted_rows(),
+          wiring: was.wiring,
+        )
+  }
+
+  prove identical(after.layouts(), before.layouts())
+  prove identical(after.needs(), before.needs())
+
+  wheels = demands_of(before.layouts(), before.needs(), before.fitted_rows())
+  prove identical(demands_of(after.layouts(), after.needs(), after.fitted_rows()), wheels)
 }

@@ -1,7 +1,7 @@
 import json
 import ./candidates { Candidate, candidates }
 import ./circuits { CircuitCount, Wiring }
-import ./coop { Coop, Switching, plan_for }
+import ./coop { Switching }
 import ./example { example_coop }
 import ./helpers {
   DrawnCoop, DrawnDrill, DrawnFarm, DrawnWires, farm_of, latching, losses, wired_example, wires_of,
@@ -29,26 +29,28 @@ test "a latched pattern closes and loses what driving the field does" (
   drill = drawn_drill.drill()
   wires = drawn_wires.wires(drill)
   (fitted, left) = (wires.map(wire => wire.row), model.wires_at(farm, drill, wires))
-  plan = plan_for(farm, drill, fitted, wiring: wiring_of(wires))
-  expect plan.latched == model.latched(farm, drill, wires)
-  expect plan.pattern.passes.map(it => model.Closing {
+  pairing = pairing_for(farm, drill, fitted, wiring: wiring_of(wires))
+  expect pairing.latched == model.latched(farm, drill, wires)
+  expect pairing.pattern.passes.map(it => model.Closing {
     circuits: it.circuits,
     closed: it.closed,
     extra: it.extra,
   }) == model.drive_a_repeat(farm, drill).map(trip => trip.closing(left))
 
-  expect plan.loss() == model.loss(model.full_trips(farm, drill), drill, left)
+  expect pairing.loss() == model.loss(model.full_trips(farm, drill), drill, left)
 
-  (unwired, unlatched) = (plan_for(farm, drill, fitted), Farm { ..copy farm, latches: none })
-  expect unwired.latched == [] and unwired.pattern == plan_for(unlatched, drill, fitted).pattern
-  expect plan.pattern.passes.map(it => it.run_over) == unwired.pattern.passes.map(it => it.run_over)
+  (unwired, unlatched) = (pairing_for(farm, drill, fitted), Farm { ..copy farm, latches: none })
+  expect unwired.latched == [] and unwired.pattern == pairing_for(unlatched, drill, fitted).pattern
+  expect pairing.pattern.passes.map(it => it.run_over)
+    == unwired.pattern.passes.map(it => it.run_over)
 }
 
 test "a latch waits on a row that only the half pass needs" {
   farm = Farm { ..farm_of(12_000), opening: :half, latches: [10, 21, 40] }
-  plan = plan_for(farm, Drill { width: 12_000, rows: 48 }, [4, 10, 21, 40, 45], wiring: Wiring {})
-  expect plan.latched == [10, 40] and plan.pattern.is_compatible()
-  expect plan.pattern.passes.map(pass => pass.closed) == [[4, 21], [4, 21, 45], [4, 21, 45]]
+  pairing =
+    pairing_for(farm, Drill { width: 12_000, rows: 48 }, [4, 10, 21, 40, 45], wiring: Wiring {})
+  expect pairing.latched == [10, 40] and pairing.pattern.is_compatible()
+  expect pairing.pattern.passes.map(pass => pass.closed) == [[4, 21], [4, 21, 45], [4, 21, 45]]
 }
 
 test "releasing every latch, in any order, gives back the plan as it was saved" {
@@ -61,9 +63,9 @@ test "releasing every latch, in any order, gives back the plan as it was saved" 
 test "a link's latches may be out of order, repeated or on rows that the drill lacks" {
   var farm = Farm { ..example_coop().farms[0], latches: [26, 7, 7, 0, -3, 500] }
   (drill, fitted) = (example_coop().drill(), example_coop().fitted_rows())
-  expect plan_for(farm, drill, fitted, wiring: Wiring {}).latched == [7, 26]
+  expect pairing_for(farm, drill, fitted, wiring: Wiring {}).latched == [7, 26]
   farm.toggle_latch(7)
-  expect plan_for(farm, drill, fitted, wiring: Wiring {}).latched == [26]
+  expect pairing_for(farm, drill, fitted, wiring: Wiring {}).latched == [26]
 }
 
 test "two farms with the same machines each count with their own latches" {

@@ -1,4 +1,4 @@
-import ./coop { Coop, plan_for }
+import ./coop { Coop }
 import ./example { example_coop }
 import ./farm { Spacing }
 import ./helpers { DrawnCoop, verdicts_by_driving, verdicts_by_pattern }

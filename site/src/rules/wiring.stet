@@ -3,11 +3,10 @@ import ./circuits { Circuit, CircuitCount, Wiring, max_circuits, per_hectare }
 import ./farm { Farm, Layout }
 import ./latches { switched_at, switched_rows }
 import ./machines { Drill }
-import ./pattern { closes, extra_rows, extra_up_to, is_circuit_hit, loss_at, rows_to_close }
+import ./pattern { extra_rows, extra_up_to, is_circuit_hit, loss_at, rows_to_close }
 import ./repeat { is_under_a_wheel, repeat_of }
 import ./rows { filtering_keeps_the_order, has_all, is_rising, the_same_rows_make_the_same_list }
 import ./shut_offs { is_needed, spares_the_crop }
-import ./sowing { is_idle }
 
 part proofs/wiring
 

@@ -1,7 +1,7 @@
 // One lane from ground level, with the tires among the lines of crop. Widths are to scale.
 import ../drawing/crop { Line }
-import ../rules/coop { Plan }
 import ../rules/lanes { Route, exact_middle }
+import ../rules/pairing { Pairing }
 import ../words
 
 // The picture's origin is on the ground in the middle of the lane, and a unit is 5 mm.
@@ -10,17 +10,18 @@ fn units(millimeters: Int) -> F64 { F64(millimeters) / 5.0 }
 fn x_of(line: Line, lane_middle: F64) -> F64 { (line.at - lane_middle) / 5.0 }
 
 // A cropped picture ends a little beyond the tires.
-pub view CloseUp(plan: Plan, lane: Int, is_cropped: Bool) {
-  live axle_widths = plan.layout.routes.map(it => it.machine.wheel_spacing + it.machine.tire)
+pub view CloseUp(pairing: Pairing, lane: Int, is_cropped: Bool) {
+  live axle_widths = pairing.layout.routes.map(it => it.machine.wheel_spacing + it.machine.tire)
   live width = if is_cropped and @axle_widths.max() is some(widest) {
     units(widest + 340)
   } else {
     920.0
   }
 
-  live lines = crop.lines_around(plan, lane)
-  live sowing = plan.layout.sowing
-  live middle = F64(exact_middle(@sowing, plan.layout.spacing, lane)) / F64(2 * @sowing.drill.rows)
+  live lines = crop.lines_around(pairing, lane)
+  live sowing = pairing.layout.sowing
+  live middle =
+    F64(exact_middle(@sowing, pairing.layout.spacing, lane)) / F64(2 * @sowing.drill.rows)
 
   <svg
     class="close-up"
@@ -31,13 +32,13 @@ pub view CloseUp(plan: Plan, lane: Int, is_cropped: Bool) {
     <rect class="sky" x="-460" y="-172" width="920" height="172"/>
     <path class="hills" d="M -460 0 V -44 Q -330 -92 -170 -52 T 130 -50 T 460 -66 V 0 Z"/>
     <rect class="earth" x="-460" width="920" height="68"/>
-    for route in plan.layout.routes if route.takes(lane) key route.kind.name {
+    for route in pairing.layout.routes if route.takes(lane) key route.kind.name {
       <Axle route={route}/>
     }
     for line in @lines { <Plant line={line} x={x_of(line, @middle)}/> }
     for pass in @lines[0].pass..=@lines[@lines.size - 1].pass {
       <PassBracket
-        plan={plan}
+        pairing={pairing}
         pass={pass}
         xs={@lines.filter(line => line.pass == pass).map(line => x_of(line, @middle))}
       />
@@ -85,13 +86,13 @@ view Plant(line: Line, x: F64) {
   </g>
 }
 
-view PassBracket(plan: Plan, pass: Int, xs: [F64]) {
+view PassBracket(pairing: Pairing, pass: Int, xs: [F64]) {
   (some(from), some(to)) = (xs.first(), xs.last()) else return
 
   <path class="bracket" d="M {from - 8.0} 31 v 6 H {to + 8.0} v -6"/>
   if to - from > 90.0 {
     <text class="bracket-name" x={(from + to) / 2.0} y="56">
-      "Rows of pass {words.pass_name(plan.pattern.repeat.place_of(pass))}"
+      "Rows of pass {words.pass_name(pairing.pattern.repeat.place_of(pass))}"
     </text>
   }
 }

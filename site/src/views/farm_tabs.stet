@@ -2,14 +2,15 @@
 import icons { Icon }
 import widgets/tabs
 import ../drawing/crop
-import ../rules/coop { Plan, max_farms }
+import ../rules/coop { max_farms }
 import ../rules/coverage
+import ../rules/pairing { Pairing }
 import ../session
 import ../words
 
 pub view FarmTabs() {
-  live indexes = List.filled_by(session.plans.size, i => Int(i))
-  live is_full = session.plans.size >= max_farms
+  live indexes = List.filled_by(session.pairings.size, i => Int(i))
+  live is_full = session.pairings.size >= max_farms
 
   fn add_farm() {
     session.add_farm()
@@ -19,7 +20,7 @@ pub view FarmTabs() {
   <header class="section-head">
     <h2 id="tally" class="tally">
       "A {words.meters(session.drill.width)} drill with {session.fitted.size.with_noun("shut-off", "shut-offs")}"
-      " suits {session.suited} of {session.plans.size.with_noun("farm", "farms")}"
+      " suits {session.suited} of {session.pairings.size.with_noun("farm", "farms")}"
     </h2>
     if session.is_example {
       <small class="example-note wide-only">"These are examples. Change them to your own."</small>
@@ -41,20 +42,22 @@ pub view FarmTabs() {
 }
 
 view FarmLabel(index: Int) {
-  plan = session.plans.get(index) else return
+  pairing = session.pairings.get(index) else return
 
   <strong>{session.choices.name_of(index)}</strong>
-  <small>{plan.layout.routes.map(route => words.meters(route.machine.width)).join(" and ")}</small>
-  if plan.pattern.is_compatible() {
-    <span class="status success">"Compatible{caveats(plan)}"</span>
+  <small>
+    {pairing.layout.routes.map(route => words.meters(route.machine.width)).join(" and ")}
+  </small>
+  if pairing.pattern.is_compatible() {
+    <span class="status success">"Compatible{caveats(pairing)}"</span>
   } else {
     <span class="status danger">"Not compatible"</span>
   }
 }
 
 // The verdict is only about wheels, so these keep it from hiding any other fault.
-fn caveats(plan: Plan) -> Text {
-  (sowing, routes) = (plan.layout.sowing, plan.layout.routes)
+fn caveats(pairing: Pairing) -> Text {
+  (sowing, routes) = (pairing.layout.sowing, pairing.layout.routes)
   var text = ""
   if routes.any(route => coverage.overlap(route) < 0) {
     text.add(", misses")
@@ -62,8 +65,8 @@ fn caveats(plan: Plan) -> Text {
     text.add(", overlaps")
   }
 
-  if crop.first_unmarked_lane(plan) is not none { text.add(", unmarked lanes") }
+  if crop.first_unmarked_lane(pairing) is not none { text.add(", unmarked lanes") }
   if routes.any(route => coverage.is_past_the_edge(sowing, route)) { text.add(", past the edge") }
-  if plan.loss() > 0 { text.add(", extra rows") }
+  if pairing.loss() > 0 { text.add(", extra rows") }
   text
 }

@@ -1,7 +1,7 @@
 // The field from above: the drill's passes, the tramlines, and the machines at work in them.
 import ../drawing/crop
 import ../drawing/field_map { Band, FieldMap, Lane, Stretch, Strip, units }
-import ../rules/coop { Plan }
+import ../rules/pairing { Pairing }
 import ../words
 import ./field_work { Hatching, Work }
 
@@ -9,8 +9,8 @@ const crop_top = 46.0
 const work_top = 82.0
 const crop_bottom = 316.0
 
-pub view Field(plan: Plan, stretch: Stretch, chosen_lane: Int, on.choose: Int) {
-  live map = FieldMap(plan, stretch)
+pub view Field(pairing: Pairing, stretch: Stretch, chosen_lane: Int, on.choose: Int) {
+  live map = FieldMap(pairing, stretch)
   live width = stretch.x(stretch.to)
 
   <svg
@@ -21,22 +21,22 @@ pub view Field(plan: Plan, stretch: Stretch, chosen_lane: Int, on.choose: Int) {
   >
     <rect class="soil" x="-14" width={@width + 14.0} height="368"/>
     for strip in @map.strips {
-      <Turn strip={strip} drill_width={units(plan.layout.sowing.drill.width)}/>
+      <Turn strip={strip} drill_width={units(pairing.layout.sowing.drill.width)}/>
     }
     for strip in @map.strips {
       <Stripe band={strip.band} class={if strip.heads_up { "strip up" } else { "strip down" }}/>
     }
-    <RowTexture gap={crop.line_gap(plan) / 100.0} offset={units(stretch.from)} width={@width}/>
+    <RowTexture gap={crop.line_gap(pairing) / 100.0} offset={units(stretch.from)} width={@width}/>
     for i, band in @map.unsown key i { <Stripe band={band} class="unsown"/> }
     for i, band in @map.extra key i { <Stripe band={band} class="extra"/> }
     for i, band in @map.run_over key i { <Stripe band={band} class="run-over"/> }
     for strip in @map.strips { <PassLabel strip={strip}/> }
     if stretch.from == 0 { <Hedge/> }
     <Hatching/>
-    share = (crop_bottom - work_top) / F64(plan.layout.routes.size)
-    for i, route in plan.layout.routes key i {
+    share = (crop_bottom - work_top) / F64(pairing.layout.routes.size)
+    for i, route in pairing.layout.routes key i {
       <Work
-        sowing={plan.layout.sowing}
+        sowing={pairing.layout.sowing}
         route={route}
         stretch={stretch}
         top={work_top + F64(i) * share + 50.0}

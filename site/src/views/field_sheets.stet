@@ -3,7 +3,7 @@ import extra/data_table/pagination { Pagination }
 import extra/zoomable { Zoomable }
 import ../drawing/crop
 import ../drawing/field_map { Stretch }
-import ../rules/coop { Plan }
+import ../rules/pairing { Pairing }
 import ../words
 import ./close_up { CloseUp }
 import ./coverage_notes { CoverageNotes, Key }
@@ -23,31 +23,32 @@ task follow_window {
   }
 }
 
-pub view FieldSheets(plan: Plan) {
+pub view FieldSheets(pairing: Pairing) {
   var chosen_lane: Int? = none
-  live lane = @chosen_lane else (crop.first_blocked_lane(plan) else 0)
+  live lane = @chosen_lane else (crop.first_blocked_lane(pairing) else 0)
 
   // Every lane of the repeat can be chosen, and so can any other that the field shows.
-  live lanes_in_view = (@stretch_width - crop.lane_middle(plan, 0)).ceil_div(plan.layout.spacing)
-  live lane_count = max(max(crop.distinct_lanes(plan), @lanes_in_view), @lane + 1)
+  live lanes_in_view =
+    (@stretch_width - crop.lane_middle(pairing, 0)).ceil_div(pairing.layout.spacing)
+  live lane_count = max(max(crop.distinct_lanes(pairing), @lanes_in_view), @lane + 1)
 
   <section class="sheet field-sheet">
     <Zoomable label="Field" class="picture-frame">
       <Field
-        plan={plan}
-        stretch={Stretch.showing(plan, @lane, @stretch_width)}
+        pairing={pairing}
+        stretch={Stretch.showing(pairing, @lane, @stretch_width)}
         chosen_lane={@lane}
         on.choose={@chosen_lane = value}
       />
     </Zoomable>
-    <Key has_circuits={plan.wiring is not none}/>
-    <Verdict plan={plan}/>
-    <CoverageNotes layout={plan.layout}/>
+    <Key has_circuits={pairing.wiring is not none}/>
+    <Verdict pairing={pairing}/>
+    <CoverageNotes layout={pairing.layout}/>
   </section>
   <section class="sheet lane-sheet">
     <header class="section-head">
       <h2>
-        "Lane {@lane + 1} up close, {words.meters(crop.lane_middle(plan, @lane))} from the edge"
+        "Lane {@lane + 1} up close, {words.meters(crop.lane_middle(pairing, @lane))} from the edge"
       </h2>
       <Pagination
         label="Lanes"
@@ -57,11 +58,11 @@ pub view FieldSheets(plan: Plan) {
       />
     </header>
     <Zoomable label="Lane up close" class="picture-frame">
-      <CloseUp plan={plan} lane={@lane} is_cropped={@is_phone}/>
+      <CloseUp pairing={pairing} lane={@lane} is_cropped={@is_phone}/>
     </Zoomable>
     <p class="muted">
       "Rows with a pale tag are closed. Red ones are under a tire, or inside its steering margin."
-      if plan.wiring is not none {
+      if pairing.wiring is not none {
         " Those with a dark, dashed tag are extra: they close with their circuit, and aren't a tramline."
       }
     </p>

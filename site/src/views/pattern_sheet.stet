@@ -3,23 +3,23 @@ import browser
 import icons { Icon }
 import extra/data_table
 import ../rules/circuits { letters }
-import ../rules/coop { Plan }
 import ../rules/instructions { Instruction, instructions_for, short_count }
 import ../rules/lanes { Route }
+import ../rules/pairing { Pairing }
 import ../session
 import ../spreadsheet { patterns_csv }
 import ../words
 import ./latches { LatchSteps, LatchWarning }
 import ./wiring { CircuitList }
 
-pub view PatternSheet(plan: Plan, name: Str) {
+pub view PatternSheet(pairing: Pairing, name: Str) {
   live columns = [
     data_table.column("first", "Pass", sortable: false),
     data_table.column("edge", "Starting edge", sortable: false, cell_class: "wrap"),
     data_table.column("closed", "Rows to close", sortable: false, cell_class: "wrap"),
     data_table.column("picture", "The drill from behind", has_data: false),
   ]
-  live steps = instructions_for(plan.layout.sowing, plan.pattern)
+  live steps = instructions_for(pairing.layout.sowing, pairing.pattern)
   live is_long = @steps.size > 24
   live table = data_table.table(@steps, step => "{step.first}", @columns, is_paged: false)
 
@@ -35,11 +35,11 @@ pub view PatternSheet(plan: Plan, name: Str) {
         </button>
       </div>
     </header>
-    <p class="sizes">{sizes(plan)}</p>
-    <p class="muted lead">{how_to_follow(plan)}</p>
+    <p class="sizes">{sizes(pairing)}</p>
+    <p class="muted lead">{how_to_follow(pairing)}</p>
     <CircuitList/>
-    <LatchSteps plan={plan}/>
-    <LatchWarning plan={plan}/>
+    <LatchSteps pairing={pairing}/>
+    <LatchWarning pairing={pairing}/>
     <data_table.Table
       table={@table}
       label="Rows to close on each pass"
@@ -56,14 +56,14 @@ pub view PatternSheet(plan: Plan, name: Str) {
             if step.first == step.last { "on your {step.edge.name}" } else { "alternates" }
           </span>
           "closed" => <RowsToClose step={step}/>
-          else => <DrillPicture step={step} rows={plan.layout.sowing.drill.rows}/>
+          else => <DrillPicture step={step} rows={pairing.layout.sowing.drill.rows}/>
         }
       }
     </data_table.Table>
     if @is_long {
       <p class="muted scroll-hint">"This is a long pattern, so the list scrolls."</p>
     }
-    <p class="afterward">{afterward(plan)}</p>
+    <p class="afterward">{afterward(pairing)}</p>
   </section>
 }
 
@@ -72,10 +72,10 @@ fn download_patterns() {
 }
 
 // On paper there are no controls, so the sheet has to say which machines it's for.
-fn sizes(plan: Plan) -> Text {
-  drill = plan.layout.sowing.drill
+fn sizes(pairing: Pairing) -> Text {
+  drill = pairing.layout.sowing.drill
   "For a {words.meters(drill.width)} drill of {drill.rows} rows, and lanes every "
-    + "{words.meters(plan.layout.spacing)}. {plan.layout.routes.map(machine_sizes).join(" ")}"
+    + "{words.meters(pairing.layout.spacing)}. {pairing.layout.routes.map(machine_sizes).join(" ")}"
 }
 
 fn machine_sizes(route: Route) -> Text {
@@ -84,8 +84,8 @@ fn machine_sizes(route: Route) -> Text {
     + "with {machine.tire} mm tires {words.meters(machine.wheel_spacing)} apart."
 }
 
-fn how_to_follow(plan: Plan) -> Text {
-  sowing = plan.layout.sowing
+fn how_to_follow(pairing: Pairing) -> Text {
+  sowing = pairing.layout.sowing
   start = "Rows are numbered 1 to {sowing.drill.rows} from the driver's left. "
     + "Start with the field's edge on your {sowing.edge.name}, and turn around at each end."
   if not sowing.has_half_pass { return start }
@@ -93,10 +93,10 @@ fn how_to_follow(plan: Plan) -> Text {
     + "Pass 1 comes back right beside what it sowed."
 }
 
-fn afterward(plan: Plan) -> Text {
-  last = plan.pattern.repeat.passes
+fn afterward(pairing: Pairing) -> Text {
+  last = pairing.pattern.repeat.passes
   again = "After pass {last}, start again at pass 1."
-  half = short_count(plan.pattern) else return again
+  half = short_count(pairing.pattern) else return again
   "{again} Both halves of the repeat close the same rows, so a control box can just count to {half}."
 }
 

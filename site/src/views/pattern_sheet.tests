@@ -1,4 +1,4 @@
-import test_tabs { BrowserTab, css, open_tab }
+import test_tabs { css, open_tab }
 import ../rules/coop { Coop }
 import ../rules/farm { Farm }
 import ../rules/helpers as rule_helpers { coop_of, farm_of }

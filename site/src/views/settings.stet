@@ -2,7 +2,7 @@
 import icons { Icon }
 import widgets/toasts
 import ../rules/circuits { CircuitCount, max_circuits }
-import ../rules/farm { Farm, Opening, Spacing, max_name_bytes }
+import ../rules/farm { Farm, Opening, max_name_bytes }
 import ../rules/machines { Drill, Kind, Machine }
 import ../rules/sowing { Side }
 import ../session
@@ -117,7 +117,7 @@ view FarmName(name: Str) {
       class="ghost icon"
       aria-label="Remove this farm"
       data-tip="Remove this farm"
-      disabled={session.plans.size <= 1}
+      disabled={session.pairings.size <= 1}
       on.click={remove()}
     >
       <Icon name={icons.trash}/>

@@ -39,12 +39,12 @@ pub view ShutOffMap() {
       </div>
       <Letters/>
       <Locks/>
-      for i, plan in session.plans key i {
-        <Needs name={session.choices.name_of(i)} needed={plan.needed} missing={plan.missing}/>
+      for i, pairing in session.pairings key i {
+        <Needs name={session.choices.name_of(i)} needed={pairing.needed} missing={pairing.missing}/>
       }
     </div>
     if session.wiring is not none {
-      <div role="status"><LatchWarning plan={session.plan}/></div>
+      <div role="status"><LatchWarning pairing={session.pairing}/></div>
     }
   </section>
 }
@@ -115,14 +115,14 @@ view Letters() {
 view Locks() {
   if session.wiring is none { return }
 
-  under_wheels = session.plan.latches_under_wheels()
+  under_wheels = session.pairing.latches_under_wheels()
 
   <div class="lineup" role="group" aria-label="Latched open at {session.farm_name}">
     <span class="who">"Latched open at " <b>{session.farm_name}</b></span>
     for row in 1..=session.drill.rows {
       <span class="hasp">
         if session.fitted.has(row) {
-          is_set = session.plan.farm.has_latch(row)
+          is_set = session.pairing.farm.has_latch(row)
           <button
             class="plain latch"
             class.waiting={under_wheels.has(row)}

@@ -1,56 +1,57 @@
 // Whether the selected farm is compatible, and if it isn't, why and what would mend it.
 import icons { Icon }
 import ../drawing/crop
-import ../rules/coop { Coop, Plan }
+import ../rules/coop { Coop }
 import ../rules/coverage
 import ../rules/farm { Farm, Layout, Spacing }
 import ../rules/lanes { Route }
+import ../rules/pairing { Pairing }
 import ../rules/remedies { Remedy, remedies }
 import ../session
 import ../words
 
-pub view Verdict(plan: Plan) {
-  live is_compatible = plan.pattern.is_compatible()
+pub view Verdict(pairing: Pairing) {
+  live is_compatible = pairing.pattern.is_compatible()
 
   <div class="verdict" class.bad={not @is_compatible} tabindex="-1">
     <Icon name={if @is_compatible { icons.circle_check } else { icons.octagon_x }}/>
     <p role="status">
       if @is_compatible {
         <strong>"Compatible. "</strong>
-        "Every wheel runs in an unsown lane, through the full repeat of {plan.pattern.repeat.passes} passes."
-        if crop.first_unmarked_lane(plan) is some(lane) {
+        "Every wheel runs in an unsown lane, through the full repeat of {pairing.pattern.repeat.passes} passes."
+        if crop.first_unmarked_lane(pairing) is some(lane) {
           <b>" But there are unmarked lanes, starting with lane {lane + 1}. "</b>
           "The wheels fit between the rows there, so no row closes, and the driver has nothing to steer by."
         }
-        if plan.loss() > 0 {
+        if pairing.loss() > 0 {
           " The circuits also close extra rows, for a loss of "
-          <b class="loss">{words.loss(plan.loss())}</b>
+          <b class="loss">{words.loss(pairing.loss())}</b>
           "."
         }
       } else {
         <strong>"Not compatible. "</strong>
-        "There's crop in the wheels' way, since the drill has no shut-off on {words.rows(plan.missing)}."
+        "There's crop in the wheels' way, since the drill has no shut-off on {words.rows(pairing.missing)}."
       }
     </p>
-    if not @is_compatible { <Remedies plan={plan}/> }
+    if not @is_compatible { <Remedies pairing={pairing}/> }
   </div>
 }
 
-view Remedies(plan: Plan) {
+view Remedies(pairing: Pairing) {
   live changes = remedies(session.unnamed, session.farm_index)
 
   <div class="remedies" role="group" aria-label="Ways to make it fit">
     <span>"To make it fit:"</span>
     <Offer
-      label="Fit {plan.missing.size.with_noun("more shut-off", "more shut-offs")}"
-      costs="{session.fitted.size + plan.missing.size} in all{past_the_edge(plan.layout)}"
-      after={with_shut_offs(session.unnamed, plan.missing)}
-      on.choose={session.change(it => it.add_shut_offs(plan.missing))}
+      label="Fit {pairing.missing.size.with_noun("more shut-off", "more shut-offs")}"
+      costs="{session.fitted.size + pairing.missing.size} in all{past_the_edge(pairing.layout)}"
+      after={with_shut_offs(session.unnamed, pairing.missing)}
+      on.choose={session.change(it => it.add_shut_offs(pairing.missing))}
     />
     for remedy in @changes key remedy.farm.lane_spacing(session.drill) {
       layout = remedy.farm.layout(session.drill)
       <Offer
-        label={what_changes(plan.layout, layout, remedy.farm.spacing)}
+        label={what_changes(pairing.layout, layout, remedy.farm.spacing)}
         costs="{in_all(remedy)}{what_it_costs(layout.routes)}{past_the_edge(layout)}"
         after={session.unnamed.with_farm(session.farm_index, remedy.farm)}
         on.choose={take_remedy(remedy)}

@@ -38,7 +38,7 @@ pub view WiringNotes() {
         "Keep the present wiring"
       </button>
     }
-    if session.plans.any(plan => not plan.latched.is_empty()) {
+    if session.pairings.any(pairing => not pairing.latched.is_empty()) {
       <p class="as-if-unlatched">
         "The page places, groups and wires the shut-offs as if nothing were latched."
       </p>
