@@ -1,5 +1,5 @@
 import test_tabs { css, open_tab }
-import ./rules/example { example_coop }
+import ./rules/example { example_plan }
 import ./rules/farm { max_name_bytes }
 import ./views/helpers { choose_farm, enter, open_with }
 
@@ -45,15 +45,15 @@ test "names that begin alike aren't cut to the same text" {
 }
 
 test "every name shows whole, inside its own tab and its own line of the map" {
-  var choices = example_coop()
-  choices.farms[0].name = "W".repeat(max_name_bytes)
-  choices.farms[1].name = "Pré du Bas".repeat(14)
-  tab = open_with(choices)
+  var plan = example_plan()
+  plan.farms[0].name = "W".repeat(max_name_bytes)
+  plan.farms[1].name = "Pré du Bas".repeat(14)
+  tab = open_with(plan)
   for width in [360, 1000, 1600] {
     tab.resize(width, 740)
     for (holder, name) in [("[role=tab]", "strong"), (".needs", ".who")] {
       names = css("{holder} {name}")
-      expect tab.texts(names) == choices.farms.map(farm => "{farm.name}")
+      expect tab.texts(names) == plan.farms.map(farm => "{farm.name}")
       expect not tab.overflows_horizontally(names)
       outer = tab.bounding_boxes(css(holder))
       for i, box in tab.bounding_boxes(names) {

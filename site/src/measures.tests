@@ -1,4 +1,4 @@
-import ./rules/coop { ShutOffCount }
+import ./rules/plan { ShutOffCount }
 import ./rules/machines { DrillWidth, Margin, RowSpacing, TireWidth, WheelSpacing, WorkingWidth }
 
 test "a typed number reads with a decimal point or a comma" {

@@ -1,44 +1,43 @@
-// The page's state: the members' choices, which the browser keeps, and the farm that's in view.
+// The page's state: the plan, which the browser keeps, and the farm that's in view.
 import storage
 import extra/undo { History }
 import widgets/dialog
 import widgets/toasts
-import ./rules/coop { Coop, max_farms }
-import ./rules/example { example_coop, new_farm }
+import ./rules/plan { Plan, max_farms }
+import ./rules/example { example_plan, new_farm }
 import ./rules/farm { Farm }
 import ./rules/pairing { pairing_for }
 
 var wanted_farm = 0
-var history = History<Coop>.new()
+var history = History<Plan>.new()
 
 // A gesture is a drag of a slider, or the typing of a name, and goes by the name of its control.
 // These are the ones that the latest change and the next one are part of.
 var latest_gesture: Text? = none
 var next_gesture: Text? = none
 
-live saved = storage.slot("tramlines", example_coop(), on.outside_change: follow_other_tab())
+live saved = storage.slot("tramlines", example_plan(), on.outside_change: follow_other_tab())
 
-pub live choices = @saved.value
-pub live unnamed = @choices.unnamed()
-pub live drill = @choices.drill()
-pub live fitted = @choices.fitted_rows()
+pub live plan = @saved.value
+pub live unnamed = @plan.unnamed()
+pub live drill = @plan.drill()
+pub live fitted = @plan.fitted_rows()
 live switching = @unnamed.switching()
 pub live wiring = @switching.wiring
 pub live group_count = @switching.groups
 
-pub live pairings =
-  @choices.farms.map(member => pairing_for(member, @drill, @fitted, wiring: @wiring))
+pub live pairings = @plan.farms.map(member => pairing_for(member, @drill, @fitted, wiring: @wiring))
 
 pub live suited = @pairings.count(it => it.pattern.is_compatible())
 
-pub live farm_index = min(@wanted_farm, @choices.farms.size - 1)
+pub live farm_index = min(@wanted_farm, @plan.farms.size - 1)
 pub live pairing = @pairings[@farm_index]
-pub live farm_name = @choices.name_of(@farm_index)
-pub live is_example = @choices == example_coop()
+pub live farm_name = @plan.name_of(@farm_index)
+pub live is_example = @plan == example_plan()
 pub live can_undo = @history.can_undo()
 
 // The plan as of the last change, and how often a change has put another farm in view.
-var last_choices = copy @choices
+var last_plan = copy @plan
 var newcomers = 0
 
 // A view that keeps something about the farm in view has this key, so that the next starts clean.
@@ -76,9 +75,9 @@ pub fn select_farm(index: Int) {
 pub fn catch_up() { @saved.read_again() }
 
 // A change that was meant for an older plan could fall on the wrong farm, so it's turned down.
-fn may_change(take shown: Coop) -> Bool {
+fn may_change(take shown: Plan) -> Bool {
   catch_up()
-  if @choices == shown { return true }
+  if @plan == shown { return true }
   toasts.show(
     "That wasn't done, since another tab had changed the plan. Try it again.",
     kind: :warning,
@@ -88,7 +87,7 @@ fn may_change(take shown: Coop) -> Bool {
 
 // Asks before work is replaced. A yes holds only for the plan that the member was asked about.
 pub fn is_agreed(question: Str, detail: Str, accept: Str) -> Bool {
-  shown = copy @choices
+  shown = copy @plan
   may_change(shown)
     and await dialog.confirm(
       question,
@@ -101,13 +100,13 @@ pub fn is_agreed(question: Str, detail: Str, accept: Str) -> Bool {
 }
 
 // Returns false if the change was turned down.
-pub fn change(make_change: fn(edit Coop)) -> ignorable Bool {
+pub fn change(make_change: fn(edit Plan)) -> ignorable Bool {
   gesture = @next_gesture.take()
-  if not may_change(copy @choices) { return false }
-  var next = copy @choices
+  if not may_change(copy @plan) { return false }
+  var next = copy @plan
   make_change(edit next)
-  if next == @choices { return true }
-  if gesture is none or gesture != @latest_gesture { @history.record(copy @choices) }
+  if next == @plan { return true }
+  if gesture is none or gesture != @latest_gesture { @history.record(copy @plan) }
   @latest_gesture = gesture
   save(next)
   true
@@ -125,26 +124,26 @@ pub fn continue_gesture(control: Str) { @next_gesture = control }
 pub fn end_gesture() { @latest_gesture = none }
 
 pub fn undo_change() {
-  if not may_change(copy @choices) { return }
+  if not may_change(copy @plan) { return }
   end_gesture()
-  var earlier = copy @choices
+  var earlier = copy @plan
   if @history.undo(edit earlier) { save(earlier) }
 }
 
-fn save(next: Coop) {
+fn save(next: Plan) {
   @saved.set(next)
   @has_count_changed = false
   note_change()
 }
 
 fn note_change() {
-  if not is_same_farm(@farm_index, @last_choices, @choices) { @newcomers += 1 }
-  @last_choices = copy @choices
+  if not is_same_farm(@farm_index, @last_plan, @plan) { @newcomers += 1 }
+  @last_plan = copy @plan
 }
 
 // Whether a position holds the same farm as it did in an earlier plan. Farms have no ids, and Undo,
 // a link or another tab hands over a whole plan, so this is a guess from what has changed.
-fn is_same_farm(index: Int, earlier: Coop, later: Coop) -> Bool {
+fn is_same_farm(index: Int, earlier: Plan, later: Plan) -> Bool {
   was = earlier.farms.get(index) else return false
   now = later.farms.get(index) else return false
   if later.farms.size != earlier.farms.size {
@@ -162,12 +161,12 @@ fn follow_other_tab() {
   end_gesture()
   @history.clear()
 
-  if @choices.farms.size != @last_choices.farms.size { @has_count_changed = true }
+  if @plan.farms.size != @last_plan.farms.size { @has_count_changed = true }
   note_change()
 }
 
 pub fn add_farm() {
-  count = @choices.farms.size
+  count = @plan.farms.size
   if count >= max_farms { return }
   if change(it => it.farms.push(new_farm())) { select_farm(count) }
 }
@@ -175,7 +174,7 @@ pub fn add_farm() {
 // Returns whether the farm was removed.
 pub fn remove_farm() -> Bool {
   index = @farm_index
-  if @choices.farms.size <= 1 { return false }
+  if @plan.farms.size <= 1 { return false }
   select_farm(index)
   change(it => { _ = it.farms.remove(index) })
 }

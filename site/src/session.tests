@@ -7,7 +7,7 @@ import ./views/helpers {
 
 with test_tabs
 
-test "choices outlast a reload" {
+test "the plan outlasts a reload" {
   tab = open_tab("/")
   enter(tab, "Drill working width", "6")
   tab.type("Farm's name", "Les Saules")
@@ -88,7 +88,7 @@ test "two tabs share their changes, and neither can undo the other's" {
 
 test "a tab that slept while another added a farm doesn't erase it" {
   tab = open_tab("/")
-  var newer = example_coop()
+  var newer = example_plan()
   newer.farms.push(Farm { ..new_farm(), name: "L'Étang" })
   save_unheard(tab, newer)
   enter(tab, "Drill working width", "6")
@@ -100,7 +100,7 @@ test "whatever a sleeping tab does next, it shows the newer plan and saves nothi
   set_time_limit(120s)
   tab = open_tab("/")
   enter(tab, "Shut-offs, at most", "0")
-  newer = Coop { ..example_coop(), farms: [Farm { ..new_farm(), name: "L'Étang" }] }
+  newer = Plan { ..example_plan(), farms: [Farm { ..new_farm(), name: "L'Étang" }] }
   save_unheard(tab, newer)
   tab.click(each("Undo", "Reset", "Add a farm", "Remove this farm", "Has a spreader", "Row 1"))
   expect saved_plan(tab) == json.encode(newer)
@@ -162,7 +162,7 @@ test "any change that interrupts typing or a drag is a step of its own" {
     tab.press_in("Undo", "enter")
     expect saved_plan(tab) == before
     tab.press_in("Undo", "enter")
-    expect saved_plan(tab) == json.encode(example_coop()) and tab.is_disabled("Undo")
+    expect saved_plan(tab) == json.encode(example_plan()) and tab.is_disabled("Undo")
   }
 }
 
@@ -188,7 +188,7 @@ test "a removed farm's lane and refusal don't pass to the next" {
 test "a farm starts clean however it takes the place of the one in view" {
   set_time_limit(120s)
   (tab, other) = (open_tab("/"), open_tab("/"))
-  reversed = Coop { ..example_coop(), farms: example_coop().farms.reversed() }
+  reversed = Plan { ..example_plan(), farms: example_plan().farms.reversed() }
   for way in ["Remove this farm", "Undo", "link", "Undo", "other tab", "Reset", "Undo", "asleep"] {
     choose_lane_and_be_refused(tab, 2)
     before = tab.value("Farm's name")
@@ -208,7 +208,7 @@ test "a farm starts clean however it takes the place of the one in view" {
 }
 
 test "a farm starts clean even if it's just like the one that was removed" {
-  tab = open_with(Coop { ..example_coop(), farms: [new_farm(), new_farm(), new_farm()] })
+  tab = open_with(Plan { ..example_plan(), farms: [new_farm(), new_farm(), new_farm()] })
   choose_lane_and_be_refused(tab, 2)
   tab.press_in("Remove this farm", "enter")
   expect lane_and_refusals(tab) == ("Lane 1", 0)
@@ -251,7 +251,7 @@ test "one notice of the farm in view waits for the member, just when the number 
     tab.hide()
     for i, count in counts {
       farms = List.filled_by(count, at => Farm { ..new_farm(), name: "Pré {count}.{i}.{at}" })
-      newer = Coop { ..example_coop(), farms }
+      newer = Plan { ..example_plan(), farms }
       save_from_another_tab(tab, json.encode(newer), is_heard: is_heard)
     }
 
@@ -285,7 +285,7 @@ test "Reset asks first, and declining changes nothing" {
   expect saved_plan(tab) == before and tab.value("Farm's name") == "Le Moulin"
   tab.click("Reset")
   tab.click("Reset it")
-  expect saved_plan(tab) == json.encode(example_coop())
+  expect saved_plan(tab) == json.encode(example_plan())
   tab.click("Undo")
   expect tab.is_visible("11 shut-offs, placed by hand")
 }
@@ -296,7 +296,7 @@ test "agreeing to replace the plan spares what another tab saved while the quest
   tab = open_tab("/")
   tab.click("Row 1")
   tab.click(button)
-  newer = json.encode(Coop { ..example_coop(), row_spacing: 150 })
+  newer = json.encode(Plan { ..example_plan(), row_spacing: 150 })
   save_from_another_tab(tab, newer, is_heard: each(true, false))
   tab.click(yes)
   expect saved_plan(tab) == newer and tab.value("Row spacing") == "15"

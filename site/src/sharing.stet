@@ -1,10 +1,10 @@
-// A link that carries all of the members' choices. They go after its #, which no server is sent.
+// A link that carries the whole plan. That goes after its #, which no server is sent.
 import browser
 import json
 import router
 import widgets/dialog
 import widgets/toasts
-import ./rules/coop { Coop }
+import ./rules/plan { Plan }
 import ./session
 
 // The clipboard is behind a port so that a test can refuse, which its browser never does.
@@ -23,7 +23,7 @@ pub BrowserCopier is Copier {
 pub action copy_link() {
   skip if running
 
-  fragment: Href = "#plan={json.encode(session.choices)}"
+  fragment: Href = "#plan={json.encode(session.plan)}"
   if await Copier.write("{window.origin}{router.url.cut('#').0}{fragment}") is :copied {
     toasts.show("The link is copied. It opens this drill and these farms.", kind: :success)
   } else {
@@ -38,7 +38,7 @@ task open_link {
   if router.arrival == :replaced { return }
   fragment = router.fragment()
   text = fragment.strip_prefix("plan=") else return
-  if json.try_decode<Coop>(text) is some(shared) {
+  if json.try_decode<Plan>(text) is some(shared) {
     if await may_replace_with(shared) { session.change(it => it = copy shared) }
   } else {
     toasts.show("That link is damaged or cut short, so nothing was opened.", kind: :error)
@@ -48,9 +48,9 @@ task open_link {
   router.replace("#")
 }
 
-fn may_replace_with(shared: Coop) -> Bool {
+fn may_replace_with(shared: Plan) -> Bool {
   session.catch_up()
-  if session.choices == shared or session.is_example { return true }
+  if session.plan == shared or session.is_example { return true }
   await dialog.confirm(
     "Open the shared plan?",
     detail: "It replaces the drill and the farms that are saved in this browser.",

@@ -1,5 +1,5 @@
 import test_tabs { open_tab }
-import ./rules/example { example_coop }
+import ./rules/example { example_plan }
 import ./views/helpers {
   copied_link, enter, farm_names, link_to, save_from_another_tab, save_unheard, saved_plan,
 }
@@ -81,7 +81,7 @@ test "a link that's left in the address bar doesn't undo later changes"
 
 test "a link whose sizes are past the limits changes nothing" {
   (good, bad) = each((`"drill_width":4000`, `"drill_width":4050`), (`"tire":300`, `"tire":1051`))
-  text = json.encode(Coop { ..example_coop(), row_spacing: 150 })
+  text = json.encode(Plan { ..example_plan(), row_spacing: 150 })
   expect open_tab(link_to(text), browser: "other").value("Row spacing") == "15"
 
   tab = open_tab(link_to(text.replace(good, bad)))
@@ -92,7 +92,7 @@ test "a link whose sizes are past the limits changes nothing" {
 test "a link asks before it replaces work that this tab hadn't heard of" {
   address = shared_address()
   tab = open_tab("/")
-  save_unheard(tab, Coop { ..example_coop(), drill_width: 3000 })
+  save_unheard(tab, Plan { ..example_plan(), drill_width: 3000 })
   tab.visit(address)
   tab.click("Keep mine")
   expect tab.value("Drill working width") == "3"

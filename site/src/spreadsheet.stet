@@ -1,7 +1,7 @@
 // Every farm's pattern as CSV, with a line for each pass.
 import csv
 import ./rules/circuits { letters }
-import ./rules/coop { Coop }
+import ./rules/plan { Plan }
 import ./rules/instructions { Instruction }
 import ./rules/latches { is_latched }
 import ./rules/pairing { Pairing, pairing_for }
@@ -20,23 +20,21 @@ const headings: List<Text> = [
 
 const circuit_headings: List<Text> = ["Circuits", "Extra rows"]
 
-spec fn column_count(choices: Coop) -> Int {
-  if choices.circuits is none { return headings.size }
-  has_latches = any farm in choices.farms {
-    any row in choices.fitted_rows() {
-      is_latched(farm, choices.drill(), choices.fitted_rows(), row)
-    }
+spec fn column_count(plan: Plan) -> Int {
+  if plan.circuits is none { return headings.size }
+  has_latches = any farm in plan.farms {
+    any row in plan.fitted_rows() { is_latched(farm, plan.drill(), plan.fitted_rows(), row) }
   }
 
   headings.size + circuit_headings.size + Int(has_latches)
 }
 
 // It has semicolons and a byte-order mark, which is what a French Excel expects.
-pub fn patterns_csv(choices: Coop) -> Text {
+pub fn patterns_csv(plan: Plan) -> Text {
   claim result.strip_prefix("\u{feff}") is some(text)
-    and csv.is_written_table(text, all_lines(choices), ';', true)
+    and csv.is_written_table(text, all_lines(plan), ';', true)
 
-  "\u{feff}{written(all_lines(choices))}"
+  "\u{feff}{written(all_lines(plan))}"
 }
 
 fn written(lines: [List<Text>]) -> Text {
@@ -56,41 +54,40 @@ fn written(lines: [List<Text>]) -> Text {
   sheet.take_text()
 }
 
-pub fn all_lines(choices: Coop) -> List<List<Text>> {
-  claim every line in result { line.size == column_count(choices) }
+pub fn all_lines(plan: Plan) -> List<List<Text>> {
+  claim every line in result { line.size == column_count(plan) }
 
-  (fitted, wiring, has_circuits) =
-    (choices.fitted_rows(), choices.wiring(), choices.circuits is not none)
+  (fitted, wiring, has_circuits) = (plan.fitted_rows(), plan.wiring(), plan.circuits is not none)
   var pairings = List<Pairing>()
-  for at, farm in choices.farms {
+  for at, farm in plan.farms {
     invariant pairings.size == at and every i, pairing in pairings {
       every row: Int {
         pairing.latched.has(row)
-          == (has_circuits and is_latched(choices.farms[i], choices.drill(), fitted, row))
+          == (has_circuits and is_latched(plan.farms[i], plan.drill(), fitted, row))
       }
     }
 
-    pairings.push(pairing_for(farm, choices.drill(), fitted, wiring: wiring))
+    pairings.push(pairing_for(farm, plan.drill(), fitted, wiring: wiring))
   }
 
   has_latches = pairings.any(pairing => not pairing.latched.is_empty())
   var lines: List<List<Text>> = [if has_circuits { headings + circuit_headings } else { headings }]
   if has_latches { lines[0].push("Latched open") }
-  prove every i, farm in choices.farms {
+  prove every i, farm in plan.farms {
     pairings[i].latched.is_empty()
       == (not has_circuits
-        or every row in fitted { not is_latched(farm, choices.drill(), fitted, row) })
+        or every row in fitted { not is_latched(farm, plan.drill(), fitted, row) })
   } by {
     if pairings[i].latched.first() is some(row) {
       prove pairings[i].latched.has(row) and fitted.has(row)
     }
   }
 
-  prove lines[0].size == column_count(choices)
+  prove lines[0].size == column_count(plan)
   for index, pairing in pairings {
     is_compatible = pairing.pattern.is_compatible()
     for pass in pairing.pattern.passes {
-      var line = line_for(choices.name_of(index), is_compatible, pairing.layout.sowing, pass)
+      var line = line_for(plan.name_of(index), is_compatible, pairing.layout.sowing, pass)
       if has_circuits { line += circuit_cells(pass) }
       if has_latches { line.push(words.spelled_out(pairing.latched)) }
       lines.push(line)

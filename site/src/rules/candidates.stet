@@ -1,6 +1,6 @@
 // How drills of the usual widths would suit the same farms.
 import fields
-import ./coop { Coop }
+import ./plan { Plan }
 import ./farm { Farm }
 import ./machines { DrillWidth }
 import ./repeat { repeat_of }
@@ -25,27 +25,27 @@ pub data Candidate {
 
 pub Candidate is fields.Fields
 
-pub fn candidates(coop: Coop) -> List<Candidate> {
-  claim every found in result { found == candidate(coop.trying(found.width)) }
-  claim any found in result { found.width == coop.drill_width }
+pub fn candidates(plan: Plan) -> List<Candidate> {
+  claim every found in result { found == candidate(plan.trying(found.width)) }
+  claim any found in result { found.width == plan.drill_width }
 
   var widths = usual_widths
-  if not widths.has(coop.drill_width) { widths.push(coop.drill_width) }
-  widths.sorted().map(width => candidate(coop.trying(width)))
+  if not widths.has(plan.drill_width) { widths.push(plan.drill_width) }
+  widths.sorted().map(width => candidate(plan.trying(width)))
 }
 
 // What the table promises of a drill is what the members get if they try it.
-pub fn candidate(coop: Coop) -> Candidate {
-  require coop.shut_offs is :up_to(_)
-  claim result.width == coop.drill_width and result.rows == coop.drill().rows
-  claim result.suits.size == coop.farms.size and result.suited == result.suits.count(it => it)
-  claim every i, farm in coop.farms { result.suits[i] == coop.suits(farm) }
+pub fn candidate(plan: Plan) -> Candidate {
+  require plan.shut_offs is :up_to(_)
+  claim result.width == plan.drill_width and result.rows == plan.drill().rows
+  claim result.suits.size == plan.farms.size and result.suited == result.suits.count(it => it)
+  claim every i, farm in plan.farms { result.suits[i] == plan.suits(farm) }
   claim result.to_suit_all
-    == coop.drill().row_numbers().count(row => coop.needs().any(need => need.has(row)))
+    == plan.drill().row_numbers().count(row => plan.needs().any(need => need.has(row)))
 
-  claim result.worst_loss == coop.worst_loss()
+  claim result.worst_loss == plan.worst_loss()
 
-  spec widened = coop.opening_full_width()
+  spec widened = plan.opening_full_width()
   spec count = widened.farms.count(farm => widened.suits(farm))
   claim if count > result.suited {
     result.suited_full_width == count and result.worst_loss_full_width == widened.worst_loss()
@@ -53,48 +53,48 @@ pub fn candidate(coop: Coop) -> Candidate {
     result.suited_full_width is none
   }
 
-  (drill, needs) = (coop.drill(), coop.needs())
-  suits = verdicts(coop, needs)
+  (drill, needs) = (plan.drill(), plan.needs())
+  suits = verdicts(plan, needs)
   suited = suits.count(it => it)
-  suited_then = if suited < suits.size { suited_at_full_width(coop, needs) } else { suited }
+  suited_then = if suited < suits.size { suited_at_full_width(plan, needs) } else { suited }
   Candidate {
     width: drill.width,
     rows: drill.rows,
     suited,
     suited_full_width: if suited_then > suited { suited_then } else { none },
-    worst_loss: coop.worst_loss(),
+    worst_loss: plan.worst_loss(),
     worst_loss_full_width: if suited_then > suited {
-      coop.opening_full_width().worst_loss()
+      plan.opening_full_width().worst_loss()
     } else {
       none
     },
     suits,
     to_suit_all: drill.row_numbers().count(row => needs.any(need => need.has(row))),
-    longest_repeat: coop.farms.map(farm => repeat_of(farm.layout(drill)).passes).max()
+    longest_repeat: plan.farms.map(farm => repeat_of(farm.layout(drill)).passes).max()
       else panic("there's always a farm"),
   }
 }
 
-fn verdicts(coop: Coop, needs: [List<Int>]) -> List<Bool> {
-  proved require coop.shut_offs is :up_to(_) and needs == coop.needs()
-  claim result.size == coop.farms.size
-  claim every i, farm in coop.farms { result[i] == coop.suits(farm) }
+fn verdicts(plan: Plan, needs: [List<Int>]) -> List<Bool> {
+  proved require plan.shut_offs is :up_to(_) and needs == plan.needs()
+  claim result.size == plan.farms.size
+  claim every i, farm in plan.farms { result[i] == plan.suits(farm) }
 
-  fitted = best_fit(needs, coop.shut_off_limit())
+  fitted = best_fit(needs, plan.shut_off_limit())
   needs.map(need => need.all(row => fitted.has(row)))
 }
 
 // Finding a farm's needs is the slow part, so it's only done again if its first pass changes.
-fn suited_at_full_width(coop: Coop, needs: [List<Int>]) -> Int {
-  proved require coop.shut_offs is :up_to(_) and needs == coop.needs()
+fn suited_at_full_width(plan: Plan, needs: [List<Int>]) -> Int {
+  proved require plan.shut_offs is :up_to(_) and needs == plan.needs()
 
-  spec after = coop.opening_full_width()
+  spec after = plan.opening_full_width()
   claim result == after.farms.count(farm => after.suits(farm))
 
-  (drill, widened) = (coop.drill(), coop.opening_full_width())
+  (drill, widened) = (plan.drill(), plan.opening_full_width())
   new_needs = List.filled_by(needs.size, i => {
     layout = widened.farms[i].layout(drill)
-    if layout == coop.farms[i].layout(drill) { copy needs[i] } else { needed_by(layout) }
+    if layout == plan.farms[i].layout(drill) { copy needs[i] } else { needed_by(layout) }
   })
 
   suits = verdicts(widened, new_needs)
@@ -103,9 +103,9 @@ fn suited_at_full_width(coop: Coop, needs: [List<Int>]) -> Int {
   suits.count(it => it)
 }
 
-proof fn counting_verdicts(coop: Coop, farms: [Farm], suits: [Bool]) {
-  require suits.size == farms.size and every i, farm in farms { suits[i] == coop.suits(farm) }
-  claim suits.count(it => it) == farms.count(farm => coop.suits(farm))
+proof fn counting_verdicts(plan: Plan, farms: [Farm], suits: [Bool]) {
+  require suits.size == farms.size and every i, farm in farms { suits[i] == plan.suits(farm) }
+  claim suits.count(it => it) == farms.count(farm => plan.suits(farm))
 
-  if farms.size > 0 { counting_verdicts(coop, farms[1..], suits[1..]) }
+  if farms.size > 0 { counting_verdicts(plan, farms[1..], suits[1..]) }
 }

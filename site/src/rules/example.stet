@@ -1,5 +1,5 @@
 // The made-up cooperative that the page opens with.
-import ./coop { Coop }
+import ./plan { Plan }
 import ./farm { Farm }
 import ./machines { Machine, TireWidth, WheelSpacing, WorkingWidth }
 
@@ -11,8 +11,8 @@ pub fn new_farm() -> Farm {
   Farm { name: "", sprayer: machine(24_000, 1800, 300), spreader: machine(24_000, 1800, 300) }
 }
 
-pub fn example_coop() -> Coop {
-  Coop {
+pub fn example_plan() -> Plan {
+  Plan {
     drill_width: 4000,
     row_spacing: 125,
     shut_offs: :up_to(12),

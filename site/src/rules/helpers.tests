@@ -1,6 +1,6 @@
 import ./circuits { Circuit, CircuitCount, Wiring }
-import ./coop { Coop }
-import ./example { example_coop }
+import ./plan { Plan }
+import ./example { example_plan }
 import ./farm { Farm, Opening, Spacing }
 import ./machines {
   Drill, DrillWidth, Machine, Margin, RowSpacing, TireWidth, WheelSpacing, WorkingWidth,
@@ -25,28 +25,28 @@ pub fn farm_of(sprayer: WorkingWidth, spreader: WorkingWidth? = none) -> Farm {
   }
 }
 
-pub fn coop_of(drill_width: DrillWidth, row_spacing: RowSpacing, farms: [Farm]) -> Coop {
-  Coop { drill_width, row_spacing, shut_offs: :up_to(12), farms }
+pub fn plan_of(drill_width: DrillWidth, row_spacing: RowSpacing, farms: [Farm]) -> Plan {
+  Plan { drill_width, row_spacing, shut_offs: :up_to(12), farms }
 }
 
-pub fn wired_example(circuits: CircuitCount) -> Coop { Coop { ..example_coop(), circuits } }
+pub fn wired_example(circuits: CircuitCount) -> Plan { Plan { ..example_plan(), circuits } }
 
 // Whether each farm is compatible, by its pattern.
-pub fn verdicts_by_pattern(coop: Coop) -> List<Bool> {
-  fitted = coop.fitted_rows()
-  coop.farms.map(farm => pairing_for(farm, coop.drill(), fitted).pattern.is_compatible())
+pub fn verdicts_by_pattern(plan: Plan) -> List<Bool> {
+  fitted = plan.fitted_rows()
+  plan.farms.map(farm => pairing_for(farm, plan.drill(), fitted).pattern.is_compatible())
 }
 
 // The same by the model, which is told only where the shut-offs are.
-pub fn verdicts_by_driving(coop: Coop) -> List<Bool> {
-  fitted = coop.fitted_rows()
-  coop.farms.map(farm => model.is_suited(farm, coop.drill(), fitted))
+pub fn verdicts_by_driving(plan: Plan) -> List<Bool> {
+  fitted = plan.fitted_rows()
+  plan.farms.map(farm => model.is_suited(farm, plan.drill(), fitted))
 }
 
 // Those of the compatible farms.
-pub fn losses(coop: Coop) -> List<Int> {
-  (fitted, wiring) = (coop.fitted_rows(), coop.wiring())
-  pairings = coop.farms.map(farm => pairing_for(farm, coop.drill(), fitted, wiring: wiring))
+pub fn losses(plan: Plan) -> List<Int> {
+  (fitted, wiring) = (plan.fitted_rows(), plan.wiring())
+  pairings = plan.farms.map(farm => pairing_for(farm, plan.drill(), fitted, wiring: wiring))
   pairings.filter(pairing => pairing.pattern.is_compatible()).map(pairing => pairing.loss())
 }
 
@@ -103,16 +103,16 @@ pub fn with_latches(take farm: Farm, bits: u16) -> Farm {
   farm
 }
 
-pub fn with_all_latches(coop: Coop, bits: [u16; 6]) -> Coop {
-  Coop {
-    ..copy coop,
-    farms: List.filled_by(coop.farms.size, i => with_latches(coop.farms[i], bits[i])),
+pub fn with_all_latches(plan: Plan, bits: [u16; 6]) -> Plan {
+  Plan {
+    ..copy plan,
+    farms: List.filled_by(plan.farms.size, i => with_latches(plan.farms[i], bits[i])),
   }
 }
 
-pub fn latching(take coop: Coop, index: Int, rows: [Int]) -> Coop {
-  for row in rows { coop.farms[index].toggle_latch(row) }
-  coop
+pub fn latching(take plan: Plan, index: Int, rows: [Int]) -> Plan {
+  for row in rows { plan.farms[index].toggle_latch(row) }
+  plan
 }
 
 pub fn wiring_of(wires: [Wire]) -> Wiring {
@@ -120,9 +120,9 @@ pub fn wiring_of(wires: [Wire]) -> Wiring {
 }
 
 // The page's wiring, in the form that the model takes.
-pub fn wires_of(coop: Coop) -> List<Wire> {
-  wired = coop.wiring() else panic("there are no circuits")
-  coop.fitted_rows().map(row => Wire { row, circuit: wired.circuit_of(row) })
+pub fn wires_of(plan: Plan) -> List<Wire> {
+  wired = plan.wiring() else panic("there are no circuits")
+  plan.fitted_rows().map(row => Wire { row, circuit: wired.circuit_of(row) })
 }
 
 // Farms of just any size each need most of the rows. These come from a few usual sizes, so that
@@ -155,10 +155,10 @@ fn UsualFarm.farm(self) -> Farm {
   }
 }
 
-pub type DrawnCoop { width: OneOfSix, limit: TightLimit, farms: [UsualFarm; 6], left_out: OneOfSix }
+pub type DrawnPlan { width: OneOfSix, limit: TightLimit, farms: [UsualFarm; 6], left_out: OneOfSix }
 
-pub fn DrawnCoop.coop(self) -> Coop {
-  Coop {
+pub fn DrawnPlan.plan(self) -> Plan {
+  Plan {
     drill_width: [3000, 4000, 3500, 4500, 4800, 6000][@width],
     row_spacing: 167,
     shut_offs: :up_to(@limit),

@@ -1,5 +1,5 @@
 // A farm can latch a shut-off open by hand before sowing, which takes it out of its circuit.
-import ./coop { Coop }
+import ./plan { Plan }
 import ./farm { Farm }
 import ./machines { Drill }
 import ./pairing { pairing_for }
@@ -41,8 +41,8 @@ pub fn switched_rows(
 
 // The harm that must never happen: one member latches a row, and that changes the order, the wiring
 // or what another farm is told to do.
-pub proof fn latches_change_no_other_farm(before: Coop, after: Coop, index: Int) {
-  require identical(after, Coop { ..before, farms: after.farms })
+pub proof fn latches_change_no_other_farm(before: Plan, after: Plan, index: Int) {
+  require identical(after, Plan { ..before, farms: after.farms })
     and after.farms.size == before.farms.size
   require every i, farm in before.farms { farm == Farm { ..after.farms[i], latches: farm.latches } }
   require 0 <= index < before.farms.size

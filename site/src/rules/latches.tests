@@ -1,10 +1,10 @@
 import json
 import ./candidates { Candidate, candidates }
 import ./circuits { CircuitCount, Wiring }
-import ./coop { Switching }
-import ./example { example_coop }
+import ./plan { Switching }
+import ./example { example_plan }
 import ./helpers {
-  DrawnCoop, DrawnDrill, DrawnFarm, DrawnWires, farm_of, latching, losses, wired_example, wires_of,
+  DrawnPlan, DrawnDrill, DrawnFarm, DrawnWires, farm_of, latching, losses, wired_example, wires_of,
   wiring_of, with_all_latches, with_latches,
 }
 import ./model
@@ -54,25 +54,25 @@ test "a latch waits on a row that only the half pass needs" {
 }
 
 test "releasing every latch, in any order, gives back the plan as it was saved" {
-  coop = latching(example_coop(), 0, [26, 7])
-  expect coop == latching(example_coop(), 0, [7, 26])
-  expect json.decode<Coop>(json.encode(coop)) == coop
-  expect json.encode(latching(coop, 0, [26, 7])) == json.encode(example_coop())
+  plan = latching(example_plan(), 0, [26, 7])
+  expect plan == latching(example_plan(), 0, [7, 26])
+  expect json.decode<Plan>(json.encode(plan)) == plan
+  expect json.encode(latching(plan, 0, [26, 7])) == json.encode(example_plan())
 }
 
 test "a link's latches may be out of order, repeated or on rows that the drill lacks" {
-  var farm = Farm { ..example_coop().farms[0], latches: [26, 7, 7, 0, -3, 500] }
-  (drill, fitted) = (example_coop().drill(), example_coop().fitted_rows())
+  var farm = Farm { ..example_plan().farms[0], latches: [26, 7, 7, 0, -3, 500] }
+  (drill, fitted) = (example_plan().drill(), example_plan().fitted_rows())
   expect pairing_for(farm, drill, fitted, wiring: Wiring {}).latched == [7, 26]
   farm.toggle_latch(7)
   expect pairing_for(farm, drill, fitted, wiring: Wiring {}).latched == [26]
 }
 
 test "two farms with the same machines each count with their own latches" {
-  farm = example_coop().farms[0]
-  twins = Coop {
+  farm = example_plan().farms[0]
+  twins = Plan {
     ..wired_example(1),
-    shut_offs: :on_rows(example_coop().fitted_rows()),
+    shut_offs: :on_rows(example_plan().fitted_rows()),
     farms: [farm, farm],
   }
 
@@ -81,25 +81,25 @@ test "two farms with the same machines each count with their own latches" {
   expect latching(latching(twins, 0, [7, 26]), 1, [7]).worst_loss() == 134
 }
 
-fn worst_loss_driven(coop: Coop) -> Int? {
-  (drill, fitted, wires) = (coop.drill(), coop.fitted_rows(), wires_of(coop))
-  suited = coop.farms.filter(farm => model.is_suited(farm, drill, fitted))
+fn worst_loss_driven(plan: Plan) -> Int? {
+  (drill, fitted, wires) = (plan.drill(), plan.fitted_rows(), wires_of(plan))
+  suited = plan.farms.filter(farm => model.is_suited(farm, drill, fitted))
   suited
     .map(it => model.loss(model.full_trips(it, drill), drill, model.wires_at(it, drill, wires)))
     .max()
 }
 
 test "latches change the worst loss as driving the fields does, and not the placing or the wiring" (
-  drawn: DrawnCoop,
+  drawn: DrawnPlan,
   bits: [u16; 6],
   circuits: CircuitCount,
   is_by_hand: Bool,
 ) {
-  var plain = Coop { ..drawn.coop(), circuits }
+  var plain = Plan { ..drawn.plan(), circuits }
   if is_by_hand { plain.toggle_shut_off(1) }
-  coop = with_all_latches(plain, bits)
-  expect coop.fitted_rows() == plain.fitted_rows()
-  expect coop.switching() == Switching { ..plain.switching(), worst_loss: worst_loss_driven(coop) }
+  plan = with_all_latches(plain, bits)
+  expect plan.fitted_rows() == plain.fitted_rows()
+  expect plan.switching() == Switching { ..plain.switching(), worst_loss: worst_loss_driven(plan) }
 }
 
 fn but_for_losses(found: Candidate) -> Candidate {
@@ -107,16 +107,16 @@ fn but_for_losses(found: Candidate) -> Candidate {
 }
 
 test "latches change only the comparison's losses, which are those of each drill once it's tried" (
-  drawn: DrawnCoop,
+  drawn: DrawnPlan,
   bits: [u16; 6],
   circuits: CircuitCount,
 ) {
-  plain = Coop { ..drawn.coop(), circuits }
-  coop = with_all_latches(plain, bits)
-  found = candidates(coop)
+  plain = Plan { ..drawn.plan(), circuits }
+  plan = with_all_latches(plain, bits)
+  found = candidates(plan)
   expect found.map(but_for_losses) == candidates(plain).map(but_for_losses)
   for drill in found {
-    tried = coop.trying(drill.width)
+    tried = plan.trying(drill.width)
     expect drill.worst_loss == losses(tried).max()
     if drill.suited_full_width is not none {
       expect drill.worst_loss_full_width == losses(tried.opening_full_width()).max()

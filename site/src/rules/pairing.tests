@@ -1,11 +1,11 @@
-import ./coop { Coop, ShutOffCount }
-import ./example { example_coop }
+import ./plan { Plan, ShutOffCount }
+import ./example { example_plan }
 
 test "a farm is missing shut-offs exactly when it's incompatible" (limit: ShutOffCount) {
-  coop = Coop { ..example_coop(), shut_offs: :up_to(limit) }
-  fitted = coop.fitted_rows()
-  for farm in coop.farms {
-    pairing = pairing_for(farm, coop.drill(), fitted)
+  plan = Plan { ..example_plan(), shut_offs: :up_to(limit) }
+  fitted = plan.fitted_rows()
+  for farm in plan.farms {
+    pairing = pairing_for(farm, plan.drill(), fitted)
     expect pairing.missing.is_empty() == pairing.pattern.is_compatible()
   }
 }

@@ -1,6 +1,6 @@
 // Ways for an incompatible farm to become compatible with the machines that it has, and within the
 // limit on shut-offs.
-import ./coop { Coop }
+import ./plan { Plan }
 import ./farm { Farm, Opening }
 import ./machines { Drill }
 import ./pattern { pattern_of }
@@ -20,7 +20,7 @@ pub spec fn has_the_same_machines(changed: Farm, farm: Farm) -> Bool {
 pub data Remedy { farm: Farm, shut_offs: Int? = none }
 
 // Once it's taken, the shut-offs are as many as it said, and meet the needs of just one farm more.
-spec fn keeps_its_promise(remedy: Remedy, before: Coop, mended: Int) -> Bool {
+spec fn keeps_its_promise(remedy: Remedy, before: Plan, mended: Int) -> Bool {
   opaque
 
   if before.needs() returns needs
@@ -47,21 +47,21 @@ spec fn suits_one_more(
 
 // For each distance between lanes that can be made to work, the smallest change that does it. Those
 // that make do with the present shut-offs come first.
-pub fn remedies(coop: Coop, index: Int) -> List<Remedy> {
-  require 0 <= index < coop.farms.size
-  claim every remedy in result { has_the_same_machines(remedy.farm, coop.farms[index]) }
-  claim every remedy in result { keeps_its_promise(remedy, coop, index) }
+pub fn remedies(plan: Plan, index: Int) -> List<Remedy> {
+  require 0 <= index < plan.farms.size
+  claim every remedy in result { has_the_same_machines(remedy.farm, plan.farms[index]) }
+  claim every remedy in result { keeps_its_promise(remedy, plan, index) }
 
-  (farm, drill) = (coop.farms[index], coop.drill())
-  (needs, fitted) = (coop.needs(), coop.fitted_rows())
+  (farm, drill) = (plan.farms[index], plan.drill())
+  (needs, fitted) = (plan.needs(), plan.fitted_rows())
   if meets(fitted, needs[index]) { return [] }
   var found = List<Remedy>()
   for changed in changes_that_fit(farm, drill, fitted) {
-    proof a_change_that_fits_is_a_remedy(coop, index, changed)
+    proof a_change_that_fits_is_a_remedy(plan, index, changed)
     found.push(Remedy { farm: changed })
   }
 
-  :up_to(limit) = coop.shut_offs else return found
+  :up_to(limit) = plan.shut_offs else return found
   for changed in variations(farm) {
     if found.any(it => it.farm.lane_spacing(drill) == changed.lane_spacing(drill)) { continue }
     var new_needs = copy needs
@@ -71,7 +71,7 @@ pub fn remedies(coop: Coop, index: Int) -> List<Remedy> {
     if union(fitted, new_needs[index]).size > limit { continue }
     placed = best_fit(new_needs, limit)
     if mends_only(index, needs, fitted, new_needs, placed) {
-      proof a_checked_change_is_a_remedy(coop, index, changed, new_needs, placed)
+      proof a_checked_change_is_a_remedy(plan, index, changed, new_needs, placed)
       found.push(Remedy { farm: changed, shut_offs: placed.size })
     }
   }
@@ -138,7 +138,7 @@ fn variations(farm: Farm) -> List<Farm> {
 
 // The harm that must never happen: one member takes a remedy, the page places the shut-offs afresh,
 // and their farm still doesn't fit, another's no longer does, or the number to buy is wrong.
-pub proof fn a_remedy_costs_no_other_farm(before: Coop, remedy: Remedy, mended: Int, index: Int) {
+pub proof fn a_remedy_costs_no_other_farm(before: Plan, remedy: Remedy, mended: Int, index: Int) {
   require 0 <= mended < before.farms.size and 0 <= index < before.farms.size
   require remedies(before, mended).has(remedy)
 

@@ -1,7 +1,7 @@
-import ./coop { Coop }
-import ./example { example_coop }
+import ./plan { Plan }
+import ./example { example_plan }
 import ./farm { Spacing }
-import ./helpers { DrawnCoop, verdicts_by_driving, verdicts_by_pattern }
+import ./helpers { DrawnPlan, verdicts_by_driving, verdicts_by_pattern }
 import ./model
 import ./sowing { Side }
 
@@ -13,44 +13,44 @@ test "a remedy in the example mends its own farm and costs no other, with any dr
   half_meters: HalfMeters,
   limit: ExampleLimit,
 ) {
-  take_each_remedy(Coop {
-    ..example_coop(),
+  take_each_remedy(Plan {
+    ..example_plan(),
     drill_width: half_meters * 500,
     shut_offs: :up_to(limit),
   })
 }
 
 test "a remedy in any plan mends its own farm and costs no other, whoever places the shut-offs" (
-  drawn: DrawnCoop,
+  drawn: DrawnPlan,
 ) {
-  coop = drawn.coop()
-  take_each_remedy(coop)
-  take_each_remedy(Coop { ..copy coop, shut_offs: :on_rows(coop.fitted_rows()) })
+  plan = drawn.plan()
+  take_each_remedy(plan)
+  take_each_remedy(Plan { ..copy plan, shut_offs: :on_rows(plan.fitted_rows()) })
 }
 
-fn take_each_remedy(coop: Coop) {
-  before = verdicts_by_pattern(coop)
-  for index in 0..coop.farms.size {
+fn take_each_remedy(plan: Plan) {
+  before = verdicts_by_pattern(plan)
+  for index in 0..plan.farms.size {
     if before[index] { continue }
     var expected = copy before
     expected[index] = true
-    for remedy in remedies(coop, index) {
-      var mended = copy coop
+    for remedy in remedies(plan, index) {
+      var mended = copy plan
       mended.farms[index] = remedy.farm
       expect verdicts_by_pattern(mended) == expected
-      expect mended.fitted_rows().size == (remedy.shut_offs else coop.fitted_rows().size)
-      expect mended.fitted_rows().size <= coop.shut_off_limit()
+      expect mended.fitted_rows().size == (remedy.shut_offs else plan.fitted_rows().size)
+      expect mended.fitted_rows().size <= plan.shut_off_limit()
     }
   }
 }
 
 // Offering nothing would keep every claim.
 test "each distance between lanes that works with the present shut-offs is found, just once" (
-  drawn: DrawnCoop,
+  drawn: DrawnPlan,
 ) {
-  coop = drawn.coop()
-  (drill, fitted) = (coop.drill(), coop.fitted_rows())
-  for farm in coop.farms {
+  plan = drawn.plan()
+  (drill, fitted) = (plan.drill(), plan.fitted_rows())
+  for farm in plan.farms {
     offered = changes_that_fit(farm, drill, fitted).map(changed => changed.lane_spacing(drill))
     for spacing in Spacing.all {
       for opening in Opening.all {
@@ -67,11 +67,11 @@ test "each distance between lanes that works with the present shut-offs is found
 
 // A half pass takes a shutter that the drill may lack, and starting from the other side is free.
 test "a farm's choice of first pass is overruled only if it works from neither side" (
-  drawn: DrawnCoop,
+  drawn: DrawnPlan,
 ) {
-  coop = drawn.coop()
-  drill = coop.drill()
-  for farm in coop.farms {
+  plan = drawn.plan()
+  drill = plan.drill()
+  for farm in plan.farms {
     turned = Farm { ..copy farm, edge: farm.edge.opposite() }
     for opening in Opening.all {
       fitted = model.needs(turned, drill) + model.needs(Farm { ..copy farm, opening }, drill)
@@ -81,13 +81,13 @@ test "a farm's choice of first pass is overruled only if it works from neither s
 }
 
 // Each way to set the farm's three choices that would mend it and change no other verdict.
-fn changes_that_work(coop: Coop, index: Int) -> List<Farm> {
-  var found = List<Farm>(), wanted = verdicts_by_driving(coop), after = copy coop
+fn changes_that_work(plan: Plan, index: Int) -> List<Farm> {
+  var found = List<Farm>(), wanted = verdicts_by_driving(plan), after = copy plan
   wanted[index] = true
-  for spacing in coop.farms[index].spacings() {
+  for spacing in plan.farms[index].spacings() {
     for opening in Opening.all {
       for edge in Side.all {
-        after.farms[index] = Farm { ..copy coop.farms[index], spacing, opening, edge }
+        after.farms[index] = Farm { ..copy plan.farms[index], spacing, opening, edge }
         if verdicts_by_driving(after) == wanted { found.push(copy after.farms[index]) }
       }
     }
@@ -97,16 +97,16 @@ fn changes_that_work(coop: Coop, index: Int) -> List<Farm> {
 }
 
 test "each distance has one offer just if a member could make it work, and it's the preferred one" (
-  drawn: DrawnCoop,
+  drawn: DrawnPlan,
   is_by_hand: Bool,
   pick: u8,
 ) {
-  var coop = drawn.coop()
-  if is_by_hand { coop.toggle_shut_off(1) }
-  index = Int(pick) % coop.farms.size
-  if verdicts_by_driving(coop)[index] { return }
-  (farm, drill, fitted) = (coop.farms[index], coop.drill(), coop.fitted_rows())
-  preferred = changes_that_work(coop, index).sorted_by(
+  var plan = drawn.plan()
+  if is_by_hand { plan.toggle_shut_off(1) }
+  index = Int(pick) % plan.farms.size
+  if verdicts_by_driving(plan)[index] { return }
+  (farm, drill, fitted) = (plan.farms[index], plan.drill(), plan.fitted_rows())
+  preferred = changes_that_work(plan, index).sorted_by(
     it => (
       not model.is_suited(it, drill, fitted),
       it.spacing != farm.spacing_in_use(),
@@ -123,5 +123,5 @@ test "each distance has one offer just if a member could make it work, and it's 
     if not expected.any(it => model.lane_spacing(it, drill) == apart) { expected.push(changed) }
   }
 
-  expect remedies(coop, index).map(it => it.farm) == expected
+  expect remedies(plan, index).map(it => it.farm) == expected
 }

@@ -1,5 +1,5 @@
 import ./farm { Farm }
-import ./helpers { DrawnCoop, drill_4m, farm_of, wiring_of }
+import ./helpers { DrawnPlan, drill_4m, farm_of, wiring_of }
 import ./machines { Drill, Machine }
 import ./model
 import ./pattern { pattern_of }
@@ -47,24 +47,24 @@ test "of three wirings that tie, the one with the earlier letters is taken" {
 type SmallRowCount = Int where 4 <= it <= 7
 
 test "the wiring is the best that driving the fields finds" (
-  drawn: DrawnCoop,
+  drawn: DrawnPlan,
   rows: SmallRowCount,
   count: CircuitCount,
 ) {
-  coop = drawn.coop()
-  drill = Drill { width: coop.drill_width, rows }
-  expect_to_match_the_model(coop.farms, drill, drill.row_numbers(), count)
+  plan = drawn.plan()
+  drill = Drill { width: plan.drill_width, rows }
+  expect_to_match_the_model(plan.farms, drill, drill.row_numbers(), count)
 }
 
 test "the wiring of a few needed rows on a usual drill is the best that driving the fields finds" (
-  drawn: DrawnCoop,
+  drawn: DrawnPlan,
   picks: [u8; 6],
   count: CircuitCount,
 ) {
-  coop = drawn.coop()
-  needed = rows_needed(coop.farms, coop.drill())
+  plan = drawn.plan()
+  needed = rows_needed(plan.farms, plan.drill())
   fitted = needed.filter(row => picks.any(pick => needed[Int(pick) % needed.size] == row))
-  expect_to_match_the_model(coop.farms, coop.drill(), fitted, count)
+  expect_to_match_the_model(plan.farms, plan.drill(), fitted, count)
 }
 
 // A 12.1 m sprayer meets the drill in a new place on each trip, so every row is a group.

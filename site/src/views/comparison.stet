@@ -1,7 +1,7 @@
 // The drills that the cooperative might buy, best first.
 import extra/data_table
 import ../rules/candidates { Candidate, candidates }
-import ../rules/coop { Coop }
+import ../rules/plan { Plan }
 import ../session
 import ../words
 
@@ -18,7 +18,7 @@ pub view Comparison() {
       "worst_loss",
       "Worst loss",
       sortable: false,
-      hidden: session.choices.circuits is none,
+      hidden: session.plan.circuits is none,
     ),
     data_table.actions_column("Choose", width: 68),
     data_table.column(
@@ -38,10 +38,10 @@ pub view Comparison() {
   <section class="sheet comparison">
     <h2>"Which drill suits the most farms?"</h2>
     <p class="muted">
-      "Each has rows about {words.decimal(session.choices.row_spacing, 10)} cm apart, and up to "
-      "{session.choices.shut_off_limit().with_noun("shut-off", "shut-offs")} in the best places. "
+      "Each has rows about {words.decimal(session.plan.row_spacing, 10)} cm apart, and up to "
+      "{session.plan.shut_off_limit().with_noun("shut-off", "shut-offs")} in the best places. "
       "Every farm keeps its own settings."
-      if session.choices.circuits is some(count) {
+      if session.plan.circuits is some(count) {
         " Each is wired afresh, on at most {count.with_noun("circuit", "circuits")}, and its worst "
         "loss is among the farms that it suits."
       }
@@ -74,16 +74,16 @@ pub view Comparison() {
 view Suited(drill: Candidate) {
   <span class="suited">
     for i, suits in drill.suits key i {
-      <span class="pip" class.lit={suits} data-tip={session.choices.name_of(i)}></span>
+      <span class="pip" class.lit={suits} data-tip={session.plan.name_of(i)}></span>
     }
     <span class="count">"{drill.suited} of {drill.suits.size}"</span>
   </span>
 }
 
-action choose(tried: Coop) {
+action choose(tried: Plan) {
   skip if running
 
-  if session.choices.shut_offs is :on_rows(_) {
+  if session.plan.shut_offs is :on_rows(_) {
     question = "Replace the shut-offs that you placed by hand?"
     verb = if tried.circuits is none { "place" } else { "place and wire" }
     detail = "The page will {verb} them afresh on the {words.meters(tried.drill_width)} drill."
@@ -95,13 +95,13 @@ action choose(tried: Coop) {
 }
 
 view Choose(drill: Candidate) {
-  if drill.width == session.drill.width and session.choices.shut_offs is :up_to(_) {
+  if drill.width == session.drill.width and session.plan.shut_offs is :up_to(_) {
     <span class="badge success">"Chosen"</span>
   } else {
     <button
       class="small"
       aria-label="Try the {words.meters(drill.width)} drill"
-      on.click={choose(session.choices.trying(drill.width))}
+      on.click={choose(session.plan.trying(drill.width))}
     >
       "Try"
     </button>
@@ -115,7 +115,7 @@ view FullWidthOffer(drill: Candidate) {
       <button
         class="small"
         aria-label="Try full width with the {words.meters(drill.width)} drill"
-        on.click={choose(session.choices.trying(drill.width).opening_full_width())}
+        on.click={choose(session.plan.trying(drill.width).opening_full_width())}
       >
         "Try full width"
       </button>

@@ -1,6 +1,6 @@
 import json
 import test_tabs { BrowserTab, css, open_tab, wait }
-import ../rules/example { example_coop }
+import ../rules/example { example_plan }
 import ./helpers {
   choose_circuits, choose_farm, enter, has_saved_plan, link_to, loss_in, losses_shown, notices,
   open_with, open_with_circuits, ordered, saved_plan, share, take_remedy_named, verdicts,
@@ -153,10 +153,10 @@ test "a full-width offer keeps the number of circuits, and gives the loss that i
 }
 
 test "with circuits, every button and loss is whole in a window 1,280 pixels wide" {
-  farms = example_coop().farms
+  farms = example_plan().farms
   (circuits, count) = each((2, 5), (1, 5), (1, 16))
-  choices = Coop { ..example_coop(), circuits, farms: List.filled_by(count, i => farms[i % 5]) }
-  tab = open_with(choices)
+  plan = Plan { ..example_plan(), circuits, farms: List.filled_by(count, i => farms[i % 5]) }
+  tab = open_with(plan)
 
   // The second is what a scroll bar leaves of it.
   for width in [1280, 1263] {
@@ -213,7 +213,7 @@ test "the comparison goes by the number of shut-offs placed, once that's over th
 }
 
 test "an older plan that was placed by hand goes by the number placed" {
-  older = json.encode(example_coop()).replace(`{"up_to":12}`, `{"on_rows":[8,9,10,23,24,25]}`)
+  older = json.encode(example_plan()).replace(`{"up_to":12}`, `{"on_rows":[8,9,10,23,24,25]}`)
   tab = open_tab(link_to(older))
   expect goes_by(tab, 6) and saved_plan(tab) == older
   tab.click("Row 8")
@@ -236,7 +236,7 @@ test "the comparison comes back down to the limit as shut-offs placed by hand fa
 test "a link's remembered limit is used up to 120, and one that's out of range is refused" {
   (limit, is_allowed) = each((120, true), (121, false), (-1, false))
   placed = `{"on_rows":[8]},"remembered_limit":` + "{limit}"
-  tab = open_tab(link_to(json.encode(example_coop()).replace(`{"up_to":12}`, placed)))
+  tab = open_tab(link_to(json.encode(example_plan()).replace(`{"up_to":12}`, placed)))
   if is_allowed {
     expect goes_by(tab, 120) and ordered(tab) == "row 8" and notices(tab) == []
   } else {

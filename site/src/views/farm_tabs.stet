@@ -2,7 +2,7 @@
 import icons { Icon }
 import widgets/tabs
 import ../drawing/crop
-import ../rules/coop { max_farms }
+import ../rules/plan { max_farms }
 import ../rules/coverage
 import ../rules/pairing { Pairing }
 import ../session
@@ -44,7 +44,7 @@ pub view FarmTabs() {
 view FarmLabel(index: Int) {
   pairing = session.pairings.get(index) else return
 
-  <strong>{session.choices.name_of(index)}</strong>
+  <strong>{session.plan.name_of(index)}</strong>
   <small>
     {pairing.layout.routes.map(route => words.meters(route.machine.width)).join(" and ")}
   </small>

@@ -1,6 +1,6 @@
 import test_tabs { css, open_tab }
 import ../rules/farm { Farm }
-import ../rules/helpers as rule_helpers { coop_of, farm_of }
+import ../rules/helpers as rule_helpers { plan_of, farm_of }
 import ./helpers {
   choose_circuits, choose_farm, enter, farm_names, losses_shown, open_with, open_with_circuits,
   verdicts,
@@ -77,7 +77,7 @@ test "one machine's overlaps don't hide the other's misses" {
 }
 
 test "a compatible farm's tab warns if either machine reaches more than 0.5 m past the edge" {
-  tab = open_with(coop_of(4000, 125, [
+  tab = open_with(plan_of(4000, 125, [
     Farm { ..farm_of(13_000), spacing: :passes_under },
     Farm { ..farm_of(13_100), spacing: :passes_under },
     farm_of(12_000, spreader: 22_000),
@@ -115,7 +115,7 @@ test "with rows 50 cm apart, only Grand Champ has unmarked lanes" {
 }
 
 test "one unmarked lane among marked ones is explained, on paper too" {
-  tab = open_with(coop_of(4500, 450, [farm_of(24_000)]))
+  tab = open_with(plan_of(4500, 450, [farm_of(24_000)]))
   expect tab.texts(css("[role=tab] .status")) == ["Compatible, unmarked lanes"]
   for lane in 1..=3 {
     tab.click(css(".pin", text: "Lane {lane}"))
@@ -131,7 +131,7 @@ test "one unmarked lane among marked ones is explained, on paper too" {
 }
 
 test "a farm that stops being compatible loses its warning of unmarked lanes" {
-  tab = open_with(coop_of(4500, 450, [farm_of(24_000)]))
+  tab = open_with(plan_of(4500, 450, [farm_of(24_000)]))
   enter(tab, "Shut-offs, at most", "0")
   expect tab.texts(css("[role=tab] .status")) == ["Not compatible"]
   expect not tab.has_text(css(".verdict"), "unmarked lanes")

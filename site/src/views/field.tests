@@ -1,5 +1,5 @@
 import test_tabs { css, open_tab }
-import ../rules/helpers as rule_helpers { coop_of, farm_of }
+import ../rules/helpers as rule_helpers { plan_of, farm_of }
 import ./helpers { bands, choose_farm, enter, open_with, open_with_circuits, ordered }
 
 with test_tabs
@@ -59,7 +59,7 @@ test "the first sprayer stands at 14 m, on 30 cm tires that are 1.8 m apart" {
 }
 
 test "four shut-offs on 25 rows suit three sprayers, since a half pass moves the lanes" {
-  tab = open_with(coop_of(3000, 120, [farm_of(18_000), farm_of(21_000), farm_of(24_000)]))
+  tab = open_with(plan_of(3000, 120, [farm_of(18_000), farm_of(21_000), farm_of(24_000)]))
   enter(tab, "Shut-offs, at most", "4")
   expect tab.texts(css(".tally")) == ["A 3 m drill with 4 shut-offs suits 3 of 3 farms"]
   expect ordered(tab) == "rows 5–6, 20–21"
@@ -72,7 +72,7 @@ test "four shut-offs on 25 rows suit three sprayers, since a half pass moves the
 
 // Half a row is 60.606 mm here.
 test "both pictures follow lanes that have moved, whose distance is given to the millimeter" {
-  tab = open_with(coop_of(4000, 120, [farm_of(24_000, spreader: 22_000)]))
+  tab = open_with(plan_of(4000, 120, [farm_of(24_000, spreader: 22_000)]))
   expect tab.texts(css(".lane-sheet h2")) == ["Lane 1 up close, 11.939 m from the edge"]
   expect bands(tab, ".unsown")[..2] == ["10.909 to 11.152", "12.727 to 12.970"]
   expect bands(tab, ".work-sprayer .treated")[..2] == ["-0.061 to 23.939", "23.939 to 47.939"]

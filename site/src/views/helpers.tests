@@ -1,6 +1,6 @@
 import json
 import test_tabs { BrowserTab, css, open_blank_tab, open_tab }
-import ../rules/coop { Coop }
+import ../rules/plan { Plan }
 
 const storage_key = "tramlines"
 
@@ -10,7 +10,7 @@ pub fn link_to(plan_text: Str) -> Text {
   "{link}"
 }
 
-pub fn open_with(choices: Coop) -> BrowserTab { open_tab(link_to(json.encode(choices))) }
+pub fn open_with(plan: Plan) -> BrowserTab { open_tab(link_to(json.encode(plan))) }
 
 // Presses "Copy link", and opens that in another browser.
 pub fn share(tab: BrowserTab) -> BrowserTab {
@@ -60,7 +60,7 @@ pub fn save_from_another_tab(tab: BrowserTab, plan_text: Str, is_heard: Bool = t
 }
 
 // A tab that's frozen, or in the back/forward cache, doesn't hear what another one saves.
-pub fn save_unheard(tab: BrowserTab, newer: Coop) {
+pub fn save_unheard(tab: BrowserTab, newer: Plan) {
   save_from_another_tab(tab, json.encode(newer), is_heard: false)
 }
 

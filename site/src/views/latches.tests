@@ -1,10 +1,10 @@
 import csv
 import json
 import test_tabs { BrowserTab, css, open_tab }
-import ../rules/coop { Coop }
+import ../rules/plan { Plan }
 import ../rules/farm { Farm }
 import ../rules/helpers as rule_helpers {
-  coop_of, farm_of, wired_example, wires_of, with_all_latches,
+  plan_of, farm_of, wired_example, wires_of, with_all_latches,
 }
 import ../rules/model
 import ../spreadsheet { patterns_csv }
@@ -117,8 +117,8 @@ test "a latch waits while its row has no shut-off, or each row switches by itsel
 }
 
 test "a latched row is still behind the shutter on the half pass" {
-  choices = coop_of(12_000, 250, [Farm { ..farm_of(12_000), opening: :half }])
-  tab = open_with(Coop { ..choices, circuits: 1, shut_offs: :on_rows([4, 10, 21, 40, 45]) })
+  plan = plan_of(12_000, 250, [Farm { ..farm_of(12_000), opening: :half }])
+  tab = open_with(Plan { ..plan, circuits: 1, shut_offs: :on_rows([4, 10, 21, 40, 45]) })
   expect losses_shown(tab) == [625]
   press_latches(tab, [10, 40])
   expect losses_shown(tab) == [209]
@@ -217,14 +217,14 @@ test "a sheet says to release the latches that a neighbor may have left on" {
 test "every printed sheet settles every latch, and says the same whatever the others latch" {
   set_time_limit(120s)
   (circuits, limit) = each((1, 12), (2, 24), (4, 0))
-  plain = Coop { ..wired_example(circuits), shut_offs: :up_to(limit) }
+  plain = Plan { ..wired_example(circuits), shut_offs: :up_to(limit) }
   latched = with_all_latches(plain, [0x0880, 0, 0xffff, 0x0100, 0x0840, 0])
   wires = wires_of(plain)
   tab = open_tab("/")
   for i, farm in latched.farms {
     var sheets = List<Text>()
-    for choices in [copy latched, plain.with_farm(i, farm)] {
-      save_from_another_tab(tab, json.encode(choices))
+    for plan in [copy latched, plain.with_farm(i, farm)] {
+      save_from_another_tab(tab, json.encode(plan))
       choose_farm(tab, farm.name)
       tab.set_printing(true)
       sheets.push(tab.texts(css(".farm-panel"))[0])

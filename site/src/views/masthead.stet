@@ -1,6 +1,6 @@
 import icons { Icon }
 import widgets/toasts
-import ../rules/example { example_coop }
+import ../rules/example { example_plan }
 import ../session
 import ../sharing
 
@@ -10,7 +10,7 @@ pub view Masthead() {
 
     detail = "It replaces the drill and the farms that are saved in this browser."
     if not await session.is_agreed("Go back to the example?", detail, "Reset it") { return }
-    if not session.change(it => it = example_coop()) { return }
+    if not session.change(it => it = example_plan()) { return }
     session.select_farm(0)
     toasts.show("This is the example again. Undo brings back your own farms.")
   }

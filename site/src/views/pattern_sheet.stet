@@ -68,7 +68,7 @@ pub view PatternSheet(pairing: Pairing, name: Str) {
 }
 
 fn download_patterns() {
-  Files.download(File([patterns_csv(session.choices)], "tramlines.csv"))
+  Files.download(File([patterns_csv(session.plan)], "tramlines.csv"))
 }
 
 // On paper there are no controls, so the sheet has to say which machines it's for.

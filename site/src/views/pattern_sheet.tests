@@ -1,7 +1,7 @@
 import test_tabs { css, open_tab }
-import ../rules/coop { Coop }
+import ../rules/plan { Plan }
 import ../rules/farm { Farm }
-import ../rules/helpers as rule_helpers { coop_of, farm_of }
+import ../rules/helpers as rule_helpers { plan_of, farm_of }
 import ../rules/model
 import ./helpers { choose_farm, enter, listed, number_of, open_with, open_with_circuits }
 
@@ -106,10 +106,10 @@ fn numbers_in(cell: Str) -> List<Int> {
 test "the sheet on the screen matches driving the field, with an odd drill that starts on the right" {
   farm = Farm { ..farm_of(15_000, spreader: 28_000), opening: each(:full, :half), edge: :right }
   fitted = List.filled_by(20, i => i + 1)
-  choices = Coop { drill_width: 4500, row_spacing: 167, shut_offs: :on_rows(fitted), farms: [farm] }
-  tab = open_with(choices)
+  plan = Plan { drill_width: 4500, row_spacing: 167, shut_offs: :on_rows(fitted), farms: [farm] }
+  tab = open_with(plan)
   (edges, rows) = (tab.texts(css(".pattern .edge")), tab.texts(css(".pattern .to-close")))
-  trips = model.drive_a_repeat(farm, choices.drill())
+  trips = model.drive_a_repeat(farm, plan.drill())
   var driven = 0
   for i, passes in tab.texts(css(".pattern .passes")).map(cell => numbers_in(cell)) {
     side = if trips[driven].is_edge_left { "left" } else { "right" }
@@ -172,8 +172,8 @@ test "one circuit shortens a count, and closes for a farm that isn't compatible 
 }
 
 test "a row behind the shutter isn't listed as extra" {
-  choices = coop_of(12_000, 250, [Farm { ..farm_of(12_000), opening: :half }])
-  tab = open_with(Coop { ..choices, circuits: 1 })
+  plan = plan_of(12_000, 250, [Farm { ..farm_of(12_000), opening: :half }])
+  tab = open_with(Plan { ..plan, circuits: 1 })
   expect tab.texts(css(".pattern-sheet .circuits li")) == ["Circuit A: rows 4, 21, 45"]
   expect listed(tab) == ["½: 4, 21, 25–48", "1: 4, 21, 45", "2: 4, 21, 45"]
   expect tab.texts(css(".switches")) == ["Circuit A", "Circuit A", "Circuit A"]

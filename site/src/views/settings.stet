@@ -24,11 +24,11 @@ pub view DrillSettings() {
     <MeasureField
       measure={:row_spacing}
       label="Row spacing"
-      amount={session.choices.row_spacing}
+      amount={session.plan.row_spacing}
       hint="That makes {drill.rows} rows, {words.decimal(drill.width, 10 * drill.rows)} cm apart."
       on.set={session.change(it => it.row_spacing = value)}
     />
-    if session.choices.shut_offs is :up_to(limit) {
+    if session.plan.shut_offs is :up_to(limit) {
       <MeasureField
         measure={:shut_offs}
         label="Shut-offs, at most"
@@ -45,7 +45,7 @@ pub view DrillSettings() {
     <label>
       "Circuits"
       <select
-        value={Int(session.choices.circuits else 0)}
+        value={Int(session.plan.circuits else 0)}
         on.change={session.change(it => it.set_circuits(CircuitCount.of(value)))}
       >
         <option value="0">"Each row by itself"</option>

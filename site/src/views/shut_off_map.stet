@@ -40,7 +40,7 @@ pub view ShutOffMap() {
       <Letters/>
       <Locks/>
       for i, pairing in session.pairings key i {
-        <Needs name={session.choices.name_of(i)} needed={pairing.needed} missing={pairing.missing}/>
+        <Needs name={session.plan.name_of(i)} needed={pairing.needed} missing={pairing.missing}/>
       }
     </div>
     if session.wiring is not none {
@@ -90,7 +90,7 @@ fn toggle_latch(row: Int) {
 }
 
 view Letters() {
-  (some(count), some(wired)) = (session.choices.circuits, session.wiring) else return
+  (some(count), some(wired)) = (session.plan.circuits, session.wiring) else return
 
   <div class="lineup" role="group" aria-label="Each shut-off's circuit">
     <span class="who">"Circuit"</span>

@@ -1,7 +1,7 @@
 // Whether the selected farm is compatible, and if it isn't, why and what would mend it.
 import icons { Icon }
 import ../drawing/crop
-import ../rules/coop { Coop }
+import ../rules/plan { Plan }
 import ../rules/coverage
 import ../rules/farm { Farm, Layout, Spacing }
 import ../rules/lanes { Route }
@@ -65,13 +65,13 @@ fn take_remedy(remedy: Remedy) {
   session.change_farm(it => it = Farm { ..copy remedy.farm, name: it.name })
 }
 
-fn with_shut_offs(take choices: Coop, rows: [Int]) -> Coop {
-  choices.add_shut_offs(rows)
-  choices
+fn with_shut_offs(take plan: Plan, rows: [Int]) -> Plan {
+  plan.add_shut_offs(rows)
+  plan
 }
 
 // `after` is the plan as a remedy would leave it, which may be wired afresh.
-view Offer(label: Str, costs: Str, after: Coop, on.choose) {
+view Offer(label: Str, costs: Str, after: Plan, on.choose) {
   live unnamed = after.unnamed()
   live worst = @unnamed.worst_loss().map(loss => words.loss(loss))
 

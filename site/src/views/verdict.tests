@@ -1,6 +1,6 @@
 import test_tabs { BrowserTab, css, open_tab }
-import ../rules/coop { Coop }
-import ../rules/helpers as rule_helpers { DrawnCoop, coop_of, farm_of }
+import ../rules/plan { Plan }
+import ../rules/helpers as rule_helpers { DrawnPlan, plan_of, farm_of }
 import ../rules/machines { Machine }
 import ./helpers {
   choose_farm, enter, loss_in, losses_shown, notices, open_with, open_with_circuits, ordered,
@@ -36,7 +36,7 @@ test "a farm that has chosen the wrong first pass is offered the right one" {
 // A lane on a join uses one end of the drill, and starting from the other side uses the other.
 test "a farm is offered the side of the field that suits the shut-offs" {
   farms: List<Farm> = [Farm { ..farm_of(24_000), opening: :full }]
-  tab = open_with(Coop {
+  tab = open_with(Plan {
     drill_width: 3000,
     row_spacing: 125,
     shut_offs: :on_rows([16, 17, 18]),
@@ -60,7 +60,7 @@ test "a remedy that only changes which lanes a machine takes says so" {
     opening: :half,
   }
 
-  tab = open_with(Coop {
+  tab = open_with(Plan {
     drill_width: 12_000,
     row_spacing: 250,
     shut_offs: :on_rows([4, 20, 21, 44, 45]),
@@ -82,11 +82,11 @@ test "new lanes that need a half pass say so, to a farm that has ruled one out" 
   expect offered == ["Lanes every 30 m, opening with a half pass"]
 }
 
-test "a remedy's label names all that the driver would do differently" (drawn: DrawnCoop) {
-  coop = drawn.coop()
-  drill = coop.drill()
-  for index, farm in coop.farms {
-    for changed in remedies(coop, index).map(it => it.farm) {
+test "a remedy's label names all that the driver would do differently" (drawn: DrawnPlan) {
+  plan = drawn.plan()
+  drill = plan.drill()
+  for index, farm in plan.farms {
+    for changed in remedies(plan, index).map(it => it.farm) {
       (before, after) = (farm.layout(drill), changed.layout(drill))
       label = what_changes(before, after, changed.spacing)
       if (after.spacing, after.cycle) != (before.spacing, before.cycle) {
@@ -104,8 +104,8 @@ test "a remedy's label names all that the driver would do differently" (drawn: D
 
 // 13 m lanes need rows 3–6, 11–14, 19–22 and 27–30.
 test "a remedy names each machine that it leaves more than 0.5 m past the edge" {
-  choices = coop_of(4000, 125, [farm_of(13_000, spreader: 24_000)])
-  tab = open_with(Coop { ..choices, shut_offs: :on_rows([8, 9, 10, 23, 24, 25]) })
+  plan = plan_of(4000, 125, [farm_of(13_000, spreader: 24_000)])
+  tab = open_with(Plan { ..plan, shut_offs: :on_rows([8, 9, 10, 23, 24, 25]) })
   costs = [
     ("more shut-offs", "22 in all, spreader reaches 5.5 m past the edge"),
     ("Lanes every 12 m", "sprayer overlaps 1 m, spreader reaches 6 m past the edge"),

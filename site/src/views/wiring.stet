@@ -5,7 +5,7 @@ import ../session
 import ../words
 
 pub view CircuitList() {
-  (some(count), some(wired)) = (session.choices.circuits, session.wiring) else return
+  (some(count), some(wired)) = (session.plan.circuits, session.wiring) else return
 
   <ul class="circuits" aria-label="Wiring">
     for circuit in allowed_circuits(count) key circuit.name {
@@ -21,11 +21,11 @@ pub view CircuitList() {
 pub view WiringNotes() {
   <div class="wiring-notes" tabindex="-1">
     <p class="lossless">{lossless(session.group_count, session.suited)}</p>
-    if session.choices.kept_wiring is not none {
+    if session.plan.kept_wiring is not none {
       <p class="wired-by">
         "The wiring is placed by hand, and stays when the farms or the drill change."
       </p>
-    } else if session.choices.circuits is some(count) {
+    } else if session.plan.circuits is some(count) {
       <p class="wired-by">
         if is_past_searching(session.group_count, count) {
           "That's over {max_searched_groups} groups of rows, so the page used a simple rule. "

@@ -1,6 +1,6 @@
 part of remedies
 
-proof fn a_change_that_fits_is_a_remedy(before: Coop, mended: Int, changed: Farm) {
+proof fn a_change_that_fits_is_a_remedy(before: Plan, mended: Int, changed: Farm) {
   require 0 <= mended < before.farms.size
   require not has_all(before.fitted_rows(), before.needs()[mended])
   require changes_that_fit(before.farms[mended], before.drill(), before.fitted_rows()).has(changed)
@@ -20,7 +20,7 @@ proof fn a_change_that_fits_is_a_remedy(before: Coop, mended: Int, changed: Farm
 }
 
 proof fn a_checked_change_is_a_remedy(
-  before: Coop,
+  before: Plan,
   mended: Int,
   changed: Farm,
   needs: [List<Int>],

@@ -1,4 +1,5 @@
-// All that the members have chosen, and what follows from it for each farm.
+// The *plan* is all that the members have chosen, for every farm. It's what the browser saves and a
+// link carries. This file has what follows from it for the drill that they share.
 import json { Json }
 import ./circuits { Circuit, CircuitCount, Wiring }
 import ./farm { Farm, Layout }
@@ -15,7 +16,7 @@ pub type ShutOffCount = Int where 0 <= it <= 120
 // Either the page places them, or the members have picked the rows by hand.
 pub type ShutOffs = up_to(ShutOffCount) | on_rows(List<Int>)
 
-pub data Coop {
+pub data Plan {
   drill_width: DrillWidth,
   row_spacing: RowSpacing,
   shut_offs: ShutOffs,
@@ -36,31 +37,31 @@ fn can_keep(kept: Wiring?, shut_offs: ShutOffs, circuits: CircuitCount?) -> Bool
   wired.circuits.all((row, circuit) => rows.has(row) and circuit.is_within(count))
 }
 
-Coop is Json
+Plan is Json
 ShutOffs is Json
 
-pub fn Coop.drill(self) -> Drill {
+pub fn Plan.drill(self) -> Drill {
   claim result.width == @drill_width
   claim 2 * (result.rows * @row_spacing - @drill_width).abs() <= @row_spacing
 
   Drill.spaced(@drill_width, @row_spacing)
 }
 
-pub fn Coop.name_of(self, index: Int) -> Text {
+pub fn Plan.name_of(self, index: Int) -> Text {
   if @farms.get(index) is some(farm) and not farm.name.is_blank() { return farm.name.trim() }
   "Farm {index + 1}"
 }
 
 // No figure depends on a name, so what's worked out from this stays put while one is typed.
-pub fn Coop.unnamed(self) -> Coop {
-  claim result == Coop { ..self, farms: result.farms } and result.farms.size == @farms.size
+pub fn Plan.unnamed(self) -> Plan {
+  claim result == Plan { ..self, farms: result.farms } and result.farms.size == @farms.size
   claim every i, farm in @farms { farm == Farm { ..result.farms[i], name: farm.name } }
 
-  Coop { ..copy self, farms: @farms.map(farm => Farm { ..farm, name: "" }) }
+  Plan { ..copy self, farms: @farms.map(farm => Farm { ..farm, name: "" }) }
 }
 
-pub fn Coop.with_farm(self, index: Int, farm: Farm) -> Coop {
-  claim result == Coop { ..self, farms: result.farms } and result.farms.size == @farms.size
+pub fn Plan.with_farm(self, index: Int, farm: Farm) -> Plan {
+  claim result == Plan { ..self, farms: result.farms } and result.farms.size == @farms.size
   claim every i, was in @farms {
     result.farms[i] == if i == index { farm } else { was }
   }
@@ -71,7 +72,7 @@ pub fn Coop.with_farm(self, index: Int, farm: Farm) -> Coop {
 }
 
 // The rows that each farm needs a shut-off on.
-pub fn Coop.needs(self) -> List<List<Int>> {
+pub fn Plan.needs(self) -> List<List<Int>> {
   claim result.size == @farms.size
   claim every i, need in result {
     every row: Int { need.has(row) == is_needed(@farms[i].layout(@drill()), row) }
@@ -84,7 +85,7 @@ pub fn Coop.needs(self) -> List<List<Int>> {
 }
 
 // The rows that have a shut-off. Any that were picked on a wider drill wait until it's wide again.
-pub fn Coop.fitted_rows(self) -> List<Int> {
+pub fn Plan.fitted_rows(self) -> List<Int> {
   claim is_rising(result) and every row in result { 1 <= row <= @drill().rows }
   claim match @shut_offs {
     :up_to(limit) => result == best_fit(@needs(), limit)
@@ -98,11 +99,11 @@ pub fn Coop.fitted_rows(self) -> List<Int> {
 }
 
 // The verdict that a farm gets, with this drill and its shut-offs.
-pub spec fn Coop.suits(self, farm: Farm) -> Bool {
+pub spec fn Plan.suits(self, farm: Farm) -> Bool {
   spares_the_crop(farm.layout(@drill()), @fitted_rows())
 }
 
-pub fn Coop.layouts(self) -> List<Layout> {
+pub fn Plan.layouts(self) -> List<Layout> {
   claim result.size == @farms.size
     and every i, farm in @farms { result[i] == farm.layout(@drill()) }
 
@@ -115,7 +116,7 @@ pub fn Coop.layouts(self) -> List<Layout> {
 // farms.
 pub data Switching { groups: Int, wiring: Wiring? = none, worst_loss: Int? = none }
 
-pub fn Coop.switching(self) -> Switching {
+pub fn Plan.switching(self) -> Switching {
   claim (result.wiring is none) == (@circuits is none)
   claim if @kept_wiring is not none { result.wiring == @kept_wiring }
   claim if (result.wiring, @circuits) is (some(wired), some(count)) {
@@ -149,24 +150,24 @@ pub fn Coop.switching(self) -> Switching {
 }
 
 // This is none if each row switches by itself.
-pub fn Coop.wiring(self) -> Wiring? {
+pub fn Plan.wiring(self) -> Wiring? {
   claim (result is none) == (@circuits is none)
   claim if @kept_wiring is not none { result == @kept_wiring }
 
   if @circuits is none { none } else { @switching().wiring }
 }
 
-pub fn Coop.worst_loss(self) -> Int? {
+pub fn Plan.worst_loss(self) -> Int? {
   if @circuits is none { none } else { @switching().worst_loss }
 }
 
 // What "Shut-offs, at most" says, or last said.
-fn Coop.chosen_limit(self) -> ShutOffCount? {
+fn Plan.chosen_limit(self) -> ShutOffCount? {
   if @shut_offs is :up_to(limit) { limit } else { @remembered_limit }
 }
 
 // How many shut-offs the members are prepared to buy.
-pub fn Coop.shut_off_limit(self) -> ShutOffCount {
+pub fn Plan.shut_off_limit(self) -> ShutOffCount {
   claim result == max(@chosen_limit() else 0, @fitted_rows().size)
 
   if @shut_offs is :up_to(limit) { return limit }
@@ -175,47 +176,47 @@ pub fn Coop.shut_off_limit(self) -> ShutOffCount {
 
 // The same farms with another drill, and the same limit on shut-offs, which the page places and
 // wires.
-pub fn Coop.trying(self, drill_width: DrillWidth) -> Coop {
+pub fn Plan.trying(self, drill_width: DrillWidth) -> Plan {
   claim result.drill_width == drill_width and result.row_spacing == @row_spacing
   claim result.farms == @farms and result.circuits == @circuits and result.kept_wiring is none
   claim result.shut_offs == :up_to(@shut_off_limit())
 
   shut_offs: ShutOffs = :up_to(@shut_off_limit())
-  Coop { ..copy self, drill_width, shut_offs, kept_wiring: none, remembered_limit: none }
+  Plan { ..copy self, drill_width, shut_offs, kept_wiring: none, remembered_limit: none }
 }
 
 // Every farm on "Automatic" changes to "Always full width".
-pub fn Coop.opening_full_width(self) -> Coop {
-  claim result == Coop { ..self, farms: result.farms } and result.farms.size == @farms.size
+pub fn Plan.opening_full_width(self) -> Plan {
+  claim result == Plan { ..self, farms: result.farms } and result.farms.size == @farms.size
   claim every i, farm in @farms {
     result.farms[i] == Farm { ..farm, opening: if farm.opening == :half { :half } else { :full } }
   }
 
   farms =
     @farms.map(it => if it.opening == :automatic { Farm { ..it, opening: :full } } else { it })
-  Coop { ..copy self, farms }
+  Plan { ..copy self, farms }
 }
 
 // Whether a row has a shut-off, or was picked for one that waits for a wider drill.
-spec fn Coop.has_picked(self, row: Int) -> Bool {
+spec fn Plan.has_picked(self, row: Int) -> Bool {
   if @shut_offs is :on_rows(rows) { rows.has(row) } else { @fitted_rows().has(row) }
 }
 
-spec fn Coop.kept_circuit(self, row: Int) -> Circuit {
+spec fn Plan.kept_circuit(self, row: Int) -> Circuit {
   if @kept_wiring is some(kept) { kept.circuit_of(row) } else { :a }
 }
 
-fn Coop.picked_rows(self) -> List<Int> {
+fn Plan.picked_rows(self) -> List<Int> {
   if @shut_offs is :on_rows(rows) { rows } else { @fitted_rows() }
 }
 
-fn Coop.place_by_hand(edit self, take rows: List<Int>, take kept_wiring: Wiring?) {
-  self = Coop { ..self, shut_offs: :on_rows(rows), kept_wiring, remembered_limit: @chosen_limit() }
+fn Plan.place_by_hand(edit self, take rows: List<Int>, take kept_wiring: Wiring?) {
+  self = Plan { ..self, shut_offs: :on_rows(rows), kept_wiring, remembered_limit: @chosen_limit() }
 }
 
 // Only the shut-offs and their wiring differ, and the limit hasn't been forgotten.
-spec fn Coop.is_only_rearranged(self, before: Coop) -> Bool {
-  @chosen_limit() == before.chosen_limit() and identical(self, Coop {
+spec fn Plan.is_only_rearranged(self, before: Plan) -> Bool {
+  @chosen_limit() == before.chosen_limit() and identical(self, Plan {
     ..before,
     shut_offs: @shut_offs,
     kept_wiring: @kept_wiring,
@@ -223,7 +224,7 @@ spec fn Coop.is_only_rearranged(self, before: Coop) -> Bool {
   })
 }
 
-pub fn Coop.toggle_shut_off(edit self, row: Int) {
+pub fn Plan.toggle_shut_off(edit self, row: Int) {
   claim @is_only_rearranged(old self)
   claim every other: Int {
     @has_picked(other) == ((old self).has_picked(other) != (other == row))
@@ -244,7 +245,7 @@ pub fn Coop.toggle_shut_off(edit self, row: Int) {
   @place_by_hand(rows, @kept_wiring.map(kept => kept.without(row)))
 }
 
-pub fn Coop.add_shut_offs(edit self, rows: [Int]) {
+pub fn Plan.add_shut_offs(edit self, rows: [Int]) {
   claim @is_only_rearranged(old self) and identical(@kept_wiring, old @kept_wiring)
   claim every row: Int {
     @has_picked(row) == ((old self).has_picked(row) or rows.has(row))
@@ -255,8 +256,8 @@ pub fn Coop.add_shut_offs(edit self, rows: [Int]) {
   @place_by_hand(union(@picked_rows(), rows), copy @kept_wiring)
 }
 
-pub fn Coop.set_circuits(edit self, circuits: CircuitCount?) {
-  claim identical(self, Coop { ..old self, circuits, kept_wiring: @kept_wiring })
+pub fn Plan.set_circuits(edit self, circuits: CircuitCount?) {
+  claim identical(self, Plan { ..old self, circuits, kept_wiring: @kept_wiring })
   claim @fitted_rows() == (old self).fitted_rows()
   claim (@kept_wiring is none) == (circuits is none or (old self).kept_wiring is none)
   claim every row: Int {
@@ -271,10 +272,10 @@ pub fn Coop.set_circuits(edit self, circuits: CircuitCount?) {
     none
   }
 
-  self = Coop { ..self, circuits, kept_wiring }
+  self = Plan { ..self, circuits, kept_wiring }
 }
 
-pub fn Coop.keep_wiring(edit self) {
+pub fn Plan.keep_wiring(edit self) {
   require @circuits is not none
   claim @is_only_rearranged(old self)
   claim @kept_wiring is not none and @kept_wiring == (old self).wiring()
@@ -286,7 +287,7 @@ pub fn Coop.keep_wiring(edit self) {
   proof the_same_rows_make_the_same_list(before, @fitted_rows())
 }
 
-pub fn Coop.move_shut_off(edit self, row: Int, circuit: Circuit) {
+pub fn Plan.move_shut_off(edit self, row: Int, circuit: Circuit) {
   require @circuits is some(count) and circuit.is_within(count) and @fitted_rows().has(row)
   claim @is_only_rearranged(old self)
   claim @fitted_rows() == (old self).fitted_rows()
