@@ -80,7 +80,7 @@ fn verdicts(plan: Plan, needs: [List<Int>]) -> List<Bool> {
   claim result.size == plan.farms.size
   claim every i, farm in plan.farms { result[i] == plan.suits(farm) }
 
-  fitted = best_fit(needs, plan.shut_off_limit())
+  fitted = best_fit(needs, plan.limit_or_number_placed())
   needs.map(need => need.all(row => fitted.has(row)))
 }
 

@@ -123,13 +123,13 @@ pub fn short_count(pattern: Pattern) -> Int? {
 // bare on a circuit that no wheel needs, or sows one in a wheel's way without a warning.
 pub proof fn the_sheet_is_right_on_every_pass(
   layout: Layout,
-  shut_offs: [Int],
+  switched: [Int],
   wiring: Wiring?,
   step: Instruction,
   pass: Int,
   row: Int,
 ) {
-  spec pattern = pattern_of(layout, shut_offs, wiring: wiring)
+  spec pattern = pattern_of(layout, switched, wiring: wiring)
 
   require pass >= layout.sowing.first_pass()
     and 1 <= row <= layout.sowing.drill.rows
@@ -138,39 +138,39 @@ pub proof fn the_sheet_is_right_on_every_pass(
   require step.first <= pattern.repeat.place_of(pass) <= step.last
 
   spec is_hit = is_under_a_wheel(layout, pass, row)
-  spec is_closed = closes(layout, shut_offs, wiring, pass, row)
+  spec is_closed = closes(layout, switched, wiring, pass, row)
   claim step.rows_off().has(row) == (is_idle(layout.sowing, pass, row) or is_closed)
   claim step.extra.has(row) == (is_closed and not is_hit)
   claim every circuit: Circuit {
-    step.circuits.has(circuit) == is_circuit_hit(layout, shut_offs, wiring, pass, circuit)
+    step.circuits.has(circuit) == is_circuit_hit(layout, switched, wiring, pass, circuit)
   }
 
-  claim step.run_over.has(row) == (is_hit and not shut_offs.has(row))
+  claim step.run_over.has(row) == (is_hit and not switched.has(row))
   claim if step.first == step.last { step.edge == layout.sowing.edge_on(pass) }
 
-  closing_repeats(layout, shut_offs, wiring, pass, row)
+  closing_repeats(layout, switched, wiring, pass, row)
   prove step.is_true_of(layout.sowing, pattern.pass(pattern.repeat.place_of(pass)))
 }
 
 // Nor does a control box go wrong by starting again at the short count.
 pub proof fn the_short_count_is_right_on_every_pass(
   layout: Layout,
-  shut_offs: [Int],
+  switched: [Int],
   wiring: Wiring?,
   pass: Int,
   row: Int,
 ) {
   require pass >= 1 and 1 <= row <= layout.sowing.drill.rows and is_in_range(wiring, pass)
 
-  spec pattern = pattern_of(layout, shut_offs, wiring: wiring)
+  spec pattern = pattern_of(layout, switched, wiring: wiring)
   claim if short_count(pattern) is some(count) {
     pattern.pass((pass - 1) % count + 1).closed.has(row)
-      == closes(layout, shut_offs, wiring, pass, row)
+      == closes(layout, switched, wiring, pass, row)
   }
 
   count = short_count(pattern) else return
   counting_to_half(pass - 1, count)
-  closing_repeats(layout, shut_offs, wiring, pass, row)
+  closing_repeats(layout, switched, wiring, pass, row)
 }
 
 proof fn counting_to_half(number: Int, half: Int) {

@@ -120,7 +120,7 @@ test "only handing the shut-offs back changes the limit, however they're placed 
   drawn: DrawnPlan,
   edits: [Edit; 8],
 ) {
-  var plan = Plan { ..drawn.plan(), circuits: 2 }, limit: Int = plan.shut_off_limit()
+  var plan = Plan { ..drawn.plan(), circuits: 2 }, limit: Int = plan.limit_or_number_placed()
   for step in edits {
     match step {
       :press(row) => plan.toggle_shut_off(row)
@@ -148,6 +148,6 @@ test "only handing the shut-offs back changes the limit, however they're placed 
       circuits: plan.circuits,
     }
 
-    expect plan.shut_off_limit() == wanted
+    expect plan.limit_or_number_placed() == wanted
   }
 }

@@ -39,7 +39,7 @@ fn take_each_remedy(plan: Plan) {
       mended.farms[index] = remedy.farm
       expect verdicts_by_pattern(mended) == expected
       expect mended.fitted_rows().size == (remedy.shut_offs else plan.fitted_rows().size)
-      expect mended.fitted_rows().size <= plan.shut_off_limit()
+      expect mended.fitted_rows().size <= plan.limit_or_number_placed()
     }
   }
 }

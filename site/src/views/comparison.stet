@@ -39,7 +39,7 @@ pub view Comparison() {
     <h2>"Which drill suits the most farms?"</h2>
     <p class="muted">
       "Each has rows about {words.decimal(session.plan.row_spacing, 10)} cm apart, and up to "
-      "{session.plan.shut_off_limit().with_noun("shut-off", "shut-offs")} in the best places. "
+      "{session.plan.limit_or_number_placed().with_noun("shut-off", "shut-offs")} in the best places. "
       "Every farm keeps its own settings."
       if session.plan.circuits is some(count) {
         " Each is wired afresh, on at most {count.with_noun("circuit", "circuits")}, and its worst "
