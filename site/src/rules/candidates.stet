@@ -4,7 +4,7 @@ import ./plan { Plan }
 import ./farm { Farm }
 import ./machines { DrillWidth }
 import ./repeat { repeat_of }
-import ./shut_offs { best_fit, needed_by }
+import ./shut_offs { needed_by }
 
 const usual_widths: List<DrillWidth> = [3000, 3500, 4000, 4500, 5000, 6000, 8000, 9000]
 
@@ -53,8 +53,8 @@ pub fn candidate(plan: Plan) -> Candidate {
     result.suited_full_width is none
   }
 
-  (drill, needs) = (plan.drill(), plan.needs())
-  suits = verdicts(plan, needs)
+  placing = plan.placing()
+  (drill, needs, suits) = (placing.drill, placing.needs, placing.verdicts())
   suited = suits.count(it => it)
   suited_then = if suited < suits.size { suited_at_full_width(plan, needs) } else { suited }
   Candidate {
@@ -75,18 +75,9 @@ pub fn candidate(plan: Plan) -> Candidate {
   }
 }
 
-fn verdicts(plan: Plan, needs: [List<Int>]) -> List<Bool> {
-  proved require plan.shut_offs is :up_to(_) and needs == plan.needs()
-  claim result.size == plan.farms.size
-  claim every i, farm in plan.farms { result[i] == plan.suits(farm) }
-
-  fitted = best_fit(needs, plan.limit_or_number_placed())
-  needs.map(need => need.all(row => fitted.has(row)))
-}
-
 // Finding a farm's needs is the slow part, so it's only done again if its first pass changes.
 fn suited_at_full_width(plan: Plan, needs: [List<Int>]) -> Int {
-  proved require plan.shut_offs is :up_to(_) and needs == plan.needs()
+  proved require needs == plan.needs()
 
   spec after = plan.opening_full_width()
   claim result == after.farms.count(farm => after.suits(farm))
@@ -97,7 +88,7 @@ fn suited_at_full_width(plan: Plan, needs: [List<Int>]) -> Int {
     if layout == plan.farms[i].layout(drill) { copy needs[i] } else { needed_by(layout) }
   })
 
-  suits = verdicts(widened, new_needs)
+  suits = widened.placing_from(new_needs).verdicts()
   prove every i, farm in after.farms { suits[i] == after.suits(farm) }
   proof counting_verdicts(after, after.farms, suits)
   suits.count(it => it)

@@ -63,9 +63,7 @@ pub proof fn latches_change_no_other_farm(before: Plan, after: Plan, index: Int)
         )
   }
 
-  prove identical(after.layouts(), before.layouts())
   prove identical(after.needs(), before.needs())
-
-  wheels = demands_of(before.layouts(), before.needs(), before.fitted_rows())
-  prove identical(demands_of(after.layouts(), after.needs(), after.fitted_rows()), wheels)
+  prove identical(after.placing().suited_layouts(), before.placing().suited_layouts())
+  prove identical(demands_of(after.placing()), demands_of(before.placing()))
 }

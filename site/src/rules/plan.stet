@@ -3,10 +3,11 @@
 // ways to change it, and pairing.stet has what it comes to for one farm.
 import json { Json }
 import ./circuits { Circuit, CircuitCount, Wiring }
-import ./farm { Farm, Layout }
+import ./farm { Farm }
 import ./machines { Drill, DrillWidth, RowSpacing }
+import ./placing { Placing, are_needs_of }
 import ./rows { has_all, is_rising, the_same_rows_make_the_same_list, union }
-import ./shut_offs { best_fit, is_needed, needed_by, spares_the_crop }
+import ./shut_offs { best_fit, needed_by, spares_the_crop }
 import ./wiring { demands_of, groups_of, is_worst_loss, wiring_for, worst_loss_among }
 
 part plan_edits
@@ -65,11 +66,7 @@ pub fn Plan.unnamed(self) -> Plan {
 
 // The rows that each farm needs a shut-off on.
 pub fn Plan.needs(self) -> List<List<Int>> {
-  claim result.size == @farms.size
-  claim every i, need in result {
-    every row: Int { need.has(row) == is_needed(@farms[i].layout(@drill()), row) }
-  }
-
+  claim are_needs_of(result, @farms, @drill())
   claim every need in result { is_rising(need) and has_all(@drill().row_numbers(), need) }
 
   drill = @drill()
@@ -84,23 +81,34 @@ pub fn Plan.fitted_rows(self) -> List<Int> {
     :on_rows(rows) => every row in 1..=@drill().rows { result.has(row) == rows.has(row) }
   }
 
+  // The needs are slow to find, and rows that were picked by hand don't depend on them.
+  @rows_to_fit(if @shut_offs is :up_to(_) { @needs() } else { [] })
+}
+
+fn Plan.rows_to_fit(self, needs: [List<Int>]) -> List<Int> {
+  proved require every need in needs { is_rising(need) }
+
   match @shut_offs {
-    :up_to(limit) => best_fit(@needs(), limit)
+    :up_to(limit) => best_fit(needs, limit)
     :on_rows(rows) => @drill().row_numbers().filter(row => rows.has(row))
   }
+}
+
+pub fn Plan.placing(self) -> Placing { @placing_from(@needs()) }
+
+// The same, for a caller that has a quicker way to find the needs.
+pub fn Plan.placing_from(self, take needs: List<List<Int>>) -> Placing {
+  proved require needs == @needs()
+  claim result.drill == @drill() and result.farms == @farms
+  claim result.needs == @needs() and result.fitted == @fitted_rows()
+
+  fitted = @rows_to_fit(needs)
+  Placing(@drill(), @farms, needs, fitted)
 }
 
 // The verdict that a farm gets, with this drill and its shut-offs.
 pub spec fn Plan.suits(self, farm: Farm) -> Bool {
   spares_the_crop(farm.layout(@drill()), @fitted_rows())
-}
-
-pub fn Plan.layouts(self) -> List<Layout> {
-  claim result.size == @farms.size
-    and every i, farm in @farms { result[i] == farm.layout(@drill()) }
-
-  drill = @drill()
-  @farms.map(farm => farm.layout(drill))
 }
 
 // How the shut-offs are switched. `groups` is how many circuits would lose the compatible farms
@@ -121,23 +129,22 @@ pub fn Plan.switching(self) -> Switching {
     result.worst_loss is none
   }
 
-  // A layout knows nothing of latches, so they change only the worst loss.
-  spec wheels = demands_of(@layouts(), @needs(), @fitted_rows())
+  // A demand knows nothing of latches, so they change only the worst loss.
+  spec wheels = demands_of(@placing())
   claim result.groups == groups_of(@fitted_rows(), wheels).size
   claim if @kept_wiring is none and @circuits is some(count) {
     result.wiring == wiring_for(groups_of(@fitted_rows(), wheels), wheels, count)
   }
 
-  (layouts, needs) = (@layouts(), @needs())
-  fitted = if @shut_offs is :up_to(limit) { best_fit(needs, limit) } else { @fitted_rows() }
-  demands = demands_of(layouts, needs, fitted)
-  groups = groups_of(fitted, demands)
+  placing = @placing()
+  demands = demands_of(placing)
+  groups = groups_of(placing.fitted, demands)
   count = @circuits else return Switching { groups: groups.size }
   wired = @kept_wiring else wiring_for(groups, demands, count)
   Switching {
     groups: groups.size,
     wiring: wired,
-    worst_loss: worst_loss_among(demands, @farms, needs, @drill(), fitted, wired),
+    worst_loss: worst_loss_among(placing, demands, wired),
   }
 }
 

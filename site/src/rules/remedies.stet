@@ -6,7 +6,8 @@ import ./machines { Drill }
 import ./pattern { pattern_of }
 import ./rows { has_all, union }
 import ./shut_offs {
-  a_farm_that_joins_displaces_none, best_fit, needed_by, needs_decide_the_verdict, spares_the_crop,
+  a_farm_that_joins_displaces_none, best_fit, meets, needed_by, needs_decide_the_verdict,
+  spares_the_crop,
 }
 
 part proofs/remedies
@@ -77,12 +78,6 @@ pub fn remedies(plan: Plan, index: Int) -> List<Remedy> {
   }
 
   found
-}
-
-fn meets(rows: [Int], need: [Int]) -> Bool {
-  claim result == has_all(rows, need)
-
-  need.all(row => rows.has(row))
 }
 
 // Whether `placed` suits one farm more than `fitted` did, and that's the only difference.

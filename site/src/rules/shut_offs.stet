@@ -58,6 +58,13 @@ pub fn needed_by(layout: Layout) -> List<Int> {
   layout.sowing.drill.row_numbers().filter(row => is_hit[row - 1])
 }
 
+// Whether shut-offs on these rows are all that a farm needs.
+pub fn meets(fitted: [Int], need: [Int]) -> Bool {
+  claim result == has_all(fitted, need)
+
+  need.all(row => fitted.has(row))
+}
+
 // The drill is chosen by its farms' needs, and a farm's verdict by its pattern. The two agree,
 // whatever the wiring.
 pub proof fn needs_decide_the_verdict(layout: Layout, shut_offs: [Int], wiring: Wiring?) {

@@ -4,9 +4,10 @@ import ./farm { Farm, Layout }
 import ./latches { switched_at, switched_rows }
 import ./machines { Drill }
 import ./pattern { extra_rows, extra_up_to, is_circuit_hit, loss_at, rows_to_close }
+import ./placing { Placing }
 import ./repeat { is_under_a_wheel, repeat_of }
 import ./rows { filtering_keeps_the_order, has_all, is_rising, the_same_rows_make_the_same_list }
-import ./shut_offs { is_needed, spares_the_crop }
+import ./shut_offs { spares_the_crop }
 
 part proofs/wiring
 
@@ -46,23 +47,11 @@ pub spec fn are_of_the_suited(demands: [Demand], layouts: [Layout], fitted: [Int
   }
 }
 
-pub fn demands_of(layouts: [Layout], needs: [List<Int>], fitted: [Int]) -> List<Demand> {
-  proved require needs.size == layouts.size
-  proved require every i, need in needs {
-    every row: Int { need.has(row) == is_needed(layouts[i], row) }
-  }
+pub fn demands_of(placing: Placing) -> List<Demand> {
+  spec layouts = placing.farms.map(farm => farm.layout(placing.drill))
+  claim are_of_the_suited(result, layouts, placing.fitted)
 
-  claim are_of_the_suited(result, layouts, fitted)
-
-  var found = List<Demand>()
-  for i, layout in layouts {
-    invariant are_of_the_suited(found, layouts[..i], fitted)
-
-    prove has_all(fitted, needs[i]) == spares_the_crop(layout, fitted)
-    if needs[i].all(row => fitted.has(row)) { found.push(demand_of(layout)) }
-  }
-
-  found
+  placing.suited_layouts().map(layout => demand_of(layout))
 }
 
 fn Demand.rows_sown(self) -> Int { @hits.size * @layout.sowing.drill.rows }
@@ -109,51 +98,30 @@ pub spec fn is_worst_loss(
   }
 }
 
-pub fn worst_loss_among(
-  demands: [Demand],
-  farms: [Farm],
-  needs: [List<Int>],
-  drill: Drill,
-  fitted: [Int],
-  wiring: Wiring,
-) -> Int? {
-  proved require is_rising(fitted) and every row in fitted { 1 <= row <= drill.rows }
-  proved require are_of_the_suited(demands, farms.map(farm => farm.layout(drill)), fitted)
-  proved require needs.size == farms.size
-  proved require every i, need in needs {
-    every row: Int { need.has(row) == is_needed(farms[i].layout(drill), row) }
-  }
-
-  claim is_worst_loss(result, farms, drill, fitted, wiring)
+// It takes the demands, which are slow to find, since the caller has them already.
+pub fn worst_loss_among(placing: Placing, demands: [Demand], wiring: Wiring) -> Int? {
+  proved require demands == demands_of(placing)
+  claim is_worst_loss(result, placing.farms, placing.drill, placing.fitted, wiring)
 
   var worst: Int? = none
-  for i, farm in farms {
-    invariant is_worst_loss(worst, farms[..i], drill, fitted, wiring)
+  for i in 0..placing.farms.size {
+    invariant is_worst_loss(worst, placing.farms[..i], placing.drill, placing.fitted, wiring)
 
-    loss = loss_if_suited(demands, farm, needs[i], drill, fitted, wiring) else continue
+    loss = loss_if_suited(placing, demands, i, wiring) else continue
     worst = max(worst else loss, loss)
   }
 
   worst
 }
 
-fn loss_if_suited(
-  demands: [Demand],
-  farm: Farm,
-  needed: [Int],
-  drill: Drill,
-  fitted: [Int],
-  wiring: Wiring,
-) -> Int? {
-  proved require is_rising(fitted) and every row in fitted { 1 <= row <= drill.rows }
-  proved require every row: Int { needed.has(row) == is_needed(farm.layout(drill), row) }
-  proved require spares_the_crop(farm.layout(drill), fitted)
-    == any demand in demands { demand.layout == farm.layout(drill) }
-  claim result == suited_loss(farm, drill, fitted, wiring)
+fn loss_if_suited(placing: Placing, demands: [Demand], index: Int, wiring: Wiring) -> Int? {
+  proved require demands == demands_of(placing) and 0 <= index < placing.farms.size
+  claim result == suited_loss(placing.farms[index], placing.drill, placing.fitted, wiring)
 
-  layout = farm.layout(drill)
+  (farm, layout) = (placing.farms[index], placing.layout(index))
   demand = try demands.first_where(it => it.layout == layout)
-  demand.loss(switched_rows(farm, proof_only(drill), fitted, needed), wiring)
+  switched = switched_rows(farm, proof_only(placing.drill), placing.fitted, placing.needs[index])
+  demand.loss(switched, wiring)
 }
 
 // Whether wheels need two rows on just the same full passes, at every one of the farms.

@@ -1,0 +1,55 @@
+// The drill with its shut-offs in place, beside the farms and the rows that each of them needs.
+// Finding those needs is the slow part, so they're found once and handed on in a `Placing`.
+import ./farm { Farm, Layout }
+import ./machines { Drill }
+import ./rows { has_all, is_rising }
+import ./shut_offs { is_needed, meets, spares_the_crop }
+
+// `fitted` has the rows with a shut-off, and `needs` has a list of rows for each farm.
+pub type Placing {
+  pub readonly drill: Drill,
+  pub readonly farms: [Farm],
+  pub readonly needs: List<List<Int>>,
+  pub readonly fitted: List<Int>,
+}
+  claim is_rising(@fitted) and every row in @fitted { 1 <= row <= @drill.rows }
+  claim are_needs_of(@needs, @farms, @drill)
+
+pub spec fn are_needs_of(needs: [List<Int>], farms: [Farm], drill: Drill) -> Bool {
+  needs.size == farms.size and every i, need in needs {
+    every row: Int { need.has(row) == is_needed(farms[i].layout(drill), row) }
+  }
+}
+
+pub fn Placing.new(
+  drill: Drill,
+  farms: [Farm],
+  take needs: List<List<Int>>,
+  take fitted: List<Int>,
+) -> Placing {
+  proved require is_rising(fitted) and every row in fitted { 1 <= row <= drill.rows }
+  proved require are_needs_of(needs, farms, drill)
+
+  Placing { drill, farms, needs, fitted }
+}
+
+pub fn Placing.layout(self, index: Int) -> Layout { @farms[index].layout(@drill) }
+
+pub fn Placing.suits(self, index: Int) -> Bool {
+  require 0 <= index < @farms.size
+  claim result == has_all(@fitted, @needs[index])
+  claim result == spares_the_crop(@layout(index), @fitted)
+
+  meets(@fitted, @needs[index])
+}
+
+pub fn Placing.verdicts(self) -> List<Bool> {
+  claim result.size == @farms.size
+  claim every i, farm in @farms { result[i] == spares_the_crop(farm.layout(@drill), @fitted) }
+
+  List.filled_by(@farms.size, i => @suits(i))
+}
+
+pub fn Placing.suited_layouts(self) -> List<Layout> {
+  List.filled_by(@farms.size, i => Int(i)).filter(i => @suits(i)).map(i => @layout(i))
+}
