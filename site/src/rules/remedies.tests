@@ -35,13 +35,23 @@ fn take_each_remedy(plan: Plan) {
     var expected = copy before
     expected[index] = true
     for remedy in remedies(plan, index) {
-      var mended = copy plan
-      mended.farms[index] = remedy.farm
+      mended = remedy.applied_to(plan, index)
+      expect mended.fitted_rows().size == (remedy.count_in_all else plan.fitted_rows().size)
+      if remedy.change is :fit_more(_) {
+        expect verdicts_by_pattern(mended)[index]
+        continue
+      }
+
       expect verdicts_by_pattern(mended) == expected
-      expect mended.fitted_rows().size == (remedy.shut_offs else plan.fitted_rows().size)
       expect mended.fitted_rows().size <= plan.limit_or_number_placed()
     }
   }
+}
+
+// Those that take no more shut-offs. They're found even for a farm that's compatible already.
+fn changes_that_fit(plan: Plan, index: Int) -> List<Farm> {
+  found = reworkings(plan, plan.placing(), index)
+  found.filter(it => it.count_in_all is none).filter_map(it => it.reworked_farm())
 }
 
 // Offering nothing would keep every claim.
@@ -50,8 +60,8 @@ test "each distance between lanes that works with the present shut-offs is found
 ) {
   plan = drawn.plan()
   (drill, fitted) = (plan.drill(), plan.fitted_rows())
-  for farm in plan.farms {
-    offered = changes_that_fit(farm, drill, fitted).map(changed => changed.lane_spacing(drill))
+  for index, farm in plan.farms {
+    offered = changes_that_fit(plan, index).map(changed => changed.lane_spacing(drill))
     for spacing in Spacing.all {
       for opening in Opening.all {
         for edge in Side.all {
@@ -75,7 +85,8 @@ test "a farm's choice of first pass is overruled only if it works from neither s
     turned = Farm { ..copy farm, edge: farm.edge.opposite() }
     for opening in Opening.all {
       fitted = model.needs(turned, drill) + model.needs(Farm { ..copy farm, opening }, drill)
-      expect changes_that_fit(farm, drill, fitted)[0].opening == farm.opening
+      alone = Plan { ..copy plan, shut_offs: :on_rows(fitted), farms: [farm] }
+      expect changes_that_fit(alone, 0)[0].opening == farm.opening
     }
   }
 }
@@ -123,5 +134,5 @@ test "each distance has one offer just if a member could make it work, and it's 
     if not expected.any(it => model.lane_spacing(it, drill) == apart) { expected.push(changed) }
   }
 
-  expect remedies(plan, index).map(it => it.farm) == expected
+  expect remedies(plan, index).filter_map(it => it.reworked_farm()) == expected
 }

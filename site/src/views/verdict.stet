@@ -3,7 +3,7 @@ import icons { Icon }
 import ../drawing/crop
 import ../rules/plan { Plan }
 import ../rules/coverage
-import ../rules/farm { Farm, Layout, Spacing }
+import ../rules/farm { Layout, Spacing }
 import ../rules/lanes { Route }
 import ../rules/pairing { Pairing }
 import ../rules/remedies { Remedy, remedies }
@@ -38,42 +38,29 @@ pub view Verdict(pairing: Pairing) {
 }
 
 view Remedies(pairing: Pairing) {
-  live changes = remedies(session.unnamed, session.farm_index)
+  live found = remedies(session.unnamed, session.farm_index)
 
   <div class="remedies" role="group" aria-label="Ways to make it fit">
     <span>"To make it fit:"</span>
-    <Offer
-      label="Fit {pairing.missing.size.with_noun("more shut-off", "more shut-offs")}"
-      costs="{session.fitted.size + pairing.missing.size} in all{past_the_edge(pairing.layout)}"
-      after={with_shut_offs(session.unnamed, pairing.missing)}
-      on.choose={session.change(it => it.add_shut_offs(pairing.missing))}
-    />
-    for remedy in @changes key remedy.farm.lane_spacing(session.drill) {
-      layout = remedy.farm.layout(session.drill)
+    for remedy in @found key (remedy.reworked_farm()?.lane_spacing(session.drill) else 0) {
       <Offer
-        label={what_changes(pairing.layout, layout, remedy.farm.spacing)}
-        costs="{in_all(remedy)}{what_it_costs(layout.routes)}{past_the_edge(layout)}"
-        after={session.unnamed.with_farm(session.farm_index, remedy.farm)}
+        label={label_of(remedy, pairing.layout)}
+        costs={costs_of(remedy, pairing.layout)}
+        after={remedy.applied_to(session.unnamed, session.farm_index)}
         on.choose={take_remedy(remedy)}
       />
     }
   </div>
 }
 
-// Remedies are found without the farms' names, so that typing one starts no search.
 fn take_remedy(remedy: Remedy) {
-  session.change_farm(it => it = Farm { ..copy remedy.farm, name: it.name })
-}
-
-fn with_shut_offs(take plan: Plan, rows: [Int]) -> Plan {
-  plan.add_shut_offs(rows)
-  plan
+  index = session.farm_index
+  session.change(it => it = remedy.applied_to(it, index))
 }
 
 // `after` is the plan as a remedy would leave it, which may be wired afresh.
 view Offer(label: Str, costs: Str, after: Plan, on.choose) {
-  live unnamed = after.unnamed()
-  live worst = @unnamed.worst_loss().map(loss => words.loss(loss))
+  live worst = after.worst_loss().map(loss => words.loss(loss))
 
   // With other figures it's another button, which a click that's under way mustn't press.
   <button key="{label} {costs} {@worst else ""}" class="plain remedy" on.click={on.choose()}>
@@ -83,6 +70,25 @@ view Offer(label: Str, costs: Str, after: Plan, on.choose) {
       <small class="worst">"Worst loss at a compatible farm: {loss}"</small>
     }
   </button>
+}
+
+// `before` is the farm's layout as it stands.
+pub fn label_of(remedy: Remedy, before: Layout) -> Text {
+  match remedy.change {
+    :fit_more(rows) => "Fit {rows.size.with_noun("more shut-off", "more shut-offs")}"
+    :rework(farm) => what_changes(before, farm.layout(before.sowing.drill), farm.spacing)
+  }
+}
+
+pub fn costs_of(remedy: Remedy, before: Layout) -> Text {
+  match remedy.change {
+    :fit_more(_) =>
+      "{remedy.count_in_all else panic("it takes more")} in all{past_the_edge(before)}"
+    :rework(farm) => {
+      after = farm.layout(before.sowing.drill)
+      "{in_all(remedy)}{what_it_costs(after.routes)}{past_the_edge(after)}"
+    }
+  }
 }
 
 fn what_changes(before: Layout, after: Layout, spacing: Spacing) -> Text {
@@ -112,7 +118,7 @@ fn what_changes(before: Layout, after: Layout, spacing: Spacing) -> Text {
 }
 
 fn in_all(remedy: Remedy) -> Text {
-  count = remedy.shut_offs else return ""
+  count = remedy.count_in_all else return ""
   "{count.with_noun("shut-off", "shut-offs")} in all, "
 }
 

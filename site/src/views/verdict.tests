@@ -1,4 +1,5 @@
 import test_tabs { BrowserTab, css, open_tab }
+import ../rules/farm { Farm }
 import ../rules/plan { Plan }
 import ../rules/helpers as rule_helpers { DrawnPlan, plan_of, farm_of }
 import ../rules/machines { Machine }
@@ -86,7 +87,7 @@ test "a remedy's label names all that the driver would do differently" (drawn: D
   plan = drawn.plan()
   drill = plan.drill()
   for index, farm in plan.farms {
-    for changed in remedies(plan, index).map(it => it.farm) {
+    for changed in remedies(plan, index).filter_map(it => it.reworked_farm()) {
       (before, after) = (farm.layout(drill), changed.layout(drill))
       label = what_changes(before, after, changed.spacing)
       if (after.spacing, after.cycle) != (before.spacing, before.cycle) {
