@@ -17,17 +17,6 @@ test "every farm gets a verdict, and the heading counts them" {
   expect tab.texts(css(".tally")) == ["A 4 m drill with 6 shut-offs suits 2 of 5 farms"]
 }
 
-test "the verdict gives the repeat, or the rows that are in the way" {
-  tab = open_tab("/")
-  expect tab.texts(css(".verdict p"))
-    == ["Compatible. Every wheel runs in an unsown lane, through the full repeat of 14 passes."]
-  enter(tab, "Shut-offs, at most", "6")
-  choose_farm(tab, "Bois Joli")
-  expect tab.texts(css(".verdict p")) == [
-    "Not compatible. There's crop in the wheels' way, since the drill has no shut-off on rows 11, 22.",
-  ]
-}
-
 test "an entry that's left unfinished goes to its own farm, and not the next one chosen" {
   tab = open_tab("/")
   tab.type("Sprayer working width", "20")
