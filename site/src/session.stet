@@ -6,7 +6,7 @@ import widgets/toasts
 import ./rules/plan { Plan, max_farms }
 import ./rules/example { example_plan, new_farm }
 import ./rules/farm { Farm }
-import ./rules/pairing { pairing_for }
+import ./rules/pairing { pairings_for }
 
 var wanted_farm = 0
 var history = History<Plan>.new()
@@ -25,9 +25,7 @@ pub live fitted = @plan.fitted_rows()
 live switching = @unnamed.switching()
 pub live wiring = @switching.wiring
 pub live group_count = @switching.groups
-
-pub live pairings = @plan.farms.map(member => pairing_for(member, @drill, @fitted, wiring: @wiring))
-
+pub live pairings = pairings_for(@plan.farms, @drill, @fitted, @wiring)
 pub live suited = @pairings.count(it => it.pattern.is_compatible())
 
 pub live farm_index = min(@wanted_farm, @plan.farms.size - 1)

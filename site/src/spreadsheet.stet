@@ -3,30 +3,36 @@ import csv
 import ./rules/circuits { letters }
 import ./rules/plan { Plan }
 import ./rules/instructions { Instruction }
-import ./rules/latches { is_latched }
-import ./rules/pairing { Pairing, pairing_for }
+import ./rules/latches { has_a_latch_in_use }
+import ./rules/pairing { any_latched, pairings_for }
 import ./rules/pattern { Pass }
 import ./rules/sowing { Sowing, is_idle }
 import ./words
 
-const headings: List<Text> = [
-  "Farm",
-  "Compatible",
-  "Pass",
-  "Starting edge",
-  "Rows to close",
-  "Rows that lack a shut-off",
-]
+// They're in the file's order. `is_in_file` says which of them a file has.
+table Column    | heading: Str {
+  farm          | "Farm"
+  compatible    | "Compatible"
+  pass          | "Pass"
+  edge          | "Starting edge"
+  rows_to_close | "Rows to close"
+  lacking       | "Rows that lack a shut-off"
+  circuits      | "Circuits"
+  extra_rows    | "Extra rows"
+  latched       | "Latched open"
+}
 
-const circuit_headings: List<Text> = ["Circuits", "Extra rows"]
+fn Column.is_in_file(self, has_circuits: Bool, has_latches: Bool) -> Bool {
+  match self {
+    :farm | :compatible | :pass | :edge | :rows_to_close | :lacking => true
+    :circuits | :extra_rows => has_circuits
+    :latched => has_latches
+  }
+}
 
 spec fn column_count(plan: Plan) -> Int {
-  if plan.circuits is none { return headings.size }
-  has_latches = any farm in plan.farms {
-    any row in plan.fitted_rows() { is_latched(farm, plan.drill(), plan.fitted_rows(), row) }
-  }
-
-  headings.size + circuit_headings.size + Int(has_latches)
+  if plan.circuits is none { return 6 }
+  if has_a_latch_in_use(plan.farms, plan.drill(), plan.fitted_rows()) { 9 } else { 8 }
 }
 
 // It has semicolons and a byte-order mark, which is what a French Excel expects.
@@ -38,7 +44,7 @@ pub fn patterns_csv(plan: Plan) -> Text {
 }
 
 fn written(lines: [List<Text>]) -> Text {
-  proved require every line in lines { line.size == lines[0].size >= headings.size }
+  proved require every line in lines { line.size == lines[0].size >= 2 }
   claim csv.is_written_table(result, lines, ';', true)
 
   // A farm's name can come from anyone's link.
@@ -57,70 +63,64 @@ fn written(lines: [List<Text>]) -> Text {
 pub fn all_lines(plan: Plan) -> List<List<Text>> {
   claim every line in result { line.size == column_count(plan) }
 
-  (fitted, wiring, has_circuits) = (plan.fitted_rows(), plan.wiring(), plan.circuits is not none)
-  var pairings = List<Pairing>()
-  for at, farm in plan.farms {
-    invariant pairings.size == at and every i, pairing in pairings {
-      every row: Int {
-        pairing.latched.has(row)
-          == (has_circuits and is_latched(plan.farms[i], plan.drill(), fitted, row))
-      }
-    }
-
-    pairings.push(pairing_for(farm, plan.drill(), fitted, wiring: wiring))
-  }
-
-  has_latches = pairings.any(pairing => not pairing.latched.is_empty())
-  var lines: List<List<Text>> = [if has_circuits { headings + circuit_headings } else { headings }]
-  if has_latches { lines[0].push("Latched open") }
-  prove every i, farm in plan.farms {
-    pairings[i].latched.is_empty()
-      == (not has_circuits
-        or every row in fitted { not is_latched(farm, plan.drill(), fitted, row) })
-  } by {
-    if pairings[i].latched.first() is some(row) {
-      prove pairings[i].latched.has(row) and fitted.has(row)
-    }
-  }
-
-  prove lines[0].size == column_count(plan)
+  pairings = pairings_for(plan.farms, plan.drill(), plan.fitted_rows(), plan.wiring())
+  (has_circuits, has_latches) = (plan.circuits is not none, any_latched(pairings))
+  columns = Column.all.filter(column => column.is_in_file(has_circuits, has_latches))
+  var lines: List<List<Text>> = [columns.map(column => "{column.heading}")]
   for index, pairing in pairings {
-    is_compatible = pairing.pattern.is_compatible()
+    farm = FarmFacts {
+      name: plan.name_of(index),
+      is_compatible: pairing.pattern.is_compatible(),
+      latched: pairing.latched,
+    }
+
     for pass in pairing.pattern.passes {
-      var line = line_for(plan.name_of(index), is_compatible, pairing.layout.sowing, pass)
-      if has_circuits { line += circuit_cells(pass) }
-      if has_latches { line.push(words.spelled_out(pairing.latched)) }
-      lines.push(line)
+      lines.push(line_for(columns, farm, pairing.layout.sowing, pass))
     }
   }
 
   lines
 }
 
-fn line_for(name: Str, is_compatible: Bool, sowing: Sowing, pass: Pass) -> List<Text> {
-  require pass.number >= sowing.first_pass()
-  claim result.size == headings.size and result[0] == name and (result[1] == "yes") == is_compatible
-  claim if pass.number == 0 { result[2] == "½" } else { result[2].to_int() == pass.number }
-  claim result[3] == sowing.edge_on(pass.number).name
-  claim every row: Int {
-    words.as_read(result[4]).has(row) == (pass.closed.has(row) or is_idle(sowing, pass.number, row))
-  }
+// What's the same on all of a farm's lines.
+data FarmFacts { name: Text, is_compatible: Bool, latched: [Int] }
 
-  claim words.as_read(result[5]) == pass.run_over
+fn line_for(columns: [Column], farm: FarmFacts, sowing: Sowing, pass: Pass) -> List<Text> {
+  require pass.number >= sowing.first_pass()
+  claim result.size == columns.size
+  claim every i, column in columns { column.reads_back(result[i], farm, sowing, pass) }
 
   step = Instruction(sowing, pass)
-  [
-    name,
-    if is_compatible { "yes" } else { "no" },
-    words.pass_name(pass.number),
-    step.edge.name,
-    words.spelled_out(step.rows_off()),
-    words.spelled_out(step.run_over),
-  ]
+  columns.map(column => column.cell(farm, step))
 }
 
-fn circuit_cells(pass: Pass) -> List<Text> {
-  claim result.size == circuit_headings.size and words.as_read(result[1]) == pass.extra
+fn Column.cell(self, farm: FarmFacts, step: Instruction) -> Text {
+  match self {
+    :farm => farm.name
+    :compatible => if farm.is_compatible { "yes" } else { "no" }
+    :pass => words.pass_name(step.first)
+    :edge => step.edge.name
+    :rows_to_close => words.spelled_out(step.rows_off())
+    :lacking => words.spelled_out(step.run_over)
+    :circuits => letters(step.circuits)
+    :extra_rows => words.spelled_out(step.extra)
+    :latched => words.spelled_out(farm.latched)
+  }
+}
 
-  [letters(pass.circuits), words.spelled_out(pass.extra)]
+// Whether a reader of this cell learns what's true of the farm and the pass.
+spec fn Column.reads_back(self, cell: Text, farm: FarmFacts, sowing: Sowing, pass: Pass) -> Bool {
+  match self {
+    :farm => cell == farm.name
+    :compatible => (cell == "yes") == farm.is_compatible
+    :pass => if pass.number == 0 { cell == "½" } else { cell.to_int() == pass.number }
+    :edge => cell == sowing.edge_on(pass.number).name
+    :rows_to_close => every row: Int {
+      words.as_read(cell).has(row) == (pass.closed.has(row) or is_idle(sowing, pass.number, row))
+    }
+    :lacking => words.as_read(cell) == pass.run_over
+    :circuits => true  // The letters are only tested.
+    :extra_rows => words.as_read(cell) == pass.extra
+    :latched => words.as_read(cell) == farm.latched
+  }
 }

@@ -6,7 +6,7 @@ import ./machines {
   Drill, DrillWidth, Machine, Margin, RowSpacing, TireWidth, WheelSpacing, WorkingWidth,
 }
 import ./model { Wire }
-import ./pairing { pairing_for }
+import ./pairing { pairings_for }
 import ./sowing { Side }
 
 pub const drill_3m = Drill { width: 3000, rows: 24 }
@@ -33,8 +33,8 @@ pub fn wired_example(circuits: CircuitCount) -> Plan { Plan { ..example_plan(), 
 
 // Whether each farm is compatible, by its pattern.
 pub fn verdicts_by_pattern(plan: Plan) -> List<Bool> {
-  fitted = plan.fitted_rows()
-  plan.farms.map(farm => pairing_for(farm, plan.drill(), fitted).pattern.is_compatible())
+  pairings = pairings_for(plan.farms, plan.drill(), plan.fitted_rows(), none)
+  pairings.map(pairing => pairing.pattern.is_compatible())
 }
 
 // The same by the model, which is told only where the shut-offs are.
@@ -45,8 +45,7 @@ pub fn verdicts_by_driving(plan: Plan) -> List<Bool> {
 
 // Those of the compatible farms.
 pub fn losses(plan: Plan) -> List<Int> {
-  (fitted, wiring) = (plan.fitted_rows(), plan.wiring())
-  pairings = plan.farms.map(farm => pairing_for(farm, plan.drill(), fitted, wiring: wiring))
+  pairings = pairings_for(plan.farms, plan.drill(), plan.fitted_rows(), plan.wiring())
   pairings.filter(pairing => pairing.pattern.is_compatible()).map(pairing => pairing.loss())
 }
 

@@ -12,6 +12,12 @@ pub spec fn is_latched(farm: Farm, drill: Drill, fitted: [Int], row: Int) -> Boo
   farm.has_latch(row) and fitted.has(row) and not is_needed(farm.layout(drill), row)
 }
 
+pub spec fn has_a_latch_in_use(farms: [Farm], drill: Drill, fitted: [Int]) -> Bool {
+  any farm in farms {
+    any row in fitted { is_latched(farm, drill, fitted, row) }
+  }
+}
+
 // The shut-offs that the circuits still switch at this farm.
 pub spec fn switched_at(farm: Farm, drill: Drill, fitted: [Int]) -> [Int] {
   fitted.filter(row => not is_latched(farm, drill, fitted, row))

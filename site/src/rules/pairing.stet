@@ -1,7 +1,7 @@
 // One farm paired with the drill. Its verdict, its sheet and its pictures all come from this.
 import ./circuits { Wiring }
 import ./farm { Farm, Layout }
-import ./latches { is_latched, switched_at, switched_rows }
+import ./latches { has_a_latch_in_use, is_latched, switched_at, switched_rows }
 import ./machines { Drill }
 import ./pattern { Pattern, counting_extra, is_exact, loss_at, pattern_of }
 import ./repeat { repeat_of }
@@ -84,3 +84,13 @@ pub fn pairing_for(farm: Farm, drill: Drill, fitted: [Int], wiring: Wiring? = no
     missing,
   }
 }
+
+pub fn pairings_for(farms: [Farm], drill: Drill, fitted: [Int], wiring: Wiring?) -> List<Pairing> {
+  claim result.size == farms.size
+  claim any_latched(result) == (wiring is not none and has_a_latch_in_use(farms, drill, fitted))
+
+  farms.map(farm => pairing_for(farm, drill, fitted, wiring: wiring))
+}
+
+// Whether any farm has a latch in use.
+pub fn any_latched(pairings: [Pairing]) -> Bool { pairings.any(it => not it.latched.is_empty()) }

@@ -1,5 +1,6 @@
 // The drill's circuits, for the dealer and for the driver.
 import ../rules/circuits { allowed_circuits }
+import ../rules/pairing { any_latched }
 import ../rules/wiring { is_past_searching, max_searched_groups }
 import ../session
 import ../words
@@ -38,7 +39,7 @@ pub view WiringNotes() {
         "Keep the present wiring"
       </button>
     }
-    if session.pairings.any(pairing => not pairing.latched.is_empty()) {
+    if any_latched(session.pairings) {
       <p class="as-if-unlatched">
         "The page places, groups and wires the shut-offs as if nothing were latched."
       </p>
