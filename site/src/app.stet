@@ -5,8 +5,8 @@ import widgets/toasts
 import widgets/tooltips
 import ./session
 import ./sharing { BrowserCopier, Copier }
+import ./views/clicks { RoomBelow }
 import ./views/comparison { Comparison }
-import ./views/entries
 import ./views/farm_tabs { FarmTabs }
 import ./views/field_sheets { FieldSheets }
 import ./views/masthead { Masthead }
@@ -20,7 +20,7 @@ const config = site.Config { base: "./" }
 
 view Page() {
   <Masthead/>
-  <main class="workbench" on.mount={entries.end_them_at_the_click()}>
+  <main class="workbench" on.mount={clicks.listen()}>
     <div class="controls">
       <DrillSettings/>
       <FarmSettings key={session.farm_key} member={session.pairing.farm}/>
@@ -35,7 +35,7 @@ view Page() {
       <Comparison/>
     </div>
   </main>
-  <div id="room-below"></div>
+  <RoomBelow/>
   <dialog.ConfirmDialog/>
   <toasts.ToastList/>
   <tooltips.Tooltips/>

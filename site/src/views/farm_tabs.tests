@@ -17,14 +17,6 @@ test "every farm gets a verdict, and the heading counts them" {
   expect tab.texts(css(".tally")) == ["A 4 m drill with 6 shut-offs suits 2 of 5 farms"]
 }
 
-test "an entry that's left unfinished goes to its own farm, and not the next one chosen" {
-  tab = open_tab("/")
-  tab.type("Sprayer working width", "20")
-  choose_farm(tab, "Bois Joli")
-  expect tab.value("Sprayer working width") == "24"
-  expect tab.texts(css("[role=tab] small"))[..2] == ["20 m and 28 m", "24 m and 24 m"]
-}
-
 test "a new farm is selected, ready to be named" {
   tab = open_tab("/")
   tab.click("Add a farm")

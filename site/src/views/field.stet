@@ -3,6 +3,7 @@ import ../drawing/crop
 import ../drawing/field_map { Band, FieldMap, Lane, Stretch, Strip, units }
 import ../rules/pairing { Pairing }
 import ../words
+import ./clicks { PointerHolder }
 import ./field_work { Hatching, Work }
 
 const crop_top = 46.0
@@ -95,16 +96,7 @@ view PassLabel(strip: Strip) {
 
 // A pin is a shortcut for the pointer. The keyboard chooses a lane with the close-up's buttons.
 view Pin(lane: Lane, picture_width: F64, ...g) {
-  // A press on the picture ends an entry at once, which may move the pin. With these two handlers
-  // it follows the pointer, and still gets the click.
-  <g
-    class="pin"
-    role="presentation"
-    class.blocked={not lane.is_clear}
-    on.pointerdown={}
-    on.pointermove={}
-    ...
-  >
+  <PointerHolder class="pin" role="presentation" class.blocked={not lane.is_clear} ...>
     <path class="point" d="M {lane.x - 6.0} 26 h 12 l -6 11 Z"/>
     <g transform="translate({min(lane.x, picture_width - 40.0)} 16)">
       <rect class="plate" x="-37" y="-11" width="74" height="22" rx="6"/>
@@ -114,7 +106,7 @@ view Pin(lane: Lane, picture_width: F64, ...g) {
       />
       <text x="7" y="4">"Lane {lane.number + 1}"</text>
     </g>
-  </g>
+  </PointerHolder>
 }
 
 view Hedge() {

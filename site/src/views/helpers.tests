@@ -118,6 +118,12 @@ pub fn listed(tab: BrowserTab) -> List<Text> {
   List.filled_by(passes.size, i => "{passes[i]}: {rows[i]}")
 }
 
+// The rows that the cab sheet says to latch, or "" if it names none.
+pub fn to_latch(tab: BrowserTab) -> Text {
+  sentence = tab.texts(css(".pattern-sheet .to-latch b")).join("")
+  sentence.replace("Before sowing, latch open ", "").replace(".", "")
+}
+
 // The shut-offs to order, such as "rows 7–11, 22–26".
 pub fn ordered(tab: BrowserTab) -> Text {
   [heading] = tab.texts(css(".shut-off-sheet h2")) else panic("there isn't just one heading")

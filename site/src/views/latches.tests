@@ -12,16 +12,10 @@ import ../words
 import ./helpers {
   bands, choose_circuits, choose_farm, enter, listed, loss_in, losses_shown, open_phone, open_with,
   open_with_circuits, press_latches, save_from_another_tab, saved_plan, share, take_remedy_named,
-  verdicts, wiring_listed,
+  to_latch, verdicts, wiring_listed,
 }
 
 with test_tabs
-
-// The rows that the cab sheet says to latch, or "" if it names none.
-fn to_latch(tab: BrowserTab) -> Text {
-  sentence = tab.texts(css(".pattern-sheet .to-latch b")).join("")
-  sentence.replace("Before sowing, latch open ", "").replace(".", "")
-}
 
 fn has_wiring_note(tab: BrowserTab) -> Bool {
   tab.has_text(css(".wiring-notes"), "as if nothing were latched")
@@ -178,15 +172,6 @@ test "a shut-off can be latched and released by keyboard and by touch, on a phon
   expect to_latch(tab) == "row 26" and not tab.overflows_horizontally(css("html, .who"))
   (lock, outlet) = (tab.bounding_box("Latch row 26 open"), tab.bounding_box("Row 26"))
   expect lock.x == outlet.x and lock.width >= 32.0 and lock.height >= 32.0
-}
-
-test "the locks stay where they are as lines appear above them" {
-  tab = open_with_circuits(1)
-  tab.resize(each(360, 1280), 900)
-  tab.hover("Latch row 7 open")
-  before = tab.bounding_box("Latch row 7 open").y
-  press_latches(tab, [7])
-  expect to_latch(tab) == "row 7" and (tab.bounding_box("Latch row 7 open").y - before).abs() <= 1.0
 }
 
 fn sheet(tab: BrowserTab) -> Text { tab.texts(css(".pattern-sheet"))[0] }

@@ -4,6 +4,7 @@ import ../rules/plan { Plan }
 import ../rules/remedies { Remedy, remedies }
 import ../session
 import ../words
+import ./clicks { ButtonWithFigures }
 import ./remedy_words { costs_of, label_of }
 
 // `layout` is the farm's as it stands.
@@ -33,12 +34,15 @@ fn take_remedy(remedy: Remedy) {
 view Offer(label: Str, costs: Str, after: Plan, on.choose) {
   live worst = after.worst_loss().map(loss => words.loss(loss))
 
-  // With other figures it's another button, which a click that's under way mustn't press.
-  <button key="{label} {costs} {@worst else ""}" class="plain remedy" on.click={on.choose()}>
+  <ButtonWithFigures
+    figures="{label} {costs} {@worst else ""}"
+    class="plain remedy"
+    on.click={on.choose()}
+  >
     <b>{label}</b>
     <small>{costs}</small>
     if @worst is some(loss) {
       <small class="worst">"Worst loss at a compatible farm: {loss}"</small>
     }
-  </button>
+  </ButtonWithFigures>
 }

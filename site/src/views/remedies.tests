@@ -4,8 +4,8 @@ import ../rules/plan { Plan }
 import ../rules/helpers as rule_helpers { plan_of, farm_of }
 import ../rules/machines { Machine }
 import ./helpers {
-  choose_farm, enter, loss_in, losses_shown, notices, open_with, open_with_circuits, ordered,
-  press_latches, press_where_it_is, take_remedy_named, verdicts,
+  choose_farm, enter, loss_in, losses_shown, open_with, open_with_circuits, ordered, press_latches,
+  take_remedy_named, verdicts,
 }
 
 with test_tabs
@@ -181,26 +181,6 @@ test "no change of lanes or first pass adds to shut-offs that were placed by han
   enter(tab, "Drill working width", "5")
   tab.click("Row 1")
   expect offers(tab) == ["Fit 20 more shut-offs"]
-}
-
-test "a click that ends an entry takes a remedy only if it still has the figures that it showed" {
-  set_time_limit(120s)
-  (label, text, is_taken) = each(
-    ("Shut-offs, at most", "13", true),
-    ("Sprayer tire width", "310", true),
-    ("Sprayer working width", "22", false),
-    ("Sprayer working width", "27", false),
-    ("Sprayer working width", "28", false),
-  )
-
-  tab = open_tab("/")
-  choose_farm(tab, "La Chênaie")
-  tab.type(label, text)
-  press_where_it_is(tab, css(".remedy b", text: "Lanes every 20 m"))
-  expect tab.value(label) == text
-  expect tab.value("Distance between lanes") == if is_taken { "passes_under" } else { "sprayer" }
-  expect notices(tab).has("That wasn't done, since your entry changed what you pressed.")
-    != is_taken
 }
 
 test "fitting more shut-offs for one farm also suits another with the same machines" {

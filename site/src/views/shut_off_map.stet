@@ -1,9 +1,9 @@
 // The drill's rows as buttons, with the rows that each farm needs lined up beneath them.
-import browser
 import icons { Icon }
 import ../rules/circuits { Circuit, allowed_circuits }
 import ../session
 import ../words
+import ./clicks { StillMap }
 import ./latches { LatchWarning }
 import ./wiring { CircuitList, WiringNotes }
 
@@ -23,7 +23,7 @@ pub view ShutOffMap() {
       }
       <span class="narrow-only">" Scroll sideways for all {session.drill.rows} rows."</span>
     </p>
-    <div id="map" class="scroller">
+    <StillMap class="scroller">
       <div class="lineup" role="group" aria-label="Rows with a shut-off">
         <span class="who">"Row"</span>
         for row in 1..=session.drill.rows {
@@ -42,50 +42,25 @@ pub view ShutOffMap() {
       for i, pairing in session.pairings key i {
         <Needs name={session.plan.name_of(i)} needed={pairing.needed} missing={pairing.missing}/>
       }
-    </div>
+    </StillMap>
     if session.wiring is not none {
       <div role="status"><LatchWarning pairing={session.pairing}/></div>
     }
   </section>
 }
 
-// Call this before a change. That adds or takes away lines around the map, and were the map to move
-// with them, the next press would land on something else.
-action hold_map_still() {
-  overlap if running
-
-  before = map_top()
-  await next_draw()
-  scroll_map_to(before)
-}
-
-pub fn map_top() -> F64 { top_of(document.element("#map")) }
-
-pub fn scroll_map_to(top: F64) {
-  (moved, scrolled) = (map_top() - top, window.scroll_y)
-
-  // At the foot of a page that has got shorter, there's no further to scroll without more room.
-  room = document.element("div#room-below")
-  lacking = F64(window.inner_height) - (top_of(room) - moved)
-  room.style.set_property("height", "{max(lacking, 0.0)}px")
-  window.scroll_to(window.scroll_x, scrolled + moved)
-}
-
-// In whole pixels, as the page scrolls, so that the errors of many presses don't add up.
-fn top_of(element: Element) -> F64 { element.get_bounding_client_rect().top.round() }
-
 fn toggle_shut_off(row: Int) {
-  hold_map_still()
+  clicks.hold_map_still()
   session.change(it => it.toggle_shut_off(row))
 }
 
 fn move_shut_off(row: Int, circuit: Circuit) {
-  hold_map_still()
+  clicks.hold_map_still()
   session.change(it => it.move_shut_off(row, circuit))
 }
 
 fn toggle_latch(row: Int) {
-  hold_map_still()
+  clicks.hold_map_still()
   session.change_farm(it => it.toggle_latch(row))
 }
 

@@ -1,7 +1,5 @@
 import test_tabs { css, open_tab }
-import ./helpers {
-  choose_farm, enter, open_with_circuits, ordered, press_again, saved_plan, verdicts,
-}
+import ./helpers { choose_farm, enter, ordered, verdicts }
 
 with test_tabs
 
@@ -55,58 +53,4 @@ test "rows picked on a wider drill outlast changes to a narrower one's shut-offs
   tab.click(pressed)
   enter(tab, "Drill working width", "4")
   expect ordered(tab) == "rows {rows}"
-}
-
-test "pressing a row twice without moving the pointer fits it and removes it" {
-  tab = open_with_circuits(2)
-  tab.resize(1280, 900)
-  tab.click("Row 8")
-  tab.scroll_by("Row 8", 0.0, tab.bounding_box("Row 8").y - 450.0)
-  tab.hover("Row 8")
-  for is_fitted in [true, false] {
-    press_again(tab)
-    expect tab.attribute("Row 8", "aria-pressed") == "{is_fitted}"
-  }
-
-  expect not saved_plan(tab).contains("latches")
-}
-
-// Between them, these add and take away lines both above the map and below it. They all have to be
-// in sight, or the test itself would scroll to them.
-const presses: List<Text> = [
-  "Row 8", "Row 8", "Row 11", "Latch row 7 open", "Row 1", "Row 2", "Row 3", "Row 4", "Row 11",
-  "Circuit of row 7", "Circuit of row 9", "Latch row 9 open", "Row 9", "Row 7", "Row 4", "Row 3",
-]
-
-test "nothing that's pressed on the map moves it, wherever it is in the window" {
-  set_time_limit(120s)
-  (width, circuits, down) = each((1280, 2, 450.0), (1280, 2, 0.0), (480, 2, 450.0), (1000, 0, 0.0))
-  tab = if circuits == 0 { open_tab("/") } else { open_with_circuits(circuits) }
-  tab.resize(width, 1100)
-  tab.scroll_by("Row 8", 0.0, 0.0)
-
-  // With no distance from the top, that's as far as the page can scroll.
-  tab.scroll_by("Row 8", 0.0, tab.bounding_box("Row 8").y - down)
-  before = tab.bounding_box("Row 8").y
-  for target in presses {
-    if circuits == 0 and not target.starts_with("Row") { continue }
-    if target.starts_with("Circuit") {
-      tab.type(target, if tab.value(target) == "a" { "B" } else { "A" })
-    } else {
-      tab.click(target)
-    }
-
-    expect (tab.bounding_box("Row 8").y - before).abs() <= 1.0
-  }
-}
-
-test "a press that ends an entry doesn't move the map" {
-  tab = open_with_circuits(2)
-  tab.resize(1280, 900)
-  tab.type("Sprayer working width", "21")
-  tab.hover("Row 8")
-  before = tab.bounding_box("Row 8").y
-  press_again(tab)
-  expect tab.attribute("Row 8", "aria-pressed") == "false" and not verdicts(tab)[0]
-  expect (tab.bounding_box("Row 8").y - before).abs() <= 1.0
 }
