@@ -67,6 +67,7 @@ pub fn all_lines(plan: Plan) -> List<List<Text>> {
   (has_circuits, has_latches) = (plan.circuits is not none, any_latched(pairings))
   columns = Column.all.filter(column => column.is_in_file(has_circuits, has_latches))
   var lines: List<List<Text>> = [columns.map(column => "{column.heading}")]
+  prove columns.size == column_count(plan)
   for index, pairing in pairings {
     farm = FarmFacts {
       name: plan.name_of(index),

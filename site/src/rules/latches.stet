@@ -70,6 +70,6 @@ pub proof fn latches_change_no_other_farm(before: Plan, after: Plan, index: Int)
   }
 
   prove identical(after.needs(), before.needs())
-  prove identical(after.placing().suited_layouts(), before.placing().suited_layouts())
+  prove identical(after.placing().layouts, before.placing().layouts)
   prove identical(demands_of(after.placing()), demands_of(before.placing()))
 }

@@ -5,14 +5,17 @@ import ./machines { Drill }
 import ./rows { has_all, is_rising }
 import ./shut_offs { is_needed, meets, spares_the_crop }
 
-// `fitted` has the rows with a shut-off, and `needs` has a list of rows for each farm.
+// `fitted` has the rows with a shut-off, and `layouts` and `needs` have an item for each farm.
 pub type Placing {
   pub readonly drill: Drill,
   pub readonly farms: [Farm],
+  pub readonly layouts: List<Layout>,
   pub readonly needs: List<List<Int>>,
   pub readonly fitted: List<Int>,
 }
   claim is_rising(@fitted) and every row in @fitted { 1 <= row <= @drill.rows }
+  claim @layouts.size == @farms.size
+    and every i, farm in @farms { @layouts[i] == farm.layout(@drill) }
   claim are_needs_of(@needs, @farms, @drill)
 
 pub spec fn are_needs_of(needs: [List<Int>], farms: [Farm], drill: Drill) -> Bool {
@@ -30,15 +33,13 @@ pub fn Placing.new(
   proved require is_rising(fitted) and every row in fitted { 1 <= row <= drill.rows }
   proved require are_needs_of(needs, farms, drill)
 
-  Placing { drill, farms, needs, fitted }
+  Placing { drill, farms, layouts: farms.map(farm => farm.layout(drill)), needs, fitted }
 }
 
-pub fn Placing.layout(self, index: Int) -> Layout { @farms[index].layout(@drill) }
-
 pub fn Placing.suits(self, index: Int) -> Bool {
-  require 0 <= index < @farms.size
+  require 0 <= index < @needs.size
   claim result == has_all(@fitted, @needs[index])
-  claim result == spares_the_crop(@layout(index), @fitted)
+  claim result == spares_the_crop(@layouts[index], @fitted)
 
   meets(@fitted, @needs[index])
 }
@@ -48,8 +49,4 @@ pub fn Placing.verdicts(self) -> List<Bool> {
   claim every i, farm in @farms { result[i] == spares_the_crop(farm.layout(@drill), @fitted) }
 
   List.filled_by(@farms.size, i => @suits(i))
-}
-
-pub fn Placing.suited_layouts(self) -> List<Layout> {
-  List.filled_by(@farms.size, i => Int(i)).filter(i => @suits(i)).map(i => @layout(i))
 }

@@ -94,7 +94,20 @@ fn Plan.rows_to_fit(self, needs: [List<Int>]) -> List<Int> {
   }
 }
 
-pub fn Plan.placing(self) -> Placing { @placing_from(@needs()) }
+pub spec fn Plan.has_placing(self, placing: Placing) -> Bool {
+  placing.drill == @drill()
+    and placing.farms == @farms
+    and @needs() returns _
+    and placing.needs == @needs()
+    and @fitted_rows() returns _
+    and placing.fitted == @fitted_rows()
+}
+
+pub fn Plan.placing(self) -> Placing {
+  claim @has_placing(result)
+
+  @placing_from(@needs())
+}
 
 // The same, for a caller that has a quicker way to find the needs.
 pub fn Plan.placing_from(self, take needs: List<List<Int>>) -> Placing {

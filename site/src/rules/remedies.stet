@@ -87,7 +87,7 @@ data Trial { farm: Farm, need: List<Int> }
 // For each distance between lanes that can be made to work, the smallest change that does it. Those
 // that make do with the present shut-offs come first.
 fn reworkings(plan: Plan, placing: Placing, index: Int) -> List<Remedy> {
-  proved require placing == plan.placing() and 0 <= index < plan.farms.size
+  proved require plan.has_placing(placing) and 0 <= index < plan.farms.size
   claim every remedy in result {
     remedy.change is :rework(farm) and has_the_same_machines(farm, plan.farms[index])
   }
@@ -112,8 +112,9 @@ fn reworkings(plan: Plan, placing: Placing, index: Int) -> List<Remedy> {
 
 // It's none unless the trial leaves this farm compatible, and every other verdict as it is.
 fn remedy_from(trial: Trial, plan: Plan, before: Placing, index: Int) -> Remedy? {
-  proved require before == plan.placing() and 0 <= index < plan.farms.size
+  proved require plan.has_placing(before) and 0 <= index < plan.farms.size
   proved require has_the_same_machines(trial.farm, plan.farms[index])
+  proved require needed_by(trial.farm.layout(plan.drill())) returns _
   proved require trial.need == needed_by(trial.farm.layout(plan.drill()))
   claim if result is some(remedy) {
     remedy.change == :rework(trial.farm)

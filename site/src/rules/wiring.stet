@@ -48,10 +48,16 @@ pub spec fn are_of_the_suited(demands: [Demand], layouts: [Layout], fitted: [Int
 }
 
 pub fn demands_of(placing: Placing) -> List<Demand> {
-  spec layouts = placing.farms.map(farm => farm.layout(placing.drill))
-  claim are_of_the_suited(result, layouts, placing.fitted)
+  claim are_of_the_suited(result, placing.layouts, placing.fitted)
 
-  placing.suited_layouts().map(layout => demand_of(layout))
+  var found = List<Demand>()
+  for i, layout in placing.layouts {
+    invariant are_of_the_suited(found, placing.layouts[..i], placing.fitted)
+
+    if placing.suits(i) { found.push(demand_of(layout)) }
+  }
+
+  found
 }
 
 fn Demand.rows_sown(self) -> Int { @hits.size * @layout.sowing.drill.rows }
@@ -100,7 +106,7 @@ pub spec fn is_worst_loss(
 
 // It takes the demands, which are slow to find, since the caller has them already.
 pub fn worst_loss_among(placing: Placing, demands: [Demand], wiring: Wiring) -> Int? {
-  proved require demands == demands_of(placing)
+  proved require are_of_the_suited(demands, placing.layouts, placing.fitted)
   claim is_worst_loss(result, placing.farms, placing.drill, placing.fitted, wiring)
 
   var worst: Int? = none
@@ -115,10 +121,11 @@ pub fn worst_loss_among(placing: Placing, demands: [Demand], wiring: Wiring) -> 
 }
 
 fn loss_if_suited(placing: Placing, demands: [Demand], index: Int, wiring: Wiring) -> Int? {
-  proved require demands == demands_of(placing) and 0 <= index < placing.farms.size
+  proved require are_of_the_suited(demands, placing.layouts, placing.fitted)
+  proved require 0 <= index < placing.farms.size
   claim result == suited_loss(placing.farms[index], placing.drill, placing.fitted, wiring)
 
-  (farm, layout) = (placing.farms[index], placing.layout(index))
+  (farm, layout) = (placing.farms[index], placing.layouts[index])
   demand = try demands.first_where(it => it.layout == layout)
   switched = switched_rows(farm, proof_only(placing.drill), placing.fitted, placing.needs[index])
   demand.loss(switched, wiring)
