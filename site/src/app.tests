@@ -1,9 +1,25 @@
 import test_tabs { css, open_tab }
 import ./rules/example { example_plan }
 import ./rules/farm { max_name_bytes }
-import ./views/helpers { choose_farm, enter, open_with }
+import ./views/helpers { choose_farm, enter, listed, open_with, ordered, take_remedy_named }
 
 with test_tabs
+
+test "the worked example in README.md runs as shown" {
+  tab = open_tab("/")
+  expect tab.texts(css(".tally")) == ["A 4 m drill with 10 shut-offs suits 4 of 5 farms"]
+  choose_farm(tab, "La Chênaie")
+  expect tab.has_text(css(".verdict"), "no shut-off on rows 3–6, 12–14, 19–21, 27–30.")
+  expect tab.count(css(".remedy")) == 3
+  take_remedy_named(tab, "Lanes every 20 m")
+  expect tab.texts(css(".tally")) == ["A 4 m drill with 10 shut-offs suits 5 of 5 farms"]
+  expect tab.texts(css(".pattern-sheet h2")) == ["Rows to close at La Chênaie"]
+  expect listed(tab) == ["1–2: none", "3: 8–10, 23–25", "4–7: none", "8: 8–10, 23–25", "9–10: none"]
+  expect tab.texts(css(".pattern .edge"))
+    == ["alternates", "on your left", "alternates", "on your right", "alternates"]
+  expect tab.has_text(css(".afterward"), "After pass 10, start again at pass 1.")
+  expect ordered(tab) == "rows 7–11, 22–26"
+}
 
 test "the page fits a phone, which shows less of the field" {
   tab = open_tab("/")

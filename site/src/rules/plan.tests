@@ -28,6 +28,17 @@ test "the example is wired for its compatible farms" {
   expect losses(wired_example(1)) == [179, 105, 521, 70]
 }
 
+test "past 12 groups, a wiring by hand can lose far less than the page's, as README.md warns" {
+  var plan = wired_example(2)
+  plan.add_shut_offs(plan.needs()[2])
+  expect plan.switching().groups == 13 and losses(plan).sum() == 3351
+  for row in plan.fitted_rows() {
+    plan.move_shut_off(row, if row is 7..=11 | 22..=26 { :b } else { :a })
+  }
+
+  expect losses(plan).sum() == 2066
+}
+
 test "a shut-off that's removed forgets its circuit, and one that waits for a wider drill doesn't" {
   var plan = wired_example(2)
   plan.keep_wiring()
