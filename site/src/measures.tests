@@ -1,5 +1,5 @@
-import ./rules/plan { ShutOffCount }
 import ./rules/machines { DrillWidth, Margin, RowSpacing, TireWidth, WheelSpacing, WorkingWidth }
+import ./rules/plan { ShutOffCount }
 
 test "a typed number reads with a decimal point or a comma" {
   expect Measure.drill_width.parse(each("4.5", "4,5", " 4,50 ")) == 4500

@@ -3,10 +3,10 @@ import storage
 import extra/undo { History }
 import widgets/dialog
 import widgets/toasts
-import ./rules/plan { Plan, max_farms }
 import ./rules/example { example_plan, new_farm }
 import ./rules/farm { Farm }
 import ./rules/pairing { pairings_for }
+import ./rules/plan { Plan, max_farms }
 
 var wanted_farm = 0
 var history = History<Plan>.new()

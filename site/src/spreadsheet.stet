@@ -1,11 +1,11 @@
 // Every farm's pattern as CSV, with a line for each pass.
 import csv
 import ./rules/circuits { letters }
-import ./rules/plan { Plan }
 import ./rules/instructions { Instruction }
 import ./rules/latches { has_a_latch_in_use }
 import ./rules/pairing { any_latched, pairings_for }
 import ./rules/pattern { Pass }
+import ./rules/plan { Plan }
 import ./rules/sowing { Sowing, is_idle }
 import ./words
 
@@ -30,6 +30,7 @@ fn Column.is_in_file(self, has_circuits: Bool, has_latches: Bool) -> Bool {
   }
 }
 
+// Circuits add two columns to the first six, and a latch in use adds one more.
 spec fn column_count(plan: Plan) -> Int {
   if plan.circuits is none { return 6 }
   if has_a_latch_in_use(plan.farms, plan.drill(), plan.fitted_rows()) { 9 } else { 8 }

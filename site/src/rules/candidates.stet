@@ -1,8 +1,8 @@
 // How drills of the usual widths would suit the same farms.
 import fields
-import ./plan { Plan }
 import ./farm { Farm }
 import ./machines { DrillWidth }
+import ./plan { Plan }
 import ./repeat { repeat_of }
 import ./shut_offs { needed_by }
 

@@ -1,7 +1,7 @@
 // The made-up cooperative that the page opens with.
-import ./plan { Plan }
 import ./farm { Farm }
 import ./machines { Machine, TireWidth, WheelSpacing, WorkingWidth }
+import ./plan { Plan }
 
 fn machine(width: WorkingWidth, wheel_spacing: WheelSpacing, tire: TireWidth) -> Machine {
   Machine { width, wheel_spacing, tire }

@@ -1,5 +1,4 @@
 import ./circuits { Circuit, CircuitCount, Wiring }
-import ./plan { Plan }
 import ./example { example_plan }
 import ./farm { Farm, Opening, Spacing }
 import ./machines {
@@ -7,6 +6,7 @@ import ./machines {
 }
 import ./model { Wire }
 import ./pairing { pairings_for }
+import ./plan { Plan }
 import ./sowing { Side }
 
 pub const drill_3m = Drill { width: 3000, rows: 24 }

@@ -1,8 +1,8 @@
 // A farm can latch a shut-off open by hand before sowing, which takes it out of its circuit.
-import ./plan { Plan }
 import ./farm { Farm }
 import ./machines { Drill }
 import ./pairing { pairing_for }
+import ./plan { Plan }
 import ./shut_offs { is_needed }
 import ./wiring { demands_of }
 

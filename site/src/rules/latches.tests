@@ -1,13 +1,13 @@
 import json
 import ./candidates { Candidate, candidates }
 import ./circuits { CircuitCount, Wiring }
-import ./plan { Switching }
 import ./example { example_plan }
 import ./helpers {
   DrawnPlan, DrawnDrill, DrawnFarm, DrawnWires, farm_of, latching, losses, wired_example, wires_of,
   wiring_of, with_all_latches, with_latches,
 }
 import ./model
+import ./plan { Switching }
 
 test "latching a neighbor's rows lessens only the farm's own loss" {
   expect losses(latching(wired_example(1), 0, [7, 26])) == [90, 105, 521, 70]

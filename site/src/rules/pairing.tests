@@ -1,5 +1,5 @@
-import ./plan { Plan, ShutOffCount }
 import ./example { example_plan }
+import ./plan { Plan, ShutOffCount }
 
 test "a farm is missing shut-offs exactly when it's incompatible" (limit: ShutOffCount) {
   plan = Plan { ..example_plan(), shut_offs: :up_to(limit) }

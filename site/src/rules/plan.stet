@@ -94,6 +94,8 @@ fn Plan.rows_to_fit(self, needs: [List<Int>]) -> List<Int> {
   }
 }
 
+// Whether a placing is this plan's. A proof can't use what a call gives until it knows that the
+// call returns, so this says that too.
 pub spec fn Plan.has_placing(self, placing: Placing) -> Bool {
   placing.drill == @drill()
     and placing.farms == @farms

@@ -1,8 +1,8 @@
 // Ways for an incompatible farm to become compatible with the machines that it has.
-import ./placing { Placing }
-import ./plan { Plan }
 import ./farm { Farm, Opening }
 import ./pattern { pattern_of }
+import ./placing { Placing }
+import ./plan { Plan }
 import ./rows { has_all, union }
 import ./shut_offs {
   a_farm_that_joins_displaces_none, meets, needed_by, needs_decide_the_verdict, spares_the_crop,

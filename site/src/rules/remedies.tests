@@ -1,8 +1,8 @@
-import ./plan { Plan }
 import ./example { example_plan }
 import ./farm { Spacing }
 import ./helpers { DrawnPlan, verdicts_by_driving, verdicts_by_pattern }
 import ./model
+import ./plan { Plan }
 import ./sowing { Side }
 
 type HalfMeters = Int where 4 <= it <= 18

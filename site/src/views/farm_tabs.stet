@@ -2,9 +2,9 @@
 import icons { Icon }
 import widgets/tabs
 import ../drawing/crop
-import ../rules/plan { max_farms }
 import ../rules/coverage
 import ../rules/pairing { Pairing }
+import ../rules/plan { max_farms }
 import ../session
 import ../words
 

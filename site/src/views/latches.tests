@@ -1,12 +1,12 @@
 import csv
 import json
 import test_tabs { BrowserTab, css, open_tab }
-import ../rules/plan { Plan }
 import ../rules/farm { Farm }
 import ../rules/helpers as rule_helpers {
   plan_of, farm_of, wired_example, wires_of, with_all_latches,
 }
 import ../rules/model
+import ../rules/plan { Plan }
 import ../spreadsheet { patterns_csv }
 import ../words
 import ./helpers {

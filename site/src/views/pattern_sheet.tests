@@ -1,8 +1,8 @@
 import test_tabs { css, open_tab }
-import ../rules/plan { Plan }
 import ../rules/farm { Farm }
 import ../rules/helpers as rule_helpers { plan_of, farm_of }
 import ../rules/model
+import ../rules/plan { Plan }
 import ./helpers { choose_farm, enter, listed, number_of, open_with, open_with_circuits }
 
 with test_tabs

@@ -14,6 +14,7 @@ pub view Remedies(layout: Layout) {
 
   <div class="remedies" role="group" aria-label="Ways to make it fit">
     <span>"To make it fit:"</span>
+    // There's one for each distance between lanes, and one that fits more shut-offs.
     for remedy in @found key (remedy.reworked_farm()?.lane_spacing(session.drill) else 0) {
       <Offer
         label={label_of(remedy, layout)}

@@ -1,8 +1,8 @@
 import test_tabs { BrowserTab, css, open_tab }
 import ../rules/farm { Farm }
-import ../rules/plan { Plan }
 import ../rules/helpers as rule_helpers { plan_of, farm_of }
 import ../rules/machines { Machine }
+import ../rules/plan { Plan }
 import ./helpers {
   choose_farm, enter, loss_in, losses_shown, open_with, open_with_circuits, ordered, press_latches,
   take_remedy_named, verdicts,
