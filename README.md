@@ -220,13 +220,13 @@ SPEC.md is the owner's brief, and this is the only home of the rules that go on 
   remembered, goes by the number placed.
 - A saved plan that can't be read gives way to the example, with a notice. A link that's damaged
   changes nothing, and a notice says so.
-- Undo takes back changes made since the page was loaded, or since another tab last changed the
-  plan. There's no Redo.
+- Undo takes back changes made since the page was loaded, or since another browser tab last changed
+  the plan. There's no Redo.
 - Reset asks first, and so does either button of the comparison while the shut-offs are placed by
   hand. Declining changes nothing. Nor does agreeing, if another tab has changed the plan meanwhile.
   Removing a farm doesn't ask.
-- A tab that has slept through another's changes turns down its own next one, says so, and shows the
-  newer plan.
+- A browser tab that has slept through another's changes turns down its own next one, says so, and
+  shows the newer plan.
 - Whenever another tab has changed the number of farms, a notice names the farm now in view. It
   stays until you dismiss it, choose a farm or change the plan.
 - A farm that takes the place of the one in view starts clean, without its chosen lane or its
@@ -249,12 +249,12 @@ SPEC.md is the owner's brief, and this is the only home of the rules that go on 
   takes a machine's coverage to end sharply at its working width.
 - A machine has one tire width and one wheel spacing, so enter the widest tire.
 - Drills are 2 to 12 m wide and other machines 9 to 54 m, in steps of 10 cm, for up to 16 farms.
-- Past 12 groups of shut-offs, the wiring can be far from the best, though the page
-  says only that it may not be the best. In the example with 2 circuits, La Chênaie's "Fit 14 more
-  shut-offs" makes 13 groups, and the farms' losses add up to 3,351 m² per hectare. With rows 7–11
-  and 22–26 on B and the rest on A, they add up to 2,066.
-- A tab that's still running an older page drops the latches and the remembered limit when it saves,
-  with no notice. So reload every open tab when the page is updated.
+- Past 12 groups of shut-offs, the wiring can be far from the best, though the page says only that
+  it may not be the best. In the example with 2 circuits, La Chênaie's "Fit 14 more shut-offs" makes
+  13 groups, and the farms' losses add up to 3,351 m² per hectare. With rows 7–11 and 22–26 on B and
+  the rest on A, they add up to 2,066.
+- A browser tab that's still running an older page drops the latches and the remembered limit when
+  it saves, with no notice. So reload every open tab when the page is updated.
 - A browser that's killed may lose the last minute's changes, and a copied link is the only backup.
 - The page has only been tried in Chromium.
 
